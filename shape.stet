@@ -1,0 +1,106 @@
+// Checks that an array holds a tree, and records its shape in a form that's quick to walk.
+
+// How many nodes ahead a loop asks for memory that it will read at random.
+pub const prefetch_distance = 16
+
+// Indexes are stored in 32 bits, and this one is kept to mean "no node".
+const no_rank: u32 = 0xffff_ffff
+
+// What the package needs to know about your nodes. A node has a row of links, each of which is
+// empty or holds the array index of a child.
+pub trait Node {
+  // The number of links, including empty ones.
+  link_count(self) -> Size
+
+  // The index that a link holds, or none if it's empty. The position is below link_count.
+  link(self, position: Size) -> Int?
+
+  // Makes a link hold another index, and changes nothing else. It's never given an empty link.
+  set_link(edit self, position: Size, index: u32)
+}
+
+// Why an array isn't a tree. Each node is named by its index.
+pub type NotATree =
+  | too_many_nodes
+  | root_out_of_range(root: Int)
+  | link_out_of_range(parent: Int, child: Int)
+  | cycle(parent: Int, ancestor: Int)
+  | shared_child(child: Int, first_parent: Int, second_parent: Int)
+
+NotATree is Shown {
+  fn text(self) -> Text {
+    match self {
+      :too_many_nodes => "the array has more than {no_rank} nodes"
+      :root_out_of_range(root) => "the root, {root}, is outside the array"
+      :link_out_of_range(parent, child) => "node {parent} links to {child}, outside the array"
+      :cycle(parent, ancestor) => "node {parent} links back to node {ancestor}, making a cycle"
+      :shared_child(child, first, second) =>
+        "node {child} is a child of node {first}, and again of node {second}"
+    }
+  }
+}
+
+// A node's rank is its place in breadth-first order. So the root has rank 0, a child comes after
+// its parent, and the children of any run of ranks are themselves a run of ranks.
+pub type Shape {
+  // The array index of each rank.
+  pub readonly indexes: List<u32>,
+  // The rank at each array index, or no_rank if the root doesn't reach it.
+  ranks: List<u32>,
+  // Where each rank's children start, and then one more entry for where the last rank's end.
+  child_starts: List<u32>,
+}
+
+// Breadth-first order says which nodes come next, so their cache misses can overlap.
+pub fn Shape.of<T: Node>(nodes: [T], root: Int) -> Shape fails NotATree {
+  if nodes.size > no_rank { fail :too_many_nodes }
+  if not 0 <= root < nodes.size { fail :root_out_of_range(root) }
+
+  var ranks = List.filled(nodes.size, no_rank), indexes = List<u32>(), child_starts = List<u32>()
+  indexes.reserve_exact(nodes.size)
+  child_starts.reserve_exact(nodes.size + 1)
+  ranks[root] = 0
+  indexes.push(u32(root))
+
+  for rank in 0..nodes.size {
+    parent = indexes.get(rank) else break
+    if indexes.get(rank + prefetch_distance) is some(later) { nodes.prefetch(later) }
+    child_starts.push(u32(indexes.size))
+
+    node = nodes[parent]
+    for position in 0..node.link_count() {
+      child = node.link(position) else continue
+      if not 0 <= child < nodes.size { fail :link_out_of_range(parent, child) }
+      if ranks[child] != no_rank { fail second_link(indexes, child_starts, rank, ranks[child]) }
+      ranks[child] = u32(indexes.size)
+      indexes.push(u32(child))
+    }
+  }
+
+  child_starts.push(u32(indexes.size))
+  Shape { indexes, ranks, child_starts }
+}
+
+// Says what's wrong with a link from one rank to another that has already been reached.
+fn second_link(indexes: [u32], child_starts: [u32], from: Int, to: Int) -> NotATree {
+  var ancestor = from
+  while ancestor > to { ancestor = parent_of(child_starts, ancestor) }
+  if ancestor == to { return :cycle(indexes[from], indexes[to]) }
+  :shared_child(indexes[to], indexes[parent_of(child_starts, to)], indexes[from])
+}
+
+fn parent_of(child_starts: [u32], rank: Int) -> Int {
+  child_starts.partition_point(start => start <= rank) - 1
+}
+
+// The number of nodes that the root reaches, including itself.
+pub fn Shape.size(self) -> Size { @indexes.size }
+
+// The children of the ranks a..b are the ranks child_start(a)..child_start(b).
+pub fn Shape.child_start(self, rank: Int) -> u32 { @child_starts[rank] }
+
+// Returns none if the index isn't that of a node in the tree.
+pub fn Shape.rank_at(self, index: Int) -> u32? {
+  rank = try @ranks.get(index)
+  if rank == no_rank { none } else { rank }
+}

@@ -1,0 +1,47 @@
+// Trees for the tests to work on.
+import random
+import ../shape { Node }
+
+// The label stands for a node's contents, and differs from node to node.
+pub data Labeled { label: Text, links: List<Int?> }
+
+pub Labeled is Node {
+  fn link_count(self) -> Size { @links.size }
+  fn link(self, position: Size) -> Int? { @links[position] }
+  fn set_link(edit self, position: Size, index: u32) { @links[position] = Int(index) }
+}
+
+// Makes an array from each node's children. It needn't be a tree.
+pub fn array_of(children: [List<Int>]) -> List<Labeled> {
+  List.filled_by(children.size, index => Labeled {
+    label: "n{index}",
+    links: children[index].map(child => some(child)),
+  })
+}
+
+pub fn children_of(node: Labeled) -> List<Int> { node.links.filter_map(link => link) }
+
+// `members` has the indexes of the nodes that the root reaches.
+pub data Tree { nodes: List<Labeled>, root: Int, members: List<Int> }
+
+// A node's parent is one of the `reach + 1` nodes made just before it, so a reach of 0 makes a
+// chain, and a large one a bush. The `outsiders` aren't in the tree, and their links are junk.
+pub data Recipe { seed: u32, size: u8, reach: u8, outsiders: u8 }
+
+pub fn Recipe.tree(self) -> Tree {
+  var rng = random.new(@seed)
+  size = Int(@size) + 1
+  total = size + @outsiders
+  var nodes = array_of(List.filled(total, List<Int>())), indexes = List.filled_by(total, i => i)
+  rng.shuffle(edit indexes)
+
+  for made in 1..size {
+    parent = indexes[made - 1 - rng.below(min(made, Int(@reach) + 1))]
+    if rng.chance(0.2) { nodes[parent].links.push(none) }
+    nodes[parent].links.push(indexes[made])
+  }
+
+  for index in indexes[size..] { nodes[index].links.push(rng.below(total + 4) - 2) }
+
+  Tree { nodes, root: indexes[0], members: indexes[..size].list() }
+}

@@ -1,6 +1,6 @@
 // Trees for the tests to work on.
 import random
-import ../shape { Node }
+import ../treelayout { Blocks, Node }
 
 // The label stands for a node's contents, and differs from node to node.
 pub data Labeled { label: Text, links: List<Int?> }
@@ -44,4 +44,16 @@ pub fn Recipe.tree(self) -> Tree {
   for index in indexes[size..] { nodes[index].links.push(rng.below(total + 4) - 2) }
 
   Tree { nodes, root: indexes[0], members: indexes[..size].list() }
+}
+
+// Turns any numbers into lookups that end in the tree.
+pub fn Tree.lookups(self, picks: [u8]) -> List<Int> {
+  picks.map(pick => @members[pick % @members.size])
+}
+
+// These are small, so that a small tree has many blocks, and its nodes often straddle them.
+pub data Sizes { node: u8, block: u8, offset: u8 }
+
+pub fn Sizes.blocks(self) -> Blocks {
+  Blocks { node_bytes: @node % 12 + 1, block_bytes: @block % 64 + 1, offset: @offset }
 }

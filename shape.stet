@@ -104,3 +104,25 @@ pub fn Shape.rank_at(self, index: Int) -> u32? {
   rank = try @ranks.get(index)
   if rank == no_rank { none } else { rank }
 }
+
+// The array indexes that the tree takes up, lowest first. Any layout of it fills the same ones.
+pub fn Shape.slots(self) -> List<u32> {
+  var slots = List<u32>()
+  slots.reserve_exact(@size())
+  for index, rank in @ranks {
+    if rank != no_rank { slots.push(u32(index)) }
+  }
+
+  slots
+}
+
+// Turns a new index for each rank into one for each old index. Nodes outside the tree stay put.
+pub fn Shape.new_indexes(take self, targets: [u32]) -> List<u32> {
+  var entries = take @ranks
+  for index in 0..entries.size {
+    rank = entries[index]
+    entries[index] = if rank == no_rank { u32(index) } else { targets[rank] }
+  }
+
+  entries
+}

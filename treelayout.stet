@@ -3,8 +3,10 @@
 pub module
 
 import ./blocks as cache
+import ./moves
 import ./sample { Sample }
 import ./shape as shapes { Shape }
+import ./van_emde_boas
 
 pub type ByteCount = cache.ByteCount
 
@@ -12,6 +14,74 @@ pub trait Node = shapes.Node
 pub type Blocks = cache.Blocks
 pub type NotATree = shapes.NotATree
 pub type LookupOutsideTree = sample.LookupOutsideTree
+
+pub type Report {
+  // The root's index now.
+  pub readonly root: Int,
+  // How many blocks the lookups touched in the array as it was, and how many they touch now.
+  pub readonly blocks_before: Int,
+  pub readonly blocks_after: Int,
+  // The new layout would have touched more blocks, so nothing was changed.
+  pub readonly kept_old_layout: Bool,
+  new_indexes: List<u32>,
+}
+
+// Moves the nodes of the tree at `root` into a better order, and rewrites the links to them. The
+// lookups judge the new layout, as in count_blocks, and the old one stays if it touches fewer
+// blocks. Nodes that the root doesn't reach stay where they are. A call that fails changes nothing.
+pub fn rearrange<T: Node>(edit nodes: [T], root: Int, blocks: Blocks, lookups: [Int]) -> Report
+    fails NotATree | LookupOutsideTree {
+  claim if fails { identical(nodes, old nodes) }
+  claim if succeeds { result.blocks_after <= result.blocks_before }
+  claim if succeeds and result.kept_old_layout {
+    identical(nodes, old nodes)
+      and result.root == root
+      and result.blocks_after == result.blocks_before
+  }
+
+  shape = Shape.of(nodes, root)
+  paths = Sample.of(shape, lookups)
+  targets = targets_by_rank(shape)
+
+  blocks_before = paths.blocks_touched(shape.indexes, blocks)
+  blocks_after = paths.blocks_touched(targets, blocks)
+  if blocks_after > blocks_before {
+    return Report {
+      root,
+      blocks_before,
+      blocks_after: blocks_before,
+      kept_old_layout: true,
+      new_indexes: List.filled_by(nodes.size, index => u32(index)),
+    }
+  }
+
+  new_indexes = shape.new_indexes(targets)
+  moves.move_nodes(edit nodes, new_indexes)
+  Report { root: targets[0], blocks_before, blocks_after, kept_old_layout: false, new_indexes }
+}
+
+// The index that the new layout gives each rank.
+fn targets_by_rank(shape: Shape) -> List<u32> {
+  slots = shape.slots()
+  ranks = van_emde_boas.order(shape)
+  var targets = List.filled(shape.size(), u32(0))
+  for at, rank in ranks { targets[rank] = slots[at] }
+  targets
+}
+
+// Where a node is now. Use it to repair any index that isn't a child link, such as a parent's.
+pub fn Report.new_index(self, old_index: Int) -> u32 {
+  require 0 <= old_index < @new_indexes.size
+
+  @new_indexes[old_index]
+}
+
+// Moves the items of an array that has one for each node, so that they line up again.
+pub fn Report.reorder<T>(self, edit items: [T]) {
+  require items.size == @new_indexes.size
+
+  moves.permute(edit items, @new_indexes)
+}
 
 // Returns how many blocks the lookups touch in all. Each is given as the index of the node where
 // it ends. It reads every node from the root to there, and pays once for each block among them.

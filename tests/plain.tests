@@ -25,3 +25,29 @@ pub fn blocks_touched(nodes: [Labeled], root: Int, blocks: Blocks, lookups: [Int
     Int(touched.size)
   })
 }
+
+// Spells out all that a lookup could see from a node: the contents, and every link in its order.
+pub fn outline(nodes: [Labeled], index: Int) -> Text {
+  parts =
+    nodes[index].links.map(link => if link is some(child) { outline(nodes, child) } else { "-" })
+  "{nodes[index].label}({parts.join(" ")})"
+}
+
+// The first levels of the subtree at `top`, as a list of indexes for each level.
+fn levels_from(nodes: [Labeled], top: Int, limit: Int) -> List<List<Int>> {
+  var levels = List<List<Int>>(), level: List<Int> = [top]
+  while not level.is_empty() and levels.size < limit {
+    levels.push(level)
+    level = level.flat_map(index => children_of(nodes[index]))
+  }
+
+  levels
+}
+
+pub fn van_emde_boas(nodes: [Labeled], top: Int, limit: Int) -> List<Int> {
+  levels = levels_from(nodes, top, limit)
+  if levels.size == 1 { return [top] }
+  cut = levels.size / 2
+  van_emde_boas(nodes, top, cut)
+    + levels[cut].flat_map(index => van_emde_boas(nodes, index, levels.size - cut))
+}

@@ -57,3 +57,11 @@ pub data Sizes { node: u8, block: u8, offset: u8 }
 pub fn Sizes.blocks(self) -> Blocks {
   Blocks { node_bytes: @node % 12 + 1, block_bytes: @block % 64 + 1, offset: @offset }
 }
+
+// A binary tree with every level full. Node i has the children 2i + 1 and 2i + 2.
+pub fn perfect(levels: Int) -> List<Labeled> {
+  size = (1 << levels) - 1
+  array_of(List.filled_by(size, i => [2 * i + 1, 2 * i + 2].filter(child => child < size)))
+}
+
+pub fn labels(nodes: [Labeled]) -> Text { nodes.map(node => node.label).join(" ") }

@@ -6,6 +6,7 @@ import ./blocks as cache
 import ./moves
 import ./sample { Sample }
 import ./shape as shapes { Shape }
+import ./traffic
 import ./van_emde_boas
 
 pub type ByteCount = cache.ByteCount
@@ -14,6 +15,20 @@ pub trait Node = shapes.Node
 pub type Blocks = cache.Blocks
 pub type NotATree = shapes.NotATree
 pub type LookupOutsideTree = sample.LookupOutsideTree
+
+pub type Order =
+  // Groups nodes recursively by height. This suits every block size at once.
+  | van_emde_boas
+  // Packs the busiest paths into blocks of the given size. It takes how often the node at each
+  // index was visited, and counts a node as at least as busy as its children together.
+  | by_traffic(visits: [u64])
+
+// There has to be one visit count for each node in the array.
+pub data WrongVisitCount { nodes: Int, visits: Int }
+
+WrongVisitCount is Shown {
+  fn text(self) -> Text { "there are {@visits} visit counts for {@nodes} nodes" }
+}
 
 pub type Report {
   // The root's index now.
@@ -29,8 +44,13 @@ pub type Report {
 // Moves the nodes of the tree at `root` into a better order, and rewrites the links to them. The
 // lookups judge the new layout, as in count_blocks, and the old one stays if it touches fewer
 // blocks. Nodes that the root doesn't reach stay where they are. A call that fails changes nothing.
-pub fn rearrange<T: Node>(edit nodes: [T], root: Int, blocks: Blocks, lookups: [Int]) -> Report
-    fails NotATree | LookupOutsideTree {
+pub fn rearrange<T: Node>(
+  edit nodes: [T],
+  root: Int,
+  blocks: Blocks,
+  lookups: [Int],
+  order: Order = :van_emde_boas,
+) -> Report fails NotATree | LookupOutsideTree | WrongVisitCount {
   claim if fails { identical(nodes, old nodes) }
   claim if succeeds { result.blocks_after <= result.blocks_before }
   claim if succeeds and result.kept_old_layout {
@@ -39,9 +59,13 @@ pub fn rearrange<T: Node>(edit nodes: [T], root: Int, blocks: Blocks, lookups: [
       and result.blocks_after == result.blocks_before
   }
 
+  if order is :by_traffic(visits) and visits.size != nodes.size {
+    fail WrongVisitCount { nodes: nodes.size, visits: visits.size }
+  }
+
   shape = Shape.of(nodes, root)
   paths = Sample.of(shape, lookups)
-  targets = targets_by_rank(shape)
+  targets = targets_by_rank(shape, blocks, order)
 
   blocks_before = paths.blocks_touched(shape.indexes, blocks)
   blocks_after = paths.blocks_touched(targets, blocks)
@@ -61,9 +85,13 @@ pub fn rearrange<T: Node>(edit nodes: [T], root: Int, blocks: Blocks, lookups: [
 }
 
 // The index that the new layout gives each rank.
-fn targets_by_rank(shape: Shape) -> List<u32> {
+fn targets_by_rank(shape: Shape, blocks: Blocks, order: Order) -> List<u32> {
   slots = shape.slots()
-  ranks = van_emde_boas.order(shape)
+  ranks = match order {
+    :van_emde_boas => van_emde_boas.order(shape)
+    :by_traffic(visits) => traffic.order(shape, slots, blocks, visits)
+  }
+
   var targets = List.filled(shape.size(), u32(0))
   for at, rank in ranks { targets[rank] = slots[at] }
   targets

@@ -19,12 +19,18 @@ test "any tree gets the plain version's van Emde Boas order" (recipe: Recipe) {
     == plain.van_emde_boas(tree.nodes, tree.root, nodes.size).map(index => tree.nodes[index].label)
 }
 
-test "the tree is the same, and its counts are true" (recipe: Recipe, sizes: Sizes, picks: [u8]) {
-  tree = recipe.tree()
-  blocks = sizes.blocks()
-  lookups = tree.lookups(picks)
+data Trial { recipe: Recipe, sizes: Sizes, picks: List<u8>, counts: List<u64>? }
+
+test "in either order, the tree is the same and its block counts are true" (trial: Trial) {
+  tree = trial.recipe.tree()
+  blocks = trial.sizes.blocks()
+  lookups = tree.lookups(trial.picks)
   var nodes = copy tree.nodes
-  report = rearrange(edit nodes, tree.root, blocks, lookups)
+  report = if trial.counts is some(counts) {
+    rearrange(edit nodes, tree.root, blocks, lookups, :by_traffic(tree.visits(counts)))
+  } else {
+    rearrange(edit nodes, tree.root, blocks, lookups)
+  }
 
   expect plain.outline(nodes, report.root) == plain.outline(tree.nodes, tree.root)
   for index, node in tree.nodes {

@@ -51,6 +51,15 @@ pub fn Tree.lookups(self, picks: [u8]) -> List<Int> {
   picks.map(pick => @members[pick % @members.size])
 }
 
+// Repeats any numbers to make a visit count for each node.
+pub fn Tree.visits(self, counts: [u64]) -> List<u64> {
+  List.filled_by(@nodes.size, index => if counts.is_empty() {
+    0
+  } else {
+    counts[index % counts.size]
+  })
+}
+
 // These are small, so that a small tree has many blocks, and its nodes often straddle them.
 pub data Sizes { node: u8, block: u8, offset: u8 }
 

@@ -1,0 +1,62 @@
+import ../treelayout { Blocks, WrongVisitCount, rearrange }
+import ./trees { array_of, labels, perfect }
+
+const fours = Blocks { node_bytes: 16 }
+
+test "the one busy path fills whole blocks, even if only its leaf was counted" {
+  var nodes = perfect(8), visits = List.filled(255, u64(0))
+  leaf = each(127, 200, 254)
+  visits[leaf] = 1
+  report = rearrange(edit nodes, 0, fours, [leaf], :by_traffic(visits))
+  expect report.new_index(leaf) == 7 and report.blocks_after == 2
+}
+
+test "a lookup that stops at an inner node counts for that node" {
+  var nodes = array_of([[1, 2], [3], [], []])
+  _ = rearrange(edit nodes, 0, fours, [], :by_traffic([9, 4, 5, 4]))
+  expect labels(nodes) == "n0 n2 n1 n3"
+}
+
+test "with no visits, the larger subtree comes first" {
+  var nodes = array_of([[1, 2], [], [3], []])
+  _ = rearrange(edit nodes, 0, fours, [], :by_traffic([0, 0, 0, 0]))
+  expect labels(nodes) == "n0 n2 n1 n3"
+}
+
+test "the largest counts don't overflow" {
+  most = u64.max_value()
+  var nodes = array_of([[1, 2], [], [3, 4], [], []])
+  _ = rearrange(edit nodes, 0, fours, [], :by_traffic([most, most, most, most, most]))
+  expect labels(nodes) == "n0 n2 n1 n3 n4"
+}
+
+test "twigs share blocks, and it's the quietest that is split" {
+  // The first block is a chain, from whose end hang four twigs of three nodes.
+  var children: List<List<Int>> = [[1], [2], [3], [4, 7, 10, 13]]
+  for top in 4..16 by 3 { children.append([[top + 1, top + 2], [], []]) }
+
+  var nodes = array_of(children)
+  visits: List<u64> = [0, 0, 0, 0, 1, 0, 0, 4, 0, 0, 3, 0, 0, 2, 0, 0]
+  _ = rearrange(edit nodes, 0, fours, [], :by_traffic(visits))
+  expect nodes.chunks(4).map(block => labels(block))
+    == ["n0 n1 n2 n3", "n7 n8 n9 n4", "n10 n11 n12 n5", "n13 n14 n15 n6"]
+}
+
+test "the old layout stays if the counts mislead" {
+  before = array_of([[1, 2], [], []])
+  var nodes = copy before
+  report = rearrange(edit nodes, 0, Blocks { node_bytes: 32 }, [1], :by_traffic([9, 0, 9]))
+  expect report.kept_old_layout and nodes == before
+}
+
+test "too few or too many visit counts are refused" {
+  var nodes = array_of([[], [0]])
+  visits = List.filled(each(0, 1, 3), u64(1))
+  expect rearrange(edit nodes, 1, fours, [], :by_traffic(visits)) fails WrongVisitCount {
+    nodes: 2,
+    ..,
+  }
+
+  expect labels(nodes) == "n0 n1"
+  expect "{WrongVisitCount { nodes: 2, visits: 3 }}" == "there are 3 visit counts for 2 nodes"
+}

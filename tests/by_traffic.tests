@@ -1,5 +1,6 @@
 import ../treelayout { Blocks, WrongVisitCount, rearrange }
-import ./trees { array_of, labels, perfect }
+import ./plain
+import ./trees { Recipe, Sizes, array_of, labels, perfect }
 
 const fours = Blocks { node_bytes: 16 }
 
@@ -59,4 +60,17 @@ test "too few or too many visit counts are refused" {
 
   expect labels(nodes) == "n0 n1"
   expect "{WrongVisitCount { nodes: 2, visits: 3 }}" == "there are 3 visit counts for 2 nodes"
+}
+
+test "any tree is packed as the plain version packs it" (
+  recipe: Recipe,
+  sizes: Sizes,
+  counts: [u8],
+) {
+  tree = recipe.tree()
+  visits = tree.visits(counts.map(count => u64(count)))
+  var nodes = copy tree.nodes
+  _ = rearrange(edit nodes, tree.root, sizes.blocks(), [], :by_traffic(visits))
+  expect tree.members.sorted().map(index => nodes[index].label)
+    == plain.by_traffic(tree.nodes, tree.root, sizes.blocks(), visits).map(index => "n{index}")
 }

@@ -51,3 +51,62 @@ pub fn van_emde_boas(nodes: [Labeled], top: Int, limit: Int) -> List<Int> {
   van_emde_boas(nodes, top, cut)
     + levels[cut].flat_map(index => van_emde_boas(nodes, index, levels.size - cut))
 }
+
+// A node's traffic, and the size of its subtree.
+fn weight(nodes: [Labeled], visits: [u64], index: Int) -> (Int, Int) {
+  below = children_of(nodes[index]).map(child => weight(nodes, visits, child))
+  (max(Int(visits[index]), below.sum(child => child.0)), 1 + below.sum(child => child.1))
+}
+
+// Returns the tree's indexes in their new order. The counts have to be small.
+pub fn by_traffic(nodes: [Labeled], root: Int, blocks: Blocks, visits: [u64]) -> List<Int> {
+  members = levels_from(nodes, root, nodes.size).flatten()
+  weights = Map.of(members, index => (index, weight(nodes, visits, index)))
+  busiest_first = members.sorted_by(index => (-weights[index].0, -weights[index].1))
+  slots = members.sorted()
+  rooms = slots
+    .chunks_by(slot => (blocks.offset + slot * blocks.node_bytes) / blocks.block_bytes)
+    .map(block => Int(block.size))
+
+  var packed = List<List<Int>>(), twigs = List<Int>(), waiting: List<Int> = [root]
+  while waiting.pop() is some(top) {
+    if weights[top].1 < rooms[packed.size] {
+      twigs.push(top)
+      continue
+    }
+
+    (block, left_out) = grow(nodes, busiest_first, top, rooms[packed.size])
+    packed.push(block)
+    waiting.append(left_out.reversed())
+  }
+
+  waiting = twigs.sorted_by(twig => -weights[twig].0).reversed()
+  while waiting.pop() is some(top) {
+    free = List.filled_by(packed.size, at => rooms[at] - packed[at].size)
+    var at = free.find_min_by(room => -room) else panic("the root filled a block")
+    if free[at] < weights[top].1 and packed.size < rooms.size {
+      at = packed.size
+      packed.push([])
+    }
+
+    (part, left_out) = grow(nodes, busiest_first, top, rooms[at] - packed[at].size)
+    packed[at].append(part)
+    waiting.append(left_out.reversed())
+  }
+
+  packed.flatten()
+}
+
+// Takes up to `room` nodes from the top of a subtree. Returns them, and the children left out.
+fn grow(nodes: [Labeled], busiest_first: [Int], top: Int, room: Int) -> (List<Int>, List<Int>) {
+  var taken = List<Int>(), offered: List<Int> = [top]
+  while taken.size < room and not offered.is_empty() {
+    next = offered.remove(0)
+    taken.push(next)
+    offered = (offered + children_of(nodes[next])).sorted_by(
+      index => busiest_first.find(index) else panic("it's a member")
+    )
+  }
+
+  (taken, offered)
+}

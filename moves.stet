@@ -26,11 +26,40 @@ fn relink<T: Node>(edit node: T, new_indexes: [u32]) {
 // sweep settles at least half of what's left.
 pub fn permute<T>(edit items: [T], new_indexes: [u32]) {
   require new_indexes.size == items.size
+  claim every index, home in new_indexes {
+    home < items.size and identical(items[home], (old items)[index])
+  }
 
+  // Where each of the original items is now.
+  spec var places = range_list(0, items.size)
   var homes = new_indexes.list(), unsettled = List.filled_by(items.size, index => u32(index))
   while not unsettled.is_empty() {
+    invariant places.size == items.size and homes.size == items.size
+    invariant every origin, place in places {
+      0 <= place < items.size
+        and homes[place] == new_indexes[origin]
+        and identical(items[place], (old items)[origin])
+    }
+
+    invariant every place, home in homes {
+      home == place or any k in 0..unsettled.size { unsettled[k] == place }
+    }
+
     var left = 0
     for at in 0..unsettled.size {
+      invariant places.size == items.size and homes.size == items.size
+      invariant every origin, place in places {
+        0 <= place < items.size
+          and homes[place] == new_indexes[origin]
+          and identical(items[place], (old items)[origin])
+      }
+
+      invariant 0 <= left <= at
+      invariant every place, home in homes {
+        home == place
+          or any k in 0..unsettled.size { (k < left or k >= at) and unsettled[k] == place }
+      }
+
       if unsettled.get(at + prefetch_distance) is some(later) {
         items.prefetch(homes[later])
         homes.prefetch(homes[later])
@@ -42,6 +71,14 @@ pub fn permute<T>(edit items: [T], new_indexes: [u32]) {
       if homes[home] == home { panic("no two items have the same new index") }
       items.swap(index, home)
       homes.swap(index, home)
+      spec places = places.map(place => if place == index {
+        Int(home)
+      } else if place == home {
+        Int(index)
+      } else {
+        place
+      })
+
       unsettled[left] = index
       left += 1
     }

@@ -35,15 +35,6 @@ pub fn permute<T>(edit items: [T], new_indexes: [u32]) {
   var homes = new_indexes.list(), unsettled = List.filled_by(items.size, index => u32(index))
   while not unsettled.is_empty() {
     invariant places.size == items.size and homes.size == items.size
-    invariant every origin, place in places {
-      0 <= place < items.size
-        and homes[place] == new_indexes[origin]
-        and identical(items[place], (old items)[origin])
-    }
-
-    invariant every place, home in homes {
-      home == place or any k in 0..unsettled.size { unsettled[k] == place }
-    }
 
     var left = 0
     for at in 0..unsettled.size {

@@ -10,13 +10,13 @@ const no_rank: u32 = 0xffff_ffff
 // empty or holds the array index of a child.
 pub trait Node {
   // The number of links, including empty ones.
-  link_count(self) -> Size
+  link_count(self) -> Size uses nothing
 
   // The index that a link holds, or none if it's empty. The position is below link_count.
-  link(self, position: Size) -> Int?
+  link(self, position: Size) -> Int? uses nothing
 
   // Makes a link hold another index, and changes nothing else. It's never given an empty link.
-  set_link(edit self, position: Size, index: u32)
+  set_link(edit self, position: Size, index: u32) uses nothing
 }
 
 // Why an array isn't a tree. Each node is named by its index.
@@ -53,6 +53,16 @@ pub type Shape {
 
 // Breadth-first order says which nodes come next, so their cache misses can overlap.
 pub fn Shape.of<T: Node>(nodes: [T], root: Int) -> Shape fails NotATree {
+  // What's accepted is a tree. Each link leads to a later rank, so there's no cycle, and no two
+  // links lead to the same node.
+  claim if succeeds {
+    result.indexes.size > 0
+      and result.indexes[0] == root
+      and ranks_match(result.indexes, result.ranks)
+      and result.ranks.size == nodes.size
+      and links_form_tree(nodes, result.indexes, result.ranks, result.indexes.size, 0)
+  }
+
   if nodes.size > no_rank { fail :too_many_nodes }
   if not 0 <= root < nodes.size { fail :root_out_of_range(root) }
 
@@ -63,15 +73,26 @@ pub fn Shape.of<T: Node>(nodes: [T], root: Int) -> Shape fails NotATree {
   indexes.push(u32(root))
 
   for rank in 0..nodes.size {
+    invariant ranks.size == nodes.size and indexes.size > 0 and indexes[0] == root
+    invariant ranks_match(indexes, ranks)
+    invariant rank <= indexes.size <= nodes.size
+    invariant links_form_tree(nodes, indexes, ranks, rank, 0)
+
     parent = indexes.get(rank) else break
     if indexes.get(rank + prefetch_distance) is some(later) { nodes.prefetch(later) }
     child_starts.push(u32(indexes.size))
 
     node = nodes[parent]
     for position in 0..node.link_count() {
+      invariant ranks.size == nodes.size and indexes.size > 0 and indexes[0] == root
+      invariant ranks_match(indexes, ranks)
+      invariant rank < indexes.size <= nodes.size and indexes[rank] == parent
+      invariant links_form_tree(nodes, indexes, ranks, rank, position)
+
       child = node.link(position) else continue
       if not 0 <= child < nodes.size { fail :link_out_of_range(parent, child) }
       if ranks[child] != no_rank { fail second_link(indexes, child_starts, rank, ranks[child]) }
+      proof pigeonhole_in_range(indexes + [u32(child)], index => Int(index), 0, nodes.size)
       ranks[child] = u32(indexes.size)
       indexes.push(u32(child))
     }
@@ -125,4 +146,44 @@ pub fn Shape.new_indexes(take self, targets: [u32]) -> List<u32> {
   }
 
   entries
+}
+
+// The claims above are written in terms of these definitions.
+
+spec fn ranks_match(indexes: [u32], ranks: [u32]) -> Bool {
+  every rank, index in indexes { index < ranks.size and ranks[index] == rank }
+}
+
+// Looks at the links of the first `done` ranks, and at the first `more` links of the next.
+spec fn links_form_tree<T: Node>(
+  nodes: [T],
+  indexes: [u32],
+  ranks: [u32],
+  done: Int,
+  more: Int,
+) -> Bool {
+  every rank, parent in indexes {
+    every position in 0..nodes[parent].link_count() {
+      if (rank, position) < (done, more) and nodes[parent].link(position) is some(child) {
+        0 <= child < nodes.size
+          and rank < ranks[child] < indexes.size
+          and indexes[ranks[child]] == child
+          and not is_linked_earlier(nodes, indexes, child, rank, position)
+      }
+    }
+  }
+}
+
+spec fn is_linked_earlier<T: Node>(
+  nodes: [T],
+  indexes: [u32],
+  child: Int,
+  rank: Int,
+  position: Int,
+) -> Bool {
+  any other_rank, other in indexes {
+    any other_position in 0..nodes[other].link_count() {
+      (other_rank, other_position) < (rank, position) and nodes[other].link(other_position) == child
+    }
+  }
 }

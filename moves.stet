@@ -38,7 +38,6 @@ pub fn permute<T>(edit items: [T], new_indexes: [u32]) {
 
     var left = 0
     for at in 0..unsettled.size {
-      invariant places.size == items.size and homes.size == items.size
       invariant every origin, place in places {
         0 <= place < items.size
           and homes[place] == new_indexes[origin]

@@ -16,3 +16,17 @@
 4. Every real tree is accepted, however deep, wide or lopsided it is.
 5. My sample lookups never touch more blocks than they did: if they would, the old layout stays.
 6. The block counts that I'm given are the true ones, for the array as it was and as it now is.
+
+## Other rules
+- If the two layouts touch equally many blocks, the new one is taken.
+- In a new layout, the root has the lowest of the tree's indexes. So where the root is at 0, a link
+  of 0 can mean "no child".
+- Van Emde Boas order cuts each piece at half its own height, and the top gets the smaller half.
+- By traffic, a node counts as at least as busy as its children together. Of two equally busy
+  subtrees, the larger comes first, and then the one that's higher up or further left. Counts are
+  compared as floats, so above 2^53 close ones may tie.
+- Traffic packing is greedy, and adds no padding, so it may not be the best layout possible.
+  Subtrees that are smaller than a block go last and share blocks, and the quietest may be split.
+- If a tree has several faults, the refusal names the first that a breadth-first walk meets.
+- A node or a block may have from 1 to 2^30 bytes. Another size, an index outside the array given to
+  `new_index`, or an array of another length given to `reorder` is the caller's bug, and panics.

@@ -1,0 +1,100 @@
+// Times the package's calls on a large search tree, a large decision tree and a forest of small
+// ones. Name any of `search`, `decision` and `forest` to run only those. The times go to standard
+// error, and a digest of the answers to standard output, so that two builds can be compared.
+import io
+import random
+import treelayout { Blocks, ByteCount, Node, Order }
+import ../demo/search_tree { Entry, SearchTree, entry_bytes }
+import ./decision_tree { Decision, decision_bytes }
+
+// A tree whose root is at index 0.
+type Tree<T> { nodes: List<T>, lookups: List<Int>, visits: List<u64> }
+
+table Layout    | block_bytes: ByteCount {
+  van_emde_boas | 64
+  lines         | 64
+  pages         | 4096
+}
+
+fn search_tree(edit rng: random.Rng, size: Size, lookup_count: Size) -> Tree<Entry> {
+  var keys = List.filled_by(size, _ => rng.below(1 << 60))
+  tree = SearchTree.of(keys)
+
+  // The kth most popular key is drawn about 1/k as often as the first.
+  rng.shuffle(edit keys)
+  queries = List.filled_by(
+    2 * lookup_count,
+    _ => keys[F64(size).pow(rng.float()).to_int_clamped(1, size) - 1],
+  )
+
+  lookups = queries[..lookup_count].map(key => tree.search(key))
+  visits = tree.count_visits(queries[lookup_count..])
+  Tree { nodes: tree.entries, lookups, visits }
+}
+
+fn lopsided_tree(edit rng: random.Rng, size: Size, lookup_count: Size) -> Tree<Decision> {
+  nodes = decision_tree.grow(edit rng, size)
+  lookups = List.filled_by(lookup_count, _ => decision_tree.draw_lookup(edit rng, nodes, _ => {}))
+  var visits = List.filled(nodes.size, u64(0))
+  for _ in 0..lookup_count {
+    _ = decision_tree.draw_lookup(edit rng, nodes, index => { visits[index] += 1 })
+  }
+
+  Tree { nodes, lookups, visits }
+}
+
+fn mix(digest: u64, number: Int) -> u64 {
+  (digest.rotate_left(5) ^ u64.wrap(number)) *% 0x9e37_79b9_7f4a_7c15
+}
+
+fn time_layout<T: Node + Copy>(name: Str, trees: [Tree<T>], node_bytes: ByteCount, layout: Layout) {
+  blocks = Blocks { node_bytes, block_bytes: layout.block_bytes }
+  var rearranging = 0s, reordering = 0s, before = 0, after = 0, digest: u64 = 0
+  for tree in trees {
+    var nodes = copy tree.nodes, values = List.filled_by(nodes.size, index => index)
+    order: Order = if layout is :van_emde_boas { :van_emde_boas } else { :by_traffic(tree.visits) }
+
+    start = Clock.monotonic()
+    report = treelayout.rearrange(edit nodes, 0, blocks, tree.lookups, order)
+    middle = Clock.monotonic()
+    report.reorder(edit values)
+    reordering += Clock.monotonic() - middle
+    rearranging += middle - start
+
+    before += report.blocks_before
+    after += report.blocks_after
+    digest = mix(digest, report.root)
+    for index, node in nodes {
+      digest = mix(mix(digest, values[index]), report.new_index(index))
+      for position in 0..node.link_count() { digest = mix(digest, node.link(position) else -1) }
+    }
+  }
+
+  title = "{name}, {layout.name}:".pad_end(25)
+  Console.print("{title}{before} -> {after} blocks, digest {digest.hex(16)}")
+  io.print_error("{title}{rearranging.ms()} ms, and {reordering.ms()} ms to reorder")
+}
+
+fn is_wanted(name: Str) -> Bool {
+  Env.args().is_empty() or Env.args().any(word => word == name)
+}
+
+fn main() {
+  if is_wanted("search") {
+    var rng = random.new(1)
+    trees = [search_tree(edit rng, 10_000_000, 1_000_000)]
+    for layout in Layout.all { time_layout("search", trees, entry_bytes, layout) }
+  }
+
+  if is_wanted("decision") {
+    var rng = random.new(2)
+    trees = [lopsided_tree(edit rng, 5_000_000, 1_000_000)]
+    for layout in Layout.all { time_layout("decision", trees, decision_bytes, layout) }
+  }
+
+  if is_wanted("forest") {
+    var rng = random.new(3)
+    trees = List.filled_by(2000, _ => lopsided_tree(edit rng, 2000, 500))
+    for layout in Layout.all { time_layout("forest", trees, decision_bytes, layout) }
+  }
+}

@@ -8,6 +8,7 @@ import ./sample { Sample }
 import ./shape as shapes { Shape }
 import ./traffic
 import ./van_emde_boas
+import ./work { usual_grain }
 
 pub type ByteCount = cache.ByteCount
 
@@ -82,7 +83,7 @@ pub fn rearrange<T: Node>(
   }
 
   new_indexes = shape.new_indexes(targets)
-  moves.move_nodes(edit nodes, new_indexes)
+  moves.move_nodes(edit nodes, new_indexes, usual_grain)
   Report { root: targets[0], blocks_before, blocks_after, kept_old_layout: false, new_indexes }
 }
 
@@ -110,7 +111,7 @@ pub fn Report.new_index(self, old_index: Int) -> u32 {
 pub fn Report.reorder<T>(self, edit items: [T]) {
   require items.size == @new_indexes.size
 
-  moves.permute(edit items, @new_indexes)
+  moves.permute(edit items, @new_indexes, usual_grain)
 }
 
 // Returns how many blocks the lookups touch in all. Each is given as the index of the node where

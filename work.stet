@@ -1,0 +1,20 @@
+// How work is shared among cores. No answer depends on any of this.
+import parallel
+
+// How many items ahead a loop asks for memory that it will read at random.
+pub const prefetch_distance = 48
+
+// About how many nodes make one job for a core. Tests pass a tiny one, so that small trees take the
+// same paths as large ones.
+pub type Grain = Int where 1 <= it <= 1 << 20
+
+pub const usual_grain: Grain = 1 << 16
+
+// Some work costs more in all for each part that it's cut into, so it only gets a few.
+pub fn part_count(size: Size, grain: Grain) -> Size {
+  if size > grain { 4 } else { 1 }
+}
+
+pub inline fn map<T, U>(items: [T], grain: Grain, f: pure fn(T) -> U) -> List<U> {
+  if items.size > grain { parallel.map(items, f) } else { items.map(f) }
+}

@@ -13,11 +13,26 @@ pub data Blocks {
 }
 
 // The block that has the first byte of the node at an index.
-internal fn Blocks.first_of(self, index: u32) -> Int {
-  (Int(index) * @node_bytes + @offset % @block_bytes) / @block_bytes
-}
+internal inline fn Blocks.first_of(self, index: u32) -> Int { @block_at(@address_of(index)) }
 
 // The block that has its last byte.
-internal fn Blocks.last_of(self, index: u32) -> Int {
-  ((Int(index) + 1) * @node_bytes + @offset % @block_bytes - 1) / @block_bytes
+internal inline fn Blocks.last_of(self, index: u32) -> Int {
+  @block_at(@address_of(index) + @node_bytes - 1)
+}
+
+// Whether its first byte is also the first of a block.
+internal fn Blocks.starts_block(self, index: u32) -> Bool { @address_of(index) % @block_bytes == 0 }
+
+// Addresses count from the start of the array's first block.
+inline fn Blocks.address_of(self, index: u32) -> Int {
+  Int(index) * @node_bytes + @offset % @block_bytes
+}
+
+// A block's size is nearly always a power of two, which needs no division.
+inline fn Blocks.block_at(self, address: Int) -> Int {
+  if @block_bytes.is_power_of_two() {
+    address >> @block_bytes.trailing_zeros()
+  } else {
+    address / @block_bytes
+  }
 }

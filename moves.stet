@@ -53,7 +53,7 @@ pub fn permute<T>(edit items: [T], new_indexes: [u32], grain: Grain) {
     home < items.size and identical(items[home], (old items)[index])
   }
 
-  var homes = work.map(new_indexes, grain, home => home)
+  var homes = work.filled_by(items.size, grain, index => new_indexes[index])
   settle_in_parts(edit items, edit homes, 0, work.part_count(items.size, grain))
 }
 

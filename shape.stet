@@ -1,7 +1,6 @@
 // Checks that an array holds a tree, and records its shape in a form that's quick to walk.
-
-// How many nodes ahead a loop asks for memory that it will read at random.
-pub const prefetch_distance = 16
+import masks
+import ./work { prefetch_distance }
 
 // Indexes are stored in 32 bits, and this one is kept to mean "no node".
 const no_rank: u32 = 0xffff_ffff
@@ -43,6 +42,7 @@ NotATree is Shown {
 // A node's rank is its place in breadth-first order. So the root has rank 0, a child comes after
 // its parent, and the children of any run of ranks are themselves a run of ranks.
 pub type Shape {
+  pub readonly array_size: Size,
   // The array index of each rank.
   pub readonly indexes: List<u32>,
   // The rank at each array index, or no_rank if the root doesn't reach it.
@@ -99,7 +99,7 @@ pub fn Shape.of<T: Node>(nodes: [T], root: Int) -> Shape fails NotATree {
   }
 
   child_starts.push(u32(indexes.size))
-  Shape { indexes, ranks, child_starts }
+  Shape { array_size: nodes.size, indexes, ranks, child_starts }
 }
 
 // Says what's wrong with a link from one rank to another that has already been reached.
@@ -119,6 +119,24 @@ pub fn Shape.size(self) -> Size { @indexes.size }
 
 // The children of the ranks a..b are the ranks child_start(a)..child_start(b).
 pub fn Shape.child_start(self, rank: Int) -> u32 { @child_starts[rank] }
+
+// Whether there's a node of the tree at an index.
+pub fn Shape.has(self, index: Int) -> Bool { @rank_at(index) is not none }
+
+// Returns the rank of a node's parent plus one, or 0 for the root. It searches down from `limit`,
+// which mustn't be less than the answer.
+pub inline fn Shape.ranks_up_to_parent(self, rank: u32, limit: Size) -> Size {
+  var count = limit
+  while count >= 32 {
+    starts = @child_starts[count - 32..count]
+    later = masks.bitmask_x32(lane => starts[lane] > rank).count_ones()
+    if later < 32 { return count - later }
+    count -= 32
+  }
+
+  while count > 0 and @child_starts[count - 1] > rank { count -= 1 }
+  count
+}
 
 // Returns none if the index isn't that of a node in the tree.
 pub fn Shape.rank_at(self, index: Int) -> u32? {

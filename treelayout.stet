@@ -67,11 +67,14 @@ pub fn rearrange<T: Node>(
   }
 
   shape = Shape.of(nodes, root)
-  paths = Sample.of(shape, lookups)
+  sample.check_lookups(shape, lookups)
+  var paths = Sample.of(shape, lookups, usual_grain)
   targets = targets_by_rank(shape, blocks, order)
 
-  blocks_before = paths.blocks_touched(shape.indexes, blocks)
-  blocks_after = paths.blocks_touched(targets, blocks)
+  blocks_before = paths.blocks_touched(nodes.size, blocks)
+  new_indexes = shape.new_indexes(targets)
+  paths.move_to(new_indexes, usual_grain)
+  blocks_after = paths.blocks_touched(nodes.size, blocks)
   if blocks_after > blocks_before {
     return Report {
       root,
@@ -82,7 +85,6 @@ pub fn rearrange<T: Node>(
     }
   }
 
-  new_indexes = shape.new_indexes(targets)
   moves.move_nodes(edit nodes, new_indexes, usual_grain)
   Report { root: targets[0], blocks_before, blocks_after, kept_old_layout: false, new_indexes }
 }
@@ -119,5 +121,6 @@ pub fn Report.reorder<T>(self, edit items: [T]) {
 pub fn count_blocks<T: Node>(nodes: [T], root: Int, blocks: Blocks, lookups: [Int]) -> Int
     fails NotATree | LookupOutsideTree {
   shape = Shape.of(nodes, root)
-  Sample.of(shape, lookups).blocks_touched(shape.indexes, blocks)
+  sample.check_lookups(shape, lookups)
+  Sample.of(shape, lookups, usual_grain).blocks_touched(nodes.size, blocks)
 }

@@ -15,6 +15,7 @@ pub fn part_count(size: Size, grain: Grain) -> Size {
   if size > grain { 4 } else { 1 }
 }
 
-pub inline fn map<T, U>(items: [T], grain: Grain, f: pure fn(T) -> U) -> List<U> {
-  if items.size > grain { parallel.map(items, f) } else { items.map(f) }
+// Like List.filled_by, on all cores if there are more than `grain` items.
+pub inline fn filled_by<T>(size: Size, grain: Grain, item: pure fn(Int) -> T) -> List<T> {
+  if size > grain { parallel.filled_by(size, item) } else { List.filled_by(size, item) }
 }

@@ -1,0 +1,58 @@
+// A set of array indexes, with a bit for each. It's small enough to stay in a core's cache when a
+// table of numbers wouldn't.
+import parallel
+import ./work { Grain }
+
+pub type IndexSet { pub readonly words: List<u64> }
+
+// An empty set that can hold the indexes below `limit`.
+pub fn IndexSet.new(limit: Size) -> IndexSet {
+  IndexSet { words: List.filled(limit / 64 + 1, u64(0)) }
+}
+
+pub fn IndexSet.of(indexes: [u32], limit: Size, grain: Grain) -> IndexSet {
+  of_parts(indexes, limit, work.part_count(indexes.size, grain))
+}
+
+fn of_parts(indexes: [u32], limit: Size, parts: Size) -> IndexSet {
+  if parts <= 1 {
+    var set = IndexSet.new(limit)
+    for index in indexes { set.add(index) }
+    return set
+  }
+
+  half = indexes.size / 2
+  var sets = parallel.both_complete(
+    () => of_parts(indexes[..half], limit, parts / 2),
+    () => of_parts(indexes[half..], limit, parts / 2),
+  )
+
+  for at, word in sets.1.words { sets.0.words[at] |= word }
+  take sets.0
+}
+
+pub inline fn IndexSet.add(edit self, index: u32) { @words[index / 64] |= u64(1) << (index % 64) }
+
+pub inline fn IndexSet.has(self, index: u32) -> Bool {
+  (@words[index / 64] >> (index % 64)) & 1 == 1
+}
+
+pub simd fn IndexSet.count(self) -> Int { @words.sum(word => word.count_ones()) }
+
+// Says at once how many of a set's indexes are below any other.
+pub type Numbering { pub readonly count: u32, words: [u64], counts_below: List<u32> }
+
+pub simd fn IndexSet.numbering(self) -> Numbering {
+  var counts_below = List.filled(@words.size, u32(0)), count: u32 = 0
+  for at, word in @words {
+    counts_below[at] = count
+    count += u32(word.count_ones())
+  }
+
+  Numbering { count, words: @words, counts_below }
+}
+
+pub inline fn Numbering.count_below(self, index: u32) -> Int {
+  lower_bits = (u64(1) << (index % 64)) - 1
+  @counts_below[index / 64] + (@words[index / 64] & lower_bits).count_ones()
+}

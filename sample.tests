@@ -1,0 +1,15 @@
+import ./tests/plain
+import ./tests/trees { Recipe, Sizes }
+
+test "lookups cost the same in batches of any size" (
+  recipe: Recipe,
+  sizes: Sizes,
+  picks: [u8],
+  batch: u8,
+) {
+  tree = recipe.tree()
+  lookups = tree.lookups(picks)
+  paths = Sample.of(Shape.of(tree.nodes, tree.root), lookups, 7, batch % 8 + 1)
+  expect paths.blocks_touched(tree.nodes.size, sizes.blocks())
+    == plain.blocks_touched(tree.nodes, tree.root, sizes.blocks(), lookups)
+}

@@ -1,7 +1,7 @@
 // Moves nodes to new indexes in their own array, and repairs the links between them.
 import masks
 import parallel
-import ./shape { Node }
+import ./faults { Node }
 import ./strays
 import ./work { Grain, prefetch_distance }
 

@@ -1,43 +1,9 @@
 // Checks that an array holds a tree, and records its shape in a form that's quick to walk.
 import masks
-import ./work { prefetch_distance }
-
-// Indexes are stored in 32 bits, and this one is kept to mean "no node".
-const no_rank: u32 = 0xffff_ffff
-
-// What the package needs to know about your nodes. A node has a row of links, each of which is
-// empty or holds the array index of a child.
-pub trait Node {
-  // The number of links, including empty ones.
-  link_count(self) -> Size uses nothing
-
-  // The index that a link holds, or none if it's empty. The position is below link_count.
-  link(self, position: Size) -> Int? uses nothing
-
-  // Makes a link hold another index, and changes nothing else. It's never given an empty link.
-  set_link(edit self, position: Size, index: u32) uses nothing
-}
-
-// Why an array isn't a tree. Each node is named by its index.
-pub type NotATree =
-  | too_many_nodes
-  | root_out_of_range(root: Int)
-  | link_out_of_range(parent: Int, child: Int)
-  | cycle(parent: Int, ancestor: Int)
-  | shared_child(child: Int, first_parent: Int, second_parent: Int)
-
-NotATree is Shown {
-  fn text(self) -> Text {
-    match self {
-      :too_many_nodes => "the array has more than {no_rank} nodes"
-      :root_out_of_range(root) => "the root, {root}, is outside the array"
-      :link_out_of_range(parent, child) => "node {parent} links to {child}, outside the array"
-      :cycle(parent, ancestor) => "node {parent} links back to node {ancestor}, making a cycle"
-      :shared_child(child, first, second) =>
-        "node {child} is a child of node {first}, and again of node {second}"
-    }
-  }
-}
+import parallel
+import ./index_set { IndexSet }
+import ./faults { Node, NotATree, no_rank }
+import ./work { Grain, prefetch_distance, usual_grain }
 
 // A node's rank is its place in breadth-first order. So the root has rank 0, a child comes after
 // its parent, and the children of any run of ranks are themselves a run of ranks.
@@ -45,73 +11,144 @@ pub type Shape {
   pub readonly array_size: Size,
   // The array index of each rank.
   pub readonly indexes: List<u32>,
-  // The rank at each array index, or no_rank if the root doesn't reach it.
-  ranks: List<u32>,
-  // Where each rank's children start, and then one more entry for where the last rank's end.
-  child_starts: List<u32>,
+  // The same indexes, as a set. Any layout of the tree fills just these.
+  pub readonly slots: IndexSet,
+  // Where each rank's children start, and then one more entry for where the last rank's end. So the
+  // children of the ranks a..b are the ranks child_starts[a]..child_starts[b].
+  pub readonly child_starts: List<u32>,
 }
 
-// Breadth-first order says which nodes come next, so their cache misses can overlap.
-pub fn Shape.of<T: Node>(nodes: [T], root: Int) -> Shape fails NotATree {
-  // What's accepted is a tree. Each link leads to a later rank, so there's no cycle, and no two
-  // links lead to the same node.
-  claim if succeeds {
-    result.indexes.size > 0
-      and result.indexes[0] == root
-      and ranks_match(result.indexes, result.ranks)
-      and result.ranks.size == nodes.size
-      and links_form_tree(nodes, result.indexes, result.ranks, result.indexes.size, 0)
+pub fn Shape.of<T: Node>(nodes: [T], root: Int, grain: Grain = usual_grain) -> Shape
+    fails NotATree {
+  // What's accepted is a tree, as the plain walk is proved to judge it.
+  tested claim succeeds == (faults.walk(nodes, root) succeeds)
+  tested claim if succeeds { result.indexes == faults.walk(nodes, root).indexes }
+
+  if read_tree(nodes, root, grain) is some(shape) { return shape }
+  _ = faults.walk(nodes, root)
+  panic("the plain walk finds a fault too")
+}
+
+// Follows every link without asking whether its node has been seen, so that cores share no marks.
+// It's a tree if that comes to an end and no index came up twice.
+fn read_tree<T: Node>(nodes: [T], root: Int, grain: Grain) -> Shape? {
+  if nodes.size > no_rank or not 0 <= root < nodes.size { return none }
+
+  var indexes = work.zeros(nodes.size, grain), child_starts = work.zeros(nodes.size + 1, grain)
+  indexes[0] = u32(root)
+
+  share = grain.ceil_div(readers_in_round)
+  var readers = List.filled(if nodes.size > grain { readers_in_round } else { 1 }, Reader {})
+  var done: Size = 0, found: Size = 1
+  while done < found {
+    end = min(found, done + share * readers.size)
+    found += try read_round(
+      edit readers,
+      share,
+      nodes,
+      indexes[..found][done..end],
+      edit child_starts[done..end],
+      edit indexes[found..],
+    )
+    done = end
   }
 
-  if nodes.size > no_rank { fail :too_many_nodes }
-  if not 0 <= root < nodes.size { fail :root_out_of_range(root) }
+  indexes.truncate(found)
+  child_starts.truncate(found + 1)
+  child_starts[found] = u32(found)
+  slots = IndexSet.of(indexes, nodes.size, grain)
+  if slots.count() != found { return none }
+  Shape { array_size: nodes.size, indexes, slots, child_starts }
+}
 
-  var ranks = List.filled(nodes.size, no_rank), indexes = List<u32>(), child_starts = List<u32>()
-  indexes.reserve_exact(nodes.size)
-  child_starts.reserve_exact(nodes.size + 1)
-  ranks[root] = 0
-  indexes.push(u32(root))
+const readers_in_round = 16
 
-  for rank in 0..nodes.size {
-    invariant ranks.size == nodes.size and indexes.size > 0 and indexes[0] == root
-    invariant ranks_match(indexes, ranks)
-    invariant rank <= indexes.size <= nodes.size
-    invariant links_form_tree(nodes, indexes, ranks, rank, 0)
+// Lists the parents' children in `unfilled`, which is the rest of the list of indexes. Returns how
+// many there are, or none if a link leaves the array, or there are more children than it has nodes.
+fn read_round<T: Node>(
+  edit readers: [Reader],
+  share: Size,
+  nodes: [T],
+  parents: [u32],
+  edit child_starts: [u32],
+  edit unfilled: [u32],
+) -> Size? {
+  room = unfilled.size
+  first_rank = nodes.size - room
+  if parents.size <= share {
+    edit reader = readers[0]
+    count = try reader.read(nodes, parents, edit child_starts, room)
+    unfilled[..count].copy_from(reader.children[..count])
+    add_to_each(edit child_starts, u32(first_rank))
+    return count
+  }
 
-    parent = indexes.get(rank) else break
-    if indexes.get(rank + prefetch_distance) is some(later) { nodes.prefetch(later) }
-    child_starts.push(u32(indexes.size))
+  var counts = List<Size?>.filled(parents.size.ceil_div(share), none)
+  parallel.each_index(counts.size, k => {
+    counts[k] = readers[k].read(
+      nodes,
+      parents.chunk_up_to(k, share),
+      edit child_starts.chunk_up_to(k, share),
+      room,
+    )
+  })
 
-    node = nodes[parent]
-    for position in 0..node.link_count() {
-      invariant ranks.size == nodes.size and indexes.size > 0 and indexes[0] == root
-      invariant ranks_match(indexes, ranks)
-      invariant rank < indexes.size <= nodes.size and indexes[rank] == parent
-      invariant links_form_tree(nodes, indexes, ranks, rank, position)
+  var bounds: List<Int> = [0], total: Size = 0
+  for count in counts {
+    total += try count
+    bounds.push(total)
+  }
 
-      child = node.link(position) else continue
-      if not 0 <= child < nodes.size { fail :link_out_of_range(parent, child) }
-      if ranks[child] != no_rank { fail second_link(indexes, child_starts, rank, ranks[child]) }
-      proof pigeonhole_in_range(indexes + [u32(child)], index => Int(index), 0, nodes.size)
-      ranks[child] = u32(indexes.size)
-      indexes.push(u32(child))
+  if total > room { return none }
+  parallel.parts(
+    edit unfilled,
+    bounds,
+    (k, edit part) => part.copy_from(readers[k].children[..part.size]),
+  )
+  child_starts.parallel_chunks(
+    share,
+    (start, edit part) => add_to_each(edit part, u32(first_rank + bounds[start / share])),
+  )
+  total
+}
+
+simd fn add_to_each(edit numbers: [u32], amount: u32) {
+  for edit number in numbers { number += amount }
+}
+
+// Holds the children of a share of the parents, until it's known what ranks they get.
+type Reader { children: List<u32> = [] }
+
+// Whether a link is empty is hard to predict, so each is stored, and only a full one is counted.
+fn Reader.read<T: Node>(
+  edit self,
+  nodes: [T],
+  parents: [u32],
+  edit child_starts: [u32],
+  room: Size,
+) -> Size? {
+  require child_starts.size == parents.size
+
+  for parent in parents.first_items(prefetch_distance) { nodes.prefetch(parent) }
+
+  var count: Size = 0
+  for at, parent in parents {
+    if parents.get(at + prefetch_distance) is some(later) { nodes.prefetch(later) }
+    child_starts[at] = u32(count)
+
+    link_count = nodes[parent].link_count()
+    if count + link_count > @children.size { @children.grow_to(2 * (count + link_count) + 64, 0) }
+    for position in 0..link_count {
+      (child, step) = if nodes[parent].link(position) is some(index) { (index, 1) } else { (0, 0) }
+      if not 0 <= child < nodes.size { return none }
+      @children[count] = u32(child)
+      count += step
     }
+
+    if count > room { return none }
   }
 
-  child_starts.push(u32(indexes.size))
-  Shape { array_size: nodes.size, indexes, ranks, child_starts }
-}
-
-// Says what's wrong with a link from one rank to another that has already been reached.
-fn second_link(indexes: [u32], child_starts: [u32], from: Int, to: Int) -> NotATree {
-  var ancestor = from
-  while ancestor > to { ancestor = parent_of(child_starts, ancestor) }
-  if ancestor == to { return :cycle(indexes[from], indexes[to]) }
-  :shared_child(indexes[to], indexes[parent_of(child_starts, to)], indexes[from])
-}
-
-fn parent_of(child_starts: [u32], rank: Int) -> Int {
-  child_starts.partition_point(start => start <= rank) - 1
+  count
 }
 
 // The number of nodes that the root reaches, including itself.
@@ -121,7 +158,9 @@ pub fn Shape.size(self) -> Size { @indexes.size }
 pub fn Shape.child_start(self, rank: Int) -> u32 { @child_starts[rank] }
 
 // Whether there's a node of the tree at an index.
-pub fn Shape.has(self, index: Int) -> Bool { @rank_at(index) is not none }
+pub inline fn Shape.has(self, index: Int) -> Bool {
+  0 <= index < @array_size and (@size() == @array_size or @slots.has(u32(index)))
+}
 
 // Returns the rank of a node's parent plus one, or 0 for the root. It searches down from `limit`,
 // which mustn't be less than the answer.
@@ -136,72 +175,4 @@ pub inline fn Shape.ranks_up_to_parent(self, rank: u32, limit: Size) -> Size {
 
   while count > 0 and @child_starts[count - 1] > rank { count -= 1 }
   count
-}
-
-// Returns none if the index isn't that of a node in the tree.
-pub fn Shape.rank_at(self, index: Int) -> u32? {
-  rank = try @ranks.get(index)
-  if rank == no_rank { none } else { rank }
-}
-
-// The array indexes that the tree takes up, lowest first. Any layout of it fills the same ones.
-pub fn Shape.slots(self) -> List<u32> {
-  var slots = List<u32>()
-  slots.reserve_exact(@size())
-  for index, rank in @ranks {
-    if rank != no_rank { slots.push(u32(index)) }
-  }
-
-  slots
-}
-
-// Turns a new index for each rank into one for each old index. Nodes outside the tree stay put.
-pub fn Shape.new_indexes(take self, targets: [u32]) -> List<u32> {
-  var entries = take @ranks
-  for index in 0..entries.size {
-    rank = entries[index]
-    entries[index] = if rank == no_rank { u32(index) } else { targets[rank] }
-  }
-
-  entries
-}
-
-// The claims above are written in terms of these definitions.
-
-spec fn ranks_match(indexes: [u32], ranks: [u32]) -> Bool {
-  every rank, index in indexes { index < ranks.size and ranks[index] == rank }
-}
-
-// Looks at the links of the first `done` ranks, and at the first `more` links of the next.
-spec fn links_form_tree<T: Node>(
-  nodes: [T],
-  indexes: [u32],
-  ranks: [u32],
-  done: Int,
-  more: Int,
-) -> Bool {
-  every rank, parent in indexes {
-    every position in 0..nodes[parent].link_count() {
-      if (rank, position) < (done, more) and nodes[parent].link(position) is some(child) {
-        0 <= child < nodes.size
-          and rank < ranks[child] < indexes.size
-          and indexes[ranks[child]] == child
-          and not is_linked_earlier(nodes, indexes, child, rank, position)
-      }
-    }
-  }
-}
-
-spec fn is_linked_earlier<T: Node>(
-  nodes: [T],
-  indexes: [u32],
-  child: Int,
-  rank: Int,
-  position: Int,
-) -> Bool {
-  any other_rank, other in indexes {
-    any other_position in 0..nodes[other].link_count() {
-      (other_rank, other_position) < (rank, position) and nodes[other].link(other_position) == child
-    }
-  }
 }

@@ -61,11 +61,11 @@ test "of all the arrays of three nodes with two links, exactly the trees are acc
 
 test "a shape has the tree's nodes, each with its children in order" (recipe: Recipe) {
   tree = recipe.tree()
-  shape = Shape.of(tree.nodes, tree.root)
-  expect shape.size() == tree.members.size and shape.rank_at(tree.root) == 0
+  shape = Shape.of(tree.nodes, tree.root, each(1, 40, usual_grain))
+  expect shape.size() == tree.members.size and shape.indexes[0] == tree.root
   for index, node in tree.nodes {
-    expect (shape.rank_at(index) is not none) == tree.members.has(index)
-    rank = shape.rank_at(index) else continue
+    expect shape.has(index) == tree.members.has(index)
+    rank = shape.indexes.find(u32(index)) else continue
     children = shape.indexes[shape.child_start(rank)..shape.child_start(rank + 1)]
     expect shape.indexes[rank] == index and children.map(child => Int(child)) == children_of(node)
   }
@@ -75,5 +75,6 @@ test "one more link between two of a tree's nodes is refused" (recipe: Recipe, f
   var tree = recipe.tree()
   parent = tree.members[from % tree.members.size]
   tree.nodes[parent].links.push(tree.members[to % tree.members.size])
-  expect Shape.of(tree.nodes, tree.root) fails :cycle(_, _) | :shared_child(_, _, _)
+  expect Shape.of(tree.nodes, tree.root, each(1, 40, usual_grain)) fails :cycle(_, _)
+    | :shared_child(_, _, _)
 }

@@ -4,17 +4,19 @@ pub module
 
 import ./blocks as cache
 import ./moves
+import ./placement
 import ./sample { Sample }
 import ./shape as shapes { Shape }
 import ./traffic
+import ./faults
 import ./van_emde_boas
 import ./work { usual_grain }
 
 pub type ByteCount = cache.ByteCount
 
-pub trait Node = shapes.Node
+pub trait Node = faults.Node
 pub type Blocks = cache.Blocks
-pub type NotATree = shapes.NotATree
+pub type NotATree = faults.NotATree
 pub type LookupOutsideTree = sample.LookupOutsideTree
 
 pub type Order =
@@ -53,7 +55,7 @@ pub fn rearrange<T: Node>(
   order: Order = :van_emde_boas,
 ) -> Report fails NotATree | LookupOutsideTree | WrongVisitCount {
   // Only a tree is ever rearranged, and the sample lookups are never left worse off.
-  claim if succeeds { Shape.of(old nodes, root) succeeds }
+  tested claim if succeeds { faults.walk(old nodes, root) succeeds }
   claim if fails { identical(nodes, old nodes) }
   claim if succeeds { result.blocks_after <= result.blocks_before }
   claim if succeeds and result.kept_old_layout {
@@ -69,10 +71,9 @@ pub fn rearrange<T: Node>(
   shape = Shape.of(nodes, root)
   sample.check_lookups(shape, lookups)
   var paths = Sample.of(shape, lookups, usual_grain)
-  targets = targets_by_rank(shape, blocks, order)
+  new_indexes = plan(shape, blocks, order)
 
   blocks_before = paths.blocks_touched(nodes.size, blocks)
-  new_indexes = shape.new_indexes(targets)
   paths.move_to(new_indexes, usual_grain)
   blocks_after = paths.blocks_touched(nodes.size, blocks)
   if blocks_after > blocks_before {
@@ -86,20 +87,32 @@ pub fn rearrange<T: Node>(
   }
 
   moves.move_nodes(edit nodes, new_indexes, usual_grain)
-  Report { root: targets[0], blocks_before, blocks_after, kept_old_layout: false, new_indexes }
+  Report {
+    root: new_indexes[root],
+    blocks_before,
+    blocks_after,
+    kept_old_layout: false,
+    new_indexes,
+  }
 }
 
-// The index that the new layout gives each rank.
-fn targets_by_rank(shape: Shape, blocks: Blocks, order: Order) -> List<u32> {
-  slots = shape.slots()
+// The index that the new layout gives the node at each index.
+fn plan(shape: Shape, blocks: Blocks, order: Order) -> List<u32> {
   ranks = match order {
     :van_emde_boas => van_emde_boas.order(shape)
-    :by_traffic(visits) => traffic.order(shape, slots, blocks, visits)
+    :by_traffic(visits) => {
+      slots =
+        List.filled_by(shape.array_size, index => u32(index)).filter(index => shape.has(index))
+      traffic.order(shape, slots, blocks, visits)
+    }
   }
 
-  var targets = List.filled(shape.size(), u32(0))
-  for at, rank in ranks { targets[rank] = slots[at] }
-  targets
+  placement.new_indexes(
+    ranks.map(rank => shape.indexes[rank]),
+    shape.slots,
+    shape.array_size,
+    usual_grain,
+  )
 }
 
 // Where a node is now. Use it to repair any index that isn't a child link, such as a parent's.

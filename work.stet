@@ -19,3 +19,6 @@ pub fn part_count(size: Size, grain: Grain) -> Size {
 pub inline fn filled_by<T>(size: Size, grain: Grain, item: pure fn(Int) -> T) -> List<T> {
   if size > grain { parallel.filled_by(size, item) } else { List.filled_by(size, item) }
 }
+
+// Fresh memory is slow to touch for the first time, so this has all the cores do it.
+pub fn zeros(size: Size, grain: Grain) -> List<u32> { filled_by(size, grain, _ => u32(0)) }

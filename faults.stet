@@ -1,0 +1,149 @@
+// Says what counts as a tree, and finds the fault in an array that isn't one.
+import ./work { prefetch_distance }
+
+// Indexes are stored in 32 bits, and this one is kept to mean "no node".
+pub const no_rank: u32 = 0xffff_ffff
+
+// What the package needs to know about your nodes. A node has a row of links, each of which is
+// empty or holds the array index of a child.
+pub trait Node {
+  // The number of links, including empty ones.
+  link_count(self) -> Size uses nothing
+
+  // The index that a link holds, or none if it's empty. The position is below link_count.
+  link(self, position: Size) -> Int? uses nothing
+
+  // Makes a link hold another index, and changes nothing else. It's never given an empty link.
+  set_link(edit self, position: Size, index: u32) uses nothing
+}
+
+// Why an array isn't a tree. Each node is named by its index.
+pub type NotATree =
+  | too_many_nodes
+  | root_out_of_range(root: Int)
+  | link_out_of_range(parent: Int, child: Int)
+  | cycle(parent: Int, ancestor: Int)
+  | shared_child(child: Int, first_parent: Int, second_parent: Int)
+
+NotATree is Shown {
+  fn text(self) -> Text {
+    match self {
+      :too_many_nodes => "the array has more than {no_rank} nodes"
+      :root_out_of_range(root) => "the root, {root}, is outside the array"
+      :link_out_of_range(parent, child) => "node {parent} links to {child}, outside the array"
+      :cycle(parent, ancestor) => "node {parent} links back to node {ancestor}, making a cycle"
+      :shared_child(child, first, second) =>
+        "node {child} is a child of node {first}, and again of node {second}"
+    }
+  }
+}
+
+// A node's rank is its place in breadth-first order.
+pub data Walk {
+  // The array index of each rank.
+  indexes: List<u32>,
+  // The rank at each array index, or no_rank if the root doesn't reach it.
+  ranks: List<u32>,
+}
+
+// Fails with the first fault that a breadth-first walk meets.
+pub fn walk<T: Node>(nodes: [T], root: Int) -> Walk fails NotATree {
+  // What's accepted is a tree. Each link leads to a later rank, so there's no cycle, and no two
+  // links lead to the same node.
+  claim if succeeds {
+    result.indexes.size > 0
+      and result.indexes[0] == root
+      and ranks_match(result.indexes, result.ranks)
+      and result.ranks.size == nodes.size
+      and links_form_tree(nodes, result.indexes, result.ranks, result.indexes.size, 0)
+  }
+
+  if nodes.size > no_rank { fail :too_many_nodes }
+  if not 0 <= root < nodes.size { fail :root_out_of_range(root) }
+
+  var ranks = List.filled(nodes.size, no_rank), indexes = List<u32>(), child_starts = List<u32>()
+  indexes.reserve_exact(nodes.size)
+  child_starts.reserve_exact(nodes.size + 1)
+  ranks[root] = 0
+  indexes.push(u32(root))
+
+  for rank in 0..nodes.size {
+    invariant ranks.size == nodes.size and indexes.size > 0 and indexes[0] == root
+    invariant ranks_match(indexes, ranks)
+    invariant rank <= indexes.size <= nodes.size
+    invariant links_form_tree(nodes, indexes, ranks, rank, 0)
+
+    parent = indexes.get(rank) else break
+    if indexes.get(rank + prefetch_distance) is some(later) { nodes.prefetch(later) }
+    child_starts.push(u32(indexes.size))
+
+    node = nodes[parent]
+    for position in 0..node.link_count() {
+      invariant ranks.size == nodes.size and indexes.size > 0 and indexes[0] == root
+      invariant ranks_match(indexes, ranks)
+      invariant rank < indexes.size <= nodes.size and indexes[rank] == parent
+      invariant links_form_tree(nodes, indexes, ranks, rank, position)
+
+      child = node.link(position) else continue
+      if not 0 <= child < nodes.size { fail :link_out_of_range(parent, child) }
+      if ranks[child] != no_rank { fail second_link(indexes, child_starts, rank, ranks[child]) }
+      proof pigeonhole_in_range(indexes + [u32(child)], index => Int(index), 0, nodes.size)
+      ranks[child] = u32(indexes.size)
+      indexes.push(u32(child))
+    }
+  }
+
+  Walk { indexes, ranks }
+}
+
+// Says what's wrong with a link from one rank to another that has already been reached.
+fn second_link(indexes: [u32], child_starts: [u32], from: Int, to: Int) -> NotATree {
+  var ancestor = from
+  while ancestor > to { ancestor = parent_of(child_starts, ancestor) }
+  if ancestor == to { return :cycle(indexes[from], indexes[to]) }
+  :shared_child(indexes[to], indexes[parent_of(child_starts, to)], indexes[from])
+}
+
+fn parent_of(child_starts: [u32], rank: Int) -> Int {
+  child_starts.partition_point(start => start <= rank) - 1
+}
+
+// The claims above are written in terms of these definitions.
+
+spec fn ranks_match(indexes: [u32], ranks: [u32]) -> Bool {
+  every rank, index in indexes { index < ranks.size and ranks[index] == rank }
+}
+
+// Looks at the links of the first `done` ranks, and at the first `more` links of the next.
+spec fn links_form_tree<T: Node>(
+  nodes: [T],
+  indexes: [u32],
+  ranks: [u32],
+  done: Int,
+  more: Int,
+) -> Bool {
+  every rank, parent in indexes {
+    every position in 0..nodes[parent].link_count() {
+      if (rank, position) < (done, more) and nodes[parent].link(position) is some(child) {
+        0 <= child < nodes.size
+          and rank < ranks[child] < indexes.size
+          and indexes[ranks[child]] == child
+          and not is_linked_earlier(nodes, indexes, child, rank, position)
+      }
+    }
+  }
+}
+
+spec fn is_linked_earlier<T: Node>(
+  nodes: [T],
+  indexes: [u32],
+  child: Int,
+  rank: Int,
+  position: Int,
+) -> Bool {
+  any other_rank, other in indexes {
+    any other_position in 0..nodes[other].link_count() {
+      (other_rank, other_position) < (rank, position) and nodes[other].link(other_position) == child
+    }
+  }
+}

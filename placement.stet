@@ -1,0 +1,64 @@
+// Turns an order of the tree's nodes into a new index for each node of the array.
+import masks
+import ./index_set { IndexSet }
+import ./work { Grain }
+
+// `order` has the old indexes of the nodes, which are to fill the slots from the lowest up. Nodes
+// outside the tree stay put.
+pub fn new_indexes(
+  take order: List<u32>,
+  slots: IndexSet,
+  array_size: Size,
+  grain: Grain,
+) -> List<u32> {
+  var left = order.size
+  order.grow_to(array_size, 0)
+  for index in reverse 0..array_size {
+    if left > index { break }
+    if slots.has(u32(index)) {
+      left -= 1
+      order[index] = order[left]
+    } else {
+      order[index] = u32(index)
+    }
+  }
+
+  inverse(order, grain)
+}
+
+fn inverse(sources: [u32], grain: Grain) -> List<u32> {
+  var targets = List.filled(sources.size, u32(0))
+  parts = work.part_count(sources.size, grain)
+  if parts == 1 {
+    for target, source in sources { targets[source] = u32(target) }
+  } else {
+    targets.parallel_chunks(sources.size.ceil_div(parts), (first, edit part) => {
+      invert_part(sources, u32(first), edit part)
+    })
+  }
+
+  targets
+}
+
+// A core can only write its own part of the list, so each looks through all the sources for its
+// own.
+simd fn invert_part(sources: [u32], first: u32, edit targets: [u32]) {
+  end = u32(first + targets.size)
+  var start: Size = 0
+  while start + 64 <= sources.size {
+    row = sources[start..start + 64]
+    var own = masks.bitmask_x64(lane => (row[lane] >= first) & (row[lane] < end))
+    while own != 0 {
+      lane = masks.first_set_bit(own)
+      own = masks.clear_first_set_bit(own)
+      targets.prefetch(row[lane] - first)
+      targets[row[lane] - first] = u32(start + lane)
+    }
+
+    start += 64
+  }
+
+  for target in start..sources.size {
+    if first <= sources[target] < end { targets[sources[target] - first] = u32(target) }
+  }
+}

@@ -134,12 +134,14 @@ fn in_depth_first_order(edit drafts: [Draft]) -> List<Stop> {
 }
 
 // Follows the nodes to where a new layout would put them.
-pub fn Sample.move_to(edit self, new_indexes: [u32], grain: Grain) {
+pub fn Sample.moved_to(take self, new_indexes: [u32], grain: Grain) -> Sample {
   for edit stops in @batches {
     stops.parallel_chunks(grain, (_, edit chunk) => {
       for edit stop in chunk { stop.index = new_indexes[stop.index] }
     })
   }
+
+  self
 }
 
 // Adds up the distinct blocks of each lookup, in an array of `array_size` nodes.

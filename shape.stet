@@ -176,3 +176,6 @@ pub inline fn Shape.ranks_up_to_parent(self, rank: u32, limit: Size) -> Size {
   while count > 0 and @child_starts[count - 1] > rank { count -= 1 }
   count
 }
+
+// Frees the rest.
+pub fn Shape.into_slots(take self) -> IndexSet { take @slots }

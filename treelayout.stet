@@ -10,7 +10,7 @@ import ./shape as shapes { Shape }
 import ./traffic
 import ./faults
 import ./van_emde_boas
-import ./work { usual_grain }
+import ./work { Grain, usual_grain }
 
 pub type ByteCount = cache.ByteCount
 
@@ -68,14 +68,21 @@ pub fn rearrange<T: Node>(
     fail WrongVisitCount { nodes: nodes.size, visits: visits.size }
   }
 
-  shape = Shape.of(nodes, root)
+  grain = usual_grain
+  shape = Shape.of(nodes, root, grain)
   sample.check_lookups(shape, lookups)
-  var paths = Sample.of(shape, lookups, usual_grain)
-  new_indexes = plan(shape, blocks, order)
+  (new_order, (old_paths, blocks_before)) = work.both(
+    shape.size() > grain / 64,
+    () => plan(shape, blocks, order, grain),
+    () => {
+      paths = Sample.of(shape, lookups, grain)
+      count = paths.blocks_touched(shape.array_size, blocks)
+      (paths, count)
+    },
+  )
 
-  blocks_before = paths.blocks_touched(nodes.size, blocks)
-  paths.move_to(new_indexes, usual_grain)
-  blocks_after = paths.blocks_touched(nodes.size, blocks)
+  new_indexes = placement.new_indexes(new_order, shape.into_slots(), nodes.size, grain)
+  blocks_after = old_paths.moved_to(new_indexes, grain).blocks_touched(nodes.size, blocks)
   if blocks_after > blocks_before {
     return Report {
       root,
@@ -86,7 +93,7 @@ pub fn rearrange<T: Node>(
     }
   }
 
-  moves.move_nodes(edit nodes, new_indexes, usual_grain)
+  moves.move_nodes(edit nodes, new_indexes, grain)
   Report {
     root: new_indexes[root],
     blocks_before,
@@ -96,23 +103,16 @@ pub fn rearrange<T: Node>(
   }
 }
 
-// The index that the new layout gives the node at each index.
-fn plan(shape: Shape, blocks: Blocks, order: Order) -> List<u32> {
-  ranks = match order {
-    :van_emde_boas => van_emde_boas.order(shape)
+// Returns the tree's indexes in their new order.
+fn plan(shape: Shape, blocks: Blocks, order: Order, grain: Grain) -> List<u32> {
+  match order {
+    :van_emde_boas => van_emde_boas.order(shape, grain)
     :by_traffic(visits) => {
       slots =
         List.filled_by(shape.array_size, index => u32(index)).filter(index => shape.has(index))
-      traffic.order(shape, slots, blocks, visits)
+      traffic.order(shape, slots, blocks, visits).map(rank => shape.indexes[rank])
     }
   }
-
-  placement.new_indexes(
-    ranks.map(rank => shape.indexes[rank]),
-    shape.slots,
-    shape.array_size,
-    usual_grain,
-  )
 }
 
 // Where a node is now. Use it to repair any index that isn't a child link, such as a parent's.

@@ -36,3 +36,8 @@ inline fn Blocks.block_at(self, address: Int) -> Int {
     address / @block_bytes
   }
 }
+
+// The lowest index whose node starts in a later block than this one's.
+internal fn Blocks.first_in_later_block(self, index: u32) -> Int {
+  index + (@block_bytes - @address_of(index) % @block_bytes).ceil_div(@node_bytes)
+}

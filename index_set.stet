@@ -39,6 +39,11 @@ pub inline fn IndexSet.has(self, index: u32) -> Bool {
 
 pub simd fn IndexSet.count(self) -> Int { @words.sum(word => word.count_ones()) }
 
+pub fn IndexSet.first(self) -> u32? {
+  at = try @words.find_where(word => word != 0)
+  u32(64 * at + @words[at].trailing_zeros())
+}
+
 // Says at once how many of a set's indexes are below any other.
 pub type Numbering { pub readonly count: u32, words: [u64], counts_below: List<u32> }
 

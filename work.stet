@@ -36,3 +36,9 @@ pub inline fn both<A: Owned, B: Owned>(
 ) -> (A, B) {
   if is_large { parallel.both_complete(first, second) } else { (first(), second()) }
 }
+
+// Like parallel_chunks, but it costs nothing if there's only one chunk.
+pub inline fn each_chunk<T, E>(edit items: [T], size: Size, visit: pure fn(Int, edit [T]) fails E)
+    fails E {
+  if items.size > size { items.parallel_chunks(size, visit) } else { visit(0, edit items) }
+}

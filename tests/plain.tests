@@ -53,12 +53,12 @@ pub fn van_emde_boas(nodes: [Labeled], top: Int, limit: Int) -> List<Int> {
 }
 
 // A node's traffic, and the size of its subtree.
-fn weight(nodes: [Labeled], visits: [u64], index: Int) -> (Int, Int) {
+fn weight(nodes: [Labeled], visits: [u64], index: Int) -> (F64, Int) {
   below = children_of(nodes[index]).map(child => weight(nodes, visits, child))
-  (max(Int(visits[index]), below.sum(child => child.0)), 1 + below.sum(child => child.1))
+  (max(F64(visits[index]), below.sum(child => child.0)), 1 + below.sum(child => child.1))
 }
 
-// Returns the tree's indexes in their new order. The counts have to be small.
+// Returns the tree's indexes in their new order.
 pub fn by_traffic(nodes: [Labeled], root: Int, blocks: Blocks, visits: [u64]) -> List<Int> {
   members = levels_from(nodes, root, nodes.size).flatten()
   weights = Map.of(members, index => (index, weight(nodes, visits, index)))

@@ -1,0 +1,42 @@
+// How many of the tree's nodes each block has room for. A node belongs to the block where it
+// starts.
+import ./blocks { Blocks }
+import ./shape { Shape }
+
+// Blocks with no room are left out. If the tree's slots are side by side, the rooms after the first
+// soon repeat, and only one cycle of them is listed. A block's turn is its position in the list.
+pub type Rooms {
+  by_turn: List<u32>,
+  pub readonly largest: u32,
+  // This leaves out a block that's only short because the tree starts or ends in it.
+  pub readonly smallest: u32,
+}
+
+pub fn Rooms.of(shape: Shape, blocks: Blocks) -> Rooms {
+  slots = shape.slots.numbering()
+  first = shape.slots.first() else panic("a tree has a root")
+  is_solid = slots.count_below(u32(first + shape.size())) == shape.size()
+  nodes_in_cycle = blocks.block_bytes / blocks.block_bytes.gcd(blocks.node_bytes)
+
+  var by_turn = List<u32>(), index = first, listed = 0
+  while listed < shape.size() {
+    index = u32(min(blocks.first_in_later_block(index), shape.array_size))
+    room = slots.count_below(index) - listed
+    if room > 0 { by_turn.push(u32(room)) }
+    listed += room
+    if is_solid and listed - by_turn[0] == nodes_in_cycle { break }
+  }
+
+  largest = by_turn.max() else panic("a tree has a root")
+  whole = by_turn[1..max(1, by_turn.size - Int(listed == shape.size()))]
+  Rooms { smallest: whole.min() else largest, largest, by_turn }
+}
+
+pub inline fn Rooms.at(self, turn: u32) -> u32 { @by_turn[turn] }
+
+pub inline fn Rooms.turn_after(self, turn: u32) -> u32 {
+  if turn + 1 < @by_turn.size { turn + 1 } else { min(turn, 1) }
+}
+
+// Whether every turn but the first has the same room.
+pub fn Rooms.are_even(self) -> Bool { @by_turn[1..].all(room => room == @by_turn[1]) }

@@ -40,3 +40,16 @@ pub inline fn Rooms.turn_after(self, turn: u32) -> u32 {
 
 // Whether every turn but the first has the same room.
 pub fn Rooms.are_even(self) -> Bool { @by_turn[1..].all(room => room == @by_turn[1]) }
+
+// The turn of the block that starts at a place in the order.
+pub fn Rooms.turn_at(self, place: Size) -> u32 {
+  if place == 0 or @by_turn.size == 1 { return 0 }
+
+  var left = (place - @by_turn[0]) % @by_turn[1..].sum(), turn: u32 = 1
+  while left > 0 {
+    left -= @by_turn[turn]
+    turn += 1
+  }
+
+  turn
+}

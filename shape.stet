@@ -154,9 +154,6 @@ fn Reader.read<T: Node>(
 // The number of nodes that the root reaches, including itself.
 pub fn Shape.size(self) -> Size { @indexes.size }
 
-// The children of the ranks a..b are the ranks child_start(a)..child_start(b).
-pub fn Shape.child_start(self, rank: Int) -> u32 { @child_starts[rank] }
-
 // Whether there's a node of the tree at an index.
 pub inline fn Shape.has(self, index: Int) -> Bool {
   0 <= index < @array_size and (@size() == @array_size or @slots.has(u32(index)))

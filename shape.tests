@@ -66,7 +66,7 @@ test "a shape has the tree's nodes, each with its children in order" (recipe: Re
   for index, node in tree.nodes {
     expect shape.has(index) == tree.members.has(index)
     rank = shape.indexes.find(u32(index)) else continue
-    children = shape.indexes[shape.child_start(rank)..shape.child_start(rank + 1)]
+    children = shape.indexes[shape.child_starts[rank]..shape.child_starts[rank + 1]]
     expect shape.indexes[rank] == index and children.map(child => Int(child)) == children_of(node)
   }
 }

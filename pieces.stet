@@ -1,0 +1,88 @@
+// Subtrees that are written out with their busiest node first.
+//
+// A child always weighs less than its parent. So growing a block by the busiest child on offer
+// takes just the busiest nodes of the whole subtree, in order, and once those are sorted, no more
+// comparing is needed.
+import sorted/numbers
+import ./grove { Grove }
+import ./shape { Shape }
+import ./weights { Weight, size_of, traffic_of }
+
+// `link` is the parent's position in the piece. For the top, it's the piece's size, so pieces can
+// follow each other in one list.
+pub data Member { rank: u32 = 0, link: u32 = 0 }
+
+// Returns the piece for the subtree at a rank.
+pub fn piece_at(shape: Shape, weights: [Weight], top: u32) -> List<Member> {
+  grove = Grove.of(shape, top, top + 1)
+  parents = grove.parents(shape)
+  var ranks = List.filled(parents.size, u32(0))
+  grove.each_level(shape, (first, low, high) => {
+    for at, edit rank in ranks[first..][..high - low] { rank = u32(low + at) }
+  })
+
+  var positions = List.filled(parents.size, grove.size)
+  sorted = busiest_first(ranks, weights)
+  List.filled_by(sorted.size, position => {
+    node = Int(sorted[position])
+    positions[node] = u32(position)
+    Member { rank: ranks[node], link: positions[parents[node]] }
+  })
+}
+
+// Sorts the numbers that a grove gives its nodes.
+fn busiest_first(ranks: [u32], weights: [Weight]) -> List<u64> {
+  if ranks.size > 0x1_0000 {
+    var nodes = List.filled_by(ranks.size - 1, at => u64(at + 1))
+    nodes.sort_by_int(node => -Int(size_of(weights[ranks[Int(node)]])))
+    nodes.sort_by_int(node => -Int(traffic_of(weights[ranks[Int(node)]])))
+    return nodes
+  }
+
+  // A size and a number now fit in 16 bits each, and plain numbers sort far faster.
+  var keys = List.filled_by(ranks.size - 1, at => {
+    lightness = ~weights[ranks[at + 1]]
+    (lightness & 0xffff_ffff_0000_0000) | ((lightness & 0xffff) << 16) | u64(at + 1)
+  })
+
+  numbers.sort_u64s(edit keys)
+  for edit key in keys { key &= 0xffff }
+  keys
+}
+
+// A member that was left out, with the piece that it's now in.
+data Moved { member: Member, piece: u32, position: u32 }
+
+// Turns all but the first `kept` members into pieces of their own, with the busiest first.
+pub fn split(edit piece: [Member], kept: Size) {
+  require 0 < kept <= piece.size
+
+  edit rest = piece[kept..]
+  var moved = List.filled(rest.size + 1, Moved { member: Member {}, piece: 0, position: 0 })
+  var sizes = List.filled(rest.size, u32(0)), count: u32 = 0
+  for at, member in rest {
+    // Entry 0 stands for every parent that's kept, and offers a new piece.
+    moved[0].piece = count
+    count += u32(member.link < kept)
+    parent = moved[max(member.link - kept + 1, 0)]
+    position = sizes[parent.piece]
+    sizes[parent.piece] = position + 1
+    moved[at + 1] = Moved {
+      member: Member { rank: member.rank, link: parent.position },
+      piece: parent.piece,
+      position,
+    }
+  }
+
+  var total: u32 = 0
+  starts = sizes[..count].map(size => {
+    total += size
+    total - size
+  })
+
+  for entry in moved[1..] {
+    size = sizes[entry.piece]
+    link = if entry.position == 0 { size } else { entry.member.link }
+    rest[starts[entry.piece] + entry.position] = Member { rank: entry.member.rank, link }
+  }
+}

@@ -1,0 +1,93 @@
+// Packs the subtrees that are too small to fill a block.
+import sorted/numbers
+import ./pieces { Member }
+import ./rooms { Rooms }
+
+// Collects twigs as they're met. Most usually have no traffic, and those needn't be sorted.
+pub type Pile { quiet: List<Member> = [], busy: List<Member> = [], busy_keys: List<u64> = [] }
+
+pub fn Pile.new() -> Pile { Pile {} }
+
+pub inline fn Pile.add(edit self, twig: [Member], traffic: u32) {
+  if traffic == 0 {
+    for member in twig { @quiet.push(member) }
+  } else {
+    @busy_keys.push((u64(~traffic) << 32) | u64(@busy.size))
+    for member in twig { @busy.push(member) }
+  }
+}
+
+// Twigs of equal traffic, in the order that they were met.
+pub data Bundle { traffic: u32, members: List<Member> }
+
+pub fn Pile.into_bundles(take self) -> List<Bundle> {
+  numbers.sort_u64s(edit @busy_keys)
+  var bundles = @busy_keys.chunks_by(key => key >> 32).map(keys => {
+    var members = List<Member>()
+    members.reserve_exact(keys.sum(key => Int(@busy[key & 0xffff_ffff].link)))
+    for key in keys {
+      rest = @busy[key & 0xffff_ffff..]
+      for member in rest[..rest[0].link] { members.push(member) }
+    }
+
+    Bundle { traffic: ~u32(keys[0] >> 32), members }
+  })
+
+  bundles.push(Bundle { traffic: 0, members: take @quiet })
+  bundles
+}
+
+// A run of unfilled places in the new order, whose nodes will all start in the same block. Its size
+// is in the high half, and its start is inverted in the low half. So the roomiest gap is the
+// largest number, and of two that tie, it's the earlier.
+type Gap = u64
+
+inline fn gap_at(start: u32, size: u32) -> Gap { (u64(size) << 32) | ~start }
+inline fn size_of(gap: Gap) -> u32 { u32(gap >> 32) }
+inline fn start_of(gap: Gap) -> u32 { ~u32(gap & 0xffff_ffff) }
+fn is_roomier(a: Gap, b: Gap) -> Bool { a > b }
+
+// Fills `ranks`, which starts with the block of the given turn. A twig goes in the roomiest gap if
+// it fits there, and otherwise opens a block. The busiest go first, so that when the blocks run
+// out, it's the quietest that are split up to fill the gaps.
+pub fn place(take bundles: List<Bundle>, rooms: Rooms, first_turn: u32, edit ranks: [u32]) {
+  bundles.sort_by_int(bundle => -Int(bundle.traffic))
+
+  var roomiest: Gap = 0, others = Heap<Gap>(), unopened: u32 = 0, turn = first_turn
+  for edit bundle in bundles {
+    edit members = bundle.members[..]
+    var at: Size = 0
+    while at < members.size {
+      size = members[at].link
+      if size > size_of(roomiest) and unopened < ranks.size {
+        block = gap_at(unopened, min(rooms.at(turn), u32(ranks.size - unopened)))
+        unopened += size_of(block)
+        turn = rooms.turn_after(turn)
+        rest = fill(edit ranks, block, edit members, edit at)
+        smaller = min(rest, roomiest)
+        roomiest = max(rest, roomiest)
+        if size_of(smaller) > 0 { others.push(smaller, is_roomier) }
+        continue
+      }
+
+      roomiest = fill(edit ranks, roomiest, edit members, edit at)
+      if others.peek() is some(other) and other > roomiest {
+        roomiest = if size_of(roomiest) > 0 {
+          others.replace_first(roomiest, is_roomier)
+        } else {
+          others.pop(is_roomier) else panic("it has just been seen")
+        }
+      }
+    }
+  }
+}
+
+// Puts the busiest part of the next piece in a gap, and returns what's left of the gap.
+inline fn fill(edit ranks: [u32], gap: Gap, edit members: [Member], edit at: Size) -> Gap {
+  size = members[at].link
+  used = min(size, size_of(gap))
+  if used < size { pieces.split(edit members[at..at + size], used) }
+  for step in 0..used { ranks[start_of(gap) + step] = members[at + step].rank }
+  at += used
+  gap_at(start_of(gap) + used, size_of(gap) - used)
+}

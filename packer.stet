@@ -1,39 +1,8 @@
 // Fills whole blocks from subtrees, and sets their twigs aside.
-import ./pieces { Member }
-import ./rooms { Rooms }
-import ./shape { Shape }
+import ./pieces
+import ./site { Site, Subtree }
 import ./twigs { Pile }
-import ./weights { Weight, size_of, traffic_of }
-
-// All that packing reads.
-pub data Site { shape: read Shape, weights: [Weight], rooms: read Rooms }
-
-pub data Subtree { weight: Weight, rank: u32 }
-
-pub inline fn Site.subtree(self, rank: u32) -> Subtree { Subtree { weight: @weights[rank], rank } }
-pub inline fn Subtree.size(self) -> u32 { size_of(@weight) }
-
-inline fn is_busier(a: Subtree, b: Subtree) -> Bool {
-  (a.weight > b.weight) | ((a.weight == b.weight) & (a.rank < b.rank))
-}
-
-// Calls `place` with the ranks of a subtree's `room` busiest nodes. The subtrees that are left out
-// are added to `waiting`, with the busiest at the end.
-pub fn Site.fill_block(self, top: Subtree, room: u32, edit waiting: List<Subtree>, place: fn(u32)) {
-  var frontier = Heap<Subtree>()
-  frontier.push(top, is_busier)
-  for _ in 0..room {
-    next = frontier.pop(is_busier) else panic("a subtree has as many nodes as its size")
-    place(next.rank)
-    for child in @shape.child_starts[next.rank]..@shape.child_starts[next.rank + 1] {
-      frontier.push(@subtree(u32(child)), is_busier)
-    }
-  }
-
-  already_waiting = waiting.size
-  waiting.extend(frontier.unordered())
-  waiting[already_waiting..].sort_with((a, b) => is_busier(b, a))
-}
+import ./weights { traffic_of }
 
 // Splitting a sorted piece takes a pass over all of it, so it only pays if the piece is this small.
 const most_blocks_in_piece = 32
@@ -76,4 +45,10 @@ fn Packer.pack_sorted(edit self, site: Site, top: Subtree, first_turn: u32) -> u
   }
 
   turn
+}
+
+// Returns the turn that packing a subtree would end at, in less time than that takes.
+pub fn turn_after(site: Site, top: Subtree, turn: u32) -> u32 {
+  if top.size() / 4 > site.rooms.smallest { site.prefetch([top.rank]) }
+  site.turn_after(top, turn)
 }

@@ -107,8 +107,7 @@ pub fn rearrange<T: Node>(
 fn plan(shape: Shape, blocks: Blocks, order: Order, grain: Grain) -> List<u32> {
   match order {
     :van_emde_boas => van_emde_boas.order(shape, grain)
-    :by_traffic(visits) =>
-      traffic.order(shape, blocks, visits, grain).map(rank => shape.indexes[rank])
+    :by_traffic(visits) => traffic.order(shape, blocks, visits, grain)
   }
 }
 

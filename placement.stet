@@ -1,16 +1,33 @@
 // Turns an order of the tree's nodes into a new index for each node of the array.
 import masks
 import ./index_set { IndexSet }
+import ./shape { Shape }
 import ./work { Grain }
 
-// `order` has the old indexes of the nodes, which are to fill the slots from the lowest up. Nodes
-// outside the tree stay put.
-pub fn new_indexes(
-  take order: List<u32>,
-  slots: IndexSet,
-  array_size: Size,
-  grain: Grain,
-) -> List<u32> {
+pub data Placement {
+  new_indexes: List<u32>,
+  // A copy of them, for planning the swaps with.
+  homes: List<u32>,
+}
+
+// `order` has the old indexes of the nodes, which are to fill the tree's slots from the lowest up.
+// Nodes outside the tree stay put.
+pub fn Placement.of(take shape: Shape, take order: List<u32>, grain: Grain) -> Placement {
+  array_size = shape.array_size
+  var (slots, new_indexes) = shape.recycle()
+  spread(edit order, slots, array_size)
+  new_indexes.grow_to(array_size, 0)
+  invert(order, edit new_indexes, grain)
+  work.each_chunk(
+    edit order,
+    grain,
+    (start, edit chunk) => chunk.copy_from(new_indexes[start..][..chunk.size]),
+  )
+  Placement { new_indexes, homes: order }
+}
+
+// Moves each entry to its slot, and has the other indexes stand for themselves.
+fn spread(edit order: List<u32>, slots: IndexSet, array_size: Size) {
   var left = order.size
   order.grow_to(array_size, 0)
   for index in reverse 0..array_size {
@@ -22,12 +39,9 @@ pub fn new_indexes(
       order[index] = u32(index)
     }
   }
-
-  inverse(order, grain)
 }
 
-fn inverse(sources: [u32], grain: Grain) -> List<u32> {
-  var targets = List.filled(sources.size, u32(0))
+fn invert(sources: [u32], edit targets: [u32], grain: Grain) {
   parts = work.part_count(sources.size, grain)
   if parts == 1 {
     for target, source in sources { targets[source] = u32(target) }
@@ -36,8 +50,6 @@ fn inverse(sources: [u32], grain: Grain) -> List<u32> {
       invert_part(sources, u32(first), edit part)
     })
   }
-
-  targets
 }
 
 // A core can only write its own part of the list, so each looks through all the sources for its

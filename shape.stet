@@ -174,5 +174,5 @@ pub inline fn Shape.ranks_up_to_parent(self, rank: u32, limit: Size) -> Size {
   count
 }
 
-// Frees the rest.
-pub fn Shape.into_slots(take self) -> IndexSet { take @slots }
+// Returns the slots, and a list whose memory can be used again. Fresh memory takes longer.
+pub fn Shape.recycle(take self) -> (IndexSet, List<u32>) { (take @slots, take @indexes) }

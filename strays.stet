@@ -2,33 +2,17 @@
 import masks
 import parallel
 
-// Swaps the strays of one half with those of the other. The high half starts at the index `middle`.
-pub fn exchange<T>(
-  edit low_items: [T],
-  edit low_homes: [u32],
-  edit high_items: [T],
-  edit high_homes: [u32],
-  middle: u32,
-  parts: Size,
-) {
-  low_marks = mark_strays(low_homes, middle, false)
-  high_marks = mark_strays(high_homes, middle, true)
-  trade(
-    edit low_items,
-    edit low_homes,
-    edit high_items,
-    edit high_homes,
-    Trade {
-      low: Strays { marks: low_marks, first: 0 },
-      high: Strays { marks: high_marks, first: 0 },
-      count: low_marks.sum(word => word.count_ones()),
-    },
-    parts,
-  )
+// A bit for each item of the two halves, which is set for a stray. Each half has `count` of them.
+pub type Strays { low_marks: List<u64>, high_marks: List<u64>, count: Int }
+
+// The high half starts at the index `middle`.
+pub fn Strays.find(low_homes: [u32], high_homes: [u32], middle: u32) -> Strays {
+  low_marks = mark(low_homes, middle, false)
+  high_marks = mark(high_homes, middle, true)
+  Strays { count: low_marks.sum(word => word.count_ones()), low_marks, high_marks }
 }
 
-// Returns a bit for each item of one half, which is set if it belongs in the other.
-fn mark_strays(homes: [u32], middle: u32, is_high: Bool) -> List<u64> {
+fn mark(homes: [u32], middle: u32, is_high: Bool) -> List<u64> {
   var marks = List.filled(homes.size.ceil_div(64), u64(0))
   marks.parallel_chunks(1024, (start, edit words) => {
     mark_words(edit words, homes[64 * start..], middle, is_high)
@@ -49,83 +33,39 @@ simd fn mark_words(edit words: [u64], homes: [u32], middle: u32, is_high: Bool) 
   }
 }
 
-// The marked items in a stretch of one half, which starts at the bit `first`.
-data Strays { marks: [u64], first: Int }
-
-// Reads their positions in the stretch, in order.
-type StrayReader { marks: [u64], at: Int, word: u64, first: Int }
-
-fn Strays.reader(self) -> StrayReader {
-  at = @first / 64
-  StrayReader { marks: @marks, at, word: @marks[at] & (~u64(0) <<% (@first % 64)), first: @first }
-}
-
-inline fn StrayReader.next(edit self) -> Int {
-  while @word == 0 {
-    @at += 1
-    @word = @marks[@at]
+// Swaps the strays of one half with those of the other, on as many cores as there are parts.
+pub fn Strays.exchange<T>(self, edit low: [T], edit high: [T], parts: Size) {
+  whole = Trade {
+    low: Stretch { marks: @low_marks, first: 0 },
+    high: Stretch { marks: @high_marks, first: 0 },
+    count: @count,
   }
 
-  position = 64 * @at + masks.first_set_bit(@word) - @first
-  @word = masks.clear_first_set_bit(@word)
-  position
+  trade(edit low, edit high, whole, parts)
 }
 
-// The position of the stray that has `count` others before it.
-fn Strays.position_after(self, count: Int) -> Int {
-  var reader = @reader(), left = count
-  while reader.word.count_ones() <= left {
-    left -= reader.word.count_ones()
-    reader.at += 1
-    reader.word = @marks[reader.at]
-  }
+// The first `count` strays in a stretch of each half.
+data Trade { low: Stretch, high: Stretch, count: Int }
 
-  for _ in 0..left { _ = reader.next() }
-  reader.next()
-}
-
-data Trade { low: Strays, high: Strays, count: Int }
-
-// Swaps the first `count` strays of the low half with those of the high half.
-fn trade<T>(
-  edit low_items: [T],
-  edit low_homes: [u32],
-  edit high_items: [T],
-  edit high_homes: [u32],
-  whole: Trade,
-  parts: Size,
-) {
+fn trade<T>(edit low: [T], edit high: [T], whole: Trade, parts: Size) {
   if whole.count == 0 { return }
-  if parts <= 1 {
-    var lows = whole.low.reader(), highs = whole.high.reader()
-    for _ in 0..whole.count {
-      (low, high) = (lows.next(), highs.next())
-      swap(edit low_items[low], edit high_items[high])
-      swap(edit low_homes[low], edit high_homes[high])
-    }
-
-    return
-  }
+  if parts <= 1 { return swap_strays(edit low, edit high, whole) }
 
   early = Trade { ..whole, count: whole.count / 2 }
-  low = whole.low.position_after(early.count)
-  high = whole.high.position_after(early.count)
+  low_cut = whole.low.position_after(early.count)
+  high_cut = whole.high.position_after(early.count)
   late = Trade {
-    low: Strays { ..whole.low, first: whole.low.first + low },
-    high: Strays { ..whole.high, first: whole.high.first + high },
+    low: Stretch { ..whole.low, first: whole.low.first + low_cut },
+    high: Stretch { ..whole.high, first: whole.high.first + high_cut },
     count: whole.count - early.count,
   }
 
   trade_both(
-    edit low_items[..low],
-    edit low_homes[..low],
-    edit high_items[..high],
-    edit high_homes[..high],
+    edit low[..low_cut],
+    edit high[..high_cut],
     early,
-    edit low_items[low..],
-    edit low_homes[low..],
-    edit high_items[high..],
-    edit high_homes[high..],
+    edit low[low_cut..],
+    edit high[high_cut..],
     late,
     parts / 2,
   )
@@ -133,27 +73,64 @@ fn trade<T>(
 
 // Two closures can't share a list, so each one's stretches have to be parameters of their own.
 fn trade_both<T>(
-  edit low_items: [T],
-  edit low_homes: [u32],
-  edit high_items: [T],
-  edit high_homes: [u32],
+  edit early_low: [T],
+  edit early_high: [T],
   early: Trade,
-  edit low_items_2: [T],
-  edit low_homes_2: [u32],
-  edit high_items_2: [T],
-  edit high_homes_2: [u32],
+  edit late_low: [T],
+  edit late_high: [T],
   late: Trade,
   parts: Size,
 ) {
   _ = parallel.both_complete(
-    () => trade(edit low_items, edit low_homes, edit high_items, edit high_homes, early, parts),
-    () => trade(
-      edit low_items_2,
-      edit low_homes_2,
-      edit high_items_2,
-      edit high_homes_2,
-      late,
-      parts,
-    ),
+    () => trade(edit early_low, edit early_high, early, parts),
+    () => trade(edit late_low, edit late_high, late, parts),
   )
+}
+
+// The processor doesn't fetch far enough ahead by itself, as the steps are uneven.
+const items_ahead = 128
+
+simd fn swap_strays<T>(edit low: [T], edit high: [T], whole: Trade) {
+  var lows = whole.low.reader(), highs = whole.high.reader()
+  for _ in 0..whole.count {
+    (from_low, from_high) = (lows.next(), highs.next())
+    low.prefetch(from_low + items_ahead)
+    high.prefetch(from_high + items_ahead)
+    swap(edit low[from_low], edit high[from_high])
+  }
+}
+
+// The part of a half that starts at the bit `first` of its marks.
+data Stretch { marks: [u64], first: Size }
+
+// Reads the positions of its strays, in order.
+type Reader { marks: [u64], first: Size, at: u32, word: u64 }
+
+inline fn Stretch.reader(self) -> Reader {
+  at = u32(@first / 64)
+  Reader { marks: @marks, first: @first, at, word: @marks[at] & (~u64(0) <<% (@first % 64)) }
+}
+
+inline fn Reader.next_word(edit self) {
+  @at += 1
+  @word = @marks[@at]
+}
+
+inline fn Reader.next(edit self) -> Int {
+  while @word == 0 { @next_word() }
+  position = 64 * Int(@at) + masks.first_set_bit(@word) - @first
+  @word = masks.clear_first_set_bit(@word)
+  position
+}
+
+// The position of the stray that has `count` others before it.
+simd fn Stretch.position_after(self, count: Int) -> Int {
+  var reader = @reader(), left = count
+  while reader.word.count_ones() <= left {
+    left -= reader.word.count_ones()
+    reader.next_word()
+  }
+
+  for _ in 0..left { _ = reader.next() }
+  reader.next()
 }

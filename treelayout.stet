@@ -3,10 +3,11 @@
 pub module
 
 import ./blocks as cache
-import ./moves
-import ./placement
+import ./links
+import ./placement { Placement }
 import ./sample { Sample }
 import ./shape as shapes { Shape }
+import ./swaps { Swaps }
 import ./traffic
 import ./faults
 import ./van_emde_boas
@@ -33,6 +34,8 @@ WrongVisitCount is Shown {
   fn text(self) -> Text { "there are {@visits} visit counts for {@nodes} nodes" }
 }
 
+data Moves { new_indexes: List<u32>, swaps: Swaps }
+
 pub type Report {
   // The root's index now.
   pub readonly root: Int,
@@ -41,7 +44,9 @@ pub type Report {
   pub readonly blocks_after: Int,
   // The new layout would have touched more blocks, so nothing was changed.
   pub readonly kept_old_layout: Bool,
-  new_indexes: List<u32>,
+  array_size: Size,
+  // This is none if nothing moved.
+  moves: Moves?,
 }
 
 // Moves the nodes of the tree at `root` into a better order, and rewrites the links to them. The
@@ -81,7 +86,7 @@ pub fn rearrange<T: Node>(
     },
   )
 
-  new_indexes = placement.new_indexes(new_order, shape.into_slots(), nodes.size, grain)
+  Placement { new_indexes, homes } = Placement.of(shape, new_order, grain)
   blocks_after = old_paths.moved_to(new_indexes, grain).blocks_touched(nodes.size, blocks)
   if blocks_after > blocks_before {
     return Report {
@@ -89,17 +94,21 @@ pub fn rearrange<T: Node>(
       blocks_before,
       blocks_after: blocks_before,
       kept_old_layout: true,
-      new_indexes: List.filled_by(nodes.size, index => u32(index)),
+      array_size: nodes.size,
+      moves: none,
     }
   }
 
-  moves.move_nodes(edit nodes, new_indexes, grain)
+  planned = Swaps.plan(homes, grain)
+  links.repair(edit nodes, new_indexes, grain)
+  planned.apply(edit nodes)
   Report {
     root: new_indexes[root],
     blocks_before,
     blocks_after,
     kept_old_layout: false,
-    new_indexes,
+    array_size: nodes.size,
+    moves: Moves { new_indexes, swaps: planned },
   }
 }
 
@@ -113,16 +122,16 @@ fn plan(shape: Shape, blocks: Blocks, order: Order, grain: Grain) -> List<u32> {
 
 // Where a node is now. Use it to repair any index that isn't a child link, such as a parent's.
 pub fn Report.new_index(self, old_index: Int) -> u32 {
-  require 0 <= old_index < @new_indexes.size
+  require 0 <= old_index < @array_size
 
-  @new_indexes[old_index]
+  if @moves is some(moves) { moves.new_indexes[old_index] } else { u32(old_index) }
 }
 
 // Moves the items of an array that has one for each node, so that they line up again.
 pub fn Report.reorder<T>(self, edit items: [T]) {
-  require items.size == @new_indexes.size
+  require items.size == @array_size
 
-  moves.permute(edit items, @new_indexes, usual_grain)
+  if @moves is some(moves) { moves.swaps.apply(edit items) }
 }
 
 // Returns how many blocks the lookups touch in all. Each is given as the index of the node where

@@ -4,6 +4,9 @@ import parallel
 // How many items ahead a loop asks for memory that it will read at random.
 pub const prefetch_distance = 48
 
+// A table with an entry for this many nodes stays in a core's own cache, and needs no prefetching.
+pub const cached_size = 1 << 16
+
 // About how many nodes make one job for a core. Tests pass a tiny one, so that small trees take the
 // same paths as large ones.
 pub type Grain = Int where 1 <= it <= 1 << 20

@@ -1,5 +1,4 @@
 import random
-import ./tests/trees { Labeled, array_of }
 import ./work { usual_grain }
 
 fn shuffled_indexes(size: Size, seed: u32) -> List<u32> {
@@ -22,13 +21,12 @@ test "one long cycle is undone, whichever way it runs" {
   expect items == List.filled_by(1000, index => index)
 }
 
-test "links follow their nodes, and empty or junk ones are left alone" {
-  var nodes = array_of([[2, 1], [], [-1, 3]])
-  nodes[0].links.insert(1, none)
-  move_nodes(edit nodes, [1, 2, 0], each(1, usual_grain))
-  expect nodes == [
-    Labeled { label: "n2", links: [-1, 3] },
-    Labeled { label: "n0", links: [0, none, 2] },
-    Labeled { label: "n1", links: [] },
-  ]
+test "several hands cope with long cycles, short ones and items that stay" (seed: u32, run: u16) {
+  var homes = List.filled_by(2100, index => u32(index)), rng = random.new(seed)
+  size = 1 + run % 2100
+  for chunk in 0..homes.size.ceil_div(size) { rng.shuffle(edit homes.chunk_up_to(chunk, size)) }
+
+  var items = copy homes
+  Swaps.plan(homes, each(1, usual_grain)).apply(edit items)
+  expect items == List.filled_by(2100, index => u32(index))
 }

@@ -1,0 +1,23 @@
+import ./swaps { permute }
+import ./tests/trees { Labeled, array_of }
+import ./work { usual_grain }
+
+test "links follow their nodes, and empty or junk ones are left alone" {
+  var nodes = array_of([[2, 1], [], [-1, 3]])
+  nodes[0].links.insert(1, none)
+  grain = each(1, usual_grain)
+  repair(edit nodes, [1, 2, 0], grain)
+  permute(edit nodes, [1, 2, 0], grain)
+  expect nodes == [
+    Labeled { label: "n2", links: [-1, 3] },
+    Labeled { label: "n0", links: [0, none, 2] },
+    Labeled { label: "n1", links: [] },
+  ]
+}
+
+test "each link is repaired once, in narrow nodes and in wide ones" {
+  var nodes = array_of(List.filled_by(100, index => List.filled_by(index % 20, link => link)))
+  repair(edit nodes, List.filled_by(100, index => u32((index + 1) % 100)), usual_grain)
+  expect nodes
+    == array_of(List.filled_by(100, index => List.filled_by(index % 20, link => link + 1)))
+}

@@ -1,0 +1,125 @@
+// A plan of swaps that takes each item of a list to its home. It's worked out once, from the homes
+// alone, and then serves for the nodes and for any list that goes with them.
+import masks
+import parallel
+import ./strays { Strays }
+import ./work { Grain, prefetch_distance }
+
+pub type Swaps =
+  // The first few places are hands, and their number is a power of two. They take turns, and each
+  // swaps with the next of the partners.
+  | by_hand(hands: u32, partners: List<u32>)
+  // A core can only swap within its own part of a list, so each item first gets to the right half.
+  | by_halves(strays: Strays, low: Swaps, high: Swaps, parts: Size)
+
+// No two items may have the same home.
+pub fn Swaps.plan(take homes: List<u32>, grain: Grain) -> Swaps {
+  plan_part(edit homes, 0, work.part_count(homes.size, grain))
+}
+
+// The part starts at the index `first`, and its homes are all inside it.
+fn plan_part(edit homes: [u32], first: u32, parts: Size) -> Swaps {
+  if parts <= 1 { return plan_by_hand(edit homes, first) }
+
+  half = homes.size / 2
+  plan_halves(edit homes[..half], edit homes[half..], first, parts)
+}
+
+fn plan_halves(edit low_homes: [u32], edit high_homes: [u32], first: u32, parts: Size) -> Swaps {
+  middle = u32(first + low_homes.size)
+  found = Strays.find(low_homes, high_homes, middle)
+  found.exchange(edit low_homes, edit high_homes, parts)
+  (low, high) = parallel.both_complete(
+    () => plan_part(edit low_homes, first, parts / 2),
+    () => plan_part(edit high_homes, middle, parts / 2),
+  )
+
+  :by_halves(found, low, high, parts)
+}
+
+// A hand sends its item home, and picks up the one that was there. With only one, each cache miss
+// would wait for the last. If its item belongs in a hand, it parks that where some other item is
+// still away from home, and carries on with that one.
+fn plan_by_hand(edit homes: [u32], first: u32) -> Swaps {
+  if homes.is_empty() { return :by_hand(1, []) }
+
+  // More hands have to park more often, which only pays where there are misses to overlap.
+  hands = u32(1) << (homes.size / 256).bit_width().clamp(0, 6)
+  var partners = List<u32>(), next: Size = hands, idle = 0
+  partners.reserve_exact(homes.size + 32 * hands)
+  while idle < hands {
+    idle = 0
+    for hand in 0..hands {
+      home = homes[hand]
+      var partner = home - first
+      if partner < hands {
+        next = first_away(homes, first, next)
+        idle += Int(next == homes.size)
+        partner = u32(if next == homes.size { hand } else { next })
+        next = min(next + 1, homes.size)
+      } else if homes[partner] == home {
+        panic("no two items have the same home")
+      }
+
+      homes.swap(hand, partner)
+      homes.prefetch(Int(homes[hand]) - first)
+      partners.push(partner)
+    }
+  }
+
+  for hand in 0..hands {
+    partner = homes[..hands].find(u32(first + hand)) else panic("no two items have the same home")
+    homes.swap(hand, partner)
+    partners.push(u32(partner))
+  }
+
+  if first_away(homes, first, 0) < homes.size { panic("no two items have the same home") }
+  :by_hand(hands, partners)
+}
+
+// The first place from `start` on whose item isn't at home, or the end of the list.
+simd fn first_away(homes: [u32], first: u32, start: Size) -> Size {
+  var place = start
+  while place + 32 <= homes.size {
+    row = homes[place..place + 32]
+    last = u32(first + place + 31)
+    away = masks.bitmask_x32(lane => row[lane] != last - u32(31 - lane))
+    if away != 0 { return place + away.trailing_zeros() }
+    place += 32
+  }
+
+  while place < homes.size and homes[place] == first + place { place += 1 }
+  place
+}
+
+// There have to be as many items as there were homes.
+pub fn Swaps.apply<T>(self, edit items: [T]) {
+  match self {
+    :by_hand(hands, partners) => {
+      for step, partner in partners {
+        if partners.get(step + prefetch_distance) is some(later) { items.prefetch(later) }
+        items.swap(step & (hands - 1), partner)
+      }
+    }
+    :by_halves(found, low, high, parts) => {
+      half = items.size / 2
+      found.exchange(edit items[..half], edit items[half..], parts)
+      apply_both(low, edit items[..half], high, edit items[half..])
+    }
+  }
+}
+
+fn apply_both<T>(low: Swaps, edit low_items: [T], high: Swaps, edit high_items: [T]) {
+  _ = parallel.both_complete(() => low.apply(edit low_items), () => high.apply(edit high_items))
+}
+
+// Plans and applies the swaps. The package makes those two calls itself, and this says what they
+// do.
+pub fn permute<T>(edit items: [T], homes: [u32], grain: Grain) {
+  require homes.size == items.size
+  tested claim every index, home in homes {
+    home < items.size and identical(items[home], (old items)[index])
+  }
+
+  Swaps.plan(homes.list(), grain).apply(edit items)
+}

@@ -20,8 +20,10 @@ internal inline fn Blocks.last_of(self, index: u32) -> Int {
   @block_at(@address_of(index) + @node_bytes - 1)
 }
 
-// Whether its first byte is also the first of a block.
-internal fn Blocks.starts_block(self, index: u32) -> Bool { @address_of(index) % @block_bytes == 0 }
+// Whether any node can have bytes in more than one block.
+internal fn Blocks.can_straddle(self) -> Bool {
+  @block_bytes % @node_bytes != 0 or @offset % @node_bytes != 0
+}
 
 // Addresses count from the start of the array's first block.
 inline fn Blocks.address_of(self, index: u32) -> Int {

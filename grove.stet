@@ -16,6 +16,13 @@ pub fn Grove.of(shape: Shape, start: u32, end: u32, most_levels: u32 = 0xffff_ff
   grove
 }
 
+// Its left and right subtrees, or none if it only has one.
+pub fn Grove.halves(self, shape: Shape) -> (Grove, Grove)? {
+  if @end - @start < 2 { return none }
+  middle = @start + (@end - @start) / 2
+  (Grove.of(shape, @start, middle, @levels), Grove.of(shape, middle, @end, @levels))
+}
+
 // A grove numbers its nodes from 1, in breadth-first order. For each level, this calls `visit` with
 // its first node's number, and the start and end of its ranks.
 pub inline fn Grove.each_level(self, shape: Shape, visit: fn(Size, u32, u32)) {

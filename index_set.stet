@@ -45,7 +45,7 @@ pub fn IndexSet.first(self) -> u32? {
 }
 
 // Says at once how many of a set's indexes are below any other.
-pub type Numbering { pub readonly count: u32, words: [u64], counts_below: List<u32> }
+pub type Numbering { pub readonly count: u32, counts_below: List<u32> }
 
 pub simd fn IndexSet.numbering(self) -> Numbering {
   var counts_below = List.filled(@words.size, u32(0)), count: u32 = 0
@@ -54,10 +54,11 @@ pub simd fn IndexSet.numbering(self) -> Numbering {
     count += u32(word.count_ones())
   }
 
-  Numbering { count, words: @words, counts_below }
+  Numbering { count, counts_below }
 }
 
-pub inline fn Numbering.count_below(self, index: u32) -> Int {
+// The set has to be the one that was numbered.
+pub inline fn Numbering.count_below(self, set: IndexSet, index: u32) -> Int {
   lower_bits = (u64(1) << (index % 64)) - 1
-  @counts_below[index / 64] + (@words[index / 64] & lower_bits).count_ones()
+  @counts_below[index / 64] + (set.words[index / 64] & lower_bits).count_ones()
 }

@@ -13,15 +13,15 @@ pub type Rooms {
 }
 
 pub fn Rooms.of(shape: Shape, blocks: Blocks) -> Rooms {
-  slots = shape.slots.numbering()
+  numbering = shape.slots.numbering()
   first = shape.slots.first() else panic("a tree has a root")
-  is_solid = slots.count_below(u32(first + shape.size())) == shape.size()
+  is_solid = numbering.count_below(shape.slots, u32(first + shape.size())) == shape.size()
   nodes_in_cycle = blocks.block_bytes / blocks.block_bytes.gcd(blocks.node_bytes)
 
   var by_turn = List<u32>(), index = first, listed = 0
   while listed < shape.size() {
     index = u32(min(blocks.first_in_later_block(index), shape.array_size))
-    room = slots.count_below(index) - listed
+    room = numbering.count_below(shape.slots, index) - listed
     if room > 0 { by_turn.push(u32(room)) }
     listed += room
     if is_solid and listed - by_turn[0] == nodes_in_cycle { break }

@@ -1,8 +1,10 @@
 // Counts the blocks that sample lookups touch.
 import ./blocks { Blocks }
+import ./grove { Grove }
 import ./index_set { IndexSet, Numbering }
 import ./shape { Shape }
-import ./work { Grain, prefetch_distance }
+import ./trail { Stop, Trail }
+import ./work { Grain }
 
 // A lookup is given as the index of the node where it ends, which has to be in the tree.
 pub data LookupOutsideTree { position: Int, index: Int }
@@ -19,28 +21,81 @@ pub fn check_lookups(shape: Shape, lookups: [Int]) fails LookupOutsideTree {
   }
 }
 
-// A node that `passes` of the lookups read. The stops below it follow it, up to the position `end`.
-data Stop { index: u32, end: u32, passes: u32 }
+// Each trail has the paths of some of the lookups.
+pub type Sample { trails: List<Trail> }
 
-// The part of the tree that each batch of lookups reads, in depth-first order. Paths are merged, so
-// counting doesn't take longer when many lookups share a deep one.
-pub type Sample { batches: List<List<Stop>> }
-
-// The lookups have to have passed check_lookups.
+// The lookups have to have passed check_lookups. They're counted in 32 bits, a batch at a time.
 pub fn Sample.of(
   shape: Shape,
   lookups: [Int],
   grain: Grain,
   batch_size: u32 = 0xffff_ffff,
 ) -> Sample {
-  Sample {
-    batches: lookups.chunks(batch_size).map(batch => {
-      var drafts = find_ends(shape, batch, grain)
-      first_stop = drafts.size
-      add_stops(edit drafts, shape)
-      in_depth_first_order(edit drafts[first_stop..])
-    }),
+  var trails = List<Trail>()
+  for batch in lookups.chunks(batch_size) {
+    ends = Ends.of(batch, shape.array_size)
+    regions = regions_of(shape, grain)
+    trails.append(work.filled_by(regions.size, 1, region => trail_to(shape, regions[region], ends)))
   }
+
+  Sample { trails }
+}
+
+// Adds up the distinct blocks of each lookup.
+pub fn Sample.blocks_touched(self, blocks: Blocks) -> Int {
+  work.filled_by(@trails.size, 1, at => @trails[at].blocks_touched(blocks)).sum()
+}
+
+// The same, if the nodes were moved.
+pub fn Sample.blocks_touched_at(self, new_indexes: [u32], blocks: Blocks) -> Int {
+  work.filled_by(@trails.size, 1, at => @trails[at].blocks_touched_at(new_indexes, blocks)).sum()
+}
+
+// Cuts the tree into groves, so that each core can follow the lookups that end in one. They all go
+// back to the root, so the cut is made just once, at a level that's wide and not too deep.
+fn regions_of(shape: Shape, grain: Grain) -> List<Grove> {
+  var start: u32 = 0, end: u32 = 1, depth: u32 = 0
+  while 0 < end - start <= grain / 64 {
+    (start, end, depth) = (shape.child_starts[start], shape.child_starts[end], depth + 1)
+  }
+
+  largest = max(2 * grain, 16 * Int(depth))
+  if shape.size() <= largest { return [Grove.of(shape, 0, 1)] }
+
+  var regions: List<Grove> = [Grove.of(shape, 0, 1, depth)]
+  var waiting: List<Grove> = [Grove.of(shape, start, end)]
+  while waiting.pop() is some(region) {
+    if region.size > largest and region.halves(shape) is some((left, right)) {
+      waiting.extend([left, right])
+    } else {
+      regions.push(region)
+    }
+  }
+
+  regions
+}
+
+// The indexes where lookups end, and how many end at each, lowest index first.
+data Ends { indexes: IndexSet, numbering: Numbering, counts: List<u32> }
+
+simd fn Ends.of(lookups: [Int], array_size: Size) -> Ends {
+  var indexes = IndexSet.new(array_size)
+  for index in lookups { indexes.add(u32(index)) }
+
+  numbering = indexes.numbering()
+  var counts = List.filled(numbering.count, u32(0))
+  for index in lookups { counts[numbering.count_below(indexes, u32(index))] += 1 }
+  Ends { indexes, numbering, counts }
+}
+
+fn trail_to(shape: Shape, region: Grove, ends: Ends) -> Trail {
+  var drafts = find_ends(shape, region, ends)
+  if drafts.is_empty() { return Trail { stops: [], levels: 0 } }
+
+  drafts.push(Draft {})
+  first_stop = drafts.size
+  add_stops(edit drafts, shape)
+  in_depth_first_order(edit drafts[first_stop..])
 }
 
 // A stop that's being worked out, with the number of stops in its subtree. `link` first holds its
@@ -48,40 +103,27 @@ pub fn Sample.of(
 // the position where its own next child goes.
 data Draft { index: u32 = 0, link: u32 = 0, size: u32 = 0, passes: u32 = 0 }
 
-// Returns an empty child for each node where lookups end, highest rank first, and then a blank.
-simd fn find_ends(shape: Shape, lookups: [Int], grain: Grain) -> List<Draft> {
-  var ends = IndexSet.new(shape.array_size)
-  for index in lookups { ends.add(u32(index)) }
+// Returns an empty child for each node where lookups end, highest rank first.
+simd fn find_ends(shape: Shape, region: Grove, ends: Ends) -> List<Draft> {
+  var drafts = List<Draft>(), found = [u8(0); 256]
+  region.each_level(shape, (_, low, high) => {
+    for start in low..high by found.size {
+      indexes = shape.indexes[start..min(start + found.size, high)]
+      var count: Size = 0
+      for at, index in indexes {
+        found[count] = u8(at)
+        count += Int(ends.indexes.has(index))
+      }
 
-  numbering = ends.numbering()
-  var counts = List.filled(numbering.count, u32(0))
-  for index in lookups { counts[numbering.count_below(u32(index))] += 1 }
-
-  found = work.filled_by(shape.size().ceil_div(grain), 1, chunk => {
-    ranks_among(shape.indexes.chunk_up_to(chunk, grain), chunk * grain, ends)
+      for at in found[..count] {
+        passes = ends.counts[ends.numbering.count_below(ends.indexes, indexes[at])]
+        drafts.push(Draft { link: u32(start + at + 1), passes })
+      }
+    }
   })
 
-  var drafts = List<Draft>()
-  drafts.reserve_exact(counts.size + 1 + shape.size())
-  for ranks in reverse found {
-    for rank in reverse ranks {
-      passes = counts[numbering.count_below(rank.1)]
-      drafts.push(Draft { link: rank.0 + 1, passes })
-    }
-  }
-
-  drafts.push(Draft {})
+  drafts.reverse()
   drafts
-}
-
-simd fn ranks_among(indexes: [u32], first_rank: Int, wanted: IndexSet) -> List<(u32, u32)> {
-  var found = List.filled(indexes.size, u32(0)), count: Size = 0
-  for at, index in indexes {
-    found[count] = u32(at)
-    count += Int(wanted.has(index))
-  }
-
-  found[..count].map(at => (u32(first_rank + at), indexes[at]))
 }
 
 // Adds a draft for each node on a path to the ends, highest rank first. Parents come in the same
@@ -117,9 +159,14 @@ simd fn add_stops(edit drafts: List<Draft>, shape: Shape) {
   drafts.truncate(last + 1)
 }
 
-fn in_depth_first_order(edit drafts: [Draft]) -> List<Stop> {
+fn in_depth_first_order(edit drafts: [Draft]) -> Trail {
   var stops = List.filled(drafts.size, Stop { index: 0, end: 0, passes: 0 })
   root = drafts.size - 1
+
+  // The first draft is the deepest.
+  var levels = 1, ancestor: u32 = 0
+  while ancestor != root { (levels, ancestor) = (levels + 1, drafts[ancestor].link) }
+
   stops[0] = Stop { index: drafts[root].index, end: drafts[root].size, passes: drafts[root].passes }
   drafts[root].link = 1
   for at in reverse 0..root {
@@ -130,65 +177,5 @@ fn in_depth_first_order(edit drafts: [Draft]) -> List<Stop> {
     stops[position] = Stop { index, end: position + size, passes }
   }
 
-  stops
-}
-
-// Follows the nodes to where a new layout would put them.
-pub fn Sample.moved_to(take self, new_indexes: [u32], grain: Grain) -> Sample {
-  for edit stops in @batches {
-    stops.parallel_chunks(grain, (_, edit chunk) => {
-      for edit stop in chunk { stop.index = new_indexes[stop.index] }
-    })
-  }
-
-  self
-}
-
-// Adds up the distinct blocks of each lookup, in an array of `array_size` nodes.
-pub fn Sample.blocks_touched(self, array_size: Size, blocks: Blocks) -> Int {
-  @batches.sum(stops => if blocks.node_bytes <= blocks.block_bytes {
-    touched_by_small_nodes(stops, array_size, blocks)
-  } else {
-    touched_by_large_nodes(stops, array_size, blocks)
-  })
-}
-
-// The first node on a path that touches a block fetches it, and the stops below that one get it
-// free. Returns how many lookups have to fetch it at this stop.
-inline fn fetch(edit free_until: u32, position: Int, stop: Stop) -> Int {
-  is_missing = free_until <= position
-  free_until = max(free_until, stop.end)
-  Int(is_missing) * stop.passes
-}
-
-// Each node is in one block or two.
-simd fn touched_by_small_nodes(stops: [Stop], array_size: Size, blocks: Blocks) -> Int {
-  var free_until = List.filled(blocks.last_of(u32(array_size - 1)) + 1, u32(0)), total = 0
-  for position, stop in stops {
-    if stops.get(position + prefetch_distance) is some(later) {
-      free_until.prefetch(blocks.first_of(later.index))
-    }
-
-    total += fetch(edit free_until[blocks.first_of(stop.index)], position, stop)
-    total += fetch(edit free_until[blocks.last_of(stop.index)], position, stop)
-  }
-
-  total
-}
-
-// A node only shares a block where it meets a neighbor, so the others need no record.
-fn touched_by_large_nodes(stops: [Stop], array_size: Size, blocks: Blocks) -> Int {
-  var free_until = List.filled(array_size + 1, u32(0)), total = 0
-  for position, stop in stops {
-    var own = blocks.last_of(stop.index) - blocks.first_of(stop.index) + 1
-    for border in [stop.index, stop.index + 1] {
-      if blocks.starts_block(border) { continue }
-      own -= 1
-      total += fetch(edit free_until[border], position, stop)
-    }
-
-    total += own * stop.passes
-  }
-
-  total
+  Trail { stops, levels }
 }

@@ -1,15 +1,16 @@
 import ./tests/plain
 import ./tests/trees { Recipe, Sizes }
 
-test "lookups cost the same in batches of any size" (
+test "lookups cost the same in batches and regions of any size" (
   recipe: Recipe,
   sizes: Sizes,
   picks: [u8],
   batch: u8,
+  grain: u8,
 ) {
   tree = recipe.tree()
   lookups = tree.lookups(picks)
-  paths = Sample.of(Shape.of(tree.nodes, tree.root), lookups, 7, batch % 8 + 1)
-  expect paths.blocks_touched(tree.nodes.size, sizes.blocks())
+  paths = Sample.of(Shape.of(tree.nodes, tree.root), lookups, Int(grain) + 1, batch % 8 + 1)
+  expect paths.blocks_touched(sizes.blocks())
     == plain.blocks_touched(tree.nodes, tree.root, sizes.blocks(), lookups)
 }

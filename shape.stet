@@ -162,16 +162,21 @@ pub inline fn Shape.has(self, index: Int) -> Bool {
 // Returns the rank of a node's parent plus one, or 0 for the root. It searches down from `limit`,
 // which mustn't be less than the answer.
 pub inline fn Shape.ranks_up_to_parent(self, rank: u32, limit: Size) -> Size {
-  var count = limit
-  while count >= 32 {
-    starts = @child_starts[count - 32..count]
-    later = masks.bitmask_x32(lane => starts[lane] > rank).count_ones()
-    if later < 32 { return count - later }
-    count -= 32
+  if limit >= 64 {
+    starts = @child_starts[limit - 64..limit]
+    later = masks.bitmask_x64(lane => starts[lane] > rank).count_ones()
+    if later < 64 { return limit - later }
   }
 
-  while count > 0 and @child_starts[count - 1] > rank { count -= 1 }
-  count
+  count_up_to(@child_starts[..limit], rank)
+}
+
+// How many of some sorted numbers are at most `highest`. It's quickest if that's nearly all.
+fn count_up_to(numbers: [u32], highest: u32) -> Size {
+  var end = numbers.size, step: Size = 128
+  while step < end and numbers[end - step] > highest { (end, step) = (end - step, 2 * step) }
+  start = max(end - step, 0)
+  start + numbers[start..end].partition_point(number => number <= highest)
 }
 
 // Returns the slots, and a list whose memory can be used again. Fresh memory takes longer.

@@ -81,13 +81,13 @@ pub fn rearrange<T: Node>(
     () => plan(shape, blocks, order, grain),
     () => {
       paths = Sample.of(shape, lookups, grain)
-      count = paths.blocks_touched(shape.array_size, blocks)
+      count = paths.blocks_touched(blocks)
       (paths, count)
     },
   )
 
   Placement { new_indexes, homes } = Placement.of(shape, new_order, grain)
-  blocks_after = old_paths.moved_to(new_indexes, grain).blocks_touched(nodes.size, blocks)
+  blocks_after = old_paths.blocks_touched_at(new_indexes, blocks)
   if blocks_after > blocks_before {
     return Report {
       root,
@@ -140,5 +140,5 @@ pub fn count_blocks<T: Node>(nodes: [T], root: Int, blocks: Blocks, lookups: [In
     fails NotATree | LookupOutsideTree {
   shape = Shape.of(nodes, root)
   sample.check_lookups(shape, lookups)
-  Sample.of(shape, lookups, usual_grain).blocks_touched(nodes.size, blocks)
+  Sample.of(shape, lookups, usual_grain).blocks_touched(blocks)
 }

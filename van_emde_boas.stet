@@ -36,13 +36,7 @@ pub fn order(shape: Shape, grain: Grain) -> List<u32> {
 
 // Returns two groves that follow each other in the order, and make up one of several nodes.
 fn split(shape: Shape, grove: Grove) -> (Grove, Grove) {
-  if grove.end - grove.start > 1 {
-    middle = grove.start + (grove.end - grove.start) / 2
-    return (
-      Grove.of(shape, grove.start, middle, grove.levels),
-      Grove.of(shape, middle, grove.end, grove.levels),
-    )
-  }
+  if grove.halves(shape) is some(halves) { return halves }
 
   upper_levels = grove.levels / 2
   var start = grove.start, end = grove.end

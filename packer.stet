@@ -1,5 +1,6 @@
 // Fills whole blocks from subtrees, and sets their twigs aside.
-import ./key_stack { KeyFormat, most_room }
+import hint
+import ./key_stack { ShortKey, has_key, key_of, most_room, rank_in, size_in, traffic_in }
 import ./pieces { Member }
 import ./site { Site, Subtree }
 import ./twigs { Pile }
@@ -13,8 +14,8 @@ pub data Packer {
   placed: List<u32> = [],
   twigs: Pile = Pile.new(),
   // These are only kept for their memory.
-  stack: List<u64> = [],
-  twig_keys: List<u64> = [],
+  stack: List<ShortKey> = [],
+  twig_keys: List<ShortKey> = [],
 }
 
 // Fills blocks depth first from the given turn on, so that a path's blocks are near each other too.
@@ -22,9 +23,8 @@ pub fn Packer.pack(edit self, site: Site, root: Subtree, first_turn: u32) {
   var waiting: List<Subtree> = [root], turn = first_turn
   while waiting.pop() is some(top) {
     room = site.rooms.at(turn)
-    if min(top.size(), site.rooms.largest) <= most_room
-        and KeyFormat.under(site, top) is some(format) {
-      turn = @pack_by_keys(site, format, top, turn)
+    if min(top.size(), site.rooms.largest) <= most_room and has_key(top) {
+      turn = @pack_by_keys(site, top, turn)
     } else if top.size() < room or top.size() / most_blocks_in_piece < site.rooms.smallest {
       turn = @pack_sorted(site, top, turn)
     } else {
@@ -35,61 +35,74 @@ pub fn Packer.pack(edit self, site: Site, root: Subtree, first_turn: u32) {
 }
 
 // Returns the next turn.
-simd fn Packer.pack_by_keys(
-  edit self,
-  site: Site,
-  format: KeyFormat,
-  top: Subtree,
-  first_turn: u32,
-) -> u32 {
+fn Packer.pack_by_keys(edit self, site: Site, top: Subtree, turn: u32) -> u32 {
+  already_placed = @placed.size
+  @placed.grow_by(top.size(), 0)
   @stack.grow_to(top.size(), 0)
   @twig_keys.grow_to(top.size(), 0)
-  var placed_count = @placed.size, twig_count: Size = 0
-  @placed.grow_by(top.size(), 0)
-  edit placed = @placed[..]
-  edit twig_keys = @twig_keys[..]
-  edit stack = @stack[..]
-  turn = key_stack.pack(
+  counts = key_stack.pack(
     site,
-    format,
-    edit stack,
-    top,
-    first_turn,
-    rank => {
-      placed[placed_count] = rank
-      placed_count += 1
-    },
-    twig => {
-      twig_keys[twig_count] = twig
-      twig_count += 1
+    key_of(top.weight, top.rank),
+    turn,
+    edit @stack,
+    edit @placed[already_placed..],
+    edit @twig_keys,
+  )
+  @placed.truncate(already_placed + counts.placed)
+
+  edit stack = @stack[..]
+  keys = @twig_keys[..counts.twigs]
+  @twigs.add_each(
+    keys.size,
+    top.size() - counts.placed,
+    twig => traffic_in(keys[twig]),
+    (twig, edit members) => {
+      if size_in(keys[twig]) <= 3 {
+        write_tiny_twig(site, keys[twig], edit members)
+      } else {
+        write_twig(site, keys[twig], edit stack, edit members)
+      }
     },
   )
 
-  @placed.truncate(placed_count)
+  counts.next_turn
+}
 
-  var members = [Member {}; most_room]
-  for twig in twig_keys[..twig_count] {
-    (rank, size) = (format.rank(twig), format.size(twig))
-    members[0] = Member { rank, link: size }
-    if size > 1 {
-      var count: Size = 0
-      _ = key_stack.fill(site, format, edit stack, 0, twig, size, child => {
-        var link = size
-        for at, member in members[..count] {
-          is_parent = (site.shape.child_starts[member.rank] <= child)
-            & (child < site.shape.child_starts[member.rank + 1])
-          link = if is_parent { u32(at) } else { link }
-        }
+// A twig of up to three nodes is a chain or a fork. This has no branches, as which is hard to
+// predict.
+inline fn write_tiny_twig(site: Site, twig: ShortKey, edit members: [Member]) {
+  (top, size) = (rank_in(twig), size_in(twig))
+  first = site.shape.child_starts[top]
+  is_fork = site.shape.child_starts[Int(top) + 1] == Int(first) + 2
+  left = if is_fork { first } else { top }
+  is_right_busier = u32(site.weights[left + u32(is_fork)] > site.weights[left])
+  (sibling, grandchild) = (left + 1 - is_right_busier, site.shape.child_starts[first])
 
-        members[count] = Member { rank: child, link }
-        count += 1
-      })
-    }
-
-    @twigs.add(members[..size], format.traffic(twig))
+  // If there are fewer than three, the later writes replace the earlier.
+  members[size - 1] = Member {
+    rank: if is_fork { sibling } else { grandchild },
+    link: u32(not is_fork),
   }
 
-  turn
+  members[size / 2] = Member { rank: first + is_right_busier, link: 0 }
+  members[0] = Member { rank: top, link: size }
+}
+
+fn write_twig(site: Site, twig: ShortKey, edit stack: [ShortKey], edit members: [Member]) {
+  hint.no_inline()
+
+  starts = site.shape.child_starts[..]
+  var ranks = [u32(0); most_room]
+  _ = key_stack.fill(site, rank_in(twig), edit ranks[..size_in(twig)], edit stack, 1)
+  for position, rank in ranks[..size_in(twig)] {
+    var link = size_in(twig)
+    for at, earlier in ranks[..position] {
+      is_parent = (starts[earlier] <= rank) & (rank < starts[Int(earlier) + 1])
+      link = if is_parent { u32(at) } else { link }
+    }
+
+    members[position] = Member { rank, link }
+  }
 }
 
 // Returns the next turn.
@@ -114,9 +127,9 @@ fn Packer.pack_sorted(edit self, site: Site, top: Subtree, first_turn: u32) -> u
 
 // Returns the turn that packing a subtree would end at, in less time than that takes.
 pub fn turn_after(site: Site, top: Subtree, turn: u32) -> u32 {
-  if top.size() / 4 > site.rooms.smallest { site.prefetch([top.rank]) }
-  if site.rooms.largest <= most_room and KeyFormat.under(site, top) is some(format) {
-    return key_stack.turn_after(site, format, top, turn)
+  if top.size() / 4 > site.rooms.smallest { site.preload([top.rank]) }
+  if site.rooms.largest <= most_room and has_key(top) {
+    return key_stack.turn_after(site, key_of(top.weight, top.rank), turn)
   }
 
   site.turn_after(top, turn)

@@ -154,6 +154,16 @@ fn Reader.read<T: Node>(
 // The number of nodes that the root reaches, including itself.
 pub fn Shape.size(self) -> Size { @indexes.size }
 
+// Whether no node has more than two children.
+pub simd fn Shape.is_binary(self) -> Bool {
+  ends = @child_starts[1..]
+  for rank, end in ends {
+    if Int(end) - @child_starts[rank] > 2 { return false }
+  }
+
+  true
+}
+
 // Whether there's a node of the tree at an index.
 pub inline fn Shape.has(self, index: Int) -> Bool {
   0 <= index < @array_size and (@size() == @array_size or @slots.has(u32(index)))

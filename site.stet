@@ -2,9 +2,8 @@
 import ./rooms { Rooms }
 import ./shape { Shape }
 import ./weights { Weight, size_of }
-import ./work
 
-pub data Site { shape: read Shape, weights: [Weight], rooms: read Rooms }
+pub data Site { shape: read Shape, weights: [Weight], rooms: read Rooms, is_binary: Bool }
 
 pub data Subtree { weight: Weight, rank: u32 }
 
@@ -32,7 +31,8 @@ pub fn Site.fill_block(self, top: Subtree, room: u32, edit waiting: List<Subtree
 }
 
 // Returns the turn that comes after all of a subtree's whole blocks. A block only has to be grown
-// for as long as it could leave out more than twigs.
+// for as long as it could leave out more than twigs, and those with no traffic would come after
+// that.
 pub fn Site.turn_after(self, root: Subtree, first_turn: u32) -> u32 {
   var waiting: List<Subtree> = [root], frontier = Heap<Subtree>(), turn = first_turn
   while waiting.pop() is some(top) {
@@ -50,7 +50,7 @@ pub fn Site.turn_after(self, root: Subtree, first_turn: u32) -> u32 {
       for rank in @shape.child_starts[next.rank]..@shape.child_starts[next.rank + 1] {
         child = @subtree(u32(rank))
         large_count += Int(child.size() >= @rooms.smallest)
-        frontier.push(child, is_busier)
+        if child.weight >= @rooms.smallest { frontier.push(child, is_busier) }
       }
 
       if large_count == 0 { break }
@@ -68,16 +68,22 @@ fn add_waiting(edit waiting: List<Subtree>, left_out: [Subtree]) {
   waiting[already_waiting..].sort_with((a, b) => is_busier(b, a))
 }
 
-// Packing goes depth first, and would wait for each cache miss in turn. This asks for the subtrees'
-// entries ahead of it, a level at a time.
-pub fn Site.prefetch(self, tops: [u32]) {
+// Packing goes depth first, and would wait for each cache miss in turn. This loads the subtrees'
+// entries ahead of it, a level at a time. So many prefetches at once would mostly be dropped, so it
+// really reads from each cache line, and the test is there to keep those reads.
+pub fn Site.preload(self, tops: [u32]) {
   var levels = tops.map(top => (top, top + 1))
   while not levels.is_empty() {
     var count: Size = 0
     for at in 0..levels.size {
       (start, end) = levels[at]
-      work.prefetch_all(@shape.child_starts[start..end], 16)
-      work.prefetch_all(@weights[start..end], 8)
+      for rank in start..end by 8 {
+        is_sound = (@weights[rank] > 0)
+          & (@shape.child_starts[rank] > rank)
+          & (@shape.indexes[rank] < @shape.array_size)
+        if not is_sound { panic("each rank has a weight, later children and an index") }
+      }
+
       below = (@shape.child_starts[start], @shape.child_starts[end])
       levels[count] = below
       count += Int(below.0 < below.1)

@@ -37,7 +37,7 @@ data Packed { placed: List<u32>, twigs: List<Bundle> }
 
 fn pack_whole_blocks(shape: Shape, rooms: Rooms, visits: [u64], grain: Grain) -> List<Packed> {
   weights = weigh(shape, visits, grain)
-  site = Site { shape, weights, rooms }
+  site = Site { shape, weights, rooms, is_binary: shape.is_binary() }
   jobs = plan_jobs(site, grain.ceil_div(2))
   work.filled_by(jobs.size, 1, job => jobs[job].run(site))
 }
@@ -49,7 +49,7 @@ data Job { steps: List<Step> = [], size: Size = 0 }
 
 fn Job.run(self, site: Site) -> Packed {
   if @size < site.shape.size() {
-    site.prefetch(@steps.filter_map(step => if step is :pack(rank, _) { some(rank) } else { none }))
+    site.preload(@steps.filter_map(step => if step is :pack(rank, _) { some(rank) } else { none }))
   }
 
   var filler = Packer {}

@@ -12,29 +12,73 @@ pub inline fn Pile.add(edit self, twig: [Member], traffic: u32) {
   if traffic == 0 {
     for member in twig { @quiet.push(member) }
   } else {
-    @busy_keys.push((u64(~traffic) << 32) | u64(@busy.size))
+    @busy_keys.push(busy_key(traffic, @busy.size))
     for member in twig { @busy.push(member) }
   }
 }
+
+// Adds `count` twigs with `size` members in all. `write` has to put one at the start of the list
+// that it's given. Which are busy is hard to predict, so that's decided without a branch.
+pub inline fn Pile.add_each(
+  edit self,
+  count: Size,
+  size: Size,
+  traffic_of: fn(Size) -> u32,
+  write: fn(Size, edit [Member]),
+) {
+  var members = List.filled(2 * size, Member {}), keys = List.filled(count, u64(0))
+  var quiet_end = 0, busy_end = Int(size), busy_count = 0
+  for twig in 0..count {
+    traffic = traffic_of(twig)
+    start = if traffic == 0 { quiet_end } else { busy_end }
+    write(twig, edit members[start..])
+    keys[busy_count] = busy_key(traffic, @busy.size + busy_end - size)
+    busy_count += Int(traffic != 0)
+
+    end = start + members[start].link
+    quiet_end = if traffic == 0 { end } else { quiet_end }
+    busy_end = max(busy_end, end)
+  }
+
+  @quiet.extend(members[..quiet_end])
+  @busy.extend(members[size..busy_end])
+  @busy_keys.extend(keys[..busy_count])
+}
+
+// Sorting these puts the busiest twig first, and keeps ties in order.
+inline fn busy_key(traffic: u32, start: Int) -> u64 { (u64(~traffic) << 32) | u32(start) }
 
 // Twigs of equal traffic, in the order that they were met.
 pub data Bundle { traffic: u32, members: List<Member> }
 
 pub fn Pile.into_bundles(take self) -> List<Bundle> {
   numbers.sort_u64s(edit @busy_keys)
-  var bundles = @busy_keys.chunks_by(key => key >> 32).map(keys => {
-    var members = List<Member>()
-    members.reserve_exact(keys.sum(key => Int(@busy[key & 0xffff_ffff].link)))
-    for key in keys {
-      rest = @busy[key & 0xffff_ffff..]
-      for member in rest[..rest[0].link] { members.push(member) }
-    }
+  var sorted = List.filled(@busy.size, Member {}), bundles = List<Bundle>(), start = 0, end = 0
+  for at, key in @busy_keys {
+    twig = @busy[key & 0xffff_ffff..]
+    each_below(twig[0].link, step => { sorted[end + step] = twig[step] })
+    end += twig[0].link
+    if @busy_keys.get(at + 1) is some(next) and next >> 32 == key >> 32 { continue }
 
-    Bundle { traffic: ~u32(keys[0] >> 32), members }
-  })
+    bundles.push(Bundle { traffic: ~u32(key >> 32), members: sorted[start..end].list() })
+    start = end
+  }
 
+  @quiet.shrink_to_fit()
   bundles.push(Bundle { traffic: 0, members: take @quiet })
   bundles
+}
+
+// Calls `visit` at least once with each number below `count`, which isn't 0. Most twigs are tiny,
+// and this takes the same branches for all of those.
+inline fn each_below(count: u32, visit: fn(u32)) {
+  if count > 3 {
+    for step in 0..count { visit(u32(step)) }
+  } else {
+    visit(0)
+    visit(count / 2)
+    visit(count - 1)
+  }
 }
 
 // A run of unfilled places in the new order, whose nodes will all start in the same block. Its size
@@ -87,7 +131,7 @@ inline fn fill(edit ranks: [u32], gap: Gap, edit members: [Member], edit at: Siz
   size = members[at].link
   used = min(size, size_of(gap))
   if used < size { pieces.split(edit members[at..at + size], used) }
-  for step in 0..used { ranks[start_of(gap) + step] = members[at + step].rank }
+  each_below(used, step => { ranks[start_of(gap) + step] = members[at + step].rank })
   at += used
   gap_at(start_of(gap) + used, size_of(gap) - used)
 }

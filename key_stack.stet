@@ -2,22 +2,14 @@
 // to keep each in order, right on top of the stack of subtrees that are waiting.
 import hint
 import sorted/numbers
-import ./site { Site, Subtree }
-import ./weights { Weight, traffic_of }
+import ./site { Site }
 
 pub const most_room = 12
 
-// A subtree's traffic and size in 16 bits each, and then its inverted rank. So a larger key is
-// busier.
+// A light subtree's short weight, and then its inverted rank. So a larger key is busier.
 pub type ShortKey = u64
 
-// Whether a subtree has a key. If it does, so do all those under it.
-pub inline fn has_key(top: Subtree) -> Bool { max(traffic_of(top.weight), top.size()) <= 0xffff }
-
-pub inline fn key_of(weight: Weight, rank: u32) -> ShortKey {
-  ((weight & 0xffff_0000_0000) << 16) | ((weight & 0xffff) << 32) | ~rank
-}
-
+pub inline fn key_of(short_weight: u32, rank: u32) -> ShortKey { (u64(short_weight) << 32) | ~rank }
 pub inline fn traffic_in(key: ShortKey) -> u32 { u32(key >> 48) }
 pub inline fn size_in(key: ShortKey) -> u32 { u32((key >> 32) & 0xffff) }
 pub inline fn rank_in(key: ShortKey) -> u32 { ~u32(key & 0xffff_ffff) }
@@ -136,7 +128,7 @@ inline fn take_busiest<width, length>(
   child_count = Int(site.shape.child_starts[Int(rank) + 1]) - start
   if child_count > width { return none }
 
-  weights = try site.weights.slice(start, Int(start) + width)
+  weights = try site.weights.short.slice(start, Int(start) + width)
   var next = [ShortKey(0); length + width - 1]
   for k in 0..length - 1 { next[k] = frontier[k] }
   for child in 0..width {
@@ -187,7 +179,7 @@ fn fill_any(
     rank = rank_in(frontier[length])
     (start, end) = (site.shape.child_starts[rank], site.shape.child_starts[Int(rank) + 1])
     for child in start..end {
-      var carried = key_of(site.weights[child], u32(child))
+      var carried = key_of(site.weights.short[child], u32(child))
       if end - start <= most_inserted {
         for edit key in frontier[..length] {
           (key, carried) = (min(key, carried), max(key, carried))

@@ -1,10 +1,10 @@
 // Fills whole blocks from subtrees, and sets their twigs aside.
 import hint
-import ./key_stack { ShortKey, has_key, key_of, most_room, rank_in, size_in, traffic_in }
+import ./key_stack { ShortKey, key_of, most_room, rank_in, size_in, traffic_in }
 import ./pieces { Member }
 import ./site { Site, Subtree }
 import ./twigs { Pile }
-import ./weights { traffic_of }
+import ./weights { is_light, traffic_of }
 
 // Splitting a sorted piece takes a pass over all of it, so it only pays if the piece is this small.
 const most_blocks_in_piece = 32
@@ -23,7 +23,7 @@ pub fn Packer.pack(edit self, site: Site, root: Subtree, first_turn: u32) {
   var waiting: List<Subtree> = [root], turn = first_turn
   while waiting.pop() is some(top) {
     room = site.rooms.at(turn)
-    if min(top.size(), site.rooms.largest) <= most_room and has_key(top) {
+    if min(top.size(), site.rooms.largest) <= most_room and is_light(top.weight) {
       turn = @pack_by_keys(site, top, turn)
     } else if top.size() < room or top.size() / most_blocks_in_piece < site.rooms.smallest {
       turn = @pack_sorted(site, top, turn)
@@ -42,7 +42,7 @@ fn Packer.pack_by_keys(edit self, site: Site, top: Subtree, turn: u32) -> u32 {
   @twig_keys.grow_to(top.size(), 0)
   counts = key_stack.pack(
     site,
-    key_of(top.weight, top.rank),
+    key_of(site.weights.short[top.rank], top.rank),
     turn,
     edit @stack,
     edit @placed[already_placed..],
@@ -75,17 +75,17 @@ inline fn write_tiny_twig(site: Site, twig: ShortKey, edit members: [Member]) {
   first = site.shape.child_starts[top]
   is_fork = site.shape.child_starts[Int(top) + 1] == Int(first) + 2
   left = if is_fork { first } else { top }
-  is_right_busier = u32(site.weights[left + u32(is_fork)] > site.weights[left])
+  is_right_busier = u32(site.weights.short[left + u32(is_fork)] > site.weights.short[left])
   (sibling, grandchild) = (left + 1 - is_right_busier, site.shape.child_starts[first])
 
   // If there are fewer than three, the later writes replace the earlier.
   members[size - 1] = Member {
-    rank: if is_fork { sibling } else { grandchild },
+    node: if is_fork { sibling } else { grandchild },
     link: u32(not is_fork),
   }
 
-  members[size / 2] = Member { rank: first + is_right_busier, link: 0 }
-  members[0] = Member { rank: top, link: size }
+  members[size / 2] = Member { node: first + is_right_busier, link: 0 }
+  members[0] = Member { node: top, link: size }
 }
 
 fn write_twig(site: Site, twig: ShortKey, edit stack: [ShortKey], edit members: [Member]) {
@@ -101,7 +101,7 @@ fn write_twig(site: Site, twig: ShortKey, edit stack: [ShortKey], edit members: 
       link = if is_parent { u32(at) } else { link }
     }
 
-    members[position] = Member { rank, link }
+    members[position] = Member { node: rank, link }
   }
 }
 
@@ -112,10 +112,10 @@ fn Packer.pack_sorted(edit self, site: Site, top: Subtree, first_turn: u32) -> u
     edit piece = members[at..at + members[at].link]
     room = site.rooms.at(turn)
     if piece.size < room {
-      @twigs.add(piece, traffic_of(site.weights[piece[0].rank]))
+      @twigs.add(piece, traffic_of(site.weights.at(piece[0].node)))
       at += piece.size
     } else {
-      for member in piece[..room] { @placed.push(member.rank) }
+      for member in piece[..room] { @placed.push(member.node) }
       pieces.split(edit piece, room)
       at += room
       turn = site.rooms.turn_after(turn)
@@ -128,8 +128,8 @@ fn Packer.pack_sorted(edit self, site: Site, top: Subtree, first_turn: u32) -> u
 // Returns the turn that packing a subtree would end at, in less time than that takes.
 pub fn turn_after(site: Site, top: Subtree, turn: u32) -> u32 {
   if top.size() / 4 > site.rooms.smallest { site.preload([top.rank]) }
-  if site.rooms.largest <= most_room and has_key(top) {
-    return key_stack.turn_after(site, key_of(top.weight, top.rank), turn)
+  if site.rooms.largest <= most_room and is_light(top.weight) {
+    return key_stack.turn_after(site, key_of(site.weights.short[top.rank], top.rank), turn)
   }
 
   site.turn_after(top, turn)

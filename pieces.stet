@@ -6,14 +6,14 @@
 import sorted/numbers
 import ./grove { Grove }
 import ./shape { Shape }
-import ./weights { Weight, size_of, traffic_of }
+import ./weights { Weights, is_light, size_of, traffic_of }
 
-// `link` is the parent's position in the piece. For the top, it's the piece's size, so pieces can
-// follow each other in one list.
-pub data Member { rank: u32 = 0, link: u32 = 0 }
+// `node` is a rank, and `link` is the parent's position in the piece. For the top, it's the piece's
+// size, so pieces can follow each other in one list.
+pub data Member { node: u32 = 0, link: u32 = 0 }
 
 // Returns the piece for the subtree at a rank.
-pub fn piece_at(shape: Shape, weights: [Weight], top: u32) -> List<Member> {
+pub fn piece_at(shape: Shape, weights: Weights, top: u32) -> List<Member> {
   grove = Grove.of(shape, top, top + 1)
   parents = grove.parents(shape)
   var ranks = List.filled(parents.size, u32(0))
@@ -26,27 +26,24 @@ pub fn piece_at(shape: Shape, weights: [Weight], top: u32) -> List<Member> {
   List.filled_by(sorted.size, position => {
     node = Int(sorted[position])
     positions[node] = u32(position)
-    Member { rank: ranks[node], link: positions[parents[node]] }
+    Member { node: ranks[node], link: positions[parents[node]] }
   })
 }
 
 // Sorts the numbers that a grove gives its nodes.
-fn busiest_first(ranks: [u32], weights: [Weight]) -> List<u64> {
-  if ranks.size > 0x1_0000 {
+fn busiest_first(ranks: [u32], weights: Weights) -> List<u64> {
+  if not is_light(weights.at(ranks[1])) {
     var nodes = List.filled_by(ranks.size - 1, at => u64(at + 1))
-    nodes.sort_by_int(node => -Int(size_of(weights[ranks[Int(node)]])))
-    nodes.sort_by_int(node => -Int(traffic_of(weights[ranks[Int(node)]])))
+    nodes.sort_by_int(node => -Int(size_of(weights.at(ranks[Int(node)]))))
+    nodes.sort_by_int(node => -Int(traffic_of(weights.at(ranks[Int(node)]))))
     return nodes
   }
 
-  // A size and a number now fit in 16 bits each, and plain numbers sort far faster.
-  var keys = List.filled_by(ranks.size - 1, at => {
-    lightness = ~weights[ranks[at + 1]]
-    (lightness & 0xffff_ffff_0000_0000) | ((lightness & 0xffff) << 16) | u64(at + 1)
-  })
-
+  // Plain numbers sort far faster.
+  var keys =
+    List.filled_by(ranks.size - 1, at => (u64(~weights.short[ranks[at + 1]]) << 32) | u64(at + 1))
   numbers.sort_u64s(edit keys)
-  for edit key in keys { key &= 0xffff }
+  for edit key in keys { key &= 0xffff_ffff }
   keys
 }
 
@@ -68,7 +65,7 @@ pub fn split(edit piece: [Member], kept: Size) {
     position = sizes[parent.piece]
     sizes[parent.piece] = position + 1
     moved[at + 1] = Moved {
-      member: Member { rank: member.rank, link: parent.position },
+      member: Member { node: member.node, link: parent.position },
       piece: parent.piece,
       position,
     }
@@ -83,6 +80,6 @@ pub fn split(edit piece: [Member], kept: Size) {
   for entry in moved[1..] {
     size = sizes[entry.piece]
     link = if entry.position == 0 { size } else { entry.member.link }
-    rest[starts[entry.piece] + entry.position] = Member { rank: entry.member.rank, link }
+    rest[starts[entry.piece] + entry.position] = Member { node: entry.member.node, link }
   }
 }

@@ -10,6 +10,8 @@ pub type Rooms {
   pub readonly largest: u32,
   // This leaves out a block that's only short because the tree starts or ends in it.
   pub readonly smallest: u32,
+  // Every turn but the first has the same room.
+  pub readonly are_even: Bool,
 }
 
 pub fn Rooms.of(shape: Shape, blocks: Blocks) -> Rooms {
@@ -29,7 +31,8 @@ pub fn Rooms.of(shape: Shape, blocks: Blocks) -> Rooms {
 
   largest = by_turn.max() else panic("a tree has a root")
   whole = by_turn[1..max(1, by_turn.size - Int(listed == shape.size()))]
-  Rooms { smallest: whole.min() else largest, largest, by_turn }
+  are_even = by_turn[1..].all(room => room == by_turn[1])
+  Rooms { smallest: whole.min() else largest, largest, are_even, by_turn }
 }
 
 pub inline fn Rooms.at(self, turn: u32) -> u32 { @by_turn[turn] }
@@ -37,9 +40,6 @@ pub inline fn Rooms.at(self, turn: u32) -> u32 { @by_turn[turn] }
 pub inline fn Rooms.turn_after(self, turn: u32) -> u32 {
   if turn + 1 < @by_turn.size { turn + 1 } else { min(turn, 1) }
 }
-
-// Whether every turn but the first has the same room.
-pub fn Rooms.are_even(self) -> Bool { @by_turn[1..].all(room => room == @by_turn[1]) }
 
 // The turn of the block that starts at a place in the order.
 pub fn Rooms.turn_at(self, place: Size) -> u32 {

@@ -1,13 +1,16 @@
 // The weighed tree and the blocks that it's to fill.
 import ./rooms { Rooms }
 import ./shape { Shape }
-import ./weights { Weight, size_of }
+import ./weights { Weight, Weights, size_of }
 
-pub data Site { shape: read Shape, weights: [Weight], rooms: read Rooms, is_binary: Bool }
+pub data Site { shape: read Shape, weights: read Weights, rooms: read Rooms, is_binary: Bool }
 
 pub data Subtree { weight: Weight, rank: u32 }
 
-pub inline fn Site.subtree(self, rank: u32) -> Subtree { Subtree { weight: @weights[rank], rank } }
+pub inline fn Site.subtree(self, rank: u32) -> Subtree {
+  Subtree { weight: @weights.at(rank), rank }
+}
+
 pub inline fn Subtree.size(self) -> u32 { size_of(@weight) }
 
 inline fn is_busier(a: Subtree, b: Subtree) -> Bool {
@@ -77,14 +80,20 @@ pub fn Site.preload(self, tops: [u32]) {
     var count: Size = 0
     for at in 0..levels.size {
       (start, end) = levels[at]
-      for rank in start..end by 8 {
-        is_sound = (@weights[rank] > 0)
+      for rank in start..end by 16 {
+        is_sound = (@weights.short[rank] & 0xffff <= @shape.size())
           & (@shape.child_starts[rank] > rank)
           & (@shape.indexes[rank] < @shape.array_size)
-        if not is_sound { panic("each rank has a weight, later children and an index") }
+        if not is_sound { panic("each rank has a size, later children and an index") }
       }
 
       below = (@shape.child_starts[start], @shape.child_starts[end])
+      for rank in [below.0, below.1] {
+        @weights.short.prefetch(rank)
+        @shape.child_starts.prefetch(rank)
+        @shape.indexes.prefetch(rank)
+      }
+
       levels[count] = below
       count += Int(below.0 < below.1)
     }

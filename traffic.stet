@@ -3,42 +3,59 @@
 // A block starts with the top of a subtree, and grows by the busiest child of any node in it. The
 // children that are left out start blocks of their own. A subtree that's too small to fill a block
 // is a twig. The array has no room for padding, so twigs go last and share blocks.
+import parallel
 import ./blocks { Blocks }
 import ./packer { Packer }
 import ./rooms { Rooms }
 import ./shape { Shape }
 import ./site { Site, Subtree }
 import ./twigs { Bundle }
-import ./weights { weigh }
+import ./weights { Weights }
 import ./work { Grain }
 
-// Returns the tree's indexes in their new order.
-pub fn order(shape: Shape, blocks: Blocks, visits: [u64], grain: Grain) -> List<u32> {
-  rooms = Rooms.of(shape, blocks)
-  var ranks = List<u32>(), bundles = List<Bundle>()
-  results = pack_whole_blocks(shape, rooms, visits, grain)
-  ranks.reserve_exact(shape.array_size)
-  for packed in take results {
-    ranks.extend(packed.placed)
-    bundles.append(take packed.twigs)
-  }
-
-  filled = ranks.size
-  ranks.grow_to(shape.size(), 0)
-  twigs.place(bundles, rooms, rooms.turn_at(filled), edit ranks[filled..])
-  work.each_chunk(edit ranks, grain, (_, edit chunk) => {
-    for edit entry in chunk { entry = shape.indexes[entry] }
-  })
-
-  ranks
-}
-
+// The indexes in some whole blocks, and the twigs that those left out.
 data Packed { placed: List<u32>, twigs: List<Bundle> }
 
-fn pack_whole_blocks(shape: Shape, rooms: Rooms, visits: [u64], grain: Grain) -> List<Packed> {
-  weights = weigh(shape, visits, grain)
+// A packing with only the twigs left to place. That takes one core, so other work can go with it.
+pub type Packing { rooms: Rooms, stretches: List<Packed>, spare: List<u32> }
+
+pub fn Packing.of(shape: Shape, blocks: Blocks, visits: [u64], grain: Grain) -> Packing {
+  rooms = Rooms.of(shape, blocks)
+  weights = Weights.of(shape, visits, grain)
   site = Site { shape, weights, rooms, is_binary: shape.is_binary() }
-  jobs = plan_jobs(site, grain.ceil_div(2))
+
+  // One core plans each wave of jobs while the others run the last.
+  var planner = Planner { job_size: grain.ceil_div(2), waiting: [site.subtree(0)] }
+  var jobs = planner.next_wave(site, 4), stretches = List<Packed>()
+  while not planner.waiting.is_empty() {
+    (next, packed) =
+      parallel.both_complete(() => planner.next_wave(site, 16), () => run_all(jobs, site))
+    stretches.append(packed)
+    jobs = next
+  }
+
+  stretches.append(run_all(jobs, site))
+  Packing { rooms, stretches, spare: weights.recycle() }
+}
+
+// Returns the tree's indexes in their new order, and uses the packing up.
+pub fn Packing.finish(edit self) -> List<u32> {
+  var order = @spare.take(), bundles = List<Bundle>()
+  for edit stretch in @stretches { bundles.append(stretch.twigs.take()) }
+
+  var bounds: List<Int> = [0], filled: Size = 0
+  for stretch in @stretches {
+    filled += stretch.placed.size
+    bounds.push(filled)
+  }
+
+  parallel.parts(edit order, bounds, (at, edit part) => part.copy_from(@stretches[at].placed))
+  @stretches.clear()
+  twigs.place(bundles, @rooms, @rooms.turn_at(filled), edit order[filled..])
+  order
+}
+
+fn run_all(jobs: [Job], site: Site) -> List<Packed> {
   work.filled_by(jobs.size, 1, job => jobs[job].run(site))
 }
 
@@ -60,30 +77,40 @@ fn Job.run(self, site: Site) -> Packed {
     }
   }
 
-  Packed { placed: take filler.placed, twigs: filler.twigs.into_bundles() }
+  Packed {
+    placed: filler.placed.map(rank => site.shape.indexes[rank]),
+    twigs: filler.twigs.into_bundles(site.shape.indexes),
+  }
 }
 
 // Fills the blocks at the top of the tree, and leaves each subtree of up to `job_size` as a step.
 // How that's packed depends on the rooms that it gets. So unless they're all alike, this also has
 // to work out which turn it starts at.
-fn plan_jobs(site: Site, job_size: Size) -> List<Job> {
-  step_size = max(job_size, site.rooms.largest)
-  turns_matter = not site.rooms.are_even()
-  var jobs = List<Job>(), job = Job {}, waiting: List<Subtree> = [site.subtree(0)], turn: u32 = 0
-  while waiting.pop() is some(top) {
-    if job.size >= job_size { jobs.push(replace(edit job, Job {})) }
-    if top.size() > step_size {
-      site.fill_block(top, site.rooms.at(turn), edit waiting, rank => job.steps.push(:place(rank)))
-      job.size += site.rooms.at(turn)
-      turn = site.rooms.turn_after(turn)
+data Planner { job_size: Size, waiting: List<Subtree>, turn: u32 = 0 }
+
+fn Planner.next_wave(edit self, site: Site, most_jobs: Size) -> List<Job> {
+  var jobs = List<Job>()
+  while jobs.size < most_jobs and not @waiting.is_empty() { jobs.push(@next_job(site)) }
+  jobs
+}
+
+fn Planner.next_job(edit self, site: Site) -> Job {
+  var job = Job {}
+  while job.size < @job_size and @waiting.pop() is some(top) {
+    if top.size() > max(@job_size, site.rooms.largest) {
+      room = site.rooms.at(@turn)
+      site.fill_block(top, room, edit @waiting, rank => job.steps.push(:place(rank)))
+      job.size += room
+      @turn = site.rooms.turn_after(@turn)
       continue
     }
 
-    job.steps.push(:pack(top.rank, turn))
+    job.steps.push(:pack(top.rank, @turn))
     job.size += top.size()
-    if turns_matter and not waiting.is_empty() { turn = packer.turn_after(site, top, turn) }
+    if not site.rooms.are_even and not @waiting.is_empty() {
+      @turn = packer.turn_after(site, top, @turn)
+    }
   }
 
-  jobs.push(job)
-  jobs
+  job
 }

@@ -24,6 +24,7 @@ test "the order is the plain version's, for any counts, blocks and jobs" (trial:
 
   visits = some_visits(tree.nodes.size, trial.recipe.seed, trial.scale % 62)
   shape = Shape.of(tree.nodes, tree.root)
-  expect order(shape, blocks, visits, Int(trial.grain) + 1).map(index => Int(index))
+  var packing = Packing.of(shape, blocks, visits, Int(trial.grain) + 1)
+  expect packing.finish().map(index => Int(index))
     == plain.by_traffic(tree.nodes, tree.root, blocks, visits)
 }

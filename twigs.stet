@@ -51,7 +51,8 @@ inline fn busy_key(traffic: u32, start: Int) -> u64 { (u64(~traffic) << 32) | u3
 // Twigs of equal traffic, in the order that they were met.
 pub data Bundle { traffic: u32, members: List<Member> }
 
-pub fn Pile.into_bundles(take self) -> List<Bundle> {
+// From here on, each member's node is an index and not a rank.
+pub fn Pile.into_bundles(take self, indexes: [u32]) -> List<Bundle> {
   numbers.sort_u64s(edit @busy_keys)
   var sorted = List.filled(@busy.size, Member {}), bundles = List<Bundle>(), start = 0, end = 0
   for at, key in @busy_keys {
@@ -60,13 +61,20 @@ pub fn Pile.into_bundles(take self) -> List<Bundle> {
     end += twig[0].link
     if @busy_keys.get(at + 1) is some(next) and next >> 32 == key >> 32 { continue }
 
-    bundles.push(Bundle { traffic: ~u32(key >> 32), members: sorted[start..end].list() })
+    bundles.push(Bundle {
+      traffic: ~u32(key >> 32),
+      members: by_index(sorted[start..end], indexes),
+    })
+
     start = end
   }
 
-  @quiet.shrink_to_fit()
-  bundles.push(Bundle { traffic: 0, members: take @quiet })
+  bundles.push(Bundle { traffic: 0, members: by_index(@quiet, indexes) })
   bundles
+}
+
+fn by_index(members: [Member], indexes: [u32]) -> List<Member> {
+  members.map(member => Member { ..member, node: indexes[member.node] })
 }
 
 // Calls `visit` at least once with each number below `count`, which isn't 0. Most twigs are tiny,
@@ -131,7 +139,7 @@ inline fn fill(edit ranks: [u32], gap: Gap, edit members: [Member], edit at: Siz
   size = members[at].link
   used = min(size, size_of(gap))
   if used < size { pieces.split(edit members[at..at + size], used) }
-  each_below(used, step => { ranks[start_of(gap) + step] = members[at + step].rank })
+  each_below(used, step => { ranks[start_of(gap) + step] = members[at + step].node })
   at += used
   gap_at(start_of(gap) + used, size_of(gap) - used)
 }

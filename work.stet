@@ -26,18 +26,18 @@ pub inline fn filled_by<T>(size: Size, grain: Grain, item: pure fn(Int) -> T) ->
 // Fresh memory is slow to touch for the first time, so this has all the cores do it.
 pub fn zeros(size: Size, grain: Grain) -> List<u32> { filled_by(size, grain, _ => u32(0)) }
 
+// Calls `visit` with each number below `count`, and `ask` with each some way ahead of that.
+pub inline fn each_ahead<E>(count: Size, ask: fn(Size), visit: fn(Size) fails E) fails E {
+  for at in 0..min(count, prefetch_distance) { ask(at) }
+  for at in 0..count {
+    if at + prefetch_distance < count { ask(at + prefetch_distance) }
+    visit(at)
+  }
+}
+
 // Asks for a run of items that's too short for the processor to notice by itself.
 pub inline fn prefetch_all<T>(items: [T], items_per_line: Size) {
   for at in 0..items.size + items_per_line by items_per_line { items.prefetch(at) }
-}
-
-// Runs two jobs, on two cores if they're large enough to gain by it.
-pub inline fn both<A: Owned, B: Owned>(
-  is_large: Bool,
-  first: pure fn() -> A,
-  second: pure fn() -> B,
-) -> (A, B) {
-  if is_large { parallel.both_complete(first, second) } else { (first(), second()) }
 }
 
 // Like parallel_chunks, but it costs nothing if there's only one chunk.

@@ -1,13 +1,13 @@
 // Repairs the links between nodes that are about to move.
 import ./faults { Node }
-import ./work { Grain }
+import ./work { Grain, prefetch_distance }
 
 // Makes each link to an index lead to `new_indexes[index]`.
 pub fn repair<T: Node>(edit nodes: [T], new_indexes: [u32], grain: Grain) {
   work.each_chunk(edit nodes, grain, (_, edit chunk) => repair_chunk(edit chunk, new_indexes))
 }
 
-const batch_size = 256
+const batch_size = 1024
 
 // A node with up to this many links has them listed in a batch.
 const most_listed = 16
@@ -38,15 +38,13 @@ fn repair_chunk<T: Node>(edit nodes: [T], new_indexes: [u32]) {
 }
 
 fn repair_batch<T: Node>(edit nodes: [T], batch: [Size], new_indexes: [u32]) {
-  if new_indexes.size > work.cached_size {
-    for listed in batch {
-      if nodes[listed / most_listed].link(listed % most_listed) is some(child) {
-        new_indexes.prefetch(child)
-      }
+  ahead = if new_indexes.size > work.cached_size { prefetch_distance } else { batch.size }
+  for at, listed in batch {
+    if batch.get(at + ahead) is some(later)
+        and nodes[later / most_listed].link(later % most_listed) is some(child) {
+      new_indexes.prefetch(child)
     }
-  }
 
-  for listed in batch {
     repair_link(edit nodes[listed / most_listed], listed % most_listed, new_indexes)
   }
 }

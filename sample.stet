@@ -59,7 +59,7 @@ fn regions_of(shape: Shape, grain: Grain) -> List<Grove> {
     (start, end, depth) = (shape.child_starts[start], shape.child_starts[end], depth + 1)
   }
 
-  largest = max(2 * grain, 16 * Int(depth))
+  largest = max(max(grain, shape.size() / 12), 16 * Int(depth))
   if shape.size() <= largest { return [Grove.of(shape, 0, 1)] }
 
   var regions: List<Grove> = [Grove.of(shape, 0, 1, depth)]
@@ -89,13 +89,14 @@ simd fn Ends.of(lookups: [Int], array_size: Size) -> Ends {
 }
 
 fn trail_to(shape: Shape, region: Grove, ends: Ends) -> Trail {
+  last_index = u32(shape.array_size - 1)
   var drafts = find_ends(shape, region, ends)
-  if drafts.is_empty() { return Trail { stops: [], levels: 0 } }
+  if drafts.is_empty() { return Trail { stops: [], levels: 0, last_index } }
 
   drafts.push(Draft {})
   first_stop = drafts.size
   add_stops(edit drafts, shape)
-  in_depth_first_order(edit drafts[first_stop..])
+  in_depth_first_order(edit drafts[first_stop..], last_index)
 }
 
 // A stop that's being worked out, with the number of stops in its subtree. `link` first holds its
@@ -132,7 +133,10 @@ simd fn find_ends(shape: Shape, region: Grove, ends: Ends) -> List<Draft> {
 simd fn add_stops(edit drafts: List<Draft>, shape: Shape) {
   first = drafts.size
   var end: Size = 0, waiting: Size = first, last = first - 1
-  var current: u32 = 0, size: u32 = 0, passes: u32 = 0, parents: Size = shape.size()
+  var current: u32 = 0, size: u32 = 0, passes: u32 = 0
+
+  // Each search starts from an answer that's a few steps old, so it needn't wait for the last one.
+  var answers = [shape.size(); 3]
   loop {
     if last + 1 == drafts.size {
       drafts.grow_to(min(drafts.size + 256, first + shape.size()), Draft {})
@@ -150,7 +154,10 @@ simd fn add_stops(edit drafts: List<Draft>, shape: Shape) {
     last += Int(not is_sibling)
     size = (if is_sibling { size } else { 1 }) + child.size
     passes = (if is_sibling { passes } else { 0 }) + child.passes
-    parents = shape.ranks_up_to_parent(current - 1, parents)
+    parents = shape.ranks_up_to_parent(current - 1, answers[0])
+    answers = [answers[1], answers[2], parents]
+    shape.child_starts.prefetch(parents - 512)
+    shape.indexes.prefetch(parents)
 
     drafts[at].link = u32(last - first)
     drafts[last] = Draft { index: shape.indexes[current - 1], link: u32(parents), size, passes }
@@ -159,7 +166,7 @@ simd fn add_stops(edit drafts: List<Draft>, shape: Shape) {
   drafts.truncate(last + 1)
 }
 
-fn in_depth_first_order(edit drafts: [Draft]) -> Trail {
+fn in_depth_first_order(edit drafts: [Draft], last_index: u32) -> Trail {
   var stops = List.filled(drafts.size, Stop { index: 0, end: 0, passes: 0 })
   root = drafts.size - 1
 
@@ -177,5 +184,5 @@ fn in_depth_first_order(edit drafts: [Draft]) -> Trail {
     stops[position] = Stop { index, end: position + size, passes }
   }
 
-  Trail { stops, levels }
+  Trail { stops, levels, last_index }
 }

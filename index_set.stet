@@ -39,8 +39,13 @@ pub inline fn IndexSet.has(self, index: u32) -> Bool {
 
 pub simd fn IndexSet.count(self) -> Int { @words.sum(word => word.count_ones()) }
 
-pub fn IndexSet.first(self) -> u32? {
-  at = try @words.find_where(word => word != 0)
+// The lowest index in the set from `start` on.
+pub fn IndexSet.first_from(self, start: u32) -> u32? {
+  rest = @words[start / 64] >> (start % 64)
+  if rest != 0 { return start + u32(rest.trailing_zeros()) }
+
+  next = Int(start / 64) + 1
+  at = next + (try @words[next..].find_where(word => word != 0))
   u32(64 * at + @words[at].trailing_zeros())
 }
 

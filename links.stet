@@ -15,8 +15,10 @@ const most_listed = 16
 // Whether a link is empty is hard to predict, so this lists the others without a branch, and then
 // repairs those. Each is listed as its node times `most_listed`, plus its position.
 fn repair_chunk<T: Node>(edit nodes: [T], new_indexes: [u32]) {
-  var batch = [Size(0); batch_size], count: Size = 0
-  for node in 0..u32(nodes.size) {
+  require nodes.size <= work.largest_grain
+
+  var batch = [u32(0); batch_size], count: Size = 0
+  for node in 0..nodes.size {
     if count > batch_size - most_listed {
       repair_batch(edit nodes, batch[..count], new_indexes)
       count = 0
@@ -29,7 +31,7 @@ fn repair_chunk<T: Node>(edit nodes: [T], new_indexes: [u32]) {
     }
 
     for position in 0..link_count {
-      batch[count] = node * most_listed + position
+      batch[count] = u32(node * most_listed + position)
       count += Int(nodes[node].link(position) is not none)
     }
   }
@@ -37,7 +39,7 @@ fn repair_chunk<T: Node>(edit nodes: [T], new_indexes: [u32]) {
   repair_batch(edit nodes, batch[..count], new_indexes)
 }
 
-fn repair_batch<T: Node>(edit nodes: [T], batch: [Size], new_indexes: [u32]) {
+fn repair_batch<T: Node>(edit nodes: [T], batch: [u32], new_indexes: [u32]) {
   ahead = if new_indexes.size > work.cached_size { prefetch_distance } else { batch.size }
   for at, listed in batch {
     if batch.get(at + ahead) is some(later)

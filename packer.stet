@@ -23,7 +23,9 @@ pub fn Packer.pack(edit self, site: Site, root: Subtree, first_turn: u32) {
   var waiting: List<Subtree> = [root], turn = first_turn
   while waiting.pop() is some(top) {
     room = site.rooms.at(turn)
-    if min(top.size(), site.rooms.largest) <= most_room and is_light(top.weight) {
+    if top.size() == 1 and room > 1 {
+      @twigs.add([Member { node: top.rank, link: 1 }], traffic_of(top.weight))
+    } else if min(top.size(), site.rooms.largest) <= most_room and is_light(top.weight) {
       turn = @pack_by_keys(site, top, turn)
     } else if top.size() < room or top.size() / most_blocks_in_piece < site.rooms.smallest {
       turn = @pack_sorted(site, top, turn)

@@ -63,7 +63,6 @@ simd fn invert_part(sources: [u32], first: u32, edit targets: [u32]) {
     while own != 0 {
       lane = masks.first_set_bit(own)
       own = masks.clear_first_set_bit(own)
-      targets.prefetch(row[lane] - first)
       targets[row[lane] - first] = u32(start + lane)
     }
 

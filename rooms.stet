@@ -16,15 +16,16 @@ pub type Rooms {
 
 pub fn Rooms.of(shape: Shape, blocks: Blocks) -> Rooms {
   numbering = shape.slots.numbering()
-  first = shape.slots.first() else panic("a tree has a root")
+  first = shape.slots.first_from(0) else panic("a tree has a root")
   is_solid = numbering.count_below(shape.slots, u32(first + shape.size())) == shape.size()
   nodes_in_cycle = blocks.block_bytes / blocks.block_bytes.gcd(blocks.node_bytes)
 
   var by_turn = List<u32>(), index = first, listed = 0
   while listed < shape.size() {
-    index = u32(min(blocks.first_in_later_block(index), shape.array_size))
+    slot = shape.slots.first_from(index) else panic("there's a slot for every node")
+    index = u32(min(blocks.first_in_later_block(slot), shape.array_size))
     room = numbering.count_below(shape.slots, index) - listed
-    if room > 0 { by_turn.push(u32(room)) }
+    by_turn.push(u32(room))
     listed += room
     if is_solid and listed - by_turn[0] == nodes_in_cycle { break }
   }

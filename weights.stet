@@ -202,10 +202,15 @@ fn weigh_as_floats(shape: Shape, visits: [u64], edit short: [u32]) -> Heavy {
   var large = amounts.filter(amount => amount >= F64(first_large)), heavy = Heavy {}
   numbers.sort_floats(edit large)
   large.dedup()
-  for rank, amount in reverse amounts {
-    traffic = amount.to_int(0, first_large)
-      else (first_large + large.partition_point(other => other < amount))
-    short[rank] = heavy.record(rank, weight_of(u32(traffic), short[rank]))
+  traffic = parallel.map(amounts, amount => {
+    u32(
+      amount.to_int(0, first_large)
+        else (first_large + large.partition_point(other => other < amount))
+    )
+  })
+
+  for rank in reverse 0..shape.size() {
+    short[rank] = heavy.record(rank, weight_of(traffic[rank], short[rank]))
   }
 
   heavy

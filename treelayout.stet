@@ -2,17 +2,14 @@
 
 pub module
 
-import parallel
 import ./blocks as cache
-import ./links
-import ./placement { Placement }
-import ./sample { Sample }
-import ./shape as shapes { Shape }
-import ./swaps { Swaps }
-import ./traffic { Packing }
 import ./faults
-import ./van_emde_boas
-import ./work { Grain, usual_grain }
+import ./links
+import ./proposal { Proposal }
+import ./sample { Sample }
+import ./shape { Shape }
+import ./swaps { Swaps }
+import ./work { usual_grain }
 
 pub type ByteCount = cache.ByteCount
 
@@ -74,12 +71,10 @@ pub fn rearrange<T: Node>(
     fail WrongVisitCount { nodes: nodes.size, visits: visits.size }
   }
 
-  grain = usual_grain
-  shape = Shape.of(nodes, root, grain)
+  shape = Shape.of(nodes, root)
   sample.check_lookups(shape, lookups)
-  (new_order, (paths, blocks_before)) = plan(shape, blocks, lookups, order, grain)
-  Placement { new_indexes, homes } = Placement.of(shape, new_order, grain)
-  blocks_after = paths.blocks_touched_at(new_indexes, blocks)
+  Proposal { new_indexes, homes, blocks_before, blocks_after } =
+    Proposal.of(shape, blocks, lookups, order, usual_grain)
   if blocks_after > blocks_before {
     return Report {
       root,
@@ -91,8 +86,8 @@ pub fn rearrange<T: Node>(
     }
   }
 
-  planned = Swaps.plan(homes, grain)
-  links.repair(edit nodes, new_indexes, grain)
+  planned = Swaps.plan(homes, usual_grain)
+  links.repair(edit nodes, new_indexes, usual_grain)
   planned.apply(edit nodes)
   Report {
     root: new_indexes[root],
@@ -102,50 +97,6 @@ pub fn rearrange<T: Node>(
     array_size: nodes.size,
     moves: Moves { new_indexes, swaps: planned },
   }
-}
-
-// Returns the tree's indexes in their new order, along with the lookups' paths and the blocks that
-// they touch as things are. Those two jobs run side by side, unless the tree is tiny.
-fn plan(
-  shape: Shape,
-  blocks: Blocks,
-  lookups: [Int],
-  order: Order,
-  grain: Grain,
-) -> (List<u32>, (Sample, Int)) {
-  // A large tree's packing keeps all the cores busy, until it comes to the twigs.
-  if shape.size() > grain and order is :by_traffic(visits) {
-    var packing = Packing.of(shape, blocks, visits, grain)
-    return parallel.both_complete(
-      () => packing.finish(),
-      () => survey(shape, blocks, lookups, grain),
-    )
-  }
-
-  if shape.size() <= grain / 64 or lookups.is_empty() {
-    return (put_in_order(shape, blocks, order, grain), survey(shape, blocks, lookups, grain))
-  }
-
-  parallel.both_complete(
-    () => put_in_order(shape, blocks, order, grain),
-    () => survey(shape, blocks, lookups, grain),
-  )
-}
-
-fn put_in_order(shape: Shape, blocks: Blocks, order: Order, grain: Grain) -> List<u32> {
-  match order {
-    :van_emde_boas => van_emde_boas.order(shape, grain)
-    :by_traffic(visits) => {
-      var packing = Packing.of(shape, blocks, visits, grain)
-      packing.finish()
-    }
-  }
-}
-
-fn survey(shape: Shape, blocks: Blocks, lookups: [Int], grain: Grain) -> (Sample, Int) {
-  paths = Sample.of(shape, lookups, grain)
-  touched = paths.blocks_touched(blocks)
-  (paths, touched)
 }
 
 // Where a node is now. Use it to repair any index that isn't a child link, such as a parent's.

@@ -1,0 +1,76 @@
+// Works out a new layout, and what it would do for the lookups, before anything moves.
+import parallel
+import ./blocks { Blocks }
+import ./placement { Placement }
+import ./sample { Sample }
+import ./shape { Shape }
+import ./traffic { Packing }
+import ./treelayout { Order }
+import ./van_emde_boas
+import ./work { Grain }
+
+// The first two fields are a Placement's.
+pub data Proposal {
+  new_indexes: List<u32>,
+  homes: List<u32>,
+  blocks_before: Int,
+  blocks_after: Int,
+}
+
+// The lookups have to end in the tree.
+pub fn Proposal.of(
+  take shape: Shape,
+  blocks: Blocks,
+  lookups: [Int],
+  order: Order,
+  grain: Grain,
+) -> Proposal {
+  (new_order, (paths, blocks_before)) = plan(shape, blocks, lookups, order, grain)
+  Placement { new_indexes, homes } = Placement.of(shape, new_order, grain)
+  blocks_after = paths.blocks_touched_at(new_indexes, blocks)
+  Proposal { new_indexes, homes, blocks_before, blocks_after }
+}
+
+// Returns the tree's indexes in their new order, along with the lookups' paths and the blocks that
+// they touch as things are. Those two jobs run side by side, unless the tree is tiny.
+fn plan(
+  shape: Shape,
+  blocks: Blocks,
+  lookups: [Int],
+  order: Order,
+  grain: Grain,
+) -> (List<u32>, (Sample, Int)) {
+  // A large tree's packing keeps all the cores busy, until it comes to the twigs.
+  if shape.size() > grain and order is :by_traffic(visits) {
+    var packing = Packing.of(shape, blocks, visits, grain)
+    return parallel.both_complete(
+      () => packing.finish(),
+      () => survey(shape, blocks, lookups, grain),
+    )
+  }
+
+  if shape.size() <= grain / 64 or lookups.is_empty() {
+    return (put_in_order(shape, blocks, order, grain), survey(shape, blocks, lookups, grain))
+  }
+
+  parallel.both_complete(
+    () => put_in_order(shape, blocks, order, grain),
+    () => survey(shape, blocks, lookups, grain),
+  )
+}
+
+fn put_in_order(shape: Shape, blocks: Blocks, order: Order, grain: Grain) -> List<u32> {
+  match order {
+    :van_emde_boas => van_emde_boas.order(shape, grain)
+    :by_traffic(visits) => {
+      var packing = Packing.of(shape, blocks, visits, grain)
+      packing.finish()
+    }
+  }
+}
+
+fn survey(shape: Shape, blocks: Blocks, lookups: [Int], grain: Grain) -> (Sample, Int) {
+  paths = Sample.of(shape, lookups, grain)
+  touched = paths.blocks_touched(blocks)
+  (paths, touched)
+}

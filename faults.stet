@@ -15,6 +15,10 @@ pub trait Node {
 
   // Makes a link hold another index, and changes nothing else. It's never given an empty link.
   set_link(edit self, position: Size, index: u32) uses nothing
+
+  // Set this to true, and a large array is read and moved by several cores. The compiler refuses
+  // that if a node holds something that has to stay on its thread, such as an open file.
+  const is_thread_safe: Bool = false
 }
 
 // Why an array isn't a tree. Each node is named by its index.

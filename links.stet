@@ -4,7 +4,13 @@ import ./work { Grain, prefetch_distance }
 
 // Makes each link to an index lead to `new_indexes[index]`.
 pub fn repair<T: Node>(edit nodes: [T], new_indexes: [u32], grain: Grain) {
-  work.each_chunk(edit nodes, grain, (_, edit chunk) => repair_chunk(edit chunk, new_indexes))
+  if T.is_thread_safe {
+    work.each_chunk(edit nodes, grain, (_, edit chunk) => repair_chunk(edit chunk, new_indexes))
+  } else {
+    for chunk in 0..nodes.size.ceil_div(grain) {
+      repair_chunk(edit nodes.chunk_up_to(chunk, grain), new_indexes)
+    }
+  }
 }
 
 const batch_size = 1024

@@ -3,6 +3,7 @@ import masks
 import parallel
 import ./index_set { IndexSet }
 import ./faults { Node, NotATree, no_rank }
+import ./stubs { copy_links }
 import ./work { Grain, prefetch_distance, usual_grain }
 
 // A node's rank is its place in breadth-first order. So the root has rank 0, a child comes after
@@ -24,9 +25,25 @@ pub fn Shape.of<T: Node>(nodes: [T], root: Int, grain: Grain = usual_grain) -> S
   tested claim succeeds == (faults.walk(nodes, root) succeeds)
   tested claim if succeeds { result.indexes == faults.walk(nodes, root).indexes }
 
-  if read_tree(nodes, root, grain) is some(shape) { return shape }
+  if read_quickly(nodes, root, grain) is some(shape) { return shape }
   _ = faults.walk(nodes, root)
   panic("the plain walk finds a fault too")
+}
+
+// If only this thread may see the nodes, it's quicker for it to copy out their links in order, and
+// for all the cores to follow those.
+fn read_quickly<T: Node>(nodes: [T], root: Int, grain: Grain) -> Shape? {
+  if not T.is_thread_safe and nodes.size > 8 * grain and nodes.get(root) is some(top) {
+    if top.link_count() <= 2 and copy_links<T, 2>(nodes, grain) is some(copies) {
+      return read_tree(copies, root, grain)
+    }
+
+    if top.link_count() <= 4 and copy_links<T, 4>(nodes, grain) is some(copies) {
+      return read_tree(copies, root, grain)
+    }
+  }
+
+  read_tree(nodes, root, grain)
 }
 
 // Follows every link without asking whether its node has been seen, so that cores share no marks.
@@ -38,7 +55,10 @@ fn read_tree<T: Node>(nodes: [T], root: Int, grain: Grain) -> Shape? {
   indexes[0] = u32(root)
 
   share = grain.ceil_div(readers_in_round)
-  var readers = List.filled(if nodes.size > grain { readers_in_round } else { 1 }, Reader {})
+  var readers = List.filled(
+    if T.is_thread_safe and nodes.size > grain { readers_in_round } else { 1 },
+    Reader {},
+  )
   var done: Size = 0, found: Size = 1
   while done < found {
     end = min(found, done + share * readers.size)
@@ -75,14 +95,29 @@ fn read_round<T: Node>(
 ) -> Size? {
   room = unfilled.size
   first_rank = nodes.size - room
-  if parents.size <= share {
-    edit reader = readers[0]
-    count = try reader.read(nodes, parents, edit child_starts, room)
-    unfilled[..count].copy_from(reader.children[..count])
-    add_to_each(edit child_starts, u32(first_rank))
-    return count
+  if T.is_thread_safe {
+    if parents.size > share {
+      return read_in_parallel(edit readers, share, nodes, parents, edit child_starts, edit unfilled)
+    }
   }
 
+  edit reader = readers[0]
+  count = try reader.read(nodes, parents, edit child_starts, room)
+  unfilled[..count].copy_from(reader.children[..count])
+  add_to_each(edit child_starts, u32(first_rank))
+  count
+}
+
+fn read_in_parallel<T: Node>(
+  edit readers: [Reader],
+  share: Size,
+  nodes: [T],
+  parents: [u32],
+  edit child_starts: [u32],
+  edit unfilled: [u32],
+) -> Size? {
+  room = unfilled.size
+  first_rank = nodes.size - room
   var counts = List<Size?>.filled(parents.size.ceil_div(share), none)
   parallel.each_index(counts.size, k => {
     counts[k] = readers[k].read(

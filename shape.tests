@@ -78,3 +78,24 @@ test "one more link between two of a tree's nodes is refused" (recipe: Recipe, f
   expect Shape.of(tree.nodes, tree.root, each(1, 40, usual_grain)) fails :cycle(_, _)
     | :shared_child(_, _, _)
 }
+
+data Unshared { links: List<Int?> }
+
+Unshared is Node {
+  fn link_count(self) -> Size { @links.size }
+  fn link(self, position: Size) -> Int? { @links[position] }
+  fn set_link(edit self, position: Size, index: u32) { @links[position] = Int(index) }
+}
+
+fn outcome<T: Node>(nodes: [T], root: Int, grain: Grain) -> Text {
+  shape = Shape.of(nodes, root, grain) catch fault { return "{fault}" }
+  "{shape.indexes} {shape.child_starts}"
+}
+
+test "nodes that stay on their thread get the same shape or refusal" (recipe: Recipe, from: u8) {
+  var tree = Recipe { ..recipe, reach: recipe.reach % 4 }.tree()
+  extra: [Int?; 5] = [none, -1, 0, 0xffff_ffff, tree.nodes.size]
+  tree.nodes[from % tree.nodes.size].links.push(extra[each(0..5)])
+  expect outcome(tree.nodes.map(node => Unshared { links: node.links }), tree.root, 1)
+    == outcome(tree.nodes, tree.root, usual_grain)
+}

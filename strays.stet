@@ -33,15 +33,22 @@ simd fn mark_words(edit words: [u64], homes: [u32], middle: u32, is_high: Bool) 
   }
 }
 
-// Swaps the strays of one half with those of the other, on as many cores as there are parts.
-pub fn Strays.exchange<T>(self, edit low: [T], edit high: [T], parts: Size) {
-  whole = Trade {
+// Swaps the strays of one half with those of the other.
+pub fn Strays.exchange<T>(self, edit low: [T], edit high: [T]) {
+  if @count > 0 { swap_strays(edit low, edit high, @whole_trade()) }
+}
+
+// The same, on as many cores as there are parts.
+pub fn Strays.exchange_in_parallel<T>(self, edit low: [T], edit high: [T], parts: Size) {
+  trade(edit low, edit high, @whole_trade(), parts)
+}
+
+fn Strays.whole_trade(self) -> Trade {
+  Trade {
     low: Stretch { marks: @low_marks, first: 0 },
     high: Stretch { marks: @high_marks, first: 0 },
     count: @count,
   }
-
-  trade(edit low, edit high, whole, parts)
 }
 
 // The first `count` strays in a stretch of each half.

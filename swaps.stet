@@ -28,7 +28,7 @@ fn plan_part(edit homes: [u32], first: u32, parts: Size) -> Swaps {
 fn plan_halves(edit low_homes: [u32], edit high_homes: [u32], first: u32, parts: Size) -> Swaps {
   middle = u32(first + low_homes.size)
   found = Strays.find(low_homes, high_homes, middle)
-  found.exchange(edit low_homes, edit high_homes, parts)
+  found.exchange_in_parallel(edit low_homes, edit high_homes, parts)
   (low, high) = parallel.both_complete(
     () => plan_part(edit low_homes, first, parts / 2),
     () => plan_part(edit high_homes, middle, parts / 2),
@@ -101,16 +101,27 @@ pub fn Swaps.apply<T>(self, edit items: [T]) {
         items.swap(step & (hands - 1), partner)
       }
     }
-    :by_halves(found, low, high, parts) => {
+    :by_halves(found, low, high, _) => {
       half = items.size / 2
-      found.exchange(edit items[..half], edit items[half..], parts)
-      apply_both(low, edit items[..half], high, edit items[half..])
+      found.exchange(edit items[..half], edit items[half..])
+      low.apply(edit items[..half])
+      high.apply(edit items[half..])
     }
   }
 }
 
+pub fn Swaps.apply_in_parallel<T>(self, edit items: [T]) {
+  :by_halves(found, low, high, parts) = self else return @apply(edit items)
+  half = items.size / 2
+  found.exchange_in_parallel(edit items[..half], edit items[half..], parts)
+  apply_both(low, edit items[..half], high, edit items[half..])
+}
+
 fn apply_both<T>(low: Swaps, edit low_items: [T], high: Swaps, edit high_items: [T]) {
-  _ = parallel.both_complete(() => low.apply(edit low_items), () => high.apply(edit high_items))
+  _ = parallel.both_complete(
+    () => low.apply_in_parallel(edit low_items),
+    () => high.apply_in_parallel(edit high_items),
+  )
 }
 
 // Plans and applies the swaps. The package makes those two calls itself, and this says what they

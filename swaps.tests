@@ -27,6 +27,7 @@ test "several hands cope with long cycles, short ones and items that stay" (seed
   for chunk in 0..homes.size.ceil_div(size) { rng.shuffle(edit homes.chunk_up_to(chunk, size)) }
 
   var items = copy homes
-  Swaps.plan(homes, each(1, usual_grain)).apply(edit items)
+  planned = Swaps.plan(homes, each(1, usual_grain))
+  if each(false, true) { planned.apply(edit items) } else { planned.apply_in_parallel(edit items) }
   expect items == List.filled_by(2100, index => u32(index))
 }

@@ -2,6 +2,7 @@
 
 pub module
 
+import parallel
 import ./blocks as cache
 import ./faults
 import ./links
@@ -86,9 +87,7 @@ pub fn rearrange<T: Node>(
     }
   }
 
-  planned = Swaps.plan(homes, usual_grain)
-  links.repair(edit nodes, new_indexes, usual_grain)
-  planned.apply(edit nodes)
+  planned = move_nodes(edit nodes, new_indexes, homes)
   Report {
     root: new_indexes[root],
     blocks_before,
@@ -97,6 +96,21 @@ pub fn rearrange<T: Node>(
     array_size: nodes.size,
     moves: Moves { new_indexes, swaps: planned },
   }
+}
+
+// `homes` is a copy of `new_indexes`.
+fn move_nodes<T: Node>(edit nodes: [T], new_indexes: [u32], take homes: List<u32>) -> Swaps {
+  (_, planned) = if nodes.size > usual_grain and not T.is_thread_safe {
+    parallel.both_complete(
+      () => links.repair(edit nodes, new_indexes, usual_grain),
+      () => Swaps.plan(homes.take(), usual_grain),
+    )
+  } else {
+    (links.repair(edit nodes, new_indexes, usual_grain), Swaps.plan(homes, usual_grain))
+  }
+
+  if T.is_thread_safe { planned.apply_in_parallel(edit nodes) } else { planned.apply(edit nodes) }
+  planned
 }
 
 // Where a node is now. Use it to repair any index that isn't a child link, such as a parent's.
@@ -111,6 +125,14 @@ pub fn Report.reorder<T>(self, edit items: [T]) {
   require items.size == @array_size
 
   if @moves is some(moves) { moves.swaps.apply(edit items) }
+}
+
+// The same, on several cores if the array is large. The compiler refuses items that have to stay on
+// their thread.
+pub fn Report.reorder_in_parallel<T>(self, edit items: [T]) {
+  require items.size == @array_size
+
+  if @moves is some(moves) { moves.swaps.apply_in_parallel(edit items) }
 }
 
 // Returns how many blocks the lookups touch in all. Each is given as the index of the node where

@@ -12,6 +12,8 @@ pub data Decision { width: u32 = 0, favorite: u32 = 0, children: [u32; 4] = [no_
 pub const decision_bytes = 24
 
 pub Decision is Node {
+  is_thread_safe = true
+
   fn link_count(self) -> Size { 4 }
 
   fn link(self, position: Size) -> Int? {

@@ -1,6 +1,7 @@
 // Times the package's calls on a large search tree, a large decision tree and a forest of small
 // ones. Name any of `search`, `decision` and `forest` to run only those. The times go to standard
 // error, and a digest of the answers to standard output, so that two builds can be compared.
+// With `unshared`, the nodes and values stay on the caller's thread.
 import io
 import random
 import treelayout { Blocks, ByteCount, Node, Order }
@@ -9,6 +10,15 @@ import ./decision_tree { Decision, decision_bytes }
 
 // A tree whose root is at index 0.
 type Tree<T> { nodes: List<T>, lookups: List<Int>, visits: List<u64> }
+
+// A node whose type doesn't say that it's thread-safe.
+data Unshared<T> { node: T }
+
+Unshared<T: Node> is Node {
+  fn link_count(self) -> Size { @node.link_count() }
+  fn link(self, position: Size) -> Int? { @node.link(position) }
+  fn set_link(edit self, position: Size, index: u32) { @node.set_link(position, index) }
+}
 
 table Layout    | block_bytes: ByteCount {
   van_emde_boas | 64
@@ -57,7 +67,12 @@ fn time_layout<T: Node + Copy>(name: Str, trees: [Tree<T>], node_bytes: ByteCoun
     start = Clock.monotonic()
     report = treelayout.rearrange(edit nodes, 0, blocks, tree.lookups, order)
     middle = Clock.monotonic()
-    report.reorder(edit values)
+    if T.is_thread_safe {
+      report.reorder_in_parallel(edit values)
+    } else {
+      report.reorder(edit values)
+    }
+
     reordering += Clock.monotonic() - middle
     rearranging += middle - start
 
@@ -75,26 +90,43 @@ fn time_layout<T: Node + Copy>(name: Str, trees: [Tree<T>], node_bytes: ByteCoun
   io.print_error("{title}{rearranging.ms()} ms, and {reordering.ms()} ms to reorder")
 }
 
+fn time_layouts<T: Node + Copy>(name: Str, trees: [Tree<T>], node_bytes: ByteCount) {
+  if not has_argument("unshared") {
+    for layout in Layout.all { time_layout(name, trees, node_bytes, layout) }
+    return
+  }
+
+  unshared = trees.map(tree => Tree {
+    nodes: tree.nodes.map(node => Unshared { node }),
+    lookups: tree.lookups,
+    visits: tree.visits,
+  })
+
+  for layout in Layout.all { time_layout(name, unshared, node_bytes, layout) }
+}
+
+fn has_argument(name: Str) -> Bool { Env.args().any(word => word == name) }
+
 fn is_wanted(name: Str) -> Bool {
-  Env.args().is_empty() or Env.args().any(word => word == name)
+  has_argument(name) or not ["search", "decision", "forest"].any(load => has_argument(load))
 }
 
 fn main() {
   if is_wanted("search") {
     var rng = random.new(1)
     trees = [search_tree(edit rng, 10_000_000, 1_000_000)]
-    for layout in Layout.all { time_layout("search", trees, entry_bytes, layout) }
+    time_layouts("search", trees, entry_bytes)
   }
 
   if is_wanted("decision") {
     var rng = random.new(2)
     trees = [lopsided_tree(edit rng, 5_000_000, 1_000_000)]
-    for layout in Layout.all { time_layout("decision", trees, decision_bytes, layout) }
+    time_layouts("decision", trees, decision_bytes)
   }
 
   if is_wanted("forest") {
     var rng = random.new(3)
     trees = List.filled_by(2000, _ => lopsided_tree(edit rng, 2000, 500))
-    for layout in Layout.all { time_layout("forest", trees, decision_bytes, layout) }
+    time_layouts("forest", trees, decision_bytes)
   }
 }

@@ -7,8 +7,10 @@ pub data Entry { key: Int, children: [u32; 2] = [no_child, no_child] }
 
 pub const entry_bytes = 16
 
-// These three functions are all that the package needs.
+// These three functions are all that the package needs. The first line lets it use more cores.
 pub Entry is Node {
+  is_thread_safe = true
+
   fn link_count(self) -> Size { 2 }
 
   fn link(self, position: Size) -> Int? {

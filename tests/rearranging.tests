@@ -47,6 +47,10 @@ test "in either order, the tree is the same and its block counts are true" (tria
   var names = tree.nodes.map(node => node.label)
   report.reorder(edit names)
   expect names == nodes.map(node => node.label)
+
+  var more_names = tree.nodes.map(node => node.label)
+  report.reorder_in_parallel(edit more_names)
+  expect more_names == names
 }
 
 test "the old layout stays if the new one is worse, and gives way if they tie" {

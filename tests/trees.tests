@@ -6,6 +6,8 @@ import ../treelayout { Blocks, Node }
 pub data Labeled { label: Text, links: List<Int?> }
 
 pub Labeled is Node {
+  is_thread_safe = true
+
   fn link_count(self) -> Size { @links.size }
   fn link(self, position: Size) -> Int? { @links[position] }
   fn set_link(edit self, position: Size, index: u32) { @links[position] = Int(index) }

@@ -1,6 +1,6 @@
 // Repairs the links between nodes that are about to move.
 import ./faults { Node }
-import ./work { Grain, prefetch_distance }
+import ./work { Grain }
 
 // Makes each link to an index lead to `new_indexes[index]`.
 pub fn repair<T: Node>(edit nodes: [T], new_indexes: [u32], grain: Grain) {
@@ -13,7 +13,7 @@ pub fn repair<T: Node>(edit nodes: [T], new_indexes: [u32], grain: Grain) {
   }
 }
 
-const batch_size = 1024
+const batch_size = 512
 
 // A node with up to this many links has them listed in a batch.
 const most_listed = 16
@@ -36,6 +36,10 @@ fn repair_chunk<T: Node>(edit nodes: [T], new_indexes: [u32]) {
       continue
     }
 
+    if new_indexes.size > work.cached_size {
+      for position in 0..link_count { new_indexes.prefetch(nodes[node].link(position) else 0) }
+    }
+
     for position in 0..link_count {
       batch[count] = u32(node * most_listed + position)
       count += Int(nodes[node].link(position) is not none)
@@ -46,13 +50,7 @@ fn repair_chunk<T: Node>(edit nodes: [T], new_indexes: [u32]) {
 }
 
 fn repair_batch<T: Node>(edit nodes: [T], batch: [u32], new_indexes: [u32]) {
-  ahead = if new_indexes.size > work.cached_size { prefetch_distance } else { batch.size }
-  for at, listed in batch {
-    if batch.get(at + ahead) is some(later)
-        and nodes[later / most_listed].link(later % most_listed) is some(child) {
-      new_indexes.prefetch(child)
-    }
-
+  for listed in batch {
     repair_link(edit nodes[listed / most_listed], listed % most_listed, new_indexes)
   }
 }

@@ -15,6 +15,8 @@ pub fn IndexSet.of(indexes: [u32], limit: Size, grain: Grain) -> IndexSet {
 }
 
 fn of_parts(indexes: [u32], limit: Size, parts: Size) -> IndexSet {
+  decreases parts
+
   if parts <= 1 {
     var set = IndexSet.new(limit)
     for index in indexes { set.add(index) }

@@ -55,6 +55,8 @@ fn Strays.whole_trade(self) -> Trade {
 data Trade { low: Stretch, high: Stretch, count: Int }
 
 fn trade<T>(edit low: [T], edit high: [T], whole: Trade, parts: Size) {
+  decreases 2 * parts
+
   if whole.count == 0 { return }
   if parts <= 1 { return swap_strays(edit low, edit high, whole) }
 
@@ -88,6 +90,8 @@ fn trade_both<T>(
   late: Trade,
   parts: Size,
 ) {
+  decreases 2 * parts + 1
+
   _ = parallel.both_complete(
     () => trade(edit early_low, edit early_high, early, parts),
     () => trade(edit late_low, edit late_high, late, parts),

@@ -10,7 +10,7 @@ pub type Swaps =
   // swaps with the next of the partners.
   | by_hand(hands: u32, partners: List<u32>)
   // A core can only swap within its own part of a list, so each item first gets to the right half.
-  | by_halves(strays: Strays, low: Swaps, high: Swaps, parts: Size)
+  | by_halves(strays: Strays, low: Swaps, high: Swaps)
 
 // No two items may have the same home.
 pub fn Swaps.plan(take homes: List<u32>, grain: Grain) -> Swaps {
@@ -19,6 +19,8 @@ pub fn Swaps.plan(take homes: List<u32>, grain: Grain) -> Swaps {
 
 // The part starts at the index `first`, and its homes are all inside it.
 fn plan_part(edit homes: [u32], first: u32, parts: Size) -> Swaps {
+  decreases 2 * parts + 1
+
   if parts <= 1 { return plan_by_hand(edit homes, first) }
 
   half = homes.size / 2
@@ -26,6 +28,9 @@ fn plan_part(edit homes: [u32], first: u32, parts: Size) -> Swaps {
 }
 
 fn plan_halves(edit low_homes: [u32], edit high_homes: [u32], first: u32, parts: Size) -> Swaps {
+  require parts > 1
+  decreases 2 * parts
+
   middle = u32(first + low_homes.size)
   found = Strays.find(low_homes, high_homes, middle)
   found.exchange_in_parallel(edit low_homes, edit high_homes, parts)
@@ -34,7 +39,7 @@ fn plan_halves(edit low_homes: [u32], edit high_homes: [u32], first: u32, parts:
     () => plan_part(edit high_homes, middle, parts / 2),
   )
 
-  :by_halves(found, low, high, parts)
+  :by_halves(found, low, high)
 }
 
 // A hand sends its item home, and picks up the one that was there. With only one, each cache miss
@@ -101,7 +106,7 @@ pub fn Swaps.apply<T>(self, edit items: [T]) {
         items.swap(step & (hands - 1), partner)
       }
     }
-    :by_halves(found, low, high, _) => {
+    :by_halves(found, low, high) => {
       half = items.size / 2
       found.exchange(edit items[..half], edit items[half..])
       low.apply(edit items[..half])
@@ -111,16 +116,25 @@ pub fn Swaps.apply<T>(self, edit items: [T]) {
 }
 
 pub fn Swaps.apply_in_parallel<T>(self, edit items: [T]) {
-  :by_halves(found, low, high, parts) = self else return @apply(edit items)
-  half = items.size / 2
-  found.exchange_in_parallel(edit items[..half], edit items[half..], parts)
-  apply_both(low, edit items[..half], high, edit items[half..])
+  @apply_in_parts(edit items, work.most_parts)
 }
 
-fn apply_both<T>(low: Swaps, edit low_items: [T], high: Swaps, edit high_items: [T]) {
+fn Swaps.apply_in_parts<T>(self, edit items: [T], parts: Size) {
+  decreases 2 * parts
+
+  if parts <= 1 { return @apply(edit items) }
+  :by_halves(found, low, high) = self else return @apply(edit items)
+  half = items.size / 2
+  found.exchange_in_parallel(edit items[..half], edit items[half..], parts)
+  apply_both(low, edit items[..half], high, edit items[half..], parts / 2)
+}
+
+fn apply_both<T>(low: Swaps, edit low_items: [T], high: Swaps, edit high_items: [T], parts: Size) {
+  decreases 2 * parts + 1
+
   _ = parallel.both_complete(
-    () => low.apply_in_parallel(edit low_items),
-    () => high.apply_in_parallel(edit high_items),
+    () => low.apply_in_parts(edit low_items, parts),
+    () => high.apply_in_parts(edit high_items, parts),
   )
 }
 

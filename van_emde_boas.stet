@@ -10,28 +10,39 @@ import ./work { Grain }
 pub fn order(shape: Shape, grain: Grain) -> List<u32> {
   var indexes = List.filled(shape.size(), u32(0))
   whole = Grove.of(shape, 0, 1)
-  if whole.size <= grain {
-    lay_out(shape, whole, edit indexes, grain.ceil_div(16))
+  small_size = grain.ceil_div(16)
+  if whole.size <= small_size {
+    lay_out_small(shape, whole, edit indexes)
     return indexes
   }
 
-  var jobs = List<Grove>(), bounds: List<Int> = [0], waiting: List<Grove> = [whole]
+  jobs = cut_up(shape, whole, 2 * grain)
+  parallel.parts(edit indexes, jobs.bounds, (job, edit part) => {
+    Cuts { groves, bounds } = cut_up(shape, jobs.groves[job], small_size)
+    for at, grove in groves {
+      lay_out_small(shape, grove, edit part[bounds[at]..bounds[at + 1]])
+    }
+  })
+
+  indexes
+}
+
+// Groves that follow each other in the order, with the place where each starts, and then the end.
+data Cuts { groves: List<Grove> = [], bounds: List<Int> = [0] }
+
+fn cut_up(shape: Shape, whole: Grove, most_nodes: Size) -> Cuts {
+  var cuts = Cuts {}, waiting: List<Grove> = [whole]
   while waiting.pop() is some(grove) {
-    if grove.size <= 2 * grain {
-      bounds.push(bounds[jobs.size] + grove.size)
-      jobs.push(grove)
+    if grove.size <= most_nodes {
+      cuts.bounds.push(cuts.bounds[cuts.groves.size] + grove.size)
+      cuts.groves.push(grove)
     } else {
       (first, second) = split(shape, grove)
       waiting.extend([second, first])
     }
   }
 
-  parallel.parts(
-    edit indexes,
-    bounds,
-    (job, edit part) => lay_out(shape, jobs[job], edit part, grain.ceil_div(16)),
-  )
-  indexes
+  cuts
 }
 
 // Returns two groves that follow each other in the order, and make up one of several nodes.
@@ -48,15 +59,6 @@ fn split(shape: Shape, grove: Grove) -> (Grove, Grove) {
     Grove.of(shape, grove.start, grove.end, upper_levels),
     Grove.of(shape, start, end, grove.levels - upper_levels),
   )
-}
-
-// Each call halves the grove's levels or its width, so the recursion is shallow.
-fn lay_out(shape: Shape, grove: Grove, edit indexes: [u32], small_size: Size) {
-  if grove.size <= small_size { return lay_out_small(shape, grove, edit indexes) }
-
-  (first, second) = split(shape, grove)
-  lay_out(shape, first, edit indexes[..first.size], small_size)
-  lay_out(shape, second, edit indexes[first.size..], small_size)
 }
 
 // Cutting down to single nodes would mispredict a branch or two for each, so this uses flat passes.

@@ -15,8 +15,10 @@ pub const largest_grain = 1 << 20
 pub const usual_grain: Grain = 1 << 16
 
 // Some work costs more in all for each part that it's cut into, so it only gets a few.
+pub const most_parts = 4
+
 pub fn part_count(size: Size, grain: Grain) -> Size {
-  if size > grain { 4 } else { 1 }
+  if size > grain { most_parts } else { 1 }
 }
 
 // Like List.filled_by, on all cores if there are more than `grain` items.

@@ -39,7 +39,9 @@ fn Tree.by_height(self) -> List<Int> {
 }
 
 fn Tree.add_piece(self, edit ranks: List<Int>, heights: [Int], top: Int, levels: Int) {
-  if levels == 1 { return ranks.push(top) }
+  decreases levels
+
+  if levels <= 1 { return ranks.push(top) }
 
   @add_piece(edit ranks, heights, top, levels / 2)
   var start = top, end = top + 1

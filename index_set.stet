@@ -1,7 +1,7 @@
 // A set of array indexes, with a bit for each. It's small enough to stay in a core's cache when a
 // table of numbers wouldn't.
 import parallel
-import ./work { Grain }
+import ./work { Grain, Parts }
 
 pub type IndexSet { pub readonly words: List<u64> }
 
@@ -14,7 +14,7 @@ pub fn IndexSet.of(indexes: [u32], limit: Size, grain: Grain) -> IndexSet {
   of_parts(indexes, limit, work.part_count(indexes.size, grain))
 }
 
-fn of_parts(indexes: [u32], limit: Size, parts: Size) -> IndexSet {
+fn of_parts(indexes: [u32], limit: Size, parts: Parts) -> IndexSet {
   decreases parts
 
   if parts <= 1 {

@@ -1,6 +1,5 @@
 // Fills blocks that only have room for a few nodes. Their frontiers are so short that it's quickest
 // to keep each in order, right on top of the stack of subtrees that are waiting.
-import hint
 import sorted/numbers
 import ./site { Site }
 
@@ -26,8 +25,6 @@ pub fn pack(
   edit placed: [u32],
   edit twigs: [ShortKey],
 ) -> Counts {
-  hint.no_inline()
-
   var height = 1, placed_count = 0, twig_count = 0, turn = first_turn, room = site.rooms.at(turn)
   stack[0] = root
   while height > 0 {
@@ -56,8 +53,6 @@ pub fn pack(
 
 // Returns the turn that `pack` would end at. It skips the blocks that could only leave out twigs.
 pub fn turn_after(site: Site, root: ShortKey, first_turn: u32) -> u32 {
-  hint.no_inline()
-
   smallest = site.rooms.smallest
   var stack = List<ShortKey>.filled(size_in(root), 0), block = [u32(0); most_room]
   var height = 1, turn = first_turn
@@ -170,8 +165,6 @@ fn fill_any(
   edit frontier: [ShortKey],
   least_size: u32,
 ) -> Size {
-  hint.no_inline()
-
   var length = 1
   frontier[0] = key_of(0, top)
   for edit rank in block {

@@ -1,5 +1,4 @@
 // Fills whole blocks from subtrees, and sets their twigs aside.
-import hint
 import ./key_stack { ShortKey, key_of, most_room, rank_in, size_in, traffic_in }
 import ./pieces { Member }
 import ./site { Site, Subtree }
@@ -91,8 +90,6 @@ inline fn write_tiny_twig(site: Site, twig: ShortKey, edit members: [Member]) {
 }
 
 fn write_twig(site: Site, twig: ShortKey, edit stack: [ShortKey], edit members: [Member]) {
-  hint.no_inline()
-
   starts = site.shape.child_starts[..]
   var ranks = [u32(0); most_room]
   _ = key_stack.fill(site, rank_in(twig), edit ranks[..size_in(twig)], edit stack, 1)

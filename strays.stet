@@ -1,6 +1,7 @@
 // Gets each item of a list into the half that its home is in. One that isn't there yet is a stray.
 import masks
 import parallel
+import ./work { Parts }
 
 // A bit for each item of the two halves, which is set for a stray. Each half has `count` of them.
 pub type Strays { low_marks: List<u64>, high_marks: List<u64>, count: Int }
@@ -39,7 +40,7 @@ pub fn Strays.exchange<T>(self, edit low: [T], edit high: [T]) {
 }
 
 // The same, on as many cores as there are parts.
-pub fn Strays.exchange_in_parallel<T>(self, edit low: [T], edit high: [T], parts: Size) {
+pub fn Strays.exchange_in_parallel<T>(self, edit low: [T], edit high: [T], parts: Parts) {
   trade(edit low, edit high, @whole_trade(), parts)
 }
 
@@ -54,7 +55,7 @@ fn Strays.whole_trade(self) -> Trade {
 // The first `count` strays in a stretch of each half.
 data Trade { low: Stretch, high: Stretch, count: Int }
 
-fn trade<T>(edit low: [T], edit high: [T], whole: Trade, parts: Size) {
+fn trade<T>(edit low: [T], edit high: [T], whole: Trade, parts: Parts) {
   decreases 2 * parts
 
   if whole.count == 0 { return }
@@ -88,7 +89,7 @@ fn trade_both<T>(
   edit late_low: [T],
   edit late_high: [T],
   late: Trade,
-  parts: Size,
+  parts: Parts,
 ) {
   decreases 2 * parts + 1
 

@@ -3,7 +3,7 @@
 import masks
 import parallel
 import ./strays { Strays }
-import ./work { Grain, prefetch_distance }
+import ./work { Grain, Parts, prefetch_distance }
 
 pub type Swaps =
   // The first few places are hands, and their number is a power of two. They take turns, and each
@@ -18,7 +18,7 @@ pub fn Swaps.plan(take homes: List<u32>, grain: Grain) -> Swaps {
 }
 
 // The part starts at the index `first`, and its homes are all inside it.
-fn plan_part(edit homes: [u32], first: u32, parts: Size) -> Swaps {
+fn plan_part(edit homes: [u32], first: u32, parts: Parts) -> Swaps {
   decreases 2 * parts + 1
 
   if parts <= 1 { return plan_by_hand(edit homes, first) }
@@ -27,7 +27,7 @@ fn plan_part(edit homes: [u32], first: u32, parts: Size) -> Swaps {
   plan_halves(edit homes[..half], edit homes[half..], first, parts)
 }
 
-fn plan_halves(edit low_homes: [u32], edit high_homes: [u32], first: u32, parts: Size) -> Swaps {
+fn plan_halves(edit low_homes: [u32], edit high_homes: [u32], first: u32, parts: Parts) -> Swaps {
   require parts > 1
   decreases 2 * parts
 
@@ -119,7 +119,7 @@ pub fn Swaps.apply_in_parallel<T>(self, edit items: [T]) {
   @apply_in_parts(edit items, work.most_parts)
 }
 
-fn Swaps.apply_in_parts<T>(self, edit items: [T], parts: Size) {
+fn Swaps.apply_in_parts<T>(self, edit items: [T], parts: Parts) {
   decreases 2 * parts
 
   if parts <= 1 { return @apply(edit items) }
@@ -129,7 +129,7 @@ fn Swaps.apply_in_parts<T>(self, edit items: [T], parts: Size) {
   apply_both(low, edit items[..half], high, edit items[half..], parts / 2)
 }
 
-fn apply_both<T>(low: Swaps, edit low_items: [T], high: Swaps, edit high_items: [T], parts: Size) {
+fn apply_both<T>(low: Swaps, edit low_items: [T], high: Swaps, edit high_items: [T], parts: Parts) {
   decreases 2 * parts + 1
 
   _ = parallel.both_complete(

@@ -1,5 +1,4 @@
 // How busy each subtree is.
-import hint
 import parallel
 import sorted/numbers
 import ./index_set { IndexSet, Numbering }
@@ -35,8 +34,6 @@ pub inline fn Weights.at(self, rank: u32) -> Weight {
 }
 
 fn Weights.heavy_at(self, rank: u32) -> Weight {
-  hint.no_inline()
-
   @heavy[@numbering.count_below(@heavy_ranks, rank)]
 }
 
@@ -67,8 +64,6 @@ inline fn Heavy.record(edit self, rank: Int, weight: Weight) -> u32 {
 }
 
 fn Heavy.add(edit self, rank: u32, weight: Weight) {
-  hint.no_inline()
-
   @ranks.push(rank)
   @weights.push(weight)
 }

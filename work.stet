@@ -17,7 +17,9 @@ pub const usual_grain: Grain = 1 << 16
 // Some work costs more in all for each part that it's cut into, so it only gets a few.
 pub const most_parts = 4
 
-pub fn part_count(size: Size, grain: Grain) -> Size {
+pub type Parts = Int where 0 <= it <= most_parts
+
+pub fn part_count(size: Size, grain: Grain) -> Parts {
   if size > grain { most_parts } else { 1 }
 }
 

@@ -16,6 +16,7 @@
 4. Every real tree is accepted, however deep, wide or lopsided it is.
 5. My sample lookups never touch more blocks than they did: if they would, the old layout stays.
 6. The block counts that I'm given are the true ones, for the array as it was and as it now is.
+7. No answer depends on the number of cores, or on how the work is shared among them.
 
 ## Other rules
 - If the two layouts touch equally many blocks, the new one is taken.
@@ -28,5 +29,7 @@
 - Traffic packing is greedy, and adds no padding, so it may not be the best layout possible.
   Subtrees that are smaller than a block go last and share blocks, and the quietest may be split.
 - If a tree has several faults, the refusal names the first that a breadth-first walk meets.
+- `link_count` and `link` may be called on any node in the array, even one outside the tree, and
+  more than once.
 - A node or a block may have from 1 to 2^30 bytes. Another size, an index outside the array given to
   `new_index`, or an array of another length given to `reorder` is the caller's bug, and panics.

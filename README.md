@@ -13,6 +13,8 @@ import local/treelayout { Blocks, Node }
 data Decision { threshold: F64, children: [i32; 2] = [-1, -1] }
 
 Decision is Node {
+  is_thread_safe = true  // This is optional, and lets several cores read and move the nodes.
+
   fn link_count(self) -> Size { 2 }
   fn link(self, position: Size) -> Int? {
     if @children[position] < 0 { none } else { Int(@children[position]) }
@@ -48,6 +50,7 @@ This prints `root 0, 6 -> 4 blocks`. **Use `report.root` from then on,** since t
 | `report.kept_old_layout` | The new layout would have touched more blocks, so nothing changed. With no lookups, the new one is always taken. |
 | `report.new_index(old_index)` | Where a node is now. Use it for any index that isn't a child link, such as a parent's, or a saved lookup. |
 | `report.reorder(edit items)` | Moves a second array in step with the nodes, such as their values or visit counts. |
+| `report.reorder_in_parallel(edit items)` | The same, on several cores if the array is large. |
 | `count_blocks(nodes, root, blocks, lookups)` | Counts without moving anything, as for other lookups or another block size. |
 
 `Blocks` has the bytes in a node, the bytes in a block (64 unless you say), and the `offset` of the
@@ -61,6 +64,11 @@ stay where they are, so an array may have free slots or other trees.
 Each link has to hold its own index. A node that only stores its first child, and finds the others
 next to it, can't be rearranged. An array may have up to 2^32 - 1 nodes.
 
+A large tree's layout is worked out on several cores, and the answers are the same on any number.
+Your own nodes and items stay on your thread, unless you set `is_thread_safe` or call
+`reorder_in_parallel`. The compiler refuses those two for a type that can't cross threads, such as
+one that holds an open file.
+
 ## The demo, and speed
 demo/ lays out a search tree in both orders, and is a good place to start from. Build it with
 `stet build demo/main.stet -o tmp/demo`, and `tmp/demo` prints:
@@ -70,33 +78,48 @@ demo/ lays out a search tree in both orders, and is a good place to start from. 
     by traffic: 17014 -> 7031 cache lines, same answers
 
 bench/main.stet builds in the same way. It grows a search tree of ten million 16-byte nodes, and
-runs a million lookups that favor some keys. On one core of a recent Xeon:
+runs a million lookups that favor some keys. On an AMD EPYC:
 
-| Layout | Time per lookup | 64-byte lines | 4 KB pages | Time to rearrange |
-|-|-:|-:|-:|-:|
-| As it grew | 1,380 ns | 29.3 | 21.3 | |
-| van Emde Boas | 530 ns | 19.5 | 5.4 | 1.2 s |
-| By traffic, into lines | 420 ns | 10.6 | 5.6 | 2.0 s |
-| By traffic, into pages | 490 ns | 18.5 | 2.7 | 2.0 s |
+| Layout | Time per lookup | 64-byte lines | 4 KB pages |
+|-|-:|-:|-:|
+| As it grew | 1,430 ns | 29.3 | 21.3 |
+| van Emde Boas | 620 ns | 19.5 | 5.4 |
+| By traffic, into lines | 480 ns | 10.6 | 5.6 |
+| By traffic, into pages | 600 ns | 18.5 | 2.7 |
 
-Nodes are swapped and never copied. On a balanced tree of 100 million nodes, a call's own tables
-took about 25 bytes a node for van Emde Boas order, and 45 by traffic.
+bench/load.stet times the package itself. These are milliseconds on four cores, to rearrange the
+nodes and then reorder an 8-byte value for each. Runs differ by a tenth or more.
+
+| Tree | van Emde Boas | Into lines | Into pages |
+|-|-:|-:|-:|
+| A search tree of 10 million nodes | 160 | 185 | 180 |
+| The same, with nodes and values kept on one thread | 215 | 225 | 225 |
+| A decision tree of 5 million nodes | 65 | 100 | 85 |
+| The same, kept on one thread | 105 | 135 | 120 |
+| 2,000 decision trees of 2,000 nodes, one after another | 80 | 125 | 120 |
+
+With only one core, the large trees take about two and a half times as long. A tiny tree takes about
+a microsecond, and a long chain gains nothing from more cores.
+
+Nodes are swapped and never copied. On those large trees, a call's own tables peak at 15 to 25 bytes
+a node. The report keeps about 8 of those, until you drop it.
 
 ## What's proved, and what's tested
 Proved, for calls that return:
-- Only a tree is rearranged. Among the nodes that the root reaches, every link is inside the array,
-  and there's no cycle and no shared child.
 - A call that fails, or reports that it kept the old layout, leaves the array exactly as it was.
 - The reported `blocks_after` is never more than `blocks_before`.
-- The swaps that move the nodes take each one to the index chosen for it, unchanged.
 
 Checked on every call that moves nodes: no two are sent to the same index.
 
 Only tested:
-- Links are rewritten correctly, so every lookup gets the same answer and children keep their order.
+- Only a tree is rearranged. The check that runs is compared with a plain walk, and it's only that
+  walk which is proved to accept no cycle, no shared child and no link outside the array.
 - Every real tree is accepted, and a refusal names the right nodes.
-- The block counts are true, and each order is the one described. Those are compared with the slow,
-  plain versions in tests/plain.tests, on generated trees.
+- The swaps take each node to the index chosen for it, unchanged.
+- Links are rewritten correctly, so every lookup gets the same answer and children keep their order.
+- The block counts are true, and each order is the one described. On small generated trees those are
+  compared with the plain versions in tests/plain.tests. On large ones, with real threads,
+  test/same_layouts.stet compares them with simple one-core algorithms.
 - Chains, stars and other extreme shapes work at a million nodes (test/large.stet).
 
 All of this relies on your `Node` functions reading and writing the links faithfully.

@@ -33,3 +33,4 @@
   more than once.
 - A node or a block may have from 1 to 2^30 bytes. Another size, an index outside the array given to
   `new_index`, or an array of another length given to `reorder` is the caller's bug, and panics.
+- A block count of 2^63 or more panics, before anything moves.

@@ -26,6 +26,20 @@ pub fn blocks_touched(nodes: [Labeled], root: Int, blocks: Blocks, lookups: [Int
   })
 }
 
+// The same, for nodes that are too large to go through a byte at a time.
+pub fn blocks_spanned(nodes: [Labeled], root: Int, blocks: Blocks, lookups: [Int]) -> Int {
+  lookups.sum(end => {
+    var touched = Set<Int>()
+    for index in path(nodes, root, end) else panic("a lookup ends in the tree") {
+      start = blocks.offset + index * blocks.node_bytes
+      last = start + blocks.node_bytes - 1
+      for block in start / blocks.block_bytes..=last / blocks.block_bytes { touched.add(block) }
+    }
+
+    Int(touched.size)
+  })
+}
+
 // Spells out all that a lookup could see from a node: the contents, and every link in its order.
 pub fn outline(nodes: [Labeled], index: Int) -> Text {
   parts =

@@ -1,4 +1,6 @@
 import random
+import sim
+import tasks
 import ./work { usual_grain }
 
 fn shuffled_indexes(size: Size, seed: u32) -> List<u32> {
@@ -30,4 +32,29 @@ test "several hands cope with long cycles, short ones and items that stay" (seed
   planned = Swaps.plan(homes, each(1, usual_grain))
   if each(false, true) { planned.apply(edit items) } else { planned.apply_in_parallel(edit items) }
   expect items == List.filled_by(2100, index => u32(index))
+}
+
+fn is_planned(homes: [u32], grain: Grain) -> Bool {
+  tasks.isolated(() => { _ = Swaps.plan(homes.list(), grain) }) catch stop {
+    expect stop.reason is :panic
+    return false
+  }
+
+  true
+}
+
+test "of all the homes for four items, only those that differ and are in the list get a plan" {
+  sim.allow_panics(5.pow(4) - 24)
+  grain = each(1, usual_grain)
+  for number in 0..5.pow(4) {
+    homes = List.filled_by(4, place => u32(number / 5.pow(place) % 5))
+    expect is_planned(homes, grain) == (homes.sorted() == [0, 1, 2, 3])
+  }
+}
+
+test "one shared home among many gets no plan" (seed: u32, from: u16, step: u16) {
+  sim.allow_panics(1)
+  var homes = shuffled_indexes(2100, seed)
+  homes[from % 2100] = homes[(Int(from) + 1 + step % 2099) % 2100]
+  expect not is_planned(homes, each(1, usual_grain))
 }

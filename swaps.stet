@@ -12,13 +12,19 @@ pub type Swaps =
   // A core can only swap within its own part of a list, so each item first gets to the right half.
   | by_halves(strays: Strays, low: Swaps, high: Swaps)
 
-// No two items may have the same home.
+// It panics if two items have the same home, or a home is outside the list.
 pub fn Swaps.plan(take homes: List<u32>, grain: Grain) -> Swaps {
-  plan_part(edit homes, 0, work.part_count(homes.size, grain))
+  claim result.leads_to(homes) and is_rearrangement(homes)
+
+  spec wanted = homes
+  planned = plan_part(edit homes, 0, work.part_count(homes.size, grain))
+  proof no_item_is_left_out(planned, wanted)
+  planned
 }
 
 // The part starts at the index `first`, and its homes are all inside it.
 fn plan_part(edit homes: [u32], first: u32, parts: Parts) -> Swaps {
+  claim result.sorts(old homes, first)
   decreases 2 * parts + 1
 
   if parts <= 1 { return plan_by_hand(edit homes, first) }
@@ -29,6 +35,8 @@ fn plan_part(edit homes: [u32], first: u32, parts: Parts) -> Swaps {
 
 fn plan_halves(edit low_homes: [u32], edit high_homes: [u32], first: u32, parts: Parts) -> Swaps {
   require parts > 1
+  proved require low_homes.size == (low_homes.size + high_homes.size) / 2
+  claim result.sorts(old low_homes + old high_homes, first)
   decreases 2 * parts
 
   middle = u32(first + low_homes.size)
@@ -46,6 +54,8 @@ fn plan_halves(edit low_homes: [u32], edit high_homes: [u32], first: u32, parts:
 // would wait for the last. If its item belongs in a hand, it parks that where some other item is
 // still away from home, and carries on with that one.
 fn plan_by_hand(edit homes: [u32], first: u32) -> Swaps {
+  claim result.sorts(old homes, first)
+
   if homes.is_empty() { return :by_hand(1, []) }
 
   // More hands have to park more often, which only pays where there are misses to overlap.
@@ -53,8 +63,14 @@ fn plan_by_hand(edit homes: [u32], first: u32) -> Swaps {
   var partners = List<u32>(), next: Size = hands, idle = 0
   partners.reserve_exact(homes.size + 32 * hands)
   while idle < hands {
+    invariant partners.size & (hands - 1) == 0 and has_swapped(hands, partners, old homes, homes)
+
     idle = 0
     for hand in 0..hands {
+      invariant partners.size & (hands - 1) == hand & (hands - 1)
+      invariant has_swapped(hands, partners, old homes, homes)
+
+      proof hands_take_turns(hands, partners.size, hand)
       home = homes[hand]
       var partner = home - first
       if partner < hands {
@@ -73,6 +89,10 @@ fn plan_by_hand(edit homes: [u32], first: u32) -> Swaps {
   }
 
   for hand in 0..hands {
+    invariant partners.size & (hands - 1) == hand & (hands - 1)
+    invariant has_swapped(hands, partners, old homes, homes)
+
+    proof hands_take_turns(hands, partners.size, hand)
     partner = homes[..hands].find(u32(first + hand)) else panic("no two items have the same home")
     homes.swap(hand, partner)
     partners.push(u32(partner))
@@ -84,6 +104,8 @@ fn plan_by_hand(edit homes: [u32], first: u32) -> Swaps {
 
 // The first place from `start` on whose item isn't at home, or the end of the list.
 simd fn first_away(homes: [u32], first: u32, start: Size) -> Size {
+  claim every at in start..min(result, homes.size) { homes[at] == first + at }
+
   var place = start
   while place + 32 <= homes.size {
     row = homes[place..place + 32]
@@ -99,9 +121,13 @@ simd fn first_away(homes: [u32], first: u32, start: Size) -> Size {
 
 // There have to be as many items as there were homes.
 pub fn Swaps.apply<T>(self, edit items: [T]) {
+  claim @has_moved(old items, items)
+
   match self {
     :by_hand(hands, partners) => {
       for step, partner in partners {
+        invariant has_swapped(hands, partners[..step], old items, items)
+
         if partners.get(step + prefetch_distance) is some(later) { items.prefetch(later) }
         items.swap(step & (hands - 1), partner)
       }
@@ -116,10 +142,13 @@ pub fn Swaps.apply<T>(self, edit items: [T]) {
 }
 
 pub fn Swaps.apply_in_parallel<T>(self, edit items: [T]) {
+  claim @has_moved(old items, items)
+
   @apply_in_parts(edit items, work.most_parts)
 }
 
 fn Swaps.apply_in_parts<T>(self, edit items: [T], parts: Parts) {
+  claim @has_moved(old items, items)
   decreases 2 * parts
 
   if parts <= 1 { return @apply(edit items) }
@@ -130,6 +159,7 @@ fn Swaps.apply_in_parts<T>(self, edit items: [T], parts: Parts) {
 }
 
 fn apply_both<T>(low: Swaps, edit low_items: [T], high: Swaps, edit high_items: [T], parts: Parts) {
+  claim low.has_moved(old low_items, low_items) and high.has_moved(old high_items, high_items)
   decreases 2 * parts + 1
 
   _ = parallel.both_complete(
@@ -142,9 +172,89 @@ fn apply_both<T>(low: Swaps, edit low_items: [T], high: Swaps, edit high_items: 
 // do.
 pub fn permute<T>(edit items: [T], homes: [u32], grain: Grain) {
   require homes.size == items.size
-  tested claim every index, home in homes {
+  claim every index, home in homes {
     home < items.size and identical(items[home], (old items)[index])
   }
 
   Swaps.plan(homes.list(), grain).apply(edit items)
+}
+
+// The claims above are written in terms of these definitions.
+
+// Each place in a list is the home of just one item.
+pub spec fn is_rearrangement(homes: [u32]) -> Bool {
+  homes.all_distinct(home => home) and every home in homes { home < homes.size }
+}
+
+// Where the item that the swaps leave at a place was before them, in a list of this size.
+pub spec fn Swaps.source(self, size: Int, place: Int) -> Int {
+  match self {
+    :by_hand(hands, partners) => source_by_hand(hands, partners, place)
+    :by_halves(found, low, high) => {
+      half = size / 2
+      found.source(
+        half,
+        if place < half {
+          low.source(half, place)
+        } else {
+          half + high.source(size - half, place - half)
+        },
+      )
+    }
+  }
+}
+
+spec fn source_by_hand(hands: u32, partners: [u32], place: Int) -> Int {
+  partner = partners.last() else return place
+  step = partners.size - 1
+  hand = step & (hands - 1)
+  source_by_hand(
+    hands,
+    partners[..step],
+    if place == hand { Int(partner) } else if place == partner { hand } else { place },
+  )
+}
+
+pub spec fn Swaps.has_moved<T: Exact>(self, before: [T], after: [T]) -> Bool {
+  after.size == before.size and every place, item in after {
+    0 <= @source(before.size, place) < before.size
+      and identical(item, before[@source(before.size, place)])
+  }
+}
+
+spec fn has_swapped<T: Exact>(hands: u32, partners: [u32], before: [T], after: [T]) -> Bool {
+  after.size == before.size and every place, item in after {
+    0 <= source_by_hand(hands, partners, place) < before.size
+      and identical(item, before[source_by_hand(hands, partners, place)])
+  }
+}
+
+// The swaps take each item to its home.
+pub spec fn Swaps.leads_to(self, homes: [u32]) -> Bool {
+  every index, home in homes { home < homes.size and @source(homes.size, home) == index }
+}
+
+// They fill each place of a part with an item whose home it is.
+spec fn Swaps.sorts(self, homes: [u32], first: Int) -> Bool {
+  every place in 0..homes.size {
+    0 <= @source(homes.size, place) < homes.size
+      and homes[@source(homes.size, place)] == first + place
+  }
+}
+
+proof fn no_item_is_left_out(planned: Swaps, homes: [u32]) {
+  require planned.sorts(homes, 0)
+  claim planned.leads_to(homes) and is_rearrangement(homes)
+
+  pigeonhole_in_range(
+    range_list(0, homes.size),
+    place => planned.source(homes.size, place),
+    0,
+    homes.size,
+  )
+}
+
+proof fn hands_take_turns(hands: u32, step: Size, hand: Int) {
+  require hands.is_power_of_two(), 0 <= hand < hands, step & (hands - 1) == hand & (hands - 1)
+  claim step & (hands - 1) == hand and (step + 1) & (hands - 1) == (hand + 1) & (hands - 1)
 }

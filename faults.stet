@@ -1,4 +1,5 @@
 // Says what counts as a tree, and finds the fault in an array that isn't one.
+import ./graphs { children_of, graph_of, is_tree, reached }
 import ./work { prefetch_distance }
 
 // Indexes are stored in 32 bits, and this one is kept to mean "no node".
@@ -62,6 +63,14 @@ pub fn walk<T: Node>(nodes: [T], root: Int) -> Walk fails NotATree {
       and links_form_tree(nodes, result.indexes, result.ranks, result.indexes.size, 0)
   }
 
+  // Every tree is accepted, and is listed in breadth-first order.
+  claim succeeds == is_tree(graph_of(nodes), root)
+  claim if succeeds {
+    result.indexes == reached(graph_of(nodes), root, result.indexes.size)
+  }
+
+  spec graph = graph_of(nodes)
+  proof graphs.a_tree_walks_cleanly(graph, root, 0)
   if nodes.size > no_rank { fail :too_many_nodes }
   if not 0 <= root < nodes.size { fail :root_out_of_range(root) }
 
@@ -76,19 +85,29 @@ pub fn walk<T: Node>(nodes: [T], root: Int) -> Walk fails NotATree {
     invariant ranks_match(indexes, ranks)
     invariant rank <= indexes.size <= nodes.size
     invariant links_form_tree(nodes, indexes, ranks, rank, 0)
+    invariant indexes == reached(graph, root, rank) and only_listed_have_ranks(indexes, ranks)
 
     parent = indexes.get(rank) else break
     if indexes.get(rank + prefetch_distance) is some(later) { nodes.prefetch(later) }
     child_starts.push(u32(indexes.size))
 
     node = nodes[parent]
+    proof graphs.a_tree_walks_cleanly(graph, root, rank + 1)
     for position in 0..node.link_count() {
       invariant ranks.size == nodes.size and indexes.size > 0 and indexes[0] == root
       invariant ranks_match(indexes, ranks)
       invariant rank < indexes.size <= nodes.size and indexes[rank] == parent
       invariant links_form_tree(nodes, indexes, ranks, rank, position)
+      invariant indexes == reached(graph, root, rank) + children_of(node, position, nodes.size)
+      invariant only_listed_have_ranks(indexes, ranks)
 
       child = node.link(position) else continue
+      proof graphs.links_only_add(node, position + 1, node.link_count(), nodes.size)
+      prove (indexes + [if 0 <= child < nodes.size { child } else { nodes.size }]).is_prefix_of(
+        reached(graph, root, rank + 1)
+      )
+      prove reached(graph, root, rank + 1)[indexes.size]
+        == if 0 <= child < nodes.size { child } else { nodes.size }
       if not 0 <= child < nodes.size { fail :link_out_of_range(parent, child) }
       if ranks[child] != no_rank { fail second_link(indexes, child_starts, rank, ranks[child]) }
       proof pigeonhole_in_range(indexes + [u32(child)], index => Int(index), 0, nodes.size)
@@ -97,6 +116,7 @@ pub fn walk<T: Node>(nodes: [T], root: Int) -> Walk fails NotATree {
     }
   }
 
+  proof graphs.a_clean_walk_shows_a_tree(graph, root, indexes.size)
   Walk { indexes, ranks }
 }
 
@@ -116,6 +136,12 @@ fn parent_of(child_starts: [u32], rank: Int) -> Int {
 
 spec fn ranks_match(indexes: [u32], ranks: [u32]) -> Bool {
   every rank, index in indexes { index < ranks.size and ranks[index] == rank }
+}
+
+spec fn only_listed_have_ranks(indexes: [u32], ranks: [u32]) -> Bool {
+  every index, rank in ranks {
+    rank == no_rank or (rank < indexes.size and indexes[rank] == index)
+  }
 }
 
 // Looks at the links of the first `done` ranks, and at the first `more` links of the next.

@@ -1,0 +1,55 @@
+// Says what a tree is, in terms that only claims and proofs use.
+part proofs/breadth_first
+
+import ./faults { Node, no_rank }
+
+// The children of the node at each index, in their order.
+pub spec fn graph_of<T: Node>(nodes: [T]) -> [[Int]] {
+  nodes.map(node => children_of(node, node.link_count(), nodes.size))
+}
+
+// Looks at a node's first `links` links. One that leads outside the array is listed as `size`.
+pub spec fn children_of<T: Node>(node: T, links: Int, size: Int) -> [Int] {
+  if not 0 < links <= node.link_count() { return [] }
+  earlier = children_of(node, links - 1, size)
+  child = node.link(links - 1) else return earlier
+  earlier + [if 0 <= child < size { child } else { size }]
+}
+
+pub spec fn children_at(graph: [[Int]], index: Int) -> [Int] {
+  if 0 <= index < graph.size { graph[index] } else { [] }
+}
+
+// Which child a lookup picks at each step down from the root.
+pub spec data Route { turns: List<Int> }
+
+// Where the turns lead, or none if one of them picks a child that isn't there.
+pub spec fn follow(graph: [[Int]], root: Int, turns: [Int]) -> Int? {
+  turn = turns.last() else return root
+  parent = follow(graph, root, turns[..turns.size - 1]) else return none
+  children_at(graph, parent).get(turn)
+}
+
+// No route leaves the array, and no two lead to the same node, as they would with a cycle or a
+// shared child. The array also has to be short enough for 32-bit indexes.
+pub spec fn is_tree(graph: [[Int]], root: Int) -> Bool {
+  opaque
+
+  graph.size <= no_rank and every route: Route {
+    if follow(graph, root, route.turns) is some(index) {
+      0 <= index < graph.size and every other: Route {
+        if follow(graph, root, other.turns) == index { other.turns == route.turns }
+      }
+    }
+  }
+}
+
+// The indexes that a breadth-first walk has listed, once it has read the first `done` of them.
+pub spec fn reached(graph: [[Int]], root: Int, done: Int) -> [Int] {
+  claim result.size > 0 and result[0] == root
+
+  if done <= 0 { return [root] }
+  earlier = reached(graph, root, done - 1)
+  parent = earlier.get(done - 1) else return earlier
+  earlier + children_at(graph, parent)
+}

@@ -1,5 +1,5 @@
 // Says what counts as a tree, and finds the fault in an array that isn't one.
-import ./graphs { children_of, graph_of, is_tree, reached }
+import ./graphs { children_in, graph_of, is_tree, reached }
 import ./work { prefetch_distance }
 
 // Indexes are stored in 32 bits, and this one is kept to mean "no node".
@@ -65,9 +65,9 @@ pub fn walk<T: Node>(nodes: [T], root: Int) -> Walk fails NotATree {
 
   // Every tree is accepted, and is listed in breadth-first order.
   claim succeeds == is_tree(graph_of(nodes), root)
-  claim if succeeds {
-    result.indexes == reached(graph_of(nodes), root, result.indexes.size)
-  }
+  claim if succeeds { result.indexes == reached(graph_of(nodes), root, nodes.size) }
+  claim never panics
+  claim terminates
 
   spec graph = graph_of(nodes)
   proof graphs.a_tree_walks_cleanly(graph, root, 0)
@@ -86,6 +86,9 @@ pub fn walk<T: Node>(nodes: [T], root: Int) -> Walk fails NotATree {
     invariant rank <= indexes.size <= nodes.size
     invariant links_form_tree(nodes, indexes, ranks, rank, 0)
     invariant indexes == reached(graph, root, rank) and only_listed_have_ranks(indexes, ranks)
+    invariant child_starts.size == rank
+      and are_starts(child_starts, indexes.size)
+      and (rank > 0 or indexes.size == 1)
 
     parent = indexes.get(rank) else break
     if indexes.get(rank + prefetch_distance) is some(later) { nodes.prefetch(later) }
@@ -98,8 +101,8 @@ pub fn walk<T: Node>(nodes: [T], root: Int) -> Walk fails NotATree {
       invariant ranks_match(indexes, ranks)
       invariant rank < indexes.size <= nodes.size and indexes[rank] == parent
       invariant links_form_tree(nodes, indexes, ranks, rank, position)
-      invariant indexes == reached(graph, root, rank) + children_of(node, position, nodes.size)
-      invariant only_listed_have_ranks(indexes, ranks)
+      invariant indexes == reached(graph, root, rank) + children_in(node, position, nodes.size)
+      invariant only_listed_have_ranks(indexes, ranks) and are_starts(child_starts, indexes.size)
 
       child = node.link(position) else continue
       proof graphs.links_only_add(node, position + 1, node.link_count(), nodes.size)
@@ -117,18 +120,32 @@ pub fn walk<T: Node>(nodes: [T], root: Int) -> Walk fails NotATree {
   }
 
   proof graphs.a_clean_walk_shows_a_tree(graph, root, indexes.size)
+  proof graphs.walk_only_adds(graph, root, indexes.size, nodes.size)
   Walk { indexes, ranks }
 }
 
 // Says what's wrong with a link from one rank to another that has already been reached.
 fn second_link(indexes: [u32], child_starts: [u32], from: Int, to: Int) -> NotATree {
+  proved require from + 1 == child_starts.size <= indexes.size <= no_rank
+    and from >= 0
+    and 0 <= to < indexes.size
+  proved require are_starts(child_starts, no_rank)
+
   var ancestor = from
-  while ancestor > to { ancestor = parent_of(child_starts, ancestor) }
+  while ancestor > to {
+    decreases ancestor
+
+    ancestor = parent_of(child_starts, ancestor)
+  }
+
   if ancestor == to { return :cycle(indexes[from], indexes[to]) }
   :shared_child(indexes[to], indexes[parent_of(child_starts, to)], indexes[from])
 }
 
 fn parent_of(child_starts: [u32], rank: Int) -> Int {
+  proved require child_starts.size > 0 and rank > 0 and are_starts(child_starts, no_rank)
+  claim 0 <= result < min(rank, child_starts.size)
+
   child_starts.partition_point(start => start <= rank) - 1
 }
 
@@ -136,6 +153,14 @@ fn parent_of(child_starts: [u32], rank: Int) -> Int {
 
 spec fn ranks_match(indexes: [u32], ranks: [u32]) -> Bool {
   every rank, index in indexes { index < ranks.size and ranks[index] == rank }
+}
+
+spec fn are_starts(child_starts: [u32], limit: Int) -> Bool {
+  every rank, start in child_starts {
+    rank < start <= limit
+      and (rank > 0 or start == 1)
+      and every earlier in 0..rank { child_starts[earlier] <= start }
+  }
 }
 
 spec fn only_listed_have_ranks(indexes: [u32], ranks: [u32]) -> Bool {

@@ -5,13 +5,13 @@ import ./faults { Node, no_rank }
 
 // The children of the node at each index, in their order.
 pub spec fn graph_of<T: Node>(nodes: [T]) -> [[Int]] {
-  nodes.map(node => children_of(node, node.link_count(), nodes.size))
+  nodes.map(node => children_in(node, node.link_count(), nodes.size))
 }
 
 // Looks at a node's first `links` links. One that leads outside the array is listed as `size`.
-pub spec fn children_of<T: Node>(node: T, links: Int, size: Int) -> [Int] {
+pub spec fn children_in<T: Node>(node: T, links: Int, size: Int) -> [Int] {
   if not 0 < links <= node.link_count() { return [] }
-  earlier = children_of(node, links - 1, size)
+  earlier = children_in(node, links - 1, size)
   child = node.link(links - 1) else return earlier
   earlier + [if 0 <= child < size { child } else { size }]
 }

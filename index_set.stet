@@ -1,25 +1,36 @@
 // A set of array indexes, with a bit for each. It's small enough to stay in a core's cache when a
 // table of numbers wouldn't.
 import parallel
+import ./proofs/bits { is_set, marks_just, set_below }
 import ./work { Grain, Parts }
 
 pub type IndexSet { pub readonly words: List<u64> }
 
 // An empty set that can hold the indexes below `limit`.
 pub fn IndexSet.new(limit: Size) -> IndexSet {
+  claim result.words.size == limit / 64 + 1 and marks_just(result.words, [])
+
   IndexSet { words: List.filled(limit / 64 + 1, u64(0)) }
 }
 
 pub fn IndexSet.of(indexes: [u32], limit: Size, grain: Grain) -> IndexSet {
+  claim result.words.size == limit / 64 + 1 and marks_just(result.words, indexes)
+
   of_parts(indexes, limit, work.part_count(indexes.size, grain))
 }
 
 fn of_parts(indexes: [u32], limit: Size, parts: Parts) -> IndexSet {
+  claim result.words.size == limit / 64 + 1 and marks_just(result.words, indexes)
   decreases parts
 
   if parts <= 1 {
     var set = IndexSet.new(limit)
-    for index in indexes { set.add(index) }
+    for at, index in indexes {
+      invariant set.words.size == limit / 64 + 1 and marks_just(set.words, indexes[..at])
+
+      set.add(index)
+    }
+
     return set
   }
 
@@ -29,17 +40,36 @@ fn of_parts(indexes: [u32], limit: Size, parts: Parts) -> IndexSet {
     () => of_parts(indexes[half..], limit, parts / 2),
   )
 
+  spec early = sets.0.words
   for at, word in sets.1.words { sets.0.words[at] |= word }
+  prove every at in 0..64 * early.size {
+    is_set(sets.0.words, at) == (is_set(early, at) or is_set(sets.1.words, at))
+  }
+
   take sets.0
 }
 
-pub inline fn IndexSet.add(edit self, index: u32) { @words[index / 64] |= u64(1) << (index % 64) }
+pub inline fn IndexSet.add(edit self, index: u32) {
+  claim @words.size == old @words.size and index < 64 * @words.size
+  claim every at in 0..64 * @words.size {
+    is_set(@words, at) == (at == index or is_set(old @words, at))
+  }
+
+  @words[index / 64] |= u64(1) << (index % 64)
+}
 
 pub inline fn IndexSet.has(self, index: u32) -> Bool {
+  claim result == is_set(@words, index)
+
   (@words[index / 64] >> (index % 64)) & 1 == 1
 }
 
-pub simd fn IndexSet.count(self) -> Int { @words.sum(word => word.count_ones()) }
+pub simd fn IndexSet.count(self) -> Int {
+  claim result == set_below(@words, 64 * @words.size)
+
+  proof bits.ones_add_up(@words, @words.size)
+  @words.sum(word => word.count_ones())
+}
 
 // The lowest index in the set from `start` on.
 pub fn IndexSet.first_from(self, start: u32) -> u32? {

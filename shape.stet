@@ -3,6 +3,8 @@ import masks
 import parallel
 import ./index_set { IndexSet }
 import ./faults { Node, NotATree, no_rank }
+import ./graphs { children_in, children_of_all, graph_of, is_tree, reached, start_of }
+import ./proofs/bits { marks_just }
 import ./stubs { copy_links }
 import ./work { Grain, prefetch_distance, usual_grain }
 
@@ -18,12 +20,15 @@ pub type Shape {
   // children of the ranks a..b are the ranks child_starts[a]..child_starts[b].
   pub readonly child_starts: List<u32>,
 }
+  claim @indexes.size <= @array_size
 
 pub fn Shape.of<T: Node>(nodes: [T], root: Int, grain: Grain = usual_grain) -> Shape
     fails NotATree {
-  // What's accepted is a tree, as the plain walk is proved to judge it.
-  tested claim succeeds == (faults.walk(nodes, root) succeeds)
-  tested claim if succeeds { result.indexes == faults.walk(nodes, root).indexes }
+  // Trees are accepted, and nothing else is. The plain walk agrees.
+  claim succeeds == is_tree(graph_of(nodes), root)
+  claim if succeeds { result.describes(graph_of(nodes), root) }
+  claim succeeds == (faults.walk(nodes, root) succeeds)
+  claim if succeeds { result.indexes == faults.walk(nodes, root).indexes }
 
   if read_quickly(nodes, root, grain) is some(shape) { return shape }
   _ = faults.walk(nodes, root)
@@ -33,6 +38,9 @@ pub fn Shape.of<T: Node>(nodes: [T], root: Int, grain: Grain = usual_grain) -> S
 // If only this thread may see the nodes, it's quicker for it to copy out their links in order, and
 // for all the cores to follow those.
 fn read_quickly<T: Node>(nodes: [T], root: Int, grain: Grain) -> Shape? {
+  claim (result is not none) == is_tree(graph_of(nodes), root)
+  claim if result is some(shape) { shape.describes(graph_of(nodes), root) }
+
   if not T.is_thread_safe and nodes.size > 8 * grain and nodes.get(root) is some(top) {
     if top.link_count() <= 2 and copy_links<T, 2>(nodes, grain) is some(copies) {
       return read_tree(copies, root, grain)
@@ -49,6 +57,11 @@ fn read_quickly<T: Node>(nodes: [T], root: Int, grain: Grain) -> Shape? {
 // Follows every link without asking whether its node has been seen, so that cores share no marks.
 // It's a tree if that comes to an end and no index came up twice.
 fn read_tree<T: Node>(nodes: [T], root: Int, grain: Grain) -> Shape? {
+  claim (result is not none) == is_tree(graph_of(nodes), root)
+  claim if result is some(shape) { shape.describes(graph_of(nodes), root) }
+
+  spec graph = graph_of(nodes)
+  proof graphs.a_tree_walks_cleanly(graph, root, 0)
   if nodes.size > no_rank or not 0 <= root < nodes.size { return none }
 
   var indexes = work.zeros(nodes.size, grain), child_starts = work.zeros(nodes.size + 1, grain)
@@ -61,7 +74,32 @@ fn read_tree<T: Node>(nodes: [T], root: Int, grain: Grain) -> Shape? {
   )
   var done: Size = 0, found: Size = 1
   while done < found {
+    invariant indexes.size == nodes.size
+      and child_starts.size == nodes.size + 1
+      and done <= found <= nodes.size
+    invariant indexes[..found] == reached(graph, root, done)
+      and are_below(indexes[..found], nodes.size)
+    invariant every rank in 0..done { child_starts[rank] == start_of(graph, root, rank) }
+
     end = min(found, done + share * readers.size)
+    proof {
+      graphs.walk_in_rounds(graph, root, done, end)
+      graphs.a_tree_walks_cleanly(graph, root, end)
+    }
+
+    spec parents = reached(graph, root, done)[done..end]
+    prove indexes[..found][done..end] == parents
+    prove every rank in done..end {
+      start_of(graph, root, rank) == found + children_of_all(graph, parents[..rank - done]).size
+    } by {
+      graphs.walk_in_rounds(graph, root, done, rank)
+      prove parents[..rank - done] == reached(graph, root, done)[done..rank]
+    }
+
+    prove if is_tree(graph, root) {
+      fit(children_of_all(graph, parents), nodes.size - found, nodes.size)
+    }
+
     found += try read_round(
       edit readers,
       share,
@@ -77,6 +115,12 @@ fn read_tree<T: Node>(nodes: [T], root: Int, grain: Grain) -> Shape? {
   child_starts.truncate(found + 1)
   child_starts[found] = u32(found)
   slots = IndexSet.of(indexes, nodes.size, grain)
+  proof {
+    bits.count_shows_repeats(slots.words, indexes)
+    graphs.a_clean_walk_shows_a_tree(graph, root, found)
+    graphs.walk_only_adds(graph, root, found, nodes.size)
+  }
+
   if slots.count() != found { return none }
   Shape { array_size: nodes.size, indexes, slots, child_starts }
 }
@@ -93,6 +137,15 @@ fn read_round<T: Node>(
   edit child_starts: [u32],
   edit unfilled: [u32],
 ) -> Size? {
+  proved require child_starts.size == parents.size and unfilled.size <= nodes.size <= no_rank
+  spec children = children_of_all(graph_of(nodes), parents)
+  claim (result is not none) == fit(children, unfilled.size, nodes.size)
+  claim if result is some(count) {
+    count == children.size
+      and unfilled[..count] == children
+      and has_starts(child_starts, graph_of(nodes), parents, nodes.size - unfilled.size)
+  }
+
   room = unfilled.size
   first_rank = nodes.size - room
   if T.is_thread_safe {
@@ -116,10 +169,31 @@ fn read_in_parallel<T: Node>(
   edit child_starts: [u32],
   edit unfilled: [u32],
 ) -> Size? {
+  proved require child_starts.size == parents.size and unfilled.size <= nodes.size <= no_rank
+  spec children = children_of_all(graph_of(nodes), parents)
+  claim (result is not none) == fit(children, unfilled.size, nodes.size)
+  claim if result is some(count) {
+    count == children.size
+      and unfilled[..count] == children
+      and has_starts(child_starts, graph_of(nodes), parents, nodes.size - unfilled.size)
+  }
+
   room = unfilled.size
   first_rank = nodes.size - room
   var counts = List<Size?>.filled(parents.size.ceil_div(share), none)
+  spec graph = graph_of(nodes)
   parallel.each_index(counts.size, k => {
+    invariant child_starts.size == parents.size and every j in 0..k {
+      j < readers.size
+        and readers[j].has_read(
+          graph,
+          parents[cut(j, share, parents.size)..cut(j + 1, share, parents.size)],
+          child_starts[cut(j, share, parents.size)..cut(j + 1, share, parents.size)],
+          room,
+          counts[j],
+        )
+    }
+
     counts[k] = readers[k].read(
       nodes,
       parents.chunk_up_to(k, share),
@@ -129,25 +203,67 @@ fn read_in_parallel<T: Node>(
   })
 
   var bounds: List<Int> = [0], total: Size = 0
-  for count in counts {
+  for k, count in counts {
+    invariant bounds.size == k + 1 and total == bounds[k]
+    invariant every j, bound in bounds {
+      bound == children_of_all(graph, parents[..cut(j, share, parents.size)]).size
+    }
+
+    invariant every j in 0..k {
+      counts[j] == bounds[j + 1] - bounds[j]
+        and readers[j].children[..bounds[j + 1] - bounds[j]] == children[bounds[j]..bounds[j + 1]]
+    }
+
+    invariant are_below(children_of_all(graph, parents[..cut(k, share, parents.size)]), nodes.size)
+
+    proof {
+      graphs.children_join(
+        graph,
+        parents,
+        cut(k, share, parents.size),
+        cut(k + 1, share, parents.size),
+      )
+      graphs.children_join(graph, parents, cut(k + 1, share, parents.size), parents.size)
+    }
+
     total += try count
     bounds.push(total)
   }
 
   if total > room { return none }
-  parallel.parts(
-    edit unfilled,
-    bounds,
-    (k, edit part) => part.copy_from(readers[k].children[..part.size]),
-  )
+  parallel.parts(edit unfilled, bounds, (k, edit part) => {
+    invariant unfilled[..bounds[k]] == children[..bounds[k]]
+
+    part.copy_from(readers[k].children[..part.size])
+  })
+
+  spec own_starts = child_starts
   child_starts.parallel_chunks(
     share,
     (start, edit part) => add_to_each(edit part, u32(first_rank + bounds[start / share])),
   )
+  prove every at, start in child_starts {
+    start == own_starts[at] + first_rank + bounds[at / share]
+  }
+
+  prove every at, start in own_starts {
+    start + bounds[at / share] == children_of_all(graph, parents[..at]).size
+  } by {
+    first = cut(at / share, share, parents.size)
+    end = cut(at / share + 1, share, parents.size)
+    prove first <= at < end and at / share < counts.size
+    prove own_starts[first..end][at - first]
+      == children_of_all(graph, parents[first..end][..at - first]).size
+    prove parents[first..end][..at - first] == parents[first..at]
+    graphs.children_join(graph, parents, first, at)
+  }
+
   total
 }
 
 simd fn add_to_each(edit numbers: [u32], amount: u32) {
+  claim every at, number in numbers { number == (old numbers)[at] + amount }
+
   for edit number in numbers { number += amount }
 }
 
@@ -163,18 +279,36 @@ fn Reader.read<T: Node>(
   room: Size,
 ) -> Size? {
   require child_starts.size == parents.size
+  spec graph = graph_of(nodes)
+  claim @has_read(graph, parents, child_starts, room, result)
 
   for parent in parents.first_items(prefetch_distance) { nodes.prefetch(parent) }
 
   var count: Size = 0
   for at, parent in parents {
+    invariant count <= @children.size
+      and @children[..count] == children_of_all(graph, parents[..at])
+    invariant fit(children_of_all(graph, parents[..at]), room, nodes.size)
+    invariant every earlier in 0..at {
+      child_starts[earlier] == children_of_all(graph, parents[..earlier]).size
+    }
+
+    proof graphs.children_join(graph, parents, at + 1, parents.size)
     if parents.get(at + prefetch_distance) is some(later) { nodes.prefetch(later) }
     child_starts[at] = u32(count)
 
     link_count = nodes[parent].link_count()
     if count + link_count > @children.size { @children.grow_to(2 * (count + link_count) + 64, 0) }
+    prove children_of_all(graph, parents[..at + 1])
+      == children_of_all(graph, parents[..at]) + children_in(nodes[parent], link_count, nodes.size)
     for position in 0..link_count {
+      invariant count <= @children.size and are_below(@children[..count], nodes.size)
+      invariant @children[..count]
+        == children_of_all(graph, parents[..at]) + children_in(nodes[parent], position, nodes.size)
+
+      proof graphs.links_only_add(nodes[parent], position + 1, link_count, nodes.size)
       (child, step) = if nodes[parent].link(position) is some(index) { (index, 1) } else { (0, 0) }
+      prove if not 0 <= child < nodes.size { children_of_all(graph, parents)[count] == nodes.size }
       if not 0 <= child < nodes.size { return none }
       @children[count] = u32(child)
       count += step
@@ -226,3 +360,48 @@ fn count_up_to(numbers: [u32], highest: u32) -> Size {
 
 // Returns the slots, and a list whose memory can be used again. Fresh memory takes longer.
 pub fn Shape.recycle(take self) -> (IndexSet, List<u32>) { (take @slots, take @indexes) }
+
+// The claims above are written in terms of these definitions.
+
+pub spec fn Shape.describes(self, graph: [[Int]], root: Int) -> Bool {
+  @array_size == graph.size
+    and @indexes == reached(graph, root, graph.size)
+    and @indexes == reached(graph, root, @indexes.size)
+    and @child_starts.size == @indexes.size + 1
+    and (every rank, start in @child_starts { start == start_of(graph, root, rank) })
+    and @slots.words.size == @array_size / 64 + 1
+    and marks_just(@slots.words, @indexes)
+}
+
+spec fn are_below(indexes: [Int], size: Int) -> Bool {
+  every index in indexes { 0 <= index < size }
+}
+
+// The children are all in the array, and there's room to list them.
+spec fn fit(children: [Int], room: Int, size: Int) -> Bool {
+  children.size <= room and are_below(children, size)
+}
+
+spec fn has_starts(starts: [u32], graph: [[Int]], parents: [Int], first: Int) -> Bool {
+  starts.size == parents.size
+    and every at, start in starts { start == first + children_of_all(graph, parents[..at]).size }
+}
+
+spec fn Reader.has_read(
+  self,
+  graph: [[Int]],
+  parents: [Int],
+  starts: [u32],
+  room: Int,
+  outcome: Size?,
+) -> Bool {
+  children = children_of_all(graph, parents)
+  count = outcome else return not fit(children, room, graph.size)
+  fit(children, room, graph.size)
+    and count <= @children.size
+    and @children[..count] == children
+    and has_starts(starts, graph, parents, 0)
+}
+
+// Where a share of a list starts.
+spec fn cut(number: Int, share: Int, size: Int) -> Int { min(number * share, size) }

@@ -31,7 +31,7 @@ test "each refusal says where the fault is" {
 }
 
 // In a tree, there's one way to reach each node. Without that, a walk finds a node twice.
-fn is_tree(nodes: [Labeled], root: Int) -> Bool {
+fn is_plainly_a_tree(nodes: [Labeled], root: Int) -> Bool {
   var seen = Set<Int>(), waiting: List<Int> = [root]
   while waiting.pop() is some(index) {
     if not 0 <= index < nodes.size or seen.has(index) { return false }
@@ -51,7 +51,7 @@ test "of all the arrays of three nodes with two links, exactly the trees are acc
       links: digits.chunk(index, 2).map(digit => if digit == 4 { none } else { some(digit) }),
     })
 
-    if is_tree(nodes, 1) {
+    if is_plainly_a_tree(nodes, 1) {
       expect Shape.of(nodes, 1) succeeds
     } else {
       expect Shape.of(nodes, 1) fails _

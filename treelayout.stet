@@ -59,7 +59,7 @@ pub fn rearrange<T: Node>(
   order: Order = :van_emde_boas,
 ) -> Report fails NotATree | LookupOutsideTree | WrongVisitCount {
   // Only a tree is ever rearranged, and the sample lookups are never left worse off.
-  tested claim if succeeds { faults.walk(old nodes, root) succeeds }
+  claim if succeeds { faults.walk(old nodes, root) succeeds }
   claim if fails { identical(nodes, old nodes) }
   claim if succeeds { result.blocks_after <= result.blocks_before }
   claim if succeeds and result.kept_old_layout {

@@ -186,8 +186,33 @@ pub proof fn a_clean_walk_shows_a_tree(graph: [[Int]], root: Int, size: Int) {
 
 pub proof fn links_only_add<T: Node>(node: T, links: Int, later: Int, size: Int) {
   require 0 <= links <= later <= node.link_count()
-  claim children_of(node, links, size).is_prefix_of(children_of(node, later, size))
+  claim children_in(node, links, size).is_prefix_of(children_in(node, later, size))
   decreases later - links
 
   if links < later { links_only_add(node, links, later - 1, size) }
+}
+
+// The children of several nodes, one node after another.
+pub spec fn children_of_all(graph: [[Int]], parents: [Int]) -> [Int] {
+  last = parents.last() else return []
+  children_of_all(graph, parents[..parents.size - 1]) + children_at(graph, last)
+}
+
+pub proof fn children_join(graph: [[Int]], parents: [Int], start: Int, end: Int) {
+  require 0 <= start <= end <= parents.size
+  claim children_of_all(graph, parents[..end])
+    == children_of_all(graph, parents[..start]) + children_of_all(graph, parents[start..end])
+  decreases end - start
+
+  if start < end { children_join(graph, parents, start, end - 1) }
+}
+
+// A walk can read any number of the nodes that it has listed in one go.
+pub proof fn walk_in_rounds(graph: [[Int]], root: Int, done: Int, end: Int) {
+  require 0 <= done <= end <= start_of(graph, root, done)
+  claim reached(graph, root, end)
+    == reached(graph, root, done) + children_of_all(graph, reached(graph, root, done)[done..end])
+  decreases end - done
+
+  if done < end { walk_in_rounds(graph, root, done, end - 1) }
 }

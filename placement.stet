@@ -13,6 +13,8 @@ pub data Placement {
 // `order` has the old indexes of the nodes, which are to fill the tree's slots from the lowest up.
 // Nodes outside the tree stay put.
 pub fn Placement.of(take shape: Shape, take order: List<u32>, grain: Grain) -> Placement {
+  claim result.homes == result.new_indexes and result.new_indexes.size == shape.array_size
+
   array_size = shape.array_size
   var (slots, new_indexes) = shape.recycle()
   spread(edit order, slots, array_size)

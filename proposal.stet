@@ -25,6 +25,8 @@ pub fn Proposal.of(
   order: Order,
   grain: Grain,
 ) -> Proposal {
+  claim result.homes == result.new_indexes and result.new_indexes.size == shape.array_size
+
   (new_order, (paths, blocks_before)) = plan(shape, blocks, lookups, order, grain)
   Placement { new_indexes, homes } = Placement.of(shape, new_order, grain)
   blocks_after = paths.blocks_touched_at(new_indexes, blocks)

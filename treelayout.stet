@@ -33,7 +33,8 @@ WrongVisitCount is Shown {
   fn text(self) -> Text { "there are {@visits} visit counts for {@nodes} nodes" }
 }
 
-data Moves { new_indexes: List<u32>, swaps: Swaps }
+type Moves { new_indexes: List<u32>, swaps: Swaps }
+  claim @swaps.leads_to(@new_indexes)
 
 pub type Report {
   // The root's index now.
@@ -47,6 +48,8 @@ pub type Report {
   // This is none if nothing moved.
   moves: Moves?,
 }
+  claim @array_size <= faults.no_rank
+  claim if @moves is some(moves) { moves.new_indexes.size == @array_size }
 
 // Moves the nodes of the tree at `root` into a better order, and rewrites the links to them. The
 // lookups judge the new layout, as in count_blocks, and the old one stays if it touches fewer
@@ -100,6 +103,9 @@ pub fn rearrange<T: Node>(
 
 // `homes` is a copy of `new_indexes`.
 fn move_nodes<T: Node>(edit nodes: [T], new_indexes: [u32], take homes: List<u32>) -> Swaps {
+  proved require homes == new_indexes
+  claim result.leads_to(new_indexes)
+
   (_, planned) = if nodes.size > usual_grain and not T.is_thread_safe {
     parallel.both_complete(
       () => links.repair(edit nodes, new_indexes, usual_grain),
@@ -123,6 +129,7 @@ pub fn Report.new_index(self, old_index: Int) -> u32 {
 // Moves the items of an array that has one for each node, so that they line up again.
 pub fn Report.reorder<T>(self, edit items: [T]) {
   require items.size == @array_size
+  claim every index, item in old items { identical(items[@new_index(index)], item) }
 
   if @moves is some(moves) { moves.swaps.apply(edit items) }
 }
@@ -131,6 +138,7 @@ pub fn Report.reorder<T>(self, edit items: [T]) {
 // their thread.
 pub fn Report.reorder_in_parallel<T>(self, edit items: [T]) {
   require items.size == @array_size
+  claim every index, item in old items { identical(items[@new_index(index)], item) }
 
   if @moves is some(moves) { moves.swaps.apply_in_parallel(edit items) }
 }

@@ -16,10 +16,17 @@ pub trait Node {
 
   // Makes a link hold another index, and changes nothing else. It's never given an empty link.
   set_link(edit self, position: Size, index: u32) uses nothing
+    claim not Self.is_proved_to_hold(index) or is_link_set(old self, self, position, index)
 
   // Set this to true, and a large array is read and moved by several cores. The compiler refuses
   // that if a node holds something that has to stay on its thread, such as an open file.
   const is_thread_safe: Bool = false
+
+  // These two are optional, and never run. Say which indexes a link can hold, and list all else
+  // that's in a node. Your `set_link` is then proved to keep its word, and the claims of
+  // `rearrange` about links and contents cover your nodes.
+  spec is_proved_to_hold(_index: Int) -> Bool { false }
+  spec proved_contents(self) -> [Int] { [] }
 }
 
 // Why an array isn't a tree. Each node is named by its index.
@@ -150,6 +157,18 @@ fn parent_of(child_starts: [u32], rank: Int) -> Int {
 }
 
 // The claims above are written in terms of these definitions.
+
+pub spec fn is_link_set<T: Node>(before: T, after: T, position: Int, index: Int) -> Bool {
+  if not 0 <= position < before.link_count() or before.link(position) is none { return true }
+  are_alike(before, after) and every other in 0..before.link_count() {
+    after.link(other) == if other == position { some(index) } else { before.link(other) }
+  }
+}
+
+// They only differ in where their links lead.
+pub spec fn are_alike<T: Node>(a: T, b: T) -> Bool {
+  a.link_count() == b.link_count() and a.proved_contents() == b.proved_contents()
+}
 
 spec fn ranks_match(indexes: [u32], ranks: [u32]) -> Bool {
   every rank, index in indexes { index < ranks.size and ranks[index] == rank }

@@ -18,6 +18,10 @@ pub Entry is Node {
   }
 
   fn set_link(edit self, position: Size, index: u32) { @children[position] = index }
+
+  // These are optional. With them, it's proved that rearranging keeps every key and link.
+  spec fn is_proved_to_hold(index: Int) -> Bool { index != no_child }
+  spec fn proved_contents(self) -> [Int] { [@key] }
 }
 
 pub data SearchTree { entries: List<Entry>, root: Int }

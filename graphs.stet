@@ -30,6 +30,12 @@ pub spec fn follow(graph: [[Int]], root: Int, turns: [Int]) -> Int? {
   children_at(graph, parent).get(turn)
 }
 
+pub spec fn is_in_tree(graph: [[Int]], root: Int, index: Int) -> Bool {
+  opaque
+
+  any route: Route { follow(graph, root, route.turns) == index }
+}
+
 // No route leaves the array, and no two lead to the same node, as they would with a cycle or a
 // shared child. The array also has to be short enough for 32-bit indexes.
 pub spec fn is_tree(graph: [[Int]], root: Int) -> Bool {

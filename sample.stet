@@ -16,6 +16,8 @@ LookupOutsideTree is Shown {
 }
 
 pub fn check_lookups(shape: Shape, lookups: [Int]) fails LookupOutsideTree {
+  claim succeeds == lookups.all(index => shape.has(index))
+
   if lookups.find_where(index => not shape.has(index)) is some(position) {
     fail LookupOutsideTree { position, index: lookups[position] }
   }

@@ -20,7 +20,7 @@ pub type Shape {
   // children of the ranks a..b are the ranks child_starts[a]..child_starts[b].
   pub readonly child_starts: List<u32>,
 }
-  claim @indexes.size <= @array_size
+  claim @indexes.size <= @array_size <= no_rank and @slots.words.size == @array_size / 64 + 1
 
 pub fn Shape.of<T: Node>(nodes: [T], root: Int, grain: Grain = usual_grain) -> Shape
     fails NotATree {
@@ -369,8 +369,19 @@ pub spec fn Shape.describes(self, graph: [[Int]], root: Int) -> Bool {
     and @indexes == reached(graph, root, @indexes.size)
     and @child_starts.size == @indexes.size + 1
     and (every rank, start in @child_starts { start == start_of(graph, root, rank) })
-    and @slots.words.size == @array_size / 64 + 1
     and marks_just(@slots.words, @indexes)
+}
+
+pub proof fn Shape.has_the_tree(self, graph: [[Int]], root: Int) {
+  require is_tree(graph, root), @describes(graph, root)
+  claim every index: Int { @has(index) == graphs.is_in_tree(graph, root, index) }
+  claim graph.size <= no_rank
+
+  graphs.a_tree_walks_cleanly(graph, root, @indexes.size)
+  pigeonhole_in_range(reached(graph, root, @indexes.size), index => index, 0, graph.size)
+  prove every index: Int { @has(index) == graphs.is_in_tree(graph, root, index) } by {
+    graphs.a_walk_lists_the_tree(graph, root, @indexes.size, index)
+  }
 }
 
 spec fn are_below(indexes: [Int], size: Int) -> Bool {

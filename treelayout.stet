@@ -5,11 +5,12 @@ pub module
 import parallel
 import ./blocks as cache
 import ./faults
-import ./links
+import ./graphs { follow, graph_of, is_in_tree, is_tree }
+import ./links { can_hold, is_repaired, redirected }
 import ./proposal { Proposal }
 import ./sample { Sample }
 import ./shape { Shape }
-import ./swaps { Swaps }
+import ./swaps { Swaps, is_rearrangement }
 import ./work { usual_grain }
 
 pub type ByteCount = cache.ByteCount
@@ -34,7 +35,7 @@ WrongVisitCount is Shown {
 }
 
 type Moves { new_indexes: List<u32>, swaps: Swaps }
-  claim @swaps.leads_to(@new_indexes)
+  claim @swaps.leads_to(@new_indexes) and is_rearrangement(@new_indexes)
 
 pub type Report {
   // The root's index now.
@@ -61,9 +62,45 @@ pub fn rearrange<T: Node>(
   lookups: [Int],
   order: Order = :van_emde_boas,
 ) -> Report fails NotATree | LookupOutsideTree | WrongVisitCount {
-  // Only a tree is ever rearranged, and the sample lookups are never left worse off.
+  spec graph = graph_of(old nodes)
+
+  // Only a tree is ever rearranged. It's never refused, unless the lookups or visits don't fit it.
   claim if succeeds { faults.walk(old nodes, root) succeeds }
+  claim succeeds
+    == (is_tree(graph, root)
+      and lookups.all(index => is_in_tree(graph, root, index))
+      and (if order is :by_traffic(visits) { visits.size == nodes.size } else { true }))
   claim if fails { identical(nodes, old nodes) }
+
+  // Each node has a new index of its own, and the report has the root's.
+  claim if succeeds {
+    result.new_indexes().size == nodes.size
+      and is_rearrangement(result.new_indexes())
+      and result.root == result.new_indexes()[root]
+  }
+
+  // There it has the same contents, and each of its links leads to the node that it led to before.
+  claim if succeeds and can_hold<T>(result.new_indexes()) {
+    every index, new_index in result.new_indexes() {
+      is_repaired((old nodes)[index], nodes[new_index], result.new_indexes())
+    }
+  }
+
+  // So any way down from the root ends at the same node as before, or at none if it did before.
+  claim if succeeds and can_hold<T>(result.new_indexes()) {
+    every route: graphs.Route {
+      follow(graph_of(nodes), result.root, route.turns)
+        == redirected(follow(graph, root, route.turns), result.new_indexes())
+    }
+  }
+
+  // The new layout is taken unless it's worse, and the sample lookups are never left worse off.
+  claim if succeeds {
+    proposed = Proposal.of(Shape.of(old nodes, root), blocks, lookups, order, usual_grain)
+    result.kept_old_layout == (proposed.blocks_after > proposed.blocks_before)
+      and (result.kept_old_layout or result.new_indexes() == proposed.new_indexes)
+  }
+
   claim if succeeds { result.blocks_after <= result.blocks_before }
   claim if succeeds and result.kept_old_layout {
     identical(nodes, old nodes)
@@ -76,10 +113,17 @@ pub fn rearrange<T: Node>(
   }
 
   shape = Shape.of(nodes, root)
+  proof shape.has_the_tree(graph, root)
   sample.check_lookups(shape, lookups)
   Proposal { new_indexes, homes, blocks_before, blocks_after } =
     Proposal.of(shape, blocks, lookups, order, usual_grain)
   if blocks_after > blocks_before {
+    prove every route: graphs.Route {
+      if follow(graph, root, route.turns) is some(index) { 0 <= index < graph.size }
+    } by {
+      graphs.one_route_each(graph, root, route, route)
+    }
+
     return Report {
       root,
       blocks_before,
@@ -91,6 +135,10 @@ pub fn rearrange<T: Node>(
   }
 
   planned = move_nodes(edit nodes, new_indexes, homes)
+  proof if can_hold<T>(new_indexes) {
+    links.routes_follow_the_nodes(old nodes, nodes, new_indexes, root)
+  }
+
   Report {
     root: new_indexes[root],
     blocks_before,
@@ -103,8 +151,13 @@ pub fn rearrange<T: Node>(
 
 // `homes` is a copy of `new_indexes`.
 fn move_nodes<T: Node>(edit nodes: [T], new_indexes: [u32], take homes: List<u32>) -> Swaps {
-  proved require homes == new_indexes
-  claim result.leads_to(new_indexes)
+  proved require homes == new_indexes and homes.size == nodes.size
+  claim result.leads_to(new_indexes) and is_rearrangement(new_indexes)
+  claim if can_hold<T>(new_indexes) {
+    every index, new_index in new_indexes {
+      is_repaired((old nodes)[index], nodes[new_index], new_indexes)
+    }
+  }
 
   (_, planned) = if nodes.size > usual_grain and not T.is_thread_safe {
     parallel.both_complete(
@@ -122,8 +175,18 @@ fn move_nodes<T: Node>(edit nodes: [T], new_indexes: [u32], take homes: List<u32
 // Where a node is now. Use it to repair any index that isn't a child link, such as a parent's.
 pub fn Report.new_index(self, old_index: Int) -> u32 {
   require 0 <= old_index < @array_size
+  claim result == @new_indexes()[old_index]
 
   if @moves is some(moves) { moves.new_indexes[old_index] } else { u32(old_index) }
+}
+
+// What `new_index` returns for each index.
+pub spec fn Report.new_indexes(self) -> [u32] {
+  if @moves is some(moves) {
+    moves.new_indexes
+  } else {
+    range_list(0, @array_size).map(index => u32(index))
+  }
 }
 
 // Moves the items of an array that has one for each node, so that they line up again.

@@ -21,6 +21,9 @@ pub Decision is Node {
   }
 
   fn set_link(edit self, position: Size, index: u32) { @children[position] = index }
+
+  spec fn is_proved_to_hold(index: Int) -> Bool { index != no_child }
+  spec fn proved_contents(self) -> [Int] { [@width, @favorite] }
 }
 
 // Splits one leaf at a time, until there are at least `size` nodes. The root is at index 0.

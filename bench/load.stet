@@ -18,6 +18,9 @@ Unshared<T: Node> is Node {
   fn link_count(self) -> Size { @node.link_count() }
   fn link(self, position: Size) -> Int? { @node.link(position) }
   fn set_link(edit self, position: Size, index: u32) { @node.set_link(position, index) }
+
+  spec fn is_proved_to_hold(index: Int) -> Bool { T.is_proved_to_hold(index) }
+  spec fn proved_contents(self) -> [Int] { @node.proved_contents() }
 }
 
 table Layout    | block_bytes: ByteCount {

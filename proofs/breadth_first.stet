@@ -52,7 +52,7 @@ proof fn each_rank_has_a_route(graph: [[Int]], root: Int, done: Int, rank: Int) 
   }
 }
 
-proof fn one_route_each(graph: [[Int]], root: Int, route: Route, other: Route) {
+pub proof fn one_route_each(graph: [[Int]], root: Int, route: Route, other: Route) {
   require is_tree(graph, root)
   claim graph.size <= no_rank
   claim if follow(graph, root, route.turns) is some(index) {
@@ -182,6 +182,27 @@ pub proof fn a_clean_walk_shows_a_tree(graph: [[Int]], root: Int, size: Int) {
 
     unfold is_tree(graph, root)
   }
+}
+
+pub proof fn a_walk_lists_the_tree(graph: [[Int]], root: Int, size: Int, index: Int) {
+  require start_of(graph, root, size) == size
+  claim is_in_tree(graph, root, index) == reached(graph, root, size).has(index)
+
+  unfold is_in_tree(graph, root, index)
+  if reached(graph, root, size).find(index) is some(rank) {
+    each_rank_has_a_route(graph, root, size, rank)
+    route = Route { turns: turns_to(graph, root, size, rank) }
+    route_leads_into_tree(graph, root, route, index)
+  } else {
+    prove every route: Route { follow(graph, root, route.turns) != index } by {
+      each_route_has_a_rank(graph, root, size, route.turns)
+    }
+  }
+}
+
+proof fn route_leads_into_tree(graph: [[Int]], root: Int, route: Route, index: Int) {
+  require follow(graph, root, route.turns) == index
+  claim is_in_tree(graph, root, index)
 }
 
 pub proof fn links_only_add<T: Node>(node: T, links: Int, later: Int, size: Int) {

@@ -1,0 +1,16 @@
+// A generic function is only proved for the types that it's given. These calls have the package's
+// claims proved for a type of which nothing is known but its trait.
+import ./treelayout { Blocks, Node, Order }
+
+pub fn call_with_any_nodes<T: Node>(
+  edit nodes: [T],
+  root: Int,
+  blocks: Blocks,
+  lookups: [Int],
+  order: Order,
+) {
+  _ = treelayout.count_blocks(nodes, root, blocks, lookups)
+  report = treelayout.rearrange(edit nodes, root, blocks, lookups, order)
+  report.reorder(edit nodes)
+  if T.is_thread_safe { report.reorder_in_parallel(edit nodes) }
+}

@@ -1,6 +1,7 @@
 // The merged paths of some lookups. Counting their blocks takes no longer when many share a deep
 // one.
 import ./blocks { Blocks }
+import ./caches { Cache, FullTable, HashTable, can_fetch, is_empty }
 import ./work { cached_size, prefetch_distance }
 
 // A node that `passes` of the lookups read. The stops below it follow it, up to the position `end`.
@@ -11,55 +12,62 @@ pub data Trail { stops: List<Stop>, levels: Size, last_index: u32 }
 
 // Adds up the distinct blocks of each lookup.
 pub simd fn Trail.blocks_touched(self, blocks: Blocks) -> Int {
-  @count_blocks(blocks, position => @stops[position].index)
+  claim if are_nested(@stops) { result == fetches(@stops, blocks, none, @stops.size) }
+
+  @count_blocks(blocks, none)
 }
 
 // The same, if the nodes were moved.
 pub simd fn Trail.blocks_touched_at(self, new_indexes: [u32], blocks: Blocks) -> Int {
-  @count_blocks(blocks, position => {
-    if @stops.get(position + prefetch_distance) is some(later) { new_indexes.prefetch(later.index) }
-    new_indexes[@stops[position].index]
-  })
+  claim if are_nested(@stops) { result == fetches(@stops, blocks, new_indexes, @stops.size) }
+
+  @count_blocks(blocks, new_indexes)
 }
 
 // The first node on a path that touches a block fetches it, and the stops below that one get it
 // free. If a table of every block wouldn't stay in the cache, it only keeps those of the current
 // path.
-inline fn Trail.count_blocks(self, blocks: Blocks, index_at: fn(Size) -> u32) -> Int {
+inline fn Trail.count_blocks(self, blocks: Blocks, moves: [u32]?) -> Int {
+  claim if are_nested(@stops) { result == fetches(@stops, blocks, moves, @stops.size) }
+
   block_count = blocks.last_of(@last_index) + 1
   if block_count <= min(cached_size, 16 * @stops.size) {
-    var free_until = List.filled(block_count, u32(0))
-    return @count_fetches(
-      blocks,
-      index_at,
-      (block, position, end) => fetch(edit free_until[block], position, end),
-    )
+    return @count_fetches(blocks, moves, FullTable.new(block_count))
   }
 
-  var table = List.filled(1 << max(4 * @levels, min(@stops.size, 1000)).bit_width(), Entry {})
-  @count_fetches(blocks, index_at, (block, position, end) => {
-    edit entry = table[find_entry(table, block, position)]
-    entry.block = block
-    fetch(edit entry.free_until, position, end)
-  })
+  @count_fetches(blocks, moves, HashTable.new(max(4 * @levels, min(@stops.size, 1000))))
 }
 
-inline fn Trail.count_fetches(
-  self,
-  blocks: Blocks,
-  index_at: fn(Size) -> u32,
-  fetches: fn(Int, Size, u32) -> Bool,
-) -> Int {
+inline fn Trail.count_fetches<C: Cache>(self, blocks: Blocks, moves: [u32]?, take cache: C) -> Int {
+  proved require is_empty(cache)
+  claim if are_nested(@stops) { result == fetches(@stops, blocks, moves, @stops.size) }
+
   can_straddle = blocks.can_straddle()
   var total = 0
   for position, stop in @stops {
-    index = index_at(position)
+    invariant if are_nested(@stops) {
+      total == fetches(@stops, blocks, moves, position)
+        and has_fetched(cache, @stops, blocks, moves, position)
+    }
+
+    index = @index_at(position, moves)
+    proof {
+      blocks.run_is_in_range(index)
+      if not can_straddle { blocks.aligned_nodes_touch_one(index) }
+      if are_nested(@stops) { cache_has_the_path(cache, @stops, blocks, moves, position) }
+    }
+
+    spec before = cache
     first = blocks.first_of(index)
-    var fetched = Int(fetches(first, position, stop.end))
+    var fetched = Int(cache.fetch(first, position, stop.end))
     if can_straddle {
       // No other node has a byte in the blocks between these two.
       last = blocks.last_of(index)
-      fetched += max(last - first - 1, 0) + Int(fetches(last, position, stop.end))
+      fetched += max(last - first - 1, 0) + Int(cache.fetch(last, position, stop.end))
+    }
+
+    prove if are_nested(@stops) {
+      fetched == blocks.added_by(index, above(@stops, moves, position, position))
     }
 
     total += fetched * stop.passes
@@ -68,20 +76,94 @@ inline fn Trail.count_fetches(
   total
 }
 
-// Returns whether a block has to be fetched at this position.
-inline fn fetch(edit free_until: u32, position: Size, end: u32) -> Bool {
-  replace(edit free_until, max(free_until, end)) <= position
+inline fn Trail.index_at(self, position: Size, moves: [u32]?) -> u32 {
+  new_indexes = moves else return @stops[position].index
+  if @stops.get(position + prefetch_distance) is some(later) { new_indexes.prefetch(later.index) }
+  new_indexes[@stops[position].index]
 }
 
-// An entry in a hash table of blocks. It's vacant again from the position `free_until`.
-data Entry { block: Int = 0, free_until: u32 = 0 }
+// The claims above are written in terms of these definitions.
 
-// Finds a block's entry or a vacant one. They lapse newest first, so no search has to go further.
-inline fn find_entry(table: [Entry], block: Int, position: Size) -> Int {
-  var at = Int((u64.wrap(block) *% 0x9e37_79b9_7f4a_7c15).mul_high(u64(table.size)))
-  while (table[at].free_until > position) & (table[at].block != block) {
-    at = (at + 1) & (table.size - 1)
+pub spec fn place_of(moves: [u32]?, index: u32) -> u32 {
+  if moves is some(new_indexes) and index < new_indexes.size { new_indexes[index] } else { index }
+}
+
+// A stop that's below another ends no later than it.
+pub spec fn are_nested(stops: [Stop]) -> Bool {
+  every position, stop in stops {
+    position < stop.end and every earlier in 0..position {
+      stops[earlier].end <= position or stop.end <= stops[earlier].end
+    }
+  }
+}
+
+// The places of those of the first `count` stops that a position is below.
+pub spec fn above(stops: [Stop], moves: [u32]?, position: Int, count: Int) -> [u32] {
+  require 0 <= count <= stops.size
+  claim every place in result {
+    any earlier in 0..count {
+      position < stops[earlier].end and place == place_of(moves, stops[earlier].index)
+    }
   }
 
-  at
+  claim every earlier in 0..count {
+    if position < stops[earlier].end { result.has(place_of(moves, stops[earlier].index)) }
+  }
+
+  if count == 0 { return [] }
+  stop = stops[count - 1]
+  above(stops, moves, position, count - 1)
+    + if position < stop.end { [place_of(moves, stop.index)] } else { [] }
+}
+
+// How many blocks are fetched at the first `count` stops, by all the lookups that pass them.
+pub spec fn fetches(stops: [Stop], blocks: Blocks, moves: [u32]?, count: Int) -> Int {
+  if not 0 < count <= stops.size { return 0 }
+  stop = stops[count - 1]
+  added = blocks.added_by(place_of(moves, stop.index), above(stops, moves, count - 1, count - 1))
+  fetches(stops, blocks, moves, count - 1) + added * stop.passes
+}
+
+// The cache holds the blocks at the edges of the first `count` stops, each until its stop ends.
+spec fn has_fetched<C: Cache>(
+  cache: C,
+  stops: [Stop],
+  blocks: Blocks,
+  moves: [u32]?,
+  count: Int,
+) -> Bool {
+  count <= stops.size
+    and cache.is_sound()
+    and (every end: Size {
+      if end > 0 and cache.has_lapse_at(end) {
+        any earlier in 0..count { stops[earlier].end == end }
+      }
+    })
+    and every block: Int {
+      every position: Size {
+        if position >= count {
+          cache.holds(block, position) == any earlier in 0..count {
+            position < stops[earlier].end
+              and blocks.is_edge(block, place_of(moves, stops[earlier].index))
+          }
+        }
+      }
+    }
+}
+
+proof fn cache_has_the_path<C: Cache>(
+  cache: C,
+  stops: [Stop],
+  blocks: Blocks,
+  moves: [u32]?,
+  position: Size,
+) {
+  require position < stops.size,
+    are_nested(stops),
+    has_fetched(cache, stops, blocks, moves, position)
+  claim can_fetch(cache, position, stops[position].end)
+  claim every block: Int {
+    cache.holds(block, position)
+      == blocks.is_edge_of_any(block, above(stops, moves, position, position))
+  }
 }

@@ -50,6 +50,20 @@ pub spec fn is_tree(graph: [[Int]], root: Int) -> Bool {
   }
 }
 
+pub spec fn is_parent(graph: [[Int]], root: Int, index: Int, child: Int) -> Bool {
+  is_in_tree(graph, root, index) and children_at(graph, index).has(child)
+}
+
+// The indexes from the root down to a node of a tree, if that's within `steps` of it.
+pub spec fn path_to(graph: [[Int]], root: Int, index: Int, steps: Int) -> [Int] {
+  decreases max(steps, 0)
+
+  if index == root or steps <= 0 { return [index] }
+  parent = range_list(0, graph.size).find_where(other => is_parent(graph, root, other, index))
+    else return [index]
+  path_to(graph, root, parent, steps - 1) + [index]
+}
+
 // The indexes that a breadth-first walk has listed, once it has read the first `done` of them.
 pub spec fn reached(graph: [[Int]], root: Int, done: Int) -> [Int] {
   claim result.size > 0 and result[0] == root

@@ -1,4 +1,6 @@
 // Checks that an array holds a tree, and records its shape in a form that's quick to walk.
+part proofs/paths
+
 import masks
 import parallel
 import ./index_set { IndexSet }
@@ -21,6 +23,8 @@ pub type Shape {
   pub readonly child_starts: List<u32>,
 }
   claim @indexes.size <= @array_size <= no_rank and @slots.words.size == @array_size / 64 + 1
+  claim are_in_level_order(@child_starts, @indexes.size)
+  claim @indexes.all_distinct(index => index) and are_below(@indexes, @array_size)
 
 pub fn Shape.of<T: Node>(nodes: [T], root: Int, grain: Grain = usual_grain) -> Shape
     fails NotATree {
@@ -119,6 +123,7 @@ fn read_tree<T: Node>(nodes: [T], root: Int, grain: Grain) -> Shape? {
     bits.count_shows_repeats(slots.words, indexes)
     graphs.a_clean_walk_shows_a_tree(graph, root, found)
     graphs.walk_only_adds(graph, root, found, nodes.size)
+    a_walk_is_in_level_order(graph, root, child_starts, found)
   }
 
   if slots.count() != found { return none }
@@ -341,9 +346,16 @@ pub inline fn Shape.has(self, index: Int) -> Bool {
 // Returns the rank of a node's parent plus one, or 0 for the root. It searches down from `limit`,
 // which mustn't be less than the answer.
 pub inline fn Shape.ranks_up_to_parent(self, rank: u32, limit: Size) -> Size {
+  claim if rank < @size() and @parent(rank) < limit { result == @parent(rank) + 1 }
+
   if limit >= 64 {
     starts = @child_starts[limit - 64..limit]
-    later = masks.bitmask_x64(lane => starts[lane] > rank).count_ones()
+    mask = masks.bitmask_x64(lane => starts[lane] > rank)
+    proof if rank < @size() and @parent(rank) < limit {
+      top_bits_are_counted(mask, max(@parent(rank) + 65 - limit, 0))
+    }
+
+    later = mask.count_ones()
     if later < 64 { return limit - later }
   }
 
@@ -352,6 +364,13 @@ pub inline fn Shape.ranks_up_to_parent(self, rank: u32, limit: Size) -> Size {
 
 // How many of some sorted numbers are at most `highest`. It's quickest if that's nearly all.
 fn count_up_to(numbers: [u32], highest: u32) -> Size {
+  proved require every at, number in numbers {
+    every earlier in 0..at { numbers[earlier] <= number }
+  }
+
+  claim result <= numbers.size
+    and every at, number in numbers { (number <= highest) == (at < result) }
+
   var end = numbers.size, step: Size = 128
   while step < end and numbers[end - step] > highest { (end, step) = (end - step, 2 * step) }
   start = max(end - step, 0)

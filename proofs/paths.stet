@@ -1,0 +1,131 @@
+// The path from the root to each rank of a shape.
+part of shape
+
+pub spec fn are_in_level_order(child_starts: [u32], size: Int) -> Bool {
+  size > 0
+    and child_starts.size == size + 1
+    and child_starts[0] == 1
+    and child_starts[size] == size
+    and every rank, start in child_starts {
+      min(rank + 1, size) <= start <= size
+        and every earlier in 0..rank { child_starts[earlier] <= start }
+    }
+}
+
+proof fn a_walk_is_in_level_order(graph: [[Int]], root: Int, child_starts: [u32], size: Int) {
+  require start_of(graph, root, size) == size, child_starts.size == size + 1
+  require every rank, start in child_starts { start == start_of(graph, root, rank) }
+  claim are_in_level_order(child_starts, size)
+
+  prove every rank, start in child_starts { min(rank + 1, size) <= start <= size } by {
+    graphs.walk_only_adds(graph, root, rank, size)
+  }
+
+  prove every rank, start in child_starts {
+    every earlier in 0..rank { child_starts[earlier] <= start }
+  } by {
+    graphs.walk_only_adds(graph, root, earlier, rank)
+  }
+}
+
+// The rank of a node's parent, or -1 for the root.
+pub spec fn Shape.parent(self, rank: Int) -> Int {
+  opaque
+
+  claim result >= -1
+  claim if 0 <= rank < @indexes.size {
+    result < rank
+      and (result >= 0) == (rank > 0)
+      and rank < @child_starts[result + 1]
+      and (rank == 0 or @child_starts[result] <= rank)
+  }
+
+  (@child_starts.find_where(start => start > rank) else 0) - 1
+}
+
+pub proof fn Shape.parents_are_in_order(self, rank: Int, later: Int) {
+  require 0 <= rank <= later < @indexes.size
+  claim @parent(rank) <= @parent(later)
+}
+
+// The rank of the node at an index, or -1 if that isn't in the tree.
+pub spec fn Shape.rank_of(self, index: Int) -> Int {
+  opaque
+
+  claim -1 <= result < @indexes.size
+  claim every rank, listed in @indexes { (listed == index) == (rank == result) }
+
+  @indexes.find_where(listed => listed == index) else -1
+}
+
+// The indexes from the root down to a rank.
+pub spec fn Shape.path(self, rank: Int) -> [u32] {
+  claim every index in result { 0 <= @rank_of(index) <= rank }
+  decreases max(rank + 1, 0)
+
+  if 0 <= rank < @indexes.size { @path(@parent(rank)) + [@indexes[rank]] } else { [] }
+}
+
+// Any price for visiting each rank. What holds for all prices holds for the blocks that each adds.
+pub spec data Prices { by_rank: List<Int> }
+
+pub spec fn Prices.at(self, rank: Int) -> Int { @by_rank.get(rank) else 0 }
+
+// The price of the whole path to a rank.
+pub spec fn Shape.fare(self, prices: Prices, rank: Int) -> Int {
+  decreases max(rank + 1, 0)
+
+  if 0 <= rank < @indexes.size { @fare(prices, @parent(rank)) + prices.at(rank) } else { 0 }
+}
+
+proof fn Shape.has_children(self, graph: [[Int]], root: Int, rank: Int) {
+  require @describes(graph, root), 0 <= rank < @indexes.size
+  claim graph[@indexes[rank]] == @indexes[@child_starts[rank]..@child_starts[rank + 1]]
+
+  prove @child_starts[rank] == start_of(graph, root, rank)
+    and @child_starts[rank + 1] == start_of(graph, root, rank + 1)
+
+  graphs.walk_only_adds(graph, root, rank, @indexes.size)
+  graphs.walk_only_adds(graph, root, rank + 1, @indexes.size)
+}
+
+proof fn Shape.has_one_parent(self, graph: [[Int]], root: Int, rank: Int, index: Int) {
+  require @describes(graph, root), 0 < rank < @indexes.size, 0 <= index < graph.size
+  claim graphs.is_parent(graph, root, index, @indexes[rank]) == (index == @indexes[@parent(rank)])
+
+  graphs.a_walk_lists_the_tree(graph, root, @indexes.size, index)
+  other = @rank_of(index)
+  if other >= 0 {
+    @has_children(graph, root, other)
+    if other == @parent(rank) {
+      prove graph[index][rank - @child_starts[other]] == @indexes[rank]
+    }
+  }
+}
+
+pub proof fn Shape.has_the_paths(self, graph: [[Int]], root: Int, rank: Int, steps: Int) {
+  require @describes(graph, root), 0 <= rank < @indexes.size, rank <= steps
+  claim @path(rank) == graphs.path_to(graph, root, @indexes[rank], steps)
+  decreases rank
+
+  prove @indexes[0] == root
+
+  if rank > 0 {
+    @has_the_paths(graph, root, @parent(rank), steps - 1)
+    prove every index in 0..graph.size {
+      graphs.is_parent(graph, root, index, @indexes[rank]) == (index == @indexes[@parent(rank)])
+    } by {
+      @has_one_parent(graph, root, rank, index)
+    }
+
+    prove range_list(0, graph.size)[@indexes[@parent(rank)]] == @indexes[@parent(rank)]
+  }
+}
+
+proof fn top_bits_are_counted(mask: u64, first: Int) {
+  require 0 <= first <= 64, every lane in 0..64 { has_bit(mask, lane) == (lane >= first) }
+  claim mask.count_ones() == 64 - first
+
+  bits.count_to_word_end([mask], 0, 0)
+  prove every end in 0..65 { bits.set_below([mask], end) == max(end - first, 0) }
+}

@@ -85,8 +85,14 @@ pub fn IndexSet.first_from(self, start: u32) -> u32? {
 pub type Numbering { pub readonly count: u32, counts_below: List<u32> }
 
 pub simd fn IndexSet.numbering(self) -> Numbering {
+  claim result.is_of(self)
+
   var counts_below = List.filled(@words.size, u32(0)), count: u32 = 0
   for at, word in @words {
+    invariant counts_below.size == @words.size and count == set_below(@words, 64 * at)
+    invariant every earlier in 0..at { counts_below[earlier] == set_below(@words, 64 * earlier) }
+
+    proof bits.count_to_word_end(@words, at, 0)
     counts_below[at] = count
     count += u32(word.count_ones())
   }
@@ -96,6 +102,14 @@ pub simd fn IndexSet.numbering(self) -> Numbering {
 
 // The set has to be the one that was numbered.
 pub inline fn Numbering.count_below(self, set: IndexSet, index: u32) -> Int {
+  claim if @is_of(set) { result == set_below(set.words, index) }
+
+  proof if index / 64 < set.words.size { bits.count_within_word(set.words, index / 64, index % 64) }
   lower_bits = (u64(1) << (index % 64)) - 1
   @counts_below[index / 64] + (set.words[index / 64] & lower_bits).count_ones()
+}
+
+pub spec fn Numbering.is_of(self, set: IndexSet) -> Bool {
+  @counts_below.size == set.words.size
+    and every at, count in @counts_below { count == set_below(set.words, 64 * at) }
 }

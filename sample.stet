@@ -1,8 +1,11 @@
 // Counts the blocks that sample lookups touch.
+part proofs/ends
+
 import ./blocks { Blocks }
-import ./grove { Grove }
+import ./grove { Grove, has_descended, is_level, price_of }
 import ./index_set { IndexSet, Numbering }
-import ./shape { Shape }
+import ./proofs/bits { is_set, set_below }
+import ./shape { Prices, Shape }
 import ./trail { Stop, Trail }
 import ./work { Grain }
 
@@ -56,9 +59,31 @@ pub fn Sample.blocks_touched_at(self, new_indexes: [u32], blocks: Blocks) -> Int
 // Cuts the tree into groves, so that each core can follow the lookups that end in one. They all go
 // back to the root, so the cut is made just once, at a level that's wide and not too deep.
 fn regions_of(shape: Shape, grain: Grain) -> List<Grove> {
+  // Each rank is in just one region.
+  claim are_levels(shape, result)
+  claim every prices: Prices {
+    price_of_all(shape, prices, result) == prices.below(shape.size())
+  }
+
   var start: u32 = 0, end: u32 = 1, depth: u32 = 0
   while 0 < end - start <= grain / 64 {
+    invariant is_level(shape, start, end) and has_descended(shape, 0, 1, depth, start, end)
+
     (start, end, depth) = (shape.child_starts[start], shape.child_starts[end], depth + 1)
+  }
+
+  prove every prices: Prices {
+    price_of(shape, prices, 0, 1, 0xffff_ffff) == prices.below(shape.size())
+  } by {
+    grove.levels_cover_the_rest(shape, prices, 0, 0xffff_ffff)
+  }
+
+  prove every prices: Prices {
+    price_of(shape, prices, 0, 1, depth) + price_of(shape, prices, start, end, 0xffff_ffff)
+      == prices.below(shape.size())
+  } by {
+    grove.levels_add_up(shape, prices, 0, 1, depth, 0xffff_ffff)
+    grove.levels_cover_the_rest(shape, prices, 0, depth + 0xffff_ffff)
   }
 
   largest = max(max(grain, shape.size() / 12), 16 * Int(depth))
@@ -67,6 +92,12 @@ fn regions_of(shape: Shape, grain: Grain) -> List<Grove> {
   var regions: List<Grove> = [Grove.of(shape, 0, 1, depth)]
   var waiting: List<Grove> = [Grove.of(shape, start, end)]
   while waiting.pop() is some(region) {
+    invariant are_levels(shape, regions) and are_levels(shape, waiting)
+    invariant every prices: Prices {
+      price_of_all(shape, prices, regions) + price_of_all(shape, prices, waiting)
+        == prices.below(shape.size())
+    }
+
     if region.size > largest and region.halves(shape) is some((left, right)) {
       waiting.extend([left, right])
     } else {
@@ -81,16 +112,34 @@ fn regions_of(shape: Shape, grain: Grain) -> List<Grove> {
 data Ends { indexes: IndexSet, numbering: Numbering, counts: List<u32> }
 
 simd fn Ends.of(lookups: [Int], array_size: Size) -> Ends {
+  claim result.numbering.is_of(result.indexes)
+  claim every index: u32 {
+    result.count_at(index) == lookups.count(lookup => lookup == index)
+  }
+
   var indexes = IndexSet.new(array_size)
-  for index in lookups { indexes.add(u32(index)) }
+  for at, index in lookups {
+    invariant every earlier in 0..at { is_set(indexes.words, lookups[earlier]) }
+
+    indexes.add(u32(index))
+  }
 
   numbering = indexes.numbering()
   var counts = List.filled(numbering.count, u32(0))
-  for index in lookups { counts[numbering.count_below(indexes, u32(index))] += 1 }
+  for at, index in lookups {
+    invariant every other: u32 {
+      count_in(indexes, counts, other) == lookups[..at].count(lookup => lookup == other)
+    }
+
+    counts[numbering.count_below(indexes, u32(index))] += 1
+  }
+
   Ends { indexes, numbering, counts }
 }
 
 fn trail_to(shape: Shape, region: Grove, ends: Ends) -> Trail {
+  proved require is_level(shape, region.start, region.end) and ends.numbering.is_of(ends.indexes)
+
   last_index = u32(shape.array_size - 1)
   var drafts = find_ends(shape, region, ends)
   if drafts.is_empty() { return Trail { stops: [], levels: 0, last_index } }
@@ -108,25 +157,85 @@ data Draft { index: u32 = 0, link: u32 = 0, size: u32 = 0, passes: u32 = 0 }
 
 // Returns an empty child for each node where lookups end, highest rank first.
 simd fn find_ends(shape: Shape, region: Grove, ends: Ends) -> List<Draft> {
-  var drafts = List<Draft>(), found = [u8(0); 256]
-  region.each_level(shape, (_, low, high) => {
-    for start in low..high by found.size {
-      indexes = shape.indexes[start..min(start + found.size, high)]
-      var count: Size = 0
-      for at, index in indexes {
-        found[count] = u8(at)
-        count += Int(ends.indexes.has(index))
-      }
+  proved require is_level(shape, region.start, region.end) and ends.numbering.is_of(ends.indexes)
+  claim are_ends(shape, result)
+  claim every prices: Prices {
+    fares(shape, prices, result) == region.price(shape, ends.takings(shape, prices))
+  }
 
-      for at in found[..count] {
-        passes = ends.counts[ends.numbering.count_below(ends.indexes, indexes[at])]
-        drafts.push(Draft { link: u32(start + at + 1), passes })
-      }
+  var drafts = List<Draft>(), found = [u8(0); 256], low = region.start, high = region.end
+  for level in 0..region.levels {
+    invariant is_level(shape, low, high) and rise_to(drafts, low)
+    invariant every prices: Prices {
+      takings = ends.takings(shape, prices)
+      fares(shape, prices, drafts) + price_of(shape, takings, low, high, region.levels - level)
+        == region.price(shape, takings)
     }
-  })
 
+    spec before = drafts
+    var start: Size = low
+    while start < high {
+      invariant low <= start <= high and has_found(shape, ends, before, drafts, low, start)
+
+      end = min(start + found.size, high)
+      add_ends(edit drafts, shape, ends, start, end, edit found)
+      start = end
+    }
+
+    (low, high) = (shape.child_starts[low], shape.child_starts[high])
+  }
+
+  spec rising = drafts
   drafts.reverse()
+  prove every prices: Prices { fares(shape, prices, drafts) == fares(shape, prices, rising) }
   drafts
+}
+
+// Does that for the ranks start..end, lowest first. `found` is only there for its memory.
+inline fn add_ends(
+  edit drafts: List<Draft>,
+  shape: Shape,
+  ends: Ends,
+  start: Size,
+  end: Size,
+  edit found: [u8; 256],
+) {
+  proved require start <= end <= shape.size()
+    and rise_to(drafts, start)
+    and ends.numbering.is_of(ends.indexes)
+  claim has_found(shape, ends, old drafts, drafts, start, end)
+
+  indexes = shape.indexes[start..end]
+  var count: Size = 0
+  for at, index in indexes {
+    invariant count <= at and count <= found.size and found[..count] == hits(ends, indexes, at)
+
+    found[count] = u8(at)
+    count += Int(ends.indexes.has(index))
+  }
+
+  for done, at in found[..count] {
+    invariant rise_to(drafts, if done < count { start + found[done] } else { end })
+    invariant every prices: Prices {
+      fares(shape, prices, drafts)
+        == fares(shape, prices, old drafts)
+          + price_at(ends.takings(shape, prices), start, found[..done])
+    }
+
+    passes = ends.counts[ends.numbering.count_below(ends.indexes, indexes[at])]
+    prove every prices: Prices {
+      ends.takings(shape, prices).at(start + at) == passes * shape.fare(prices, start + at)
+    }
+
+    drafts.push(Draft { link: u32(start + at + 1), passes })
+  }
+
+  prove every prices: Prices {
+    takings = ends.takings(shape, prices)
+    price_at(takings, start, found[..count]) == takings.below(end) - takings.below(start)
+  } by {
+    only_hits_pay(shape, ends, prices, start, end, end - start)
+  }
 }
 
 // Adds a draft for each node on a path to the ends, highest rank first. Parents come in the same

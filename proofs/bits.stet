@@ -55,6 +55,24 @@ pub proof fn count_to_word_end(words: [u64], at: Int, bit: Int) {
   }
 }
 
+proof fn one_bit_more(word: u64, bit: Int) {
+  require 0 <= bit < 63
+  claim (word & ((u64(1) << (bit + 1)) - 1)).count_ones()
+    == (word & ((u64(1) << bit) - 1)).count_ones() + Int(has_bit(word, bit))
+}
+
+pub proof fn count_within_word(words: [u64], at: Int, bit: Int) {
+  require 0 <= at < words.size, 0 <= bit < 64
+  claim set_below(words, 64 * at + bit)
+    == set_below(words, 64 * at) + (words[at] & ((u64(1) << bit) - 1)).count_ones()
+  decreases bit
+
+  if bit > 0 {
+    count_within_word(words, at, bit - 1)
+    one_bit_more(words[at], bit - 1)
+  }
+}
+
 pub proof fn ones_add_up(words: [u64], end: Int) {
   require 0 <= end <= words.size
   claim words[..end].sum(word => word.count_ones()) == set_below(words, 64 * end)

@@ -71,6 +71,10 @@ pub spec data Prices { by_rank: List<Int> }
 
 pub spec fn Prices.at(self, rank: Int) -> Int { @by_rank.get(rank) else 0 }
 
+pub spec fn Prices.below(self, end: Int) -> Int {
+  if end <= 0 { 0 } else { @below(end - 1) + @at(end - 1) }
+}
+
 // The price of the whole path to a rank.
 pub spec fn Shape.fare(self, prices: Prices, rank: Int) -> Int {
   decreases max(rank + 1, 0)

@@ -1,5 +1,5 @@
 // Counts the blocks that sample lookups touch.
-part proofs/ends
+part proofs/ends, proofs/merging
 
 import ./blocks { Blocks }
 import ./grove { Grove, has_descended, is_level, price_of }
@@ -242,6 +242,14 @@ inline fn add_ends(
 // order as their children, so it only takes a merge of the ends with the stops that are being made.
 // The steps are hard to predict, and are written without branches.
 simd fn add_stops(edit drafts: List<Draft>, shape: Shape) {
+  spec ends = old drafts[..old drafts.size - 1]
+  proved require drafts.size > 1 and are_ends(shape, ends) and drafts[drafts.size - 1].link == 0
+  claim drafts.size > old drafts.size and are_stops(shape, drafts[old drafts.size..])
+  claim every prices: Prices {
+    tolls(shape, prices, drafts[old drafts.size..]) == fares(shape, prices, ends)
+  }
+
+  spec var made: [Made] = [], taken: [Draft] = []
   first = drafts.size
   var end: Size = 0, waiting: Size = first, last = first - 1
   var current: u32 = 0, size: u32 = 0, passes: u32 = 0
@@ -249,18 +257,53 @@ simd fn add_stops(edit drafts: List<Draft>, shape: Shape) {
   // Each search starts from an answer that's a few steps old, so it needn't wait for the last one.
   var answers = [shape.size(); 3]
   loop {
+    invariant end < first <= waiting <= last + 1 <= drafts.size and made.size == last + 1 - first
+    invariant (every at in end..first {
+      drafts[at].link == (old drafts)[at].link
+        and drafts[at].size == (old drafts)[at].size
+        and drafts[at].passes == (old drafts)[at].passes
+    })
+
+    invariant every at in last + 1..drafts.size { drafts[at].link == 0 }
+    invariant taken == drafts[first..waiting]
+      and are_merged(shape, drafts[first..last + 1], made, taken)
+    invariant if last < first {
+      end == 0 and current == 0
+    } else {
+      waiting <= last
+        and current == made[last - first].rank + 1
+        and size == drafts[last].size
+        and passes == drafts[last].passes
+        and drafts[end].link <= current
+    }
+
+    invariant every answer in answers {
+      answer == shape.size() or (last >= first and shape.parent(current - 1) < answer)
+    }
+
+    invariant every prices: Prices {
+      owed(shape, prices, made, taken.size) == fares(shape, prices, ends[..end])
+    }
+
     if last + 1 == drafts.size {
       drafts.grow_to(min(drafts.size + 256, first + shape.size()), Draft {})
     }
 
+    spec stops = drafts[first..last + 1]
     is_end = drafts[end].link > drafts[waiting].link
     at = if is_end { end } else { waiting }
     end += Int(is_end)
     waiting += Int(not is_end)
 
     child = drafts[at]
-    if child.link == 0 { break }
+    if child.link == 0 {
+      proof merge_is_complete(shape, stops, made, taken)
+      prove ends[..end] == ends
+      break
+    }
+
     is_sibling = child.link == current
+    proof if last >= first { shape.parents_are_in_order(child.link - 1, current - 1) }
     current = child.link
     last += Int(not is_sibling)
     size = (if is_sibling { size } else { 1 }) + child.size
@@ -272,6 +315,40 @@ simd fn add_stops(edit drafts: List<Draft>, shape: Shape) {
 
     drafts[at].link = u32(last - first)
     drafts[last] = Draft { index: shape.indexes[current - 1], link: u32(parents), size, passes }
+
+    spec rank = current - 1
+    prove parents == shape.parent(rank) + 1
+    spec now_taken = if is_end {
+      taken
+    } else {
+      taken + [Draft { ..child, link: u32(last - first) }]
+    }
+
+    spec now_made = made[..last - first] + [Made { rank, passes }]
+    prove drafts[first..last + 1]
+        == (now_taken + stops[now_taken.size..])[..last - first] + [drafts[last]] by {
+      cases is_end, is_sibling
+    }
+
+    proof merge_goes_on(
+      shape,
+      stops,
+      made,
+      taken,
+      now_taken,
+      child,
+      drafts[last],
+      rank,
+      u32(last - first),
+    )
+    prove every prices: Prices {
+      owed(shape, prices, now_made, now_taken.size) == fares(shape, prices, ends[..end])
+    } by {
+      passes_move_up(shape, prices, made, taken.size, child.passes, rank, last - first, is_end)
+    }
+
+    spec made = now_made
+    spec taken = now_taken
   }
 
   drafts.truncate(last + 1)

@@ -1,0 +1,186 @@
+// The merge makes one stop for each node on the lookups' paths, and counts who passes it.
+part of sample
+
+// The drafts are a tree whose root is the last. Each has its parent's position and its own size.
+spec fn is_drafted_tree(drafts: [Draft]) -> Bool {
+  drafts.size > 0 and every at, draft in drafts {
+    (at == drafts.size - 1 or at < draft.link < drafts.size)
+      and draft.size == 1 + size_under(drafts[..drafts.size - 1], at)
+  }
+}
+
+// The total size of those of the drafts whose parent is at a position.
+spec fn size_under(drafts: [Draft], parent: Int) -> Int {
+  claim result >= 0
+  claim if (every draft in drafts { draft.link < parent }) { result == 0 }
+
+  last = drafts.last() else return 0
+  size_under(drafts[..drafts.size - 1], parent)
+    + if last.link == parent { Int(last.size) } else { 0 }
+}
+
+// That tree is the top of the shape's.
+spec fn are_stops(shape: Shape, drafts: [Draft]) -> Bool {
+  is_drafted_tree(drafts) and every at, draft in drafts {
+    rank = shape.rank_of(draft.index)
+    if at == drafts.size - 1 {
+      rank == 0
+    } else {
+      rank > 0 and shape.rank_of(drafts[draft.link].index) == shape.parent(rank)
+    }
+  }
+}
+
+// What the lookups pay, if it's collected at each stop.
+spec fn tolls(shape: Shape, prices: Prices, drafts: [Draft]) -> Int {
+  drafts.sum(draft => draft.passes * prices.at(shape.rank_of(draft.index)))
+}
+
+spec data Made { rank: Int, passes: Int }
+
+// The first of the stops have been `taken` as children, and the others are waiting.
+spec fn are_merged(shape: Shape, stops: [Draft], made: [Made], taken: [Draft]) -> Bool {
+  made.size == stops.size
+    and taken.size <= stops.size
+    and taken == stops[..taken.size]
+    and every at, stop in stops {
+      rank = made[at].rank
+      0 <= rank < shape.size()
+        and stop.index == shape.indexes[rank]
+        and stop.passes == made[at].passes
+        and (every earlier in 0..at { made[earlier].rank > rank })
+        and stop.size == 1 + size_under(taken, at)
+        and if at < taken.size {
+          at < stop.link < stops.size and made[stop.link].rank == shape.parent(rank)
+        } else {
+          stop.link == shape.parent(rank) + 1 and stop.link <= made[made.size - 1].rank + 1
+        }
+    }
+}
+
+// The first `taken` stops have handed their lookups on to their parents. Each of the others still
+// answers for the whole of its path.
+spec fn owed(shape: Shape, prices: Prices, made: [Made], taken: Int) -> Int {
+  last = made.last() else return 0
+  owed(shape, prices, made[..made.size - 1], taken)
+    + last.passes
+      * if made.size <= taken { prices.at(last.rank) } else { shape.fare(prices, last.rank) }
+}
+
+proof fn one_is_taken(shape: Shape, prices: Prices, made: [Made], taken: Int) {
+  require taken >= 0, every stop in made { 0 <= stop.rank < shape.size() }
+  claim owed(shape, prices, made, taken + 1)
+    == owed(shape, prices, made, taken)
+      - if taken < made.size {
+        made[taken].passes * shape.fare(prices, shape.parent(made[taken].rank))
+      } else {
+        0
+      }
+
+  decreases made.size
+
+  if made.size > 0 { one_is_taken(shape, prices, made[..made.size - 1], taken) }
+}
+
+// A child's `passes` go to the stop at a position, which is the last one or a new one.
+proof fn passes_move_up(
+  shape: Shape,
+  prices: Prices,
+  made: [Made],
+  taken: Int,
+  passes: Int,
+  rank: Int,
+  at: Int,
+  is_end: Bool,
+) {
+  require 0 <= taken <= at <= made.size <= at + 1, at == made.size or made[at].rank == rank
+  require every stop in made { 0 <= stop.rank < shape.size() }
+  require is_end
+    or (taken < at and made[taken].passes == passes and shape.parent(made[taken].rank) == rank)
+
+  spec total = passes + if at < made.size { made[at].passes } else { 0 }
+  claim owed(shape, prices, made[..at] + [Made { rank, passes: total }], taken + Int(not is_end))
+    == owed(shape, prices, made, taken) + if is_end { passes * shape.fare(prices, rank) } else { 0 }
+
+  one_is_taken(shape, prices, made[..at], taken)
+}
+
+proof fn merge_goes_on(
+  shape: Shape,
+  stops: [Draft],
+  made: [Made],
+  taken: [Draft],
+  now_taken: [Draft],
+  child: Draft,
+  stop: Draft,
+  rank: Int,
+  at: u32,
+) {
+  require are_merged(shape, stops, made, taken),
+    now_taken.size <= at <= made.size <= at + 1,
+    0 <= rank < shape.size()
+  require if at < made.size { made[at].rank == rank } else { at == 0 or made[at - 1].rank > rank }
+  require child.link == rank + 1, taken.size == stops.size or stops[taken.size].link <= child.link
+  require (now_taken == taken and child.size == 0)
+    or (taken.size < at
+      and child == stops[taken.size]
+      and now_taken == taken + [Draft { ..child, link: at }])
+  require stop.index == shape.indexes[rank], stop.link == shape.parent(rank) + 1
+  require stop.size == child.size + if at < made.size { stops[at].size } else { 1 }
+  claim are_merged(
+    shape,
+    (now_taken + stops[now_taken.size..])[..at] + [stop],
+    made[..at] + [Made { rank, passes: stop.passes }],
+    now_taken,
+  )
+
+  prove every later in taken.size..stops.size { stops[later].link <= rank + 1 } by {
+    shape.parents_are_in_order(made[later].rank, made[taken.size].rank)
+  }
+
+  prove every parent in 0..at + 1 {
+    size_under(now_taken, parent)
+      == size_under(taken, parent) + if parent == at { Int(child.size) } else { 0 }
+  }
+
+  prove at < made.size or size_under(taken, at) == 0
+
+  cases at < made.size, now_taken == taken
+}
+
+proof fn tolls_are_owed(shape: Shape, prices: Prices, stops: [Draft], made: [Made], taken: Int) {
+  require stops.size == made.size,
+    every at, stop in stops {
+      shape.rank_of(stop.index) == made[at].rank
+        and stop.passes == made[at].passes
+        and (at < taken or made[at].rank == 0)
+    }
+
+  claim owed(shape, prices, made, taken) == tolls(shape, prices, stops)
+  decreases made.size
+
+  prove shape.fare(prices, 0) == prices.at(0)
+
+  if made.size > 0 {
+    tolls_are_owed(shape, prices, stops[..stops.size - 1], made[..made.size - 1], taken)
+  }
+}
+
+// Only the root is still waiting.
+proof fn merge_is_complete(shape: Shape, stops: [Draft], made: [Made], taken: [Draft]) {
+  require are_merged(shape, stops, made, taken),
+    taken.size < stops.size,
+    stops[taken.size].link == 0
+  claim are_stops(shape, stops)
+  claim every prices: Prices {
+    owed(shape, prices, made, taken.size) == tolls(shape, prices, stops)
+  }
+
+  prove made[taken.size].rank == 0 and taken.size == stops.size - 1
+  prove every at, stop in stops { shape.rank_of(stop.index) == made[at].rank }
+  prove every prices: Prices {
+    owed(shape, prices, made, taken.size) == tolls(shape, prices, stops)
+  } by {
+    tolls_are_owed(shape, prices, stops, made, taken.size)
+  }
+}

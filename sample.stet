@@ -1,12 +1,12 @@
 // Counts the blocks that sample lookups touch.
-part proofs/ends, proofs/merging
+part proofs/ends, proofs/merging, proofs/depth_first
 
 import ./blocks { Blocks }
 import ./grove { Grove, has_descended, is_level, price_of }
 import ./index_set { IndexSet, Numbering }
 import ./proofs/bits { is_set, set_below }
 import ./shape { Prices, Shape }
-import ./trail { Stop, Trail }
+import ./trail { Stop, Trail, are_nested }
 import ./work { Grain }
 
 // A lookup is given as the index of the node where it ends, which has to be in the tree.
@@ -139,15 +139,30 @@ simd fn Ends.of(lookups: [Int], array_size: Size) -> Ends {
 
 fn trail_to(shape: Shape, region: Grove, ends: Ends) -> Trail {
   proved require is_level(shape, region.start, region.end) and ends.numbering.is_of(ends.indexes)
+  claim follow_paths(shape, result.stops)
+  claim every prices: Prices {
+    paid_at(shape, prices, result.stops) == region.price(shape, ends.takings(shape, prices))
+  }
 
   last_index = u32(shape.array_size - 1)
   var drafts = find_ends(shape, region, ends)
   if drafts.is_empty() { return Trail { stops: [], levels: 0, last_index } }
 
+  spec found = drafts
   drafts.push(Draft {})
+  prove drafts[..drafts.size - 1] == found
   first_stop = drafts.size
   add_stops(edit drafts, shape)
-  in_depth_first_order(edit drafts[first_stop..], last_index)
+  spec stops = drafts[first_stop..]
+  ordered = in_depth_first_order(edit drafts[first_stop..], last_index)
+  proof order_keeps_the_paths(shape, stops, ordered.stops)
+  prove every prices: Prices {
+    paid_at(shape, prices, ordered.stops) == tolls(shape, prices, stops)
+  } by {
+    order_keeps_the_tolls(shape, prices, stops, ordered.stops)
+  }
+
+  ordered
 }
 
 // A stop that's being worked out, with the number of stops in its subtree. `link` first holds its
@@ -355,6 +370,10 @@ simd fn add_stops(edit drafts: List<Draft>, shape: Shape) {
 }
 
 fn in_depth_first_order(edit drafts: [Draft], last_index: u32) -> Trail {
+  spec tree = old drafts
+  proved require is_drafted_tree(drafts)
+  claim are_placed(tree, result.stops, 0)
+
   var stops = List.filled(drafts.size, Stop { index: 0, end: 0, passes: 0 })
   root = drafts.size - 1
 
@@ -365,6 +384,25 @@ fn in_depth_first_order(edit drafts: [Draft], last_index: u32) -> Trail {
   stops[0] = Stop { index: drafts[root].index, end: drafts[root].size, passes: drafts[root].passes }
   drafts[root].link = 1
   for at in reverse 0..root {
+    invariant are_placed(tree, stops, at) and every other, draft in drafts {
+      draft.index == tree[other].index
+        and draft.size == tree[other].size
+        and draft.passes == tree[other].passes
+        and draft.link
+          == if other < at {
+            Int(tree[other].link)
+          } else {
+            position_of(tree, other) + draft.size - size_under(tree[..at], other)
+          }
+    }
+
+    proof children_come_first(tree, at, at, root)
+    prove every other in at + 1..tree.size {
+      position_of(tree, other) != position_of(tree, at)
+    } by {
+      positions_are_nested(tree, at, other)
+    }
+
     Draft { index, link, size, passes } = drafts[at]
     position = drafts[link].link
     drafts[link].link = position + size

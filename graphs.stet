@@ -1,6 +1,7 @@
 // Says what a tree is, in terms that only claims and proofs use.
 part proofs/breadth_first
 
+import ./blocks { Blocks }
 import ./faults { Node, no_rank }
 
 // The children of the node at each index, in their order.
@@ -62,6 +63,23 @@ pub spec fn path_to(graph: [[Int]], root: Int, index: Int, steps: Int) -> [Int] 
   parent = range_list(0, graph.size).find_where(other => is_parent(graph, root, other, index))
     else return [index]
   path_to(graph, root, parent, steps - 1) + [index]
+}
+
+// Each lookup reads the nodes from the root to its end, and pays once for each block among them.
+// With `moves`, each node is at the index that's listed for it there.
+pub spec fn true_count(
+  graph: [[Int]],
+  root: Int,
+  blocks: Blocks,
+  lookups: [Int],
+  moves: [u32]?,
+) -> Int {
+  lookups.sum(end => blocks.touched_by(moved(path_to(graph, root, end, graph.size), moves)))
+}
+
+pub spec fn moved(indexes: [Int], moves: [u32]?) -> [Int] {
+  new_indexes = moves else return indexes
+  indexes.map(index => if 0 <= index < new_indexes.size { Int(new_indexes[index]) } else { index })
 }
 
 // The indexes that a breadth-first walk has listed, once it has read the first `done` of them.

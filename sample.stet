@@ -1,12 +1,14 @@
 // Counts the blocks that sample lookups touch.
-part proofs/ends, proofs/merging, proofs/depth_first
+part proofs/ends, proofs/merging, proofs/depth_first, proofs/counting
 
 import ./blocks { Blocks }
+import ./graphs
 import ./grove { Grove, has_descended, is_level, price_of }
 import ./index_set { IndexSet, Numbering }
 import ./proofs/bits { is_set, set_below }
 import ./shape { Prices, Shape }
-import ./trail { Stop, Trail, are_nested }
+import ./swaps { is_rearrangement }
+import ./trail { Stop, Trail, above, are_nested, fetches, place_of }
 import ./work { Grain }
 
 // A lookup is given as the index of the node where it ends, which has to be in the tree.
@@ -36,11 +38,27 @@ pub fn Sample.of(
   grain: Grain,
   batch_size: u32 = 0xffff_ffff,
 ) -> Sample {
-  var trails = List<Trail>()
-  for batch in lookups.chunks(batch_size) {
+  require batch_size > 0
+  claim result.describes(shape, lookups)
+
+  var trails = List<Trail>(), done: Size = 0
+  while done < lookups.size {
+    invariant done <= lookups.size and (lookups.size > 0 or trails.is_empty())
+    invariant every made in trails { follow_paths(shape, made.stops) }
+    invariant every prices: Prices {
+      paid_on(shape, prices, trails) == charge(shape, prices, lookups[..done])
+    }
+
+    batch = lookups[done..min(done + batch_size, lookups.size)]
     ends = Ends.of(batch, shape.array_size)
     regions = regions_of(shape, grain)
-    trails.append(work.filled_by(regions.size, 1, region => trail_to(shape, regions[region], ends)))
+    more = work.filled_by(regions.size, 1, region => trail_to(shape, regions[region], ends))
+    prove every prices: Prices { paid_on(shape, prices, more) == charge(shape, prices, batch) } by {
+      regions_pay_for_a_batch(shape, prices, batch, ends, regions, more)
+    }
+
+    trails.append(more)
+    done += batch.size
   }
 
   Sample { trails }
@@ -48,11 +66,15 @@ pub fn Sample.of(
 
 // Adds up the distinct blocks of each lookup.
 pub fn Sample.blocks_touched(self, blocks: Blocks) -> Int {
+  claim if @is_nested() { result == @fetches(blocks, none) }
+
   work.filled_by(@trails.size, 1, at => @trails[at].blocks_touched(blocks)).sum()
 }
 
 // The same, if the nodes were moved.
 pub fn Sample.blocks_touched_at(self, new_indexes: [u32], blocks: Blocks) -> Int {
+  claim if @is_nested() { result == @fetches(blocks, new_indexes) }
+
   work.filled_by(@trails.size, 1, at => @trails[at].blocks_touched_at(new_indexes, blocks)).sum()
 }
 

@@ -5,7 +5,7 @@ pub module
 import parallel
 import ./blocks as cache
 import ./faults
-import ./graphs { follow, graph_of, is_in_tree, is_tree }
+import ./graphs { follow, graph_of, is_in_tree, is_tree, true_count }
 import ./links { can_hold, is_repaired, redirected }
 import ./proposal { Proposal }
 import ./sample { Sample }
@@ -94,11 +94,21 @@ pub fn rearrange<T: Node>(
     }
   }
 
+  // The counts are true, for where the nodes were and where they are now.
+  claim if succeeds {
+    result.blocks_before == true_count(graph, root, blocks, lookups, none)
+      and result.blocks_after == true_count(graph, root, blocks, lookups, result.new_indexes())
+  }
+
   // The new layout is taken unless it's worse, and the sample lookups are never left worse off.
+  claim if succeeds and lookups.is_empty() { not result.kept_old_layout }
   claim if succeeds {
     proposed = Proposal.of(Shape.of(old nodes, root), blocks, lookups, order, usual_grain)
     result.kept_old_layout == (proposed.blocks_after > proposed.blocks_before)
       and (result.kept_old_layout or result.new_indexes() == proposed.new_indexes)
+      and proposed.blocks_before == result.blocks_before
+      and (not is_rearrangement(proposed.new_indexes)
+        or proposed.blocks_after == true_count(graph, root, blocks, lookups, proposed.new_indexes))
   }
 
   claim if succeeds { result.blocks_after <= result.blocks_before }
@@ -115,9 +125,22 @@ pub fn rearrange<T: Node>(
   shape = Shape.of(nodes, root)
   proof shape.has_the_tree(graph, root)
   sample.check_lookups(shape, lookups)
+  spec tree = shape
   Proposal { new_indexes, homes, blocks_before, blocks_after } =
     Proposal.of(shape, blocks, lookups, order, usual_grain)
+  proof {
+    sample.the_shape_gives_true_counts(tree, graph, root, blocks, lookups, none)
+    sample.the_shape_gives_true_counts(tree, graph, root, blocks, lookups, new_indexes)
+  }
+
   if blocks_after > blocks_before {
+    proof sample.staying_put_changes_no_count(
+      graph,
+      root,
+      blocks,
+      lookups,
+      range_list(0, nodes.size).map(index => u32(index)),
+    )
     prove every route: graphs.Route {
       if follow(graph, root, route.turns) is some(index) { 0 <= index < graph.size }
     } by {
@@ -210,7 +233,18 @@ pub fn Report.reorder_in_parallel<T>(self, edit items: [T]) {
 // it ends. It reads every node from the root to there, and pays once for each block among them.
 pub fn count_blocks<T: Node>(nodes: [T], root: Int, blocks: Blocks, lookups: [Int]) -> Int
     fails NotATree | LookupOutsideTree {
+  spec graph = graph_of(nodes)
+  claim succeeds == (is_tree(graph, root) and lookups.all(index => is_in_tree(graph, root, index)))
+  claim if succeeds { result == true_count(graph, root, blocks, lookups, none) }
+
   shape = Shape.of(nodes, root)
+  proof shape.has_the_tree(graph, root)
   sample.check_lookups(shape, lookups)
-  Sample.of(shape, lookups, usual_grain).blocks_touched(blocks)
+  paths = Sample.of(shape, lookups, usual_grain)
+  proof {
+    paths.counts_truly(shape, blocks, lookups, none)
+    sample.the_shape_gives_true_counts(shape, graph, root, blocks, lookups, none)
+  }
+
+  paths.blocks_touched(blocks)
 }

@@ -104,3 +104,9 @@ internal proof fn Blocks.one_more_node(self, index: u32, earlier: [u32]) {
   @run_is_in_range(index)
   @adds_below(index, earlier, 1 << 63)
 }
+
+internal proof fn Blocks.order_is_ignored(self, index: u32, some_order: [u32], other_order: [u32]) {
+  require (every other in some_order { other_order.has(other) }),
+    every other in other_order { some_order.has(other) }
+  claim @added_by(index, some_order) == @added_by(index, other_order)
+}

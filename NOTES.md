@@ -17,6 +17,8 @@
 5. My sample lookups never touch more blocks than they did: if they would, the old layout stays.
 6. The block counts that I'm given are the true ones, for the array as it was and as it now is.
 7. No answer depends on the number of cores, or on how the work is shared among them.
+8. A program that imports the package can be released without proving anything about its nodes,
+   unless it asks to. So the package has no `proved require`, and no claim below a record type.
 
 ## Other rules
 - If the two layouts touch equally many blocks, the new one is taken.

@@ -133,13 +133,12 @@ pub fn walk<T: Node>(nodes: [T], root: Int) -> Walk fails NotATree {
 
 // Says what's wrong with a link from one rank to another that has already been reached.
 fn second_link(indexes: [u32], child_starts: [u32], from: Int, to: Int) -> NotATree {
-  proved require from + 1 == child_starts.size <= indexes.size <= no_rank
-    and from >= 0
-    and 0 <= to < indexes.size
-  proved require are_starts(child_starts, no_rank)
+  require 0 <= from < child_starts.size <= indexes.size and 0 <= to < indexes.size
+  require child_starts[0] == 1 and every rank, start in child_starts { rank < start }
 
   var ancestor = from
   while ancestor > to {
+    invariant 0 <= ancestor <= from
     decreases ancestor
 
     ancestor = parent_of(child_starts, ancestor)
@@ -150,8 +149,9 @@ fn second_link(indexes: [u32], child_starts: [u32], from: Int, to: Int) -> NotAT
 }
 
 fn parent_of(child_starts: [u32], rank: Int) -> Int {
-  proved require child_starts.size > 0 and rank > 0 and are_starts(child_starts, no_rank)
-  claim 0 <= result < min(rank, child_starts.size)
+  claim -1 <= result < child_starts.size
+  claim result == -1 or child_starts[result] <= rank
+  claim result + 1 == child_starts.size or rank < child_starts[result + 1]
 
   child_starts.partition_point(start => start <= rank) - 1
 }

@@ -7,7 +7,7 @@ pub data Grove { start: u32, end: u32, levels: u32, size: u32 }
 // It has fewer levels than `most_levels` if the subtrees do.
 pub fn Grove.of(shape: Shape, start: u32, end: u32, most_levels: u32 = 0xffff_ffff) -> Grove {
   claim result.start == start and result.end == end
-  claim every prices: Prices {
+  claim not shape.is_sound() or every prices: Prices {
     result.price(shape, prices) == price_of(shape, prices, start, end, most_levels)
   }
 
@@ -21,15 +21,12 @@ pub fn Grove.of(shape: Shape, start: u32, end: u32, most_levels: u32 = 0xffff_ff
     (low, high) = (shape.child_starts[low], shape.child_starts[high])
   }
 
-  prove every prices: Prices {
-    price_of(shape, prices, low, high, 0) == 0
-      and price_of(shape, prices, low, high, most_levels - grove.levels) == 0
-  }
-
-  prove every prices: Prices {
-    grove.price(shape, prices) == price_of(shape, prices, start, end, most_levels)
-  } by {
-    levels_add_up(shape, prices, start, end, grove.levels, most_levels - grove.levels)
+  proof if shape.is_sound() {
+    prove every prices: Prices {
+      grove.price(shape, prices) == price_of(shape, prices, start, end, most_levels)
+    } by {
+      levels_add_up(shape, prices, start, end, grove.levels, most_levels - grove.levels)
+    }
   }
 
   grove
@@ -48,7 +45,7 @@ pub fn Grove.halves(self, shape: Shape) -> (Grove, Grove)? {
   if @end - @start < 2 { return none }
   middle = @start + (@end - @start) / 2
   prove every prices: Prices {
-    @end > shape.size()
+    not is_level(shape, @start, @end)
       or price_of(shape, prices, @start, middle, @levels)
           + price_of(shape, prices, middle, @end, @levels)
         == @price(shape, prices)
@@ -109,7 +106,7 @@ pub spec fn price_of(shape: Shape, prices: Prices, start: Int, end: Int, levels:
 
 // None of the ranks start..end is a child of another.
 pub spec fn is_level(shape: Shape, start: Int, end: Int) -> Bool {
-  0 <= start <= end <= shape.size() and end <= shape.child_starts[start]
+  shape.is_sound() and 0 <= start <= end <= shape.size() and end <= shape.child_starts[start]
 }
 
 // Where the descendants of the ranks from `rank` on start, some levels down.
@@ -138,7 +135,7 @@ pub proof fn levels_add_up(
   upper: Int,
   lower: Int,
 ) {
-  require upper >= 0, lower >= 0
+  require shape.is_sound(), upper >= 0, lower >= 0
   claim price_of(shape, prices, start, end, upper + lower)
     == price_of(shape, prices, start, end, upper)
       + price_of(shape, prices, descend(shape, start, upper), descend(shape, end, upper), lower)
@@ -158,7 +155,7 @@ proof fn halves_add_up(
   end: Int,
   levels: Int,
 ) {
-  require 0 <= start <= middle <= end <= shape.size()
+  require shape.is_sound(), 0 <= start <= middle <= end <= shape.size()
   claim price_of(shape, prices, start, middle, levels)
       + price_of(shape, prices, middle, end, levels)
     == price_of(shape, prices, start, end, levels)
@@ -171,7 +168,7 @@ proof fn halves_add_up(
 }
 
 pub proof fn levels_cover_the_rest(shape: Shape, prices: Prices, start: Int, levels: Int) {
-  require 0 <= start <= shape.size(), levels >= shape.size() - start
+  require shape.is_sound(), 0 <= start <= shape.size(), levels >= shape.size() - start
   claim price_of(shape, prices, start, shape.child_starts[start], levels)
     == prices.below(shape.size()) - prices.below(start)
   decreases levels

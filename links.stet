@@ -96,16 +96,16 @@ fn repair_chunk<T: Node>(edit nodes: [T], new_indexes: [u32]) {
 }
 
 fn repair_batch<T: Node>(edit nodes: [T], batch: [u32], new_indexes: [u32]) {
-  proved require is_batch(batch, nodes.size * most_listed)
-  proved require not can_hold<T>(new_indexes) or every listed in batch {
-    listed % most_listed < nodes[listed / most_listed].link_count()
-  }
+  spec is_ready = can_hold<T>(new_indexes)
+    and is_batch(batch, (old nodes).size * most_listed)
+    and every listed in batch {
+      listed % most_listed < (old nodes)[listed / most_listed].link_count()
+    }
 
-  claim not can_hold<T>(new_indexes) or have_had_batch(old nodes, nodes, batch, new_indexes)
+  claim not is_ready or have_had_batch(old nodes, nodes, batch, new_indexes)
 
   for done, listed in batch {
-    invariant not can_hold<T>(new_indexes)
-      or have_had_batch(old nodes, nodes, batch[..done], new_indexes)
+    invariant not is_ready or have_had_batch(old nodes, nodes, batch[..done], new_indexes)
 
     repair_link(edit nodes[listed / most_listed], listed % most_listed, new_indexes)
   }

@@ -27,18 +27,18 @@ pub fn Proposal.of(
   grain: Grain,
 ) -> Proposal {
   claim result.homes == result.new_indexes and result.new_indexes.size == shape.array_size
-  claim result.blocks_before == count_on(shape, blocks, lookups, none)
-  claim if is_rearrangement(result.new_indexes) {
-    result.blocks_after == count_on(shape, blocks, lookups, result.new_indexes)
+  claim if shape.is_sound() {
+    result.blocks_before == count_on(shape, blocks, lookups, none)
+      and (not is_rearrangement(result.new_indexes)
+        or result.blocks_after == count_on(shape, blocks, lookups, result.new_indexes))
+      and (lookups.size > 0 or result.blocks_after == 0)
   }
-
-  claim if lookups.is_empty() { result.blocks_before == 0 and result.blocks_after == 0 }
 
   spec tree = shape
   (new_order, (paths, blocks_before)) = plan(shape, blocks, lookups, order, grain)
   Placement { new_indexes, homes } = Placement.of(shape, new_order, grain)
   blocks_after = paths.blocks_touched_at(new_indexes, blocks)
-  proof paths.counts_truly(tree, blocks, lookups, new_indexes)
+  proof if tree.is_sound() { paths.counts_truly(tree, blocks, lookups, new_indexes) }
   Proposal { new_indexes, homes, blocks_before, blocks_after }
 }
 
@@ -51,8 +51,9 @@ fn plan(
   order: Order,
   grain: Grain,
 ) -> (List<u32>, (Sample, Int)) {
-  claim result.1.0.describes(shape, lookups)
-    and result.1.1 == count_on(shape, blocks, lookups, none)
+  claim if shape.is_sound() {
+    result.1.0.describes(shape, lookups) and result.1.1 == count_on(shape, blocks, lookups, none)
+  }
 
   // A large tree's packing keeps all the cores busy, until it comes to the twigs.
   if shape.size() > grain and order is :by_traffic(visits) {
@@ -84,10 +85,12 @@ fn put_in_order(shape: Shape, blocks: Blocks, order: Order, grain: Grain) -> Lis
 }
 
 fn survey(shape: Shape, blocks: Blocks, lookups: [Int], grain: Grain) -> (Sample, Int) {
-  claim result.0.describes(shape, lookups) and result.1 == count_on(shape, blocks, lookups, none)
+  claim if shape.is_sound() {
+    result.0.describes(shape, lookups) and result.1 == count_on(shape, blocks, lookups, none)
+  }
 
   paths = Sample.of(shape, lookups, grain)
-  proof paths.counts_truly(shape, blocks, lookups, none)
+  proof if shape.is_sound() { paths.counts_truly(shape, blocks, lookups, none) }
   touched = paths.blocks_touched(blocks)
   (paths, touched)
 }

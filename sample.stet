@@ -39,13 +39,13 @@ pub fn Sample.of(
   batch_size: u32 = 0xffff_ffff,
 ) -> Sample {
   require batch_size > 0
-  claim result.describes(shape, lookups)
+  claim if shape.is_sound() { result.describes(shape, lookups) }
 
   var trails = List<Trail>(), done: Size = 0
   while done < lookups.size {
     invariant done <= lookups.size and (lookups.size > 0 or trails.is_empty())
-    invariant every made in trails { follow_paths(shape, made.stops) }
-    invariant every prices: Prices {
+    invariant not shape.is_sound() or every made in trails { follow_paths(shape, made.stops) }
+    invariant not shape.is_sound() or every prices: Prices {
       paid_on(shape, prices, trails) == charge(shape, prices, lookups[..done])
     }
 
@@ -53,8 +53,12 @@ pub fn Sample.of(
     ends = Ends.of(batch, shape.array_size)
     regions = regions_of(shape, grain)
     more = work.filled_by(regions.size, 1, region => trail_to(shape, regions[region], ends))
-    prove every prices: Prices { paid_on(shape, prices, more) == charge(shape, prices, batch) } by {
-      regions_pay_for_a_batch(shape, prices, batch, ends, regions, more)
+    proof if shape.is_sound() {
+      prove every prices: Prices {
+        paid_on(shape, prices, more) == charge(shape, prices, batch)
+      } by {
+        regions_pay_for_a_batch(shape, prices, batch, ends, regions, more)
+      }
     }
 
     trails.append(more)
@@ -82,40 +86,29 @@ pub fn Sample.blocks_touched_at(self, new_indexes: [u32], blocks: Blocks) -> Int
 // back to the root, so the cut is made just once, at a level that's wide and not too deep.
 fn regions_of(shape: Shape, grain: Grain) -> List<Grove> {
   // Each rank is in just one region.
-  claim are_levels(shape, result)
-  claim every prices: Prices {
+  claim if shape.is_sound() { are_levels(shape, result) }
+  claim not shape.is_sound() or every prices: Prices {
     price_of_all(shape, prices, result) == prices.below(shape.size())
   }
 
   var start: u32 = 0, end: u32 = 1, depth: u32 = 0
   while 0 < end - start <= grain / 64 {
-    invariant is_level(shape, start, end) and has_descended(shape, 0, 1, depth, start, end)
+    invariant if shape.is_sound() {
+      is_level(shape, start, end) and has_descended(shape, 0, 1, depth, start, end)
+    }
 
     (start, end, depth) = (shape.child_starts[start], shape.child_starts[end], depth + 1)
   }
 
-  prove every prices: Prices {
-    price_of(shape, prices, 0, 1, 0xffff_ffff) == prices.below(shape.size())
-  } by {
-    grove.levels_cover_the_rest(shape, prices, 0, 0xffff_ffff)
-  }
-
-  prove every prices: Prices {
-    price_of(shape, prices, 0, 1, depth) + price_of(shape, prices, start, end, 0xffff_ffff)
-      == prices.below(shape.size())
-  } by {
-    grove.levels_add_up(shape, prices, 0, 1, depth, 0xffff_ffff)
-    grove.levels_cover_the_rest(shape, prices, 0, depth + 0xffff_ffff)
-  }
-
+  proof if shape.is_sound() { a_cut_covers_the_tree(shape, depth, start, end) }
   largest = max(max(grain, shape.size() / 12), 16 * Int(depth))
   if shape.size() <= largest { return [Grove.of(shape, 0, 1)] }
 
   var regions: List<Grove> = [Grove.of(shape, 0, 1, depth)]
   var waiting: List<Grove> = [Grove.of(shape, start, end)]
   while waiting.pop() is some(region) {
-    invariant are_levels(shape, regions) and are_levels(shape, waiting)
-    invariant every prices: Prices {
+    invariant if shape.is_sound() { are_levels(shape, regions) and are_levels(shape, waiting) }
+    invariant not shape.is_sound() or every prices: Prices {
       price_of_all(shape, prices, regions) + price_of_all(shape, prices, waiting)
         == prices.below(shape.size())
     }
@@ -160,10 +153,11 @@ simd fn Ends.of(lookups: [Int], array_size: Size) -> Ends {
 }
 
 fn trail_to(shape: Shape, region: Grove, ends: Ends) -> Trail {
-  proved require is_level(shape, region.start, region.end) and ends.numbering.is_of(ends.indexes)
-  claim follow_paths(shape, result.stops)
-  claim every prices: Prices {
-    paid_at(shape, prices, result.stops) == region.price(shape, ends.takings(shape, prices))
+  spec is_ready = is_level(shape, region.start, region.end) and ends.numbering.is_of(ends.indexes)
+  claim if is_ready {
+    follow_paths(shape, result.stops) and every prices: Prices {
+      paid_at(shape, prices, result.stops) == region.price(shape, ends.takings(shape, prices))
+    }
   }
 
   last_index = u32(shape.array_size - 1)
@@ -177,13 +171,7 @@ fn trail_to(shape: Shape, region: Grove, ends: Ends) -> Trail {
   add_stops(edit drafts, shape)
   spec stops = drafts[first_stop..]
   ordered = in_depth_first_order(edit drafts[first_stop..], last_index)
-  proof order_keeps_the_paths(shape, stops, ordered.stops)
-  prove every prices: Prices {
-    paid_at(shape, prices, ordered.stops) == tolls(shape, prices, stops)
-  } by {
-    order_keeps_the_tolls(shape, prices, stops, ordered.stops)
-  }
-
+  proof if is_ready { order_changes_nothing(shape, stops, ordered.stops) }
   ordered
 }
 
@@ -194,16 +182,17 @@ data Draft { index: u32 = 0, link: u32 = 0, size: u32 = 0, passes: u32 = 0 }
 
 // Returns an empty child for each node where lookups end, highest rank first.
 simd fn find_ends(shape: Shape, region: Grove, ends: Ends) -> List<Draft> {
-  proved require is_level(shape, region.start, region.end) and ends.numbering.is_of(ends.indexes)
-  claim are_ends(shape, result)
-  claim every prices: Prices {
-    fares(shape, prices, result) == region.price(shape, ends.takings(shape, prices))
+  spec is_ready = is_level(shape, region.start, region.end) and ends.numbering.is_of(ends.indexes)
+  claim if is_ready {
+    are_ends(shape, result) and every prices: Prices {
+      fares(shape, prices, result) == region.price(shape, ends.takings(shape, prices))
+    }
   }
 
   var drafts = List<Draft>(), found = [u8(0); 256], low = region.start, high = region.end
   for level in 0..region.levels {
-    invariant is_level(shape, low, high) and rise_to(drafts, low)
-    invariant every prices: Prices {
+    invariant if is_ready { is_level(shape, low, high) and rise_to(drafts, low) }
+    invariant not is_ready or every prices: Prices {
       takings = ends.takings(shape, prices)
       fares(shape, prices, drafts) + price_of(shape, takings, low, high, region.levels - level)
         == region.price(shape, takings)
@@ -212,7 +201,9 @@ simd fn find_ends(shape: Shape, region: Grove, ends: Ends) -> List<Draft> {
     spec before = drafts
     var start: Size = low
     while start < high {
-      invariant low <= start <= high and has_found(shape, ends, before, drafts, low, start)
+      invariant if is_ready {
+        low <= start <= high and has_found(shape, ends, before, drafts, low, start)
+      }
 
       end = min(start + found.size, high)
       add_ends(edit drafts, shape, ends, start, end, edit found)
@@ -237,10 +228,8 @@ inline fn add_ends(
   end: Size,
   edit found: [u8; 256],
 ) {
-  proved require start <= end <= shape.size()
-    and rise_to(drafts, start)
-    and ends.numbering.is_of(ends.indexes)
-  claim has_found(shape, ends, old drafts, drafts, start, end)
+  spec is_ready = rise_to(old drafts, start) and ends.numbering.is_of(ends.indexes)
+  claim if is_ready { has_found(shape, ends, old drafts, drafts, start, end) }
 
   indexes = shape.indexes[start..end]
   var count: Size = 0
@@ -252,15 +241,18 @@ inline fn add_ends(
   }
 
   for done, at in found[..count] {
-    invariant rise_to(drafts, if done < count { start + found[done] } else { end })
-    invariant every prices: Prices {
+    invariant if is_ready {
+      rise_to(drafts, if done < count { start + found[done] } else { end })
+    }
+
+    invariant not is_ready or every prices: Prices {
       fares(shape, prices, drafts)
         == fares(shape, prices, old drafts)
           + price_at(ends.takings(shape, prices), start, found[..done])
     }
 
     passes = ends.counts[ends.numbering.count_below(ends.indexes, indexes[at])]
-    prove every prices: Prices {
+    prove not is_ready or every prices: Prices {
       ends.takings(shape, prices).at(start + at) == passes * shape.fare(prices, start + at)
     }
 
@@ -279,11 +271,15 @@ inline fn add_ends(
 // order as their children, so it only takes a merge of the ends with the stops that are being made.
 // The steps are hard to predict, and are written without branches.
 simd fn add_stops(edit drafts: List<Draft>, shape: Shape) {
+  require drafts.size > 1
   spec ends = old drafts[..old drafts.size - 1]
-  proved require drafts.size > 1 and are_ends(shape, ends) and drafts[drafts.size - 1].link == 0
-  claim drafts.size > old drafts.size and are_stops(shape, drafts[old drafts.size..])
-  claim every prices: Prices {
-    tolls(shape, prices, drafts[old drafts.size..]) == fares(shape, prices, ends)
+  spec is_ready = shape.is_sound() and are_ends(shape, ends) and (old drafts)[ends.size].link == 0
+  claim if is_ready {
+    drafts.size > old drafts.size
+      and are_stops(shape, drafts[old drafts.size..])
+      and every prices: Prices {
+        tolls(shape, prices, drafts[old drafts.size..]) == fares(shape, prices, ends)
+      }
   }
 
   spec var made: [Made] = [], taken: [Draft] = []
@@ -294,31 +290,19 @@ simd fn add_stops(edit drafts: List<Draft>, shape: Shape) {
   // Each search starts from an answer that's a few steps old, so it needn't wait for the last one.
   var answers = [shape.size(); 3]
   loop {
-    invariant end < first <= waiting <= last + 1 <= drafts.size and made.size == last + 1 - first
-    invariant (every at in end..first {
-      drafts[at].link == (old drafts)[at].link
-        and drafts[at].size == (old drafts)[at].size
-        and drafts[at].passes == (old drafts)[at].passes
-    })
-
-    invariant every at in last + 1..drafts.size { drafts[at].link == 0 }
-    invariant taken == drafts[first..waiting]
-      and are_merged(shape, drafts[first..last + 1], made, taken)
-    invariant if last < first {
-      end == 0 and current == 0
-    } else {
-      waiting <= last
-        and current == made[last - first].rank + 1
-        and size == drafts[last].size
-        and passes == drafts[last].passes
-        and drafts[end].link <= current
+    invariant if is_ready {
+      is_merging(shape, old drafts, drafts, end, waiting, last, made, taken)
+        and (last >= first or current == 0)
+        and (last < first
+          or (current == made[last - first].rank + 1
+            and size == drafts[last].size
+            and passes == drafts[last].passes))
+        and every answer in answers {
+          answer == shape.size() or (last >= first and shape.parent(current - 1) < answer)
+        }
     }
 
-    invariant every answer in answers {
-      answer == shape.size() or (last >= first and shape.parent(current - 1) < answer)
-    }
-
-    invariant every prices: Prices {
+    invariant not is_ready or every prices: Prices {
       owed(shape, prices, made, taken.size) == fares(shape, prices, ends[..end])
     }
 
@@ -326,7 +310,7 @@ simd fn add_stops(edit drafts: List<Draft>, shape: Shape) {
       drafts.grow_to(min(drafts.size + 256, first + shape.size()), Draft {})
     }
 
-    spec stops = drafts[first..last + 1]
+    spec stops = if is_ready { drafts[first..last + 1] } else { [] }
     is_end = drafts[end].link > drafts[waiting].link
     at = if is_end { end } else { waiting }
     end += Int(is_end)
@@ -334,13 +318,16 @@ simd fn add_stops(edit drafts: List<Draft>, shape: Shape) {
 
     child = drafts[at]
     if child.link == 0 {
-      proof merge_is_complete(shape, stops, made, taken)
-      prove ends[..end] == ends
+      proof if is_ready {
+        merge_is_complete(shape, stops, made, taken)
+        prove ends[..end] == ends
+      }
+
       break
     }
 
     is_sibling = child.link == current
-    proof if last >= first { shape.parents_are_in_order(child.link - 1, current - 1) }
+    proof if is_ready and last >= first { shape.parents_are_in_order(child.link - 1, current - 1) }
     current = child.link
     last += Int(not is_sibling)
     size = (if is_sibling { size } else { 1 }) + child.size
@@ -354,34 +341,22 @@ simd fn add_stops(edit drafts: List<Draft>, shape: Shape) {
     drafts[last] = Draft { index: shape.indexes[current - 1], link: u32(parents), size, passes }
 
     spec rank = current - 1
-    prove parents == shape.parent(rank) + 1
-    spec now_taken = if is_end {
-      taken
-    } else {
-      taken + [Draft { ..child, link: u32(last - first) }]
-    }
+    spec now_taken = if is_end { taken } else { taken + [drafts[at]] }
+    spec now_made = if is_ready { made[..last - first] + [Made { rank, passes }] } else { made }
+    proof if is_ready {
+      position = u32(last - first)
+      prove parents == shape.parent(rank) + 1
+      prove drafts[first..last + 1]
+          == (now_taken + stops[now_taken.size..])[..position] + [drafts[last]] by {
+        cases is_end, is_sibling
+      }
 
-    spec now_made = made[..last - first] + [Made { rank, passes }]
-    prove drafts[first..last + 1]
-        == (now_taken + stops[now_taken.size..])[..last - first] + [drafts[last]] by {
-      cases is_end, is_sibling
-    }
-
-    proof merge_goes_on(
-      shape,
-      stops,
-      made,
-      taken,
-      now_taken,
-      child,
-      drafts[last],
-      rank,
-      u32(last - first),
-    )
-    prove every prices: Prices {
-      owed(shape, prices, now_made, now_taken.size) == fares(shape, prices, ends[..end])
-    } by {
-      passes_move_up(shape, prices, made, taken.size, child.passes, rank, last - first, is_end)
+      merge_goes_on(shape, stops, made, taken, now_taken, child, drafts[last], rank, position)
+      prove every prices: Prices {
+        owed(shape, prices, now_made, now_taken.size) == fares(shape, prices, ends[..end])
+      } by {
+        passes_move_up(shape, prices, made, taken.size, child.passes, rank, position, is_end)
+      }
     }
 
     spec made = now_made
@@ -393,8 +368,7 @@ simd fn add_stops(edit drafts: List<Draft>, shape: Shape) {
 
 fn in_depth_first_order(edit drafts: [Draft], last_index: u32) -> Trail {
   spec tree = old drafts
-  proved require is_drafted_tree(drafts)
-  claim are_placed(tree, result.stops, 0)
+  claim if is_drafted_tree(tree) { are_placed(tree, result.stops, 0) }
 
   var stops = List.filled(drafts.size, Stop { index: 0, end: 0, passes: 0 })
   root = drafts.size - 1
@@ -406,23 +380,17 @@ fn in_depth_first_order(edit drafts: [Draft], last_index: u32) -> Trail {
   stops[0] = Stop { index: drafts[root].index, end: drafts[root].size, passes: drafts[root].passes }
   drafts[root].link = 1
   for at in reverse 0..root {
-    invariant are_placed(tree, stops, at) and every other, draft in drafts {
-      draft.index == tree[other].index
-        and draft.size == tree[other].size
-        and draft.passes == tree[other].passes
-        and draft.link
-          == if other < at {
-            Int(tree[other].link)
-          } else {
-            position_of(tree, other) + draft.size - size_under(tree[..at], other)
-          }
+    invariant if is_drafted_tree(tree) {
+      are_placed(tree, stops, at) and offer_positions(tree, drafts, at)
     }
 
-    proof children_come_first(tree, at, at, root)
-    prove every other in at + 1..tree.size {
-      position_of(tree, other) != position_of(tree, at)
-    } by {
-      positions_are_nested(tree, at, other)
+    proof if is_drafted_tree(tree) {
+      children_come_first(tree, at, at, root)
+      prove every other in at + 1..tree.size {
+        position_of(tree, other) != position_of(tree, at)
+      } by {
+        positions_are_nested(tree, at, other)
+      }
     }
 
     Draft { index, link, size, passes } = drafts[at]

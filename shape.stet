@@ -22,9 +22,9 @@ pub type Shape {
   // children of the ranks a..b are the ranks child_starts[a]..child_starts[b].
   pub readonly child_starts: List<u32>,
 }
-  claim @indexes.size <= @array_size <= no_rank and @slots.words.size == @array_size / 64 + 1
-  claim are_in_level_order(@child_starts, @indexes.size)
-  claim @indexes.all_distinct(index => index) and are_below(@indexes, @array_size)
+  where 0 < indexes.size <= array_size <= no_rank,
+    child_starts.size == indexes.size + 1,
+    slots.words.size == array_size / 64 + 1
 
 pub fn Shape.of<T: Node>(nodes: [T], root: Int, grain: Grain = usual_grain) -> Shape
     fails NotATree {
@@ -142,7 +142,7 @@ fn read_round<T: Node>(
   edit child_starts: [u32],
   edit unfilled: [u32],
 ) -> Size? {
-  proved require child_starts.size == parents.size and unfilled.size <= nodes.size <= no_rank
+  require child_starts.size == parents.size and unfilled.size <= nodes.size <= no_rank
   spec children = children_of_all(graph_of(nodes), parents)
   claim (result is not none) == fit(children, unfilled.size, nodes.size)
   claim if result is some(count) {
@@ -174,7 +174,7 @@ fn read_in_parallel<T: Node>(
   edit child_starts: [u32],
   edit unfilled: [u32],
 ) -> Size? {
-  proved require child_starts.size == parents.size and unfilled.size <= nodes.size <= no_rank
+  require child_starts.size == parents.size and unfilled.size <= nodes.size <= no_rank
   spec children = children_of_all(graph_of(nodes), parents)
   claim (result is not none) == fit(children, unfilled.size, nodes.size)
   claim if result is some(count) {
@@ -346,12 +346,12 @@ pub inline fn Shape.has(self, index: Int) -> Bool {
 // Returns the rank of a node's parent plus one, or 0 for the root. It searches down from `limit`,
 // which mustn't be less than the answer.
 pub inline fn Shape.ranks_up_to_parent(self, rank: u32, limit: Size) -> Size {
-  claim if rank < @size() and @parent(rank) < limit { result == @parent(rank) + 1 }
+  claim if @is_sound() and rank < @size() and @parent(rank) < limit { result == @parent(rank) + 1 }
 
   if limit >= 64 {
     starts = @child_starts[limit - 64..limit]
     mask = masks.bitmask_x64(lane => starts[lane] > rank)
-    proof if rank < @size() and @parent(rank) < limit {
+    proof if @is_sound() and rank < @size() and @parent(rank) < limit {
       top_bits_are_counted(mask, max(@parent(rank) + 65 - limit, 0))
     }
 
@@ -364,15 +364,21 @@ pub inline fn Shape.ranks_up_to_parent(self, rank: u32, limit: Size) -> Size {
 
 // How many of some sorted numbers are at most `highest`. It's quickest if that's nearly all.
 fn count_up_to(numbers: [u32], highest: u32) -> Size {
-  proved require every at, number in numbers {
+  spec is_sorted = every at, number in numbers {
     every earlier in 0..at { numbers[earlier] <= number }
   }
 
-  claim result <= numbers.size
-    and every at, number in numbers { (number <= highest) == (at < result) }
+  claim if is_sorted {
+    result <= numbers.size and every at, number in numbers { (number <= highest) == (at < result) }
+  }
 
   var end = numbers.size, step: Size = 128
-  while step < end and numbers[end - step] > highest { (end, step) = (end - step, 2 * step) }
+  while step < end and numbers[end - step] > highest {
+    invariant end == numbers.size or (end < numbers.size and numbers[end] > highest)
+
+    (end, step) = (end - step, 2 * step)
+  }
+
   start = max(end - step, 0)
   start + numbers[start..end].partition_point(number => number <= highest)
 }
@@ -382,11 +388,17 @@ pub fn Shape.recycle(take self) -> (IndexSet, List<u32>) { (take @slots, take @i
 
 // The claims above are written in terms of these definitions.
 
+pub spec fn Shape.is_sound(self) -> Bool {
+  are_in_level_order(@child_starts, @indexes.size)
+    and @indexes.all_distinct(index => index)
+    and are_below(@indexes, @array_size)
+}
+
 pub spec fn Shape.describes(self, graph: [[Int]], root: Int) -> Bool {
-  @array_size == graph.size
+  @is_sound()
+    and @array_size == graph.size
     and @indexes == reached(graph, root, graph.size)
     and @indexes == reached(graph, root, @indexes.size)
-    and @child_starts.size == @indexes.size + 1
     and (every rank, start in @child_starts { start == start_of(graph, root, rank) })
     and marks_just(@slots.words, @indexes)
 }

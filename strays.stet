@@ -154,21 +154,24 @@ inline fn Reader.next_word(edit self) {
 }
 
 inline fn Reader.next(edit self) -> Int {
-  proved require @is_sound()
-  claim @is_sound() and @marks == old @marks and @first == old @first
-  claim @passed() == (old self).passed() + 1
-  claim is_set(@marks, @first + result)
-    and set_below(@marks, @first + result) == (old self).passed()
-  claim nth_set(@marks, (old self).passed()) == @first + result
+  spec passed = (old self).passed()
+  claim @marks == old @marks and @first == old @first
+  claim if (old self).is_sound() {
+    @is_sound()
+      and @passed() == passed + 1
+      and is_set(@marks, @first + result)
+      and set_below(@marks, @first + result) == passed
+      and nth_set(@marks, passed) == @first + result
+  }
 
   while @word == 0 {
-    invariant @is_sound() and @marks == old @marks and @first == old @first
-    invariant @passed() == (old self).passed()
+    invariant @marks == old @marks and @first == old @first
+    invariant if (old self).is_sound() { @is_sound() and @passed() == passed }
 
     @next_word()
   }
 
-  proof {
+  proof if @is_sound() {
     lowest_bit_taken(@word, @marks[@at])
     bits.count_to_word_end(@marks, @at, masks.first_set_bit(@word))
     bits.nth_is_found(@marks, 64 * @at + masks.first_set_bit(@word))

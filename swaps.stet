@@ -34,8 +34,7 @@ fn plan_part(edit homes: [u32], first: u32, parts: Parts) -> Swaps {
 }
 
 fn plan_halves(edit low_homes: [u32], edit high_homes: [u32], first: u32, parts: Parts) -> Swaps {
-  require parts > 1
-  proved require low_homes.size == (low_homes.size + high_homes.size) / 2
+  require parts > 1, low_homes.size == (low_homes.size + high_homes.size) / 2
   claim result.sorts(old low_homes + old high_homes, first)
   decreases 2 * parts
 

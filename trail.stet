@@ -39,13 +39,13 @@ inline fn Trail.count_blocks(self, blocks: Blocks, moves: [u32]?) -> Int {
 }
 
 inline fn Trail.count_fetches<C: Cache>(self, blocks: Blocks, moves: [u32]?, take cache: C) -> Int {
-  proved require is_empty(cache)
-  claim if are_nested(@stops) { result == fetches(@stops, blocks, moves, @stops.size) }
+  spec is_ready = are_nested(@stops) and is_empty(old cache)
+  claim if is_ready { result == fetches(@stops, blocks, moves, @stops.size) }
 
   can_straddle = blocks.can_straddle()
   var total = 0
   for position, stop in @stops {
-    invariant if are_nested(@stops) {
+    invariant if is_ready {
       total == fetches(@stops, blocks, moves, position)
         and has_fetched(cache, @stops, blocks, moves, position)
     }
@@ -54,10 +54,9 @@ inline fn Trail.count_fetches<C: Cache>(self, blocks: Blocks, moves: [u32]?, tak
     proof {
       blocks.run_is_in_range(index)
       if not can_straddle { blocks.aligned_nodes_touch_one(index) }
-      if are_nested(@stops) { cache_has_the_path(cache, @stops, blocks, moves, position) }
+      if is_ready { cache_has_the_path(cache, @stops, blocks, moves, position) }
     }
 
-    spec before = cache
     first = blocks.first_of(index)
     var fetched = Int(cache.fetch(first, position, stop.end))
     if can_straddle {
@@ -66,7 +65,7 @@ inline fn Trail.count_fetches<C: Cache>(self, blocks: Blocks, moves: [u32]?, tak
       fetched += max(last - first - 1, 0) + Int(cache.fetch(last, position, stop.end))
     }
 
-    prove if are_nested(@stops) {
+    prove if is_ready {
       fetched == blocks.added_by(index, above(@stops, moves, position, position))
     }
 

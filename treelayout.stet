@@ -34,8 +34,7 @@ WrongVisitCount is Shown {
   fn text(self) -> Text { "there are {@visits} visit counts for {@nodes} nodes" }
 }
 
-type Moves { new_indexes: List<u32>, swaps: Swaps }
-  claim @swaps.leads_to(@new_indexes) and is_rearrangement(@new_indexes)
+data Moves { new_indexes: List<u32>, swaps: Swaps }
 
 pub type Report {
   // The root's index now.
@@ -48,9 +47,7 @@ pub type Report {
   array_size: Size,
   // This is none if nothing moved.
   moves: Moves?,
-}
-  claim @array_size <= faults.no_rank
-  claim if @moves is some(moves) { moves.new_indexes.size == @array_size }
+} where array_size <= faults.no_rank
 
 // Moves the nodes of the tree at `root` into a better order, and rewrites the links to them. The
 // lookups judge the new layout, as in count_blocks, and the old one stays if it touches fewer
@@ -74,7 +71,8 @@ pub fn rearrange<T: Node>(
 
   // Each node has a new index of its own, and the report has the root's.
   claim if succeeds {
-    result.new_indexes().size == nodes.size
+    result.is_sound()
+      and result.new_indexes().size == nodes.size
       and is_rearrangement(result.new_indexes())
       and result.root == result.new_indexes()[root]
   }
@@ -174,9 +172,8 @@ pub fn rearrange<T: Node>(
 
 // `homes` is a copy of `new_indexes`.
 fn move_nodes<T: Node>(edit nodes: [T], new_indexes: [u32], take homes: List<u32>) -> Swaps {
-  proved require homes == new_indexes and homes.size == nodes.size
-  claim result.leads_to(new_indexes) and is_rearrangement(new_indexes)
-  claim if can_hold<T>(new_indexes) {
+  claim result.leads_to(homes) and is_rearrangement(homes)
+  claim if homes == new_indexes and homes.size == nodes.size and can_hold<T>(new_indexes) {
     every index, new_index in new_indexes {
       is_repaired((old nodes)[index], nodes[new_index], new_indexes)
     }
@@ -198,9 +195,15 @@ fn move_nodes<T: Node>(edit nodes: [T], new_indexes: [u32], take homes: List<u32
 // Where a node is now. Use it to repair any index that isn't a child link, such as a parent's.
 pub fn Report.new_index(self, old_index: Int) -> u32 {
   require 0 <= old_index < @array_size
-  claim result == @new_indexes()[old_index]
+  claim if @is_sound() { result == @new_indexes()[old_index] }
 
   if @moves is some(moves) { moves.new_indexes[old_index] } else { u32(old_index) }
+}
+
+// This holds of every report, since `rearrange` claims it, and nothing else makes or changes one.
+pub spec fn Report.is_sound(self) -> Bool {
+  moves = @moves else return true
+  moves.new_indexes.size == @array_size and moves.swaps.leads_to(moves.new_indexes)
 }
 
 // What `new_index` returns for each index.
@@ -215,7 +218,9 @@ pub spec fn Report.new_indexes(self) -> [u32] {
 // Moves the items of an array that has one for each node, so that they line up again.
 pub fn Report.reorder<T>(self, edit items: [T]) {
   require items.size == @array_size
-  claim every index, item in old items { identical(items[@new_index(index)], item) }
+  claim if @is_sound() {
+    every index, item in old items { identical(items[@new_index(index)], item) }
+  }
 
   if @moves is some(moves) { moves.swaps.apply(edit items) }
 }
@@ -224,7 +229,9 @@ pub fn Report.reorder<T>(self, edit items: [T]) {
 // their thread.
 pub fn Report.reorder_in_parallel<T>(self, edit items: [T]) {
   require items.size == @array_size
-  claim every index, item in old items { identical(items[@new_index(index)], item) }
+  claim if @is_sound() {
+    every index, item in old items { identical(items[@new_index(index)], item) }
+  }
 
   if @moves is some(moves) { moves.swaps.apply_in_parallel(edit items) }
 }

@@ -11,7 +11,8 @@ spec fn paid_on(shape: Shape, prices: Prices, trails: [Trail]) -> Int {
 }
 
 pub spec fn Sample.describes(self, shape: Shape, lookups: [Int]) -> Bool {
-  (lookups.size > 0 or @trails.is_empty())
+  shape.is_sound()
+    and (lookups.size > 0 or @trails.is_empty())
     and (every made in @trails { follow_paths(shape, made.stops) })
     and every prices: Prices {
       paid_on(shape, prices, @trails) == charge(shape, prices, lookups)
@@ -43,7 +44,7 @@ spec fn charge_below(shape: Shape, prices: Prices, lookups: [Int], end: Int) -> 
 }
 
 proof fn one_more_lookup(shape: Shape, prices: Prices, lookups: [Int], next: Int, end: Int) {
-  require 0 <= end <= shape.size()
+  require shape.is_sound(), 0 <= end <= shape.size()
   claim charge_below(shape, prices, [], end) == 0
   claim charge_below(shape, prices, lookups + [next], end)
     == charge_below(shape, prices, lookups, end)
@@ -54,6 +55,7 @@ proof fn one_more_lookup(shape: Shape, prices: Prices, lookups: [Int], next: Int
 }
 
 proof fn ranks_pay_for_lookups(shape: Shape, prices: Prices, lookups: [Int]) {
+  require shape.is_sound()
   claim charge_below(shape, prices, lookups, shape.size()) == charge(shape, prices, lookups)
   decreases lookups.size
 
@@ -79,7 +81,7 @@ proof fn regions_pay_for_a_batch(
     ends.count_at(index) == batch.count(lookup => lookup == index)
   }
 
-  require price_of_all(shape, takings, regions) == takings.below(shape.size())
+  require shape.is_sound(), price_of_all(shape, takings, regions) == takings.below(shape.size())
   require trails.size == regions.size,
     every at, region in regions {
       paid_at(shape, prices, trails[at].stops) == region.price(shape, takings)
@@ -123,7 +125,7 @@ spec fn keeps_nodes_apart(shape: Shape, moves: [u32]?) -> Bool {
 }
 
 proof fn a_fare_is_a_count(shape: Shape, blocks: Blocks, moves: [u32]?, rank: Int) {
-  require keeps_nodes_apart(shape, moves), -1 <= rank < shape.size()
+  require shape.is_sound(), keeps_nodes_apart(shape, moves), -1 <= rank < shape.size()
   claim shape.fare(block_prices(shape, blocks, moves), rank)
     == blocks.touched_by(places_to(shape, rank, moves))
   decreases rank + 1

@@ -28,6 +28,21 @@ spec fn are_placed(drafts: [Draft], stops: [Stop], start: Int) -> Bool {
   }
 }
 
+// Each draft from `start` on now links to where its next child goes. Nothing else has changed.
+spec fn offer_positions(before: [Draft], drafts: [Draft], start: Int) -> Bool {
+  0 <= start <= before.size == drafts.size and every at, draft in drafts {
+    draft.index == before[at].index
+      and draft.size == before[at].size
+      and draft.passes == before[at].passes
+      and draft.link
+        == if at < start {
+          Int(before[at].link)
+        } else {
+          end_of(before, at) - size_under(before[..start], at)
+        }
+  }
+}
+
 // One draft is another, or an ancestor of it.
 spec fn is_over(drafts: [Draft], upper: Int, at: Int) -> Bool {
   claim if result { upper >= at }
@@ -284,5 +299,20 @@ proof fn order_keeps_the_tolls(shape: Shape, prices: Prices, drafts: [Draft], st
     paid_for(shape, prices, drafts, count, stops.size) == tolls(shape, prices, drafts[..count])
   } by {
     one_more_is_paid(shape, prices, drafts, max(count - 1, 0), stops.size)
+  }
+}
+
+proof fn order_changes_nothing(shape: Shape, drafts: [Draft], stops: [Stop]) {
+  require are_stops(shape, drafts), are_placed(drafts, stops, 0)
+  claim follow_paths(shape, stops)
+  claim every prices: Prices {
+    paid_at(shape, prices, stops) == tolls(shape, prices, drafts)
+  }
+
+  order_keeps_the_paths(shape, drafts, stops)
+  prove every prices: Prices {
+    paid_at(shape, prices, stops) == tolls(shape, prices, drafts)
+  } by {
+    order_keeps_the_tolls(shape, prices, drafts, stops)
   }
 }

@@ -10,6 +10,23 @@ spec fn price_of_all(shape: Shape, prices: Prices, groves: [Grove]) -> Int {
   groves.sum(region => region.price(shape, prices))
 }
 
+proof fn a_cut_covers_the_tree(shape: Shape, depth: Int, start: Int, end: Int) {
+  require shape.is_sound(), depth >= 0, has_descended(shape, 0, 1, depth, start, end)
+  claim every prices: Prices {
+    price_of(shape, prices, 0, 1, 0xffff_ffff) == prices.below(shape.size())
+  } by {
+    grove.levels_cover_the_rest(shape, prices, 0, 0xffff_ffff)
+  }
+
+  claim every prices: Prices {
+    price_of(shape, prices, 0, 1, depth) + price_of(shape, prices, start, end, 0xffff_ffff)
+      == prices.below(shape.size())
+  } by {
+    grove.levels_add_up(shape, prices, 0, 1, depth, 0xffff_ffff)
+    grove.levels_cover_the_rest(shape, prices, 0, depth + 0xffff_ffff)
+  }
+}
+
 spec fn count_in(indexes: IndexSet, counts: [u32], index: Int) -> Int {
   if is_set(indexes.words, index) { counts.get(set_below(indexes.words, index)) else 0 } else { 0 }
 }

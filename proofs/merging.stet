@@ -21,7 +21,7 @@ spec fn size_under(drafts: [Draft], parent: Int) -> Int {
 
 // That tree is the top of the shape's.
 spec fn are_stops(shape: Shape, drafts: [Draft]) -> Bool {
-  is_drafted_tree(drafts) and every at, draft in drafts {
+  shape.is_sound() and is_drafted_tree(drafts) and every at, draft in drafts {
     rank = shape.rank_of(draft.index)
     if at == drafts.size - 1 {
       rank == 0
@@ -40,7 +40,8 @@ spec data Made { rank: Int, passes: Int }
 
 // The first of the stops have been `taken` as children, and the others are waiting.
 spec fn are_merged(shape: Shape, stops: [Draft], made: [Made], taken: [Draft]) -> Bool {
-  made.size == stops.size
+  shape.is_sound()
+    and made.size == stops.size
     and taken.size <= stops.size
     and taken == stops[..taken.size]
     and every at, stop in stops {
@@ -55,6 +56,30 @@ spec fn are_merged(shape: Shape, stops: [Draft], made: [Made], taken: [Draft]) -
         } else {
           stop.link == shape.parent(rank) + 1 and stop.link <= made[made.size - 1].rank + 1
         }
+    }
+}
+
+// The list has what's left of the ends that it had `before`, then the stops, and then empty drafts.
+spec fn is_merging(
+  shape: Shape,
+  before: [Draft],
+  drafts: [Draft],
+  end: Int,
+  waiting: Int,
+  last: Int,
+  made: [Made],
+  taken: [Draft],
+) -> Bool {
+  first = before.size
+  0 <= end < first <= waiting <= last + 1 <= drafts.size
+    and (every at in end..first { drafts[at] == before[at] })
+    and (every at in last + 1..drafts.size { drafts[at].link == 0 })
+    and taken == drafts[first..waiting]
+    and are_merged(shape, drafts[first..last + 1], made, taken)
+    and if last < first {
+      end == 0
+    } else {
+      waiting <= last and drafts[end].link <= made[last - first].rank + 1
     }
 }
 

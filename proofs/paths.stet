@@ -32,19 +32,18 @@ proof fn a_walk_is_in_level_order(graph: [[Int]], root: Int, child_starts: [u32]
 pub spec fn Shape.parent(self, rank: Int) -> Int {
   opaque
 
-  claim result >= -1
-  claim if 0 <= rank < @indexes.size {
-    result < rank
-      and (result >= 0) == (rank > 0)
+  claim -1 <= result < max(rank, 0)
+  claim if @is_sound() and 0 <= rank < @indexes.size {
+    (result >= 0) == (rank > 0)
       and rank < @child_starts[result + 1]
       and (rank == 0 or @child_starts[result] <= rank)
   }
 
-  (@child_starts.find_where(start => start > rank) else 0) - 1
+  min(@child_starts.find_where(start => start > rank) else 0, max(rank, 0)) - 1
 }
 
 pub proof fn Shape.parents_are_in_order(self, rank: Int, later: Int) {
-  require 0 <= rank <= later < @indexes.size
+  require @is_sound(), 0 <= rank <= later < @indexes.size
   claim @parent(rank) <= @parent(later)
 }
 
@@ -53,14 +52,19 @@ pub spec fn Shape.rank_of(self, index: Int) -> Int {
   opaque
 
   claim -1 <= result < @indexes.size
-  claim every rank, listed in @indexes { (listed == index) == (rank == result) }
+  claim if @is_sound() {
+    every rank, listed in @indexes { (listed == index) == (rank == result) }
+  }
 
   @indexes.find_where(listed => listed == index) else -1
 }
 
 // The indexes from the root down to a rank.
 pub spec fn Shape.path(self, rank: Int) -> [u32] {
-  claim every index in result { 0 <= @rank_of(index) <= rank }
+  claim if @is_sound() {
+    every index in result { 0 <= @rank_of(index) <= rank }
+  }
+
   decreases max(rank + 1, 0)
 
   if 0 <= rank < @indexes.size { @path(@parent(rank)) + [@indexes[rank]] } else { [] }

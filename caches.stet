@@ -112,8 +112,6 @@ inline fn find_entry(table: [Entry], block: Int, position: Size) -> Int {
 
   var at = home_of(block, table.size)
   while (table[at].free_until > position) & (table[at].block != block) {
-    invariant if table.size.is_power_of_two() { has_passed(table, block, position, at) }
-
     prove if table.size.is_power_of_two() {
       (at + 1) & (table.size - 1) == if at + 1 == table.size { 0 } else { at + 1 }
     }
@@ -143,8 +141,6 @@ proof fn searches_still_work(table: [Entry], at: Int, block: Int, position: Size
     block,
     free_until: max(table[at].free_until, end),
   }))
-
-  cases table[at].free_until > position
 }
 
 spec fn is_taken(entry: Entry, block: Int, position: Int) -> Bool {

@@ -77,7 +77,6 @@ pub fn walk<T: Node>(nodes: [T], root: Int) -> Walk fails NotATree {
   claim terminates
 
   spec graph = graph_of(nodes)
-  proof graphs.a_tree_walks_cleanly(graph, root, 0)
   if nodes.size > no_rank { fail :too_many_nodes }
   if not 0 <= root < nodes.size { fail :root_out_of_range(root) }
 
@@ -88,9 +87,10 @@ pub fn walk<T: Node>(nodes: [T], root: Int) -> Walk fails NotATree {
   indexes.push(u32(root))
 
   for rank in 0..nodes.size {
-    invariant ranks.size == nodes.size and indexes.size > 0 and indexes[0] == root
     invariant ranks_match(indexes, ranks)
     invariant rank <= indexes.size <= nodes.size
+
+    // The links that have been read so far form a tree.
     invariant links_form_tree(nodes, indexes, ranks, rank, 0)
     invariant indexes == reached(graph, root, rank) and only_listed_have_ranks(indexes, ranks)
     invariant child_starts.size == rank
@@ -104,18 +104,13 @@ pub fn walk<T: Node>(nodes: [T], root: Int) -> Walk fails NotATree {
     node = nodes[parent]
     proof graphs.a_tree_walks_cleanly(graph, root, rank + 1)
     for position in 0..node.link_count() {
-      invariant ranks.size == nodes.size and indexes.size > 0 and indexes[0] == root
       invariant ranks_match(indexes, ranks)
-      invariant rank < indexes.size <= nodes.size and indexes[rank] == parent
       invariant links_form_tree(nodes, indexes, ranks, rank, position)
       invariant indexes == reached(graph, root, rank) + children_in(node, position, nodes.size)
       invariant only_listed_have_ranks(indexes, ranks) and are_starts(child_starts, indexes.size)
 
       child = node.link(position) else continue
       proof graphs.links_only_add(node, position + 1, node.link_count(), nodes.size)
-      prove (indexes + [if 0 <= child < nodes.size { child } else { nodes.size }]).is_prefix_of(
-        reached(graph, root, rank + 1)
-      )
       prove reached(graph, root, rank + 1)[indexes.size]
         == if 0 <= child < nodes.size { child } else { nodes.size }
       if not 0 <= child < nodes.size { fail :link_out_of_range(parent, child) }
@@ -138,7 +133,6 @@ fn second_link(indexes: [u32], child_starts: [u32], from: Int, to: Int) -> NotAT
 
   var ancestor = from
   while ancestor > to {
-    invariant 0 <= ancestor <= from
     decreases ancestor
 
     ancestor = parent_of(child_starts, ancestor)

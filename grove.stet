@@ -13,7 +13,6 @@ pub fn Grove.of(shape: Shape, start: u32, end: u32, most_levels: u32 = 0xffff_ff
 
   var grove = Grove { start, end, levels: 0, size: 0 }, low = start, high = end
   while low < high and grove.levels < most_levels {
-    invariant grove.start == start and grove.end == end and grove.levels <= most_levels
     invariant has_descended(shape, start, end, grove.levels, low, high)
 
     grove.levels += 1

@@ -25,12 +25,7 @@ fn of_parts(indexes: [u32], limit: Size, parts: Parts) -> IndexSet {
 
   if parts <= 1 {
     var set = IndexSet.new(limit)
-    for at, index in indexes {
-      invariant set.words.size == limit / 64 + 1 and marks_just(set.words, indexes[..at])
-
-      set.add(index)
-    }
-
+    for index in indexes { set.add(index) }
     return set
   }
 
@@ -90,7 +85,6 @@ pub simd fn IndexSet.numbering(self) -> Numbering {
   var counts_below = List.filled(@words.size, u32(0)), count: u32 = 0
   for at, word in @words {
     invariant counts_below.size == @words.size and count == set_below(@words, 64 * at)
-    invariant every earlier in 0..at { counts_below[earlier] == set_below(@words, 64 * earlier) }
 
     proof bits.count_to_word_end(@words, at, 0)
     counts_below[at] = count

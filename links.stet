@@ -11,9 +11,6 @@ pub fn repair<T: Node>(edit nodes: [T], new_indexes: [u32], grain: Grain) {
     work.each_chunk(edit nodes, grain, (_, edit chunk) => repair_chunk(edit chunk, new_indexes))
   } else {
     for chunk in 0..nodes.size.ceil_div(grain) {
-      invariant not can_hold<T>(new_indexes)
-        or are_repaired(old nodes, nodes, chunk * grain, new_indexes)
-
       repair_chunk(edit nodes.chunk_up_to(chunk, grain), new_indexes)
     }
   }

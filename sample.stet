@@ -43,7 +43,6 @@ pub fn Sample.of(
 
   var trails = List<Trail>(), done: Size = 0
   while done < lookups.size {
-    invariant done <= lookups.size and (lookups.size > 0 or trails.is_empty())
     invariant not shape.is_sound() or every made in trails { follow_paths(shape, made.stops) }
     invariant not shape.is_sound() or every prices: Prices {
       paid_on(shape, prices, trails) == charge(shape, prices, lookups[..done])
@@ -164,9 +163,7 @@ fn trail_to(shape: Shape, region: Grove, ends: Ends) -> Trail {
   var drafts = find_ends(shape, region, ends)
   if drafts.is_empty() { return Trail { stops: [], levels: 0, last_index } }
 
-  spec found = drafts
   drafts.push(Draft {})
-  prove drafts[..drafts.size - 1] == found
   first_stop = drafts.size
   add_stops(edit drafts, shape)
   spec stops = drafts[first_stop..]
@@ -213,9 +210,7 @@ simd fn find_ends(shape: Shape, region: Grove, ends: Ends) -> List<Draft> {
     (low, high) = (shape.child_starts[low], shape.child_starts[high])
   }
 
-  spec rising = drafts
   drafts.reverse()
-  prove every prices: Prices { fares(shape, prices, drafts) == fares(shape, prices, rising) }
   drafts
 }
 
@@ -347,9 +342,7 @@ simd fn add_stops(edit drafts: List<Draft>, shape: Shape) {
       position = u32(last - first)
       prove parents == shape.parent(rank) + 1
       prove drafts[first..last + 1]
-          == (now_taken + stops[now_taken.size..])[..position] + [drafts[last]] by {
-        cases is_end, is_sibling
-      }
+        == (now_taken + stops[now_taken.size..])[..position] + [drafts[last]]
 
       merge_goes_on(shape, stops, made, taken, now_taken, child, drafts[last], rank, position)
       prove every prices: Prices {

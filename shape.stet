@@ -65,7 +65,6 @@ fn read_tree<T: Node>(nodes: [T], root: Int, grain: Grain) -> Shape? {
   claim if result is some(shape) { shape.describes(graph_of(nodes), root) }
 
   spec graph = graph_of(nodes)
-  proof graphs.a_tree_walks_cleanly(graph, root, 0)
   if nodes.size > no_rank or not 0 <= root < nodes.size { return none }
 
   var indexes = work.zeros(nodes.size, grain), child_starts = work.zeros(nodes.size + 1, grain)
@@ -78,9 +77,6 @@ fn read_tree<T: Node>(nodes: [T], root: Int, grain: Grain) -> Shape? {
   )
   var done: Size = 0, found: Size = 1
   while done < found {
-    invariant indexes.size == nodes.size
-      and child_starts.size == nodes.size + 1
-      and done <= found <= nodes.size
     invariant indexes[..found] == reached(graph, root, done)
       and are_below(indexes[..found], nodes.size)
     invariant every rank in 0..done { child_starts[rank] == start_of(graph, root, rank) }
@@ -92,14 +88,13 @@ fn read_tree<T: Node>(nodes: [T], root: Int, grain: Grain) -> Shape? {
     }
 
     spec parents = reached(graph, root, done)[done..end]
-    prove indexes[..found][done..end] == parents
     prove every rank in done..end {
       start_of(graph, root, rank) == found + children_of_all(graph, parents[..rank - done]).size
     } by {
       graphs.walk_in_rounds(graph, root, done, rank)
-      prove parents[..rank - done] == reached(graph, root, done)[done..rank]
     }
 
+    // So a round never gives up on a tree.
     prove if is_tree(graph, root) {
       fit(children_of_all(graph, parents), nodes.size - found, nodes.size)
     }
@@ -236,11 +231,11 @@ fn read_in_parallel<T: Node>(
   }
 
   if total > room { return none }
-  parallel.parts(edit unfilled, bounds, (k, edit part) => {
-    invariant unfilled[..bounds[k]] == children[..bounds[k]]
-
-    part.copy_from(readers[k].children[..part.size])
-  })
+  parallel.parts(
+    edit unfilled,
+    bounds,
+    (k, edit part) => part.copy_from(readers[k].children[..part.size]),
+  )
 
   spec own_starts = child_starts
   child_starts.parallel_chunks(
@@ -257,9 +252,6 @@ fn read_in_parallel<T: Node>(
     first = cut(at / share, share, parents.size)
     end = cut(at / share + 1, share, parents.size)
     prove first <= at < end and at / share < counts.size
-    prove own_starts[first..end][at - first]
-      == children_of_all(graph, parents[first..end][..at - first]).size
-    prove parents[first..end][..at - first] == parents[first..at]
     graphs.children_join(graph, parents, first, at)
   }
 
@@ -408,7 +400,6 @@ pub proof fn Shape.has_the_tree(self, graph: [[Int]], root: Int) {
   claim every index: Int { @has(index) == graphs.is_in_tree(graph, root, index) }
   claim graph.size <= no_rank
 
-  graphs.a_tree_walks_cleanly(graph, root, @indexes.size)
   pigeonhole_in_range(reached(graph, root, @indexes.size), index => index, 0, graph.size)
   prove every index: Int { @has(index) == graphs.is_in_tree(graph, root, index) } by {
     graphs.a_walk_lists_the_tree(graph, root, @indexes.size, index)

@@ -165,7 +165,6 @@ inline fn Reader.next(edit self) -> Int {
   }
 
   while @word == 0 {
-    invariant @marks == old @marks and @first == old @first
     invariant if (old self).is_sound() { @is_sound() and @passed() == passed }
 
     @next_word()

@@ -29,7 +29,6 @@ pub fn copy_links<T: Node, width>(nodes: [T], grain: Grain) -> List<Stub<width>>
   outside = u32(nodes.size)
   var copies = work.filled_by(nodes.size, grain, _ => Stub<width> { links: [empty; width] })
   for index, node in nodes {
-    invariant copies.size == nodes.size
     invariant every at in 0..index {
       children_in(copies[at], width, nodes.size)
         == children_in(nodes[at], nodes[at].link_count(), nodes.size)

@@ -67,6 +67,8 @@ fn plan_by_hand(edit homes: [u32], first: u32) -> Swaps {
     idle = 0
     for hand in 0..hands {
       invariant partners.size & (hands - 1) == hand & (hands - 1)
+
+      // Replaying the partners does to any list what has been done to the homes.
       invariant has_swapped(hands, partners, old homes, homes)
 
       proof hands_take_turns(hands, partners.size, hand)
@@ -88,7 +90,6 @@ fn plan_by_hand(edit homes: [u32], first: u32) -> Swaps {
   }
 
   for hand in 0..hands {
-    invariant partners.size & (hands - 1) == hand & (hands - 1)
     invariant has_swapped(hands, partners, old homes, homes)
 
     proof hands_take_turns(hands, partners.size, hand)

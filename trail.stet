@@ -65,6 +65,7 @@ inline fn Trail.count_fetches<C: Cache>(self, blocks: Blocks, moves: [u32]?, tak
       fetched += max(last - first - 1, 0) + Int(cache.fetch(last, position, stop.end))
     }
 
+    // Those are just the blocks that no node above this one has touched.
     prove if is_ready {
       fetched == blocks.added_by(index, above(@stops, moves, position, position))
     }

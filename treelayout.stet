@@ -139,11 +139,6 @@ pub fn rearrange<T: Node>(
       lookups,
       range_list(0, nodes.size).map(index => u32(index)),
     )
-    prove every route: graphs.Route {
-      if follow(graph, root, route.turns) is some(index) { 0 <= index < graph.size }
-    } by {
-      graphs.one_route_each(graph, root, route, route)
-    }
 
     return Report {
       root,

@@ -33,13 +33,7 @@ pub proof fn nth_is_found(words: [u64], at: Int) {
   require is_set(words, at)
   claim nth_set(words, set_below(words, at)) == at
 
-  unfold nth_set(words, set_below(words, at))
   prove range_list(0, 64 * words.size)[at] == at
-}
-
-proof fn one_bit_fewer(word: u64, bit: Int) {
-  require 0 <= bit < 63
-  claim (word >> bit).count_ones() == (word >> (bit + 1)).count_ones() + Int(has_bit(word, bit))
 }
 
 // The count up to the end of a word, from the count up to one of its bits.
@@ -49,10 +43,7 @@ pub proof fn count_to_word_end(words: [u64], at: Int, bit: Int) {
     == set_below(words, 64 * at + bit) + (words[at] >> bit).count_ones()
   decreases 64 - bit
 
-  if bit < 63 {
-    count_to_word_end(words, at, bit + 1)
-    one_bit_fewer(words[at], bit)
-  }
+  if bit < 63 { count_to_word_end(words, at, bit + 1) }
 }
 
 proof fn one_bit_more(word: u64, bit: Int) {
@@ -108,8 +99,6 @@ proof fn one_more_listed(positions: [u32], next: u32, end: Int) {
   if end > 0 { one_more_listed(positions, next, end - 1) }
 }
 
-proof fn none_listed(end: Int) { claim listed_below([], end) == 0 }
-
 proof fn repeats_go_uncounted(positions: [u32], end: Int) {
   require every position in positions { position < end }
   claim listed_below(positions, end) <= positions.size
@@ -121,9 +110,6 @@ proof fn repeats_go_uncounted(positions: [u32], end: Int) {
     earlier = positions[..positions.size - 1]
     repeats_go_uncounted(earlier, end)
     one_more_listed(earlier, last, end)
-    prove earlier + [last] == positions
-  } else {
-    none_listed(end)
   }
 }
 
@@ -132,10 +118,6 @@ pub proof fn count_shows_repeats(words: [u64], positions: [u32]) {
   require marks_just(words, positions), every position in positions { position < 64 * words.size }
   claim (set_below(words, 64 * words.size) == positions.size)
     == positions.all_distinct(position => position)
-
-  prove every end in 0..64 * words.size + 1 {
-    set_below(words, end) == listed_below(positions, end)
-  }
 
   repeats_go_uncounted(positions, 64 * words.size)
 }

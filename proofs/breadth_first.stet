@@ -59,8 +59,6 @@ pub proof fn one_route_each(graph: [[Int]], root: Int, route: Route, other: Rout
     0 <= index < graph.size
       and (follow(graph, root, other.turns) != index or other.turns == route.turns)
   }
-
-  unfold is_tree(graph, root)
 }
 
 proof fn ranks_differ(graph: [[Int]], root: Int, done: Int, rank: Int, other: Int) {
@@ -70,12 +68,6 @@ proof fn ranks_differ(graph: [[Int]], root: Int, done: Int, rank: Int, other: In
 
   each_rank_has_a_route(graph, root, done, rank)
   each_rank_has_a_route(graph, root, done, other)
-  one_route_each(
-    graph,
-    root,
-    Route { turns: turns_to(graph, root, done, rank) },
-    Route { turns: turns_to(graph, root, done, other) },
-  )
 }
 
 pub proof fn a_tree_walks_cleanly(graph: [[Int]], root: Int, done: Int) {
@@ -86,7 +78,6 @@ pub proof fn a_tree_walks_cleanly(graph: [[Int]], root: Int, done: Int) {
 
   if is_tree(graph, root) {
     listed = reached(graph, root, done)
-    ranks_differ(graph, root, done, 0, 0)
     prove every rank in 0..listed.size { 0 <= listed[rank] < graph.size } by {
       ranks_differ(graph, root, done, rank, rank)
     }
@@ -119,7 +110,6 @@ pub proof fn each_route_has_a_rank(graph: [[Int]], root: Int, size: Int, turns: 
   if turns.size > 0 {
     each_route_has_a_rank(graph, root, size, turns[..turns.size - 1])
     parent = rank_after(graph, root, turns[..turns.size - 1])
-    walk_only_adds(graph, root, parent, size)
     walk_only_adds(graph, root, parent + 1, size)
   }
 }
@@ -179,8 +169,6 @@ pub proof fn a_clean_walk_shows_a_tree(graph: [[Int]], root: Int, size: Int) {
     } by {
       routes_part(graph, root, size, route.turns, other.turns)
     }
-
-    unfold is_tree(graph, root)
   }
 }
 
@@ -188,21 +176,13 @@ pub proof fn a_walk_lists_the_tree(graph: [[Int]], root: Int, size: Int, index: 
   require start_of(graph, root, size) == size
   claim is_in_tree(graph, root, index) == reached(graph, root, size).has(index)
 
-  unfold is_in_tree(graph, root, index)
   if reached(graph, root, size).find(index) is some(rank) {
     each_rank_has_a_route(graph, root, size, rank)
-    route = Route { turns: turns_to(graph, root, size, rank) }
-    route_leads_into_tree(graph, root, route, index)
   } else {
     prove every route: Route { follow(graph, root, route.turns) != index } by {
       each_route_has_a_rank(graph, root, size, route.turns)
     }
   }
-}
-
-proof fn route_leads_into_tree(graph: [[Int]], root: Int, route: Route, index: Int) {
-  require follow(graph, root, route.turns) == index
-  claim is_in_tree(graph, root, index)
 }
 
 pub proof fn links_only_add<T: Node>(node: T, links: Int, later: Int, size: Int) {

@@ -61,10 +61,7 @@ proof fn ranks_pay_for_lookups(shape: Shape, prices: Prices, lookups: [Int]) {
 
   earlier = lookups[..max(lookups.size - 1, 0)]
   one_more_lookup(shape, prices, earlier, lookups.last() else 0, shape.size())
-  if lookups.last() is some(last) {
-    ranks_pay_for_lookups(shape, prices, earlier)
-    prove earlier + [last] == lookups
-  }
+  if lookups.last() is some(last) { ranks_pay_for_lookups(shape, prices, earlier) }
 }
 
 proof fn regions_pay_for_a_batch(
@@ -88,10 +85,6 @@ proof fn regions_pay_for_a_batch(
     }
 
   claim paid_on(shape, prices, trails) == charge(shape, prices, batch)
-
-  prove every end in 0..regions.size + 1 {
-    paid_on(shape, prices, trails[..end]) == price_of_all(shape, takings, regions[..end])
-  }
 
   prove every end in 0..shape.size() + 1 {
     takings.below(end) == charge_below(shape, prices, batch, end)
@@ -138,8 +131,6 @@ proof fn a_fare_is_a_count(shape: Shape, blocks: Blocks, moves: [u32]?, rank: In
       index < shape.array_size and index != shape.indexes[rank]
     }
 
-    prove every index in shape.path(shape.parent(rank)) { place_of(moves, index) != place }
-    prove places_to(shape, rank, moves) == earlier + [place]
     blocks.one_more_node(place, earlier)
   }
 }
@@ -163,13 +154,6 @@ proof fn a_stop_has_its_path(
     if position < stops[earlier].end { shape.path(parent).has(stops[earlier].index) }
   }
 
-  prove every index in shape.path(parent) {
-    shape.path(parent).has(index) and listed.has(place_of(moves, index))
-  }
-
-  prove every at, index in shape.path(parent) { places[at] == place_of(moves, index) }
-  prove every place in listed { places.has(place) }
-  prove every place in places { listed.has(place) }
   blocks.order_is_ignored(place_of(moves, stops[position].index), listed, places)
 }
 
@@ -218,8 +202,6 @@ pub proof fn Sample.counts_truly(
     } by {
       a_fare_is_a_count(shape, blocks, moves, shape.rank_of(end))
     }
-
-    prove @fetches(blocks, moves) == paid_on(shape, prices, @trails)
   }
 }
 
@@ -254,9 +236,4 @@ pub proof fn staying_put_changes_no_count(
   require every index, new_index in new_indexes { new_index == index }
   claim graphs.true_count(graph, root, blocks, lookups, new_indexes)
     == graphs.true_count(graph, root, blocks, lookups, none)
-
-  prove every end in lookups {
-    path = graphs.path_to(graph, root, end, graph.size)
-    graphs.moved(path, new_indexes) == path
-  }
 }

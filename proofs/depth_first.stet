@@ -69,14 +69,6 @@ spec fn paid_at(shape: Shape, prices: Prices, stops: [Stop]) -> Int {
   stops.sum(stop => stop.passes * prices.at(shape.rank_of(stop.index)))
 }
 
-proof fn sizes_only_add(drafts: [Draft], parent: Int, start: Int, end: Int) {
-  require 0 <= start <= end <= drafts.size
-  claim size_under(drafts[..start], parent) <= size_under(drafts[..end], parent)
-  decreases end - start
-
-  if start < end { sizes_only_add(drafts, parent, start, end - 1) }
-}
-
 proof fn children_come_first(drafts: [Draft], parent: Int, start: Int, end: Int) {
   require is_drafted_tree(drafts), 0 <= parent <= start <= end < drafts.size
   claim size_under(drafts[..start], parent) == size_under(drafts[..end], parent)
@@ -100,8 +92,6 @@ spec fn is_inside(drafts: [Draft], at: Int, upper: Int) -> Bool {
 proof fn a_child_is_inside(drafts: [Draft], at: Int) {
   require is_drafted_tree(drafts), 0 <= at < drafts.size - 1
   claim is_inside(drafts, at, drafts[at].link)
-
-  sizes_only_add(drafts, drafts[at].link, at + 1, drafts.size - 1)
 }
 
 proof fn positions_are_nested(drafts: [Draft], at: Int, later: Int) {
@@ -120,16 +110,9 @@ proof fn positions_are_nested(drafts: [Draft], at: Int, later: Int) {
   if parent > later {
     uncle = Int(drafts[later].link)
     a_child_is_inside(drafts, later)
-    prove not is_over(drafts, later, parent)
-    if uncle == parent {
-      sizes_only_add(drafts, parent, at + 1, later)
-    } else {
+    if uncle != parent {
       positions_are_nested(drafts, later, parent)
-      if is_over(drafts, parent, later) {
-        prove is_over(drafts, parent, uncle) and uncle < parent
-        positions_are_nested(drafts, at, uncle)
-        prove not is_over(drafts, uncle, parent)
-      }
+      if is_over(drafts, parent, later) { positions_are_nested(drafts, at, uncle) }
     }
   }
 }
@@ -161,9 +144,6 @@ proof fn every_position_is_filled(drafts: [Draft], stops: [Stop]) {
   }
 
   pigeonhole_in_range(range_list(0, drafts.size), at => position_of(drafts, at), 0, drafts.size)
-  prove every position in 0..stops.size { draft_at(drafts, position) >= 0 } by {
-    unfold draft_at(drafts, position)
-  }
 }
 
 proof fn ancestors_are_the_path(shape: Shape, drafts: [Draft], at: Int, index: u32) {
@@ -178,14 +158,6 @@ proof fn ancestors_are_the_path(shape: Shape, drafts: [Draft], at: Int, index: u
   if at < drafts.size - 1 {
     parent = Int(drafts[at].link)
     ancestors_are_the_path(shape, drafts, parent, index)
-    rank = shape.rank_of(drafts[parent].index)
-    prove shape.path(rank) == shape.path(shape.parent(rank)) + [drafts[parent].index]
-    prove shape.path(rank).has(index)
-      == (index == drafts[parent].index or shape.path(shape.parent(rank)).has(index))
-    prove is_over(drafts, parent, at)
-    prove every upper in at + 1..drafts.size {
-      is_over(drafts, upper, at) == is_over(drafts, upper, parent)
-    }
   }
 }
 
@@ -231,12 +203,6 @@ proof fn order_keeps_the_paths(shape: Shape, drafts: [Draft], stops: [Stop]) {
   claim follow_paths(shape, stops)
 
   every_position_is_filled(drafts, stops)
-  prove every position, stop in stops {
-    at = draft_at(drafts, position)
-    position < stop.end == end_of(drafts, at)
-      and stop.index == drafts[at].index
-      and shape.rank_of(stop.index) >= 0
-  }
 
   prove every position, stop in stops {
     every earlier in 0..position {

@@ -159,18 +159,10 @@ proof fn merge_goes_on(
     now_taken,
   )
 
-  prove every later in taken.size..stops.size { stops[later].link <= rank + 1 } by {
-    shape.parents_are_in_order(made[later].rank, made[taken.size].rank)
-  }
-
   prove every parent in 0..at + 1 {
     size_under(now_taken, parent)
       == size_under(taken, parent) + if parent == at { Int(child.size) } else { 0 }
   }
-
-  prove at < made.size or size_under(taken, at) == 0
-
-  cases at < made.size, now_taken == taken
 }
 
 proof fn tolls_are_owed(shape: Shape, prices: Prices, stops: [Draft], made: [Made], taken: Int) {
@@ -183,8 +175,6 @@ proof fn tolls_are_owed(shape: Shape, prices: Prices, stops: [Draft], made: [Mad
 
   claim owed(shape, prices, made, taken) == tolls(shape, prices, stops)
   decreases made.size
-
-  prove shape.fare(prices, 0) == prices.at(0)
 
   if made.size > 0 {
     tolls_are_owed(shape, prices, stops[..stops.size - 1], made[..made.size - 1], taken)
@@ -201,8 +191,6 @@ proof fn merge_is_complete(shape: Shape, stops: [Draft], made: [Made], taken: [D
     owed(shape, prices, made, taken.size) == tolls(shape, prices, stops)
   }
 
-  prove made[taken.size].rank == 0 and taken.size == stops.size - 1
-  prove every at, stop in stops { shape.rank_of(stop.index) == made[at].rank }
   prove every prices: Prices {
     owed(shape, prices, made, taken.size) == tolls(shape, prices, stops)
   } by {

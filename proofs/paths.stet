@@ -23,8 +23,6 @@ proof fn a_walk_is_in_level_order(graph: [[Int]], root: Int, child_starts: [u32]
 
   prove every rank, start in child_starts {
     every earlier in 0..rank { child_starts[earlier] <= start }
-  } by {
-    graphs.walk_only_adds(graph, root, earlier, rank)
   }
 }
 
@@ -90,10 +88,6 @@ proof fn Shape.has_children(self, graph: [[Int]], root: Int, rank: Int) {
   require @describes(graph, root), 0 <= rank < @indexes.size
   claim graph[@indexes[rank]] == @indexes[@child_starts[rank]..@child_starts[rank + 1]]
 
-  prove @child_starts[rank] == start_of(graph, root, rank)
-    and @child_starts[rank + 1] == start_of(graph, root, rank + 1)
-
-  graphs.walk_only_adds(graph, root, rank, @indexes.size)
   graphs.walk_only_adds(graph, root, rank + 1, @indexes.size)
 }
 
@@ -103,20 +97,13 @@ proof fn Shape.has_one_parent(self, graph: [[Int]], root: Int, rank: Int, index:
 
   graphs.a_walk_lists_the_tree(graph, root, @indexes.size, index)
   other = @rank_of(index)
-  if other >= 0 {
-    @has_children(graph, root, other)
-    if other == @parent(rank) {
-      prove graph[index][rank - @child_starts[other]] == @indexes[rank]
-    }
-  }
+  if other >= 0 { @has_children(graph, root, other) }
 }
 
 pub proof fn Shape.has_the_paths(self, graph: [[Int]], root: Int, rank: Int, steps: Int) {
   require @describes(graph, root), 0 <= rank < @indexes.size, rank <= steps
   claim @path(rank) == graphs.path_to(graph, root, @indexes[rank], steps)
   decreases rank
-
-  prove @indexes[0] == root
 
   if rank > 0 {
     @has_the_paths(graph, root, @parent(rank), steps - 1)
@@ -133,7 +120,4 @@ pub proof fn Shape.has_the_paths(self, graph: [[Int]], root: Int, rank: Int, ste
 proof fn top_bits_are_counted(mask: u64, first: Int) {
   require 0 <= first <= 64, every lane in 0..64 { has_bit(mask, lane) == (lane >= first) }
   claim mask.count_ones() == 64 - first
-
-  bits.count_to_word_end([mask], 0, 0)
-  prove every end in 0..65 { bits.set_below([mask], end) == max(end - first, 0) }
 }

@@ -13,17 +13,10 @@ internal spec fn Blocks.is_edge(self, block: Int, index: Int) -> Bool {
 
 proof fn Blocks.touches_a_run(self, block: Int, index: u32) {
   claim @is_touched(block, index) == (@first_block(index) <= block <= @last_block(index))
-
-  unfold @is_touched(block, index)
 }
 
 internal proof fn Blocks.run_is_in_range(self, index: u32) {
   claim 0 <= @first_block(index) <= @last_block(index) < 1 << 63
-}
-
-proof fn Blocks.runs_are_in_order(self, index: u32, later: u32) {
-  require index < later
-  claim @last_block(index) <= @first_block(later)
 }
 
 internal proof fn Blocks.aligned_nodes_touch_one(self, index: u32) {
@@ -34,21 +27,7 @@ internal proof fn Blocks.aligned_nodes_touch_one(self, index: u32) {
   prove @block_bytes == per_block * @node_bytes and @offset == before * @node_bytes
   first = @first_block(index)
   slot = before - @offset / @block_bytes * per_block + index - first * per_block
-  prove @start_of(index) - first * @block_bytes == slot * @node_bytes
   prove slot < per_block
-  prove (slot + 1) * @node_bytes <= @block_bytes
-}
-
-proof fn Blocks.only_edges_are_shared(self, block: Int, index: u32, other: u32) {
-  require index != other
-  claim (@is_touched(block, index) and @is_touched(block, other))
-    == (@is_edge(block, index) and @is_edge(block, other))
-
-  @touches_a_run(block, index)
-  @touches_a_run(block, other)
-  @run_is_in_range(index)
-  @run_is_in_range(other)
-  @runs_are_in_order(min(index, other), max(index, other))
 }
 
 internal spec fn Blocks.is_edge_of_any(self, block: Int, indexes: [u32]) -> Bool {
@@ -88,12 +67,7 @@ proof fn Blocks.adds_below(self, index: u32, earlier: [u32], end: Int) {
     prove every other in earlier {
       (@is_touched(end - 1, index) and @is_touched(end - 1, other))
         == (@is_edge(end - 1, index) and @is_edge(end - 1, other))
-    } by {
-      @only_edges_are_shared(end - 1, index, other)
     }
-
-    prove (earlier + [index]).any(other => @is_touched(end - 1, other))
-      == (@is_touched(end - 1, index) or earlier.any(other => @is_touched(end - 1, other)))
   }
 }
 
@@ -101,7 +75,6 @@ internal proof fn Blocks.one_more_node(self, index: u32, earlier: [u32]) {
   require not earlier.has(index)
   claim @touched_by(earlier + [index]) == @touched_by(earlier) + @added_by(index, earlier)
 
-  @run_is_in_range(index)
   @adds_below(index, earlier, 1 << 63)
 }
 

@@ -105,21 +105,50 @@ Nodes are swapped and never copied. On those large trees, a call's own tables pe
 a node. The report keeps about 8 of those, until you drop it.
 
 ## What's proved, and what's tested
-Proved, for calls that return:
+The proofs are about calls that return, for any type of node, on one core or several. They take it
+that your `link_count` and `link` return too. The main claims are on `rearrange` and `count_blocks`
+in treelayout.stet, and graphs.stet defines a tree and a true count.
+
+**Proved:**
+- Only a tree is rearranged: no way down from the root leaves the array, and no two reach the same
+  node. So there's no cycle and no shared child.
+- No tree is refused, unless its array has more than 2^32 - 1 nodes, a lookup ends outside it, or
+  there's a wrong number of visit counts.
 - A call that fails, or reports that it kept the old layout, leaves the array exactly as it was.
-- The reported `blocks_after` is never more than `blocks_before`.
+- The swaps take each node to its new index, unchanged, and `report.root` is the root's. `reorder`
+  and `reorder_in_parallel` do the same for your items.
+- Each link leads to the node that it led to before, and keeps its position. So children keep their
+  order, and every way down from the root ends at the same node. This needs a `set_link` that sets
+  that one link and changes nothing else (see below).
+- `blocks_before`, `blocks_after` and the result of `count_blocks` are the true counts, and
+  `blocks_after` is never more than `blocks_before`.
+- The layout that was worked out is taken, unless it touches more blocks than the old one. With no
+  lookups, it's always taken.
 
-Checked on every call that moves nodes: no two are sent to the same index.
+**Checked on every call that moves nodes:** that the new indexes are all different and inside the
+array, and that the planned swaps sort them. The proofs about moving rest on that check. Only a bug
+in the package could fail it. The call then panics before any node moves, but links may have been
+rewritten.
 
-Only tested:
-- Only a tree is rearranged. The check that runs is compared with a plain walk, and it's only that
-  walk which is proved to accept no cycle, no shared child and no link outside the array.
-- Every real tree is accepted, and a refusal names the right nodes.
-- The swaps take each node to the index chosen for it, unchanged.
-- Links are rewritten correctly, so every lookup gets the same answer and children keep their order.
-- The block counts are true, and each order is the one described. On small generated trees those are
-  compared with the plain versions in tests/plain.tests. On large ones, with real threads,
-  test/same_layouts.stet compares them with simple one-core algorithms.
-- Chains, stars and other extreme shapes work at a million nodes (test/large.stet).
+**Only tested:**
+- That the layout is the van Emde Boas or traffic order, that it's the same on any number of cores,
+  and that nodes outside the tree stay put. Small generated trees are compared with the plain
+  versions in tests/plain.tests. Large ones, on real threads, are compared with simple one-core
+  algorithms in test/same_layouts.stet.
+- That a call on a tree ends, and doesn't panic. About 300 guards remain. test/large.stet runs
+  chains, stars and other extreme shapes at a million nodes, and tests/limits.tests runs nodes and
+  blocks of up to 2^30 bytes. No test has an array near 2^32 - 1 nodes that's accepted.
+- That a refusal names the right fault and nodes. test/large_faults.stet tries that on large arrays,
+  and test/too_many_nodes.stet on one that's too long.
 
-All of this relies on your `Node` functions reading and writing the links faithfully.
+### Proving it for your own nodes
+Your program needs no proofs to use the package, which then trusts your `set_link`. To have that
+proved too, add two lines to your node's trait, as demo/search_tree.stet does:
+
+    spec fn is_proved_to_hold(index: Int) -> Bool { index != no_child }
+    spec fn proved_contents(self) -> [Int] { [@key] }
+
+The first says which indexes a link can hold, and the second lists what else is in a node. `stet
+prove` then refuses a `set_link` that sets the wrong link or changes those contents, and your own
+claims can rely on those of `rearrange`. test/importers.sh has an example. Without the two lines,
+`stet prove` notes that the claims about links say nothing of your type.

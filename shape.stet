@@ -81,6 +81,9 @@ fn read_tree<T: Node>(nodes: [T], root: Int, grain: Grain) -> Shape? {
       and are_below(indexes[..found], nodes.size)
     invariant every rank in 0..done { child_starts[rank] == start_of(graph, root, rank) }
 
+    // No node is read twice, so a refusal takes no longer than a pass over the array's links.
+    invariant indexes[..found].all_distinct(index => index)
+
     end = min(found, done + share * readers.size)
     proof {
       graphs.walk_in_rounds(graph, root, done, end)

@@ -53,17 +53,33 @@ pub inline fn IndexSet.add(edit self, index: u32) {
   @words[index / 64] |= u64(1) << (index % 64)
 }
 
+// Adds a list's indexes from `start` on, to a set of those before it. Stops and returns false if
+// one is already there.
+pub simd fn IndexSet.add_new(edit self, indexes: [u32], start: Size) -> Bool {
+  require start <= indexes.size
+  spec is_ready =
+    marks_just(old @words, indexes[..start]) and indexes[..start].all_distinct(index => index)
+  claim @words.size == old @words.size
+  claim if is_ready { result == indexes.all_distinct(index => index) }
+  claim if is_ready and result { marks_just(@words, indexes) }
+
+  for at in start..indexes.size {
+    invariant @words.size == old @words.size
+    invariant if is_ready {
+      marks_just(@words, indexes[..at]) and indexes[..at].all_distinct(index => index)
+    }
+
+    if @has(indexes[at]) { return false }
+    @add(indexes[at])
+  }
+
+  true
+}
+
 pub inline fn IndexSet.has(self, index: u32) -> Bool {
   claim result == is_set(@words, index)
 
   (@words[index / 64] >> (index % 64)) & 1 == 1
-}
-
-pub simd fn IndexSet.count(self) -> Int {
-  claim result == set_below(@words, 64 * @words.size)
-
-  proof bits.ones_add_up(@words, @words.size)
-  @words.sum(word => word.count_ones())
 }
 
 // The lowest index in the set from `start` on.

@@ -58,8 +58,8 @@ fn read_quickly<T: Node>(nodes: [T], root: Int, grain: Grain) -> Shape? {
   read_tree(nodes, root, grain)
 }
 
-// Follows every link without asking whether its node has been seen, so that cores share no marks.
-// It's a tree if that comes to an end and no index came up twice.
+// Reads the nodes in rounds. It's a tree if no index comes up twice, which is checked between
+// rounds so that cores share no marks.
 fn read_tree<T: Node>(nodes: [T], root: Int, grain: Grain) -> Shape? {
   claim (result is not none) == is_tree(graph_of(nodes), root)
   claim if result is some(shape) { shape.describes(graph_of(nodes), root) }
@@ -68,7 +68,9 @@ fn read_tree<T: Node>(nodes: [T], root: Int, grain: Grain) -> Shape? {
   if nodes.size > no_rank or not 0 <= root < nodes.size { return none }
 
   var indexes = work.zeros(nodes.size, grain), child_starts = work.zeros(nodes.size + 1, grain)
+  var slots = IndexSet.new(nodes.size)
   indexes[0] = u32(root)
+  slots.add(u32(root))
 
   share = grain.ceil_div(readers_in_round)
   var readers = List.filled(
@@ -83,6 +85,7 @@ fn read_tree<T: Node>(nodes: [T], root: Int, grain: Grain) -> Shape? {
 
     // No node is read twice, so a refusal takes no longer than a pass over the array's links.
     invariant indexes[..found].all_distinct(index => index)
+    invariant slots.words.size == nodes.size / 64 + 1 and marks_just(slots.words, indexes[..found])
 
     end = min(found, done + share * readers.size)
     proof {
@@ -102,7 +105,7 @@ fn read_tree<T: Node>(nodes: [T], root: Int, grain: Grain) -> Shape? {
       fit(children_of_all(graph, parents), nodes.size - found, nodes.size)
     }
 
-    found += try read_round(
+    count = try read_round(
       edit readers,
       share,
       nodes,
@@ -110,21 +113,20 @@ fn read_tree<T: Node>(nodes: [T], root: Int, grain: Grain) -> Shape? {
       edit child_starts[done..end],
       edit indexes[found..],
     )
+    if not slots.add_new(indexes[..found + count], found) { return none }
+    found += count
     done = end
   }
 
   indexes.truncate(found)
   child_starts.truncate(found + 1)
   child_starts[found] = u32(found)
-  slots = IndexSet.of(indexes, nodes.size, grain)
   proof {
-    bits.count_shows_repeats(slots.words, indexes)
     graphs.a_clean_walk_shows_a_tree(graph, root, found)
     graphs.walk_only_adds(graph, root, found, nodes.size)
     a_walk_is_in_level_order(graph, root, child_starts, found)
   }
 
-  if slots.count() != found { return none }
   Shape { array_size: nodes.size, indexes, slots, child_starts }
 }
 

@@ -64,60 +64,9 @@ pub proof fn count_within_word(words: [u64], at: Int, bit: Int) {
   }
 }
 
-pub proof fn ones_add_up(words: [u64], end: Int) {
-  require 0 <= end <= words.size
-  claim words[..end].sum(word => word.count_ones()) == set_below(words, 64 * end)
-  decreases end
-
-  if end > 0 {
-    ones_add_up(words, end - 1)
-    count_to_word_end(words, end - 1, 0)
-  }
-}
-
 // Just the bits at these positions are set.
 pub spec fn marks_just(words: [u64], positions: [u32]) -> Bool {
   every at in 0..64 * words.size {
     is_set(words, at) == positions.any(position => position == at)
   }
-}
-
-// How many different numbers below `end` are in a list.
-spec fn listed_below(positions: [u32], end: Int) -> Int {
-  if end <= 0 {
-    0
-  } else {
-    listed_below(positions, end - 1) + Int(positions.any(position => position == end - 1))
-  }
-}
-
-proof fn one_more_listed(positions: [u32], next: u32, end: Int) {
-  claim listed_below(positions + [next], end)
-    == listed_below(positions, end) + Int(next < end and not positions.has(next))
-  decreases max(end, 0)
-
-  if end > 0 { one_more_listed(positions, next, end - 1) }
-}
-
-proof fn repeats_go_uncounted(positions: [u32], end: Int) {
-  require every position in positions { position < end }
-  claim listed_below(positions, end) <= positions.size
-  claim (listed_below(positions, end) == positions.size)
-    == positions.all_distinct(position => position)
-  decreases positions.size
-
-  if positions.last() is some(last) {
-    earlier = positions[..positions.size - 1]
-    repeats_go_uncounted(earlier, end)
-    one_more_listed(earlier, last, end)
-  }
-}
-
-// A list has no repeats just if it sets as many bits as it has items.
-pub proof fn count_shows_repeats(words: [u64], positions: [u32]) {
-  require marks_just(words, positions), every position in positions { position < 64 * words.size }
-  claim (set_below(words, 64 * words.size) == positions.size)
-    == positions.all_distinct(position => position)
-
-  repeats_go_uncounted(positions, 64 * words.size)
 }

@@ -109,6 +109,9 @@ fn repair_batch<T: Node>(edit nodes: [T], batch: [u32], new_indexes: [u32]) {
 }
 
 inline fn repair_link<T: Node>(edit node: T, position: Size, new_indexes: [u32]) {
+  // This holds whatever `set_link` does.
+  claim node.link(position) == redirected((old node).link(position), new_indexes)
+
   claim not can_hold<T>(new_indexes)
     or position >= (old node).link_count()
     or (are_alike(old node, node) and every other in 0..node.link_count() {

@@ -127,7 +127,12 @@ inline fn repair_link<T: Node>(edit node: T, position: Size, new_indexes: [u32])
 
   // A node outside the tree may hold junk. That led nowhere before, and still does.
   new_child = new_indexes.get(child) else return
-  if new_child != child { node.set_link(position, new_child) }
+  if new_child == child { return }
+
+  node.set_link(position, new_child)
+  if node.link(position) != Int(new_child) {
+    panic("a link can hold the index of any node of the tree, even the root's")
+  }
 }
 
 // The claims above are written in terms of these definitions.

@@ -1,4 +1,5 @@
 // Two ways to remember which blocks have been fetched along a trail, and until which position.
+import splitmix
 
 pub trait Cache {
   // Returns whether a block has to be fetched at this position. It's then held until `end`.
@@ -102,7 +103,7 @@ pub HashTable is Cache {
 }
 
 inline fn home_of(block: Int, size: Size) -> Int {
-  Int((u64.wrap(block) *% 0x9e37_79b9_7f4a_7c15).mul_high(u64(size)))
+  Int(splitmix.mix(u64.wrap(block)).mul_high(u64(size)))
 }
 
 // Finds a block's entry or a vacant one. They lapse newest first, so no search has to go further.

@@ -1,8 +1,6 @@
 // A set of array indexes, with a bit for each. It's small enough to stay in a core's cache when a
 // table of numbers wouldn't.
-import parallel
 import ./proofs/bits { is_set, marks_just, set_below }
-import ./work { Grain, Parts }
 
 pub type IndexSet { pub readonly words: List<u64> }
 
@@ -13,35 +11,12 @@ pub fn IndexSet.new(limit: Size) -> IndexSet {
   IndexSet { words: List.filled(limit / 64 + 1, u64(0)) }
 }
 
-pub fn IndexSet.of(indexes: [u32], limit: Size, grain: Grain) -> IndexSet {
+pub fn IndexSet.of(indexes: [u32], limit: Size) -> IndexSet {
   claim result.words.size == limit / 64 + 1 and marks_just(result.words, indexes)
 
-  of_parts(indexes, limit, work.part_count(indexes.size, grain))
-}
-
-fn of_parts(indexes: [u32], limit: Size, parts: Parts) -> IndexSet {
-  claim result.words.size == limit / 64 + 1 and marks_just(result.words, indexes)
-  decreases parts
-
-  if parts <= 1 {
-    var set = IndexSet.new(limit)
-    for index in indexes { set.add(index) }
-    return set
-  }
-
-  half = indexes.size / 2
-  var sets = parallel.both_complete(
-    () => of_parts(indexes[..half], limit, parts / 2),
-    () => of_parts(indexes[half..], limit, parts / 2),
-  )
-
-  spec early = sets.0.words
-  for at, word in sets.1.words { sets.0.words[at] |= word }
-  prove every at in 0..64 * early.size {
-    is_set(sets.0.words, at) == (is_set(early, at) or is_set(sets.1.words, at))
-  }
-
-  take sets.0
+  var set = IndexSet.new(limit)
+  for index in indexes { set.add(index) }
+  set
 }
 
 pub inline fn IndexSet.add(edit self, index: u32) {

@@ -52,7 +52,7 @@ pub fn Weights.of(shape: Shape, visits: [u64], grain: Grain) -> Weights {
   }
 
   heavy.weights.reverse()
-  heavy_ranks = IndexSet.of(heavy.ranks, Int(heavy.ranks.first() else 0) + 1, grain)
+  heavy_ranks = IndexSet.of(heavy.ranks, Int(heavy.ranks.first() else 0) + 1)
   Weights { short, numbering: heavy_ranks.numbering(), heavy_ranks, heavy: take heavy.weights }
 }
 

@@ -4,7 +4,12 @@
 - **What about nodes that the root doesn't reach,** such as free slots, a nil node or a second tree?
   They stay where they are, and the tree is rearranged within the slots that it already has. Their
   links into the tree are repaired, and their other links are left alone. They aren't part of the
-  tree, so a cycle or a shared child among them isn't refused.
+  tree, so a cycle or a shared child among them isn't refused. This makes each call go through the
+  whole array, so rearranging every tree of a forest in one array takes quadratic time. A call that
+  took all the roots at once wouldn't.
+- **What if a link can't hold its child's new index?** That can happen if the root is where no link
+  could lead. It's taken to be the caller's bug, and panics, with some links already rewritten. To
+  refuse it beforehand, `Node` would have to say at run time which indexes a link can hold.
 - **What is a sample lookup?** The index of the node where it ends. It reads the whole of each node
   from the root to there. It starts with an empty cache, and pays for each block once.
 
@@ -12,7 +17,8 @@
 1. Every lookup reaches the same answer after rearranging: no node is lost, repeated or altered, and
    each link leads to the node that it led to before.
 2. Children keep their order.
-3. A cycle, a shared child or any other bad input is refused before anything moves.
+3. A cycle, a shared child or any other bad input is refused before anything moves. Finding it takes
+   at most a few passes over the array's links.
 4. Every real tree is accepted, however deep, wide or lopsided it is.
 5. My sample lookups never touch more blocks than they did: if they would, the old layout stays.
 6. The block counts that I'm given are the true ones, for the array as it was and as it now is.
@@ -29,7 +35,8 @@
   subtrees, the larger comes first, and then the one that's higher up or further left. Counts are
   compared as floats, so above 2^53 close ones may tie.
 - Traffic packing is greedy, and adds no padding, so it may not be the best layout possible.
-  Subtrees that are smaller than a block go last and share blocks, and the quietest may be split.
+  Subtrees that are smaller than a block go last and share blocks, and the quietest may be split. So
+  may a busy one, if free slots leave its block with too little room.
 - If a tree has several faults, the refusal names the first that a breadth-first walk meets.
 - `link_count` and `link` may be called on any node in the array, even one outside the tree, and
   more than once.

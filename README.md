@@ -64,10 +64,14 @@ stay where they are, so an array may have free slots or other trees.
 Each link has to hold its own index. A node that only stores its first child, and finds the others
 next to it, can't be rearranged. An array may have up to 2^32 - 1 nodes.
 
+A child may move to any of the tree's indexes, **even the root's,** so a link has to be able to hold
+them all. With 16-bit links in which 65,535 means none, the root can't be at 65,535. If a link
+doesn't hold the index that it's given, the call panics, with some links already rewritten.
+
 A large tree's layout is worked out on several cores, and the answers are the same on any number.
 Your own nodes and items stay on your thread, unless you set `is_thread_safe` or call
 `reorder_in_parallel`. The compiler refuses those two for a type that can't cross threads, such as
-one that holds an open file.
+one that holds an open file. Inside a server's request or `tasks.isolated`, Stet only uses one core.
 
 ## The demo, and speed
 demo/ lays out a search tree in both orders, and is a good place to start from. Build it with
@@ -88,7 +92,8 @@ runs a million lookups that favor some keys. On an AMD EPYC:
 | By traffic, into pages | 600 ns | 18.5 | 2.7 |
 
 bench/load.stet times the package itself. These are milliseconds on four cores, to rearrange the
-nodes and then reorder an 8-byte value for each. Runs differ by a tenth or more.
+nodes and then reorder an 8-byte value for each. Runs differ by a tenth or more. The times leave out
+the one-core check for repeated nodes, which adds about 1.5 ms for each million in a large tree.
 
 | Tree | van Emde Boas | Into lines | Into pages |
 |-|-:|-:|-:|
@@ -99,10 +104,13 @@ nodes and then reorder an 8-byte value for each. Runs differ by a tenth or more.
 | 2,000 decision trees of 2,000 nodes, one after another | 80 | 125 | 120 |
 
 With only one core, the large trees take about two and a half times as long. A tiny tree takes about
-a microsecond, and a long chain gains nothing from more cores.
+a microsecond, and a long chain gains nothing from more cores. Each call goes through the whole
+array, however small its tree is, at about 3 ms for each million nodes. So give each tree of a large
+forest its own array.
 
 Nodes are swapped and never copied. On those large trees, a call's own tables peak at 15 to 25 bytes
-a node. The report keeps about 8 of those, until you drop it.
+a node. The report keeps about 8 of those, until you drop it. A long chain with a lookup at its end
+can take over 100 bytes a node.
 
 ## What's proved, and what's tested
 The proofs are about calls that return, for any type of node, on one core or several. They take it
@@ -119,16 +127,18 @@ in treelayout.stet, and graphs.stet defines a tree and a true count.
   and `reorder_in_parallel` do the same for your items.
 - Each link leads to the node that it led to before, and keeps its position. So children keep their
   order, and every way down from the root ends at the same node. This needs a `set_link` that sets
-  that one link and changes nothing else (see below).
+  that one link and changes nothing else, for each new index that it's given (see below).
 - `blocks_before`, `blocks_after` and the result of `count_blocks` are the true counts, and
   `blocks_after` is never more than `blocks_before`.
 - The layout that was worked out is taken, unless it touches more blocks than the old one. With no
   lookups, it's always taken.
 
-**Checked on every call that moves nodes:** that the new indexes are all different and inside the
-array, and that the planned swaps sort them. The proofs about moving rest on that check. Only a bug
-in the package could fail it. The call then panics before any node moves, but links may have been
-rewritten.
+**Checked on every call that moves nodes:**
+- That the new indexes are all different and inside the array, and that the planned swaps sort them.
+  The proofs about moving rest on that check. Only a bug in the package could fail it.
+- That each link holds its new index, just after it's set.
+
+If either fails, the call panics before any node moves, but links may have been rewritten.
 
 **Only tested:**
 - That the layout is the van Emde Boas or traffic order, that it's the same on any number of cores,
@@ -138,6 +148,7 @@ rewritten.
 - That a call on a tree ends, and doesn't panic. About 300 guards remain. test/large.stet runs
   chains, stars and other extreme shapes at a million nodes, and tests/limits.tests runs nodes and
   blocks of up to 2^30 bytes. No test has an array near 2^32 - 1 nodes that's accepted.
+- How long a call takes. tests/costs.tests has inputs that could make it quadratic.
 - That a refusal names the right fault and nodes. test/large_faults.stet tries that on large arrays,
   and test/too_many_nodes.stet on one that's too long.
 
@@ -150,5 +161,6 @@ proved too, add two lines to your node's trait, as demo/search_tree.stet does:
 
 The first says which indexes a link can hold, and the second lists what else is in a node. `stet
 prove` then refuses a `set_link` that sets the wrong link or changes those contents, and your own
-claims can rely on those of `rearrange`. test/importers.sh has an example. Without the two lines,
-`stet prove` notes that the claims about links say nothing of your type.
+claims can rely on those of `rearrange`. test/importers.sh has an example. The claims about links
+and contents say nothing of a call that moves a node to an index that the first line leaves out.
+Without the two lines, they say nothing of your type at all, as `stet prove` notes.

@@ -39,7 +39,6 @@ pub simd fn IndexSet.add_new(edit self, indexes: [u32], start: Size) -> Bool {
   claim if is_ready and result { marks_just(@words, indexes) }
 
   for at in start..indexes.size {
-    invariant @words.size == old @words.size
     invariant if is_ready {
       marks_just(@words, indexes[..at]) and indexes[..at].all_distinct(index => index)
     }

@@ -1,35 +1,51 @@
 # Notes
 
 ## Open questions about the spec
-- **What about nodes that the root doesn't reach,** such as free slots, a nil node or a second tree?
-  They stay where they are, and the tree is rearranged within the slots that it already has. Their
-  links into the tree are repaired, and their other links are left alone. They aren't part of the
-  tree, so a cycle or a shared child among them isn't refused. This makes each call go through the
-  whole array, so rearranging every tree of a forest in one array takes quadratic time. A call that
-  took all the roots at once wouldn't.
-- **What if a link can't hold its child's new index?** That can happen if the root is where no link
-  could lead. It's taken to be the caller's bug, and panics, with some links already rewritten. To
-  refuse it beforehand, `Node` would have to say at run time which indexes a link can hold.
-- **What is a sample lookup?** The index of the node where it ends. It reads the whole of each node
-  from the root to there. It starts with an empty cache, and pays for each block once.
+There are none.
 
 ## Rules that must always hold
 1. Every lookup reaches the same answer after rearranging: no node is lost, repeated or altered, and
-   each link leads to the node that it led to before.
+   each link leads to the node that it led to before. In a forest, no node ever changes trees.
 2. Children keep their order.
-3. A cycle, a shared child or any other bad input is refused before anything moves. Finding it takes
-   at most a few passes over the array's links.
-4. Every real tree is accepted, however deep, wide or lopsided it is.
-5. My sample lookups never touch more blocks than they did: if they would, the old layout stays.
-6. The block counts that I'm given are the true ones, for the array as it was and as it now is.
+3. A cycle, a shared child, a forest in which any node can be reached twice, or any other bad input
+   is refused before anything moves. Finding it takes at most a few passes over the array's links.
+4. Every real tree or forest is accepted, however deep, wide or lopsided it is.
+5. My sample lookups never touch more blocks in all than they did: if they would, the old layout
+   stays.
+6. The block counts that I'm given are the true ones, for each tree and in total, for the array as
+   it was and as it now is.
 7. No answer depends on the number of cores, or on how the work is shared among them.
 8. A program that imports the package can be released without proving anything about its nodes,
    unless it asks to. So the package has no `proved require`, and no claim below a record type.
+9. Accepting or refusing a forest takes about as long as for one tree of as many nodes, however many
+   trees it has.
+
+## Forests
+- The listed trees' slots are pooled. The first listed tree gets the lowest, the second the next
+  lowest, and so on. Each is ordered as a single tree in those slots would be.
+- A tree that gets just the slots that it had keeps its old layout if its own lookups would touch
+  more blocks. If the total would then still rise, nothing changes, and every tree counts as kept.
+  So a tree that changes slots may be left worse off.
+- A root that's listed twice, or a link to another listed tree's root, is `NotAForest`. A node that
+  two trees share is a shared child, and a link to a tree's own root is a cycle. `NotATree` gets no
+  new case, since a caller's `match` on it has to keep building.
+- Of several faults, the first of these is named: a wrong number of visit counts, too long an array,
+  the roots as listed, the trees as listed (each breadth first), and the lookups. A repeated root
+  is at fault where it's listed for the second time.
+- An empty list of roots is accepted, and moves nothing. Any lookup is then refused, and so are a
+  wrong number of visit counts and too long an array.
 
 ## Other rules
+- Nodes that no root reaches, such as free slots, a nil node or an unlisted tree, stay where they
+  are. Their links into the trees are repaired, and their other links are left alone. A cycle or a
+  shared child among them isn't refused. So each call goes through the whole array.
+- A link that can't hold its child's new index is the caller's bug, and panics, with some links
+  already rewritten. That index may be the one that the root had, or in a forest any listed root.
+- A sample lookup is the index of the node where it ends. It reads the whole of each node from its
+  tree's root to there. It starts with an empty cache, and pays for each block once.
 - If the two layouts touch equally many blocks, the new one is taken.
-- In a new layout, the root has the lowest of the tree's indexes. So where the root is at 0, a link
-  of 0 can mean "no child".
+- In a new layout, the root has the lowest of the tree's indexes. So where a root is at 0, a link of
+  0 can mean "no child".
 - Van Emde Boas order cuts each piece at half its own height, and the top gets the smaller half.
 - By traffic, a node counts as at least as busy as its children together. Of two equally busy
   subtrees, the larger comes first, and then the one that's higher up or further left. Counts are

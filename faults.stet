@@ -74,7 +74,10 @@ pub fn walk<T: Node>(nodes: [T], root: Int) -> Walk fails NotATree {
 
   // Every tree is accepted, and is listed in breadth-first order.
   claim succeeds == is_tree(graph_of(nodes), root)
-  claim if succeeds { result.indexes == reached(graph_of(nodes), root, nodes.size) }
+  claim if succeeds {
+    result.indexes == reached(graph_of(nodes), [root], nodes.size)
+  }
+
   claim never panics
   claim terminates
 
@@ -94,7 +97,7 @@ pub fn walk<T: Node>(nodes: [T], root: Int) -> Walk fails NotATree {
 
     // The links that have been read so far form a tree.
     invariant links_form_tree(nodes, indexes, ranks, rank, 0)
-    invariant indexes == reached(graph, root, rank) and only_listed_have_ranks(indexes, ranks)
+    invariant indexes == reached(graph, [root], rank) and only_listed_have_ranks(indexes, ranks)
     invariant child_starts.size == rank
       and are_starts(child_starts, indexes.size)
       and (rank > 0 or indexes.size == 1)
@@ -104,16 +107,16 @@ pub fn walk<T: Node>(nodes: [T], root: Int) -> Walk fails NotATree {
     child_starts.push(u32(indexes.size))
 
     node = nodes[parent]
-    proof graphs.a_tree_walks_cleanly(graph, root, rank + 1)
+    proof graphs.a_forest_walks_cleanly(graph, [root], rank + 1)
     for position in 0..node.link_count() {
       invariant ranks_match(indexes, ranks)
       invariant links_form_tree(nodes, indexes, ranks, rank, position)
-      invariant indexes == reached(graph, root, rank) + children_in(node, position, nodes.size)
+      invariant indexes == reached(graph, [root], rank) + children_in(node, position, nodes.size)
       invariant only_listed_have_ranks(indexes, ranks) and are_starts(child_starts, indexes.size)
 
       child = node.link(position) else continue
       proof graphs.links_only_add(node, position + 1, node.link_count(), nodes.size)
-      prove reached(graph, root, rank + 1)[indexes.size]
+      prove reached(graph, [root], rank + 1)[indexes.size]
         == if 0 <= child < nodes.size { child } else { nodes.size }
       if not 0 <= child < nodes.size { fail :link_out_of_range(parent, child) }
       if ranks[child] != no_rank { fail second_link(indexes, child_starts, rank, ranks[child]) }
@@ -123,8 +126,8 @@ pub fn walk<T: Node>(nodes: [T], root: Int) -> Walk fails NotATree {
     }
   }
 
-  proof graphs.a_clean_walk_shows_a_tree(graph, root, indexes.size)
-  proof graphs.walk_only_adds(graph, root, indexes.size, nodes.size)
+  proof graphs.a_clean_walk_shows_a_forest(graph, [root], indexes.size)
+  proof graphs.walk_only_adds(graph, [root], indexes.size, nodes.size)
   Walk { indexes, ranks }
 }
 

@@ -1,4 +1,4 @@
-// Says what a tree is, in terms that only claims and proofs use.
+// Says what a tree and a forest are, in terms that only claims and proofs use.
 part proofs/breadth_first
 
 import ./blocks { Blocks }
@@ -51,6 +51,25 @@ pub spec fn is_tree(graph: [[Int]], root: Int) -> Bool {
   }
 }
 
+pub spec fn is_in_forest(graph: [[Int]], roots: [Int], index: Int) -> Bool {
+  roots.any(root => is_in_tree(graph, root, index))
+}
+
+// Each root has a tree, and no node is in two of them. So no node can be reached twice.
+pub spec fn is_forest(graph: [[Int]], roots: [Int]) -> Bool {
+  opaque
+
+  claim if roots.size == 1 { result == is_tree(graph, roots[0]) }
+
+  graph.size <= no_rank and every tree, root in roots {
+    is_tree(graph, root) and every earlier in 0..tree {
+      every index: Int {
+        not (is_in_tree(graph, root, index) and is_in_tree(graph, roots[earlier], index))
+      }
+    }
+  }
+}
+
 pub spec fn is_parent(graph: [[Int]], root: Int, index: Int, child: Int) -> Bool {
   is_in_tree(graph, root, index) and children_at(graph, index).has(child)
 }
@@ -83,11 +102,11 @@ pub spec fn moved(indexes: [Int], moves: [u32]?) -> [Int] {
 }
 
 // The indexes that a breadth-first walk has listed, once it has read the first `done` of them.
-pub spec fn reached(graph: [[Int]], root: Int, done: Int) -> [Int] {
-  claim result.size > 0 and result[0] == root
+pub spec fn reached(graph: [[Int]], roots: [Int], done: Int) -> [Int] {
+  claim roots.is_prefix_of(result)
 
-  if done <= 0 { return [root] }
-  earlier = reached(graph, root, done - 1)
+  if done <= 0 { return roots }
+  earlier = reached(graph, roots, done - 1)
   parent = earlier.get(done - 1) else return earlier
   earlier + children_at(graph, parent)
 }

@@ -1,17 +1,19 @@
-// Checks that an array holds a tree, and records its shape in a form that's quick to walk.
+// Checks that an array holds a tree or a forest, and records its shape in a form that's quick to
+// walk.
 part proofs/paths
 
 import masks
 import parallel
 import ./index_set { IndexSet }
 import ./faults { Node, NotATree, no_rank }
-import ./graphs { children_in, children_of_all, graph_of, is_tree, reached, start_of }
+import ./graphs { children_in, children_of_all, graph_of, is_forest, is_tree, reached, start_of }
 import ./proofs/bits { marks_just }
 import ./stubs { copy_links }
 import ./work { Grain, prefetch_distance, usual_grain }
 
-// A node's rank is its place in breadth-first order. So the root has rank 0, a child comes after
-// its parent, and the children of any run of ranks are themselves a run of ranks.
+// A node's rank is its place in a breadth-first walk of all the trees at once. So the roots come
+// first, as they were listed, a child comes after its parent, and the children of any run of ranks
+// are themselves a run of ranks. A tree is known by its root's rank.
 pub type Shape {
   pub readonly array_size: Size,
   // The array index of each rank.
@@ -22,7 +24,7 @@ pub type Shape {
   // children of the ranks a..b are the ranks child_starts[a]..child_starts[b].
   pub readonly child_starts: List<u32>,
 }
-  where 0 < indexes.size <= array_size <= no_rank,
+  where indexes.size <= array_size <= no_rank,
     child_starts.size == indexes.size + 1,
     slots.words.size == array_size / 64 + 1
 
@@ -30,58 +32,63 @@ pub fn Shape.of<T: Node>(nodes: [T], root: Int, grain: Grain = usual_grain) -> S
     fails NotATree {
   // Trees are accepted, and nothing else is. The plain walk agrees.
   claim succeeds == is_tree(graph_of(nodes), root)
-  claim if succeeds { result.describes(graph_of(nodes), root) }
+  claim if succeeds { result.describes(graph_of(nodes), [root]) }
   claim succeeds == (faults.walk(nodes, root) succeeds)
   claim if succeeds { result.indexes == faults.walk(nodes, root).indexes }
 
-  if read_quickly(nodes, root, grain) is some(shape) { return shape }
+  if read_quickly(nodes, [root], grain) is some(shape) { return shape }
   _ = faults.walk(nodes, root)
   panic("the plain walk finds a fault too")
 }
 
 // If only this thread may see the nodes, it's quicker for it to copy out their links in order, and
 // for all the cores to follow those.
-fn read_quickly<T: Node>(nodes: [T], root: Int, grain: Grain) -> Shape? {
-  claim (result is not none) == is_tree(graph_of(nodes), root)
-  claim if result is some(shape) { shape.describes(graph_of(nodes), root) }
+fn read_quickly<T: Node>(nodes: [T], roots: [Int], grain: Grain) -> Shape? {
+  claim (result is not none) == is_forest(graph_of(nodes), roots)
+  claim if result is some(shape) { shape.describes(graph_of(nodes), roots) }
 
-  if not T.is_thread_safe and nodes.size > 8 * grain and nodes.get(root) is some(top) {
+  if not T.is_thread_safe
+      and nodes.size > 8 * grain
+      and roots.first() is some(root)
+      and nodes.get(root) is some(top) {
     if top.link_count() <= 2 and copy_links<T, 2>(nodes, grain) is some(copies) {
-      return read_tree(copies, root, grain)
+      return read_forest(copies, roots, grain)
     }
 
     if top.link_count() <= 4 and copy_links<T, 4>(nodes, grain) is some(copies) {
-      return read_tree(copies, root, grain)
+      return read_forest(copies, roots, grain)
     }
   }
 
-  read_tree(nodes, root, grain)
+  read_forest(nodes, roots, grain)
 }
 
-// Reads the nodes in rounds. It's a tree if no index comes up twice, which is checked between
+// Reads the nodes in rounds. It's a forest if no index comes up twice, which is checked between
 // rounds so that cores share no marks.
-fn read_tree<T: Node>(nodes: [T], root: Int, grain: Grain) -> Shape? {
-  claim (result is not none) == is_tree(graph_of(nodes), root)
-  claim if result is some(shape) { shape.describes(graph_of(nodes), root) }
+fn read_forest<T: Node>(nodes: [T], roots: [Int], grain: Grain) -> Shape? {
+  claim (result is not none) == is_forest(graph_of(nodes), roots)
+  claim if result is some(shape) { shape.describes(graph_of(nodes), roots) }
 
   spec graph = graph_of(nodes)
-  if nodes.size > no_rank or not 0 <= root < nodes.size { return none }
+  proof graphs.a_forest_walks_cleanly(graph, roots, 0)
+  if not roots.size <= nodes.size <= no_rank { return none }
+  if not roots.all(root => 0 <= root < nodes.size) { return none }
 
   var indexes = work.zeros(nodes.size, grain), child_starts = work.zeros(nodes.size + 1, grain)
   var slots = IndexSet.new(nodes.size)
-  indexes[0] = u32(root)
-  slots.add(u32(root))
+  for rank, root in roots { indexes[rank] = u32(root) }
+  if not slots.add_new(indexes[..roots.size], 0) { return none }
 
   share = grain.ceil_div(readers_in_round)
   var readers = List.filled(
     if T.is_thread_safe and nodes.size > grain { readers_in_round } else { 1 },
     Reader {},
   )
-  var done: Size = 0, found: Size = 1
+  var done: Size = 0, found: Size = roots.size
   while done < found {
-    invariant indexes[..found] == reached(graph, root, done)
+    invariant indexes[..found] == reached(graph, roots, done)
       and are_below(indexes[..found], nodes.size)
-    invariant every rank in 0..done { child_starts[rank] == start_of(graph, root, rank) }
+    invariant every rank in 0..done { child_starts[rank] == start_of(graph, roots, rank) }
 
     // No node is read twice, so a refusal takes no longer than a pass over the array's links.
     invariant indexes[..found].all_distinct(index => index)
@@ -89,19 +96,19 @@ fn read_tree<T: Node>(nodes: [T], root: Int, grain: Grain) -> Shape? {
 
     end = min(found, done + share * readers.size)
     proof {
-      graphs.walk_in_rounds(graph, root, done, end)
-      graphs.a_tree_walks_cleanly(graph, root, end)
+      graphs.walk_in_rounds(graph, roots, done, end)
+      graphs.a_forest_walks_cleanly(graph, roots, end)
     }
 
-    spec parents = reached(graph, root, done)[done..end]
+    spec parents = reached(graph, roots, done)[done..end]
     prove every rank in done..end {
-      start_of(graph, root, rank) == found + children_of_all(graph, parents[..rank - done]).size
+      start_of(graph, roots, rank) == found + children_of_all(graph, parents[..rank - done]).size
     } by {
-      graphs.walk_in_rounds(graph, root, done, rank)
+      graphs.walk_in_rounds(graph, roots, done, rank)
     }
 
     // So a round never gives up on a tree.
-    prove if is_tree(graph, root) {
+    prove if is_forest(graph, roots) {
       fit(children_of_all(graph, parents), nodes.size - found, nodes.size)
     }
 
@@ -122,9 +129,9 @@ fn read_tree<T: Node>(nodes: [T], root: Int, grain: Grain) -> Shape? {
   child_starts.truncate(found + 1)
   child_starts[found] = u32(found)
   proof {
-    graphs.a_clean_walk_shows_a_tree(graph, root, found)
-    graphs.walk_only_adds(graph, root, found, nodes.size)
-    a_walk_is_in_level_order(graph, root, child_starts, found)
+    graphs.a_clean_walk_shows_a_forest(graph, roots, found)
+    graphs.walk_only_adds(graph, roots, found, nodes.size)
+    a_walk_is_in_level_order(graph, roots, child_starts, found)
   }
 
   Shape { array_size: nodes.size, indexes, slots, child_starts }
@@ -322,8 +329,10 @@ fn Reader.read<T: Node>(
   count
 }
 
-// The number of nodes that the root reaches, including itself.
+// The number of nodes that the roots reach, including themselves.
 pub fn Shape.size(self) -> Size { @indexes.size }
+
+pub fn Shape.tree_count(self) -> u32 { @child_starts[0] }
 
 // Whether no node has more than two children.
 pub simd fn Shape.is_binary(self) -> Bool {
@@ -391,23 +400,23 @@ pub spec fn Shape.is_sound(self) -> Bool {
     and are_below(@indexes, @array_size)
 }
 
-pub spec fn Shape.describes(self, graph: [[Int]], root: Int) -> Bool {
+pub spec fn Shape.describes(self, graph: [[Int]], roots: [Int]) -> Bool {
   @is_sound()
     and @array_size == graph.size
-    and @indexes == reached(graph, root, graph.size)
-    and @indexes == reached(graph, root, @indexes.size)
-    and (every rank, start in @child_starts { start == start_of(graph, root, rank) })
+    and @indexes == reached(graph, roots, graph.size)
+    and @indexes == reached(graph, roots, @indexes.size)
+    and (every rank, start in @child_starts { start == start_of(graph, roots, rank) })
     and marks_just(@slots.words, @indexes)
 }
 
-pub proof fn Shape.has_the_tree(self, graph: [[Int]], root: Int) {
-  require is_tree(graph, root), @describes(graph, root)
-  claim every index: Int { @has(index) == graphs.is_in_tree(graph, root, index) }
+pub proof fn Shape.has_the_forest(self, graph: [[Int]], roots: [Int]) {
+  require is_forest(graph, roots), @describes(graph, roots)
+  claim every index: Int { @has(index) == graphs.is_in_forest(graph, roots, index) }
   claim graph.size <= no_rank
 
-  pigeonhole_in_range(reached(graph, root, @indexes.size), index => index, 0, graph.size)
-  prove every index: Int { @has(index) == graphs.is_in_tree(graph, root, index) } by {
-    graphs.a_walk_lists_the_tree(graph, root, @indexes.size, index)
+  pigeonhole_in_range(reached(graph, roots, @indexes.size), index => index, 0, graph.size)
+  prove every index: Int { @has(index) == graphs.is_in_forest(graph, roots, index) } by {
+    graphs.a_walk_lists_the_forest(graph, roots, @indexes.size, index)
   }
 }
 

@@ -71,6 +71,16 @@ test "a shape has the tree's nodes, each with its children in order" (recipe: Re
   }
 }
 
+test "several trees are read together, a level at a time" {
+  nodes = array_of([[2], [3, 4], [5], [], [], []])
+  grain = each(1, usual_grain)
+  shape = read_quickly(nodes, [1, 0], grain) else panic("it's a forest")
+  expect shape.indexes == [1, 0, 3, 4, 2, 5] and shape.child_starts == [2, 4, 5, 5, 5, 6, 6]
+  expect shape.tree_count() == 2
+  expect read_quickly(nodes, [], grain) is some(empty) and empty.size() == 0
+  expect read_quickly(nodes, [0, each(-1, 0, 5, 6)], grain) is none
+}
+
 test "one more link between two of a tree's nodes is refused" (recipe: Recipe, from: u8, to: u8) {
   var tree = recipe.tree()
   parent = tree.members[from % tree.members.size]

@@ -121,7 +121,7 @@ pub fn rearrange<T: Node>(
   }
 
   shape = Shape.of(nodes, root)
-  proof shape.has_the_tree(graph, root)
+  proof shape.has_the_forest(graph, [root])
   sample.check_lookups(shape, lookups)
   spec tree = shape
   Proposal { new_indexes, homes, blocks_before, blocks_after } =
@@ -240,7 +240,7 @@ pub fn count_blocks<T: Node>(nodes: [T], root: Int, blocks: Blocks, lookups: [In
   claim if succeeds { result == true_count(graph, root, blocks, lookups, none) }
 
   shape = Shape.of(nodes, root)
-  proof shape.has_the_tree(graph, root)
+  proof shape.has_the_forest(graph, [root])
   sample.check_lookups(shape, lookups)
   paths = Sample.of(shape, lookups, usual_grain)
   proof {

@@ -1,4 +1,4 @@
-// An array holds a tree just if a breadth-first walk stays inside it, and lists no index twice.
+// An array holds a forest just if a breadth-first walk stays inside it, and lists no index twice.
 part of graphs
 
 pub spec fn is_clean(graph: [[Int]], listed: [Int]) -> Bool {
@@ -6,48 +6,60 @@ pub spec fn is_clean(graph: [[Int]], listed: [Int]) -> Bool {
 }
 
 // Where the children of a rank start in the walk's list.
-pub spec fn start_of(graph: [[Int]], root: Int, rank: Int) -> Int {
-  reached(graph, root, rank).size
+pub spec fn start_of(graph: [[Int]], roots: [Int], rank: Int) -> Int {
+  reached(graph, roots, rank).size
 }
 
-// The rank of the node that some turns lead to.
-pub spec fn rank_after(graph: [[Int]], root: Int, turns: [Int]) -> Int {
-  turn = turns.last() else return 0
-  start_of(graph, root, rank_after(graph, root, turns[..turns.size - 1])) + turn
+// The rank of the node that some turns lead to, from the root of one of the trees.
+pub spec fn rank_after(graph: [[Int]], roots: [Int], tree: Int, turns: [Int]) -> Int {
+  turn = turns.last() else return tree
+  start_of(graph, roots, rank_after(graph, roots, tree, turns[..turns.size - 1])) + turn
 }
 
-pub proof fn walk_only_adds(graph: [[Int]], root: Int, done: Int, later: Int) {
+pub proof fn walk_only_adds(graph: [[Int]], roots: [Int], done: Int, later: Int) {
   require done <= later
-  claim reached(graph, root, done).is_prefix_of(reached(graph, root, later))
-  claim if start_of(graph, root, done) <= done {
-    reached(graph, root, later) == reached(graph, root, done)
+  claim reached(graph, roots, done).is_prefix_of(reached(graph, roots, later))
+  claim if start_of(graph, roots, done) <= done {
+    reached(graph, roots, later) == reached(graph, roots, done)
   }
 
   decreases later - done
 
-  if done < later { walk_only_adds(graph, root, done, later - 1) }
+  if done < later { walk_only_adds(graph, roots, done, later - 1) }
 }
 
 // The turns that lead to a rank which the walk has listed.
-spec fn turns_to(graph: [[Int]], root: Int, done: Int, rank: Int) -> [Int] {
+spec fn turns_to(graph: [[Int]], roots: [Int], done: Int, rank: Int) -> [Int] {
   if done <= 0 { return [] }
-  start = start_of(graph, root, done - 1)
-  if rank < start { return turns_to(graph, root, done - 1, rank) }
-  turns_to(graph, root, done - 1, done - 1) + [rank - start]
+  start = start_of(graph, roots, done - 1)
+  if rank < start { return turns_to(graph, roots, done - 1, rank) }
+  turns_to(graph, roots, done - 1, done - 1) + [rank - start]
 }
 
-proof fn each_rank_has_a_route(graph: [[Int]], root: Int, done: Int, rank: Int) {
-  require 0 <= rank < start_of(graph, root, done)
-  claim follow(graph, root, turns_to(graph, root, done, rank)) == reached(graph, root, done)[rank]
-  claim rank_after(graph, root, turns_to(graph, root, done, rank)) == rank
+// The tree whose root those turns start at.
+spec fn tree_at(graph: [[Int]], roots: [Int], done: Int, rank: Int) -> Int {
+  if done <= 0 { return rank }
+  is_earlier = rank < start_of(graph, roots, done - 1)
+  tree_at(graph, roots, done - 1, if is_earlier { rank } else { done - 1 })
+}
+
+proof fn each_rank_has_a_route(graph: [[Int]], roots: [Int], done: Int, rank: Int) {
+  require 0 <= rank < start_of(graph, roots, done)
+
+  spec tree = tree_at(graph, roots, done, rank)
+  spec turns = turns_to(graph, roots, done, rank)
+  claim 0 <= tree < roots.size
+    and follow(graph, roots[tree], turns) == reached(graph, roots, done)[rank]
+    and rank_after(graph, roots, tree, turns) == rank
+
   decreases max(done, 0)
 
   if done > 0 {
     each_rank_has_a_route(
       graph,
-      root,
+      roots,
       done - 1,
-      if rank < start_of(graph, root, done - 1) { rank } else { done - 1 },
+      if rank < start_of(graph, roots, done - 1) { rank } else { done - 1 },
     )
   }
 }
@@ -61,31 +73,31 @@ pub proof fn one_route_each(graph: [[Int]], root: Int, route: Route, other: Rout
   }
 }
 
-proof fn ranks_differ(graph: [[Int]], root: Int, done: Int, rank: Int, other: Int) {
-  require is_tree(graph, root), 0 <= other <= rank < start_of(graph, root, done)
-  claim graph.size <= no_rank and 0 <= reached(graph, root, done)[rank] < graph.size
-  claim other == rank or reached(graph, root, done)[rank] != reached(graph, root, done)[other]
+proof fn ranks_differ(graph: [[Int]], roots: [Int], done: Int, rank: Int, other: Int) {
+  require is_forest(graph, roots), 0 <= other <= rank < start_of(graph, roots, done)
+  claim graph.size <= no_rank and 0 <= reached(graph, roots, done)[rank] < graph.size
+  claim other == rank or reached(graph, roots, done)[rank] != reached(graph, roots, done)[other]
 
-  each_rank_has_a_route(graph, root, done, rank)
-  each_rank_has_a_route(graph, root, done, other)
+  each_rank_has_a_route(graph, roots, done, rank)
+  each_rank_has_a_route(graph, roots, done, other)
 }
 
-pub proof fn a_tree_walks_cleanly(graph: [[Int]], root: Int, done: Int) {
-  claim if is_tree(graph, root) {
-    is_clean(graph, reached(graph, root, done))
-      and start_of(graph, root, done) <= graph.size <= no_rank
+pub proof fn a_forest_walks_cleanly(graph: [[Int]], roots: [Int], done: Int) {
+  claim if is_forest(graph, roots) {
+    is_clean(graph, reached(graph, roots, done))
+      and start_of(graph, roots, done) <= graph.size <= no_rank
   }
 
-  if is_tree(graph, root) {
-    listed = reached(graph, root, done)
+  if is_forest(graph, roots) {
+    listed = reached(graph, roots, done)
     prove every rank in 0..listed.size { 0 <= listed[rank] < graph.size } by {
-      ranks_differ(graph, root, done, rank, rank)
+      ranks_differ(graph, roots, done, rank, rank)
     }
 
     prove every rank in 0..listed.size {
       every other in 0..rank { listed[rank] != listed[other] }
     } by {
-      ranks_differ(graph, root, done, rank, other)
+      ranks_differ(graph, roots, done, rank, other)
     }
 
     pigeonhole_in_range(listed, index => index, 0, graph.size)
@@ -93,94 +105,153 @@ pub proof fn a_tree_walks_cleanly(graph: [[Int]], root: Int, done: Int) {
 }
 
 // A walk that has read all `size` of the nodes that it listed has come to the end of every route.
-pub proof fn each_route_has_a_rank(graph: [[Int]], root: Int, size: Int, turns: [Int]) {
-  require start_of(graph, root, size) == size, follow(graph, root, turns) is not none
-  claim 0 <= rank_after(graph, root, turns) < size
-  claim follow(graph, root, turns) == reached(graph, root, size)[rank_after(graph, root, turns)]
+pub proof fn each_route_has_a_rank(
+  graph: [[Int]],
+  roots: [Int],
+  size: Int,
+  tree: Int,
+  turns: [Int],
+) {
+  require start_of(graph, roots, size) == size
+  require 0 <= tree < roots.size, follow(graph, roots[tree], turns) is not none
+
+  spec rank = rank_after(graph, roots, tree, turns)
+  claim 0 <= rank < size and follow(graph, roots[tree], turns) == reached(graph, roots, size)[rank]
   claim if turns.size > 0 {
-    parent = rank_after(graph, root, turns[..turns.size - 1])
+    parent = rank_after(graph, roots, tree, turns[..turns.size - 1])
     0 <= parent < size
-      and start_of(graph, root, parent)
-        <= rank_after(graph, root, turns)
-        < start_of(graph, root, parent + 1)
+      and start_of(graph, roots, parent) <= rank < start_of(graph, roots, parent + 1)
   }
 
   decreases turns.size
 
   if turns.size > 0 {
-    each_route_has_a_rank(graph, root, size, turns[..turns.size - 1])
-    parent = rank_after(graph, root, turns[..turns.size - 1])
-    walk_only_adds(graph, root, parent + 1, size)
+    each_route_has_a_rank(graph, roots, size, tree, turns[..turns.size - 1])
+    parent = rank_after(graph, roots, tree, turns[..turns.size - 1])
+    walk_only_adds(graph, roots, parent + 1, size)
   }
 }
 
-proof fn routes_have_their_own_ranks(graph: [[Int]], root: Int, size: Int, a: [Int], b: [Int]) {
-  require start_of(graph, root, size) == size
-  require follow(graph, root, a) is not none, follow(graph, root, b) is not none
-  require rank_after(graph, root, a) == rank_after(graph, root, b)
-  claim a == b
+proof fn routes_have_their_own_ranks(
+  graph: [[Int]],
+  roots: [Int],
+  size: Int,
+  a_tree: Int,
+  a: [Int],
+  b_tree: Int,
+  b: [Int],
+) {
+  require start_of(graph, roots, size) == size, 0 <= a_tree < roots.size, 0 <= b_tree < roots.size
+  require follow(graph, roots[a_tree], a) is not none, follow(graph, roots[b_tree], b) is not none
+  require rank_after(graph, roots, a_tree, a) == rank_after(graph, roots, b_tree, b)
+  claim a_tree == b_tree and a == b
   decreases a.size
 
-  each_route_has_a_rank(graph, root, size, a)
-  each_route_has_a_rank(graph, root, size, b)
+  each_route_has_a_rank(graph, roots, size, a_tree, a)
+  each_route_has_a_rank(graph, roots, size, b_tree, b)
   if a.size > 0 and b.size > 0 {
-    (above_a, above_b) =
-      (rank_after(graph, root, a[..a.size - 1]), rank_after(graph, root, b[..b.size - 1]))
-    if above_a < above_b { walk_only_adds(graph, root, above_a + 1, above_b) }
-    if above_b < above_a { walk_only_adds(graph, root, above_b + 1, above_a) }
-    routes_have_their_own_ranks(graph, root, size, a[..a.size - 1], b[..b.size - 1])
+    above_a = rank_after(graph, roots, a_tree, a[..a.size - 1])
+    above_b = rank_after(graph, roots, b_tree, b[..b.size - 1])
+    if above_a < above_b { walk_only_adds(graph, roots, above_a + 1, above_b) }
+    if above_b < above_a { walk_only_adds(graph, roots, above_b + 1, above_a) }
+    routes_have_their_own_ranks(
+      graph,
+      roots,
+      size,
+      a_tree,
+      a[..a.size - 1],
+      b_tree,
+      b[..b.size - 1],
+    )
   }
 }
 
-proof fn routes_part(graph: [[Int]], root: Int, size: Int, a: [Int], b: [Int]) {
-  require start_of(graph, root, size) == size, is_clean(graph, reached(graph, root, size))
-  claim if follow(graph, root, a) is some(index) {
-    0 <= index < graph.size and (follow(graph, root, b) != index or a == b)
+proof fn routes_part(
+  graph: [[Int]],
+  roots: [Int],
+  size: Int,
+  a_tree: Int,
+  a: [Int],
+  b_tree: Int,
+  b: [Int],
+) {
+  require start_of(graph, roots, size) == size, is_clean(graph, reached(graph, roots, size))
+  require 0 <= a_tree < roots.size, 0 <= b_tree < roots.size
+  claim if follow(graph, roots[a_tree], a) is some(index) {
+    0 <= index < graph.size
+      and (follow(graph, roots[b_tree], b) != index or (a_tree == b_tree and a == b))
   }
 
-  if follow(graph, root, a) is not none {
-    each_route_has_a_rank(graph, root, size, a)
-    if follow(graph, root, b) == follow(graph, root, a) {
-      each_route_has_a_rank(graph, root, size, b)
-      routes_have_their_own_ranks(graph, root, size, a, b)
+  if follow(graph, roots[a_tree], a) is not none {
+    each_route_has_a_rank(graph, roots, size, a_tree, a)
+    if follow(graph, roots[b_tree], b) == follow(graph, roots[a_tree], a) {
+      each_route_has_a_rank(graph, roots, size, b_tree, b)
+      routes_have_their_own_ranks(graph, roots, size, a_tree, a, b_tree, b)
     }
   }
 }
 
-pub proof fn a_clean_walk_shows_a_tree(graph: [[Int]], root: Int, size: Int) {
-  require graph.size <= no_rank, start_of(graph, root, size) == size
-  claim is_tree(graph, root) == is_clean(graph, reached(graph, root, size))
+proof fn trees_part(graph: [[Int]], roots: [Int], size: Int, tree: Int, other_tree: Int) {
+  require start_of(graph, roots, size) == size, is_clean(graph, reached(graph, roots, size))
+  require graph.size <= no_rank, 0 <= other_tree <= tree < roots.size
+  claim other_tree < tree or is_tree(graph, roots[tree])
+  claim other_tree == tree or every index: Int {
+    not (is_in_tree(graph, roots[tree], index) and is_in_tree(graph, roots[other_tree], index))
+  }
 
-  a_tree_walks_cleanly(graph, root, size)
-  if is_clean(graph, reached(graph, root, size)) {
-    prove every route: Route {
-      if follow(graph, root, route.turns) is some(index) { 0 <= index < graph.size }
-    } by {
-      routes_part(graph, root, size, route.turns, [])
+  prove every route: Route {
+    if follow(graph, roots[tree], route.turns) is some(index) { 0 <= index < graph.size }
+  } by {
+    routes_part(graph, roots, size, tree, route.turns, tree, [])
+  }
+
+  prove every route: Route {
+    every other: Route {
+      if follow(graph, roots[tree], route.turns) is some(index)
+          and follow(graph, roots[other_tree], other.turns) == index {
+        other_tree == tree and other.turns == route.turns
+      }
+    }
+  } by {
+    routes_part(graph, roots, size, tree, route.turns, other_tree, other.turns)
+  }
+}
+
+pub proof fn a_clean_walk_shows_a_forest(graph: [[Int]], roots: [Int], size: Int) {
+  require graph.size <= no_rank, start_of(graph, roots, size) == size
+  claim is_forest(graph, roots) == is_clean(graph, reached(graph, roots, size))
+
+  a_forest_walks_cleanly(graph, roots, size)
+  if is_clean(graph, reached(graph, roots, size)) {
+    prove every tree, root in roots { is_tree(graph, root) } by {
+      trees_part(graph, roots, size, tree, tree)
     }
 
-    prove every route: Route {
-      every other: Route {
-        if follow(graph, root, route.turns) is some(index)
-            and follow(graph, root, other.turns) == index {
-          other.turns == route.turns
+    prove every tree, root in roots {
+      every earlier in 0..tree {
+        every index: Int {
+          not (is_in_tree(graph, root, index) and is_in_tree(graph, roots[earlier], index))
         }
       }
     } by {
-      routes_part(graph, root, size, route.turns, other.turns)
+      trees_part(graph, roots, size, tree, earlier)
     }
   }
 }
 
-pub proof fn a_walk_lists_the_tree(graph: [[Int]], root: Int, size: Int, index: Int) {
-  require start_of(graph, root, size) == size
-  claim is_in_tree(graph, root, index) == reached(graph, root, size).has(index)
+pub proof fn a_walk_lists_the_forest(graph: [[Int]], roots: [Int], size: Int, index: Int) {
+  require start_of(graph, roots, size) == size
+  claim is_in_forest(graph, roots, index) == reached(graph, roots, size).has(index)
 
-  if reached(graph, root, size).find(index) is some(rank) {
-    each_rank_has_a_route(graph, root, size, rank)
+  if reached(graph, roots, size).find(index) is some(rank) {
+    each_rank_has_a_route(graph, roots, size, rank)
   } else {
-    prove every route: Route { follow(graph, root, route.turns) != index } by {
-      each_route_has_a_rank(graph, root, size, route.turns)
+    prove every tree, root in roots {
+      every route: Route { follow(graph, root, route.turns) != index }
+    } by {
+      if follow(graph, root, route.turns) is not none {
+        each_route_has_a_rank(graph, roots, size, tree, route.turns)
+      }
     }
   }
 }
@@ -209,11 +280,11 @@ pub proof fn children_join(graph: [[Int]], parents: [Int], start: Int, end: Int)
 }
 
 // A walk can read any number of the nodes that it has listed in one go.
-pub proof fn walk_in_rounds(graph: [[Int]], root: Int, done: Int, end: Int) {
-  require 0 <= done <= end <= start_of(graph, root, done)
-  claim reached(graph, root, end)
-    == reached(graph, root, done) + children_of_all(graph, reached(graph, root, done)[done..end])
+pub proof fn walk_in_rounds(graph: [[Int]], roots: [Int], done: Int, end: Int) {
+  require 0 <= done <= end <= start_of(graph, roots, done)
+  claim reached(graph, roots, end)
+    == reached(graph, roots, done) + children_of_all(graph, reached(graph, roots, done)[done..end])
   decreases end - done
 
-  if done < end { walk_in_rounds(graph, root, done, end - 1) }
+  if done < end { walk_in_rounds(graph, roots, done, end - 1) }
 }

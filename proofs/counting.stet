@@ -213,7 +213,8 @@ pub proof fn the_shape_gives_true_counts(
   lookups: [Int],
   moves: [u32]?,
 ) {
-  require shape.describes(graph, root), every end in lookups { graphs.is_in_tree(graph, root, end) }
+  require shape.describes(graph, [root]),
+    every end in lookups { graphs.is_in_tree(graph, root, end) }
   claim count_on(shape, blocks, lookups, moves)
     == graphs.true_count(graph, root, blocks, lookups, moves)
 
@@ -221,8 +222,8 @@ pub proof fn the_shape_gives_true_counts(
     places_to(shape, shape.rank_of(end), moves)
       == graphs.moved(graphs.path_to(graph, root, end, graph.size), moves)
   } by {
-    graphs.a_walk_lists_the_tree(graph, root, shape.size(), end)
-    shape.has_the_paths(graph, root, shape.rank_of(end), graph.size)
+    graphs.a_walk_lists_the_forest(graph, [root], shape.size(), end)
+    shape.has_the_paths(graph, [root], shape.rank_of(end), graph.size)
   }
 }
 

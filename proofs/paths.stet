@@ -2,9 +2,8 @@
 part of shape
 
 pub spec fn are_in_level_order(child_starts: [u32], size: Int) -> Bool {
-  size > 0
+  size >= 0
     and child_starts.size == size + 1
-    and child_starts[0] == 1
     and child_starts[size] == size
     and every rank, start in child_starts {
       min(rank + 1, size) <= start <= size
@@ -12,13 +11,13 @@ pub spec fn are_in_level_order(child_starts: [u32], size: Int) -> Bool {
     }
 }
 
-proof fn a_walk_is_in_level_order(graph: [[Int]], root: Int, child_starts: [u32], size: Int) {
-  require start_of(graph, root, size) == size, child_starts.size == size + 1
-  require every rank, start in child_starts { start == start_of(graph, root, rank) }
+proof fn a_walk_is_in_level_order(graph: [[Int]], roots: [Int], child_starts: [u32], size: Int) {
+  require start_of(graph, roots, size) == size, child_starts.size == size + 1
+  require every rank, start in child_starts { start == start_of(graph, roots, rank) }
   claim are_in_level_order(child_starts, size)
 
   prove every rank, start in child_starts { min(rank + 1, size) <= start <= size } by {
-    graphs.walk_only_adds(graph, root, rank, size)
+    graphs.walk_only_adds(graph, roots, rank, size)
   }
 
   prove every rank, start in child_starts {
@@ -26,15 +25,15 @@ proof fn a_walk_is_in_level_order(graph: [[Int]], root: Int, child_starts: [u32]
   }
 }
 
-// The rank of a node's parent, or -1 for the root.
+// The rank of a node's parent, or -1 for a root.
 pub spec fn Shape.parent(self, rank: Int) -> Int {
   opaque
 
   claim -1 <= result < max(rank, 0)
   claim if @is_sound() and 0 <= rank < @indexes.size {
-    (result >= 0) == (rank > 0)
+    (result >= 0) == (rank >= @tree_count())
       and rank < @child_starts[result + 1]
-      and (rank == 0 or @child_starts[result] <= rank)
+      and (result < 0 or @child_starts[result] <= rank)
   }
 
   min(@child_starts.find_where(start => start > rank) else 0, max(rank, 0)) - 1
@@ -55,6 +54,21 @@ pub spec fn Shape.rank_of(self, index: Int) -> Int {
   }
 
   @indexes.find_where(listed => listed == index) else -1
+}
+
+// The rank of the root above a rank.
+pub spec fn Shape.tree_of(self, rank: Int) -> Int {
+  claim if @is_sound() and 0 <= rank < @indexes.size { 0 <= result < @tree_count() }
+  decreases max(rank + 1, 0)
+
+  if @parent(rank) < 0 { rank } else { @tree_of(@parent(rank)) }
+}
+
+// That root's index.
+pub spec fn Shape.root_of(self, rank: Int) -> Int {
+  require @is_sound(), 0 <= rank < @indexes.size
+
+  @indexes[@tree_of(rank)]
 }
 
 // The indexes from the root down to a rank.
@@ -84,33 +98,47 @@ pub spec fn Shape.fare(self, prices: Prices, rank: Int) -> Int {
   if 0 <= rank < @indexes.size { @fare(prices, @parent(rank)) + prices.at(rank) } else { 0 }
 }
 
-proof fn Shape.has_children(self, graph: [[Int]], root: Int, rank: Int) {
-  require @describes(graph, root), 0 <= rank < @indexes.size
+proof fn Shape.has_children(self, graph: [[Int]], roots: [Int], rank: Int) {
+  require @describes(graph, roots), 0 <= rank < @indexes.size
   claim graph[@indexes[rank]] == @indexes[@child_starts[rank]..@child_starts[rank + 1]]
 
-  graphs.walk_only_adds(graph, root, rank + 1, @indexes.size)
+  graphs.walk_only_adds(graph, roots, rank + 1, @indexes.size)
 }
 
-proof fn Shape.has_one_parent(self, graph: [[Int]], root: Int, rank: Int, index: Int) {
-  require @describes(graph, root), 0 < rank < @indexes.size, 0 <= index < graph.size
-  claim graphs.is_parent(graph, root, index, @indexes[rank]) == (index == @indexes[@parent(rank)])
-
-  graphs.a_walk_lists_the_tree(graph, root, @indexes.size, index)
-  other = @rank_of(index)
-  if other >= 0 { @has_children(graph, root, other) }
-}
-
-pub proof fn Shape.has_the_paths(self, graph: [[Int]], root: Int, rank: Int, steps: Int) {
-  require @describes(graph, root), 0 <= rank < @indexes.size, rank <= steps
-  claim @path(rank) == graphs.path_to(graph, root, @indexes[rank], steps)
+proof fn Shape.is_under_its_root(self, graph: [[Int]], roots: [Int], rank: Int) {
+  require @describes(graph, roots), 0 <= rank < @indexes.size
+  claim graphs.is_in_tree(graph, @root_of(rank), @indexes[rank])
   decreases rank
 
-  if rank > 0 {
-    @has_the_paths(graph, root, @parent(rank), steps - 1)
+  if @parent(rank) >= 0 {
+    @is_under_its_root(graph, roots, @parent(rank))
+    @has_children(graph, roots, @parent(rank))
+  }
+}
+
+proof fn Shape.has_one_parent(self, graph: [[Int]], roots: [Int], rank: Int, index: Int) {
+  require @describes(graph, roots), @tree_count() <= rank < @indexes.size, 0 <= index < graph.size
+  claim graphs.is_parent(graph, @root_of(rank), index, @indexes[rank])
+    == (index == @indexes[@parent(rank)])
+
+  graphs.a_walk_lists_the_forest(graph, roots, @indexes.size, index)
+  @is_under_its_root(graph, roots, @parent(rank))
+  other = @rank_of(index)
+  if other >= 0 { @has_children(graph, roots, other) }
+}
+
+pub proof fn Shape.has_the_paths(self, graph: [[Int]], roots: [Int], rank: Int, steps: Int) {
+  require @describes(graph, roots), 0 <= rank < @indexes.size, rank <= steps
+  claim @path(rank) == graphs.path_to(graph, @root_of(rank), @indexes[rank], steps)
+  decreases rank
+
+  if rank >= @tree_count() {
+    @has_the_paths(graph, roots, @parent(rank), steps - 1)
     prove every index in 0..graph.size {
-      graphs.is_parent(graph, root, index, @indexes[rank]) == (index == @indexes[@parent(rank)])
+      graphs.is_parent(graph, @root_of(rank), index, @indexes[rank])
+        == (index == @indexes[@parent(rank)])
     } by {
-      @has_one_parent(graph, root, rank, index)
+      @has_one_parent(graph, roots, rank, index)
     }
 
     prove range_list(0, graph.size)[@indexes[@parent(rank)]] == @indexes[@parent(rank)]

@@ -1,4 +1,4 @@
-// Says what counts as a tree, and finds the fault in an array that isn't one.
+// Says what counts as a tree or a forest, and finds the fault in an array that isn't one.
 import ./graphs { children_in, graph_of, is_tree, reached }
 import ./work { prefetch_distance }
 
@@ -48,6 +48,18 @@ NotATree is Shown {
       :cycle(parent, ancestor) => "node {parent} links back to node {ancestor}, making a cycle"
       :shared_child(child, first, second) =>
         "node {child} is a child of node {first}, and again of node {second}"
+    }
+  }
+}
+
+// Why some trees aren't a forest, if NotATree has no case for it.
+pub type NotAForest = repeated_root(root: Int) | linked_root(root: Int, parent: Int)
+
+NotAForest is Shown {
+  fn text(self) -> Text {
+    match self {
+      :repeated_root(root) => "root {root} is listed twice"
+      :linked_root(root, parent) => "root {root} is a child of node {parent}"
     }
   }
 }
@@ -153,6 +165,48 @@ fn parent_of(child_starts: [u32], rank: Int) -> Int {
   claim result + 1 == child_starts.size or rank < child_starts[result + 1]
 
   child_starts.partition_point(start => start <= rank) - 1
+}
+
+// Fails with the first fault among the roots, or else the first that a breadth-first walk of each
+// tree in turn meets.
+pub fn walk_forest<T: Node>(nodes: [T], roots: [Int]) fails NotATree | NotAForest {
+  if nodes.size > no_rank { fail :too_many_nodes }
+
+  // The parent of each index that has been reached. A root is its own.
+  var parents = List.filled(nodes.size, no_rank)
+  for root in roots {
+    if not 0 <= root < nodes.size { fail :root_out_of_range(root) }
+    if parents[root] != no_rank { fail :repeated_root(root) }
+    parents[root] = u32(root)
+  }
+
+  var waiting = Deque<u32>()
+  for tree, root in roots {
+    if roots.get(tree + prefetch_distance) is some(later) { nodes.prefetch(later) }
+    waiting.push_back(u32(root))
+    while waiting.pop_front() is some(parent) {
+      if waiting.get(prefetch_distance) is some(later) { nodes.prefetch(later) }
+      for position in 0..nodes[parent].link_count() {
+        child = nodes[parent].link(position) else continue
+        if not 0 <= child < nodes.size { fail :link_out_of_range(parent, child) }
+        if parents[child] != no_rank {
+          if is_at_or_above(parents, child, parent) { fail :cycle(parent, child) }
+          if parents[child] == child { fail :linked_root(child, parent) }
+          fail :shared_child(child, parents[child], parent)
+        }
+
+        parents[child] = parent
+        if waiting.size <= prefetch_distance { nodes.prefetch(child) }
+        waiting.push_back(u32(child))
+      }
+    }
+  }
+}
+
+fn is_at_or_above(parents: [u32], upper: Int, lower: u32) -> Bool {
+  var index = lower
+  while index != upper and parents[index] != index { index = parents[index] }
+  index == upper
 }
 
 // The claims above are written in terms of these definitions.

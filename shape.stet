@@ -5,7 +5,7 @@ part proofs/paths
 import masks
 import parallel
 import ./index_set { IndexSet }
-import ./faults { Node, NotATree, no_rank }
+import ./faults { Node, NotAForest, NotATree, no_rank }
 import ./graphs { children_in, children_of_all, graph_of, is_forest, is_tree, reached, start_of }
 import ./proofs/bits { marks_just }
 import ./stubs { copy_links }
@@ -38,6 +38,16 @@ pub fn Shape.of<T: Node>(nodes: [T], root: Int, grain: Grain = usual_grain) -> S
 
   if read_quickly(nodes, [root], grain) is some(shape) { return shape }
   _ = faults.walk(nodes, root)
+  panic("the plain walk finds a fault too")
+}
+
+pub fn Shape.of_forest<T: Node>(nodes: [T], roots: [Int], grain: Grain = usual_grain) -> Shape
+    fails NotATree | NotAForest {
+  claim succeeds == is_forest(graph_of(nodes), roots)
+  claim if succeeds { result.describes(graph_of(nodes), roots) }
+
+  if read_quickly(nodes, roots, grain) is some(shape) { return shape }
+  faults.walk_forest(nodes, roots)
   panic("the plain walk finds a fault too")
 }
 

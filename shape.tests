@@ -1,4 +1,5 @@
-import ./tests/trees { Labeled, Recipe, array_of, children_of }
+import ./tests/plain
+import ./tests/trees { ForestRecipe, Labeled, Recipe, array_of, children_of }
 
 fn shape_of(children: [List<Int>], root: Int) -> Shape { Shape.of(array_of(children), root) }
 
@@ -108,4 +109,33 @@ test "nodes that stay on their thread get the same shape or refusal" (recipe: Re
   tree.nodes[from % tree.nodes.size].links.push(extra[each(0..5)])
   expect outcome(tree.nodes.map(node => Unshared { links: node.links }), tree.root, 1)
     == outcome(tree.nodes, tree.root, usual_grain)
+}
+
+fn forest_fault<T: Node>(nodes: [T], roots: [Int], grain: Grain) -> Text? {
+  _ = Shape.of_forest(nodes, roots, grain) catch fault { return "{fault}" }
+  none
+}
+
+test "every tiny forest is accepted, and anything else is refused for its first fault" {
+  // Four nodes have a link each, which is a digit in base 6: an index, one past the end, or empty.
+  roots = List.filled_by(each(0..4), _ => each(0..5))
+  for number in 0..6.pow(4) {
+    nodes = array_of(List.filled_by(4, index => [number / 6.pow(index) % 6].filter(to => to < 5)))
+    expect forest_fault(nodes, roots, usual_grain) == plain.first_fault(nodes, roots)
+  }
+}
+
+test "of several stray links in a forest, the first is named" (
+  recipe: ForestRecipe,
+  strays: [(u8, u8)],
+) {
+  var forest = recipe.forest()
+  edit nodes = forest.whole.nodes
+  for (from, to) in strays { nodes[from % nodes.size].links.push(to % (nodes.size + 1)) }
+
+  fault = plain.first_fault(nodes, forest.roots)
+  grain = each(1, usual_grain)
+  expect forest_fault(nodes, forest.roots, grain) == fault
+  expect forest_fault(nodes.map(node => Unshared { links: node.links }), forest.roots, grain)
+    == fault
 }

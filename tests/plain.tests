@@ -124,3 +124,39 @@ fn grow(nodes: [Labeled], busiest_first: [Int], top: Int, room: Int) -> (List<In
 
   (taken, offered)
 }
+
+// Says what's first wrong with a forest. It keeps the whole way to each node that it has reached.
+pub fn first_fault(nodes: [Labeled], roots: [Int]) -> Text? {
+  for at, root in roots {
+    if not 0 <= root < nodes.size { return "the root, {root}, is outside the array" }
+    if roots[..at].has(root) { return "root {root} is listed twice" }
+  }
+
+  var ways = Map<Int, List<Int>>()
+  for root in roots {
+    ways[root] = [root]
+    var waiting: List<Int> = [root]
+    while not waiting.is_empty() {
+      parent = waiting.remove(0)
+      for child in children_of(nodes[parent]) {
+        if not 0 <= child < nodes.size {
+          return "node {parent} links to {child}, outside the array"
+        }
+
+        if ways[parent].has(child) {
+          return "node {parent} links back to node {child}, making a cycle"
+        }
+
+        if roots.has(child) { return "root {child} is a child of node {parent}" }
+        if ways.get(child) is some(way) {
+          return "node {child} is a child of node {way[way.size - 2]}, and again of node {parent}"
+        }
+
+        ways[child] = ways[parent] + [child]
+        waiting.push(child)
+      }
+    }
+  }
+
+  none
+}

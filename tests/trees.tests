@@ -62,6 +62,55 @@ pub fn Tree.visits(self, counts: [u64]) -> List<u64> {
   })
 }
 
+// A forest is made by cutting some of a tree's links. `whole` has the nodes and all their members.
+pub data Forest { whole: Tree, roots: List<Int> }
+
+// With `is_pooled`, each tree already has the slots that it will get, unless two roots then trade
+// places in the list.
+pub data ForestRecipe { tree: Recipe, cuts: u8, is_pooled: Bool, trades: Bool }
+
+pub fn ForestRecipe.forest(self) -> Forest {
+  var rng = random.new(@tree.seed), whole = @tree.tree(), roots: List<Int> = [whole.root]
+  for index in whole.members {
+    for edit link in whole.nodes[index].links {
+      if link is some(child) and rng.chance(0.5.powi(Int(@cuts % 8))) {
+        roots.push(child)
+        link = none
+      }
+    }
+  }
+
+  rng.shuffle(edit roots)
+  var forest = Forest { whole, roots }
+  if @is_pooled { forest.pool() }
+  if @trades { forest.roots.swap(0, min(1, forest.roots.size - 1)) }
+  forest
+}
+
+// Puts the trees one after another, each in the order of its indexes.
+fn Forest.pool(edit self) {
+  sources = @roots.flat_map(root => members_under(@whole.nodes, root).sorted())
+  var new_indexes = List.filled_by(@whole.nodes.size, index => index)
+  for at, slot in @whole.members.sorted() { new_indexes[sources[at]] = slot }
+  @whole.nodes = moved(@whole.nodes, new_indexes)
+  @roots = @roots.map(root => new_indexes[root])
+}
+
+pub fn members_under(nodes: [Labeled], top: Int) -> List<Int> {
+  [top] + children_of(nodes[top]).flat_map(child => members_under(nodes, child))
+}
+
+// A copy with each node at its new index, and each link that's inside the array repaired.
+pub fn moved(nodes: [Labeled], new_indexes: [Int]) -> List<Labeled> {
+  var copies = nodes.list()
+  for index, node in nodes {
+    links = node.links.map(link => link.map(child => new_indexes.get(child) else child))
+    copies[new_indexes[index]] = Labeled { label: node.label, links }
+  }
+
+  copies
+}
+
 // These are small, so that a small tree has many blocks, and its nodes often straddle them.
 pub data Sizes { node: u8, block: u8, offset: u8 }
 

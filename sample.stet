@@ -81,8 +81,18 @@ pub fn Sample.blocks_touched_at(self, new_indexes: [u32], blocks: Blocks) -> Int
   work.filled_by(@trails.size, 1, at => @trails[at].blocks_touched_at(new_indexes, blocks)).sum()
 }
 
-// Cuts the tree into groves, so that each core can follow the lookups that end in one. They all go
-// back to the root, so the cut is made just once, at a level that's wide and not too deep.
+// Adds them up for each tree. The roots have to be those that the shape was read from.
+pub fn Sample.blocks_by_tree(self, roots: [Int], blocks: Blocks, moves: [u32]?) -> List<Int> {
+  var totals = List.filled(roots.size, 0)
+  for tallies in work.filled_by(@trails.size, 1, at => @trails[at].tallies(roots, blocks, moves)) {
+    for tally in tallies { totals[tally.tree] += tally.blocks }
+  }
+
+  totals
+}
+
+// Cuts the trees into groves, so that each core can follow the lookups that end in one. They all go
+// back to a root, so the cut is made just once, at a level that's wide and not too deep.
 fn regions_of(shape: Shape, grain: Grain) -> List<Grove> {
   // Each rank is in just one region.
   claim if shape.is_sound() { are_levels(shape, result) }
@@ -90,10 +100,11 @@ fn regions_of(shape: Shape, grain: Grain) -> List<Grove> {
     price_of_all(shape, prices, result) == prices.below(shape.size())
   }
 
-  var start: u32 = 0, end: u32 = 1, depth: u32 = 0
+  trees = shape.tree_count()
+  var start: u32 = 0, end = trees, depth: u32 = 0
   while 0 < end - start <= grain / 64 {
     invariant if shape.is_sound() {
-      is_level(shape, start, end) and has_descended(shape, 0, 1, depth, start, end)
+      is_level(shape, start, end) and has_descended(shape, 0, trees, depth, start, end)
     }
 
     (start, end, depth) = (shape.child_starts[start], shape.child_starts[end], depth + 1)
@@ -101,9 +112,9 @@ fn regions_of(shape: Shape, grain: Grain) -> List<Grove> {
 
   proof if shape.is_sound() { a_cut_covers_the_tree(shape, depth, start, end) }
   largest = max(max(grain, shape.size() / 12), 16 * Int(depth))
-  if shape.size() <= largest { return [Grove.of(shape, 0, 1)] }
+  if shape.size() <= largest { return [Grove.of(shape, 0, trees)] }
 
-  var regions: List<Grove> = [Grove.of(shape, 0, 1, depth)]
+  var regions: List<Grove> = [Grove.of(shape, 0, trees, depth)]
   var waiting: List<Grove> = [Grove.of(shape, start, end)]
   while waiting.pop() is some(region) {
     invariant if shape.is_sound() { are_levels(shape, regions) and are_levels(shape, waiting) }
@@ -173,8 +184,8 @@ fn trail_to(shape: Shape, region: Grove, ends: Ends) -> Trail {
 }
 
 // A stop that's being worked out, with the number of stops in its subtree. `link` first holds its
-// parent's rank plus one, or 0 for none. It's then the parent's position among the drafts, and last
-// the position where its own next child goes.
+// parent's rank plus one, or 0 for none. It's then the parent's position among the drafts, or for
+// a root the position after them all, and last the position where its own next child goes.
 data Draft { index: u32 = 0, link: u32 = 0, size: u32 = 0, passes: u32 = 0 }
 
 // Returns an empty child for each node where lookups end, highest rank first.
@@ -357,6 +368,9 @@ simd fn add_stops(edit drafts: List<Draft>, shape: Shape) {
   }
 
   drafts.truncate(last + 1)
+
+  // The merge stopped at a root, and only roots come after that.
+  for edit root in drafts[waiting - 1..] { root.link = u32(last + 1 - first) }
 }
 
 fn in_depth_first_order(edit drafts: [Draft], last_index: u32) -> Trail {
@@ -364,21 +378,19 @@ fn in_depth_first_order(edit drafts: [Draft], last_index: u32) -> Trail {
   claim if is_drafted_tree(tree) { are_placed(tree, result.stops, 0) }
 
   var stops = List.filled(drafts.size, Stop { index: 0, end: 0, passes: 0 })
-  root = drafts.size - 1
 
   // The first draft is the deepest.
-  var levels = 1, ancestor: u32 = 0
-  while ancestor != root { (levels, ancestor) = (levels + 1, drafts[ancestor].link) }
+  var levels = 0, ancestor: u32 = 0
+  while ancestor < drafts.size { (levels, ancestor) = (levels + 1, drafts[ancestor].link) }
 
-  stops[0] = Stop { index: drafts[root].index, end: drafts[root].size, passes: drafts[root].passes }
-  drafts[root].link = 1
-  for at in reverse 0..root {
+  var next_root: u32 = 0
+  for at in reverse 0..drafts.size {
     invariant if is_drafted_tree(tree) {
       are_placed(tree, stops, at) and offer_positions(tree, drafts, at)
     }
 
     proof if is_drafted_tree(tree) {
-      children_come_first(tree, at, at, root)
+      children_come_first(tree, at, at, tree.size)
       prove every other in at + 1..tree.size {
         position_of(tree, other) != position_of(tree, at)
       } by {
@@ -387,8 +399,9 @@ fn in_depth_first_order(edit drafts: [Draft], last_index: u32) -> Trail {
     }
 
     Draft { index, link, size, passes } = drafts[at]
-    position = drafts[link].link
-    drafts[link].link = position + size
+    edit next = if link < drafts.size { drafts[link].link } else { next_root }
+    position = next
+    next = position + size
     drafts[at].link = position + 1
     stops[position] = Stop { index, end: position + size, passes }
   }

@@ -7,7 +7,8 @@ import ./work { cached_size, prefetch_distance }
 // A node that `passes` of the lookups read. The stops below it follow it, up to the position `end`.
 pub data Stop { index: u32, end: u32, passes: u32 }
 
-// The stops are in depth-first order. `last_index` is that of the whole array.
+// The stops are in depth-first order, one tree after another as they were listed. `last_index` is
+// that of the whole array.
 pub data Trail { stops: List<Stop>, levels: Size, last_index: u32 }
 
 // Adds up the distinct blocks of each lookup.
@@ -24,32 +25,85 @@ pub simd fn Trail.blocks_touched_at(self, new_indexes: [u32], blocks: Blocks) ->
   @count_blocks(blocks, new_indexes)
 }
 
-// The first node on a path that touches a block fetches it, and the stops below that one get it
-// free. If a table of every block wouldn't stay in the cache, it only keeps those of the current
-// path.
 inline fn Trail.count_blocks(self, blocks: Blocks, moves: [u32]?) -> Int {
   claim if are_nested(@stops) { result == fetches(@stops, blocks, moves, @stops.size) }
 
-  block_count = blocks.last_of(@last_index) + 1
-  if block_count <= min(cached_size, 16 * @stops.size) {
-    return @count_fetches(blocks, moves, FullTable.new(block_count))
+  if @full_table_size(blocks) is some(size) {
+    var table = FullTable.new(size)
+    return @count_fetches(0, @stops.size, blocks, moves, edit table)
   }
 
-  @count_fetches(blocks, moves, HashTable.new(max(4 * @levels, min(@stops.size, 1000))))
+  var table = @hash_table()
+  @count_fetches(0, @stops.size, blocks, moves, edit table)
 }
 
-inline fn Trail.count_fetches<C: Cache>(self, blocks: Blocks, moves: [u32]?, take cache: C) -> Int {
-  spec is_ready = are_nested(@stops) and is_empty(old cache)
-  claim if is_ready { result == fetches(@stops, blocks, moves, @stops.size) }
+// The blocks that are touched by a trail's lookups in one tree.
+pub data Tally { tree: Size, blocks: Int }
+
+// Returns a tally for each tree that has stops.
+pub simd fn Trail.tallies(self, roots: [Int], blocks: Blocks, moves: [u32]?) -> List<Tally> {
+  if @full_table_size(blocks) is some(size) {
+    return @tally_fetches(roots, blocks, moves, FullTable.new(size))
+  }
+
+  @tally_fetches(roots, blocks, moves, @hash_table())
+}
+
+inline fn Trail.tally_fetches<C: Cache>(
+  self,
+  roots: [Int],
+  blocks: Blocks,
+  moves: [u32]?,
+  take cache: C,
+) -> List<Tally> {
+  var found = List<Tally>(), start: Size = 0, tree: Size = 0
+  while @stops.get(start) is some(root) {
+    tree += roots[tree..].find(root.index) else panic("a trail has its trees in the listed order")
+    found.push(Tally { tree, blocks: @count_fetches(start, root.end, blocks, moves, edit cache) })
+    start = root.end
+  }
+
+  found
+}
+
+// A table of every block is only used if it would stay in the processor's cache.
+inline fn Trail.full_table_size(self, blocks: Blocks) -> Int? {
+  block_count = blocks.last_of(@last_index) + 1
+  if block_count <= min(cached_size, 16 * @stops.size) { block_count } else { none }
+}
+
+// This only keeps the blocks of the current path.
+inline fn Trail.hash_table(self) -> HashTable {
+  HashTable.new(max(4 * @levels, min(@stops.size, 1000)))
+}
+
+// The first node on a path that touches a block fetches it, and the stops below that one get it
+// free. The cache has to have been through the stops before `start`.
+inline fn Trail.count_fetches<C: Cache>(
+  self,
+  start: Size,
+  end: Size,
+  blocks: Blocks,
+  moves: [u32]?,
+  edit cache: C,
+) -> Int {
+  require start <= end <= @stops.size
+  spec is_ready = are_nested(@stops) and has_fetched(old cache, @stops, blocks, moves, start)
+  spec earlier = fetches(@stops, blocks, moves, start)
+  claim if is_ready {
+    earlier + result == fetches(@stops, blocks, moves, end)
+      and has_fetched(cache, @stops, blocks, moves, end)
+  }
 
   can_straddle = blocks.can_straddle()
   var total = 0
-  for position, stop in @stops {
+  for position in start..end {
     invariant if is_ready {
-      total == fetches(@stops, blocks, moves, position)
+      earlier + total == fetches(@stops, blocks, moves, position)
         and has_fetched(cache, @stops, blocks, moves, position)
     }
 
+    stop = @stops[position]
     index = @index_at(position, moves)
     proof {
       blocks.run_is_in_range(index)

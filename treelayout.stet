@@ -2,6 +2,8 @@
 
 pub module
 
+part forest
+
 import parallel
 import ./blocks as cache
 import ./faults
@@ -18,6 +20,7 @@ pub type ByteCount = cache.ByteCount
 pub trait Node = faults.Node
 pub type Blocks = cache.Blocks
 pub type NotATree = faults.NotATree
+pub type NotAForest = faults.NotAForest
 pub type LookupOutsideTree = sample.LookupOutsideTree
 
 pub type Order =

@@ -1,4 +1,4 @@
-import ../treelayout { Blocks, LookupOutsideTree, count_blocks }
+import ../treelayout { Blocks, LookupOutsideTree, count_blocks, count_forest_blocks }
 import ./plain
 import ./trees { Recipe, Sizes, array_of }
 
@@ -37,4 +37,15 @@ test "the count agrees with running each lookup" (recipe: Recipe, sizes: Sizes, 
   lookups = tree.lookups(picks)
   expect count_blocks(tree.nodes, tree.root, sizes.blocks(), lookups)
     == plain.blocks_touched(tree.nodes, tree.root, sizes.blocks(), lookups)
+}
+
+test "a lookup in a forest starts at its own tree's root, and gets nothing free from another's" {
+  nodes = array_of([[2], [3], [], [], []])
+  expect count_forest_blocks(nodes, [1, 0], pairs, [0, 1]) == 2
+  expect count_forest_blocks(nodes, [1, 0], pairs, [2, 3, 1]) == 5
+  expect count_forest_blocks(nodes, [], pairs, []) == 0
+  expect count_forest_blocks(nodes, [1, 0], pairs, [2, 4]) fails LookupOutsideTree {
+    position: 1,
+    index: 4,
+  }
 }

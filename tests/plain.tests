@@ -1,6 +1,6 @@
 // Slow and obvious versions of what the package does. They call none of its code.
 import ../treelayout { Blocks }
-import ./trees { Labeled, children_of }
+import ./trees { Labeled, children_of, members_under }
 
 // The indexes on the way from one node down to another, or none if there's no way.
 fn path(nodes: [Labeled], from: Int, to: Int) -> List<Int>? {
@@ -37,6 +37,13 @@ pub fn blocks_spanned(nodes: [Labeled], root: Int, blocks: Blocks, lookups: [Int
     }
 
     Int(touched.size)
+  })
+}
+
+pub fn blocks_by_tree(nodes: [Labeled], roots: [Int], blocks: Blocks, lookups: [Int]) -> List<Int> {
+  roots.map(root => {
+    members = members_under(nodes, root)
+    blocks_touched(nodes, root, blocks, lookups.filter(end => members.has(end)))
   })
 }
 

@@ -1,5 +1,6 @@
 // A part of the tree that can be worked on by itself, in a core's own cache.
 import ./shape { Prices, Shape }
+import ./work { Grain }
 
 // The first `levels` levels of the subtrees at the ranks start..end, which have `size` nodes.
 pub data Grove { start: u32, end: u32, levels: u32, size: u32 }
@@ -29,6 +30,19 @@ pub fn Grove.of(shape: Shape, start: u32, end: u32, most_levels: u32 = 0xffff_ff
   }
 
   grove
+}
+
+// The number of nodes in each tree.
+pub fn tree_sizes(shape: Shape, grain: Grain) -> List<u32> {
+  var sizes = List.filled(shape.tree_count(), u32(0))
+  trees_in_job = max(sizes.size / (shape.size() / grain + 1), 1)
+  work.each_chunk(edit sizes, trees_in_job, (first, edit chunk) => {
+    for at, edit size in chunk {
+      size = Grove.of(shape, u32(first + at), u32(first + at + 1)).size
+    }
+  })
+
+  sizes
 }
 
 // Its left and right subtrees, or none if it only has one.

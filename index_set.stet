@@ -93,6 +93,16 @@ pub inline fn Numbering.count_below(self, set: IndexSet, index: u32) -> Int {
   @counts_below[index / 64] + (set.words[index / 64] & lower_bits).count_ones()
 }
 
+// The index that has `count` of the set's others below it.
+pub fn Numbering.index_after(self, set: IndexSet, count: Size) -> u32 {
+  require count < @count
+
+  at = @counts_below.partition_point(below => below <= count) - 1
+  var word = set.words[at]
+  for _ in @counts_below[at]..count { word &= word - 1 }
+  u32(64 * at + word.trailing_zeros())
+}
+
 pub spec fn Numbering.is_of(self, set: IndexSet) -> Bool {
   @counts_below.size == set.words.size
     and every at, count in @counts_below { count == set_below(set.words, 64 * at) }

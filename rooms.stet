@@ -1,6 +1,7 @@
 // How many of the tree's nodes each block has room for. A node belongs to the block where it
 // starts.
 import ./blocks { Blocks }
+import ./index_set { Numbering }
 import ./shape { Shape }
 
 // Blocks with no room are left out. If the tree's slots are side by side, the rooms after the first
@@ -14,24 +15,31 @@ pub type Rooms {
   pub readonly are_even: Bool,
 }
 
-pub fn Rooms.of(shape: Shape, blocks: Blocks) -> Rooms {
-  numbering = shape.slots.numbering()
-  first = shape.slots.first_from(0) else panic("a tree has a root")
-  is_solid = numbering.count_below(shape.slots, u32(first + shape.size())) == shape.size()
+// The tree gets `size` of the shape's slots, after the lowest `taken` of them. `numbering` is
+// theirs.
+pub fn Rooms.of(
+  shape: Shape,
+  numbering: Numbering,
+  taken: Size,
+  size: Size,
+  blocks: Blocks,
+) -> Rooms {
+  first = numbering.index_after(shape.slots, taken)
+  is_solid = numbering.count_below(shape.slots, u32(first + size)) == taken + size
   nodes_in_cycle = blocks.block_bytes / blocks.block_bytes.gcd(blocks.node_bytes)
 
   var by_turn = List<u32>(), index = first, listed = 0
-  while listed < shape.size() {
+  while listed < size {
     slot = shape.slots.first_from(index) else panic("there's a slot for every node")
     index = u32(min(blocks.first_in_later_block(slot), shape.array_size))
-    room = numbering.count_below(shape.slots, index) - listed
+    room = min(numbering.count_below(shape.slots, index) - taken, size) - listed
     by_turn.push(u32(room))
     listed += room
     if is_solid and listed - by_turn[0] == nodes_in_cycle { break }
   }
 
   largest = by_turn.max() else panic("a tree has a root")
-  whole = by_turn[1..max(1, by_turn.size - Int(listed == shape.size()))]
+  whole = by_turn[1..max(1, by_turn.size - Int(listed == size))]
   are_even = by_turn[1..].all(room => room == by_turn[1])
   Rooms { smallest: whole.min() else largest, largest, are_even, by_turn }
 }

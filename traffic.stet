@@ -19,13 +19,69 @@ data Packed { placed: List<u32>, twigs: List<Bundle> }
 // A packing with only the twigs left to place. That takes one core, so other work can go with it.
 pub type Packing { rooms: Rooms, stretches: List<Packed>, spare: List<u32> }
 
+// The shape has to have just one tree.
 pub fn Packing.of(shape: Shape, blocks: Blocks, visits: [u64], grain: Grain) -> Packing {
-  rooms = Rooms.of(shape, blocks)
+  rooms = Rooms.of(shape, shape.slots.numbering(), 0, shape.size(), blocks)
   weights = Weights.of(shape, visits, grain)
   site = Site { shape, weights, rooms, is_binary: shape.is_binary() }
+  stretches = fill_blocks(site, 0, grain)
+  Packing { rooms, stretches, spare: weights.recycle() }
+}
 
+// Returns the tree's indexes in their new order, and uses the packing up.
+pub fn Packing.finish(edit self) -> List<u32> {
+  var order = @spare.take()
+  write_order(@stretches.take(), @rooms, edit order)
+  order
+}
+
+// Returns a forest's indexes in their new order, one tree after another. `sizes` are the trees'.
+pub fn forest_order(
+  shape: Shape,
+  sizes: [u32],
+  blocks: Blocks,
+  visits: [u64],
+  grain: Grain,
+) -> List<u32> {
+  weights = Weights.of(shape, visits, grain)
+  (numbering, is_binary) = (shape.slots.numbering(), shape.is_binary())
+  runs = Runs.of(sizes, grain.ceil_div(2))
+
+  var order = List.filled(shape.size(), u32(0))
+  parallel.parts(edit order, runs.bounds, (run, edit part) => {
+    var filled: Size = 0
+    for tree in runs.first_trees[run]..runs.first_trees[run + 1] {
+      rooms = Rooms.of(shape, numbering, runs.bounds[run] + filled, sizes[tree], blocks)
+      stretches = fill_blocks(Site { shape, weights, rooms, is_binary }, u32(tree), grain)
+      write_order(stretches, rooms, edit part[filled..][..sizes[tree]])
+      filled += sizes[tree]
+    }
+  })
+
+  order
+}
+
+// Runs of trees for the cores to share. This has the tree and the place in the order where each
+// starts, and then where the last one ends.
+data Runs { first_trees: List<Int> = [0], bounds: List<Int> = [0] }
+
+fn Runs.of(sizes: [u32], least_nodes: Size) -> Runs {
+  var runs = Runs {}, start = 0, end = 0
+  for tree, size in sizes {
+    end += size
+    if end - start >= least_nodes or tree == sizes.size - 1 {
+      runs.first_trees.push(tree + 1)
+      runs.bounds.push(end)
+      start = end
+    }
+  }
+
+  runs
+}
+
+fn fill_blocks(site: Site, root: u32, grain: Grain) -> List<Packed> {
   // One core plans each wave of jobs while the others run the last.
-  var planner = Planner { job_size: grain.ceil_div(2), waiting: [site.subtree(0)] }
+  var planner = Planner { job_size: grain.ceil_div(2), waiting: [site.subtree(root)] }
   var jobs = planner.next_wave(site, 4), stretches = List<Packed>()
   while not planner.waiting.is_empty() {
     (next, packed) =
@@ -35,24 +91,23 @@ pub fn Packing.of(shape: Shape, blocks: Blocks, visits: [u64], grain: Grain) -> 
   }
 
   stretches.append(run_all(jobs, site))
-  Packing { rooms, stretches, spare: weights.recycle() }
+  stretches
 }
 
-// Returns the tree's indexes in their new order, and uses the packing up.
-pub fn Packing.finish(edit self) -> List<u32> {
-  var order = @spare.take(), bundles = List<Bundle>()
-  for edit stretch in @stretches { bundles.append(stretch.twigs.take()) }
+// Writes out a tree's whole blocks, and then places its twigs.
+fn write_order(take stretches: List<Packed>, rooms: Rooms, edit order: [u32]) {
+  var bundles = List<Bundle>()
+  for edit stretch in stretches { bundles.append(stretch.twigs.take()) }
 
   var bounds: List<Int> = [0], filled: Size = 0
-  for stretch in @stretches {
+  for stretch in stretches {
     filled += stretch.placed.size
     bounds.push(filled)
   }
 
-  parallel.parts(edit order, bounds, (at, edit part) => part.copy_from(@stretches[at].placed))
-  @stretches.clear()
-  twigs.place(bundles, @rooms, @rooms.turn_at(filled), edit order[filled..])
-  order
+  parallel.parts(edit order, bounds, (at, edit part) => part.copy_from(stretches[at].placed))
+  stretches.clear()
+  twigs.place(bundles, rooms, rooms.turn_at(filled), edit order[filled..])
 }
 
 fn run_all(jobs: [Job], site: Site) -> List<Packed> {

@@ -1,6 +1,7 @@
 import random
+import ./grove
 import ./tests/plain
-import ./tests/trees { Recipe }
+import ./tests/trees { ForestRecipe, Recipe }
 
 // Half of the counts are 0. The rest are small multiples of a power of two, so that many tie.
 fn some_visits(size: Size, seed: u32, shift: Int) -> List<u64> {
@@ -10,21 +11,31 @@ fn some_visits(size: Size, seed: u32, shift: Int) -> List<u64> {
 
 data Trial { recipe: Recipe, is_solid: Bool, node: u8, block: u8, offset: u8, scale: u8, grain: u8 }
 
+fn Trial.tree_recipe(self) -> Recipe {
+  Recipe { ..@recipe, outsiders: if @is_solid { 0 } else { @recipe.outsiders } }
+}
+
+fn Trial.blocks(self) -> Blocks {
+  Blocks { node_bytes: @node % 8 + 1, block_bytes: Int(@block) + 1, offset: @offset }
+}
+
 test "the order is the plain version's, for any counts, blocks and jobs" (trial: Trial) {
-  tree = Recipe {
-    ..trial.recipe,
-    outsiders: if trial.is_solid { 0 } else { trial.recipe.outsiders },
-  }.tree()
-
-  blocks = Blocks {
-    node_bytes: trial.node % 8 + 1,
-    block_bytes: Int(trial.block) + 1,
-    offset: trial.offset,
-  }
-
+  (tree, blocks) = (trial.tree_recipe().tree(), trial.blocks())
   visits = some_visits(tree.nodes.size, trial.recipe.seed, trial.scale % 62)
   shape = Shape.of(tree.nodes, tree.root)
   var packing = Packing.of(shape, blocks, visits, Int(trial.grain) + 1)
   expect packing.finish().map(index => Int(index))
     == plain.by_traffic(tree.nodes, tree.root, blocks, visits)
+}
+
+test "each tree of a forest is packed as it would be alone in its slots" (trial: Trial, cuts: u8) {
+  forest =
+    ForestRecipe { tree: trial.tree_recipe(), cuts, is_pooled: false, trades: false }.forest()
+  (nodes, blocks, grain) = (forest.whole.nodes, trial.blocks(), Int(trial.grain) + 1)
+  visits = some_visits(nodes.size, trial.recipe.seed, each(0, trial.scale % 62))
+  shape = Shape.of_forest(nodes, forest.roots)
+  order = forest_order(shape, grove.tree_sizes(shape, grain), blocks, visits, grain)
+  expect order.map(index => Int(index))
+    == plain.shares(nodes, forest.roots, blocks, :by_traffic(visits))
+      .flat_map(share => share.sources)
 }

@@ -6,10 +6,10 @@ import ./grove { Grove }
 import ./shape { Shape }
 import ./work { Grain }
 
-// Returns the tree's indexes in their new order.
+// Returns the indexes in their new order, one tree after another.
 pub fn order(shape: Shape, grain: Grain) -> List<u32> {
   var indexes = List.filled(shape.size(), u32(0))
-  whole = Grove.of(shape, 0, 1)
+  whole = Grove.of(shape, 0, shape.tree_count())
   small_size = grain.ceil_div(16)
   if whole.size <= small_size {
     lay_out_small(shape, whole, edit indexes)

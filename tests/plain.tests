@@ -1,5 +1,5 @@
 // Slow and obvious versions of what the package does. They call none of its code.
-import ../treelayout { Blocks }
+import ../treelayout { Blocks, Order }
 import ./trees { Labeled, children_of, members_under }
 
 // The indexes on the way from one node down to another, or none if there's no way.
@@ -81,10 +81,20 @@ fn weight(nodes: [Labeled], visits: [u64], index: Int) -> (F64, Int) {
 
 // Returns the tree's indexes in their new order.
 pub fn by_traffic(nodes: [Labeled], root: Int, blocks: Blocks, visits: [u64]) -> List<Int> {
+  by_traffic_into(members_under(nodes, root).sorted(), nodes, root, blocks, visits)
+}
+
+// The same, if the tree is to fill these slots.
+fn by_traffic_into(
+  slots: [Int],
+  nodes: [Labeled],
+  root: Int,
+  blocks: Blocks,
+  visits: [u64],
+) -> List<Int> {
   members = levels_from(nodes, root, nodes.size).flatten()
   weights = Map.of(members, index => (index, weight(nodes, visits, index)))
   busiest_first = members.sorted_by(index => (-weights[index].0, -weights[index].1))
-  slots = members.sorted()
   rooms = slots
     .chunks_by(slot => (blocks.offset + slot * blocks.node_bytes) / blocks.block_bytes)
     .map(block => Int(block.size))
@@ -130,6 +140,23 @@ fn grow(nodes: [Labeled], busiest_first: [Int], top: Int, room: Int) -> (List<In
   }
 
   (taken, offered)
+}
+
+// The slots that a tree of a forest gets, and the old indexes of the nodes that fill them.
+pub data Share { slots: List<Int>, sources: List<Int> }
+
+pub fn shares(nodes: [Labeled], roots: [Int], blocks: Blocks, order: Order) -> List<Share> {
+  var pool = roots.flat_map(root => members_under(nodes, root)).sorted()
+  roots.map(root => {
+    slots = pool[..members_under(nodes, root).size].list()
+    pool.remove_range(0, slots.size)
+    sources = match order {
+      :van_emde_boas => van_emde_boas(nodes, root, nodes.size)
+      :by_traffic(visits) => by_traffic_into(slots, nodes, root, blocks, visits)
+    }
+
+    Share { slots, sources }
+  })
 }
 
 // Says what's first wrong with a forest. It keeps the whole way to each node that it has reached.

@@ -28,6 +28,14 @@ pub fn Placement.of(take shape: Shape, take order: List<u32>, grain: Grain) -> P
   Placement { new_indexes, homes: order }
 }
 
+// Has the nodes at start..end stay put. They have to be the ones that were to go there.
+pub fn Placement.hold_still(edit self, start: u32, end: u32) {
+  for index in start..end {
+    @new_indexes[index] = u32(index)
+    @homes[index] = u32(index)
+  }
+}
+
 // Moves each entry to its slot, and has the other indexes stand for themselves.
 fn spread(edit order: List<u32>, slots: IndexSet, array_size: Size) {
   var left = order.size

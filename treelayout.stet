@@ -7,6 +7,7 @@ part forest
 import parallel
 import ./blocks as cache
 import ./faults
+import ./forest_proposal { ForestProposal }
 import ./graphs { follow, graph_of, is_in_tree, is_tree, true_count }
 import ./links { can_hold, is_repaired, redirected }
 import ./proposal { Proposal }
@@ -119,10 +120,7 @@ pub fn rearrange<T: Node>(
       and result.blocks_after == result.blocks_before
   }
 
-  if order is :by_traffic(visits) and visits.size != nodes.size {
-    fail WrongVisitCount { nodes: nodes.size, visits: visits.size }
-  }
-
+  check_visits(order, nodes.size)
   shape = Shape.of(nodes, root)
   proof shape.has_the_forest(graph, [root])
   sample.check_lookups(shape, lookups)
@@ -165,6 +163,12 @@ pub fn rearrange<T: Node>(
     kept_old_layout: false,
     array_size: nodes.size,
     moves: Moves { new_indexes, swaps: planned },
+  }
+}
+
+fn check_visits(order: Order, nodes: Size) fails WrongVisitCount {
+  if order is :by_traffic(visits) and visits.size != nodes {
+    fail WrongVisitCount { nodes, visits: visits.size }
   }
 }
 

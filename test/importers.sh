@@ -22,11 +22,22 @@ Row is Node {
   fn set_link(edit self, position: Size, index: u32) { @cells[position] = "{index}" }
 }
 
+// This would stop building if one tree could be refused in a new way.
+fn describe(fault: treelayout.NotATree) -> Str {
+  match fault {
+    :too_many_nodes | :root_out_of_range(_) | :link_out_of_range(_, _) => "out of range"
+    :cycle(_, _) | :shared_child(_, _, _) => "tangled"
+  }
+}
+
 fn main() {
+  Console.print(describe(:too_many_nodes))
   var rows = [Row { cells: [] }, Row { cells: ["0"] }]
   report = treelayout.rearrange(edit rows, 1, Blocks { node_bytes: 16 }, [0])
   report.reorder(edit rows)
   Console.print("{treelayout.count_blocks(rows[..1], 0, Blocks { node_bytes: 16 }, [0])}")
+  treelayout.rearrange_forest(edit rows, [1], Blocks { node_bytes: 16 }, []).reorder(edit rows)
+  Console.print("{treelayout.count_forest_blocks(rows, [], Blocks { node_bytes: 16 }, [])}")
 }
 END
 stet release

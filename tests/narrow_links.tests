@@ -1,6 +1,6 @@
 import sim
 import tasks
-import ../treelayout { Blocks, Node, rearrange }
+import ../treelayout { Blocks, Node, rearrange, rearrange_forest }
 import ./trees { Labeled, Recipe, children_of }
 
 const blocks = Blocks { node_bytes: 16 }
@@ -25,6 +25,15 @@ test "a child that moves to the index that means none is a panic, and isn't quie
   expect tasks.isolated(() => {
     var chain = List.filled_by(256, index => Cell { next: u8.wrap(index - 1) })
     rearrange(edit chain, 255, blocks, [0]).root
+  }) fails tasks.StopReport { reason: :panic, .. }
+}
+
+test "so is a child that takes that index over from another tree's root" {
+  sim.allow_panics(1)
+  expect tasks.isolated(() => {
+    var cells = List.filled(256, Cell { next: 255 })
+    cells[0].next = 1
+    rearrange_forest(edit cells, [255, 0], blocks, []).blocks_after
   }) fails tasks.StopReport { reason: :panic, .. }
 }
 

@@ -1,6 +1,6 @@
 // Slow and obvious versions of what the package does. They call none of its code.
-import ../treelayout { Blocks, Order }
-import ./trees { Labeled, children_of, members_under }
+import ../treelayout { Blocks, Order, TreeReport }
+import ./trees { Labeled, children_of, members_under, moved }
 
 // The indexes on the way from one node down to another, or none if there's no way.
 fn path(nodes: [Labeled], from: Int, to: Int) -> List<Int>? {
@@ -157,6 +157,59 @@ pub fn shares(nodes: [Labeled], roots: [Int], blocks: Blocks, order: Order) -> L
 
     Share { slots, sources }
   })
+}
+
+pub data ForestOutcome { new_indexes: List<Int>, trees: List<TreeReport> }
+
+pub fn forest_outcome(
+  nodes: [Labeled],
+  roots: [Int],
+  blocks: Blocks,
+  lookups: [Int],
+  order: Order,
+) -> ForestOutcome {
+  unmoved = List.filled_by(nodes.size, index => Int(index))
+  offers = shares(nodes, roots, blocks, order)
+  var new_indexes = copy unmoved
+  for share in offers {
+    for at, source in share.sources { new_indexes[source] = share.slots[at] }
+  }
+
+  before = blocks_by_tree(nodes, roots, blocks, lookups)
+  offered = blocks_if_moved(nodes, roots, blocks, lookups, new_indexes)
+  var is_kept = List.filled(roots.size, false)
+  for tree, share in offers {
+    if share.sources.sorted() == share.slots and offered[tree] > before[tree] {
+      is_kept[tree] = true
+      for source in share.sources { new_indexes[source] = source }
+    }
+  }
+
+  if blocks_if_moved(nodes, roots, blocks, lookups, new_indexes).sum() > before.sum() {
+    (new_indexes, is_kept) = (unmoved, List.filled(roots.size, true))
+  }
+
+  after = blocks_if_moved(nodes, roots, blocks, lookups, new_indexes)
+  reports = List.filled_by(roots.size, tree => TreeReport {
+    root: new_indexes[roots[tree]],
+    node_count: offers[tree].sources.size,
+    blocks_before: before[tree],
+    blocks_after: after[tree],
+    kept_old_layout: is_kept[tree],
+  })
+
+  ForestOutcome { new_indexes, trees: reports }
+}
+
+fn blocks_if_moved(
+  nodes: [Labeled],
+  roots: [Int],
+  blocks: Blocks,
+  lookups: [Int],
+  new_indexes: [Int],
+) -> List<Int> {
+  new_roots = roots.map(root => new_indexes[root])
+  blocks_by_tree(moved(nodes, new_indexes), new_roots, blocks, lookups.map(end => new_indexes[end]))
 }
 
 // Says what's first wrong with a forest. It keeps the whole way to each node that it has reached.

@@ -9,7 +9,7 @@ import ./packer { Packer }
 import ./rooms { Rooms }
 import ./shape { Shape }
 import ./site { Site, Subtree }
-import ./twigs { Bundle }
+import ./twigs { Bundle, Pile }
 import ./weights { Weights }
 import ./work { Grain }
 
@@ -31,7 +31,7 @@ pub fn Packing.of(shape: Shape, blocks: Blocks, visits: [u64], grain: Grain) -> 
 // Returns the tree's indexes in their new order, and uses the packing up.
 pub fn Packing.finish(edit self) -> List<u32> {
   var order = @spare.take()
-  write_order(@stretches.take(), @rooms, edit order)
+  write_order(edit @stretches, @rooms, edit order)
   order
 }
 
@@ -49,16 +49,54 @@ pub fn forest_order(
 
   var order = List.filled(shape.size(), u32(0))
   parallel.parts(edit order, runs.bounds, (run, edit part) => {
-    var filled: Size = 0
+    var filler = Packer {}, filled: Size = 0
     for tree in runs.first_trees[run]..runs.first_trees[run + 1] {
-      rooms = Rooms.of(shape, numbering, runs.bounds[run] + filled, sizes[tree], blocks)
-      stretches = fill_blocks(Site { shape, weights, rooms, is_binary }, u32(tree), grain)
-      write_order(stretches, rooms, edit part[filled..][..sizes[tree]])
+      edit own = part[filled..][..sizes[tree]]
+      if own.size <= 3 {
+        write_tiny_tree(shape, weights, u32(tree), edit own)
+      } else {
+        rooms = Rooms.of(shape, numbering, runs.bounds[run] + filled, own.size, blocks)
+        site = Site { shape, weights, rooms, is_binary }
+        pack_tree(site, u32(tree), grain, edit filler, edit own)
+      }
+
       filled += sizes[tree]
     }
   })
 
   order
+}
+
+// A tree of up to three nodes has its busiest first, wherever the blocks end.
+inline fn write_tiny_tree(shape: Shape, weights: Weights, root: u32, edit order: [u32]) {
+  order[0] = shape.indexes[root]
+  if order.size == 1 { return }
+
+  child = shape.child_starts[root]
+  order[1] = shape.indexes[child]
+  if order.size == 2 { return }
+
+  is_fork = shape.child_starts[root + 1] - child == 2
+  other = if is_fork { child + 1 } else { shape.child_starts[child] }
+  order[2] = shape.indexes[other]
+  if weights.at(other) > weights.at(child) { order.swap(1, 2) }
+}
+
+// A tree that's small enough for one job needs no plan. `filler` is only there for its memory.
+fn pack_tree(site: Site, root: u32, grain: Grain, edit filler: Packer, edit order: [u32]) {
+  if order.size > grain.ceil_div(2) {
+    var stretches = fill_blocks(site, root, grain)
+    return write_order(edit stretches, site.rooms, edit order)
+  }
+
+  filler.placed.clear()
+  filler.pack(site, site.subtree(root), 0)
+  for place, rank in filler.placed { order[place] = site.shape.indexes[rank] }
+
+  filled = filler.placed.size
+  if filled == order.size { return }
+  bundles = replace(edit filler.twigs, Pile.new()).into_bundles(site.shape.indexes)
+  twigs.place(bundles, site.rooms, site.rooms.turn_at(filled), edit order[filled..])
 }
 
 // Runs of trees for the cores to share. This has the tree and the place in the order where each
@@ -94,8 +132,8 @@ fn fill_blocks(site: Site, root: u32, grain: Grain) -> List<Packed> {
   stretches
 }
 
-// Writes out a tree's whole blocks, and then places its twigs.
-fn write_order(take stretches: List<Packed>, rooms: Rooms, edit order: [u32]) {
+// Writes out a tree's whole blocks, and then places its twigs. It uses the stretches up.
+fn write_order(edit stretches: List<Packed>, rooms: Rooms, edit order: [u32]) {
   var bundles = List<Bundle>()
   for edit stretch in stretches { bundles.append(stretch.twigs.take()) }
 

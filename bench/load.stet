@@ -1,15 +1,16 @@
 // Times the package's calls on a large search tree, a large decision tree and a forest of small
-// ones. Name any of `search`, `decision` and `forest` to run only those. The times go to standard
-// error, and a digest of the answers to standard output, so that two builds can be compared.
-// With `unshared`, the nodes and values stay on the caller's thread.
+// ones, which is either in an array for each tree or `pooled` in one. Name any of `search`,
+// `decision`, `forest` and `pooled` to run only those. The times go to standard error, and a digest
+// of the answers to standard output, so that two builds can be compared. With `unshared`, the nodes
+// and values stay on the caller's thread.
 import io
 import random
 import treelayout { Blocks, ByteCount, Node, Order }
 import ../demo/search_tree { Entry, SearchTree, entry_bytes }
 import ./decision_tree { Decision, decision_bytes }
 
-// A tree whose root is at index 0.
-type Tree<T> { nodes: List<T>, lookups: List<Int>, visits: List<u64> }
+// A tree whose root is at index 0, or several whose roots come first.
+type Tree<T> { nodes: List<T>, lookups: List<Int>, visits: List<u64>, root_count: Size = 1 }
 
 // A node whose type doesn't say that it's thread-safe.
 data Unshared<T> { node: T }
@@ -56,12 +57,36 @@ fn lopsided_tree(edit rng: random.Rng, size: Size, lookup_count: Size) -> Tree<D
   Tree { nodes, lookups, visits }
 }
 
+// Puts trees in one array, as if they had grown side by side.
+fn pooled(trees: [Tree<Decision>]) -> Tree<Decision> {
+  size = trees.size * (trees.map(tree => tree.nodes.size).max() else 0)
+  var nodes = List.filled(size, Decision {}), visits = List.filled(size, u64(0))
+  var lookups = List<Int>()
+  for number, tree in trees {
+    for old_index, node in tree.nodes {
+      index = old_index * trees.size + number
+      (nodes[index], visits[index]) = (node, tree.visits[old_index])
+      for edit child in nodes[index].children[..node.width] {
+        child = u32(child * trees.size + number)
+      }
+    }
+
+    lookups.append(tree.lookups.map(end => end * trees.size + number))
+  }
+
+  Tree { nodes, lookups, visits, root_count: trees.size }
+}
+
 fn mix(digest: u64, number: Int) -> u64 {
   (digest.rotate_left(5) ^ u64.wrap(number)) *% 0x9e37_79b9_7f4a_7c15
 }
 
 fn time_layout<T: Node + Copy>(name: Str, trees: [Tree<T>], node_bytes: ByteCount, layout: Layout) {
   blocks = Blocks { node_bytes, block_bytes: layout.block_bytes }
+  if trees is [forest] and forest.root_count > 1 {
+    return time_forest(name, forest, blocks, layout)
+  }
+
   var rearranging = 0s, reordering = 0s, before = 0, after = 0, digest: u64 = 0
   for tree in trees {
     var nodes = copy tree.nodes, values = List.filled_by(nodes.size, index => index)
@@ -88,9 +113,40 @@ fn time_layout<T: Node + Copy>(name: Str, trees: [Tree<T>], node_bytes: ByteCoun
     }
   }
 
+  print_result(name, layout, (before, after), digest, (rearranging, reordering))
+}
+
+fn time_forest<T: Node + Copy>(name: Str, forest: Tree<T>, blocks: Blocks, layout: Layout) {
+  var nodes = copy forest.nodes, values = List.filled_by(nodes.size, index => index)
+  roots = List.filled_by(forest.root_count, root => Int(root))
+  order: Order = if layout is :van_emde_boas { :van_emde_boas } else { :by_traffic(forest.visits) }
+
+  start = Clock.monotonic()
+  report = treelayout.rearrange_forest(edit nodes, roots, blocks, forest.lookups, order)
+  middle = Clock.monotonic()
+  if T.is_thread_safe {
+    report.reorder_in_parallel(edit values)
+  } else {
+    report.reorder(edit values)
+  }
+
+  times = (middle - start, Clock.monotonic() - middle)
+
+  var digest: u64 = 0
+  for value in values { digest = mix(digest, value) }
+  print_result(name, layout, (report.blocks_before, report.blocks_after), digest, times)
+}
+
+fn print_result(
+  name: Str,
+  layout: Layout,
+  blocks: (Int, Int),
+  digest: u64,
+  times: (Duration, Duration),
+) {
   title = "{name}, {layout.name}:".pad_end(25)
-  Console.print("{title}{before} -> {after} blocks, digest {digest.hex(16)}")
-  io.print_error("{title}{rearranging.ms()} ms, and {reordering.ms()} ms to reorder")
+  Console.print("{title}{blocks.0} -> {blocks.1} blocks, digest {digest.hex(16)}")
+  io.print_error("{title}{times.0.ms()} ms, and {times.1.ms()} ms to reorder")
 }
 
 fn time_layouts<T: Node + Copy>(name: Str, trees: [Tree<T>], node_bytes: ByteCount) {
@@ -103,6 +159,7 @@ fn time_layouts<T: Node + Copy>(name: Str, trees: [Tree<T>], node_bytes: ByteCou
     nodes: tree.nodes.map(node => Unshared { node }),
     lookups: tree.lookups,
     visits: tree.visits,
+    root_count: tree.root_count,
   })
 
   for layout in Layout.all { time_layout(name, unshared, node_bytes, layout) }
@@ -111,7 +168,8 @@ fn time_layouts<T: Node + Copy>(name: Str, trees: [Tree<T>], node_bytes: ByteCou
 fn has_argument(name: Str) -> Bool { Env.args().any(word => word == name) }
 
 fn is_wanted(name: Str) -> Bool {
-  has_argument(name) or not ["search", "decision", "forest"].any(load => has_argument(load))
+  has_argument(name)
+    or not ["search", "decision", "forest", "pooled"].any(load => has_argument(load))
 }
 
 fn main() {
@@ -131,5 +189,13 @@ fn main() {
     var rng = random.new(3)
     trees = List.filled_by(2000, _ => lopsided_tree(edit rng, 2000, 500))
     time_layouts("forest", trees, decision_bytes)
+  }
+
+  if is_wanted("pooled") {
+    var rng = random.new(3)
+    trees = List.filled_by(2000, _ => lopsided_tree(edit rng, 2000, 500))
+    time_layouts("pooled", [pooled(trees)], decision_bytes)
+    stumps = List.filled_by(1_000_000, _ => lopsided_tree(edit rng, 2, 1))
+    time_layouts("stumps", [pooled(stumps)], decision_bytes)
   }
 }

@@ -14,3 +14,16 @@ pub fn call_with_any_nodes<T: Node>(
   report.reorder(edit nodes)
   if T.is_thread_safe { report.reorder_in_parallel(edit nodes) }
 }
+
+pub fn call_with_any_forest<T: Node>(
+  edit nodes: [T],
+  roots: [Int],
+  blocks: Blocks,
+  lookups: [Int],
+  order: Order,
+) {
+  _ = treelayout.count_forest_blocks(nodes, roots, blocks, lookups)
+  report = treelayout.rearrange_forest(edit nodes, roots, blocks, lookups, order)
+  report.reorder(edit nodes)
+  if T.is_thread_safe { report.reorder_in_parallel(edit nodes) }
+}

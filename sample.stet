@@ -324,11 +324,7 @@ simd fn add_stops(edit drafts: List<Draft>, shape: Shape) {
 
     child = drafts[at]
     if child.link == 0 {
-      proof if is_ready {
-        merge_is_complete(shape, stops, made, taken)
-        prove ends[..end] == ends
-      }
-
+      prove if is_ready { ends[..end] == ends }
       break
     }
 
@@ -370,12 +366,22 @@ simd fn add_stops(edit drafts: List<Draft>, shape: Shape) {
   drafts.truncate(last + 1)
 
   // The merge stopped at a root, and only roots come after that.
-  for edit root in drafts[waiting - 1..] { root.link = u32(last + 1 - first) }
+  spec merged = if is_ready { drafts[first..] } else { [] }
+  mark_roots(edit drafts[first..], waiting - 1 - first)
+  proof if is_ready {
+    merge_is_complete(shape, merged, made, taken, drafts[first..])
+  }
+}
+
+fn mark_roots(edit stops: [Draft], start: Size) {
+  claim are_rooted(old stops, stops, start)
+
+  for at in start..stops.size { stops[at].link = u32(stops.size) }
 }
 
 fn in_depth_first_order(edit drafts: [Draft], last_index: u32) -> Trail {
   spec tree = old drafts
-  claim if is_drafted_tree(tree) { are_placed(tree, result.stops, 0) }
+  claim if is_drafted_forest(tree) { are_placed(tree, result.stops, 0) }
 
   var stops = List.filled(drafts.size, Stop { index: 0, end: 0, passes: 0 })
 
@@ -385,11 +391,13 @@ fn in_depth_first_order(edit drafts: [Draft], last_index: u32) -> Trail {
 
   var next_root: u32 = 0
   for at in reverse 0..drafts.size {
-    invariant if is_drafted_tree(tree) {
-      are_placed(tree, stops, at) and offer_positions(tree, drafts, at)
+    invariant if is_drafted_forest(tree) {
+      are_placed(tree, stops, at)
+        and offer_positions(tree, drafts, at)
+        and next_root == end_of(tree, tree.size) - size_under(tree[..at], tree.size)
     }
 
-    proof if is_drafted_tree(tree) {
+    proof if is_drafted_forest(tree) {
       children_come_first(tree, at, at, tree.size)
       prove every other in at + 1..tree.size {
         position_of(tree, other) != position_of(tree, at)

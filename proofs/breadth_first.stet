@@ -73,6 +73,23 @@ pub proof fn one_route_each(graph: [[Int]], root: Int, route: Route, other: Rout
   }
 }
 
+proof fn a_route_ends_in_the_tree(graph: [[Int]], root: Int, route: Route) {
+  claim if follow(graph, root, route.turns) is some(index) { is_in_tree(graph, root, index) }
+}
+
+pub proof fn a_child_is_in_the_tree(graph: [[Int]], root: Int, parent: Int, turn: Int) {
+  require is_in_tree(graph, root, parent), 0 <= turn < children_at(graph, parent).size
+
+  spec child = children_at(graph, parent)[turn]
+  claim is_in_tree(graph, root, child)
+
+  prove every route: Route {
+    follow(graph, root, route.turns) != parent or is_in_tree(graph, root, child)
+  } by {
+    a_route_ends_in_the_tree(graph, root, Route { turns: route.turns + [turn] })
+  }
+}
+
 proof fn ranks_differ(graph: [[Int]], roots: [Int], done: Int, rank: Int, other: Int) {
   require is_forest(graph, roots), 0 <= other <= rank < start_of(graph, roots, done)
   claim graph.size <= no_rank and 0 <= reached(graph, roots, done)[rank] < graph.size
@@ -80,6 +97,13 @@ proof fn ranks_differ(graph: [[Int]], roots: [Int], done: Int, rank: Int, other:
 
   each_rank_has_a_route(graph, roots, done, rank)
   each_rank_has_a_route(graph, roots, done, other)
+  a_route_ends_in_the_tree(graph, roots[tree_at(graph, roots, done, rank)], Route {
+    turns: turns_to(graph, roots, done, rank),
+  })
+
+  a_route_ends_in_the_tree(graph, roots[tree_at(graph, roots, done, other)], Route {
+    turns: turns_to(graph, roots, done, other),
+  })
 }
 
 pub proof fn a_forest_walks_cleanly(graph: [[Int]], roots: [Int], done: Int) {

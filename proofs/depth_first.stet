@@ -1,20 +1,21 @@
 // In depth-first order, the stops below each one are just those that follow it up to its end.
 part of sample
 
-// Where a draft goes. Of its parent's children, those that were made earlier go later.
+// Where a draft goes. Of its parent's children, those that were made earlier go later. The roots
+// are placed as the children of one more draft, which is just before the first stop.
 spec fn position_of(drafts: [Draft], at: Int) -> Int {
   decreases max(drafts.size - at, 0)
 
-  if not 0 <= at < drafts.size - 1 or not at < drafts[at].link < drafts.size { return 0 }
+  if not 0 <= at < drafts.size or not at < drafts[at].link { return -1 }
   parent = drafts[at].link
-  position_of(drafts, parent) + drafts[parent].size - size_under(drafts[..at + 1], parent)
+  position_of(drafts, parent) + size_at(drafts, parent) - size_under(drafts[..at + 1], parent)
 }
 
-spec fn end_of(drafts: [Draft], at: Int) -> Int {
-  require 0 <= at < drafts.size
-
-  position_of(drafts, at) + drafts[at].size
+spec fn size_at(drafts: [Draft], at: Int) -> Int {
+  if 0 <= at < drafts.size { Int(drafts[at].size) } else { 1 + size_under(drafts, at) }
 }
+
+spec fn end_of(drafts: [Draft], at: Int) -> Int { position_of(drafts, at) + size_at(drafts, at) }
 
 // The drafts from `start` on are in their places.
 spec fn are_placed(drafts: [Draft], stops: [Stop], start: Int) -> Bool {
@@ -49,9 +50,7 @@ spec fn is_over(drafts: [Draft], upper: Int, at: Int) -> Bool {
   decreases max(drafts.size - at, 0)
 
   upper == at
-    or (0 <= at < drafts.size - 1
-      and at < drafts[at].link
-      and is_over(drafts, upper, drafts[at].link))
+    or (0 <= at < drafts.size and at < drafts[at].link and is_over(drafts, upper, drafts[at].link))
 }
 
 // The stops above each one are just the other nodes on its path.
@@ -70,7 +69,7 @@ spec fn paid_at(shape: Shape, prices: Prices, stops: [Stop]) -> Int {
 }
 
 proof fn children_come_first(drafts: [Draft], parent: Int, start: Int, end: Int) {
-  require is_drafted_tree(drafts), 0 <= parent <= start <= end < drafts.size
+  require is_drafted_forest(drafts), 0 <= parent <= start <= end <= drafts.size
   claim size_under(drafts[..start], parent) == size_under(drafts[..end], parent)
   decreases end - start
 
@@ -78,24 +77,20 @@ proof fn children_come_first(drafts: [Draft], parent: Int, start: Int, end: Int)
 }
 
 spec fn are_apart(drafts: [Draft], a: Int, b: Int) -> Bool {
-  require 0 <= a < drafts.size, 0 <= b < drafts.size
-
   end_of(drafts, a) <= position_of(drafts, b) or end_of(drafts, b) <= position_of(drafts, a)
 }
 
 spec fn is_inside(drafts: [Draft], at: Int, upper: Int) -> Bool {
-  require 0 <= at < drafts.size, 0 <= upper < drafts.size
-
   position_of(drafts, upper) < position_of(drafts, at) < end_of(drafts, at) <= end_of(drafts, upper)
 }
 
 proof fn a_child_is_inside(drafts: [Draft], at: Int) {
-  require is_drafted_tree(drafts), 0 <= at < drafts.size - 1
+  require is_drafted_forest(drafts), 0 <= at < drafts.size
   claim is_inside(drafts, at, drafts[at].link)
 }
 
 proof fn positions_are_nested(drafts: [Draft], at: Int, later: Int) {
-  require is_drafted_tree(drafts), 0 <= at < later < drafts.size
+  require is_drafted_forest(drafts), 0 <= at < later <= drafts.size
   claim if is_over(drafts, later, at) {
     is_inside(drafts, at, later)
   } else {
@@ -133,7 +128,7 @@ spec fn have_own_positions(drafts: [Draft]) -> Bool {
 }
 
 proof fn every_position_is_filled(drafts: [Draft], stops: [Stop]) {
-  require is_drafted_tree(drafts), are_placed(drafts, stops, 0)
+  require is_drafted_forest(drafts), are_placed(drafts, stops, 0)
   claim have_own_positions(drafts)
     and every position in 0..stops.size { draft_at(drafts, position) >= 0 }
 
@@ -155,14 +150,14 @@ proof fn ancestors_are_the_path(shape: Shape, drafts: [Draft], at: Int, index: u
 
   decreases drafts.size - at
 
-  if at < drafts.size - 1 {
+  if drafts[at].link < drafts.size {
     parent = Int(drafts[at].link)
     ancestors_are_the_path(shape, drafts, parent, index)
   }
 }
 
 proof fn covering_is_ancestry(drafts: [Draft], upper: Int, at: Int) {
-  require is_drafted_tree(drafts), 0 <= upper < drafts.size, 0 <= at < drafts.size
+  require is_drafted_forest(drafts), 0 <= upper < drafts.size, 0 <= at < drafts.size
   claim (position_of(drafts, upper) < position_of(drafts, at) < end_of(drafts, upper))
     == (upper > at and is_over(drafts, upper, at))
   claim if upper > at and is_over(drafts, upper, at) { end_of(drafts, at) <= end_of(drafts, upper) }
@@ -253,7 +248,7 @@ proof fn one_more_is_paid(shape: Shape, prices: Prices, drafts: [Draft], at: Int
 }
 
 proof fn order_keeps_the_tolls(shape: Shape, prices: Prices, drafts: [Draft], stops: [Stop]) {
-  require is_drafted_tree(drafts), are_placed(drafts, stops, 0)
+  require is_drafted_forest(drafts), are_placed(drafts, stops, 0)
   claim paid_at(shape, prices, stops) == tolls(shape, prices, drafts)
 
   every_position_is_filled(drafts, stops)

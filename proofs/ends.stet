@@ -11,18 +11,21 @@ spec fn price_of_all(shape: Shape, prices: Prices, groves: [Grove]) -> Int {
 }
 
 proof fn a_cut_covers_the_tree(shape: Shape, depth: Int, start: Int, end: Int) {
-  require shape.is_sound(), depth >= 0, has_descended(shape, 0, 1, depth, start, end)
+  require shape.is_sound(),
+    depth >= 0,
+    has_descended(shape, 0, shape.tree_count(), depth, start, end)
   claim every prices: Prices {
-    price_of(shape, prices, 0, 1, 0xffff_ffff) == prices.below(shape.size())
+    price_of(shape, prices, 0, shape.tree_count(), 0xffff_ffff) == prices.below(shape.size())
   } by {
     grove.levels_cover_the_rest(shape, prices, 0, 0xffff_ffff)
   }
 
   claim every prices: Prices {
-    price_of(shape, prices, 0, 1, depth) + price_of(shape, prices, start, end, 0xffff_ffff)
+    price_of(shape, prices, 0, shape.tree_count(), depth)
+        + price_of(shape, prices, start, end, 0xffff_ffff)
       == prices.below(shape.size())
   } by {
-    grove.levels_add_up(shape, prices, 0, 1, depth, 0xffff_ffff)
+    grove.levels_add_up(shape, prices, 0, shape.tree_count(), depth, 0xffff_ffff)
     grove.levels_cover_the_rest(shape, prices, 0, depth + 0xffff_ffff)
   }
 }

@@ -1,11 +1,10 @@
 // The merge makes one stop for each node on the lookups' paths, and counts who passes it.
 part of sample
 
-// The drafts are a tree whose root is the last. Each has its parent's position and its own size.
-spec fn is_drafted_tree(drafts: [Draft]) -> Bool {
+// Each draft has its parent's position and its own size. A root has the position after them all.
+spec fn is_drafted_forest(drafts: [Draft]) -> Bool {
   drafts.size > 0 and every at, draft in drafts {
-    (at == drafts.size - 1 or at < draft.link < drafts.size)
-      and draft.size == 1 + size_under(drafts[..drafts.size - 1], at)
+    at < draft.link <= drafts.size and draft.size == 1 + size_under(drafts, at)
   }
 }
 
@@ -19,14 +18,14 @@ spec fn size_under(drafts: [Draft], parent: Int) -> Int {
     + if last.link == parent { Int(last.size) } else { 0 }
 }
 
-// That tree is the top of the shape's.
+// That forest is the top of the shape's.
 spec fn are_stops(shape: Shape, drafts: [Draft]) -> Bool {
-  shape.is_sound() and is_drafted_tree(drafts) and every at, draft in drafts {
+  shape.is_sound() and is_drafted_forest(drafts) and every draft in drafts {
     rank = shape.rank_of(draft.index)
-    if at == drafts.size - 1 {
-      rank == 0
+    if draft.link == drafts.size {
+      0 <= rank < shape.tree_count()
     } else {
-      rank > 0 and shape.rank_of(drafts[draft.link].index) == shape.parent(rank)
+      rank >= shape.tree_count() and shape.rank_of(drafts[draft.link].index) == shape.parent(rank)
     }
   }
 }
@@ -166,11 +165,12 @@ proof fn merge_goes_on(
 }
 
 proof fn tolls_are_owed(shape: Shape, prices: Prices, stops: [Draft], made: [Made], taken: Int) {
-  require stops.size == made.size,
+  require shape.is_sound(),
+    stops.size == made.size,
     every at, stop in stops {
       shape.rank_of(stop.index) == made[at].rank
         and stop.passes == made[at].passes
-        and (at < taken or made[at].rank == 0)
+        and (at < taken or 0 <= made[at].rank < shape.tree_count())
     }
 
   claim owed(shape, prices, made, taken) == tolls(shape, prices, stops)
@@ -181,19 +181,49 @@ proof fn tolls_are_owed(shape: Shape, prices: Prices, stops: [Draft], made: [Mad
   }
 }
 
-// Only the root is still waiting.
-proof fn merge_is_complete(shape: Shape, stops: [Draft], made: [Made], taken: [Draft]) {
-  require are_merged(shape, stops, made, taken),
-    taken.size < stops.size,
-    stops[taken.size].link == 0
-  claim are_stops(shape, stops)
+// The stops from `start` on have been made roots.
+spec fn are_rooted(stops: [Draft], rooted: [Draft], start: Int) -> Bool {
+  rooted.size == stops.size and every at, stop in rooted {
+    stop.index == stops[at].index
+      and stop.size == stops[at].size
+      and stop.passes == stops[at].passes
+      and stop.link == if at < start { Int(stops[at].link) } else { stops.size }
+  }
+}
+
+proof fn roots_are_under_no_draft(drafts: [Draft], start: Int, parent: Int) {
+  require 0 <= start <= drafts.size, every at in start..drafts.size { drafts[at].link != parent }
+  claim size_under(drafts, parent) == size_under(drafts[..start], parent)
+  decreases drafts.size
+
+  if start < drafts.size {
+    roots_are_under_no_draft(drafts[..drafts.size - 1], start, parent)
+  }
+}
+
+// Only roots are still waiting.
+proof fn merge_is_complete(
+  shape: Shape,
+  stops: [Draft],
+  made: [Made],
+  taken: [Draft],
+  rooted: [Draft],
+) {
+  require are_merged(shape, stops, made, taken), are_rooted(stops, rooted, taken.size)
+  require taken.size < stops.size, stops[taken.size].link == 0
+  claim are_stops(shape, rooted)
   claim every prices: Prices {
-    owed(shape, prices, made, taken.size) == tolls(shape, prices, stops)
+    owed(shape, prices, made, taken.size) == tolls(shape, prices, rooted)
+  }
+
+  prove rooted[..taken.size] == taken
+  prove every at in 0..rooted.size { size_under(rooted, at) == size_under(taken, at) } by {
+    roots_are_under_no_draft(rooted, taken.size, at)
   }
 
   prove every prices: Prices {
-    owed(shape, prices, made, taken.size) == tolls(shape, prices, stops)
+    owed(shape, prices, made, taken.size) == tolls(shape, prices, rooted)
   } by {
-    tolls_are_owed(shape, prices, stops, made, taken.size)
+    tolls_are_owed(shape, prices, rooted, made, taken.size)
   }
 }

@@ -113,6 +113,8 @@ proof fn Shape.is_under_its_root(self, graph: [[Int]], roots: [Int], rank: Int) 
   if @parent(rank) >= 0 {
     @is_under_its_root(graph, roots, @parent(rank))
     @has_children(graph, roots, @parent(rank))
+    turn = rank - @child_starts[@parent(rank)]
+    graphs.a_child_is_in_the_tree(graph, @root_of(rank), @indexes[@parent(rank)], turn)
   }
 }
 

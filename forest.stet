@@ -121,8 +121,22 @@ pub fn ForestReport.reorder_in_parallel<T>(self, edit items: [T]) {
 // Like count_blocks. A lookup may end in any of the trees, and starts at that one's root.
 pub fn count_forest_blocks<T: Node>(nodes: [T], roots: [Int], blocks: Blocks, lookups: [Int]) -> Int
     fails NotATree | NotAForest | LookupOutsideTree {
+  spec graph = graph_of(nodes)
+  claim succeeds
+    == (is_forest(graph, roots) and lookups.all(index => is_in_forest(graph, roots, index)))
+  claim if succeeds {
+    result == true_counts(graph, roots, blocks, lookups, none).sum()
+  }
+
   shape = Shape.of_forest(nodes, roots)
+  proof shape.has_the_forest(graph, roots)
   sample.check_lookups(shape, lookups)
   paths = Sample.of(shape, lookups, usual_grain)
-  paths.blocks_by_tree(roots, blocks, none).sum()
+  counts = paths.blocks_by_tree(roots, blocks, none)
+  proof {
+    paths.counts_trees_truly(counts, shape, roots, blocks, lookups, none)
+    sample.the_forest_has_true_counts(counts, shape, graph, roots, blocks, lookups, none)
+  }
+
+  counts.sum()
 }

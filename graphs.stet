@@ -96,6 +96,31 @@ pub spec fn true_count(
   lookups.sum(end => blocks.touched_by(moved(path_to(graph, root, end, graph.size), moves)))
 }
 
+// The same for each tree of a forest, counting just the lookups that end in it.
+pub spec fn true_counts(
+  graph: [[Int]],
+  roots: [Int],
+  blocks: Blocks,
+  lookups: [Int],
+  moves: [u32]?,
+) -> [Int] {
+  roots.map(root => own_count(graph, root, blocks, lookups, moves))
+}
+
+pub spec fn own_count(
+  graph: [[Int]],
+  root: Int,
+  blocks: Blocks,
+  lookups: [Int],
+  moves: [u32]?,
+) -> Int {
+  true_count(graph, root, blocks, ends_in(graph, root, lookups), moves)
+}
+
+pub spec fn ends_in(graph: [[Int]], root: Int, lookups: [Int]) -> [Int] {
+  lookups.filter(end => is_in_tree(graph, root, end))
+}
+
 pub spec fn moved(indexes: [Int], moves: [u32]?) -> [Int] {
   new_indexes = moves else return indexes
   indexes.map(index => if 0 <= index < new_indexes.size { Int(new_indexes[index]) } else { index })

@@ -1,5 +1,5 @@
 // Counts the blocks that sample lookups touch.
-part proofs/ends, proofs/merging, proofs/depth_first, proofs/counting
+part proofs/ends, proofs/merging, proofs/depth_first, proofs/counting, proofs/by_tree
 
 import ./blocks { Blocks }
 import ./graphs
@@ -8,7 +8,9 @@ import ./index_set { IndexSet, Numbering }
 import ./proofs/bits { is_set, set_below }
 import ./shape { Prices, Shape }
 import ./swaps { is_rearrangement }
-import ./trail { Stop, Trail, above, are_nested, fetches, place_of }
+import ./trail {
+  Stop, Tally, Trail, above, are_nested, fetches, fetches_under, place_of, tallied, top_of,
+}
 import ./work { Grain }
 
 // A lookup is given as the index of the node where it ends, which has to be in the tree.
@@ -83,12 +85,27 @@ pub fn Sample.blocks_touched_at(self, new_indexes: [u32], blocks: Blocks) -> Int
 
 // Adds them up for each tree. The roots have to be those that the shape was read from.
 pub fn Sample.blocks_by_tree(self, roots: [Int], blocks: Blocks, moves: [u32]?) -> List<Int> {
+  spec is_ready = @is_nested() and roots.all_distinct(root => root)
+  claim if is_ready { @has_totals(result, roots, blocks, moves) }
+
+  by_trail = work.filled_by(@trails.size, 1, at => @trails[at].tallies(roots, blocks, moves))
   var totals = List.filled(roots.size, 0)
-  for tallies in work.filled_by(@trails.size, 1, at => @trails[at].tallies(roots, blocks, moves)) {
-    for tally in tallies { totals[tally.tree] += tally.blocks }
+  for at, tallies in by_trail {
+    invariant totals.size == roots.size
+    invariant not is_ready or every tree, root in roots {
+      totals[tree] == fetched_under(@trails[..at], blocks, moves, root)
+    }
+
+    add_tallies(edit totals, tallies)
   }
 
   totals
+}
+
+fn add_tallies(edit totals: [Int], tallies: [Tally]) {
+  claim every tree, total in totals { total == (old totals)[tree] + tallied(tallies, tree) }
+
+  for tally in tallies { totals[tally.tree] += tally.blocks }
 }
 
 // Cuts the trees into groves, so that each core can follow the lookups that end in one. They all go

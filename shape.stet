@@ -410,6 +410,10 @@ pub spec fn Shape.is_sound(self) -> Bool {
     and are_below(@indexes, @array_size)
 }
 
+pub spec fn Shape.has_roots(self, roots: [Int]) -> Bool {
+  @is_sound() and roots.all_distinct(root => root) and @indexes[..@tree_count()] == roots
+}
+
 pub spec fn Shape.describes(self, graph: [[Int]], roots: [Int]) -> Bool {
   @is_sound()
     and @array_size == graph.size
@@ -422,7 +426,7 @@ pub spec fn Shape.describes(self, graph: [[Int]], roots: [Int]) -> Bool {
 pub proof fn Shape.has_the_forest(self, graph: [[Int]], roots: [Int]) {
   require is_forest(graph, roots), @describes(graph, roots)
   claim every index: Int { @has(index) == graphs.is_in_forest(graph, roots, index) }
-  claim graph.size <= no_rank
+  claim graph.size <= no_rank and @has_roots(roots)
 
   pigeonhole_in_range(reached(graph, roots, @indexes.size), index => index, 0, graph.size)
   prove every index: Int { @has(index) == graphs.is_in_forest(graph, roots, index) } by {

@@ -1,5 +1,7 @@
 // The merged paths of some lookups. Counting their blocks takes no longer when many share a deep
 // one.
+part proofs/tallies
+
 import ./blocks { Blocks }
 import ./caches { Cache, FullTable, HashTable, can_fetch, is_empty }
 import ./work { cached_size, prefetch_distance }
@@ -42,6 +44,10 @@ pub data Tally { tree: Size, blocks: Int }
 
 // Returns a tally for each tree that has stops.
 pub simd fn Trail.tallies(self, roots: [Int], blocks: Blocks, moves: [u32]?) -> List<Tally> {
+  claim if are_nested(@stops) and roots.all_distinct(root => root) {
+    @has_tallied(result, roots, blocks, moves, @stops.size)
+  }
+
   if @full_table_size(blocks) is some(size) {
     return @tally_fetches(roots, blocks, moves, FullTable.new(size))
   }
@@ -56,10 +62,20 @@ inline fn Trail.tally_fetches<C: Cache>(
   moves: [u32]?,
   take cache: C,
 ) -> List<Tally> {
+  spec is_ready = are_nested(@stops) and roots.all_distinct(root => root) and is_empty(old cache)
+  claim if is_ready { @has_tallied(result, roots, blocks, moves, @stops.size) }
+
   var found = List<Tally>(), start: Size = 0, tree: Size = 0
   while @stops.get(start) is some(root) {
+    invariant if is_ready {
+      top_of(@stops, start) == start
+        and has_fetched(cache, @stops, blocks, moves, start)
+        and @has_tallied(found, roots, blocks, moves, start)
+    }
+
     tree += roots[tree..].find(root.index) else panic("a trail has its trees in the listed order")
     found.push(Tally { tree, blocks: @count_fetches(start, root.end, blocks, moves, edit cache) })
+    proof if is_ready { a_tree_is_one_run(@stops, blocks, moves, start, root.end) }
     start = root.end
   }
 

@@ -8,7 +8,9 @@ import parallel
 import ./blocks as cache
 import ./faults
 import ./forest_proposal { ForestProposal }
-import ./graphs { follow, graph_of, is_in_tree, is_tree, true_count }
+import ./graphs {
+  follow, graph_of, is_forest, is_in_forest, is_in_tree, is_tree, true_count, true_counts,
+}
 import ./links { can_hold, is_repaired, redirected }
 import ./proposal { Proposal }
 import ./sample { Sample }

@@ -118,6 +118,14 @@ proof fn Shape.is_under_its_root(self, graph: [[Int]], roots: [Int], rank: Int) 
   }
 }
 
+pub proof fn Shape.tells_trees_apart(self, graph: [[Int]], roots: [Int], tree: Int, index: Int) {
+  require is_forest(graph, roots), @describes(graph, roots), 0 <= tree < roots.size
+  claim graphs.is_in_tree(graph, roots[tree], index) == (@tree_of(@rank_of(index)) == tree)
+
+  graphs.a_walk_lists_the_forest(graph, roots, @indexes.size, index)
+  if @rank_of(index) >= 0 { @is_under_its_root(graph, roots, @rank_of(index)) }
+}
+
 proof fn Shape.has_one_parent(self, graph: [[Int]], roots: [Int], rank: Int, index: Int) {
   require @describes(graph, roots), @tree_count() <= rank < @indexes.size, 0 <= index < graph.size
   claim graphs.is_parent(graph, @root_of(rank), index, @indexes[rank])

@@ -33,14 +33,88 @@ pub fn rearrange_forest<T: Node>(
   lookups: [Int],
   order: Order = :van_emde_boas,
 ) -> ForestReport fails NotATree | NotAForest | LookupOutsideTree | WrongVisitCount {
+  spec graph = graph_of(old nodes)
+
+  // Only a forest is ever rearranged. It's never refused, unless the lookups or visits don't fit
+  // it.
+  claim succeeds
+    == (is_forest(graph, roots)
+      and lookups.all(index => is_in_forest(graph, roots, index))
+      and (if order is :by_traffic(visits) { visits.size == nodes.size } else { true }))
+  claim if fails { identical(nodes, old nodes) }
+
+  // Each node has a new index of its own, and the report has each root's.
+  claim if succeeds {
+    result.is_sound()
+      and result.new_indexes().size == nodes.size
+      and is_rearrangement(result.new_indexes())
+      and result.trees.size == roots.size
+      and every at, tree in result.trees { tree.root == result.new_indexes()[roots[at]] }
+  }
+
+  // There it has the same contents, and each of its links leads to the node that it led to before.
+  claim if succeeds and can_hold<T>(result.new_indexes()) {
+    every index, new_index in result.new_indexes() {
+      is_repaired((old nodes)[index], nodes[new_index], result.new_indexes())
+    }
+  }
+
+  // So no node changes trees: any way down from a tree's root ends at the same node as before.
+  claim if succeeds and can_hold<T>(result.new_indexes()) {
+    every at, tree in result.trees {
+      every route: graphs.Route {
+        follow(graph_of(nodes), tree.root, route.turns)
+          == redirected(follow(graph, roots[at], route.turns), result.new_indexes())
+      }
+    }
+  }
+
+  // The counts are true, for each tree and in total, and the total never rises.
+  claim if succeeds {
+    before = true_counts(graph, roots, blocks, lookups, none)
+    after = true_counts(graph, roots, blocks, lookups, result.new_indexes())
+    result.blocks_before == before.sum()
+      and result.blocks_after == after.sum()
+      and every at, tree in result.trees {
+        tree.blocks_before == before[at] and tree.blocks_after == after[at]
+      }
+  }
+
+  claim if succeeds { result.blocks_after <= result.blocks_before }
+
+  // The proposal is taken unless its total is worse, and then nothing changes.
+  claim if succeeds {
+    proposed = ForestProposal.of(
+      Shape.of_forest(old nodes, roots),
+      roots,
+      blocks,
+      lookups,
+      order,
+      usual_grain,
+    )
+    if proposed.blocks_after.sum() > result.blocks_before {
+      identical(nodes, old nodes)
+        and every at, tree in result.trees { tree.kept_old_layout and tree.root == roots[at] }
+    } else {
+      result.new_indexes() == proposed.new_indexes
+    }
+  }
+
   check_visits(order, nodes.size)
   shape = Shape.of_forest(nodes, roots)
+  proof shape.has_the_forest(graph, roots)
   sample.check_lookups(shape, lookups)
+  spec forest = shape
   ForestProposal { new_indexes, homes, sizes, blocks_before, blocks_after, is_kept } =
     ForestProposal.of(shape, roots, blocks, lookups, order, usual_grain)
+  proof sample.the_forest_has_true_counts(
+    blocks_before, forest, graph, roots, blocks, lookups, none,
+  )
 
   (total_before, total_after) = (blocks_before.sum(), blocks_after.sum())
   if total_after > total_before {
+    spec unmoved = range_list(0, nodes.size).map(index => u32(index))
+    proof sample.staying_put_changes_no_counts(graph, roots, blocks, lookups, unmoved)
     return ForestReport {
       trees: work.filled_by(roots.size, usual_grain, tree => TreeReport {
         root: roots[tree],
@@ -57,6 +131,13 @@ pub fn rearrange_forest<T: Node>(
   }
 
   planned = move_nodes(edit nodes, new_indexes, homes)
+  proof sample.the_forest_has_true_counts(
+    blocks_after, forest, graph, roots, blocks, lookups, new_indexes,
+  )
+  proof if can_hold<T>(new_indexes) {
+    links.routes_follow_each_tree(old nodes, nodes, new_indexes, roots)
+  }
+
   trees = work.filled_by(roots.size, usual_grain, tree => TreeReport {
     root: new_indexes[roots[tree]],
     node_count: sizes[tree],

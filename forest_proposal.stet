@@ -3,8 +3,9 @@ import parallel
 import ./blocks { Blocks }
 import ./grove
 import ./placement { Placement }
-import ./sample { Sample }
+import ./sample { Sample, are_counts }
 import ./shape { Shape }
+import ./swaps { is_rearrangement }
 import ./traffic
 import ./treelayout { Order }
 import ./van_emde_boas
@@ -30,6 +31,14 @@ pub fn ForestProposal.of(
   order: Order,
   grain: Grain,
 ) -> ForestProposal {
+  claim result.homes == result.new_indexes and result.new_indexes.size == shape.array_size
+  claim if shape.has_roots(roots) {
+    are_counts(result.blocks_before, shape, blocks, lookups, none)
+      and (not is_rearrangement(result.new_indexes)
+        or are_counts(result.blocks_after, shape, blocks, lookups, result.new_indexes))
+  }
+
+  spec forest = shape
   sizes = grove.tree_sizes(shape, grain)
   (new_order, (paths, blocks_before)) = if shape.size() <= grain / 64 or lookups.is_empty() {
     (put_in_order(shape, sizes, blocks, order, grain), survey(shape, roots, blocks, lookups, grain))
@@ -48,6 +57,10 @@ pub fn ForestProposal.of(
   }
 
   Placement { new_indexes, homes } = take placed
+  proof if forest.has_roots(roots) {
+    paths.counts_trees_truly(blocks_after, forest, roots, blocks, lookups, new_indexes)
+  }
+
   ForestProposal { new_indexes, homes, sizes, blocks_before, blocks_after, is_kept }
 }
 
@@ -71,8 +84,16 @@ fn survey(
   lookups: [Int],
   grain: Grain,
 ) -> (Sample, List<Int>) {
+  claim if shape.has_roots(roots) {
+    result.0.describes(shape, lookups) and are_counts(result.1, shape, blocks, lookups, none)
+  }
+
   paths = Sample.of(shape, lookups, grain)
   touched = paths.blocks_by_tree(roots, blocks, none)
+  proof if shape.has_roots(roots) {
+    paths.counts_trees_truly(touched, shape, roots, blocks, lookups, none)
+  }
+
   (paths, touched)
 }
 
@@ -84,6 +105,8 @@ fn keep_better_layouts(
   before: [Int],
   after: [Int],
 ) -> List<Bool> {
+  claim result.has(true) or placed.new_indexes == old placed.new_indexes
+
   var is_kept = List.filled(roots.size, false)
   for tree, root in roots {
     if after[tree] <= before[tree] { continue }

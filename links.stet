@@ -243,6 +243,28 @@ pub proof fn routes_follow_the_nodes<T: Node>(
   }
 }
 
+pub proof fn routes_follow_each_tree<T: Node>(
+  before: [T],
+  after: [T],
+  new_indexes: [u32],
+  roots: [Int],
+) {
+  require before.size == after.size == new_indexes.size
+  require every root in roots { 0 <= root < before.size }
+  require every index, new_index in new_indexes {
+    new_index < after.size and is_repaired(before[index], after[new_index], new_indexes)
+  }
+
+  claim every root in roots {
+    every route: Route {
+      follow(graph_of(after), new_indexes[root], route.turns)
+        == redirected(follow(graph_of(before), root, route.turns), new_indexes)
+    }
+  } by {
+    routes_follow_the_nodes(before, after, new_indexes, root)
+  }
+}
+
 spec fn are_redirected(before: [Int], after: [Int], new_indexes: [u32]) -> Bool {
   after.size == before.size
     and every at, child in after { child == redirected(before[at], new_indexes) }

@@ -30,6 +30,9 @@ pub fn Placement.of(take shape: Shape, take order: List<u32>, grain: Grain) -> P
 
 // Has the nodes at start..end stay put. They have to be the ones that were to go there.
 pub fn Placement.hold_still(edit self, start: u32, end: u32) {
+  claim @new_indexes.size == old @new_indexes.size
+  claim if old @homes == old @new_indexes { @homes == @new_indexes }
+
   for index in start..end {
     @new_indexes[index] = u32(index)
     @homes[index] = u32(index)

@@ -220,3 +220,28 @@ pub proof fn the_forest_has_true_counts(
     a_tree_has_its_true_count(shape, graph, roots, tree, blocks, lookups, moves)
   }
 }
+
+pub proof fn staying_put_changes_no_counts(
+  graph: [[Int]],
+  roots: [Int],
+  blocks: Blocks,
+  lookups: [Int],
+  new_indexes: [u32],
+) {
+  require every index, new_index in new_indexes { new_index == index }
+  claim graphs.true_counts(graph, roots, blocks, lookups, new_indexes)
+    == graphs.true_counts(graph, roots, blocks, lookups, none)
+
+  prove every root in roots {
+    graphs.own_count(graph, root, blocks, lookups, new_indexes)
+      == graphs.own_count(graph, root, blocks, lookups, none)
+  } by {
+    staying_put_changes_no_count(
+      graph,
+      root,
+      blocks,
+      graphs.ends_in(graph, root, lookups),
+      new_indexes,
+    )
+  }
+}

@@ -91,7 +91,6 @@ pub fn Sample.blocks_by_tree(self, roots: [Int], blocks: Blocks, moves: [u32]?) 
   by_trail = work.filled_by(@trails.size, 1, at => @trails[at].tallies(roots, blocks, moves))
   var totals = List.filled(roots.size, 0)
   for at, tallies in by_trail {
-    invariant totals.size == roots.size
     invariant not is_ready or every tree, root in roots {
       totals[tree] == fetched_under(@trails[..at], blocks, moves, root)
     }
@@ -340,10 +339,7 @@ simd fn add_stops(edit drafts: List<Draft>, shape: Shape) {
     waiting += Int(not is_end)
 
     child = drafts[at]
-    if child.link == 0 {
-      prove if is_ready { ends[..end] == ends }
-      break
-    }
+    if child.link == 0 { break }
 
     is_sibling = child.link == current
     proof if is_ready and last >= first { shape.parents_are_in_order(child.link - 1, current - 1) }

@@ -97,6 +97,8 @@ proof fn ranks_differ(graph: [[Int]], roots: [Int], done: Int, rank: Int, other:
 
   each_rank_has_a_route(graph, roots, done, rank)
   each_rank_has_a_route(graph, roots, done, other)
+
+  // If the two routes start at different roots, they end in different trees.
   a_route_ends_in_the_tree(graph, roots[tree_at(graph, roots, done, rank)], Route {
     turns: turns_to(graph, roots, done, rank),
   })

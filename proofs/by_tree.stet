@@ -81,9 +81,6 @@ proof fn a_top_is_the_root(shape: Shape, stops: [Stop], position: Int) {
   claim shape.rank_of(top) == shape.tree_of(rank)
 
   trail.nothing_is_above_a_top(stops, position)
-  over = shape.parent(shape.rank_of(top))
-  prove over < 0 or shape.path(over).has(shape.indexes[over])
-  prove over < 0
   a_path_is_in_one_tree(shape, shape.parent(rank), top)
 }
 

@@ -191,16 +191,6 @@ spec fn are_rooted(stops: [Draft], rooted: [Draft], start: Int) -> Bool {
   }
 }
 
-proof fn roots_are_under_no_draft(drafts: [Draft], start: Int, parent: Int) {
-  require 0 <= start <= drafts.size, every at in start..drafts.size { drafts[at].link != parent }
-  claim size_under(drafts, parent) == size_under(drafts[..start], parent)
-  decreases drafts.size
-
-  if start < drafts.size {
-    roots_are_under_no_draft(drafts[..drafts.size - 1], start, parent)
-  }
-}
-
 // Only roots are still waiting.
 proof fn merge_is_complete(
   shape: Shape,
@@ -217,9 +207,7 @@ proof fn merge_is_complete(
   }
 
   prove rooted[..taken.size] == taken
-  prove every at in 0..rooted.size { size_under(rooted, at) == size_under(taken, at) } by {
-    roots_are_under_no_draft(rooted, taken.size, at)
-  }
+  prove every at in 0..rooted.size { size_under(rooted, at) == size_under(taken, at) }
 
   prove every prices: Prices {
     owed(shape, prices, made, taken.size) == tolls(shape, prices, rooted)

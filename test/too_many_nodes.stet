@@ -1,5 +1,5 @@
 // An array of 2^32 nodes is refused. These nodes are empty, so it takes no real memory.
-import treelayout { Blocks, Node, NotATree }
+import treelayout { Blocks, Node, NotAForest, NotATree }
 
 data Leaf {}
 
@@ -10,7 +10,7 @@ Leaf is Node {
 }
 
 fn check_refused(
-  call: fn() fails NotATree | treelayout.LookupOutsideTree | treelayout.WrongVisitCount,
+  call: fn() fails NotATree | NotAForest | treelayout.LookupOutsideTree | treelayout.WrongVisitCount,
 ) {
   call() catch NotATree(:too_many_nodes) { return }
   panic("an array that's too long was accepted")
@@ -22,5 +22,7 @@ fn main() {
     var nodes = List.filled(size, Leaf {})
     check_refused(() => { _ = treelayout.rearrange(edit nodes, 0, blocks, [0]) })
     check_refused(() => { _ = treelayout.count_blocks(nodes, size - 1, blocks, []) })
+    check_refused(() => { _ = treelayout.rearrange_forest(edit nodes, [0, 0], blocks, [0]) })
+    check_refused(() => { _ = treelayout.count_forest_blocks(nodes, [], blocks, []) })
   }
 }

@@ -2,7 +2,7 @@
 
 A large tree that grows in an array ends up with its nodes scattered, so each step of a lookup
 misses the cache. This package moves the nodes into a better order, in the same array, and repairs
-their child indexes. It works on your own node type, and on a tree of any shape.
+their child indexes. It works on your own node type, and on a tree or a forest of any shape.
 
 Add it to a program with `stet add PATH/TO/treelayout local/treelayout`, and then:
 
@@ -73,6 +73,52 @@ Your own nodes and items stay on your thread, unless you set `is_thread_safe` or
 `reorder_in_parallel`. The compiler refuses those two for a type that can't cross threads, such as
 one that holds an open file. Inside a server's request or `tasks.isolated`, Stet only uses one core.
 
+## Forests
+If one array holds many trees, pass all their roots in one call. With the same `Decision` as above:
+
+```stet
+fn main() {
+  // Two trees that grew side by side.
+  var nodes = [
+    Decision { threshold: 0.5, children: [2, 4] },
+    Decision { threshold: 0.6, children: [3, 5] },
+    Decision { threshold: 0.1 },
+    Decision { threshold: 0.2 },
+    Decision { threshold: 0.8 },
+    Decision { threshold: 0.9 },
+  ]
+
+  blocks = Blocks { node_bytes: 16, block_bytes: 48 }
+  lookups = [4, 5, 2]  // Each may end in any of the trees.
+
+  report = treelayout.rearrange_forest(edit nodes, [0, 1], blocks, lookups)
+  roots = report.trees.map(tree => tree.root)  // Use these from now on.
+  Console.print("roots {roots}, {report.blocks_before} -> {report.blocks_after} blocks")
+}
+```
+
+This prints `roots [0, 3], 5 -> 3 blocks`.
+
+| Call | What it does |
+|-|-|
+| `rearrange_forest(edit nodes, roots, blocks, lookups)` | Rearranges all the listed trees. It takes `:by_traffic(visits)` too. |
+| `report.trees` | A `TreeReport` for each tree, as listed, with its `root`, `node_count`, `blocks_before`, `blocks_after` and `kept_old_layout`. |
+| `report.blocks_before`, `.blocks_after` | The totals for all the trees. |
+| `report.new_index`, `.reorder`, `.reorder_in_parallel` | The same as for one tree. |
+| `count_forest_blocks(nodes, roots, blocks, lookups)` | Counts the total without moving anything. |
+
+The trees' slots are pooled. The first listed tree gets the lowest, the second the next lowest, and
+so on, and each is ordered as it would be alone in those slots. So a link has to be able to hold the
+index of any node of the forest, **even another tree's root.**
+
+A tree that gets just the slots that it had keeps its old layout if its own lookups would touch more
+blocks. If the total would then still rise, nothing changes, and every tree counts as kept. A tie
+goes to the new layout. So the total never rises, but a tree that changes slots may be worse off.
+
+Besides the refusals above, a call fails with `NotAForest` for a root that's listed twice
+(`:repeated_root`), or that another listed tree links to (`:linked_root`). A node that two trees
+share is a shared child. An empty list of roots is accepted, and moves nothing.
+
 ## The demo, and speed
 demo/ lays out a search tree in both orders, and is a good place to start from. Build it with
 `stet build demo/main.stet -o tmp/demo`, and `tmp/demo` prints:
@@ -86,38 +132,41 @@ runs a million lookups that favor some keys. On an AMD EPYC:
 
 | Layout | Time per lookup | 64-byte lines | 4 KB pages |
 |-|-:|-:|-:|
-| As it grew | 1,430 ns | 29.3 | 21.3 |
-| van Emde Boas | 620 ns | 19.5 | 5.4 |
-| By traffic, into lines | 480 ns | 10.6 | 5.6 |
-| By traffic, into pages | 600 ns | 18.5 | 2.7 |
+| As it grew | 1,525 ns | 29.3 | 21.3 |
+| van Emde Boas | 690 ns | 19.5 | 5.4 |
+| By traffic, into lines | 515 ns | 10.6 | 5.6 |
+| By traffic, into pages | 705 ns | 18.5 | 2.7 |
 
 bench/load.stet times the package itself. These are milliseconds on four cores, to rearrange the
-nodes and then reorder an 8-byte value for each. Runs differ by a tenth or more. The times leave out
-the one-core check for repeated nodes, which adds about 1.5 ms for each million in a large tree.
+nodes and then reorder an 8-byte value for each. Each is the median of five runs, which differ by a
+tenth or more.
 
-| Tree | van Emde Boas | Into lines | Into pages |
+| Trees | van Emde Boas | Into lines | Into pages |
 |-|-:|-:|-:|
-| A search tree of 10 million nodes | 160 | 185 | 180 |
-| The same, with nodes and values kept on one thread | 215 | 225 | 225 |
-| A decision tree of 5 million nodes | 65 | 100 | 85 |
-| The same, kept on one thread | 105 | 135 | 120 |
-| 2,000 decision trees of 2,000 nodes, one after another | 80 | 125 | 120 |
+| A search tree of 10 million nodes | 210 | 235 | 245 |
+| The same, with nodes and values kept on one thread | 280 | 280 | 305 |
+| A decision tree of 5 million nodes | 115 | 135 | 115 |
+| The same, kept on one thread | 140 | 170 | 165 |
+| A forest of 2,000 decision trees of 2,000 nodes, grown side by side | 90 | 120 | 85 |
+| The same, kept on one thread | 115 | 135 | 125 |
+| The same trees, with an array and a call for each | 110 | 185 | 170 |
+| A forest of a million decision trees of 3 to 5 nodes | 105 | 160 | 120 |
 
-With only one core, the large trees take about two and a half times as long. A tiny tree takes about
-a microsecond, and a long chain gains nothing from more cores. Each call goes through the whole
-array, however small its tree is, at about 3 ms for each million nodes. So give each tree of a large
-forest its own array.
+With only one core, the large trees take a little over twice as long. A call on a tiny tree takes
+about a microsecond, and a long chain gains nothing from more cores. Nor does counting the lookups
+of one huge tree among over a thousand small ones. Each call goes through the whole array, however
+small its tree is, at about 3 ms for each million nodes. So use one call for a whole forest.
 
 Nodes are swapped and never copied. On those large trees, a call's own tables peak at 15 to 25 bytes
 a node. The report keeps about 8 of those, until you drop it. A long chain with a lookup at its end
-can take over 100 bytes a node.
+can take over 100 bytes a node. A forest's report also has 40 bytes for each tree.
 
 ## What's proved, and what's tested
 The proofs are about calls that return, for any type of node, on one core or several. They take it
-that your `link_count` and `link` return too. The main claims are on `rearrange` and `count_blocks`
-in treelayout.stet, and graphs.stet defines a tree and a true count.
+that your `link_count` and `link` return too. The main claims are on the four calls in
+treelayout.stet and forest.stet, and graphs.stet defines a tree, a forest and a true count.
 
-**Proved:**
+**Proved of one tree:**
 - Only a tree is rearranged: no way down from the root leaves the array, and no two reach the same
   node. So there's no cycle and no shared child.
 - No tree is refused, unless its array has more than 2^32 - 1 nodes, a lookup ends outside it, or
@@ -133,6 +182,17 @@ in treelayout.stet, and graphs.stet defines a tree and a true count.
 - The layout that was worked out is taken, unless it touches more blocks than the old one. With no
   lookups, it's always taken.
 
+**Proved of a forest:**
+- It's accepted just if each root has a tree, no node is in two of them, each lookup ends in one,
+  the number of visit counts is right, and the array isn't too long. A failure changes nothing.
+- Nodes, links and your items move as for one tree, and the report has each root's new index. No
+  node changes trees: every way down from a tree's new root ends at the same node as before. This
+  needs the same of `set_link`.
+- Each tree's block counts are true, and so are the totals and the result of `count_forest_blocks`.
+  The total never rises.
+- The layout that was worked out is taken, unless its total was counted as higher. Then the array
+  stays as it was, and every tree is reported as kept.
+
 **Checked on every call that moves nodes:**
 - That the new indexes are all different and inside the array, and that the planned swaps sort them.
   The proofs about moving rest on that check. Only a bug in the package could fail it.
@@ -145,12 +205,16 @@ If either fails, the call panics before any node moves, but links may have been 
   and that nodes outside the tree stay put. Small generated trees are compared with the plain
   versions in tests/plain.tests. Large ones, on real threads, are compared with simple one-core
   algorithms in test/same_layouts.stet.
-- That a call on a tree ends, and doesn't panic. About 300 guards remain. test/large.stet runs
+- In a forest, which slots each tree gets, its `node_count`, and whether one tree keeps its layout
+  while others move. tests/drawn_forests.tests compares those with a plain version, and
+  test/large_forests.stet runs up to five million nodes and a million trees.
+- That a call ends, and doesn't panic. Over 300 guards remain. test/large.stet runs
   chains, stars and other extreme shapes at a million nodes, and tests/limits.tests runs nodes and
   blocks of up to 2^30 bytes. No test has an array near 2^32 - 1 nodes that's accepted.
 - How long a call takes. tests/costs.tests has inputs that could make it quadratic.
-- That a refusal names the right fault and nodes. test/large_faults.stet tries that on large arrays,
-  and test/too_many_nodes.stet on one that's too long.
+- That a refusal names the right fault and nodes. shape.tests compares a forest's with a plain
+  version's, test/large_faults.stet and test/large_forests.stet try that on large arrays, and
+  test/too_many_nodes.stet on one that's too long.
 
 ### Proving it for your own nodes
 Your program needs no proofs to use the package, which then trusts your `set_link`. To have that
@@ -161,6 +225,6 @@ proved too, add two lines to your node's trait, as demo/search_tree.stet does:
 
 The first says which indexes a link can hold, and the second lists what else is in a node. `stet
 prove` then refuses a `set_link` that sets the wrong link or changes those contents, and your own
-claims can rely on those of `rearrange`. test/importers.sh has an example. The claims about links
+claims can rely on the package's. test/importers.sh has an example. The claims about links
 and contents say nothing of a call that moves a node to an index that the first line leaves out.
 Without the two lines, they say nothing of your type at all, as `stet prove` notes.

@@ -1,4 +1,4 @@
-// Rearranges a tree that's stored in an array, so that its lookups touch fewer blocks of memory.
+// Rearranges a tree or a forest in its array, so that its lookups touch fewer blocks of memory.
 
 pub module
 

@@ -1,11 +1,14 @@
 # Notes
 
 ## Open questions about the spec
-There are none.
+- What should closing the gaps do if the sample lookups would then touch more blocks? The ticket
+  doesn't say, and rule 5 does, so the old layout stays, gaps and all. The report says so, and has
+  that layout's length in use. A call with no lookups always closes the gaps.
 
 ## Rules that must always hold
 1. Every lookup reaches the same answer after rearranging: no node is lost, repeated or altered, and
    each link leads to the node that it led to before. In a forest, no node ever changes trees.
+   Closing the gaps loses no node either, reached or not.
 2. Children keep their order.
 3. A cycle, a shared child, a forest in which any node can be reached twice, or any other bad input
    is refused before anything moves. Finding it takes at most a few passes over the array's links.
@@ -19,6 +22,17 @@ There are none.
    unless it asks to. So the package has no `proved require`, and no claim below a record type.
 9. Accepting or refusing a forest takes about as long as for one tree of as many nodes, however many
    trees it has.
+10. Cutting the array to the reported length in use never loses a node that a root reaches.
+
+## Closing the gaps
+- It's off unless I ask for it. The reached nodes then get the slots from 0 on, tree by tree, and
+  each tree is ordered as it would be in those slots. The unreached nodes follow in the order that
+  they had, and links to them follow too. The array keeps its length.
+- A call takes about as long with it as without it, and is refused for the same reasons.
+- In a forest, a tree that already has just the slots that it gets still keeps a better layout of
+  its own, while the other gaps close.
+- The length in use is in the report of each call, and not in each tree's. It's one more than the
+  highest index at which a reached node now lies, or 0 with no roots.
 
 ## Forests
 - The listed trees' slots are pooled. The first listed tree gets the lowest, the second the next
@@ -37,15 +51,17 @@ There are none.
 
 ## Other rules
 - Nodes that no root reaches, such as free slots, a nil node or an unlisted tree, stay where they
-  are. Their links into the trees are repaired, and their other links are left alone. A cycle or a
-  shared child among them isn't refused. So each call goes through the whole array.
+  are, unless the gaps are closed. Their links follow any node that moves, and a link that leads
+  outside the array is left alone. A cycle or a shared child among them isn't refused. So each call
+  goes through the whole array.
 - A link that can't hold its child's new index is the caller's bug, and panics, with some links
   already rewritten. That index may be the one that the root had, or in a forest any listed root.
+  If the gaps are closed, it may be any index up to the highest that a reached node had.
 - A sample lookup is the index of the node where it ends. It reads the whole of each node from its
   tree's root to there. It starts with an empty cache, and pays for each block once.
 - If the two layouts touch equally many blocks, the new one is taken.
-- In a new layout, the root has the lowest of the tree's indexes. So where a root is at 0, a link of
-  0 can mean "no child".
+- In a new layout, the root has the lowest of the slots that its tree gets. So where a root is at 0,
+  a link of 0 can mean "no child".
 - Van Emde Boas order cuts each piece at half its own height, and the top gets the smaller half.
 - By traffic, a node counts as at least as busy as its children together. Of two equally busy
   subtrees, the larger comes first, and then the one that's higher up or further left. Counts are

@@ -18,6 +18,9 @@ pub type ForestReport {
   // The totals for all the trees.
   pub readonly blocks_before: Int,
   pub readonly blocks_after: Int,
+  // One more than the highest index that a node of any of the trees now has, or 0 with no roots.
+  // The array may be cut there.
+  pub readonly length_in_use: Int,
   array_size: Size,
   // This is none if the new layout was turned down as a whole.
   moves: Moves?,
@@ -105,8 +108,17 @@ pub fn rearrange_forest<T: Node>(
   proof shape.has_the_forest(graph, roots)
   sample.check_lookups(shape, lookups)
   spec forest = shape
-  ForestProposal { new_indexes, homes, sizes, blocks_before, blocks_after, is_kept } =
-    ForestProposal.of(shape, roots, blocks, lookups, order, usual_grain)
+  ForestProposal {
+    new_indexes,
+    homes,
+    sizes,
+    blocks_before,
+    blocks_after,
+    is_kept,
+    length_before,
+    length_after,
+  } = ForestProposal.of(shape, roots, blocks, lookups, order, usual_grain)
+
   proof sample.the_forest_has_true_counts(
     blocks_before, forest, graph, roots, blocks, lookups, none,
   )
@@ -125,6 +137,7 @@ pub fn rearrange_forest<T: Node>(
       }),
       blocks_before: total_before,
       blocks_after: total_before,
+      length_in_use: length_before,
       array_size: nodes.size,
       moves: none,
     }
@@ -150,6 +163,7 @@ pub fn rearrange_forest<T: Node>(
     trees,
     blocks_before: total_before,
     blocks_after: total_after,
+    length_in_use: length_after,
     array_size: nodes.size,
     moves: Moves { new_indexes, swaps: planned },
   }

@@ -11,7 +11,7 @@ import ./treelayout { Order }
 import ./van_emde_boas
 import ./work { Grain }
 
-// The first two fields are a Placement's, and the others have an entry for each tree.
+// The first two fields are a Placement's, and the other lists have an entry for each tree.
 pub data ForestProposal {
   new_indexes: List<u32>,
   homes: List<u32>,
@@ -20,6 +20,9 @@ pub data ForestProposal {
   blocks_after: List<Int>,
   // The tree is better off as it is, and can stay so whatever the others do.
   is_kept: List<Bool>,
+  // The array's length in use.
+  length_before: Int,
+  length_after: Int,
 }
 
 // The shape has to have been read from these roots, and the lookups have to end in it.
@@ -56,12 +59,22 @@ pub fn ForestProposal.of(
     blocks_after = paths.blocks_by_tree(roots, blocks, placed.new_indexes)
   }
 
-  Placement { new_indexes, homes } = take placed
+  Placement { new_indexes, homes, reached } = take placed
   proof if forest.has_roots(roots) {
     paths.counts_trees_truly(blocks_after, forest, roots, blocks, lookups, new_indexes)
   }
 
-  ForestProposal { new_indexes, homes, sizes, blocks_before, blocks_after, is_kept }
+  (length_before, length_after) = (reached.end(), reached.end_at(new_indexes, grain))
+  ForestProposal {
+    new_indexes,
+    homes,
+    sizes,
+    blocks_before,
+    blocks_after,
+    is_kept,
+    length_before,
+    length_after,
+  }
 }
 
 fn put_in_order(

@@ -1,6 +1,7 @@
 // A set of array indexes, with a bit for each. It's small enough to stay in a core's cache when a
 // table of numbers wouldn't.
 import ./proofs/bits { is_set, marks_just, set_below }
+import ./work { Grain }
 
 pub type IndexSet { pub readonly words: List<u64> }
 
@@ -64,6 +65,42 @@ pub fn IndexSet.first_from(self, start: u32) -> u32? {
   next = Int(start / 64) + 1
   at = next + (try @words[next..].find_where(word => word != 0))
   u32(64 * at + @words[at].trailing_zeros())
+}
+
+// One more than the highest index in the set, or 0 if it's empty.
+pub fn IndexSet.end(self) -> Size {
+  at = @words.find_last_where(word => word != 0) else return 0
+  64 * at + @words[at].bit_width()
+}
+
+// The same, if each index were moved to its new one.
+pub fn IndexSet.end_at(self, new_indexes: [u32], grain: Grain) -> Size {
+  share = grain.ceil_div(64)
+  if @words.size <= share { return @end_within(0, @words.size, new_indexes) }
+
+  ends = work.filled_by(@words.size.ceil_div(share), 1, job => {
+    @end_within(job * share, min(job * share + share, @words.size), new_indexes)
+  })
+
+  ends.max() else panic("there's more than one job")
+}
+
+// That for the indexes in the words first..last.
+simd fn IndexSet.end_within(self, first: Size, last: Size, new_indexes: [u32]) -> Size {
+  var end: Size = 0
+  for at in first..last {
+    word = @words[at]
+    if word == 0 { continue }
+
+    var highest: u32 = 0
+    for lane, new_index in new_indexes.chunk_up_to(at, 64) {
+      highest = max(highest, if (word >> lane) & 1 == 1 { new_index } else { 0 })
+    }
+
+    end = max(end, Int(highest) + 1)
+  }
+
+  end
 }
 
 // Says at once how many of a set's indexes are below any other.

@@ -8,6 +8,8 @@ pub data Placement {
   new_indexes: List<u32>,
   // A copy of them, for planning the swaps with.
   homes: List<u32>,
+  // The old indexes of the nodes that the roots reach.
+  reached: IndexSet,
 }
 
 // `order` has the old indexes of the nodes, which are to fill the tree's slots from the lowest up.
@@ -25,7 +27,7 @@ pub fn Placement.of(take shape: Shape, take order: List<u32>, grain: Grain) -> P
     grain,
     (start, edit chunk) => chunk.copy_from(new_indexes[start..][..chunk.size]),
   )
-  Placement { new_indexes, homes: order }
+  Placement { new_indexes, homes: order, reached: slots }
 }
 
 // Has the nodes at start..end stay put. They have to be the ones that were to go there.

@@ -16,6 +16,9 @@ pub data Proposal {
   homes: List<u32>,
   blocks_before: Int,
   blocks_after: Int,
+  // The array's length in use.
+  length_before: Int,
+  length_after: Int,
 }
 
 // The lookups have to end in the tree.
@@ -36,10 +39,11 @@ pub fn Proposal.of(
 
   spec tree = shape
   (new_order, (paths, blocks_before)) = plan(shape, blocks, lookups, order, grain)
-  Placement { new_indexes, homes } = Placement.of(shape, new_order, grain)
+  Placement { new_indexes, homes, reached } = Placement.of(shape, new_order, grain)
   blocks_after = paths.blocks_touched_at(new_indexes, blocks)
   proof if tree.is_sound() { paths.counts_truly(tree, blocks, lookups, new_indexes) }
-  Proposal { new_indexes, homes, blocks_before, blocks_after }
+  (length_before, length_after) = (reached.end(), reached.end_at(new_indexes, grain))
+  Proposal { new_indexes, homes, blocks_before, blocks_after, length_before, length_after }
 }
 
 // Returns the tree's indexes in their new order, along with the lookups' paths and the blocks that

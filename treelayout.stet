@@ -50,6 +50,8 @@ pub type Report {
   pub readonly blocks_after: Int,
   // The new layout would have touched more blocks, so nothing was changed.
   pub readonly kept_old_layout: Bool,
+  // One more than the highest index that a node of the tree now has. The array may be cut there.
+  pub readonly length_in_use: Int,
   array_size: Size,
   // This is none if nothing moved.
   moves: Moves?,
@@ -127,7 +129,7 @@ pub fn rearrange<T: Node>(
   proof shape.has_the_forest(graph, [root])
   sample.check_lookups(shape, lookups)
   spec tree = shape
-  Proposal { new_indexes, homes, blocks_before, blocks_after } =
+  Proposal { new_indexes, homes, blocks_before, blocks_after, length_before, length_after } =
     Proposal.of(shape, blocks, lookups, order, usual_grain)
   proof {
     sample.the_shape_gives_true_counts(tree, graph, root, blocks, lookups, none)
@@ -148,6 +150,7 @@ pub fn rearrange<T: Node>(
       blocks_before,
       blocks_after: blocks_before,
       kept_old_layout: true,
+      length_in_use: length_before,
       array_size: nodes.size,
       moves: none,
     }
@@ -163,6 +166,7 @@ pub fn rearrange<T: Node>(
     blocks_before,
     blocks_after,
     kept_old_layout: false,
+    length_in_use: length_after,
     array_size: nodes.size,
     moves: Moves { new_indexes, swaps: planned },
   }

@@ -22,7 +22,10 @@ fn main() {
     var nodes = List.filled(size, Leaf {})
     check_refused(() => { _ = treelayout.rearrange(edit nodes, 0, blocks, [0]) })
     check_refused(() => { _ = treelayout.count_blocks(nodes, size - 1, blocks, []) })
-    check_refused(() => { _ = treelayout.rearrange_forest(edit nodes, [0, 0], blocks, [0]) })
+    check_refused(() => {
+      _ = treelayout.rearrange_forest(edit nodes, [0, 0], blocks, [0])
+    })
+
     check_refused(() => { _ = treelayout.count_forest_blocks(nodes, [], blocks, []) })
   }
 }

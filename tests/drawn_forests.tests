@@ -21,6 +21,7 @@ fn check(forest: Forest, blocks: Blocks, lookups: [Int], order: Order) -> Int {
   expect report.blocks_after == plain.blocks_by_tree(nodes, new_roots, blocks, new_lookups).sum()
   expect report.blocks_after == count_forest_blocks(nodes, new_roots, blocks, new_lookups)
   expect report.blocks_after <= report.blocks_before
+  expect report.length_in_use == plain.length_in_use(nodes, new_roots)
 
   var names = before.map(node => node.label)
   report.reorder(edit names)

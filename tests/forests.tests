@@ -122,7 +122,7 @@ test "with no roots, nothing moves and any lookup is refused" {
   report = rearrange_forest(edit nodes, [], blocks_of(64), [], order)
   expect nodes == before and report.trees.is_empty()
   expect indexes_of(report, nodes.size) == List.filled_by(nodes.size, index => u32(index))
-  expect (report.blocks_before, report.blocks_after) == (0, 0)
+  expect (report.blocks_before, report.blocks_after, report.length_in_use) == (0, 0, 0)
   expect count_forest_blocks(nodes, [], blocks_of(64), []) == 0
   expect submit(edit nodes, [], [0], each(false, true)) fails LookupOutsideTree { .. }
 }

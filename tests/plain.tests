@@ -47,6 +47,10 @@ pub fn blocks_by_tree(nodes: [Labeled], roots: [Int], blocks: Blocks, lookups: [
   })
 }
 
+pub fn length_in_use(nodes: [Labeled], roots: [Int]) -> Int {
+  roots.flat_map(root => members_under(nodes, root)).map(index => index + 1).max() else 0
+}
+
 // Spells out all that a lookup could see from a node: the contents, and every link in its order.
 pub fn outline(nodes: [Labeled], index: Int) -> Text {
   parts =

@@ -43,6 +43,7 @@ test "in either order, the tree is the same and its block counts are true" (tria
   expect report.blocks_before == plain.blocks_touched(tree.nodes, tree.root, blocks, lookups)
   expect report.blocks_after == plain.blocks_touched(nodes, report.root, blocks, moved_lookups)
   expect report.blocks_after <= report.blocks_before
+  expect report.length_in_use == plain.length_in_use(nodes, [report.root])
 
   var names = tree.nodes.map(node => node.label)
   report.reorder(edit names)

@@ -15,8 +15,8 @@ pub trait Node {
   link(self, position: Size) -> Int? uses nothing
 
   // Makes a link hold another index, and changes nothing else. It's never given an empty link.
-  // The index may be that of any node of the tree or forest, even a root. If `link` doesn't then
-  // return it, the call panics.
+  // The index may be that of any node of the tree or forest, even a root, or that of a gap that's
+  // being closed. If `link` doesn't then return it, the call panics.
   set_link(edit self, position: Size, index: u32) uses nothing
     claim not Self.is_proved_to_hold(index) or is_link_set(old self, self, position, index)
 

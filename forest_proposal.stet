@@ -52,7 +52,7 @@ pub fn ForestProposal.of(
     )
   }
 
-  var placed = Placement.of(shape, new_order, grain)
+  var placed = Placement.of(shape, new_order, false, grain)
   var blocks_after = paths.blocks_by_tree(roots, blocks, placed.new_indexes)
   is_kept = keep_better_layouts(edit placed, roots, blocks_before, blocks_after)
   if is_kept.has(true) {

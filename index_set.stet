@@ -20,6 +20,14 @@ pub fn IndexSet.of(indexes: [u32], limit: Size) -> IndexSet {
   set
 }
 
+// The indexes 0..count.
+pub fn IndexSet.lowest(count: Size, limit: Size) -> IndexSet {
+  var set = IndexSet.new(limit)
+  set.words[..count / 64].fill(~u64(0))
+  set.words[count / 64] = (u64(1) << (count % 64)) - 1
+  set
+}
+
 pub inline fn IndexSet.add(edit self, index: u32) {
   claim @words.size == old @words.size and index < 64 * @words.size
   claim every at in 0..64 * @words.size {

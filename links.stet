@@ -131,7 +131,9 @@ inline fn repair_link<T: Node>(edit node: T, position: Size, new_indexes: [u32])
 
   node.set_link(position, new_child)
   if node.link(position) != Int(new_child) {
-    panic("a link can hold the index of any node of the tree, even the root's")
+    panic(
+      "a link can hold the index of any node of the tree, even the root's, or of a gap that's closed"
+    )
   }
 }
 

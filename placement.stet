@@ -13,13 +13,24 @@ pub data Placement {
 }
 
 // `order` has the old indexes of the nodes, which are to fill the tree's slots from the lowest up.
-// Nodes outside the tree stay put.
-pub fn Placement.of(take shape: Shape, take order: List<u32>, grain: Grain) -> Placement {
+// Nodes outside the tree stay put. With `close_gaps`, the tree fills the array's first slots
+// instead, and the others follow it.
+pub fn Placement.of(
+  take shape: Shape,
+  take order: List<u32>,
+  close_gaps: Bool,
+  grain: Grain,
+) -> Placement {
   claim result.homes == result.new_indexes and result.new_indexes.size == shape.array_size
 
   array_size = shape.array_size
   var (slots, new_indexes) = shape.recycle()
-  spread(edit order, slots, array_size)
+  if close_gaps {
+    add_unreached(edit order, slots, array_size)
+  } else {
+    spread(edit order, slots, array_size)
+  }
+
   new_indexes.grow_to(array_size, 0)
   invert(order, edit new_indexes, grain)
   work.each_chunk(
@@ -53,6 +64,19 @@ fn spread(edit order: List<u32>, slots: IndexSet, array_size: Size) {
     } else {
       order[index] = u32(index)
     }
+  }
+}
+
+// Lists the other indexes after the entries, lowest first.
+fn add_unreached(edit order: List<u32>, slots: IndexSet, array_size: Size) {
+  var next = order.size, index: u32 = 0
+  order.grow_to(array_size, 0)
+
+  // Whether a node is reached is hard to predict, so each is stored, and only the others counted.
+  while next < array_size {
+    order[next] = index
+    next += Int(not slots.has(index))
+    index += 1
   }
 }
 

@@ -27,6 +27,7 @@ pub fn Proposal.of(
   blocks: Blocks,
   lookups: [Int],
   order: Order,
+  close_gaps: Bool,
   grain: Grain,
 ) -> Proposal {
   claim result.homes == result.new_indexes and result.new_indexes.size == shape.array_size
@@ -38,8 +39,8 @@ pub fn Proposal.of(
   }
 
   spec tree = shape
-  (new_order, (paths, blocks_before)) = plan(shape, blocks, lookups, order, grain)
-  Placement { new_indexes, homes, reached } = Placement.of(shape, new_order, grain)
+  (new_order, (paths, blocks_before)) = plan(shape, blocks, lookups, order, close_gaps, grain)
+  Placement { new_indexes, homes, reached } = Placement.of(shape, new_order, close_gaps, grain)
   blocks_after = paths.blocks_touched_at(new_indexes, blocks)
   proof if tree.is_sound() { paths.counts_truly(tree, blocks, lookups, new_indexes) }
   (length_before, length_after) = (reached.end(), reached.end_at(new_indexes, grain))
@@ -53,6 +54,7 @@ fn plan(
   blocks: Blocks,
   lookups: [Int],
   order: Order,
+  close_gaps: Bool,
   grain: Grain,
 ) -> (List<u32>, (Sample, Int)) {
   claim if shape.is_sound() {
@@ -61,7 +63,7 @@ fn plan(
 
   // A large tree's packing keeps all the cores busy, until it comes to the twigs.
   if shape.size() > grain and order is :by_traffic(visits) {
-    var packing = Packing.of(shape, blocks, visits, grain)
+    var packing = Packing.of(shape, blocks, visits, close_gaps, grain)
     return parallel.both_complete(
       () => packing.finish(),
       () => survey(shape, blocks, lookups, grain),
@@ -69,20 +71,29 @@ fn plan(
   }
 
   if shape.size() <= grain / 64 or lookups.is_empty() {
-    return (put_in_order(shape, blocks, order, grain), survey(shape, blocks, lookups, grain))
+    return (
+      put_in_order(shape, blocks, order, close_gaps, grain),
+      survey(shape, blocks, lookups, grain),
+    )
   }
 
   parallel.both_complete(
-    () => put_in_order(shape, blocks, order, grain),
+    () => put_in_order(shape, blocks, order, close_gaps, grain),
     () => survey(shape, blocks, lookups, grain),
   )
 }
 
-fn put_in_order(shape: Shape, blocks: Blocks, order: Order, grain: Grain) -> List<u32> {
+fn put_in_order(
+  shape: Shape,
+  blocks: Blocks,
+  order: Order,
+  close_gaps: Bool,
+  grain: Grain,
+) -> List<u32> {
   match order {
     :van_emde_boas => van_emde_boas.order(shape, grain)
     :by_traffic(visits) => {
-      var packing = Packing.of(shape, blocks, visits, grain)
+      var packing = Packing.of(shape, blocks, visits, close_gaps, grain)
       packing.finish()
     }
   }

@@ -9,7 +9,13 @@ test "a proposal is the same however the work is shared" (trial: Trial) {
   lookups = tree.lookups(trial.picks)
   visits = tree.visits(trial.counts)
   order: Order = if each(false, true) { :van_emde_boas } else { :by_traffic(visits) }
-  grain = Int(trial.grain) + 1
-  expect Proposal.of(Shape.of(tree.nodes, tree.root, grain), blocks, lookups, order, grain)
-    == Proposal.of(Shape.of(tree.nodes, tree.root), blocks, lookups, order, usual_grain)
+  (close_gaps, grain) = (each(false, true), Int(trial.grain) + 1)
+  expect Proposal.of(
+    Shape.of(tree.nodes, tree.root, grain),
+    blocks,
+    lookups,
+    order,
+    close_gaps,
+    grain,
+  ) == Proposal.of(Shape.of(tree.nodes, tree.root), blocks, lookups, order, close_gaps, usual_grain)
 }

@@ -8,9 +8,10 @@ pub fn call_with_any_nodes<T: Node>(
   blocks: Blocks,
   lookups: [Int],
   order: Order,
+  close_gaps: Bool,
 ) {
   _ = treelayout.count_blocks(nodes, root, blocks, lookups)
-  report = treelayout.rearrange(edit nodes, root, blocks, lookups, order)
+  report = treelayout.rearrange(edit nodes, root, blocks, lookups, order, close_gaps)
   report.reorder(edit nodes)
   if T.is_thread_safe { report.reorder_in_parallel(edit nodes) }
 }

@@ -1,8 +1,16 @@
 // How many of the tree's nodes each block has room for. A node belongs to the block where it
 // starts.
 import ./blocks { Blocks }
-import ./index_set { Numbering }
+import ./index_set { IndexSet, Numbering }
 import ./shape { Shape }
+
+// The slots that a shape's trees are to fill.
+pub type Pool { slots: IndexSet, numbering: Numbering, array_size: Size }
+
+pub fn Pool.of(shape: Shape, close_gaps: Bool) -> Pool {
+  slots = if close_gaps { IndexSet.lowest(shape.size(), shape.array_size) } else { shape.slots }
+  Pool { numbering: slots.numbering(), slots, array_size: shape.array_size }
+}
 
 // Blocks with no room are left out. If the tree's slots are side by side, the rooms after the first
 // soon repeat, and only one cycle of them is listed. A block's turn is its position in the list.
@@ -15,24 +23,18 @@ pub type Rooms {
   pub readonly are_even: Bool,
 }
 
-// The tree gets `size` of the shape's slots, after the lowest `taken` of them. `numbering` is
-// theirs.
-pub fn Rooms.of(
-  shape: Shape,
-  numbering: Numbering,
-  taken: Size,
-  size: Size,
-  blocks: Blocks,
-) -> Rooms {
-  first = numbering.index_after(shape.slots, taken)
-  is_solid = numbering.count_below(shape.slots, u32(first + size)) == taken + size
+// The tree gets `size` of the pool's slots, after the lowest `taken` of them.
+pub fn Rooms.of(pool: Pool, taken: Size, size: Size, blocks: Blocks) -> Rooms {
+  Pool { slots, numbering, array_size } = pool
+  first = numbering.index_after(slots, taken)
+  is_solid = numbering.count_below(slots, u32(first + size)) == taken + size
   nodes_in_cycle = blocks.block_bytes / blocks.block_bytes.gcd(blocks.node_bytes)
 
   var by_turn = List<u32>(), index = first, listed = 0
   while listed < size {
-    slot = shape.slots.first_from(index) else panic("there's a slot for every node")
-    index = u32(min(blocks.first_in_later_block(slot), shape.array_size))
-    room = min(numbering.count_below(shape.slots, index) - taken, size) - listed
+    slot = slots.first_from(index) else panic("there's a slot for every node")
+    index = u32(min(blocks.first_in_later_block(slot), array_size))
+    room = min(numbering.count_below(slots, index) - taken, size) - listed
     by_turn.push(u32(room))
     listed += room
     if is_solid and listed - by_turn[0] == nodes_in_cycle { break }

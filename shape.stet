@@ -18,7 +18,7 @@ pub type Shape {
   pub readonly array_size: Size,
   // The array index of each rank.
   pub readonly indexes: List<u32>,
-  // The same indexes, as a set. Any layout of the tree fills just these.
+  // The same indexes, as a set. A layout that leaves the gaps fills just these.
   pub readonly slots: IndexSet,
   // Where each rank's children start, and then one more entry for where the last rank's end. So the
   // children of the ranks a..b are the ranks child_starts[a]..child_starts[b].

@@ -6,7 +6,7 @@
 import parallel
 import ./blocks { Blocks }
 import ./packer { Packer }
-import ./rooms { Rooms }
+import ./rooms { Pool, Rooms }
 import ./shape { Shape }
 import ./site { Site, Subtree }
 import ./twigs { Bundle, Pile }
@@ -20,8 +20,14 @@ data Packed { placed: List<u32>, twigs: List<Bundle> }
 pub type Packing { rooms: Rooms, stretches: List<Packed>, spare: List<u32> }
 
 // The shape has to have just one tree.
-pub fn Packing.of(shape: Shape, blocks: Blocks, visits: [u64], grain: Grain) -> Packing {
-  rooms = Rooms.of(shape, shape.slots.numbering(), 0, shape.size(), blocks)
+pub fn Packing.of(
+  shape: Shape,
+  blocks: Blocks,
+  visits: [u64],
+  close_gaps: Bool,
+  grain: Grain,
+) -> Packing {
+  rooms = Rooms.of(Pool.of(shape, close_gaps), 0, shape.size(), blocks)
   weights = Weights.of(shape, visits, grain)
   site = Site { shape, weights, rooms, is_binary: shape.is_binary() }
   stretches = fill_blocks(site, 0, grain)
@@ -44,7 +50,7 @@ pub fn forest_order(
   grain: Grain,
 ) -> List<u32> {
   weights = Weights.of(shape, visits, grain)
-  (numbering, is_binary) = (shape.slots.numbering(), shape.is_binary())
+  (pool, is_binary) = (Pool.of(shape, false), shape.is_binary())
   runs = Runs.of(sizes, grain.ceil_div(2))
 
   var order = List.filled(shape.size(), u32(0))
@@ -55,7 +61,7 @@ pub fn forest_order(
       if own.size <= 3 {
         write_tiny_tree(shape, weights, u32(tree), edit own)
       } else {
-        rooms = Rooms.of(shape, numbering, runs.bounds[run] + filled, own.size, blocks)
+        rooms = Rooms.of(pool, runs.bounds[run] + filled, own.size, blocks)
         site = Site { shape, weights, rooms, is_binary }
         pack_tree(site, u32(tree), grain, edit filler, edit own)
       }

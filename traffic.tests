@@ -23,7 +23,7 @@ test "the order is the plain version's, for any counts, blocks and jobs" (trial:
   (tree, blocks) = (trial.tree_recipe().tree(), trial.blocks())
   visits = some_visits(tree.nodes.size, trial.recipe.seed, trial.scale % 62)
   shape = Shape.of(tree.nodes, tree.root)
-  var packing = Packing.of(shape, blocks, visits, Int(trial.grain) + 1)
+  var packing = Packing.of(shape, blocks, visits, false, Int(trial.grain) + 1)
   expect packing.finish().map(index => Int(index))
     == plain.by_traffic(tree.nodes, tree.root, blocks, visits)
 }

@@ -60,12 +60,17 @@ pub type Report {
 // Moves the nodes of the tree at `root` into a better order, and rewrites the links to them. The
 // lookups judge the new layout, as in count_blocks, and the old one stays if it touches fewer
 // blocks. Nodes that the root doesn't reach stay where they are. A call that fails changes nothing.
+//
+// With `close_gaps`, the new layout gives the tree the array's first slots, and the other nodes
+// follow in the order that they had. If the old layout stays, so do its gaps, so only cut the array
+// at the report's `length_in_use`.
 pub fn rearrange<T: Node>(
   edit nodes: [T],
   root: Int,
   blocks: Blocks,
   lookups: [Int],
   order: Order = :van_emde_boas,
+  close_gaps: Bool = false,
 ) -> Report fails NotATree | LookupOutsideTree | WrongVisitCount {
   spec graph = graph_of(old nodes)
 
@@ -109,7 +114,8 @@ pub fn rearrange<T: Node>(
   // The new layout is taken unless it's worse, and the sample lookups are never left worse off.
   claim if succeeds and lookups.is_empty() { not result.kept_old_layout }
   claim if succeeds {
-    proposed = Proposal.of(Shape.of(old nodes, root), blocks, lookups, order, usual_grain)
+    proposed =
+      Proposal.of(Shape.of(old nodes, root), blocks, lookups, order, close_gaps, usual_grain)
     result.kept_old_layout == (proposed.blocks_after > proposed.blocks_before)
       and (result.kept_old_layout or result.new_indexes() == proposed.new_indexes)
       and proposed.blocks_before == result.blocks_before
@@ -130,7 +136,7 @@ pub fn rearrange<T: Node>(
   sample.check_lookups(shape, lookups)
   spec tree = shape
   Proposal { new_indexes, homes, blocks_before, blocks_after, length_before, length_after } =
-    Proposal.of(shape, blocks, lookups, order, usual_grain)
+    Proposal.of(shape, blocks, lookups, order, close_gaps, usual_grain)
   proof {
     sample.the_shape_gives_true_counts(tree, graph, root, blocks, lookups, none)
     sample.the_shape_gives_true_counts(tree, graph, root, blocks, lookups, new_indexes)

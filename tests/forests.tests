@@ -2,15 +2,9 @@ import ../treelayout {
   Blocks, ForestReport, LookupOutsideTree, NotAForest, NotATree, Order, WrongVisitCount,
   count_forest_blocks, rearrange_forest,
 }
-import ./trees { Labeled, array_of, children_of }
+import ./trees { Labeled, array_of, drawn }
 
 fn blocks_of(block_bytes: u8) -> Blocks { Blocks { node_bytes: 16, block_bytes } }
-
-// Lists the nodes that have children, as in "0:[2, 4]".
-fn drawn(nodes: [Labeled]) -> Text {
-  lines = List.filled_by(nodes.size, index => "{index}:{children_of(nodes[index])}")
-  lines.filter(line => not line.ends_with("[]")).join(" ")
-}
 
 fn indexes_of(report: ForestReport, size: Size) -> List<u32> {
   List.filled_by(size, index => report.new_index(index))

@@ -149,8 +149,16 @@ fn grow(nodes: [Labeled], busiest_first: [Int], top: Int, room: Int) -> (List<In
 // The slots that a tree of a forest gets, and the old indexes of the nodes that fill them.
 pub data Share { slots: List<Int>, sources: List<Int> }
 
-pub fn shares(nodes: [Labeled], roots: [Int], blocks: Blocks, order: Order) -> List<Share> {
+pub fn shares(
+  nodes: [Labeled],
+  roots: [Int],
+  blocks: Blocks,
+  order: Order,
+  close_gaps: Bool = false,
+) -> List<Share> {
   var pool = roots.flat_map(root => members_under(nodes, root)).sorted()
+  if close_gaps { pool = List.filled_by(pool.size, slot => Int(slot)) }
+
   roots.map(root => {
     slots = pool[..members_under(nodes, root).size].list()
     pool.remove_range(0, slots.size)
@@ -171,12 +179,20 @@ pub fn forest_outcome(
   blocks: Blocks,
   lookups: [Int],
   order: Order,
+  close_gaps: Bool = false,
 ) -> ForestOutcome {
   unmoved = List.filled_by(nodes.size, index => Int(index))
-  offers = shares(nodes, roots, blocks, order)
+  offers = shares(nodes, roots, blocks, order, close_gaps)
   var new_indexes = copy unmoved
   for share in offers {
     for at, source in share.sources { new_indexes[source] = share.slots[at] }
+  }
+
+  if close_gaps {
+    reached = offers.flat_map(share => share.sources)
+    for at, index in unmoved.filter(index => not reached.has(index)) {
+      new_indexes[index] = reached.size + at
+    }
   }
 
   before = blocks_by_tree(nodes, roots, blocks, lookups)

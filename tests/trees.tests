@@ -124,4 +124,10 @@ pub fn perfect(levels: Int) -> List<Labeled> {
   array_of(List.filled_by(size, i => [2 * i + 1, 2 * i + 2].filter(child => child < size)))
 }
 
+// Lists the nodes that have children, as in "0:[2, 4]".
+pub fn drawn(nodes: [Labeled]) -> Text {
+  lines = List.filled_by(nodes.size, index => "{index}:{children_of(nodes[index])}")
+  lines.filter(line => not line.ends_with("[]")).join(" ")
+}
+
 pub fn labels(nodes: [Labeled]) -> Text { nodes.map(node => node.label).join(" ") }

@@ -29,12 +29,17 @@ pub type ForestReport {
 // Like `rearrange`, for all the listed trees at once. Their slots are pooled, and each tree in turn
 // gets the lowest that are left. One that gets just the slots that it had keeps its old layout if
 // that's better for its own lookups. If the total would then still rise, nothing changes.
+//
+// With `close_gaps`, they share the array's first slots instead, and the other nodes follow in the
+// order that they had. If nothing changes, the gaps stay too, so only cut the array at the report's
+// `length_in_use`.
 pub fn rearrange_forest<T: Node>(
   edit nodes: [T],
   roots: [Int],
   blocks: Blocks,
   lookups: [Int],
   order: Order = :van_emde_boas,
+  close_gaps: Bool = false,
 ) -> ForestReport fails NotATree | NotAForest | LookupOutsideTree | WrongVisitCount {
   spec graph = graph_of(old nodes)
 
@@ -93,6 +98,7 @@ pub fn rearrange_forest<T: Node>(
       blocks,
       lookups,
       order,
+      close_gaps,
       usual_grain,
     )
     if proposed.blocks_after.sum() > result.blocks_before {
@@ -117,7 +123,7 @@ pub fn rearrange_forest<T: Node>(
     is_kept,
     length_before,
     length_after,
-  } = ForestProposal.of(shape, roots, blocks, lookups, order, usual_grain)
+  } = ForestProposal.of(shape, roots, blocks, lookups, order, close_gaps, usual_grain)
 
   proof sample.the_forest_has_true_counts(
     blocks_before, forest, graph, roots, blocks, lookups, none,

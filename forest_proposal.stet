@@ -32,6 +32,7 @@ pub fn ForestProposal.of(
   blocks: Blocks,
   lookups: [Int],
   order: Order,
+  close_gaps: Bool,
   grain: Grain,
 ) -> ForestProposal {
   claim result.homes == result.new_indexes and result.new_indexes.size == shape.array_size
@@ -44,17 +45,21 @@ pub fn ForestProposal.of(
   spec forest = shape
   sizes = grove.tree_sizes(shape, grain)
   (new_order, (paths, blocks_before)) = if shape.size() <= grain / 64 or lookups.is_empty() {
-    (put_in_order(shape, sizes, blocks, order, grain), survey(shape, roots, blocks, lookups, grain))
+    (
+      put_in_order(shape, sizes, blocks, order, close_gaps, grain),
+      survey(shape, roots, blocks, lookups, grain),
+    )
   } else {
     parallel.both_complete(
-      () => put_in_order(shape, sizes, blocks, order, grain),
+      () => put_in_order(shape, sizes, blocks, order, close_gaps, grain),
       () => survey(shape, roots, blocks, lookups, grain),
     )
   }
 
-  var placed = Placement.of(shape, new_order, false, grain)
+  pool_end = u32(if close_gaps { shape.size() } else { shape.array_size })
+  var placed = Placement.of(shape, new_order, close_gaps, grain)
   var blocks_after = paths.blocks_by_tree(roots, blocks, placed.new_indexes)
-  is_kept = keep_better_layouts(edit placed, roots, blocks_before, blocks_after)
+  is_kept = keep_better_layouts(edit placed, roots, pool_end, blocks_before, blocks_after)
   if is_kept.has(true) {
     blocks_after = paths.blocks_by_tree(roots, blocks, placed.new_indexes)
   }
@@ -82,11 +87,12 @@ fn put_in_order(
   sizes: [u32],
   blocks: Blocks,
   order: Order,
+  close_gaps: Bool,
   grain: Grain,
 ) -> List<u32> {
   match order {
     :van_emde_boas => van_emde_boas.order(shape, grain)
-    :by_traffic(visits) => traffic.forest_order(shape, sizes, blocks, visits, grain)
+    :by_traffic(visits) => traffic.forest_order(shape, sizes, blocks, visits, close_gaps, grain)
   }
 }
 
@@ -111,10 +117,12 @@ fn survey(
 }
 
 // Leaves a tree where it is if it gets the slots that it had, and its lookups would be worse off.
-// Returns whether it did so, for each tree.
+// Returns whether it did so, for each tree. The trees' slots all lie below `pool_end`, and any
+// others there have to hold nodes that stay put.
 fn keep_better_layouts(
   edit placed: Placement,
   roots: [Int],
+  pool_end: u32,
   before: [Int],
   after: [Int],
 ) -> List<Bool> {
@@ -127,7 +135,7 @@ fn keep_better_layouts(
     // Each root is its tree's lowest node. So from one to the next, there's only that tree and the
     // nodes that stay put.
     start = placed.new_indexes[root]
-    end = roots.get(tree + 1).map(next => placed.new_indexes[next]) else u32(placed.homes.size)
+    end = roots.get(tree + 1).map(next => placed.new_indexes[next]) else pool_end
     if placed.new_indexes[start..end].all(index => start <= index < end) {
       placed.hold_still(start, end)
       is_kept[tree] = true

@@ -22,9 +22,10 @@ pub fn call_with_any_forest<T: Node>(
   blocks: Blocks,
   lookups: [Int],
   order: Order,
+  close_gaps: Bool,
 ) {
   _ = treelayout.count_forest_blocks(nodes, roots, blocks, lookups)
-  report = treelayout.rearrange_forest(edit nodes, roots, blocks, lookups, order)
+  report = treelayout.rearrange_forest(edit nodes, roots, blocks, lookups, order, close_gaps)
   report.reorder(edit nodes)
   if T.is_thread_safe { report.reorder_in_parallel(edit nodes) }
 }

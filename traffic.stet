@@ -47,10 +47,11 @@ pub fn forest_order(
   sizes: [u32],
   blocks: Blocks,
   visits: [u64],
+  close_gaps: Bool,
   grain: Grain,
 ) -> List<u32> {
   weights = Weights.of(shape, visits, grain)
-  (pool, is_binary) = (Pool.of(shape, false), shape.is_binary())
+  (pool, is_binary) = (Pool.of(shape, close_gaps), shape.is_binary())
   runs = Runs.of(sizes, grain.ceil_div(2))
 
   var order = List.filled(shape.size(), u32(0))

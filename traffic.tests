@@ -34,8 +34,9 @@ test "each tree of a forest is packed as it would be alone in its slots" (trial:
   (nodes, blocks, grain) = (forest.whole.nodes, trial.blocks(), Int(trial.grain) + 1)
   visits = some_visits(nodes.size, trial.recipe.seed, each(0, trial.scale % 62))
   shape = Shape.of_forest(nodes, forest.roots)
-  order = forest_order(shape, grove.tree_sizes(shape, grain), blocks, visits, grain)
+  close_gaps = each(false, true)
+  order = forest_order(shape, grove.tree_sizes(shape, grain), blocks, visits, close_gaps, grain)
   expect order.map(index => Int(index))
-    == plain.shares(nodes, forest.roots, blocks, :by_traffic(visits))
+    == plain.shares(nodes, forest.roots, blocks, :by_traffic(visits), close_gaps)
       .flat_map(share => share.sources)
 }

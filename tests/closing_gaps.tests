@@ -1,10 +1,10 @@
-import ../treelayout { Blocks, LookupOutsideTree, Order, rearrange }
+import ../treelayout { Blocks, LookupOutsideTree, NotATree, Order, rearrange, rearrange_forest }
 import ./plain
 import ./trees { Labeled, Recipe, Sizes, array_of, drawn, moved }
 
 fn blocks_of(block_bytes: u8) -> Blocks { Blocks { node_bytes: 16, block_bytes } }
 
-// What a call on one tree reported, and where it moved the letters of a second array.
+// What either call reported for one tree, and where it moved the letters of a second array.
 data Outcome {
   new_indexes: List<u32>,
   root: Int,
@@ -23,7 +23,21 @@ fn run(
   close_gaps: Bool = true,
 ) -> Outcome {
   var letters = ["a", "b", "c", "d", "e", "f", "g", "h"][..nodes.size].list()
-  report = rearrange(edit nodes, root, blocks_of(block_bytes), lookups, order, close_gaps)
+  blocks = blocks_of(block_bytes)
+  if each(false, true) {
+    report = rearrange_forest(edit nodes, [root], blocks, lookups, order, close_gaps)
+    report.reorder(edit letters)
+    return Outcome {
+      new_indexes: List.filled_by(nodes.size, index => report.new_index(index)),
+      root: report.trees[0].root,
+      blocks: (report.blocks_before, report.blocks_after),
+      is_kept: report.trees[0].kept_old_layout,
+      length_in_use: report.length_in_use,
+      letters: letters.join(""),
+    }
+  }
+
+  report = rearrange(edit nodes, root, blocks, lookups, order, close_gaps)
   report.reorder(edit letters)
   Outcome {
     new_indexes: List.filled_by(nodes.size, index => report.new_index(index)),
@@ -91,6 +105,42 @@ test "a lookup that ends at an unreached node is still refused, and nothing chan
   var nodes = tangle()
   expect run(edit nodes, 1, 64, [0]) fails LookupOutsideTree { position: 0, index: 0 }
   expect nodes == tangle()
+}
+
+test "so is a shared child, and with no roots nothing moves" {
+  var nodes = tangle()
+  expect rearrange_forest(edit nodes, [0, 1], blocks_of(64), [], close_gaps: true) fails NotATree(
+    :shared_child(2, 0, 1)
+  )
+  expect nodes == tangle()
+
+  order = each(Order.van_emde_boas, :by_traffic([1, 2, 3, 4]))
+  report = rearrange_forest(edit nodes, [], blocks_of(64), [], order, close_gaps: true)
+  expect nodes == tangle() and report.length_in_use == 0
+  expect List.filled_by(4, index => report.new_index(index)) == [0, 1, 2, 3]
+}
+
+test "a forest's trees go first as they're listed, and a dropped tree follows" {
+  var nodes = array_of([[], [4, 8], [6, 5], [0], [], [], [], [], []])
+  report = rearrange_forest(edit nodes, [2, 1], blocks_of(48), [8, 5, 4], close_gaps: true)
+  expect List.filled_by(9, index => report.new_index(index)) == [6, 3, 0, 7, 4, 2, 1, 8, 5]
+  expect drawn(nodes) == "0:[1, 2] 3:[4, 5] 7:[6]" and report.length_in_use == 6
+  expect report.trees.map(tree => (tree.root, tree.blocks_before, tree.blocks_after))
+    == [(0, 2, 1), (3, 4, 2)]
+}
+
+test "a tree that's already in its slots keeps a better layout, while a later gap closes" {
+  var nodes = array_of([[2, 1], [], [], [], [5], []])
+  report = rearrange_forest(edit nodes, [0, 4], blocks_of(32), [1], close_gaps: true)
+  expect drawn(nodes) == "0:[2, 1] 3:[4]" and report.length_in_use == 5
+  expect report.trees.map(tree => tree.kept_old_layout) == [true, false]
+}
+
+test "the last tree isn't kept if it has a gap of its own, so long as the total doesn't rise" {
+  var nodes = array_of([[2, 1], [], [], [], [5], []])
+  report = rearrange_forest(edit nodes, [0, 4], blocks_of(32), [2, 5], close_gaps: true)
+  expect drawn(nodes) == "0:[1, 2] 3:[4]" and report.length_in_use == 5
+  expect report.trees.map(tree => (tree.blocks_before, tree.blocks_after)) == [(2, 1), (1, 2)]
 }
 
 data Trial { recipe: Recipe, sizes: Sizes, picks: List<u8>, counts: List<u64> }

@@ -4,17 +4,17 @@ import ./plain
 import ./trees { Forest, ForestRecipe, Recipe, Sizes, moved }
 
 // Returns how many trees kept their layout.
-fn check(forest: Forest, blocks: Blocks, lookups: [Int], order: Order) -> Int {
+fn check(forest: Forest, blocks: Blocks, lookups: [Int], order: Order, close_gaps: Bool) -> Int {
   (before, roots) = (forest.whole.nodes, forest.roots)
-  expected = plain.forest_outcome(before, roots, blocks, lookups, order)
+  expected = plain.forest_outcome(before, roots, blocks, lookups, order, close_gaps)
   var nodes = copy before
-  report = rearrange_forest(edit nodes, roots, blocks, lookups, order)
+  report = rearrange_forest(edit nodes, roots, blocks, lookups, order, close_gaps)
   expect nodes == moved(before, expected.new_indexes) and report.trees == expected.trees
   expect List.filled_by(nodes.size, index => Int(report.new_index(index))) == expected.new_indexes
 
   // These have to hold even if the plain version has the rules wrong.
   new_roots = report.trees.map(tree => tree.root)
-  expect new_roots.map(root => plain.outline(nodes, root))
+  expect new_roots.map(root => plain.outline(nodes[..report.length_in_use], root))
     == roots.map(root => plain.outline(before, root))
   new_lookups = lookups.map(index => Int(report.new_index(index)))
   expect report.blocks_before == plain.blocks_by_tree(before, roots, blocks, lookups).sum()
@@ -35,12 +35,19 @@ test "any forest ends up as the plain version says" (trial: Trial) {
   forest = trial.recipe.forest()
   visits = forest.whole.visits(trial.counts)
   order = each(Order.van_emde_boas, :by_traffic(visits))
-  _ = check(forest, trial.sizes.blocks(), forest.whole.lookups(trial.picks), order)
+  _ = check(
+    forest,
+    trial.sizes.blocks(),
+    forest.whole.lookups(trial.picks),
+    order,
+    each(false, true),
+  )
 }
 
 test "so do small ones, where the old layout often wins or ties" {
+  close_gaps = each(false, true)
   var rng = random.new(1), none_kept = 0, some_kept = 0, all_kept = 0
-  for seed in 0..3000 {
+  for seed in 0..8000 {
     tree = Recipe {
       seed: u32(seed),
       size: u8(rng.below(14)),
@@ -53,7 +60,8 @@ test "so do small ones, where the old layout often wins or ties" {
     lookups = forest.whole.lookups(List.filled_by(rng.below(6), _ => u8(rng.below(256))))
     visits = forest.whole.visits([3, 0, 1, 7, 2])
     order: Order = if rng.chance(0.5) { :van_emde_boas } else { :by_traffic(visits) }
-    kept = check(forest, Blocks { node_bytes: 2, block_bytes: 3 + rng.below(6) }, lookups, order)
+    blocks = Blocks { node_bytes: 2, block_bytes: 3 + rng.below(6) }
+    kept = check(forest, blocks, lookups, order, close_gaps)
     none_kept += Int(kept == 0)
     some_kept += Int(0 < kept < forest.roots.size)
     all_kept += Int(1 < kept == forest.roots.size)

@@ -9,6 +9,8 @@ pub type Swaps =
   // The first few places are hands, and their number is a power of two. They take turns, and each
   // swaps with the next of the partners.
   | by_hand(hands: u32, partners: List<u32>)
+  // From the last place down, each swaps with its own partner. The rest of the plan comes after.
+  | by_sweep(partners: List<u32>, rest: Swaps)
   // A core can only swap within its own part of a list, so each item first gets to the right half.
   | by_halves(strays: Strays, low: Swaps, high: Swaps)
 
@@ -27,7 +29,10 @@ fn plan_part(edit homes: [u32], first: u32, parts: Parts) -> Swaps {
   claim result.sorts(old homes, first)
   decreases 2 * parts + 1
 
-  if parts <= 1 { return plan_by_hand(edit homes, first) }
+  if parts <= 1 {
+    if is_mostly_shifted(homes, first) { return plan_by_sweep(edit homes, first) }
+    return plan_by_hand(edit homes, first)
+  }
 
   half = homes.size / 2
   plan_halves(edit homes[..half], edit homes[half..], first, parts)
@@ -47,6 +52,38 @@ fn plan_halves(edit low_homes: [u32], edit high_homes: [u32], first: u32, parts:
   )
 
   :by_halves(found, low, high)
+}
+
+const shift_samples = 64
+
+// Whether most items move up along with their neighbors, as they do when gaps are closed. It only
+// looks at a few, since a wrong guess just costs time.
+fn is_mostly_shifted(homes: [u32], first: u32) -> Bool {
+  step = homes.size / shift_samples
+  if step < 8 { return false }
+
+  var shifted = 0
+  for sample in 0..shift_samples {
+    place = sample * step
+    shifted += Int(homes[place] > first + place and homes[place + 1] == Int(homes[place]) + 1)
+  }
+
+  shifted > shift_samples / 2
+}
+
+// Hands would jump about the list to move such items. This goes through it in order, and sends each
+// item home if that's further up. The few others gather at the bottom, and are left to the hands.
+fn plan_by_sweep(edit homes: [u32], first: u32) -> Swaps {
+  claim result.sorts(old homes, first)
+
+  var partners = List.filled(homes.size, u32(0))
+  for place in reverse 0..homes.size {
+    partner = max(homes[place] - first, u32(place))
+    homes.swap(place, partner)
+    partners[place] = partner
+  }
+
+  :by_sweep(partners, plan_by_hand(edit homes, first))
 }
 
 // A hand sends its item home, and picks up the one that was there. With only one, each cache miss
@@ -132,6 +169,10 @@ pub fn Swaps.apply<T>(self, edit items: [T]) {
         items.swap(step & (hands - 1), partner)
       }
     }
+    :by_sweep(partners, rest) => {
+      for place, partner in reverse partners { items.swap(place, partner) }
+      rest.apply(edit items)
+    }
     :by_halves(found, low, high) => {
       half = items.size / 2
       found.exchange(edit items[..half], edit items[half..])
@@ -190,6 +231,7 @@ pub spec fn is_rearrangement(homes: [u32]) -> Bool {
 pub spec fn Swaps.source(self, size: Int, place: Int) -> Int {
   match self {
     :by_hand(hands, partners) => source_by_hand(hands, partners, place)
+    :by_sweep(partners, rest) => source_by_sweep(partners, 0, rest.source(size, place))
     :by_halves(found, low, high) => {
       half = size / 2
       found.source(
@@ -212,6 +254,18 @@ spec fn source_by_hand(hands: u32, partners: [u32], place: Int) -> Int {
     hands,
     partners[..step],
     if place == hand { Int(partner) } else if place == partner { hand } else { place },
+  )
+}
+
+// The same, once a sweep has come down to `start`.
+spec fn source_by_sweep(partners: [u32], start: Int, place: Int) -> Int {
+  decreases max(partners.size - start, 0)
+
+  partner = partners.get(start) else return place
+  source_by_sweep(
+    partners,
+    start + 1,
+    if place == start { Int(partner) } else if place == partner { start } else { place },
   )
 }
 

@@ -34,6 +34,27 @@ test "several hands cope with long cycles, short ones and items that stay" (seed
   expect items == List.filled_by(2100, index => u32(index))
 }
 
+// The homes that closing the gaps gives, if this many of 2,100 items are reached.
+fn shifted_indexes(reached: Size, seed: u32) -> List<u32> {
+  var sources = shuffled_indexes(2100, seed), homes = List.filled(2100, u32(0))
+  sources[reached..].sort()
+  for home, source in sources { homes[source] = u32(home) }
+  homes
+}
+
+test "a sweep and the hands after it cope with any number of gaps" (seed: u32, reached: u16) {
+  homes = shifted_indexes(reached % each(100, 2101), seed)
+  var items = copy homes
+  planned = Swaps.plan(homes, each(1, usual_grain))
+  if each(false, true) { planned.apply(edit items) } else { planned.apply_in_parallel(edit items) }
+  expect items == List.filled_by(2100, index => u32(index))
+}
+
+test "only a list that's mostly shifted is swept" {
+  expect Swaps.plan(shifted_indexes(each(20, 200), 1), usual_grain) is :by_sweep(_, _)
+  expect Swaps.plan(shifted_indexes(each(0, 2000), 1), usual_grain) is :by_hand(_, _)
+}
+
 fn is_planned(homes: [u32], grain: Grain) -> Bool {
   tasks.isolated(() => { _ = Swaps.plan(homes.list(), grain) }) catch stop {
     expect stop.reason is :panic
@@ -54,7 +75,12 @@ test "of all the homes for four items, only those that differ and are in the lis
 
 test "one shared home among many gets no plan" (seed: u32, from: u16, step: u16) {
   sim.allow_panics(1)
-  var homes = shuffled_indexes(2100, seed)
+  var homes = if each(false, true) {
+    shuffled_indexes(2100, seed)
+  } else {
+    shifted_indexes(50, seed)
+  }
+
   homes[from % 2100] = homes[(Int(from) + 1 + step % 2099) % 2100]
   expect not is_planned(homes, each(1, usual_grain))
 }

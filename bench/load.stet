@@ -1,8 +1,9 @@
 // Times the package's calls on a large search tree, a large decision tree and a forest of small
 // ones, which is either in an array for each tree or `pooled` in one. Name any of `search`,
-// `decision`, `forest` and `pooled` to run only those. The times go to standard error, and a digest
-// of the answers to standard output, so that two builds can be compared. With `unshared`, the nodes
-// and values stay on the caller's thread.
+// `decision`, `pruned`, `forest` and `pooled` to run only those. The times go to standard error,
+// and a digest of the answers to standard output, so that two builds can be compared. With
+// `unshared`, the nodes and values stay on the caller's thread, and with `close_gaps`, the calls
+// get that option.
 import io
 import random
 import treelayout { Blocks, ByteCount, Node, Order }
@@ -57,6 +58,20 @@ fn lopsided_tree(edit rng: random.Rng, size: Size, lookup_count: Size) -> Tree<D
   Tree { nodes, lookups, visits }
 }
 
+// Makes a leaf of each node that had fewer visits than this. Its descendants stay in the array.
+fn pruned(take tree: Tree<Decision>, least_visits: u64) -> Tree<Decision> {
+  for index, visits in tree.visits {
+    if visits < least_visits { tree.nodes[index] = Decision {} }
+  }
+
+  var rng = random.new(4)
+  for edit end in tree.lookups {
+    end = decision_tree.draw_lookup(edit rng, tree.nodes, _ => {})
+  }
+
+  tree
+}
+
 // Puts trees in one array, as if they had grown side by side.
 fn pooled(trees: [Tree<Decision>]) -> Tree<Decision> {
   size = trees.size * (trees.map(tree => tree.nodes.size).max() else 0)
@@ -87,13 +102,14 @@ fn time_layout<T: Node + Copy>(name: Str, trees: [Tree<T>], node_bytes: ByteCoun
     return time_forest(name, forest, blocks, layout)
   }
 
+  close_gaps = has_argument("close_gaps")
   var rearranging = 0s, reordering = 0s, before = 0, after = 0, digest: u64 = 0
   for tree in trees {
     var nodes = copy tree.nodes, values = List.filled_by(nodes.size, index => index)
     order: Order = if layout is :van_emde_boas { :van_emde_boas } else { :by_traffic(tree.visits) }
 
     start = Clock.monotonic()
-    report = treelayout.rearrange(edit nodes, 0, blocks, tree.lookups, order)
+    report = treelayout.rearrange(edit nodes, 0, blocks, tree.lookups, order, close_gaps)
     middle = Clock.monotonic()
     if T.is_thread_safe {
       report.reorder_in_parallel(edit values)
@@ -120,9 +136,10 @@ fn time_forest<T: Node + Copy>(name: Str, forest: Tree<T>, blocks: Blocks, layou
   var nodes = copy forest.nodes, values = List.filled_by(nodes.size, index => index)
   roots = List.filled_by(forest.root_count, root => Int(root))
   order: Order = if layout is :van_emde_boas { :van_emde_boas } else { :by_traffic(forest.visits) }
+  close_gaps = has_argument("close_gaps")
 
   start = Clock.monotonic()
-  report = treelayout.rearrange_forest(edit nodes, roots, blocks, forest.lookups, order)
+  report = treelayout.rearrange_forest(edit nodes, roots, blocks, forest.lookups, order, close_gaps)
   middle = Clock.monotonic()
   if T.is_thread_safe {
     report.reorder_in_parallel(edit values)
@@ -169,7 +186,7 @@ fn has_argument(name: Str) -> Bool { Env.args().any(word => word == name) }
 
 fn is_wanted(name: Str) -> Bool {
   has_argument(name)
-    or not ["search", "decision", "forest", "pooled"].any(load => has_argument(load))
+    or not ["search", "decision", "pruned", "forest", "pooled"].any(load => has_argument(load))
 }
 
 fn main() {
@@ -183,6 +200,13 @@ fn main() {
     var rng = random.new(2)
     trees = [lopsided_tree(edit rng, 5_000_000, 1_000_000)]
     time_layouts("decision", trees, decision_bytes)
+  }
+
+  if is_wanted("pruned") {
+    var rng = random.new(2)
+    tree = lopsided_tree(edit rng, 5_000_000, 1_000_000)
+    time_layouts("pruned", [pruned(tree, 2)], decision_bytes)
+    time_layouts("stunted", [pruned(tree, 100)], decision_bytes)
   }
 
   if is_wanted("forest") {

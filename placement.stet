@@ -33,11 +33,7 @@ pub fn Placement.of(
 
   new_indexes.grow_to(array_size, 0)
   invert(order, edit new_indexes, grain)
-  work.each_chunk(
-    edit order,
-    grain,
-    (start, edit chunk) => chunk.copy_from(new_indexes[start..][..chunk.size]),
-  )
+  copy_into(edit order, new_indexes, grain)
   Placement { new_indexes, homes: order, reached: slots }
 }
 
@@ -78,6 +74,17 @@ fn add_unreached(edit order: List<u32>, slots: IndexSet, array_size: Size) {
     next += Int(not slots.has(index))
     index += 1
   }
+}
+
+fn copy_into(edit copies: [u32], originals: [u32], grain: Grain) {
+  require copies.size == originals.size
+  claim copies == originals
+
+  work.each_chunk(
+    edit copies,
+    grain,
+    (start, edit chunk) => chunk.copy_from(originals[start..][..chunk.size]),
+  )
 }
 
 fn invert(sources: [u32], edit targets: [u32], grain: Grain) {

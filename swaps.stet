@@ -78,9 +78,17 @@ fn plan_by_sweep(edit homes: [u32], first: u32) -> Swaps {
 
   var partners = List.filled(homes.size, u32(0))
   for place in reverse 0..homes.size {
+    invariant has_swept(partners, place, old homes, homes)
+
+    spec earlier = partners
     partner = max(homes[place] - first, u32(place))
     homes.swap(place, partner)
     partners[place] = partner
+    prove every at in 0..homes.size {
+      source_by_sweep(partners, place + 1, at) == source_by_sweep(earlier, place + 1, at)
+    } by {
+      a_sweep_only_looks_up(partners, earlier, place + 1, at)
+    }
   }
 
   :by_sweep(partners, plan_by_hand(edit homes, first))
@@ -170,7 +178,12 @@ pub fn Swaps.apply<T>(self, edit items: [T]) {
       }
     }
     :by_sweep(partners, rest) => {
-      for place, partner in reverse partners { items.swap(place, partner) }
+      for place, partner in reverse partners {
+        invariant has_swept(partners, place, old items, items)
+
+        items.swap(place, partner)
+      }
+
       rest.apply(edit items)
     }
     :by_halves(found, low, high) => {
@@ -283,6 +296,13 @@ spec fn has_swapped<T: Exact>(hands: u32, partners: [u32], before: [T], after: [
   }
 }
 
+spec fn has_swept<T: Exact>(partners: [u32], start: Int, before: [T], after: [T]) -> Bool {
+  after.size == before.size and every place, item in after {
+    0 <= source_by_sweep(partners, start, place) < before.size
+      and identical(item, before[source_by_sweep(partners, start, place)])
+  }
+}
+
 // The swaps take each item to its home.
 pub spec fn Swaps.leads_to(self, homes: [u32]) -> Bool {
   every index, home in homes { home < homes.size and @source(homes.size, home) == index }
@@ -306,6 +326,21 @@ proof fn no_item_is_left_out(planned: Swaps, homes: [u32]) {
     0,
     homes.size,
   )
+}
+
+proof fn a_sweep_only_looks_up(partners: [u32], others: [u32], start: Int, place: Int) {
+  require 0 <= start <= partners.size == others.size, partners[start..] == others[start..]
+  claim source_by_sweep(partners, start, place) == source_by_sweep(others, start, place)
+  decreases partners.size - start
+
+  if partners.get(start) is some(partner) {
+    a_sweep_only_looks_up(
+      partners,
+      others,
+      start + 1,
+      if place == start { Int(partner) } else if place == partner { start } else { place },
+    )
+  }
 }
 
 proof fn hands_take_turns(hands: u32, step: Size, hand: Int) {

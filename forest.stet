@@ -77,6 +77,22 @@ pub fn rearrange_forest<T: Node>(
     }
   }
 
+  // The length in use is exact, and no way down from a root ever leads past it.
+  claim if succeeds {
+    0 <= result.length_in_use <= nodes.size
+      and is_length_in_use(result.length_in_use, graph, roots, result.new_indexes())
+  }
+
+  claim if succeeds and can_hold<T>(result.new_indexes()) {
+    every tree in result.trees {
+      every route: graphs.Route {
+        if follow(graph_of(nodes), tree.root, route.turns) is some(index) {
+          index < result.length_in_use
+        }
+      }
+    }
+  }
+
   // The counts are true, for each tree and in total, and the total never rises.
   claim if succeeds {
     before = true_counts(graph, roots, blocks, lookups, none)
@@ -112,6 +128,7 @@ pub fn rearrange_forest<T: Node>(
   check_visits(order, nodes.size)
   shape = Shape.of_forest(nodes, roots)
   proof shape.has_the_forest(graph, roots)
+  proof graphs.routes_end_in_the_forest(graph, roots)
   sample.check_lookups(shape, lookups)
   spec forest = shape
   ForestProposal {
@@ -133,6 +150,7 @@ pub fn rearrange_forest<T: Node>(
   if total_after > total_before {
     spec unmoved = range_list(0, nodes.size).map(index => u32(index))
     proof sample.staying_put_changes_no_counts(graph, roots, blocks, lookups, unmoved)
+    proof forest.gives_the_length(graph, roots, length_before, none, unmoved)
     return ForestReport {
       trees: work.filled_by(roots.size, usual_grain, tree => TreeReport {
         root: roots[tree],
@@ -150,6 +168,7 @@ pub fn rearrange_forest<T: Node>(
   }
 
   planned = move_nodes(edit nodes, new_indexes, homes)
+  proof forest.gives_the_length(graph, roots, length_after, new_indexes, new_indexes)
   proof sample.the_forest_has_true_counts(
     blocks_after, forest, graph, roots, blocks, lookups, new_indexes,
   )

@@ -42,6 +42,11 @@ pub fn ForestProposal.of(
         or are_counts(result.blocks_after, shape, blocks, lookups, result.new_indexes))
   }
 
+  claim shape.slots.ends_at(result.length_before, none)
+  claim if shape.slots.lies_below(shape.array_size) {
+    shape.slots.ends_at(result.length_after, result.new_indexes)
+  }
+
   spec forest = shape
   sizes = grove.tree_sizes(shape, grain)
   (new_order, (paths, blocks_before)) = if shape.size() <= grain / 64 or lookups.is_empty() {

@@ -121,6 +121,21 @@ pub spec fn ends_in(graph: [[Int]], root: Int, lookups: [Int]) -> [Int] {
   lookups.filter(end => is_in_tree(graph, root, end))
 }
 
+// It's one more than the highest new index of a node that a root reaches, or 0 if there's none.
+pub spec fn is_length_in_use(
+  length: Int,
+  graph: [[Int]],
+  roots: [Int],
+  new_indexes: [u32],
+) -> Bool {
+  (every index, new_index in new_indexes {
+    if is_in_forest(graph, roots, index) { new_index < length }
+  })
+    and (length == 0 or any index, new_index in new_indexes {
+      is_in_forest(graph, roots, index) and new_index + 1 == length
+    })
+}
+
 pub spec fn moved(indexes: [Int], moves: [u32]?) -> [Int] {
   new_indexes = moves else return indexes
   indexes.map(index => if 0 <= index < new_indexes.size { Int(new_indexes[index]) } else { index })

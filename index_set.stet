@@ -77,12 +77,17 @@ pub fn IndexSet.first_from(self, start: u32) -> u32? {
 
 // One more than the highest index in the set, or 0 if it's empty.
 pub fn IndexSet.end(self) -> Size {
+  claim @ends_at(result, none)
+
   at = @words.find_last_where(word => word != 0) else return 0
+  prove is_set(@words, 64 * at + @words[at].bit_width() - 1)
   64 * at + @words[at].bit_width()
 }
 
 // The same, if each index were moved to its new one.
 pub fn IndexSet.end_at(self, new_indexes: [u32], grain: Grain) -> Size {
+  claim if @lies_below(new_indexes.size) { @ends_at(result, new_indexes) }
+
   share = grain.ceil_div(64)
   if @words.size <= share { return @end_within(0, @words.size, new_indexes) }
 
@@ -90,21 +95,44 @@ pub fn IndexSet.end_at(self, new_indexes: [u32], grain: Grain) -> Size {
     @end_within(job * share, min(job * share + share, @words.size), new_indexes)
   })
 
-  ends.max() else panic("there's more than one job")
+  var end: Size = 0
+  for job, own_end in ends {
+    invariant if @lies_below(new_indexes.size) {
+      @part_ends_at(0, 64 * min(job * share, @words.size), end, new_indexes)
+    }
+
+    end = max(end, own_end)
+  }
+
+  end
 }
 
 // That for the indexes in the words first..last.
 simd fn IndexSet.end_within(self, first: Size, last: Size, new_indexes: [u32]) -> Size {
+  spec is_ready = @lies_below(new_indexes.size)
+  claim if is_ready { @part_ends_at(64 * first, 64 * last, result, new_indexes) }
+
   var end: Size = 0
   for at in first..last {
+    invariant if is_ready { @part_ends_at(64 * first, 64 * at, end, new_indexes) }
+
     word = @words[at]
     if word == 0 { continue }
 
     var highest: u32 = 0
     for lane, new_index in new_indexes.chunk_up_to(at, 64) {
+      invariant every index in 64 * at..64 * at + lane {
+        if is_set(@words, index) { new_indexes[index] <= highest }
+      }
+
+      invariant highest == 0 or any index in 64 * at..64 * at + lane {
+        is_set(@words, index) and new_indexes[index] == highest
+      }
+
       highest = max(highest, if (word >> lane) & 1 == 1 { new_index } else { 0 })
     }
 
+    prove is_set(@words, 64 * at + word.trailing_zeros())
     end = max(end, Int(highest) + 1)
   }
 
@@ -146,6 +174,32 @@ pub fn Numbering.index_after(self, set: IndexSet, count: Size) -> u32 {
   var word = set.words[at]
   for _ in @counts_below[at]..count { word &= word - 1 }
   u32(64 * at + word.trailing_zeros())
+}
+
+pub spec fn IndexSet.lies_below(self, limit: Int) -> Bool {
+  every index: Int {
+    if is_set(@words, index) { index < limit }
+  }
+}
+
+// `end` is one more than the highest index, or 0 if there's none. With `moves`, each index counts
+// as the one that's listed for it there.
+pub spec fn IndexSet.ends_at(self, end: Int, moves: [u32]?) -> Bool {
+  @part_ends_at(0, 64 * @words.size, end, moves)
+}
+
+// The same, for just the indexes in low..high.
+spec fn IndexSet.part_ends_at(self, low: Int, high: Int, end: Int, moves: [u32]?) -> Bool {
+  (every index in low..high {
+    if is_set(@words, index) { moved_to(index, moves) < end }
+  })
+    and (end == 0
+      or any index in low..high { is_set(@words, index) and moved_to(index, moves) + 1 == end })
+}
+
+spec fn moved_to(index: Int, moves: [u32]?) -> Int {
+  new_indexes = moves else return index
+  if 0 <= index < new_indexes.size { Int(new_indexes[index]) } else { index }
 }
 
 pub spec fn Numbering.is_of(self, set: IndexSet) -> Bool {

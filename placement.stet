@@ -22,6 +22,7 @@ pub fn Placement.of(
   grain: Grain,
 ) -> Placement {
   claim result.homes == result.new_indexes and result.new_indexes.size == shape.array_size
+  claim result.reached.words == shape.slots.words
 
   array_size = shape.array_size
   var (slots, new_indexes) = shape.recycle()

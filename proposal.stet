@@ -38,6 +38,11 @@ pub fn Proposal.of(
       and (lookups.size > 0 or result.blocks_after == 0)
   }
 
+  claim shape.slots.ends_at(result.length_before, none)
+  claim if shape.slots.lies_below(shape.array_size) {
+    shape.slots.ends_at(result.length_after, result.new_indexes)
+  }
+
   spec tree = shape
   (new_order, (paths, blocks_before)) = plan(shape, blocks, lookups, order, close_gaps, grain)
   Placement { new_indexes, homes, reached } = Placement.of(shape, new_order, close_gaps, grain)

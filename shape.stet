@@ -434,6 +434,34 @@ pub proof fn Shape.has_the_forest(self, graph: [[Int]], roots: [Int]) {
   }
 }
 
+// The end of the slots is the length in use. Without `moves`, the nodes all stay put.
+pub proof fn Shape.gives_the_length(
+  self,
+  graph: [[Int]],
+  roots: [Int],
+  length: Int,
+  moves: [u32]?,
+  new_indexes: [u32],
+) {
+  require is_forest(graph, roots), @describes(graph, roots), new_indexes.size == graph.size
+  require if moves is some(listed) {
+    listed == new_indexes
+  } else {
+    every index, new_index in new_indexes { new_index == index }
+  }
+
+  claim @slots.lies_below(@array_size)
+  claim if @slots.ends_at(length, moves) {
+    graphs.is_length_in_use(length, graph, roots, new_indexes)
+  }
+
+  prove every index: Int {
+    bits.is_set(@slots.words, index) == graphs.is_in_forest(graph, roots, index)
+  } by {
+    graphs.a_walk_lists_the_forest(graph, roots, @indexes.size, index)
+  }
+}
+
 spec fn are_below(indexes: [Int], size: Int) -> Bool {
   every index in indexes { 0 <= index < size }
 }

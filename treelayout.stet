@@ -9,7 +9,8 @@ import ./blocks as cache
 import ./faults
 import ./forest_proposal { ForestProposal }
 import ./graphs {
-  follow, graph_of, is_forest, is_in_forest, is_in_tree, is_tree, true_count, true_counts,
+  follow, graph_of, is_forest, is_in_forest, is_in_tree, is_length_in_use, is_tree, true_count,
+  true_counts,
 }
 import ./links { can_hold, is_repaired, redirected }
 import ./proposal { Proposal }
@@ -105,6 +106,20 @@ pub fn rearrange<T: Node>(
     }
   }
 
+  // The length in use is exact, and no way down from the root ever leads past it.
+  claim if succeeds {
+    0 < result.length_in_use <= nodes.size
+      and is_length_in_use(result.length_in_use, graph, [root], result.new_indexes())
+  }
+
+  claim if succeeds and can_hold<T>(result.new_indexes()) {
+    every route: graphs.Route {
+      if follow(graph_of(nodes), result.root, route.turns) is some(index) {
+        index < result.length_in_use
+      }
+    }
+  }
+
   // The counts are true, for where the nodes were and where they are now.
   claim if succeeds {
     result.blocks_before == true_count(graph, root, blocks, lookups, none)
@@ -143,13 +158,11 @@ pub fn rearrange<T: Node>(
   }
 
   if blocks_after > blocks_before {
-    proof sample.staying_put_changes_no_count(
-      graph,
-      root,
-      blocks,
-      lookups,
-      range_list(0, nodes.size).map(index => u32(index)),
-    )
+    spec unmoved = range_list(0, nodes.size).map(index => u32(index))
+    proof {
+      sample.staying_put_changes_no_count(graph, root, blocks, lookups, unmoved)
+      tree.gives_the_length(graph, [root], length_before, none, unmoved)
+    }
 
     return Report {
       root,
@@ -163,6 +176,7 @@ pub fn rearrange<T: Node>(
   }
 
   planned = move_nodes(edit nodes, new_indexes, homes)
+  proof tree.gives_the_length(graph, [root], length_after, new_indexes, new_indexes)
   proof if can_hold<T>(new_indexes) {
     links.routes_follow_the_nodes(old nodes, nodes, new_indexes, root)
   }

@@ -77,6 +77,20 @@ proof fn a_route_ends_in_the_tree(graph: [[Int]], root: Int, route: Route) {
   claim if follow(graph, root, route.turns) is some(index) { is_in_tree(graph, root, index) }
 }
 
+pub proof fn routes_end_in_the_forest(graph: [[Int]], roots: [Int]) {
+  require is_forest(graph, roots)
+  claim every root in roots {
+    every route: Route {
+      if follow(graph, root, route.turns) is some(index) {
+        0 <= index < graph.size and is_in_forest(graph, roots, index)
+      }
+    }
+  } by {
+    a_route_ends_in_the_tree(graph, root, route)
+    one_route_each(graph, root, route, route)
+  }
+}
+
 pub proof fn a_child_is_in_the_tree(graph: [[Int]], root: Int, parent: Int, turn: Int) {
   require is_in_tree(graph, root, parent), 0 <= turn < children_at(graph, parent).size
 

@@ -114,6 +114,7 @@ simd fn IndexSet.end_within(self, first: Size, last: Size, new_indexes: [u32]) -
 
   var end: Size = 0
   for at in first..last {
+    // `end` is right for the words that have been read.
     invariant if is_ready { @part_ends_at(64 * first, 64 * at, end, new_indexes) }
 
     word = @words[at]
@@ -132,7 +133,6 @@ simd fn IndexSet.end_within(self, first: Size, last: Size, new_indexes: [u32]) -
       highest = max(highest, if (word >> lane) & 1 == 1 { new_index } else { 0 })
     }
 
-    prove is_set(@words, 64 * at + word.trailing_zeros())
     end = max(end, Int(highest) + 1)
   }
 

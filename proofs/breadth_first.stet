@@ -85,9 +85,6 @@ pub proof fn routes_end_in_the_forest(graph: [[Int]], roots: [Int]) {
         0 <= index < graph.size and is_in_forest(graph, roots, index)
       }
     }
-  } by {
-    a_route_ends_in_the_tree(graph, root, route)
-    one_route_each(graph, root, route, route)
   }
 }
 

@@ -46,8 +46,10 @@ This prints `root 0, 6 -> 4 blocks`. **Use `report.root` from then on,** since t
 |-|-|
 | `rearrange(edit nodes, root, blocks, lookups)` | Puts the tree in van Emde Boas order, which groups nodes recursively by height. It needs no counts, and suits every block size at once. |
 | `rearrange(…, :by_traffic(visits))` | Packs the busiest paths into blocks of the given size. `visits` has a count for each index. Counting only at the leaves is enough. |
+| `rearrange(…, close_gaps: true)` | Also gives the tree the array's first slots, in either order (see Closing the gaps). |
 | `report.root`, `.blocks_before`, `.blocks_after` | The root's index now, and the blocks that all the lookups touched before and touch now. |
 | `report.kept_old_layout` | The new layout would have touched more blocks, so nothing changed. With no lookups, the new one is always taken. |
+| `report.length_in_use` | One more than the highest index that a node of the tree now has. Cutting the array there loses none of them. |
 | `report.new_index(old_index)` | Where a node is now. Use it for any index that isn't a child link, such as a parent's, or a saved lookup. |
 | `report.reorder(edit items)` | Moves a second array in step with the nodes, such as their values or visit counts. |
 | `report.reorder_in_parallel(edit items)` | The same, on several cores if the array is large. |
@@ -59,7 +61,7 @@ blocks touches them all. A lookup pays once for each block on its path from the 
 
 A call fails, with nothing changed, on a cycle, a shared child, or a root or link outside the array
 (`NotATree`), on a `LookupOutsideTree`, or on a `WrongVisitCount`. Nodes that the root doesn't reach
-stay where they are, so an array may have free slots or other trees.
+stay where they are, unless you close the gaps, so an array may have free slots or other trees.
 
 Each link has to hold its own index. A node that only stores its first child, and finds the others
 next to it, can't be rearranged. An array may have up to 2^32 - 1 nodes.
@@ -101,9 +103,10 @@ This prints `roots [0, 3], 5 -> 3 blocks`.
 
 | Call | What it does |
 |-|-|
-| `rearrange_forest(edit nodes, roots, blocks, lookups)` | Rearranges all the listed trees. It takes `:by_traffic(visits)` too. |
+| `rearrange_forest(edit nodes, roots, blocks, lookups)` | Rearranges all the listed trees. It takes `:by_traffic(visits)` and `close_gaps: true` too. |
 | `report.trees` | A `TreeReport` for each tree, as listed, with its `root`, `node_count`, `blocks_before`, `blocks_after` and `kept_old_layout`. |
 | `report.blocks_before`, `.blocks_after` | The totals for all the trees. |
+| `report.length_in_use` | The same as for one tree, counting all of them. With no roots, it's 0. |
 | `report.new_index`, `.reorder`, `.reorder_in_parallel` | The same as for one tree. |
 | `count_forest_blocks(nodes, roots, blocks, lookups)` | Counts the total without moving anything. |
 
@@ -118,6 +121,44 @@ goes to the new layout. So the total never rises, but a tree that changes slots 
 Besides the refusals above, a call fails with `NotAForest` for a root that's listed twice
 (`:repeated_root`), or that another listed tree links to (`:linked_root`). A node that two trees
 share is a shared child. An empty list of roots is accepted, and moves nothing.
+
+## Closing the gaps
+Pruning leaves dead nodes among the live ones. To get their memory back, close the gaps and then cut
+the array. With the same `Decision` again:
+
+```stet
+fn main() {
+  var nodes: List<Decision> = [
+    Decision { threshold: 0.5, children: [1, 4] },
+    Decision { threshold: 0.2, children: [2, 3] },
+    Decision { threshold: 0.1 },
+    Decision { threshold: 0.3 },
+    Decision { threshold: 0.9 },
+  ]
+
+  nodes[1].children = [-1, -1]  // This prunes nodes 2 and 3.
+
+  report = treelayout.rearrange(edit nodes, 0, Blocks { node_bytes: 16 }, [], close_gaps: true)
+  nodes.truncate(report.length_in_use)
+  nodes.shrink_to_fit()
+  Console.print("root {report.root}, thresholds {nodes.map(node => node.threshold)}")
+}
+```
+
+This prints `root 0, thresholds [0.5, 0.2, 0.9]`.
+
+The nodes that the roots reach get the slots from 0 on. In a forest, the first listed tree gets the
+lowest, and so on, and each is ordered as it would be alone in those slots. The unreached nodes
+follow in the order that they had, and the array keeps its length. Their links follow the nodes that
+they led to, so a list of free slots survives, and a link that leads outside the array is left
+alone. `new_index` and `reorder` cover them too, so reorder a second array before you cut it.
+
+**Cut at `report.length_in_use`, and not at your own count of the live nodes.** The lookups still
+judge the new layout, and if they would touch more blocks, nothing changes and the gaps stay. To
+close them whatever that costs, pass no lookups.
+
+A link has to be able to hold any index up to the highest that a reached node had. A nil node is an
+unreached node like any other, so it moves too.
 
 ## The demo, and speed
 demo/ lays out a search tree in both orders, and is a good place to start from. Build it with
@@ -157,14 +198,20 @@ about a microsecond, and a long chain gains nothing from more cores. Nor does co
 of one huge tree among over a thousand small ones. Each call goes through the whole array, however
 small its tree is, at about 3 ms for each million nodes. So use one call for a whole forest.
 
+Closing the gaps also moves the unreached nodes. Where few or half of the nodes are dead, the call
+takes about as long as without it, and where nearly all are, about a fifth longer. To compare them,
+run bench/load.stet with `pruned`, and then with `pruned close_gaps`.
+
 Nodes are swapped and never copied. On those large trees, a call's own tables peak at 15 to 25 bytes
-a node. The report keeps about 8 of those, until you drop it. A long chain with a lookup at its end
-can take over 100 bytes a node. A forest's report also has 40 bytes for each tree.
+a node. The report keeps about 8 of those, or up to 12 if most nodes only shifted up, until you drop
+it. A long chain with a lookup at its end can take over 100 bytes a node. A forest's report also has
+40 bytes for each tree.
 
 ## What's proved, and what's tested
-The proofs are about calls that return, for any type of node, on one core or several. They take it
-that your `link_count` and `link` return too. The main claims are on the four calls in
-treelayout.stet and forest.stet, and graphs.stet defines a tree, a forest and a true count.
+The proofs are about calls that return, for any type of node, on one core or several, with or
+without `close_gaps`. They take it that your `link_count` and `link` return too. The main claims are
+on the four calls in treelayout.stet and forest.stet, and graphs.stet defines a tree, a forest, a
+true count and the length in use.
 
 **Proved of one tree:**
 - Only a tree is rearranged: no way down from the root leaves the array, and no two reach the same
@@ -172,11 +219,13 @@ treelayout.stet and forest.stet, and graphs.stet defines a tree, a forest and a 
 - No tree is refused, unless its array has more than 2^32 - 1 nodes, a lookup ends outside it, or
   there's a wrong number of visit counts.
 - A call that fails, or reports that it kept the old layout, leaves the array exactly as it was.
-- The swaps take each node to its new index, unchanged, and `report.root` is the root's. `reorder`
-  and `reorder_in_parallel` do the same for your items.
+- The swaps take each node, reached or not, to a new index of its own, unchanged, and `report.root`
+  is the root's. `reorder` and `reorder_in_parallel` do the same for your items.
 - Each link leads to the node that it led to before, and keeps its position. So children keep their
   order, and every way down from the root ends at the same node. This needs a `set_link` that sets
   that one link and changes nothing else, for each new index that it's given (see below).
+- `length_in_use` is exactly one more than the highest index that a node of the tree now has, even
+  if the old layout stayed. So with such a `set_link`, no way down from the root leads past it.
 - `blocks_before`, `blocks_after` and the result of `count_blocks` are the true counts, and
   `blocks_after` is never more than `blocks_before`.
 - The layout that was worked out is taken, unless it touches more blocks than the old one. With no
@@ -188,6 +237,7 @@ treelayout.stet and forest.stet, and graphs.stet defines a tree, a forest and a 
 - Nodes, links and your items move as for one tree, and the report has each root's new index. No
   node changes trees: every way down from a tree's new root ends at the same node as before. This
   needs the same of `set_link`.
+- `length_in_use` is exact for all the trees together, and 0 with no roots.
 - Each tree's block counts are true, and so are the totals and the result of `count_forest_blocks`.
   The total never rises.
 - The layout that was worked out is taken, unless its total was counted as higher. Then the array
@@ -208,6 +258,9 @@ If either fails, the call panics before any node moves, but links may have been 
 - In a forest, which slots each tree gets, its `node_count`, and whether one tree keeps its layout
   while others move. tests/drawn_forests.tests compares those with a plain version, and
   test/large_forests.stet runs up to five million nodes and a million trees.
+- That closing the gaps gives the reached nodes the first slots, and keeps the others in their
+  order. tests/closing_gaps.tests and tests/drawn_forests.tests compare that with the plain version,
+  and test/large_gaps.stet runs up to ten million nodes.
 - That a call ends, and doesn't panic. Over 300 guards remain. test/large.stet runs
   chains, stars and other extreme shapes at a million nodes, and tests/limits.tests runs nodes and
   blocks of up to 2^30 bytes. No test has an array near 2^32 - 1 nodes that's accepted.

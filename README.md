@@ -208,62 +208,73 @@ it. A long chain with a lookup at its end can take over 100 bytes a node. A fore
 40 bytes for each tree.
 
 ## What's proved, and what's tested
-The proofs are about calls that return, for any type of node, on one core or several, with or
-without `close_gaps`. They take it that your `link_count` and `link` return too. The main claims are
-on the four calls in treelayout.stet and forest.stet, and graphs.stet defines a tree, a forest, a
-true count and the length in use.
+The proofs hold on one core or several, with or without `close_gaps`. They share three limits:
+- They're about calls that succeed or are refused. That a call ends, and doesn't panic, is only
+  tested. They also take it that your `link_count` and `link` return.
+- What they say of links and of a node's contents needs a `set_link` that sets that one link and
+  changes nothing else. You can have that proved too (see the last section).
+- An index that your `link` doesn't return, such as a parent's or a nil node's, isn't repaired, and
+  no proof covers a lookup that follows it.
+
+The main claims are on the four calls in treelayout.stet and forest.stet, and graphs.stet defines a
+tree, a forest, a true count and the length in use.
 
 **Proved of one tree:**
 - Only a tree is rearranged: no way down from the root leaves the array, and no two reach the same
-  node. So there's no cycle and no shared child.
-- No tree is refused, unless its array has more than 2^32 - 1 nodes, a lookup ends outside it, or
-  there's a wrong number of visit counts.
-- A call that fails, or reports that it kept the old layout, leaves the array exactly as it was.
-- The swaps take each node, reached or not, to a new index of its own, unchanged, and `report.root`
-  is the root's. `reorder` and `reorder_in_parallel` do the same for your items.
+  node. So there's no cycle and no shared child below the root.
+- No tree is refused, unless its array has more than 2^32 - 1 nodes, a lookup ends outside the tree,
+  or there's a wrong number of visit counts.
+- A call that's refused, or reports that it kept the old layout, leaves the array exactly as it was.
+- No node is lost or repeated, reached or not, and only its links change. Each is where `new_index`
+  says, and the root is at `report.root`. `reorder` and `reorder_in_parallel` move your items to the
+  same indexes.
 - Each link leads to the node that it led to before, and keeps its position. So children keep their
-  order, and every way down from the root ends at the same node. This needs a `set_link` that sets
-  that one link and changes nothing else, for each new index that it's given (see below).
+  order, and every way down from the root ends at the same node.
 - `length_in_use` is exactly one more than the highest index that a node of the tree now has, even
-  if the old layout stayed. So with such a `set_link`, no way down from the root leads past it.
-- `blocks_before`, `blocks_after` and the result of `count_blocks` are the true counts, and
-  `blocks_after` is never more than `blocks_before`.
-- The layout that was worked out is taken, unless it touches more blocks than the old one. With no
-  lookups, it's always taken.
+  if the old layout stayed. So cutting the array there loses none of them.
+- `blocks_before`, `blocks_after` and the result of `count_blocks` are the true counts for the sizes
+  and offset that you give, which aren't checked against real memory. `blocks_after` is never more
+  than `blocks_before`.
+- The new layout is taken, unless it touches more blocks than the old one. With no lookups, it's
+  always taken.
 
 **Proved of a forest:**
-- It's accepted just if each root has a tree, no node is in two of them, each lookup ends in one,
-  the number of visit counts is right, and the array isn't too long. A failure changes nothing.
+- It's accepted if, and only if, each root has a tree, no node is in two of them, each lookup ends
+  in one, the number of visit counts is right, and the array isn't too long. A refusal changes
+  nothing.
 - Nodes, links and your items move as for one tree, and the report has each root's new index. No
-  node changes trees: every way down from a tree's new root ends at the same node as before. This
-  needs the same of `set_link`.
+  node changes trees: every way down from a tree's new root ends at the same node as before.
 - `length_in_use` is exact for all the trees together, and 0 with no roots.
 - Each tree's block counts are true, and so are the totals and the result of `count_forest_blocks`.
   The total never rises.
-- The layout that was worked out is taken, unless its total was counted as higher. Then the array
-  stays as it was, and every tree is reported as kept.
+- The forest's new layout is taken, unless its total is higher. Then the array stays as it was, and
+  every tree is reported as kept. Whether a single tree stays as it was within that new layout, and
+  is reported so, is only tested.
 
 **Checked on every call that moves nodes:**
-- That the new indexes are all different and inside the array, and that the planned swaps sort them.
-  The proofs about moving rest on that check. Only a bug in the package could fail it.
-- That each link holds its new index, just after it's set.
+- That the new indexes are all different and inside the array, and that the planned moves take each
+  node to its own. The proof that no node is lost rests on that check. Only a bug in the package
+  could fail it.
+- That each link holds its new index, just after it's set. This can miss a `set_link` that also
+  changes another link, or the node's contents.
 
 If either fails, the call panics before any node moves, but links may have been rewritten.
 
 **Only tested:**
-- That the layout is the van Emde Boas or traffic order, that it's the same on any number of cores,
-  and that nodes outside the tree stay put. Small generated trees are compared with the plain
-  versions in tests/plain.tests. Large ones, on real threads, are compared with simple one-core
-  algorithms in test/same_layouts.stet.
+- That the new layout is the van Emde Boas or traffic order, that it's the same on any number of
+  cores, and that nodes outside the tree stay put unless you close the gaps. Small generated trees
+  are compared with the plain versions in tests/plain.tests. Large ones, on real threads, are
+  compared with simple one-core algorithms in test/same_layouts.stet.
 - In a forest, which slots each tree gets, its `node_count`, and whether one tree keeps its layout
   while others move. tests/drawn_forests.tests compares those with a plain version, and
   test/large_forests.stet runs up to five million nodes and a million trees.
 - That closing the gaps gives the reached nodes the first slots, and keeps the others in their
   order. tests/closing_gaps.tests and tests/drawn_forests.tests compare that with the plain version,
   and test/large_gaps.stet runs up to ten million nodes.
-- That a call ends, and doesn't panic. Over 300 guards remain. test/large.stet runs
-  chains, stars and other extreme shapes at a million nodes, and tests/limits.tests runs nodes and
-  blocks of up to 2^30 bytes. No test has an array near 2^32 - 1 nodes that's accepted.
+- That a call ends, and doesn't panic. Over 300 checks at run time, as on indexes and sums, aren't
+  proved to pass. test/large.stet runs chains, stars and other extreme shapes at a million nodes,
+  and tests/limits.tests runs nodes and blocks of up to 2^30 bytes. No test has an array near
+  2^32 - 1 nodes that's accepted.
 - How long a call takes. tests/costs.tests has inputs that could make it quadratic.
 - That a refusal names the right fault and nodes. shape.tests compares a forest's with a plain
   version's, test/large_faults.stet and test/large_forests.stet try that on large arrays, and

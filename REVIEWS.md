@@ -40,3 +40,46 @@ blocks have 64, the order is van Emde Boas and there are no lookups, unless a ca
    reached. The option took 1.2 times as long with 16-byte nodes, as README.md says, but 1.4 times
    with 64 bytes, and 2.1 times with 256 (214 ms against 101). The ticket asks for "about as long",
    though it also has every dead node move.
+
+## 2027-01-08, at bccb9c2: one minor bug
+This review looked where the one above didn't, from a program that added the package.
+
+### What I tried
+- **Refusals.** Two million small and 3,250 larger drawn arrays, up to over a million nodes, many
+  with several faults at once, and some empty. All four calls named the fault that NOTES.md says,
+  with both thread settings, and no refusal changed the array.
+- **Where it runs.** 200 drawn trees and forests gave the same answers on one to four cores, inside
+  a parallel loop, in `tasks.isolated`, past a deadline, without AVX-512, in a development build and
+  as JavaScript. So did a slice of a longer array, and nodes in a `Frozen` that a snapshot shared.
+- **Size.** Chains, combs, brooms and forests of eight million nodes, with two million lookups, visit
+  counts up to 2^64 - 1 and blocks of 1 byte to 1 GB, kept every node and link. None took over 9 s.
+  Trees of 150 and 280 million nodes and a forest of 20 million trees did too, in 8 to 19 s. An
+  array of just over 2^31 empty nodes with four roots got the right report. I tried none longer.
+- **Ties in the traffic order,** against the words of NOTES.md and not the project's models.
+
+### Bugs
+1. **By traffic, a smaller subtree can come before an equally busy larger one, which is then
+   split.** It's minor: no node is lost, and the reported counts are true.
+   - Input: twelve 16-byte nodes, `0:[1,2] 2:[3,4,5] 3:[6,7] 4:[8] 5:[9] 7:[10,11]`, with root 0,
+     blocks of 48 bytes, visits 0, 9, 0, 0, 0, 0, 3, 0, 1, 1, 1, 1, and lookups 8, 9, 10, 11.
+   - Right answer: NOTES.md says "Of two equally busy subtrees, the larger comes first". The
+     subtrees at 4, 5, 10 and 11 share the last two blocks, and each has one visit. So the two-node
+     ones at 4 and 5 go first, and each fits in a block. The new indexes are 0, 1, 2, 3, 6, 9, 4, 5,
+     7, 10, 8, 11, and the blocks go from 14 to 10.
+   - What it did: the leaves 10 and 11 went first, and node 5 was parted from its child. The new
+     indexes were 0, 1, 2, 3, 9, 8, 4, 5, 10, 11, 6, 7, and the blocks went from 14 to 11.
+   - How much it matters: in a trie of 50,000 random words, each looked up once, the lookups touched
+     0.8% more 64-byte blocks than with the larger first, and 2.1% more 256-byte ones. It cost
+     nothing in 240 runs on decision trees. The last ticket wants calls to keep their answers, so
+     the owner may prefer to narrow the rule.
+
+### For the owner to decide
+NOTES.md names both of these gaps. Nodes have 16 bytes, and blocks have 64.
+
+1. **Free slots can split the only busy path.** Take twelve nodes, `0:[1] 1:[2] 2:[3] 3:[4,10,11]
+   4:[8] 8:[9]`, with root 0, and visits and a lookup only at 9. By traffic, the busy node 4 gets the
+   lone slot in the second block, so the lookup touches 3 blocks. With an unvisited leaf there, it
+   would touch 2.
+2. **A forest's tree can get worse with no gain in the total.** Take nine nodes, `0:[8,1,2,3] 4:[5]
+   5:[6] 6:[7]`, with roots 0, 4 and lookups 8, 7, in van Emde Boas order. The second tree's blocks
+   double, from 1 to 2, while the total stays at 3.

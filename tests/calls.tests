@@ -1,0 +1,69 @@
+// Runs a case through both calls, with nodes that may cross threads and with nodes that may not.
+import sim
+import tasks
+import ../treelayout { Blocks, Node, Order, rearrange, rearrange_forest }
+
+pub data Call {
+  roots: List<Int>,
+  blocks: Blocks = Blocks { node_bytes: 16 },
+  lookups: List<Int> = [],
+  order: Order = :van_emde_boas,
+  close_gaps: Bool = false,
+}
+
+pub data Told { new_indexes: List<Int>, roots: List<Int>, blocks: (Int, Int), length_in_use: Int }
+
+data ThreadSafe<T> { node: T }
+
+ThreadSafe<T: Node> is Node {
+  is_thread_safe = true
+
+  fn link_count(self) -> Size { @node.link_count() }
+  fn link(self, position: Size) -> Int? { @node.link(position) }
+  fn set_link(edit self, position: Size, index: u32) { @node.set_link(position, index) }
+}
+
+pub fn Call.run<T: Node + Copy>(self, edit nodes: List<T>) -> Told {
+  if each(false, true) { return @run_either_call(edit nodes) }
+
+  var wrapped = nodes.map(node => ThreadSafe { node })
+  told = @run_either_call(edit wrapped)
+  nodes = wrapped.map(wrapper => wrapper.node)
+  told
+}
+
+fn Call.run_either_call<T: Node>(self, edit nodes: [T]) -> Told {
+  if @roots is [root] and each(false, true) {
+    report = rearrange(edit nodes, root, @blocks, @lookups, @order, @close_gaps)
+    return Told {
+      new_indexes: List.filled_by(nodes.size, index => Int(report.new_index(index))),
+      roots: [report.root],
+      blocks: (report.blocks_before, report.blocks_after),
+      length_in_use: report.length_in_use,
+    }
+  }
+
+  report = rearrange_forest(edit nodes, @roots, @blocks, @lookups, @order, @close_gaps)
+  Told {
+    new_indexes: List.filled_by(nodes.size, index => Int(report.new_index(index))),
+    roots: report.trees.map(tree => tree.root),
+    blocks: (report.blocks_before, report.blocks_after),
+    length_in_use: report.length_in_use,
+  }
+}
+
+// Returns each node's links after the call, or none if it panics.
+pub fn Call.links_after<T: Node + Copy>(self, nodes: [T]) -> List<List<Int?>>? {
+  sim.allow_panics(1)
+  tasks.isolated(() => {
+    var copies = nodes.list()
+    _ = @run(edit copies)
+    some(copies.map(node => links_of(node)))
+  }) catch tasks.StopReport { reason: :panic, .. } {
+    none
+  }
+}
+
+pub fn links_of<T: Node>(node: T) -> List<Int?> {
+  List.filled_by(node.link_count(), position => node.link(position))
+}

@@ -60,15 +60,23 @@ pub fn rearrange_forest<T: Node>(
       and every at, tree in result.trees { tree.root == result.new_indexes()[roots[at]] }
   }
 
-  // There it has the same contents, and each of its links leads to the node that it led to before.
-  claim if succeeds and can_hold<T>(result.new_indexes()) {
+  // There it has as many links as before, and each is still empty or leads to the same node,
+  // whatever `set_link` does.
+  claim if succeeds {
     every index, new_index in result.new_indexes() {
       is_repaired((old nodes)[index], nodes[new_index], result.new_indexes())
     }
   }
 
-  // So no node changes trees: any way down from a tree's root ends at the same node as before.
+  // If `set_link` is proved, the node has the same contents too.
   claim if succeeds and can_hold<T>(result.new_indexes()) {
+    every index, new_index in result.new_indexes() {
+      are_alike((old nodes)[index], nodes[new_index])
+    }
+  }
+
+  // So no node changes trees: any way down from a tree's root ends at the same node as before.
+  claim if succeeds {
     every at, tree in result.trees {
       every route: graphs.Route {
         follow(graph_of(nodes), tree.root, route.turns)
@@ -83,7 +91,7 @@ pub fn rearrange_forest<T: Node>(
       and is_length_in_use(result.length_in_use, graph, roots, result.new_indexes())
   }
 
-  claim if succeeds and can_hold<T>(result.new_indexes()) {
+  claim if succeeds {
     every tree in result.trees {
       every route: graphs.Route {
         if follow(graph_of(nodes), tree.root, route.turns) is some(index) {
@@ -172,9 +180,7 @@ pub fn rearrange_forest<T: Node>(
   proof sample.the_forest_has_true_counts(
     blocks_after, forest, graph, roots, blocks, lookups, new_indexes,
   )
-  proof if can_hold<T>(new_indexes) {
-    links.routes_follow_each_tree(old nodes, nodes, new_indexes, roots)
-  }
+  proof links.routes_follow_each_tree(old nodes, nodes, new_indexes, roots)
 
   trees = work.filled_by(roots.size, usual_grain, tree => TreeReport {
     root: new_indexes[roots[tree]],

@@ -5,7 +5,7 @@ import ./work { Grain }
 
 // Makes each link to an index lead to `new_indexes[index]`.
 pub fn repair<T: Node>(edit nodes: [T], new_indexes: [u32], grain: Grain) {
-  claim not can_hold<T>(new_indexes) or are_repaired(old nodes, nodes, nodes.size, new_indexes)
+  claim are_repaired(old nodes, nodes, nodes.size, new_indexes)
 
   if T.is_thread_safe {
     work.each_chunk(edit nodes, grain, (_, edit chunk) => repair_chunk(edit chunk, new_indexes))
@@ -25,7 +25,7 @@ const most_listed = 16
 // repairs those. Each is listed as its node times `most_listed`, plus its position.
 fn repair_chunk<T: Node>(edit nodes: [T], new_indexes: [u32]) {
   require nodes.size <= work.largest_grain
-  claim not can_hold<T>(new_indexes) or are_repaired(old nodes, nodes, nodes.size, new_indexes)
+  claim are_repaired(old nodes, nodes, nodes.size, new_indexes)
 
   var batch = [u32(0); batch_size], count: Size = 0
   for node in 0..nodes.size {
@@ -151,7 +151,7 @@ pub spec fn redirected(link: Int?, new_indexes: [u32]) -> Int? {
 }
 
 pub spec fn is_repaired<T: Node>(before: T, after: T, new_indexes: [u32]) -> Bool {
-  are_alike(before, after) and every position in 0..before.link_count() {
+  after.link_count() == before.link_count() and every position in 0..before.link_count() {
     after.link(position) == redirected(before.link(position), new_indexes)
   }
 }
@@ -166,7 +166,12 @@ spec fn is_repaired_up_to<T: Node>(before: T, after: T, end: Int, new_indexes: [
 // The nodes before `end` are repaired, and the others are as they were.
 pub spec fn are_repaired<T: Node>(before: [T], after: [T], end: Int, new_indexes: [u32]) -> Bool {
   after.size == before.size and every at, node in after {
-    if at < end { is_repaired(before[at], node, new_indexes) } else { identical(node, before[at]) }
+    if at < end {
+      is_repaired(before[at], node, new_indexes)
+        and (not can_hold<T>(new_indexes) or are_alike(before[at], node))
+    } else {
+      identical(node, before[at])
+    }
   }
 }
 

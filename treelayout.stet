@@ -6,7 +6,7 @@ part forest
 
 import parallel
 import ./blocks as cache
-import ./faults
+import ./faults { are_alike }
 import ./forest_proposal { ForestProposal }
 import ./graphs {
   follow, graph_of, is_forest, is_in_forest, is_in_tree, is_length_in_use, is_tree, true_count,
@@ -91,15 +91,23 @@ pub fn rearrange<T: Node>(
       and result.root == result.new_indexes()[root]
   }
 
-  // There it has the same contents, and each of its links leads to the node that it led to before.
-  claim if succeeds and can_hold<T>(result.new_indexes()) {
+  // There it has as many links as before, and each is still empty or leads to the same node,
+  // whatever `set_link` does.
+  claim if succeeds {
     every index, new_index in result.new_indexes() {
       is_repaired((old nodes)[index], nodes[new_index], result.new_indexes())
     }
   }
 
-  // So any way down from the root ends at the same node as before, or at none if it did before.
+  // If `set_link` is proved, the node has the same contents too.
   claim if succeeds and can_hold<T>(result.new_indexes()) {
+    every index, new_index in result.new_indexes() {
+      are_alike((old nodes)[index], nodes[new_index])
+    }
+  }
+
+  // So any way down from the root ends at the same node as before, or at none if it did before.
+  claim if succeeds {
     every route: graphs.Route {
       follow(graph_of(nodes), result.root, route.turns)
         == redirected(follow(graph, root, route.turns), result.new_indexes())
@@ -112,7 +120,7 @@ pub fn rearrange<T: Node>(
       and is_length_in_use(result.length_in_use, graph, [root], result.new_indexes())
   }
 
-  claim if succeeds and can_hold<T>(result.new_indexes()) {
+  claim if succeeds {
     every route: graphs.Route {
       if follow(graph_of(nodes), result.root, route.turns) is some(index) {
         index < result.length_in_use
@@ -177,9 +185,7 @@ pub fn rearrange<T: Node>(
 
   planned = move_nodes(edit nodes, new_indexes, homes)
   proof tree.gives_the_length(graph, [root], length_after, new_indexes, new_indexes)
-  proof if can_hold<T>(new_indexes) {
-    links.routes_follow_the_nodes(old nodes, nodes, new_indexes, root)
-  }
+  proof links.routes_follow_the_nodes(old nodes, nodes, new_indexes, root)
 
   Report {
     root: new_indexes[root],
@@ -201,9 +207,10 @@ fn check_visits(order: Order, nodes: Size) fails WrongVisitCount {
 // `homes` is a copy of `new_indexes`.
 fn move_nodes<T: Node>(edit nodes: [T], new_indexes: [u32], take homes: List<u32>) -> Swaps {
   claim result.leads_to(homes) and is_rearrangement(homes)
-  claim if homes == new_indexes and homes.size == nodes.size and can_hold<T>(new_indexes) {
+  claim if homes == new_indexes and homes.size == nodes.size {
     every index, new_index in new_indexes {
       is_repaired((old nodes)[index], nodes[new_index], new_indexes)
+        and (not can_hold<T>(new_indexes) or are_alike((old nodes)[index], nodes[new_index]))
     }
   }
 

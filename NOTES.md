@@ -23,6 +23,8 @@
 9. Accepting or refusing a forest takes about as long as for one tree of as many nodes, however many
    trees it has.
 10. Cutting the array to the reported length in use never loses a node that a root reaches.
+11. A call that succeeds never leaves a link lost, added or leading to the wrong node, even if
+    setting one link changes another.
 
 ## Closing the gaps
 - It's off unless I ask for it. The reached nodes then get the slots from 0 on, tree by tree, and
@@ -57,6 +59,9 @@
 - A link that can't hold its child's new index is the caller's bug, and panics, with some links
   already rewritten. That index may be the one that the root had, or in a forest any listed root.
   If the gaps are closed, it may be any index up to the highest that a reached node had.
+- So is a `set_link` that leaves any node, reached or not, with another number of links, an empty
+  link filled, or any other link wrong. Only the end result counts, so children that have to lie
+  side by side may move together. A node's other contents are trusted.
 - A sample lookup is the index of the node where it ends. It reads the whole of each node from its
   tree's root to there. It starts with an empty cache, and pays for each block once.
 - If the two layouts touch equally many blocks, the new one is taken.
@@ -71,7 +76,7 @@
   may a busy one, if free slots leave its block with too little room.
 - If a tree has several faults, the refusal names the first that a breadth-first walk meets.
 - `link_count` and `link` may be called on any node in the array, even one outside the tree, and
-  more than once.
+  more than once. A position is always below the node's number of links before the call.
 - A node or a block may have from 1 to 2^30 bytes. Another size, an index outside the array given to
   `new_index`, or an array of another length given to `reorder` is the caller's bug, and panics.
 - A block count of 2^63 or more panics, before anything moves.

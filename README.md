@@ -63,12 +63,16 @@ A call fails, with nothing changed, on a cycle, a shared child, or a root or lin
 (`NotATree`), on a `LookupOutsideTree`, or on a `WrongVisitCount`. Nodes that the root doesn't reach
 stay where they are, unless you close the gaps, so an array may have free slots or other trees.
 
-Each link has to hold its own index. A node that only stores its first child, and finds the others
-next to it, can't be rearranged. An array may have up to 2^32 - 1 nodes.
+Each link has to hold its own index, and setting one mustn't change another. So a node that only
+stores its first child, and finds the others next to it, won't do, since most layouts part them. An
+array may have up to 2^32 - 1 nodes.
 
 A child may move to any of the tree's indexes, **even the root's,** so a link has to be able to hold
-them all. With 16-bit links in which 65,535 means none, the root can't be at 65,535. If a link
-doesn't hold the index that it's given, the call panics, with some links already rewritten.
+them all. With 16-bit links in which 65,535 means none, the root can't be at 65,535.
+
+A call only succeeds if every node has as many links as before, each empty link is still empty, and
+every other leads where it should. Otherwise it panics, with some links already rewritten. Your
+`set_link` is trusted to leave the rest of the node alone.
 
 A large tree's layout is worked out on several cores, and the answers are the same on any number.
 Your own nodes and items stay on your thread, unless you set `is_thread_safe` or call
@@ -211,8 +215,9 @@ it. A long chain with a lookup at its end can take over 100 bytes a node. A fore
 The proofs hold on one core or several, with or without `close_gaps`. They share three limits:
 - They're about calls that succeed or are refused. That a call ends, and doesn't panic, is only
   tested. They also take it that your `link_count` and `link` return.
-- What they say of links and of a node's contents needs a `set_link` that sets that one link and
-  changes nothing else. You can have that proved too (see the last section).
+- What they say of a node's other contents needs a `set_link` that leaves those alone. You can have
+  that proved too (see the last section). What they say of links holds for any `set_link`, since
+  those are checked on every call.
 - An index that your `link` doesn't return, such as a parent's or a nil node's, isn't repaired, and
   no proof covers a lookup that follows it.
 
@@ -228,8 +233,8 @@ tree, a forest, a true count and the length in use.
 - No node is lost or repeated, reached or not, and only its links change. Each is where `new_index`
   says, and the root is at `report.root`. `reorder` and `reorder_in_parallel` move your items to the
   same indexes.
-- Each link leads to the node that it led to before, and keeps its position. So children keep their
-  order, and every way down from the root ends at the same node.
+- No link is lost or added. Each leads to the node that it led to before, and keeps its position. So
+  children keep their order, and every way down from the root ends at the same node.
 - `length_in_use` is exactly one more than the highest index that a node of the tree now has, even
   if the old layout stayed. So cutting the array there loses none of them.
 - `blocks_before`, `blocks_after` and the result of `count_blocks` are the true counts for the sizes
@@ -255,8 +260,9 @@ tree, a forest, a true count and the length in use.
 - That the new indexes are all different and inside the array, and that the planned moves take each
   node to its own. The proof that no node is lost rests on that check. Only a bug in the package
   could fail it.
-- That each link holds its new index, just after it's set. This can miss a `set_link` that also
-  changes another link, or the node's contents.
+- That once all of a node's links have been set, it has as many as before, the same ones are empty,
+  and the others lead where they should. The proofs about links rest on that check, and show that it
+  misses no wrong link. That it passes any sound `set_link` is only tested.
 
 If either fails, the call panics before any node moves, but links may have been rewritten.
 
@@ -289,6 +295,6 @@ proved too, add two lines to your node's trait, as demo/search_tree.stet does:
 
 The first says which indexes a link can hold, and the second lists what else is in a node. `stet
 prove` then refuses a `set_link` that sets the wrong link or changes those contents, and your own
-claims can rely on the package's. test/importers.sh has an example. The claims about links
-and contents say nothing of a call that moves a node to an index that the first line leaves out.
-Without the two lines, they say nothing of your type at all, as `stet prove` notes.
+claims can rely on the package's. test/importers.sh has an example. The claim about contents says
+nothing of a call that moves a node to an index that the first line leaves out. Without the two
+lines, it says nothing of your type at all, as `stet prove` notes.

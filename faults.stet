@@ -16,7 +16,7 @@ pub trait Node {
 
   // Makes a link hold another index, and changes nothing else. It's never given an empty link.
   // The index may be that of any node of the tree or forest, even a root, or that of a gap that's
-  // being closed. If `link` doesn't then return it, the call panics.
+  // being closed. If any of the node's links is wrong once they've all been set, the call panics.
   set_link(edit self, position: Size, index: u32) uses nothing
     claim not Self.is_proved_to_hold(index) or is_link_set(old self, self, position, index)
 
@@ -25,8 +25,8 @@ pub trait Node {
   const is_thread_safe: Bool = false
 
   // These two are optional, and never run. Say which indexes a link can hold, and list all else
-  // that's in a node. Your `set_link` is then proved to keep its word, and the claims of
-  // `rearrange` about links and contents cover your nodes.
+  // that's in a node. Your `set_link` is then proved to keep its word, and the claim of
+  // `rearrange` about contents covers your nodes.
   spec is_proved_to_hold(_index: Int) -> Bool { false }
   spec proved_contents(self) -> [Int] { [] }
 }

@@ -3,7 +3,8 @@ import ./faults { Node, are_alike }
 import ./graphs { Route, children_in, follow, graph_of, is_tree }
 import ./work { Grain }
 
-// Makes each link to an index lead to `new_indexes[index]`.
+// Makes each link to an index lead to `new_indexes[index]`, and panics if a node ends up with any
+// other links.
 pub fn repair<T: Node>(edit nodes: [T], new_indexes: [u32], grain: Grain) {
   claim are_repaired(old nodes, nodes, nodes.size, new_indexes)
 
@@ -16,125 +17,189 @@ pub fn repair<T: Node>(edit nodes: [T], new_indexes: [u32], grain: Grain) {
   }
 }
 
-const batch_size = 512
+// A batch is a run of whole nodes. It ends once it has this many nodes or this many children, so
+// that it stays in the cache while it's read, repaired and checked.
+const batch_size = 64
 
-// A node with up to this many links has them listed in a batch.
-const most_listed = 16
+// Whether a link is empty is hard to predict, so a node with up to this many has them listed
+// without a branch.
+const most_narrow = 16
 
-// Whether a link is empty is hard to predict, so this lists the others without a branch, and then
-// repairs those. Each is listed as its node times `most_listed`, plus its position.
+// A link of a node in a batch.
+type Link = u64
+
+inline fn link_at(node: Size, position: Size) -> Link { u64(position) * batch_size + u64(node) }
+inline fn node_of(link: Link) -> Size { Size(link % batch_size) }
+inline fn position_of(link: Link) -> Size { Size(link / batch_size) }
+
+// How many links a node has, and how many of those aren't empty.
+data Counts { links: Size = 0, children: Size = 0 }
+
 fn repair_chunk<T: Node>(edit nodes: [T], new_indexes: [u32]) {
-  require nodes.size <= work.largest_grain
   claim are_repaired(old nodes, nodes, nodes.size, new_indexes)
 
-  var batch = [u32(0); batch_size], count: Size = 0
-  for node in 0..nodes.size {
-    invariant count <= batch_size and is_batch(batch[..count], node * most_listed)
-    invariant not can_hold<T>(new_indexes) or every listed in batch[..count] {
-      listed % most_listed < nodes[listed / most_listed].link_count()
-    }
+  var counts = List.filled(min(nodes.size, batch_size), Counts {})
+  var links = List<Link>.filled(counts.size + most_narrow, 0), targets = List<Int>(), done: Size = 0
+  while done < nodes.size {
+    invariant are_repaired(old nodes, nodes, done, new_indexes)
 
-    invariant not can_hold<T>(new_indexes)
-      or await_batch(old nodes, nodes, node, batch[..count], new_indexes)
+    (size, listed) = read_batch(nodes[done..], new_indexes, edit counts, edit links)
+    targets.grow_to(listed, 0)
+    repair_batch(
+      edit nodes[done..done + size],
+      counts[..size],
+      links[..listed],
+      new_indexes,
+      edit targets[..listed],
+    )
+    done += size
+  }
+}
 
-    if count > batch_size - most_listed {
-      repair_batch(edit nodes, batch[..count], new_indexes)
-      count = 0
-    }
+// Counts the links of the first batch, and lists those that aren't empty. Returns how many entries
+// it wrote to each list.
+fn read_batch<T: Node>(
+  nodes: [T],
+  new_indexes: [u32],
+  edit counts: [Counts],
+  edit links: List<Link>,
+) -> (Size, Size) {
+  require counts.size <= batch_size
+  claim result.0 <= nodes.size and result.1 <= links.size
+  claim are_described(nodes, result.0, counts, links[..result.1])
 
-    link_count = nodes[node].link_count()
-    if link_count > most_listed {
-      spec before = nodes
+  var listed: Size = 0
+  for at, node in nodes {
+    invariant listed <= links.size and are_described(nodes, at, counts, links[..listed])
+
+    if at >= counts.size or listed >= batch_size { return (at, listed) }
+    nodes.prefetch(at + work.prefetch_distance)
+
+    spec earlier = links[..listed]
+    link_count = node.link_count()
+    var children: Size = 0
+    if link_count <= most_narrow {
+      if new_indexes.size > work.cached_size {
+        for position in 0..link_count { new_indexes.prefetch(node.link(position) else 0) }
+      }
+
+      links.grow_to(listed + most_narrow, 0)
+      edit room = links[listed..listed + most_narrow]
       for position in 0..link_count {
-        invariant every at, other in nodes { at == node or identical(other, before[at]) }
-        invariant not can_hold<T>(new_indexes)
-          or is_repaired_up_to(before[node], nodes[node], position, new_indexes)
+        invariant children <= position and room[..children] == links_in(node, at, position)
 
-        repair_link(edit nodes[node], position, new_indexes)
+        room[children] = link_at(at, position)
+        children += Int(node.link(position) is not none)
       }
+    } else {
+      for position in 0..link_count {
+        invariant listed + children <= links.size
+          and links[..listed + children] == earlier + links_in(node, at, position)
 
-      continue
+        new_indexes.prefetch(node.link(position) else continue)
+        links.grow_to(listed + children + 1, 0)
+        links[listed + children] = link_at(at, position)
+        children += 1
+      }
     }
 
-    if new_indexes.size > work.cached_size {
-      for position in 0..link_count { new_indexes.prefetch(nodes[node].link(position) else 0) }
+    counts[at] = Counts { links: link_count, children }
+    listed += children
+    prove links[..listed] == earlier + links_in(node, at, link_count)
+  }
+
+  (nodes.size, listed)
+}
+
+// Setting a link may change the node's others. So this works out every link's target before it
+// sets any, and only checks the nodes once they're all set. `targets` is only there for its memory.
+fn repair_batch<T: Node>(
+  edit nodes: [T],
+  counts: [Counts],
+  links: [Link],
+  new_indexes: [u32],
+  edit targets: [Int],
+) {
+  require counts.size == nodes.size, targets.size == links.size
+  spec is_ready = are_described(old nodes, nodes.size, counts, links)
+  claim not is_ready or are_repaired(old nodes, nodes, nodes.size, new_indexes)
+
+  var has_changes = false
+  for at, link in links {
+    invariant every done in 0..at {
+      held = nodes[node_of(links[done])].link(position_of(links[done]))
+      targets[done] == redirected(held, new_indexes) and (has_changes or targets[done] == held)
     }
 
-    spec earlier = batch[..count]
-    for position in 0..link_count {
-      invariant count <= batch_size and is_batch(batch[..count], node * most_listed + position)
-      invariant not can_hold<T>(new_indexes) or every listed in batch[..count] {
-        listed % most_listed < nodes[listed / most_listed].link_count()
-      }
+    child = nodes[node_of(link)].link(position_of(link)) else panic("no empty link is listed")
 
-      invariant every at in 0..node {
-        every link in 0..most_listed {
-          is_listed(batch[..count], at, link) == is_listed(earlier, at, link)
-        }
-      }
+    // A node outside the tree may hold junk. That led nowhere before, and still does.
+    targets[at] = if new_indexes.get(child) is some(new_child) { Int(new_child) } else { child }
+    has_changes |= targets[at] != child
+  }
 
-      invariant every link in 0..position {
-        is_listed(batch[..count], node, link) == (nodes[node].link(link) is not none)
-      }
+  if not has_changes { return }
 
-      spec listed = batch[..count]
-      batch[count] = u32(node * most_listed + position)
-      count += Int(nodes[node].link(position) is not none)
-      prove batch[..count]
-        == if nodes[node].link(position) is none {
-          listed
-        } else {
-          listed + [u32(node * most_listed + position)]
-        }
+  for at, link in links {
+    invariant not (is_ready and can_hold<T>(new_indexes))
+      or every index, node in nodes { is_partly_repaired((old nodes)[index], node, new_indexes) }
+
+    edit node = nodes[node_of(link)]
+    if node.link(position_of(link)) is some(child) and child != targets[at] {
+      node.set_link(position_of(link), u32(targets[at]))
     }
   }
 
-  repair_batch(edit nodes, batch[..count], new_indexes)
-}
-
-fn repair_batch<T: Node>(edit nodes: [T], batch: [u32], new_indexes: [u32]) {
-  spec is_ready = can_hold<T>(new_indexes)
-    and is_batch(batch, (old nodes).size * most_listed)
-    and every listed in batch {
-      listed % most_listed < (old nodes)[listed / most_listed].link_count()
-    }
-
-  claim not is_ready or have_had_batch(old nodes, nodes, batch, new_indexes)
-
-  for done, listed in batch {
-    invariant not is_ready or have_had_batch(old nodes, nodes, batch[..done], new_indexes)
-
-    repair_link(edit nodes[listed / most_listed], listed % most_listed, new_indexes)
-  }
-}
-
-inline fn repair_link<T: Node>(edit node: T, position: Size, new_indexes: [u32]) {
-  // This holds whatever `set_link` does.
-  claim node.link(position) == redirected((old node).link(position), new_indexes)
-
-  claim not can_hold<T>(new_indexes)
-    or position >= (old node).link_count()
-    or (are_alike(old node, node) and every other in 0..node.link_count() {
-      node.link(other)
-        == if other == position {
-          redirected((old node).link(other), new_indexes)
-        } else {
-          (old node).link(other)
-        }
-    })
-
-  child = node.link(position) else return
-
-  // A node outside the tree may hold junk. That led nowhere before, and still does.
-  new_child = new_indexes.get(child) else return
-  if new_child == child { return }
-
-  node.set_link(position, new_child)
-  if node.link(position) != Int(new_child) {
+  if not (have_counts(nodes, counts) and lead_to(nodes, links, targets)) {
     panic(
-      "a link can hold the index of any node of the tree, even the root's, or of a gap that's closed"
+      "a link can hold the index of any node of the tree, even the root's, or of a gap that's closed, and setting it changes no other link"
     )
   }
+
+  proof if is_ready {
+    prove every at, node in nodes { is_repaired((old nodes)[at], node, new_indexes) } by {
+      empty_links_stay_empty((old nodes)[at], node, node.link_count())
+    }
+  }
+}
+
+// Whether each node has as many links as it had, and no more children.
+inline fn have_counts<T: Node>(nodes: [T], counts: [Counts]) -> Bool {
+  require counts.size == nodes.size
+  claim not result or every at, node in nodes {
+    node.link_count() == counts[at].links
+      and children_before(node, node.link_count()) <= counts[at].children
+  }
+
+  // Only an empty link could have gained a child.
+  had_empty_links = counts.any(count => count.children < count.links)
+  for at, node in nodes {
+    if node.link_count() != counts[at].links { return false }
+    if had_empty_links and child_count(node) > counts[at].children { return false }
+  }
+
+  true
+}
+
+inline fn child_count<T: Node>(node: T) -> Size {
+  claim result == children_before(node, node.link_count())
+
+  var count: Size = 0
+  for position in 0..node.link_count() {
+    invariant count == children_before(node, position)
+
+    count += Int(node.link(position) is not none)
+  }
+
+  count
+}
+
+inline fn lead_to<T: Node>(nodes: [T], links: [Link], targets: [Int]) -> Bool {
+  for at, link in links {
+    if nodes[node_of(link)].link(position_of(link)) != targets[at] { return false }
+  }
+
+  true
 }
 
 // The claims above are written in terms of these definitions.
@@ -156,10 +221,10 @@ pub spec fn is_repaired<T: Node>(before: T, after: T, new_indexes: [u32]) -> Boo
   }
 }
 
-spec fn is_repaired_up_to<T: Node>(before: T, after: T, end: Int, new_indexes: [u32]) -> Bool {
+spec fn is_partly_repaired<T: Node>(before: T, after: T, new_indexes: [u32]) -> Bool {
   are_alike(before, after) and every position in 0..before.link_count() {
     link = before.link(position)
-    after.link(position) == if position < end { redirected(link, new_indexes) } else { link }
+    after.link(position) == link or after.link(position) == redirected(link, new_indexes)
   }
 }
 
@@ -175,44 +240,67 @@ pub spec fn are_repaired<T: Node>(before: [T], after: [T], end: Int, new_indexes
   }
 }
 
-spec fn is_batch(batch: [u32], limit: Int) -> Bool {
-  batch.all_distinct(listed => listed) and every listed in batch { listed < limit }
+// How many of a node's first links aren't empty.
+spec fn children_before<T: Node>(node: T, end: Int) -> Int {
+  claim 0 <= result <= max(end, 0)
+  decreases max(end, 0)
+
+  if not 0 < end <= node.link_count() { return 0 }
+  children_before(node, end - 1) + Int(node.link(end - 1) is not none)
 }
 
-spec fn is_listed(batch: [u32], node: Int, position: Int) -> Bool {
-  position < most_listed and batch.any(listed => listed == node * most_listed + position)
-}
-
-// Just the links in the batch have been repaired.
-spec fn have_had_batch<T: Node>(before: [T], after: [T], batch: [u32], new_indexes: [u32]) -> Bool {
-  after.size == before.size and every at, node in after {
-    are_alike(before[at], node) and every position in 0..node.link_count() {
-      link = before[at].link(position)
-      node.link(position)
-        == if is_listed(batch, at, position) { redirected(link, new_indexes) } else { link }
-    }
-  }
-}
-
-// All the links of the nodes before `end` have been repaired, but for those in the batch.
-spec fn await_batch<T: Node>(
-  before: [T],
-  after: [T],
-  end: Int,
-  batch: [u32],
-  new_indexes: [u32],
-) -> Bool {
-  after.size == before.size and every at, node in after {
-    are_alike(before[at], node) and every position in 0..node.link_count() {
-      link = before[at].link(position)
-      node.link(position)
-        == if at >= end or is_listed(batch, at, position) {
-          link
-        } else {
-          redirected(link, new_indexes)
+// The counts of the nodes before `end` are right, and just their links that aren't empty are
+// listed.
+spec fn are_described<T: Node>(nodes: [T], end: Int, counts: [Counts], links: [Link]) -> Bool {
+  0 <= end <= min(nodes.size, counts.size)
+    and links.all(link => node_of(link) < end and position_of(link) < counts[node_of(link)].links)
+    and every at in 0..end {
+      counts[at].links == nodes[at].link_count()
+        and counts[at].children == children_before(nodes[at], counts[at].links)
+        and every position in 0..counts[at].links {
+          nodes[at].link(position) is none or is_listed(links, at, position)
         }
     }
+}
+
+spec fn is_listed(links: [Link], node: Int, position: Int) -> Bool {
+  links.any(link => node_of(link) == node and position_of(link) == position)
+}
+
+// What's listed for the first links of the node at a place in a batch.
+spec fn links_in<T: Node>(node: T, at: Int, end: Int) -> [Link] {
+  claim if 0 <= at < batch_size and 0 <= end <= node.link_count() {
+    result.size == children_before(node, end)
+      and result.all(link => node_of(link) == at and position_of(link) < end)
+      and every position in 0..end {
+        node.link(position) is none or is_listed(result, at, position)
+      }
   }
+
+  decreases max(end, 0)
+
+  if not (0 <= at < batch_size and 0 < end <= node.link_count()) { return [] }
+  earlier = links_in(node, at, end - 1)
+  if node.link(end - 1) is none { earlier } else { earlier + [link_at(at, end - 1)] }
+}
+
+// If no link was emptied, and there are no more children than before, then no link was filled.
+proof fn empty_links_stay_empty<T: Node>(before: T, after: T, end: Int) {
+  require 0 <= end <= before.link_count() == after.link_count()
+  require every position in 0..end {
+    before.link(position) is none or after.link(position) is not none
+  }
+
+  claim children_before(before, end) <= children_before(after, end)
+  claim if children_before(after, end) <= children_before(before, end) {
+    every position in 0..end {
+      before.link(position) is not none or after.link(position) is none
+    }
+  }
+
+  decreases end
+
+  if end > 0 { empty_links_stay_empty(before, after, end - 1) }
 }
 
 pub proof fn routes_follow_the_nodes<T: Node>(

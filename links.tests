@@ -21,3 +21,11 @@ test "each link is repaired once, in narrow nodes and in wide ones" {
   expect nodes
     == array_of(List.filled_by(100, index => List.filled_by(index % 20, link => link + 1)))
 }
+
+test "nodes of any widths are repaired, wherever the batches end" (widths: [u8], leaves: u8) {
+  sizes = widths.flat_map(width => [width] + List.filled(leaves, u8(0)))
+  children = sizes.map(size => List.filled_by(size, link => link % sizes.size))
+  var nodes = array_of(children)
+  repair(edit nodes, List.filled_by(sizes.size, index => u32(sizes.size - 1 - index)), usual_grain)
+  expect nodes == array_of(children.map(row => row.map(child => sizes.size - 1 - child)))
+}

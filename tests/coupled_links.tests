@@ -24,7 +24,9 @@ test "a call panics if it parts children that have to lie side by side" {
 
 test "such children can move together, or stay where they are" {
   (root, firsts) = each((2, [-1, -1, 0]), (0, [1, -1, -1]))
-  expect Call { roots: [root] }.links_after(twins(firsts)) == [[1, 2], [], []]
+  var nodes = twins(firsts)
+  _ = Call { roots: [root] }.run(edit nodes)
+  expect nodes == twins([1, -1, -1])
 }
 
 // Setting the second link empties the first.
@@ -96,7 +98,8 @@ test "whatever else setting a link does, a call panics or leaves every link righ
   right = moved(before, new_indexes).map(node => node.links)
   var nodes = before.map(node => Coupled { links: node.links })
   if each(true, false) {
-    expect call.links_after(nodes) == right
+    _ = call.run(edit nodes)
+    expect nodes.map(node => node.links) == right
     return
   }
 

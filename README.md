@@ -281,7 +281,8 @@ If either fails, the call panics before any node moves, but links may have been 
   proved to pass. test/large.stet runs chains, stars and other extreme shapes at a million nodes,
   and tests/limits.tests runs nodes and blocks of up to 2^30 bytes. No test has an array near
   2^32 - 1 nodes that's accepted.
-- How long a call takes. tests/costs.tests has inputs that could make it quadratic.
+- How long a call takes. tests/costs.tests and test/wide_node.stet have inputs that could make it
+  quadratic.
 - That a refusal names the right fault and nodes. shape.tests compares a forest's with a plain
   version's, test/large_faults.stet and test/large_forests.stet try that on large arrays, and
   test/too_many_nodes.stet on one that's too long.

@@ -1,8 +1,10 @@
 import ../treelayout { Blocks, WrongVisitCount, rearrange }
+import ./calls { Call }
 import ./plain
 import ./trees { Recipe, Sizes, array_of, labels, perfect }
 
 const fours = Blocks { node_bytes: 16 }
+const threes = Blocks { node_bytes: 16, block_bytes: 48 }
 
 test "the one busy path fills whole blocks, even if only its leaf was counted" {
   var nodes = perfect(8), visits = List.filled(255, u64(0))
@@ -41,6 +43,20 @@ test "twigs share blocks, and it's the quietest that is split" {
   _ = rearrange(edit nodes, 0, fours, [], :by_traffic(visits))
   expect nodes.chunks(4).map(block => labels(block))
     == ["n0 n1 n2 n3", "n7 n8 n9 n4", "n10 n11 n12 n5", "n13 n14 n15 n6"]
+}
+
+test "of two equally busy twigs, the larger comes first, and isn't split" {
+  var nodes = array_of([[1, 2], [], [3, 4, 5], [6, 7], [8], [9], [], [10, 11], [], [], [], []])
+  visits: List<u64> = [0, 9, 0, 0, 0, 0, 3, 0, 1, 1, 1, 1]
+  call = Call { roots: [0], blocks: threes, lookups: [8, 9, 10, 11], order: :by_traffic(visits) }
+  told = call.run(edit nodes)
+  expect told.new_indexes == [0, 1, 2, 3, 6, 9, 4, 5, 7, 10, 8, 11] and told.blocks == (14, 10)
+}
+
+test "so does the larger of two twigs with no visits" {
+  var nodes = array_of([[1], [2], [3, 4], [5], [6, 7], [], [8], [], []])
+  call = Call { roots: [0], blocks: threes, order: :by_traffic(List.filled(9, u64(0))) }
+  expect call.run(edit nodes).new_indexes == [0, 1, 2, 6, 3, 7, 4, 5, 8]
 }
 
 test "the old layout stays if the counts mislead" {

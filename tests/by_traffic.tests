@@ -59,6 +59,38 @@ test "so does the larger of two twigs with no visits" {
   expect call.run(edit nodes).new_indexes == [0, 1, 2, 6, 3, 7, 4, 5, 8]
 }
 
+// A chain that's too short to fill a block of eight nodes, and the visits to its end.
+data Twig { visits: Int where 0 <= it <= 2, size: Int where 1 <= it <= 7 }
+
+const trunk_size = 24
+type TrunkIndex = Int where 0 <= it < trunk_size
+
+// Hangs the twigs from a busier chain that fills three blocks. Returns the twig at each later
+// index.
+fn packed(twigs: [(TrunkIndex, Twig)]) -> List<Twig> {
+  var children = List.filled(trunk_size, List<Int>()), owners = List<Twig?>.filled(trunk_size, none)
+  for index in 1..trunk_size { children[index - 1].push(index) }
+  for (parent, twig) in twigs {
+    for step in 0..twig.size {
+      index = children.size
+      children[if step == 0 { parent } else { index - 1 }].push(index)
+      children.push([])
+      owners.push(twig)
+    }
+  }
+
+  var nodes = array_of(children)
+  visits = owners.map(owner => if owner is some(twig) { u64(twig.visits) } else { u64(9) })
+  rearrange(edit nodes, 0, Blocks { node_bytes: 8 }, [], :by_traffic(visits)).reorder(edit owners)
+  owners.filter_map(owner => owner)
+}
+
+test "twigs go by traffic and then by size, wherever they hang" (twigs: [(TrunkIndex, Twig)]) {
+  (layout, kinds) = (packed(twigs), twigs.map(((_, twig)) => twig))
+  expect layout.first() == kinds.max_by(twig => (twig.visits, twig.size))
+  expect layout == packed(kinds.map(twig => (TrunkIndex(0), twig)))
+}
+
 test "the old layout stays if the counts mislead" {
   before = array_of([[1, 2], [], []])
   var nodes = copy before

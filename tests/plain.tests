@@ -115,7 +115,7 @@ fn by_traffic_into(
     waiting.append(left_out.reversed())
   }
 
-  waiting = twigs.sorted_by(twig => -weights[twig].0).reversed()
+  waiting = twigs.sorted_by(twig => (-weights[twig].0, -weights[twig].1)).reversed()
   while waiting.pop() is some(top) {
     free = List.filled_by(packed.size, at => rooms[at] - packed[at].size)
     var at = free.find_min_by(room => -room) else panic("the root filled a block")

@@ -86,7 +86,7 @@ fn Tree.by_traffic(self, blocks: Blocks, visits: [u64]) -> List<Int> {
     }
   }
 
-  twigs.sort_with((a, b) => a.0 < b.0)
+  twigs.sort_by(twig => (twig.0, twig.1))
   packer.waiting = twigs.reversed()
   while packer.waiting.pop() is some(top) {
     fits = gaps.peek() is some(roomiest) and top.1 >= roomiest.0

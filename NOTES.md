@@ -69,11 +69,16 @@
   a link of 0 can mean "no child".
 - Van Emde Boas order cuts each piece at half its own height, and the top gets the smaller half.
 - By traffic, a node counts as at least as busy as its children together. Of two equally busy
-  subtrees, the larger comes first, and then the one that's higher up or further left. Counts are
-  compared as floats, so above 2^53 close ones may tie.
+  subtrees, the larger comes first, even with no visits. Among those that a block takes or leaves
+  out, a tie then goes to the one that's higher up, and then further left. Counts are compared as
+  floats, so above 2^53 close ones may tie.
 - Traffic packing is greedy, and adds no padding, so it may not be the best layout possible.
   Subtrees that are smaller than a block go last and share blocks, and the quietest may be split. So
   may a busy one, if free slots leave its block with too little room.
+- Those small subtrees also go by traffic and then by size. If both tie, they go in the order that
+  packing met them. That's depth first: it goes through the subtrees that a block left out, in the
+  order above, and finishes each before the next. What's left of a split one is placed at once,
+  before the next small subtree.
 - If a tree has several faults, the refusal names the first that a breadth-first walk meets.
 - `link_count` and `link` may be called on any node in the array, even one outside the tree, and
   more than once. A position is always below the node's number of links before the call.

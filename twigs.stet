@@ -3,7 +3,7 @@ import sorted/numbers
 import ./pieces { Member }
 import ./rooms { Rooms }
 
-// Collects twigs as they're met. Most usually have no traffic, and those needn't be sorted.
+// Collects twigs as they're met. Most usually have no traffic, and those needn't be sorted by it.
 pub type Pile { quiet: List<Member> = [], busy: List<Member> = [], busy_keys: List<u64> = [] }
 
 pub fn Pile.new() -> Pile { Pile {} }
@@ -48,8 +48,8 @@ pub inline fn Pile.add_each(
 // Sorting these puts the busiest twig first, and keeps ties in order.
 inline fn busy_key(traffic: u32, start: Int) -> u64 { (u64(~traffic) << 32) | u32(start) }
 
-// Twigs of equal traffic, in the order that they were met.
-pub data Bundle { traffic: u32, members: List<Member> }
+// Twigs of equal traffic and size, in the order that they were met.
+pub data Bundle { traffic: u32, twig_size: u32, members: List<Member> }
 
 // From here on, each member's node is an index and not a rank.
 pub fn Pile.into_bundles(take self, indexes: [u32]) -> List<Bundle> {
@@ -61,20 +61,48 @@ pub fn Pile.into_bundles(take self, indexes: [u32]) -> List<Bundle> {
     end += twig[0].link
     if @busy_keys.get(at + 1) is some(next) and next >> 32 == key >> 32 { continue }
 
-    bundles.push(Bundle {
-      traffic: ~u32(key >> 32),
-      members: by_index(sorted[start..end], indexes),
-    })
-
+    add_by_size(edit bundles, ~u32(key >> 32), sorted[start..end], indexes)
     start = end
   }
 
-  bundles.push(Bundle { traffic: 0, members: by_index(@quiet, indexes) })
+  add_by_size(edit bundles, 0, @quiet, indexes)
   bundles
 }
 
-fn by_index(members: [Member], indexes: [u32]) -> List<Member> {
-  members.map(member => Member { ..member, node: indexes[member.node] })
+// Adds a bundle for each size among some equally busy twigs. This is a counting sort.
+fn add_by_size(edit bundles: List<Bundle>, traffic: u32, twigs: [Member], indexes: [u32]) {
+  var totals = List<u32>()
+  each_twig(twigs, twig => {
+    totals.grow_to(twig.size + 1, 0)
+    totals[twig.size] += u32(twig.size)
+  })
+
+  // For each size, its bundle and how much of that is filled.
+  var cursors = List.filled(totals.size, (Size(0), Size(0)))
+  for size, total in totals {
+    if total == 0 { continue }
+    cursors[size] = (bundles.size, 0)
+    bundles.push(Bundle { traffic, twig_size: u32(size), members: List.filled(total, Member {}) })
+  }
+
+  each_twig(twigs, twig => {
+    (bundle, filled) = cursors[twig.size]
+    edit members = bundles[bundle].members[filled..]
+    each_below(u32(twig.size), step => {
+      members[step] = Member { ..twig[step], node: indexes[twig[step].node] }
+    })
+
+    cursors[twig.size].1 += twig.size
+  })
+}
+
+inline fn each_twig(twigs: [Member], visit: fn([Member])) {
+  var at: Size = 0
+  while at < twigs.size {
+    twig = twigs[at..at + twigs[at].link]
+    visit(twig)
+    at += twig.size
+  }
 }
 
 // Calls `visit` at least once with each number below `count`, which isn't 0. Most twigs are tiny,
@@ -101,8 +129,10 @@ fn is_roomier(a: Gap, b: Gap) -> Bool { a > b }
 
 // Fills `ranks`, which starts with the block of the given turn. A twig goes in the roomiest gap if
 // it fits there, and otherwise opens a block. The busiest go first, so that when the blocks run
-// out, it's the quietest that are split up to fill the gaps.
+// out, it's the quietest that are split up to fill the gaps. Of those that are equally busy, the
+// larger go first.
 pub fn place(take bundles: List<Bundle>, rooms: Rooms, first_turn: u32, edit ranks: [u32]) {
+  bundles.sort_by_int(bundle => -Int(bundle.twig_size))
   bundles.sort_by_int(bundle => -Int(bundle.traffic))
 
   var roomiest: Gap = 0, others = Heap<Gap>(), unopened: u32 = 0, turn = first_turn

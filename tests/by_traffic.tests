@@ -59,6 +59,13 @@ test "so does the larger of two twigs with no visits" {
   expect call.run(edit nodes).new_indexes == [0, 1, 2, 6, 3, 7, 4, 5, 8]
 }
 
+test "twigs that tie in both go in the order that packing meets them, even if that's lower first" {
+  var nodes = array_of([[1], [2], [3, 4], [], [5], [6], [7], []])
+  visits = List.filled(8, u64(each(0, 1)))
+  call = Call { roots: [0], blocks: threes, order: :by_traffic(visits) }
+  expect call.run(edit nodes).new_indexes == [0, 1, 2, 7, 3, 4, 5, 6]
+}
+
 // A chain that's too short to fill a block of eight nodes, and the visits to its end.
 data Twig { visits: Int where 0 <= it <= 2, size: Int where 1 <= it <= 7 }
 

@@ -25,6 +25,7 @@
 10. Cutting the array to the reported length in use never loses a node that a root reaches.
 11. A call that succeeds never leaves a link lost, added or leading to the wrong node, even if
     setting one link changes another.
+12. A node at 0 that's listed as a forest's first root stays at 0.
 
 ## Closing the gaps
 - It's off unless I ask for it. The reached nodes then get the slots from 0 on, tree by tree, and

@@ -161,8 +161,21 @@ alone. `new_index` and `reorder` cover them too, so reorder a second array befor
 judge the new layout, and if they would touch more blocks, nothing changes and the gaps stay. To
 close them whatever that costs, pass no lookups.
 
-A link has to be able to hold any index up to the highest that a reached node had. A nil node is an
-unreached node like any other, so it moves too.
+A link has to be able to hold any index up to the highest that a reached node had.
+
+### A nil node at 0
+**Closing the gaps moves a nil node, and doesn't repair the links to it,** since your `link` says
+that they're empty. It's an unreached node like any other, so it goes past the length in use. Your
+links still hold 0, where the root now is, so a miss would read the root.
+
+To keep it in place, list it as a forest's first root. A node at 0 that's listed first stays at 0,
+whatever the order, the lookups and `close_gaps` are. The nil's own links have to be empty.
+
+```stet
+report = treelayout.rearrange_forest(edit nodes, [0, root], blocks, [], close_gaps: true)
+root = report.trees[1].root
+nodes.truncate(report.length_in_use)  // This keeps the nil node.
+```
 
 ## The demo, and speed
 demo/ lays out a search tree in both orders, and is a good place to start from. Build it with
@@ -260,11 +273,13 @@ tree, a forest, a true count and the length in use.
 - That the new indexes are all different and inside the array, and that the planned moves take each
   node to its own. The proof that no node is lost rests on that check. Only a bug in the package
   could fail it.
+- That a forest's first root stays at 0, if it's there. Only a bug in the package could fail that
+  either, and tests/zero_links.tests tries it on drawn forests.
 - That once all of a node's links have been set, it has as many as before, the same ones are empty,
   and the others lead where they should. The proofs about links rest on that check, and show that it
   misses no wrong link. That it passes any sound `set_link` is only tested.
 
-If either fails, the call panics before any node moves, but links may have been rewritten.
+If any of those fails, the call panics before any node moves, but links may have been rewritten.
 
 **Only tested:**
 - That the new layout is the van Emde Boas or traffic order, that it's the same on any number of

@@ -32,7 +32,7 @@ pub type ForestReport {
 //
 // With `close_gaps`, they share the array's first slots instead, and the other nodes follow in the
 // order that they had. If nothing changes, the gaps stay too, so only cut the array at the report's
-// `length_in_use`.
+// `length_in_use`. A node at 0 that's listed as the first root, such as a nil node, stays at 0.
 pub fn rearrange_forest<T: Node>(
   edit nodes: [T],
   roots: [Int],
@@ -84,6 +84,9 @@ pub fn rearrange_forest<T: Node>(
       }
     }
   }
+
+  // A first root that's at 0 stays there.
+  claim if succeeds and roots.first() == 0 { result.new_indexes()[0] == 0 }
 
   // The length in use is exact, and no way down from a root ever leads past it.
   claim if succeeds {
@@ -174,6 +177,8 @@ pub fn rearrange_forest<T: Node>(
       moves: none,
     }
   }
+
+  if roots.first() == 0 and new_indexes[0] != 0 { panic("the first root gets the lowest slot") }
 
   planned = move_nodes(edit nodes, new_indexes, homes)
   proof forest.gives_the_length(graph, roots, length_after, new_indexes, new_indexes)

@@ -48,21 +48,21 @@ test "twigs share blocks, and it's the quietest that is split" {
 test "of two equally busy twigs, the larger comes first, and isn't split" {
   var nodes = array_of([[1, 2], [], [3, 4, 5], [6, 7], [8], [9], [], [10, 11], [], [], [], []])
   visits: List<u64> = [0, 9, 0, 0, 0, 0, 3, 0, 1, 1, 1, 1]
-  call = Call { roots: [0], blocks: threes, lookups: [8, 9, 10, 11], order: :by_traffic(visits) }
+  call = Call { roots: [0], blocks: threes, lookups: [8, 9, 10, 11], visits }
   told = call.run(edit nodes)
   expect told.new_indexes == [0, 1, 2, 3, 6, 9, 4, 5, 7, 10, 8, 11] and told.blocks == (14, 10)
 }
 
 test "so does the larger of two twigs with no visits" {
   var nodes = array_of([[1], [2], [3, 4], [5], [6, 7], [], [8], [], []])
-  call = Call { roots: [0], blocks: threes, order: :by_traffic(List.filled(9, u64(0))) }
+  call = Call { roots: [0], blocks: threes, visits: List.filled(9, u64(0)) }
   expect call.run(edit nodes).new_indexes == [0, 1, 2, 6, 3, 7, 4, 5, 8]
 }
 
 test "twigs that tie in both go in the order that packing meets them, even if that's lower first" {
   var nodes = array_of([[1], [2], [3, 4], [], [5], [6], [7], []])
   visits = List.filled(8, u64(each(0, 1)))
-  call = Call { roots: [0], blocks: threes, order: :by_traffic(visits) }
+  call = Call { roots: [0], blocks: threes, visits }
   expect call.run(edit nodes).new_indexes == [0, 1, 2, 7, 3, 4, 5, 6]
 }
 

@@ -7,7 +7,8 @@ pub data Call {
   roots: List<Int>,
   blocks: Blocks = Blocks { node_bytes: 16 },
   lookups: List<Int> = [],
-  order: Order = :van_emde_boas,
+  // With these, the order is by traffic.
+  visits: List<u64>? = none,
   close_gaps: Bool = false,
 }
 
@@ -33,8 +34,9 @@ pub fn Call.run<T: Node + Copy>(self, edit nodes: List<T>) -> Told {
 }
 
 fn Call.run_either_call<T: Node>(self, edit nodes: [T]) -> Told {
+  order: Order = if @visits is some(visits) { :by_traffic(visits) } else { :van_emde_boas }
   if @roots is [root] and each(false, true) {
-    report = rearrange(edit nodes, root, @blocks, @lookups, @order, @close_gaps)
+    report = rearrange(edit nodes, root, @blocks, @lookups, order, @close_gaps)
     return Told {
       new_indexes: List.filled_by(nodes.size, index => Int(report.new_index(index))),
       roots: [report.root],
@@ -43,7 +45,7 @@ fn Call.run_either_call<T: Node>(self, edit nodes: [T]) -> Told {
     }
   }
 
-  report = rearrange_forest(edit nodes, @roots, @blocks, @lookups, @order, @close_gaps)
+  report = rearrange_forest(edit nodes, @roots, @blocks, @lookups, order, @close_gaps)
   Told {
     new_indexes: List.filled_by(nodes.size, index => Int(report.new_index(index))),
     roots: report.trees.map(tree => tree.root),

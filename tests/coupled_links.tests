@@ -92,7 +92,7 @@ test "whatever else setting a link does, a call panics or leaves every link righ
     call.roots,
     call.blocks,
     [],
-    call.order,
+    :van_emde_boas,
     call.close_gaps,
   ).new_indexes
   right = moved(before, new_indexes).map(node => node.links)

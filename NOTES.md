@@ -26,6 +26,8 @@
 11. A call that succeeds never leaves a link lost, added or leading to the wrong node, even if
     setting one link changes another.
 12. A node at 0 that's listed as a forest's first root stays at 0.
+13. Where 0 means "no child", a call doesn't panic over that, unless an unreached node links to a
+    root that moves to 0.
 
 ## Closing the gaps
 - It's off unless I ask for it. The reached nodes then get the slots from 0 on, tree by tree, and
@@ -66,8 +68,9 @@
 - A sample lookup is the index of the node where it ends. It reads the whole of each node from its
   tree's root to there. It starts with an empty cache, and pays for each block once.
 - If the two layouts touch equally many blocks, the new one is taken.
-- In a new layout, the root has the lowest of the slots that its tree gets. So where a root is at 0,
-  a link of 0 can mean "no child".
+- In a new layout, the root has the lowest of the slots that its tree gets. So a link of 0 can mean
+  "no child", with one limit: no unreached node may link to a root that moves to 0. That panics,
+  since no link may be dropped silently, so empty such a link first.
 - Van Emde Boas order cuts each piece at half its own height, and the top gets the smaller half.
 - By traffic, a node counts as at least as busy as its children together. Of two equally busy
   subtrees, the larger comes first, even with no visits. Among those that a block takes or leaves

@@ -70,6 +70,10 @@ array may have up to 2^32 - 1 nodes.
 A child may move to any of the tree's indexes, **even the root's,** so a link has to be able to hold
 them all. With 16-bit links in which 65,535 means none, the root can't be at 65,535.
 
+A link of 0 can mean "no child", since only a root ever moves to 0. The one limit is that **no
+unreached node may link to a root that moves to 0,** or the call panics. Empty such a link first, as
+in the dead parent of a subtree that you keep.
+
 A call only succeeds if every node has as many links as before, each empty link is still empty, and
 every other leads where it should. Otherwise it panics, with some links already rewritten. Your
 `set_link` is trusted to leave the rest of the node alone.
@@ -161,7 +165,8 @@ alone. `new_index` and `reorder` cover them too, so reorder a second array befor
 judge the new layout, and if they would touch more blocks, nothing changes and the gaps stay. To
 close them whatever that costs, pass no lookups.
 
-A link has to be able to hold any index up to the highest that a reached node had.
+A link has to be able to hold any index up to the highest that a reached node had. If 0 means "no
+child", and you keep just a subtree, empty its dead parent's link to it first (see The calls).
 
 ### A nil node at 0
 **Closing the gaps moves a nil node, and doesn't repair the links to it,** since your `link` says
@@ -296,6 +301,8 @@ If any of those fails, the call panics before any node moves, but links may have
   proved to pass. test/large.stet runs chains, stars and other extreme shapes at a million nodes,
   and tests/limits.tests runs nodes and blocks of up to 2^30 bytes. No test has an array near
   2^32 - 1 nodes that's accepted.
+- That 0 can mean "no child", within the limit above. tests/zero_links.tests tries that on drawn
+  forests.
 - How long a call takes. tests/costs.tests and test/wide_node.stet have inputs that could make it
   quadratic.
 - That a refusal names the right fault and nodes. shape.tests compares a forest's with a plain

@@ -1,7 +1,7 @@
 // Nodes in which a link of 0 counts as empty.
 import ../treelayout { Node, Order }
-import ./calls { Call }
-import ./trees { ForestRecipe, Labeled, Sizes, array_of, drawn, moved }
+import ./calls { Call, links_of }
+import ./trees { ForestRecipe, Labeled, Sizes, array_of, drawn, members_under, moved }
 
 data Zeroed { node: Labeled }
 
@@ -54,4 +54,51 @@ test "so does any first root that's at 0, in any forest and with any options" (t
   var nodes = zeroed(before)
   told = call.run(edit nodes)
   expect told.roots[0] == 0 and told.new_indexes[0] == 0 and nodes[0].node.label == before[0].label
+}
+
+test "keeping a subtree panics if its dead parent still links to it" {
+  nodes = zeroed(array_of([[1, 2], [], [3, 4], [], []]))
+  expect Call { roots: [2], close_gaps: true }.links_after(nodes) is none
+}
+
+test "and succeeds once that link has been emptied" {
+  var nodes = zeroed(array_of([[1, 0], [], [3, 4], [], []]))
+  told = Call { roots: [2], close_gaps: true }.run(edit nodes)
+  expect told.new_indexes == [3, 4, 0, 1, 2] and told.length_in_use == 3
+  expect drawn(stored(nodes)) == "0:[1, 2] 3:[4, 0]"
+}
+
+test "a call only panics if an unreached node links to a root that moves to 0" (
+  trial: Trial,
+  pick: u16,
+  linked_root: u8?,
+) {
+  // No link leads to 0, so the node there is a root, or isn't reached.
+  forest = trial.recipe.forest()
+  indexes = List.filled_by(forest.whole.nodes.size, index => Int(index))
+  parentless = forest.roots + indexes.filter(index => not forest.whole.members.has(index))
+  var (before, call) = trial.with_at_zero(parentless[pick % parentless.size])
+
+  reached = call.roots.flat_map(root => members_under(before, root))
+  unreached = indexes.filter(index => not reached.has(index))
+  if unreached.first() is some(dead) and linked_root is some(tree) {
+    before[dead].links.push(call.roots[tree % min(call.roots.size, 2)])
+  }
+
+  // Links that can hold 0 show where the nodes go.
+  var ordinary = copy before, nodes = zeroed(before)
+  new_indexes = call.run(edit ordinary).new_indexes
+  is_beyond_limit = call.roots.any(root => {
+    new_indexes[root] == 0 and unreached.any(index => links_of(nodes[index]).has(root))
+  })
+
+  if is_beyond_limit {
+    expect call.links_after(nodes) is none
+  } else {
+    right = nodes.map(
+      node => links_of(node).map(link => link.map(child => new_indexes.get(child) else child))
+    )
+    _ = call.run(edit nodes)
+    expect new_indexes.map(index => links_of(nodes[index])) == right
+  }
 }

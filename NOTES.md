@@ -33,7 +33,8 @@
 - It's off unless I ask for it. The reached nodes then get the slots from 0 on, tree by tree, and
   each tree is ordered as it would be in those slots. The unreached nodes follow in the order that
   they had, and links to them follow too. The array keeps its length.
-- A call takes about as long with it as without it, and is refused for the same reasons.
+- A call is refused for the same reasons with it as without it. It may take longer, as README.md
+  says, since it moves the unreached nodes too.
 - In a forest, a tree that already has just the slots that it gets still keeps a better layout of
   its own, while the other gaps close.
 - The length in use is in the report of each call, and not in each tree's. It's one more than the

@@ -198,7 +198,7 @@ runs a million lookups that favor some keys. On an AMD EPYC:
 | As it grew | 1,525 ns | 29.3 | 21.3 |
 | van Emde Boas | 690 ns | 19.5 | 5.4 |
 | By traffic, into lines | 515 ns | 10.6 | 5.6 |
-| By traffic, into pages | 705 ns | 18.5 | 2.7 |
+| By traffic, into pages | 705 ns | 18.4 | 2.7 |
 
 bench/load.stet times the package itself. These are milliseconds on four cores, to rearrange the
 nodes and then reorder an 8-byte value for each. Each is the median of five runs, which differ by a
@@ -220,14 +220,16 @@ about a microsecond, and a long chain gains nothing from more cores. Nor does co
 of one huge tree among over a thousand small ones. Each call goes through the whole array, however
 small its tree is, at about 3 ms for each million nodes. So use one call for a whole forest.
 
-Closing the gaps also moves the unreached nodes. Where few or half of the nodes are dead, the call
-takes about as long as without it, and where nearly all are, about a fifth longer. To compare them,
-run bench/load.stet with `pruned`, and then with `pruned close_gaps`.
+Closing the gaps also moves the unreached nodes, so its cost grows with their number and with a
+node's size. Of four million nodes with 3% reached, the call takes about a fifth longer than without
+it if they have 16 bytes, about a third longer with 64, and about twice as long with 256. With half
+of them reached, it takes about as long, or up to a quarter longer with 256 bytes. To compare them
+on 24-byte nodes, run bench/load.stet with `pruned`, and then with `pruned close_gaps`.
 
 Nodes are swapped and never copied. On those large trees, a call's own tables peak at 15 to 25 bytes
 a node. The report keeps about 8 of those, or up to 12 if most nodes only shifted up, until you drop
 it. A long chain with a lookup at its end can take over 100 bytes a node. A forest's report also has
-40 bytes for each tree.
+40 bytes for each tree. Repairing a very wide node takes 16 to 24 bytes for each of its children.
 
 ## What's proved, and what's tested
 The proofs hold on one core or several, with or without `close_gaps`. They share three limits:

@@ -1,10 +1,5 @@
 # Notes
 
-## Open questions about the spec
-- What should closing the gaps do if the sample lookups would then touch more blocks? The ticket
-  doesn't say, and rule 5 does, so the old layout stays, gaps and all. The report says so, and has
-  that layout's length in use. A call with no lookups always closes the gaps.
-
 ## Rules that must always hold
 1. Every lookup reaches the same answer after rearranging: no node is lost, repeated or altered, and
    each link leads to the node that it led to before. In a forest, no node ever changes trees.
@@ -33,6 +28,8 @@
 - It's off unless I ask for it. The reached nodes then get the slots from 0 on, tree by tree, and
   each tree is ordered as it would be in those slots. The unreached nodes follow in the order that
   they had, and links to them follow too. The array keeps its length.
+- If closing them would touch more blocks on my lookups, they stay, and the report has the old
+  layout's length in use. With no lookups, they always close.
 - A call is refused for the same reasons with it as without it. It may take longer, as README.md
   says, since it moves the unreached nodes too.
 - In a forest, a tree that already has just the slots that it gets still keeps a better layout of

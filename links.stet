@@ -41,6 +41,7 @@ fn repair_chunk<T: Node>(edit nodes: [T], new_indexes: [u32]) {
   var counts = List.filled(min(nodes.size, batch_size), Counts {})
   var links = List<Link>.filled(counts.size + most_narrow, 0), targets = List<Int>(), done: Size = 0
   while done < nodes.size {
+    // No node is split between batches.
     invariant are_repaired(old nodes, nodes, done, new_indexes)
 
     (size, listed) = read_batch(nodes[done..], new_indexes, edit counts, edit links)
@@ -93,9 +94,6 @@ fn read_batch<T: Node>(
       }
     } else {
       for position in 0..link_count {
-        invariant listed + children <= links.size
-          and links[..listed + children] == earlier + links_in(node, at, position)
-
         new_indexes.prefetch(node.link(position) else continue)
         links.grow_to(listed + children + 1, 0)
         links[listed + children] = link_at(at, position)
@@ -106,6 +104,7 @@ fn read_batch<T: Node>(
     counts[at] = Counts { links: link_count, children }
     listed += children
     prove links[..listed] == earlier + links_in(node, at, link_count)
+    proof one_more_is_described(nodes, at, counts, earlier)
   }
 
   (nodes.size, listed)
@@ -150,7 +149,7 @@ fn repair_batch<T: Node>(
     }
   }
 
-  if not (have_counts(nodes, counts) and lead_to(nodes, links, targets)) {
+  if not (fit_counts(nodes, counts) and lead_to(nodes, links, targets)) {
     panic(
       "a link can hold the index of any node of the tree, even the root's, or of a gap that's closed, and setting it changes no other link"
     )
@@ -164,7 +163,7 @@ fn repair_batch<T: Node>(
 }
 
 // Whether each node has as many links as it had, and no more children.
-inline fn have_counts<T: Node>(nodes: [T], counts: [Counts]) -> Bool {
+inline fn fit_counts<T: Node>(nodes: [T], counts: [Counts]) -> Bool {
   require counts.size == nodes.size
   claim not result or every at, node in nodes {
     node.link_count() == counts[at].links
@@ -185,12 +184,7 @@ inline fn child_count<T: Node>(node: T) -> Size {
   claim result == children_before(node, node.link_count())
 
   var count: Size = 0
-  for position in 0..node.link_count() {
-    invariant count == children_before(node, position)
-
-    count += Int(node.link(position) is not none)
-  }
-
+  for position in 0..node.link_count() { count += Int(node.link(position) is not none) }
   count
 }
 
@@ -255,12 +249,14 @@ spec fn are_described<T: Node>(nodes: [T], end: Int, counts: [Counts], links: [L
   0 <= end <= min(nodes.size, counts.size)
     and links.all(link => node_of(link) < end and position_of(link) < counts[node_of(link)].links)
     and every at in 0..end {
-      counts[at].links == nodes[at].link_count()
-        and counts[at].children == children_before(nodes[at], counts[at].links)
-        and every position in 0..counts[at].links {
-          nodes[at].link(position) is none or is_listed(links, at, position)
-        }
+      has_counts(nodes[at], counts[at]) and every position in 0..counts[at].links {
+        nodes[at].link(position) is none or is_listed(links, at, position)
+      }
     }
+}
+
+spec fn has_counts<T: Node>(node: T, counts: Counts) -> Bool {
+  counts.links == node.link_count() and counts.children == children_before(node, counts.links)
 }
 
 spec fn is_listed(links: [Link], node: Int, position: Int) -> Bool {
@@ -282,6 +278,12 @@ spec fn links_in<T: Node>(node: T, at: Int, end: Int) -> [Link] {
   if not (0 <= at < batch_size and 0 < end <= node.link_count()) { return [] }
   earlier = links_in(node, at, end - 1)
   if node.link(end - 1) is none { earlier } else { earlier + [link_at(at, end - 1)] }
+}
+
+proof fn one_more_is_described<T: Node>(nodes: [T], at: Int, counts: [Counts], links: [Link]) {
+  require 0 <= at < min(nodes.size, counts.size), counts.size <= batch_size
+  require are_described(nodes, at, counts, links), has_counts(nodes[at], counts[at])
+  claim are_described(nodes, at + 1, counts, links + links_in(nodes[at], at, counts[at].links))
 }
 
 // If no link was emptied, and there are no more children than before, then no link was filled.

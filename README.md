@@ -202,7 +202,8 @@ runs a million lookups that favor some keys. On an AMD EPYC:
 
 bench/load.stet times the package itself. These are milliseconds on four cores, to rearrange the
 nodes and then reorder an 8-byte value for each. Each is the median of five runs, which differ by a
-tenth or more.
+tenth or more. They leave out checking each node's links and sorting small subtrees by size. On a
+Xeon, those add up to about a tenth for a large tree, and about a fifth for many small ones.
 
 | Trees | van Emde Boas | Into lines | Into pages |
 |-|-:|-:|-:|

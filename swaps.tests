@@ -1,6 +1,5 @@
 import random
-import sim
-import tasks
+import ./tests/panics { panics }
 import ./work { usual_grain }
 
 fn shuffled_indexes(size: Size, seed: u32) -> List<u32> {
@@ -56,16 +55,10 @@ test "only a list that's mostly shifted is swept" {
 }
 
 fn is_planned(homes: [u32], grain: Grain) -> Bool {
-  tasks.isolated(() => { _ = Swaps.plan(homes.list(), grain) }) catch stop {
-    expect stop.reason is :panic
-    return false
-  }
-
-  true
+  not panics(() => { _ = Swaps.plan(homes.list(), grain) })
 }
 
 test "of all the homes for four items, only those that differ and are in the list get a plan" {
-  sim.allow_panics(5.pow(4) - 24)
   grain = each(1, usual_grain)
   for number in 0..5.pow(4) {
     homes = List.filled_by(4, place => u32(number / 5.pow(place) % 5))
@@ -74,7 +67,6 @@ test "of all the homes for four items, only those that differ and are in the lis
 }
 
 test "one shared home among many gets no plan" (seed: u32, from: u16, step: u16) {
-  sim.allow_panics(1)
   var homes = if each(false, true) {
     shuffled_indexes(2100, seed)
   } else {

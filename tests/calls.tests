@@ -1,7 +1,6 @@
 // Runs a case through both calls, with nodes that may cross threads and with nodes that may not.
-import sim
-import tasks
 import ../treelayout { Blocks, Node, Order, rearrange, rearrange_forest }
+import ./panics { unless_it_panics }
 
 pub data Call {
   roots: List<Int>,
@@ -56,14 +55,11 @@ fn Call.run_either_call<T: Node>(self, edit nodes: [T]) -> Told {
 
 // Returns each node's links after the call, or none if it panics.
 pub fn Call.links_after<T: Node + Copy>(self, nodes: [T]) -> List<List<Int?>>? {
-  sim.allow_panics(1)
-  tasks.isolated(() => {
+  unless_it_panics(() => {
     var copies = nodes.list()
     _ = @run(edit copies)
-    some(copies.map(node => links_of(node)))
-  }) catch tasks.StopReport { reason: :panic, .. } {
-    none
-  }
+    copies.map(node => links_of(node))
+  })
 }
 
 pub fn links_of<T: Node>(node: T) -> List<Int?> {

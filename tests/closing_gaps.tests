@@ -1,8 +1,6 @@
-import ../treelayout { Blocks, LookupOutsideTree, NotATree, Order, rearrange, rearrange_forest }
+import ../treelayout { LookupOutsideTree, NotATree, Order, rearrange, rearrange_forest }
 import ./plain
-import ./trees { Labeled, Recipe, Sizes, array_of, drawn, moved }
-
-fn blocks_of(block_bytes: u8) -> Blocks { Blocks { node_bytes: 16, block_bytes } }
+import ./trees { Labeled, Recipe, Sizes, array_of, blocks_of, drawn, moved, tangle }
 
 // What either call reported for one tree, and where it moved the letters of a second array.
 data Outcome {
@@ -98,8 +96,6 @@ test "the gaps stay if closing them is worse for the lookups, and the length in 
   expect not tie.is_kept and drawn(nodes) == "0:[1, 2]"
   expect (tie.root, tie.blocks, tie.length_in_use) == (0, (3, 3), 3)
 }
-
-fn tangle() -> List<Labeled> { array_of([[2], [2], [], [0]]) }
 
 test "a lookup that ends at an unreached node is still refused, and nothing changes" {
   var nodes = tangle()

@@ -1,6 +1,6 @@
 // These take a moment, and would run out of time if the work grew with the square of the input.
 import ../treelayout { Blocks, NotATree, count_blocks }
-import ./trees { Labeled, array_of }
+import ./trees { Labeled, chain_of }
 
 const size = 200_000
 
@@ -19,7 +19,7 @@ test "a cycle or a shared child is refused quickly, even at a node with many emp
 }
 
 test "a deep lookup is counted quickly, even if a node has a Fibonacci number of blocks" {
-  chain = array_of(List.filled_by(size, index => [index + 1].filter(child => child < size)))
+  chain = chain_of(size)
   node_bytes = each(832_040, 701_408_733)
   expect count_blocks(chain, 0, Blocks { node_bytes, block_bytes: 1 }, [size - 1])
     == size * node_bytes

@@ -1,8 +1,6 @@
 import ../treelayout { Blocks, LookupOutsideTree, count_blocks, count_forest_blocks }
 import ./plain
-import ./trees { Recipe, Sizes, array_of }
-
-const pairs = Blocks { node_bytes: 32 }
+import ./trees { Recipe, Sizes, array_of, pairs }
 
 test "a lookup pays once for a block that it comes back to, and each lookup starts afresh" {
   nodes = array_of([[2], [3], [1], []])

@@ -1,10 +1,8 @@
 import ../treelayout {
-  Blocks, ForestReport, LookupOutsideTree, NotAForest, NotATree, Order, WrongVisitCount,
+  ForestReport, LookupOutsideTree, NotAForest, NotATree, Order, WrongVisitCount,
   count_forest_blocks, rearrange_forest,
 }
-import ./trees { Labeled, array_of, drawn }
-
-fn blocks_of(block_bytes: u8) -> Blocks { Blocks { node_bytes: 16, block_bytes } }
+import ./trees { Labeled, array_of, blocks_of, drawn, tangle }
 
 fn indexes_of(report: ForestReport, size: Size) -> List<u32> {
   List.filled_by(size, index => report.new_index(index))
@@ -74,8 +72,6 @@ test "the total decides for trees that change slots" {
   expect trees_of(tie) == ["0 1 0 0 new", "1 2 1 2 new", "3 1 0 0 new", "4 2 2 1 new"]
   expect (tie.blocks_before, tie.blocks_after) == (3, 3)
 }
-
-fn tangle() -> List<Labeled> { array_of([[2], [2], [], [0]]) }
 
 fn submit(edit nodes: [Labeled], roots: [Int], lookups: [Int], only_counts: Bool) {
   if only_counts {

@@ -1,8 +1,7 @@
-import sim
-import tasks
 import ../treelayout { Blocks, ByteCount, Order, count_blocks, rearrange }
+import ./panics { panics }
 import ./plain
-import ./trees { Recipe, array_of }
+import ./trees { Recipe, array_of, chain_of }
 
 const largest: ByteCount = 1 << 30
 
@@ -45,14 +44,10 @@ test "the largest nodes fit the smallest blocks, and the smallest fit the larges
 }
 
 test "a count that an Int can't hold panics, and doesn't wrap" {
-  sim.allow_panics(1)
   size = 1 << 12
-  chain = array_of(List.filled_by(size, index => [index + 1].filter(child => child < size)))
+  chain = chain_of(size)
   blocks = Blocks { node_bytes: largest, block_bytes: 1 }
   lookups = List.filled(1 << 21, size - 1)
   expect count_blocks(chain, 0, blocks, lookups[1..]) == (lookups.size - 1) << 42
-  expect tasks.isolated(() => count_blocks(chain, 0, blocks, lookups)) fails tasks.StopReport {
-    reason: :panic,
-    ..,
-  }
+  expect panics(() => count_blocks(chain, 0, blocks, lookups))
 }

@@ -1,6 +1,5 @@
-import sim
-import tasks
 import ../treelayout { Blocks, Node, rearrange, rearrange_forest }
+import ./panics { panics }
 import ./trees { Labeled, Recipe, children_of }
 
 const blocks = Blocks { node_bytes: 16 }
@@ -19,22 +18,19 @@ Cell is Node {
 }
 
 test "a child that moves to the index that means none is a panic, and isn't quietly lost" {
-  sim.allow_panics(1)
-
   // A tree that's built from its leaves up has its root last, where no link has to reach.
-  expect tasks.isolated(() => {
+  expect panics(() => {
     var chain = List.filled_by(256, index => Cell { next: u8.wrap(index - 1) })
     rearrange(edit chain, 255, blocks, [0]).root
-  }) fails tasks.StopReport { reason: :panic, .. }
+  })
 }
 
 test "so is a child that takes that index over from another tree's root" {
-  sim.allow_panics(1)
-  expect tasks.isolated(() => {
+  expect panics(() => {
     var cells = List.filled(256, Cell { next: 255 })
     cells[0].next = 1
     rearrange_forest(edit cells, [255, 0], blocks, []).blocks_after
-  }) fails tasks.StopReport { reason: :panic, .. }
+  })
 }
 
 // What a link is left with, when it's given an index that it can't hold.
@@ -79,11 +75,7 @@ test "links that are too narrow panic, and any others give the same array as wid
   if fits {
     expect rearranged(narrow, tree.root) == wide
   } else {
-    sim.allow_panics(1)
-    expect tasks.isolated(() => rearranged(narrow, tree.root)) fails tasks.StopReport {
-      reason: :panic,
-      ..,
-    }
+    expect panics(() => rearranged(narrow, tree.root))
   }
 }
 

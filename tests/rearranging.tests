@@ -1,8 +1,6 @@
 import ../treelayout { Blocks, LookupOutsideTree, NotATree, rearrange }
 import ./plain
-import ./trees { Recipe, Sizes, array_of, labels, perfect }
-
-const pairs = Blocks { node_bytes: 32 }
+import ./trees { Recipe, Sizes, array_of, labels, pairs, perfect }
 
 test "a perfect tree gets the textbook van Emde Boas order" {
   var nodes = perfect(4)

@@ -118,6 +118,19 @@ pub fn Sizes.blocks(self) -> Blocks {
   Blocks { node_bytes: @node % 12 + 1, block_bytes: @block % 64 + 1, offset: @offset }
 }
 
+pub fn blocks_of(block_bytes: u8) -> Blocks { Blocks { node_bytes: 16, block_bytes } }
+
+// Each block holds two nodes.
+pub const pairs = Blocks { node_bytes: 32 }
+
+// Nodes 0 and 1 share a child, and node 3 links to node 0.
+pub fn tangle() -> List<Labeled> { array_of([[2], [2], [], [0]]) }
+
+// Each node's only child is the next.
+pub fn chain_of(size: Size) -> List<Labeled> {
+  array_of(List.filled_by(size, index => [index + 1].filter(child => child < size)))
+}
+
 // A binary tree with every level full. Node i has the children 2i + 1 and 2i + 2.
 pub fn perfect(levels: Int) -> List<Labeled> {
   size = (1 << levels) - 1

@@ -1,3 +1,4 @@
+import ./test/support/unshared
 import ./tests/plain
 import ./tests/trees { ForestRecipe, Labeled, Recipe, array_of, children_of }
 
@@ -90,14 +91,6 @@ test "one more link between two of a tree's nodes is refused" (recipe: Recipe, f
     | :shared_child(_, _, _)
 }
 
-data Unshared { links: List<Int?> }
-
-Unshared is Node {
-  fn link_count(self) -> Size { @links.size }
-  fn link(self, position: Size) -> Int? { @links[position] }
-  fn set_link(edit self, position: Size, index: u32) { @links[position] = Int(index) }
-}
-
 fn outcome<T: Node>(nodes: [T], root: Int, grain: Grain) -> Text {
   shape = Shape.of(nodes, root, grain) catch fault { return "{fault}" }
   "{shape.indexes} {shape.child_starts}"
@@ -107,7 +100,7 @@ test "nodes that stay on their thread get the same shape or refusal" (recipe: Re
   var tree = Recipe { ..recipe, reach: recipe.reach % 4 }.tree()
   extra: [Int?; 5] = [none, -1, 0, 0xffff_ffff, tree.nodes.size]
   tree.nodes[from % tree.nodes.size].links.push(extra[each(0..5)])
-  expect outcome(tree.nodes.map(node => Unshared { links: node.links }), tree.root, 1)
+  expect outcome(unshared.wrap(tree.nodes), tree.root, 1)
     == outcome(tree.nodes, tree.root, usual_grain)
 }
 
@@ -136,6 +129,5 @@ test "of several stray links in a forest, the first is named" (
   fault = plain.first_fault(nodes, forest.roots)
   grain = each(1, usual_grain)
   expect forest_fault(nodes, forest.roots, grain) == fault
-  expect forest_fault(nodes.map(node => Unshared { links: node.links }), forest.roots, grain)
-    == fault
+  expect forest_fault(unshared.wrap(nodes), forest.roots, grain) == fault
 }

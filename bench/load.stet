@@ -8,22 +8,11 @@ import io
 import random
 import treelayout { Blocks, ByteCount, Node, Order }
 import ../demo/search_tree { Entry, SearchTree, entry_bytes }
+import ../test/support/unshared
 import ./decision_tree { Decision, decision_bytes }
 
 // A tree whose root is at index 0, or several whose roots come first.
 type Tree<T> { nodes: List<T>, lookups: List<Int>, visits: List<u64>, root_count: Size = 1 }
-
-// A node whose type doesn't say that it's thread-safe.
-data Unshared<T> { node: T }
-
-Unshared<T: Node> is Node {
-  fn link_count(self) -> Size { @node.link_count() }
-  fn link(self, position: Size) -> Int? { @node.link(position) }
-  fn set_link(edit self, position: Size, index: u32) { @node.set_link(position, index) }
-
-  spec fn is_proved_to_hold(index: Int) -> Bool { T.is_proved_to_hold(index) }
-  spec fn proved_contents(self) -> [Int] { @node.proved_contents() }
-}
 
 table Layout    | block_bytes: ByteCount {
   van_emde_boas | 64
@@ -166,20 +155,20 @@ fn print_result(
   io.print_error("{title}{times.0.ms()} ms, and {times.1.ms()} ms to reorder")
 }
 
-fn time_layouts<T: Node + Copy>(name: Str, trees: [Tree<T>], node_bytes: ByteCount) {
+fn time_layouts<T: Node + Copy + Owned>(name: Str, trees: [Tree<T>], node_bytes: ByteCount) {
   if not has_argument("unshared") {
     for layout in Layout.all { time_layout(name, trees, node_bytes, layout) }
     return
   }
 
-  unshared = trees.map(tree => Tree {
-    nodes: tree.nodes.map(node => Unshared { node }),
+  wrapped = trees.map(tree => Tree {
+    nodes: unshared.wrap(tree.nodes),
     lookups: tree.lookups,
     visits: tree.visits,
     root_count: tree.root_count,
   })
 
-  for layout in Layout.all { time_layout(name, unshared, node_bytes, layout) }
+  for layout in Layout.all { time_layout(name, wrapped, node_bytes, layout) }
 }
 
 fn has_argument(name: Str) -> Bool { Env.args().any(word => word == name) }

@@ -2,31 +2,15 @@
 // Each kind of node here is read by different code.
 import random
 import treelayout { Blocks, Node, NotATree, Order }
+import ./support/items { Item }
+import ./support/unshared
 
 // Nodes that stay on their thread only have their links copied out above 2^19 of them.
 const tree_size = 600_000
 const array_size = 700_000
 const lines = Blocks { node_bytes: 32 }
 
-// Ids below `tree_size` are in the tree, in breadth-first order. The others are outside it.
-data Item { id: Int, links: List<Int?> }
-
-Item is Node {
-  fn link_count(self) -> Size { @links.size }
-  fn link(self, position: Size) -> Int? { @links[position] }
-  fn set_link(edit self, position: Size, index: u32) { @links[position] = Int(index) }
-}
-
-data SafeItem { item: Item }
-
-SafeItem is Node {
-  is_thread_safe = true
-
-  fn link_count(self) -> Size { @item.link_count() }
-  fn link(self, position: Size) -> Int? { @item.link(position) }
-  fn set_link(edit self, position: Size, index: u32) { @item.set_link(position, index) }
-}
-
+// Ids below `tree_size` are in the tree, in breadth-first order, and the others are outside it.
 // `indexes` has the index of each id.
 data Scattered { items: List<Item>, indexes: List<Int>, width: Int }
 
@@ -120,20 +104,20 @@ fn main() {
   for width in [2, 4, 5] {
     scattered = Scattered.new(width)
     root = scattered.indexes[0]
-    var items = copy scattered.items, safe_items = items.map(item => SafeItem { item })
+    var items = copy scattered.items, wrapped = unshared.wrap(items)
     for order in [Order.van_emde_boas, :by_traffic(visits)] {
       check_accepted(scattered, items, order, item => item)
-      check_accepted(scattered, safe_items, order, safe => safe.item)
+      check_accepted(scattered, wrapped, order, wrapper => wrapper.node)
     }
 
     for fault in scattered.faults() {
       index = scattered.indexes[fault.leaf]
       items[index].links[1] = fault.target
-      safe_items[index].item.links[1] = fault.target
+      wrapped[index].node.links[1] = fault.target
       check_refused(items, root, fault.refusal)
-      check_refused(safe_items, root, fault.refusal)
+      check_refused(wrapped, root, fault.refusal)
       items[index].links[1] = none
-      safe_items[index].item.links[1] = none
+      wrapped[index].node.links[1] = none
     }
   }
 }

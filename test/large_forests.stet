@@ -1,27 +1,14 @@
 // Rearranges and refuses forests of millions of nodes, on real threads. A pass over the array for
 // each tree wouldn't finish in time.
-import arrays
 import random
-import treelayout { Blocks, ForestReport, Node, Order }
+import treelayout { Blocks, ForestReport, Order }
 import ./reference/simple { Tree }
+import ./support/items { FixedItem, check_moved }
+import ./support/timing { check_time }
 
 const lines = Blocks { node_bytes: 24, offset: 8 }
-const no_child: u32 = 0xffff_ffff
 
-// Its id is the index where it started.
-data Item { id: Int, children: [u32; 3] = [no_child; 3] }
-
-Item is Node {
-  is_thread_safe = true
-
-  fn link_count(self) -> Size { 3 }
-
-  fn link(self, position: Size) -> Int? {
-    if @children[position] == no_child { none } else { Int(@children[position]) }
-  }
-
-  fn set_link(edit self, position: Size, index: u32) { @children[position] = index }
-}
+type Item = FixedItem<3>
 
 // Node k of tree t is at index count * k + t, and node 0 is its root. Every fifth tree is a chain.
 fn grow_side_by_side(edit rng: random.Rng, count: Size, size: Size) -> List<Item> {
@@ -39,19 +26,12 @@ fn grow_side_by_side(edit rng: random.Rng, count: Size, size: Size) -> List<Item
   items
 }
 
-fn check_time(title: Str, start: MonotonicTime) {
-  elapsed = Clock.monotonic() - start
-  Console.print("{title}: {elapsed.ms()} ms")
-  if elapsed > 10s { panic("{title}: that took too long") }
-}
-
 fn check_moves(before: [Item], after: [Item], report: ForestReport, size: Size) {
-  for index, item in before {
-    new_index = report.new_index(index)
-    if new_index / size != index % report.trees.size { panic("node {index} is in the wrong slots") }
-    children =
-      arrays.map(item.children, to => if to == no_child { to } else { report.new_index(to) })
-    if after[new_index] != (Item { id: item.id, children }) { panic("node {index} has changed") }
+  check_moved(before, after, index => report.new_index(index))
+  for index in 0..before.size {
+    if report.new_index(index) / size != index % report.trees.size {
+      panic("node {index} is in the wrong slots")
+    }
   }
 }
 

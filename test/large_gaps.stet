@@ -1,26 +1,13 @@
 // Closes the gaps in arrays of millions of nodes, on real threads.
-import arrays
 import random
-import treelayout { Blocks, Node, Order }
+import treelayout { Blocks, Order }
 import ./reference/simple { Tree }
+import ./support/items { FixedItem, check_moved }
+import ./support/timing { check_time }
 
 const lines = Blocks { node_bytes: 16 }
-const no_child: u32 = 0xffff_ffff
 
-// Its id is the index where it started.
-data Item { id: Int, children: [u32; 2] = [no_child; 2] }
-
-Item is Node {
-  is_thread_safe = true
-
-  fn link_count(self) -> Size { 2 }
-
-  fn link(self, position: Size) -> Int? {
-    if @children[position] == no_child { none } else { Int(@children[position]) }
-  }
-
-  fn set_link(edit self, position: Size, index: u32) { @children[position] = index }
-}
+type Item = FixedItem<2>
 
 // The nodes at the `live` indexes form a tree under the first of them. The others are a list of
 // free slots, from the lowest up.
@@ -45,12 +32,6 @@ fn Pruned.of(size: Size, live: [Int], is_chain: Bool) -> Pruned {
   Pruned { items, root: live[0], free }
 }
 
-fn check_time(title: Str, start: MonotonicTime) {
-  elapsed = Clock.monotonic() - start
-  Console.print("{title}: {elapsed.ms()} ms")
-  if elapsed > 10s { panic("{title}: that took too long") }
-}
-
 fn check_moves(before: Pruned, after: [Item], length_in_use: Int, new_index: fn(Int) -> u32) {
   if length_in_use != before.items.size - before.free.size { panic("the length in use is wrong") }
   if new_index(before.root) != 0 { panic("the root isn't first") }
@@ -58,12 +39,7 @@ fn check_moves(before: Pruned, after: [Item], length_in_use: Int, new_index: fn(
     if new_index(index) != length_in_use + at { panic("free slot {index} is misplaced") }
   }
 
-  for index, item in before.items {
-    children = arrays.map(item.children, to => if to == no_child { to } else { new_index(to) })
-    if after[new_index(index)] != (Item { id: item.id, children }) {
-      panic("node {index} has changed")
-    }
-  }
+  check_moved(before.items, after, new_index)
 }
 
 // With `checks_order`, the array is also cut, and compared with the simple algorithms.

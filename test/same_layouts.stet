@@ -5,15 +5,8 @@ import treelayout { Blocks, Node, Order }
 import ../bench/decision_tree
 import ../demo/search_tree { SearchTree }
 import ./reference/simple { Tree }
-
-// Unlike the other two kinds of node here, this doesn't say that it's thread-safe.
-data Item { children: List<u32> = [] }
-
-Item is Node {
-  fn link_count(self) -> Size { @children.size }
-  fn link(self, position: Size) -> Int? { Int(@children[position]) }
-  fn set_link(edit self, position: Size, index: u32) { @children[position] = index }
-}
+import ./support/items { Item }
+import ./support/unshared
 
 fn check<T: Node + Copy + Equal>(
   title: Str,
@@ -98,7 +91,7 @@ fn check_drawn(seed: Int) {
   for id in 1..size {
     parent =
       [id - 1 - rng.below(min(id, reach)), (id - 1) / width, rng.below(1 + (id - 1) / width)][form]
-    items[indexes[parent]].children.push(u32(indexes[id]))
+    items[indexes[parent]].links.push(indexes[id])
   }
 
   blocks = Blocks {
@@ -115,8 +108,11 @@ fn check_drawn(seed: Int) {
   })
 
   lookups = List.filled_by(spread(edit rng, 2 * size), _ => indexes[rng.below(size)])
-  check("seed {seed}, by height", items, indexes[0], blocks, lookups, :van_emde_boas)
-  check("seed {seed}, by traffic", items, indexes[0], blocks, lookups, :by_traffic(visits))
+
+  // The search and decision trees are thread-safe, so these stay on one thread.
+  nodes = unshared.wrap(items)
+  check("seed {seed}, by height", nodes, indexes[0], blocks, lookups, :van_emde_boas)
+  check("seed {seed}, by traffic", nodes, indexes[0], blocks, lookups, :by_traffic(visits))
 }
 
 fn main() {

@@ -1,27 +1,22 @@
 // Rearranges a root with a million links. Checking them all after each is set wouldn't finish, and
 // nor would counting them each time.
 import treelayout { Blocks, Node }
+import ./support/items { no_child }
+import ./support/timing { check_time }
+import ./support/unshared
 
 const width = 1_000_000
-const no_child: u32 = 0xffff_ffff
 
-// Its id is the index where it started. Its links end at the first that's `no_child`, if any is.
-data Item { id: Int, children: List<u32> = [] }
+// Its id is the index where it started. Its links end at the first that's `no_child`, if any is,
+// so counting them takes a pass.
+data Row { id: Int, children: List<u32> = [] }
 
-Item is Node {
+Row is Node {
+  is_thread_safe = true
+
   fn link_count(self) -> Size { @children.find(no_child) else @children.size }
   fn link(self, position: Size) -> Int? { Int(@children[position]) }
   fn set_link(edit self, position: Size, index: u32) { @children[position] = index }
-}
-
-data ThreadSafe { item: Item }
-
-ThreadSafe is Node {
-  is_thread_safe = true
-
-  fn link_count(self) -> Size { @item.link_count() }
-  fn link(self, position: Size) -> Int? { @item.link(position) }
-  fn set_link(edit self, position: Size, index: u32) { @item.set_link(position, index) }
 }
 
 fn rearranged<T: Node>(take nodes: List<T>, is_forest: Bool) -> List<T> {
@@ -32,24 +27,22 @@ fn rearranged<T: Node>(take nodes: List<T>, is_forest: Bool) -> List<T> {
     _ = treelayout.rearrange(edit nodes, 0, blocks, [])
   }
 
-  elapsed = Clock.monotonic() - start
-  Console.print("{elapsed.ms()} ms")
-  if elapsed > 10s { panic("that took too long") }
+  check_time("a root with {width} links", start)
   nodes
 }
 
-fn check(items: [Item]) {
-  if items[0].children != List.filled_by(width, at => u32(at + 1)) { panic("a link is wrong") }
+fn check(rows: [Row]) {
+  if rows[0].children != List.filled_by(width, at => u32(at + 1)) { panic("a link is wrong") }
   for id in 1..=width {
-    if items[width + 1 - id].id != id { panic("leaf {id} is misplaced") }
+    if rows[width + 1 - id].id != id { panic("leaf {id} is misplaced") }
   }
 }
 
 fn main() {
-  var items = List.filled_by(width + 1, id => Item { id })
-  items[0].children = List.filled_by(width, at => u32(width - at))
+  var rows = List.filled_by(width + 1, id => Row { id })
+  rows[0].children = List.filled_by(width, at => u32(width - at))
   for is_forest in [false, true] {
-    check(rearranged(copy items, is_forest))
-    check(rearranged(items.map(item => ThreadSafe { item }), is_forest).map(node => node.item))
+    check(rearranged(copy rows, is_forest))
+    check(unshared.unwrap(rearranged(unshared.wrap(rows), is_forest)))
   }
 }

@@ -1,4 +1,5 @@
 // Runs a case through both calls, with nodes that may cross threads and with nodes that may not.
+import ../test/support/unshared
 import ../treelayout { Blocks, Node, Order, rearrange, rearrange_forest }
 import ./panics { unless_it_panics }
 
@@ -13,22 +14,14 @@ pub data Call {
 
 pub data Told { new_indexes: List<Int>, roots: List<Int>, blocks: (Int, Int), length_in_use: Int }
 
-data ThreadSafe<T> { node: T }
+pub fn Call.run<T: Node + Copy + Owned>(self, edit nodes: List<T>) -> Told {
+  require T.is_thread_safe  // Otherwise both runs would be on one thread.
 
-ThreadSafe<T: Node> is Node {
-  is_thread_safe = true
-
-  fn link_count(self) -> Size { @node.link_count() }
-  fn link(self, position: Size) -> Int? { @node.link(position) }
-  fn set_link(edit self, position: Size, index: u32) { @node.set_link(position, index) }
-}
-
-pub fn Call.run<T: Node + Copy>(self, edit nodes: List<T>) -> Told {
   if each(false, true) { return @run_either_call(edit nodes) }
 
-  var wrapped = nodes.map(node => ThreadSafe { node })
+  var wrapped = unshared.wrap(nodes)
   told = @run_either_call(edit wrapped)
-  nodes = wrapped.map(wrapper => wrapper.node)
+  nodes = unshared.unwrap(wrapped)
   told
 }
 
@@ -54,7 +47,7 @@ fn Call.run_either_call<T: Node>(self, edit nodes: [T]) -> Told {
 }
 
 // Returns each node's links after the call, or none if it panics.
-pub fn Call.links_after<T: Node + Copy>(self, nodes: [T]) -> List<List<Int?>>? {
+pub fn Call.links_after<T: Node + Copy + Owned>(self, nodes: [T]) -> List<List<Int?>>? {
   unless_it_panics(() => {
     var copies = nodes.list()
     _ = @run(edit copies)

@@ -8,6 +8,8 @@ import ./trees { ForestRecipe, moved }
 data Twins { first: Int = -1 }
 
 Twins is Node {
+  is_thread_safe = true
+
   fn link_count(self) -> Size {
     if @first < 0 { 0 } else { 2 }
   }
@@ -33,6 +35,8 @@ test "such children can move together, or stay where they are" {
 data Forgetful { links: [Int?; 2] = [none, none] }
 
 Forgetful is Node {
+  is_thread_safe = true
+
   fn link_count(self) -> Size { 2 }
   fn link(self, position: Size) -> Int? { @links[position] }
 
@@ -60,6 +64,8 @@ type Mishap =
 data Coupled { links: List<Int?>, mishap: Mishap? = none }
 
 Coupled is Node {
+  is_thread_safe = true
+
   fn link_count(self) -> Size { @links.size }
   fn link(self, position: Size) -> Int? { @links[position] }
 

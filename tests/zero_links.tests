@@ -6,6 +6,8 @@ import ./trees { ForestRecipe, Labeled, Sizes, array_of, drawn, members_under, m
 data Zeroed { node: Labeled }
 
 Zeroed is Node {
+  is_thread_safe = true
+
   fn link_count(self) -> Size { @node.link_count() }
 
   fn link(self, position: Size) -> Int? {

@@ -12,7 +12,20 @@ pub data Call {
   close_gaps: Bool = false,
 }
 
-pub data Told { new_indexes: List<Int>, roots: List<Int>, blocks: (Int, Int), length_in_use: Int }
+pub fn Call.order(self) -> Order {
+  if @visits is some(visits) { :by_traffic(visits) } else { :van_emde_boas }
+}
+
+// What either report says. `roots` and `kept` have an entry for each tree.
+pub data Told {
+  new_indexes: List<Int>,
+  // The old indexes, once `reorder` has moved them as a second array.
+  reordered: List<Int>,
+  roots: List<Int>,
+  kept: List<Bool>,
+  blocks: (Int, Int),
+  length_in_use: Int,
+}
 
 pub fn Call.run<T: Node + Copy + Owned>(self, edit nodes: List<T>) -> Told {
   require T.is_thread_safe  // Otherwise both runs would be on one thread.
@@ -26,21 +39,27 @@ pub fn Call.run<T: Node + Copy + Owned>(self, edit nodes: List<T>) -> Told {
 }
 
 fn Call.run_either_call<T: Node>(self, edit nodes: [T]) -> Told {
-  order: Order = if @visits is some(visits) { :by_traffic(visits) } else { :van_emde_boas }
+  var reordered = List.filled_by(nodes.size, index => Int(index))
   if @roots is [root] and each(false, true) {
-    report = rearrange(edit nodes, root, @blocks, @lookups, order, @close_gaps)
+    report = rearrange(edit nodes, root, @blocks, @lookups, @order(), @close_gaps)
+    report.reorder(edit reordered)
     return Told {
       new_indexes: List.filled_by(nodes.size, index => Int(report.new_index(index))),
+      reordered,
       roots: [report.root],
+      kept: [report.kept_old_layout],
       blocks: (report.blocks_before, report.blocks_after),
       length_in_use: report.length_in_use,
     }
   }
 
-  report = rearrange_forest(edit nodes, @roots, @blocks, @lookups, order, @close_gaps)
+  report = rearrange_forest(edit nodes, @roots, @blocks, @lookups, @order(), @close_gaps)
+  report.reorder(edit reordered)
   Told {
     new_indexes: List.filled_by(nodes.size, index => Int(report.new_index(index))),
+    reordered,
     roots: report.trees.map(tree => tree.root),
+    kept: report.trees.map(tree => tree.kept_old_layout),
     blocks: (report.blocks_before, report.blocks_after),
     length_in_use: report.length_in_use,
   }

@@ -1,105 +1,66 @@
 import ../treelayout { LookupOutsideTree, NotATree, Order, rearrange, rearrange_forest }
+import ./calls { Call }
 import ./plain
 import ./trees { Labeled, Recipe, Sizes, array_of, blocks_of, drawn, moved, tangle }
 
-// What either call reported for one tree, and where it moved the letters of a second array.
-data Outcome {
-  new_indexes: List<u32>,
-  root: Int,
-  blocks: (Int, Int),
-  is_kept: Bool,
-  length_in_use: Int,
-  letters: Text,
-}
-
-fn run(
-  edit nodes: [Labeled],
-  root: Int,
-  block_bytes: u8,
-  lookups: [Int],
-  order: Order = :van_emde_boas,
-  close_gaps: Bool = true,
-) -> Outcome {
-  var letters = ["a", "b", "c", "d", "e", "f", "g", "h"][..nodes.size].list()
-  blocks = blocks_of(block_bytes)
-  if each(false, true) {
-    report = rearrange_forest(edit nodes, [root], blocks, lookups, order, close_gaps)
-    report.reorder(edit letters)
-    return Outcome {
-      new_indexes: List.filled_by(nodes.size, index => report.new_index(index)),
-      root: report.trees[0].root,
-      blocks: (report.blocks_before, report.blocks_after),
-      is_kept: report.trees[0].kept_old_layout,
-      length_in_use: report.length_in_use,
-      letters: letters.join(""),
-    }
-  }
-
-  report = rearrange(edit nodes, root, blocks, lookups, order, close_gaps)
-  report.reorder(edit letters)
-  Outcome {
-    new_indexes: List.filled_by(nodes.size, index => report.new_index(index)),
-    root: report.root,
-    blocks: (report.blocks_before, report.blocks_after),
-    is_kept: report.kept_old_layout,
-    length_in_use: report.length_in_use,
-    letters: letters.join(""),
-  }
+fn closing(root: Int, block_bytes: u8, lookups: List<Int>) -> Call {
+  Call { roots: [root], blocks: blocks_of(block_bytes), lookups, close_gaps: true }
 }
 
 fn pruned() -> List<Labeled> { array_of([[], [6, 3], [], [], [], [], []]) }
 
 test "a pruned tree moves to the front, and the dead nodes follow in their order" {
   var nodes = pruned()
-  outcome = run(edit nodes, 1, 48, [6, 3])
-  expect outcome.new_indexes == [3, 0, 4, 2, 5, 6, 1] and drawn(nodes) == "0:[1, 2]"
-  expect (outcome.root, outcome.blocks, outcome.length_in_use) == (0, (4, 2), 3)
-  expect outcome.letters == "bgdacef"
+  told = closing(1, 48, [6, 3]).run(edit nodes)
+  expect told.new_indexes == [3, 0, 4, 2, 5, 6, 1] and drawn(nodes) == "0:[1, 2]"
+  expect (told.roots, told.blocks, told.length_in_use) == ([0], (4, 2), 3)
+  expect told.reordered == [1, 6, 3, 0, 2, 4, 5]
 }
 
 test "without the option, it stays in its own slots" {
   var nodes = pruned()
-  outcome = run(edit nodes, 1, 48, [6, 3], close_gaps: false)
-  expect outcome.new_indexes == [0, 1, 2, 6, 4, 5, 3] and drawn(nodes) == "1:[3, 6]"
-  expect (outcome.root, outcome.blocks, outcome.length_in_use) == (1, (4, 4), 7)
+  told = Call { ..closing(1, 48, [6, 3]), close_gaps: false }.run(edit nodes)
+  expect told.new_indexes == [0, 1, 2, 6, 4, 5, 3] and drawn(nodes) == "1:[3, 6]"
+  expect (told.roots, told.blocks, told.length_in_use) == ([1], (4, 4), 7)
 }
 
 test "the links of unreached nodes follow, unless they lead outside the array" {
   var nodes = array_of([[4, 9], [], [7, 5], [], [5], [], [6], []])
-  outcome = run(edit nodes, 2, 64, [])
-  expect outcome.new_indexes == [3, 4, 0, 5, 6, 2, 7, 1] and outcome.length_in_use == 3
+  told = closing(2, 64, []).run(edit nodes)
+  expect told.new_indexes == [3, 4, 0, 5, 6, 2, 7, 1] and told.length_in_use == 3
   expect drawn(nodes) == "0:[1, 2] 3:[6, 9] 6:[2] 7:[7]"
 }
 
 test "by traffic, the tree is packed for the slots that it gets" {
   var nodes = array_of([[], [3, 4], [], [], [6, 7], [], [], []])
-  outcome = run(edit nodes, 1, 64, [7, 7, 3], :by_traffic([50, 0, 0, 3, 0, 0, 2, 9]))
-  expect outcome.new_indexes == [5, 0, 6, 3, 1, 7, 4, 2] and drawn(nodes) == "0:[3, 1] 1:[4, 2]"
-  expect (outcome.blocks, outcome.length_in_use) == ((5, 3), 5)
+  visits: List<u64> = [50, 0, 0, 3, 0, 0, 2, 9]
+  told = Call { ..closing(1, 64, [7, 7, 3]), visits }.run(edit nodes)
+  expect told.new_indexes == [5, 0, 6, 3, 1, 7, 4, 2] and drawn(nodes) == "0:[3, 1] 1:[4, 2]"
+  expect (told.blocks, told.length_in_use) == ((5, 3), 5)
 }
 
 test "with no gap to close, the option makes no difference" {
   var nodes = array_of([[2, 1], [], [], []])
-  outcome = run(edit nodes, 0, 32, [2], close_gaps: each(false, true))
-  expect (outcome.new_indexes, outcome.blocks, outcome.length_in_use) == ([0, 2, 1, 3], (2, 1), 3)
+  told = Call { ..closing(0, 32, [2]), close_gaps: each(false, true) }.run(edit nodes)
+  expect (told.new_indexes, told.blocks, told.length_in_use) == ([0, 2, 1, 3], (2, 1), 3)
 }
 
 test "the gaps stay if closing them is worse for the lookups, and the length in use says so" {
   // Node 3 shares the root's block, and would lose its place to node 5.
   before = array_of([[], [], [5, 3], [], [], [], []])
   var nodes = copy before
-  worse = run(edit nodes, 2, 32, [3])
-  expect worse.is_kept and nodes == before and worse.letters == "abcdefg"
-  expect (worse.root, worse.blocks, worse.length_in_use) == (2, (1, 1), 6)
+  worse = closing(2, 32, [3]).run(edit nodes)
+  expect worse.kept == [true] and nodes == before and worse.reordered == [0, 1, 2, 3, 4, 5, 6]
+  expect (worse.roots, worse.blocks, worse.length_in_use) == ([2], (1, 1), 6)
 
-  tie = run(edit nodes, 2, 32, [3, 5])
-  expect not tie.is_kept and drawn(nodes) == "0:[1, 2]"
-  expect (tie.root, tie.blocks, tie.length_in_use) == (0, (3, 3), 3)
+  tie = closing(2, 32, [3, 5]).run(edit nodes)
+  expect tie.kept == [false] and drawn(nodes) == "0:[1, 2]"
+  expect (tie.roots, tie.blocks, tie.length_in_use) == ([0], (3, 3), 3)
 }
 
 test "a lookup that ends at an unreached node is still refused, and nothing changes" {
   var nodes = tangle()
-  expect run(edit nodes, 1, 64, [0]) fails LookupOutsideTree { position: 0, index: 0 }
+  expect closing(1, 64, [0]).run(edit nodes) fails LookupOutsideTree { position: 0, index: 0 }
   expect nodes == tangle()
 }
 

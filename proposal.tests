@@ -1,21 +1,15 @@
-import ./tests/trees { Recipe, Sizes }
+import ./tests/calls { Call }
+import ./tests/trees { Labeled }
+import ./tests/trials { Trial }
 import ./work { usual_grain }
 
-data Trial { recipe: Recipe, sizes: Sizes, picks: List<u8>, counts: List<u64>, grain: u8 }
+fn proposal_for(nodes: [Labeled], call: Call, grain: Grain) -> Proposal {
+  shape = Shape.of(nodes, call.roots[0], grain)
+  Proposal.of(shape, call.blocks, call.lookups, call.order(), call.close_gaps, grain)
+}
 
-test "a proposal is the same however the work is shared" (trial: Trial) {
-  tree = trial.recipe.tree()
-  blocks = trial.sizes.blocks()
-  lookups = tree.lookups(trial.picks)
-  visits = tree.visits(trial.counts)
-  order: Order = if each(false, true) { :van_emde_boas } else { :by_traffic(visits) }
-  (close_gaps, grain) = (each(false, true), Int(trial.grain) + 1)
-  expect Proposal.of(
-    Shape.of(tree.nodes, tree.root, grain),
-    blocks,
-    lookups,
-    order,
-    close_gaps,
-    grain,
-  ) == Proposal.of(Shape.of(tree.nodes, tree.root), blocks, lookups, order, close_gaps, usual_grain)
+test "a proposal is the same however the work is shared" (trial: Trial, grain: u8) {
+  (tree, call) = trial.tree(close_gaps: each(false, true))
+  expect proposal_for(tree.nodes, call, Int(grain) + 1)
+    == proposal_for(tree.nodes, call, usual_grain)
 }

@@ -1,7 +1,8 @@
 import ../treelayout { LookupOutsideTree, NotATree, Order, rearrange, rearrange_forest }
 import ./calls { Call }
 import ./plain
-import ./trees { Labeled, Recipe, Sizes, array_of, blocks_of, drawn, moved, tangle }
+import ./trees { Labeled, array_of, blocks_of, drawn, moved, tangle }
+import ./trials { Trial }
 
 fn closing(root: Int, block_bytes: u8, lookups: List<Int>) -> Call {
   Call { roots: [root], blocks: blocks_of(block_bytes), lookups, close_gaps: true }
@@ -100,12 +101,9 @@ test "the last tree isn't kept if it has a gap of its own, so long as the total 
   expect report.trees.map(tree => (tree.blocks_before, tree.blocks_after)) == [(2, 1), (1, 2)]
 }
 
-data Trial { recipe: Recipe, sizes: Sizes, picks: List<u8>, counts: List<u64> }
-
 test "any tree ends up as the plain version says, and survives the cut" (trial: Trial) {
-  (tree, blocks) = (trial.recipe.tree(), trial.sizes.blocks())
-  (lookups, visits) = (tree.lookups(trial.picks), tree.visits(trial.counts))
-  order = each(Order.van_emde_boas, :by_traffic(visits))
+  (tree, call) = trial.tree(close_gaps: true)
+  (blocks, lookups, order) = (call.blocks, call.lookups, call.order())
   expected = plain.forest_outcome(tree.nodes, [tree.root], blocks, lookups, order, true)
   told = expected.trees[0]
 

@@ -85,14 +85,18 @@ Coupled is Node {
   }
 }
 
-data Trial { recipe: ForestRecipe, close_gaps: Bool, empty_links: u8, pick: u16, mishap: Mishap }
-
-test "whatever else setting a link does, a call panics or leaves every link right" (trial: Trial) {
-  var forest = trial.recipe.forest()
-  for edit node in forest.whole.nodes { node.links.grow_by(trial.empty_links % 32, none) }
+test "whatever else setting a link does, a call panics or leaves every link right" (
+  recipe: ForestRecipe,
+  close_gaps: Bool,
+  empty_links: u8,
+  pick: u16,
+  mishap: Mishap,
+) {
+  var forest = recipe.forest()
+  for edit node in forest.whole.nodes { node.links.grow_by(empty_links % 32, none) }
 
   before = forest.whole.nodes
-  call = Call { roots: forest.roots, close_gaps: trial.close_gaps }
+  call = Call { roots: forest.roots, close_gaps }
   new_indexes = plain.forest_outcome(
     before,
     call.roots,
@@ -115,6 +119,6 @@ test "whatever else setting a link does, a call panics or leaves every link righ
     .filter(index => before[index].links != right[new_indexes[index]])
   if changed.is_empty() { return }
 
-  nodes[changed[trial.pick % changed.size]].mishap = trial.mishap
+  nodes[changed[pick % changed.size]].mishap = mishap
   if call.links_after(nodes) is some(links) { expect links == right }
 }

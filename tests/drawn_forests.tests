@@ -1,11 +1,14 @@
 import random
-import ../treelayout { Blocks, Order, count_forest_blocks, rearrange, rearrange_forest }
+import ../treelayout { Blocks, count_forest_blocks, rearrange, rearrange_forest }
+import ./calls { Call }
 import ./plain
-import ./trees { Forest, ForestRecipe, Recipe, Sizes, moved }
+import ./trees { ForestRecipe, Labeled, Recipe, moved }
+import ./trials { Trial }
 
 // Returns how many trees kept their layout.
-fn check(forest: Forest, blocks: Blocks, lookups: [Int], order: Order, close_gaps: Bool) -> Int {
-  (before, roots) = (forest.whole.nodes, forest.roots)
+fn check(before: [Labeled], call: Call) -> Int {
+  Call { roots, blocks, lookups, close_gaps, .. } = call
+  order = call.order()
   expected = plain.forest_outcome(before, roots, blocks, lookups, order, close_gaps)
   var nodes = copy before
   report = rearrange_forest(edit nodes, roots, blocks, lookups, order, close_gaps)
@@ -29,19 +32,9 @@ fn check(forest: Forest, blocks: Blocks, lookups: [Int], order: Order, close_gap
   report.trees.count(tree => tree.kept_old_layout)
 }
 
-data Trial { recipe: ForestRecipe, sizes: Sizes, picks: List<u8>, counts: List<u64> }
-
 test "any forest ends up as the plain version says" (trial: Trial) {
-  forest = trial.recipe.forest()
-  visits = forest.whole.visits(trial.counts)
-  order = each(Order.van_emde_boas, :by_traffic(visits))
-  _ = check(
-    forest,
-    trial.sizes.blocks(),
-    forest.whole.lookups(trial.picks),
-    order,
-    each(false, true),
-  )
+  (whole, call) = trial.forest(close_gaps: each(false, true))
+  _ = check(whole.nodes, call)
 }
 
 test "so do small ones, where the old layout often wins or ties" {
@@ -58,10 +51,10 @@ test "so do small ones, where the old layout often wins or ties" {
     forest =
       ForestRecipe { tree, cuts: 2, is_pooled: rng.chance(0.7), trades: rng.chance(0.5) }.forest()
     lookups = forest.whole.lookups(List.filled_by(rng.below(6), _ => u8(rng.below(256))))
-    visits = forest.whole.visits([3, 0, 1, 7, 2])
-    order: Order = if rng.chance(0.5) { :van_emde_boas } else { :by_traffic(visits) }
+    visits = if rng.chance(0.5) { none } else { some(forest.whole.visits([3, 0, 1, 7, 2])) }
     blocks = Blocks { node_bytes: 2, block_bytes: 3 + rng.below(6) }
-    kept = check(forest, blocks, lookups, order, close_gaps)
+    call = Call { roots: forest.roots, blocks, lookups, visits, close_gaps }
+    kept = check(forest.whole.nodes, call)
     none_kept += Int(kept == 0)
     some_kept += Int(0 < kept < forest.roots.size)
     all_kept += Int(1 < kept == forest.roots.size)
@@ -71,14 +64,13 @@ test "so do small ones, where the old layout often wins or ties" {
 }
 
 test "trees that lie one after another end up as with a call for each" (trial: Trial) {
-  forest = ForestRecipe { ..trial.recipe, is_pooled: true, trades: false }.forest()
-  (blocks, lookups) = (trial.sizes.blocks(), forest.whole.lookups(trial.picks))
-  visits = forest.whole.visits(trial.counts)
-  order = each(Order.van_emde_boas, :by_traffic(visits))
+  recipe = ForestRecipe { ..trial.recipe, is_pooled: true, trades: false }
+  (whole, call) = Trial { ..trial, recipe }.forest(close_gaps: false)
+  (blocks, lookups, order) = (call.blocks, call.lookups, call.order())
 
-  var together = copy forest.whole.nodes, singly = copy together
-  report = rearrange_forest(edit together, forest.roots, blocks, lookups, order)
-  for at, root in forest.roots {
+  var together = copy whole.nodes, singly = copy together
+  report = rearrange_forest(edit together, call.roots, blocks, lookups, order)
+  for at, root in call.roots {
     members = trees.members_under(singly, root)
     alone = rearrange(edit singly, root, blocks, lookups.filter(end => members.has(end)), order)
     tree = report.trees[at]

@@ -1,6 +1,7 @@
 import ../treelayout { Blocks, LookupOutsideTree, NotATree, rearrange }
 import ./plain
-import ./trees { Recipe, Sizes, array_of, labels, pairs, perfect }
+import ./trees { Recipe, array_of, labels, pairs, perfect }
+import ./trials { Trial }
 
 test "a perfect tree gets the textbook van Emde Boas order" {
   var nodes = perfect(4)
@@ -17,18 +18,11 @@ test "any tree gets the plain version's van Emde Boas order" (recipe: Recipe) {
     == plain.van_emde_boas(tree.nodes, tree.root, nodes.size).map(index => tree.nodes[index].label)
 }
 
-data Trial { recipe: Recipe, sizes: Sizes, picks: List<u8>, counts: List<u64>? }
-
 test "in either order, the tree is the same and its block counts are true" (trial: Trial) {
-  tree = trial.recipe.tree()
-  blocks = trial.sizes.blocks()
-  lookups = tree.lookups(trial.picks)
+  (tree, call) = trial.tree(close_gaps: false)
+  (blocks, lookups) = (call.blocks, call.lookups)
   var nodes = copy tree.nodes
-  report = if trial.counts is some(counts) {
-    rearrange(edit nodes, tree.root, blocks, lookups, :by_traffic(tree.visits(counts)))
-  } else {
-    rearrange(edit nodes, tree.root, blocks, lookups)
-  }
+  report = rearrange(edit nodes, tree.root, blocks, lookups, call.order())
 
   expect plain.outline(nodes, report.root) == plain.outline(tree.nodes, tree.root)
   for index, node in tree.nodes {

@@ -1,7 +1,8 @@
 // Nodes in which a link of 0 counts as empty.
-import ../treelayout { Node, Order }
+import ../treelayout { Node }
 import ./calls { Call, links_of }
-import ./trees { ForestRecipe, Labeled, Sizes, array_of, drawn, members_under, moved }
+import ./trees { Labeled, array_of, drawn, members_under, moved }
+import ./trials { Trial }
 
 data Zeroed { node: Labeled }
 
@@ -27,32 +28,18 @@ test "a nil node that's listed as the first root stays at 0 while the gaps close
   expect told.roots == [0, 1] and told.length_in_use == 3
 }
 
-data Trial {
-  recipe: ForestRecipe,
-  sizes: Sizes,
-  picks: List<u8>,
-  counts: List<u64>?,
-  close_gaps: Bool,
-}
-
 // Returns the trial's array and call, once the node at `index` has traded places with the one at 0.
-fn Trial.with_at_zero(self, index: Int) -> (List<Labeled>, Call) {
-  forest = @recipe.forest()
-  var traded = List.filled_by(forest.whole.nodes.size, at => Int(at))
+fn with_at_zero(trial: Trial, index: Int) -> (List<Labeled>, Call) {
+  var (whole, call) = trial.forest(close_gaps: each(false, true))
+  var traded = List.filled_by(whole.nodes.size, at => Int(at))
   traded.swap(0, index)
-  call = Call {
-    roots: forest.roots.map(root => traded[root]),
-    blocks: @sizes.blocks(),
-    lookups: forest.whole.lookups(@picks).map(end => traded[end]),
-    visits: @counts.map(counts => forest.whole.visits(counts)),
-    close_gaps: @close_gaps,
-  }
-
-  (moved(forest.whole.nodes, traded), call)
+  call.roots = call.roots.map(root => traded[root])
+  call.lookups = call.lookups.map(end => traded[end])
+  (moved(whole.nodes, traded), call)
 }
 
 test "so does any first root that's at 0, in any forest and with any options" (trial: Trial) {
-  (before, call) = trial.with_at_zero(trial.recipe.forest().roots[0])
+  (before, call) = with_at_zero(trial, trial.recipe.forest().roots[0])
   var nodes = zeroed(before)
   told = call.run(edit nodes)
   expect told.roots[0] == 0 and told.new_indexes[0] == 0 and nodes[0].node.label == before[0].label
@@ -79,7 +66,7 @@ test "a call only panics if an unreached node links to a root that moves to 0" (
   forest = trial.recipe.forest()
   indexes = List.filled_by(forest.whole.nodes.size, index => Int(index))
   parentless = forest.roots + indexes.filter(index => not forest.whole.members.has(index))
-  var (before, call) = trial.with_at_zero(parentless[pick % parentless.size])
+  var (before, call) = with_at_zero(trial, parentless[pick % parentless.size])
 
   reached = call.roots.flat_map(root => members_under(before, root))
   unreached = indexes.filter(index => not reached.has(index))

@@ -35,6 +35,8 @@ fn main() {
   var rows = [Row { cells: [] }, Row { cells: ["0"] }]
   report = treelayout.rearrange(edit rows, 1, Blocks { node_bytes: 16 }, [0])
   report.reorder(edit rows)
+  treelayout.Report.reorder_in_parallel(report, edit rows)
+  Console.print("{report.new_index(0)} {treelayout.Report.new_index(report, 1)}")
   Console.print("{treelayout.count_blocks(rows[..1], 0, Blocks { node_bytes: 16 }, [0])}")
   treelayout.rearrange_forest(edit rows, [1], Blocks { node_bytes: 16 }, []).reorder(edit rows)
   Console.print("{treelayout.count_forest_blocks(rows, [], Blocks { node_bytes: 16 }, [])}")

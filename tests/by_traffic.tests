@@ -66,6 +66,34 @@ test "twigs that tie in both go in the order that packing meets them, even if th
   expect call.run(edit nodes).new_indexes == [0, 1, 2, 7, 3, 4, 5, 6]
 }
 
+test "what's left of a split twig goes before a larger one" {
+  var children: List<List<Int>> = [[1], [2], [3, 5, 7, 9, 11, 13]]
+  for top in 3..15 by 2 { children.append([[top + 1], []]) }
+
+  var nodes = array_of(children)
+  call = Call { roots: [0], blocks: threes, visits: List.filled(15, u64(0)) }
+  expect call.run(edit nodes).new_indexes == [0, 1, 2, 3, 4, 6, 7, 9, 10, 12, 13, 5, 8, 11, 14]
+}
+
+test "free slots can split a busy path, unless the gaps are closed" {
+  var nodes = array_of([[1], [2], [3], [4, 10, 11], [8], [], [], [], [9], [], [], []])
+  visits = List.filled_by(12, index => u64(index == 9))
+  told = Call { roots: [0], lookups: [9], visits }.run(edit nodes)
+  expect told.new_indexes == List.filled_by(12, index => Int(index))
+  expect (told.blocks, told.kept, told.length_in_use) == ((3, 3), [false], 12)
+
+  closed = Call { roots: [0], lookups: [9], visits, close_gaps: true }.run(edit nodes)
+  expect closed.new_indexes == [0, 1, 2, 3, 4, 9, 10, 11, 5, 6, 7, 8]
+  expect (closed.blocks, closed.length_in_use) == ((3, 2), 9)
+}
+
+test "counts are compared as floats, so close ones above 2^53 may tie" {
+  (left, right, new_indexes) = each((-1, 0, [0, 2, 1]), (0, 1, [0, 1, 2]), (0, 2, [0, 2, 1]))
+  var nodes = array_of([[1, 2], [], []])
+  visits: List<u64> = [0, u64((1 << 53) + left), u64((1 << 53) + right)]
+  expect Call { roots: [0], visits }.run(edit nodes).new_indexes == new_indexes
+}
+
 // A chain that's too short to fill a block of eight nodes, and the visits to its end.
 data Twig { visits: Int where 0 <= it <= 2, size: Int where 1 <= it <= 7 }
 

@@ -33,7 +33,11 @@ pub fn Call.run<T: Node + Copy + Owned>(self, edit nodes: List<T>) -> Told {
   if each(false, true) { return @run_either_call(edit nodes) }
 
   var wrapped = unshared.wrap(nodes)
-  told = @run_either_call(edit wrapped)
+  told = @run_either_call(edit wrapped) catch fault {
+    nodes = unshared.unwrap(wrapped)
+    fail fault
+  }
+
   nodes = unshared.unwrap(wrapped)
   told
 }
@@ -63,6 +67,12 @@ fn Call.run_either_call<T: Node>(self, edit nodes: [T]) -> Told {
     blocks: (report.blocks_before, report.blocks_after),
     length_in_use: report.length_in_use,
   }
+}
+
+// Returns the message that the call is refused with, or none if it succeeds.
+pub fn Call.refusal<T: Node + Copy + Owned>(self, edit nodes: List<T>) -> Text? {
+  _ = @run(edit nodes) catch fault { return "{fault}" }
+  none
 }
 
 // Returns each node's links after the call, or none if it panics.

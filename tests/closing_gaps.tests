@@ -1,4 +1,4 @@
-import ../treelayout { LookupOutsideTree, NotATree, Order, rearrange, rearrange_forest }
+import ../treelayout { Blocks, LookupOutsideTree, NotATree, Order, rearrange, rearrange_forest }
 import ./calls { Call }
 import ./plain
 import ./trees { Labeled, array_of, blocks_of, drawn, moved, tangle }
@@ -99,6 +99,17 @@ test "the last tree isn't kept if it has a gap of its own, so long as the total 
   report = rearrange_forest(edit nodes, [0, 4], blocks_of(32), [2, 5], close_gaps: true)
   expect drawn(nodes) == "0:[1, 2] 3:[4]" and report.length_in_use == 5
   expect report.trees.map(tree => (tree.blocks_before, tree.blocks_after)) == [(2, 1), (1, 2)]
+}
+
+test "every option works together" {
+  var nodes = array_of([[], [7, 3], [6], [], [], [], [4], []])
+  blocks = Blocks { node_bytes: 24, offset: 16 }
+  order: Order = :by_traffic([9, 0, 0, 5, 1, 9, 0, 2])
+  report = rearrange_forest(edit nodes, [2, 1], blocks, [4, 3, 3, 7], order, close_gaps: true)
+  expect List.filled_by(8, index => report.new_index(index)) == [6, 3, 0, 4, 2, 7, 1, 5]
+  expect drawn(nodes) == "0:[1] 1:[2] 3:[5, 4]" and report.length_in_use == 6
+  expect report.trees.map(tree => (tree.root, tree.blocks_before, tree.blocks_after))
+    == [(0, 2, 2), (3, 7, 6)]
 }
 
 test "any tree ends up as the plain version says, and survives the cut" (trial: Trial) {

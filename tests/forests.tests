@@ -2,6 +2,7 @@ import ../treelayout {
   ForestReport, LookupOutsideTree, NotAForest, NotATree, Order, WrongVisitCount,
   count_forest_blocks, rearrange_forest,
 }
+import ./calls { Call }
 import ./trees { Labeled, array_of, blocks_of, drawn, tangle }
 
 fn indexes_of(report: ForestReport, size: Size) -> List<u32> {
@@ -102,6 +103,25 @@ test "a wrong number of visit counts is named before any other fault" {
     1,
   ])) fails WrongVisitCount { nodes: 4, visits: 1 }
   expect nodes == tangle()
+}
+
+test "so it is for one tree, and a cycle is then named before a bad lookup" {
+  before = array_of([[1], [0], []])
+  (visit_count, message) = each(
+    (2, "there are 2 visit counts for 3 nodes"),
+    (3, "node 1 links back to node 0, making a cycle"),
+  )
+  call = Call { roots: [0], lookups: [2], visits: List.filled(visit_count, u64(0)) }
+  var nodes = copy before
+  expect call.refusal(edit nodes) == message and nodes == before
+}
+
+test "a deep fault in an earlier tree is named before a shallow one in a later tree" {
+  before = array_of([[1], [2], [0], [9], []])
+  var nodes = copy before
+  expect Call { roots: [0, 3] }.refusal(edit nodes) == "node 2 links back to node 0, making a cycle"
+  expect Call { roots: [3, 0] }.refusal(edit nodes) == "node 3 links to 9, outside the array"
+  expect nodes == before
 }
 
 test "with no roots, nothing moves and any lookup is refused" {

@@ -1,4 +1,6 @@
-import ../treelayout { Blocks, ByteCount, Order, count_blocks, rearrange }
+import ../treelayout {
+  Blocks, ByteCount, Order, count_blocks, count_forest_blocks, rearrange, rearrange_forest,
+}
 import ./panics { panics }
 import ./plain
 import ./trees { Recipe, array_of, chain_of }
@@ -50,4 +52,23 @@ test "a count that an Int can't hold panics, and doesn't wrap" {
   lookups = List.filled(1 << 21, size - 1)
   expect count_blocks(chain, 0, blocks, lookups[1..]) == (lookups.size - 1) << 42
   expect panics(() => count_blocks(chain, 0, blocks, lookups))
+}
+
+test "so does a forest's total, though each tree's count fits" {
+  size = 1 << 12
+  chains =
+    array_of(List.filled_by(2 * size, index => [index + 1].filter(child => child % size > 0)))
+  (roots, blocks) = ([0, size], Blocks { node_bytes: largest, block_bytes: 1 })
+  lookups = List.filled(1 << 20, size - 1) + List.filled(1 << 20, 2 * size - 1)
+  expect panics(() => count_forest_blocks(chains, roots, blocks, lookups))
+  expect panics(() => {
+    var nodes = copy chains
+    _ = rearrange_forest(edit nodes, roots, blocks, lookups)
+  })
+
+  var nodes = copy chains
+  total = ((1 << 21) - 1) << 42
+  report = rearrange_forest(edit nodes, roots, blocks, lookups[1..])
+  expect (report.blocks_before, report.blocks_after) == (total, total)
+  expect count_forest_blocks(chains, roots, blocks, lookups[1..]) == total
 }

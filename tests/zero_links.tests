@@ -21,6 +21,13 @@ Zeroed is Node {
 fn zeroed(nodes: [Labeled]) -> List<Zeroed> { nodes.map(node => Zeroed { node }) }
 fn stored(nodes: [Zeroed]) -> List<Labeled> { nodes.map(wrapper => wrapper.node) }
 
+test "a nil node that isn't listed moves past the length in use, and links to it still hold 0" {
+  var nodes = zeroed(array_of([[], [2, 0], []]))
+  told = Call { roots: [1], close_gaps: true }.run(edit nodes)
+  expect told.new_indexes == [2, 0, 1] and drawn(stored(nodes)) == "0:[1, 0]"
+  expect told.length_in_use == 2
+}
+
 test "a nil node that's listed as the first root stays at 0 while the gaps close" {
   var nodes = zeroed(array_of([[], [], [4, 0], [], []]))
   told = Call { roots: [0, 2], close_gaps: true }.run(edit nodes)

@@ -1,4 +1,4 @@
-import ./swaps { permute }
+import ./proved { permute }
 import ./tests/trees { Labeled, array_of }
 import ./work { usual_grain }
 

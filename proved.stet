@@ -1,7 +1,21 @@
-// A generic function is only proved for the types that it's given. These calls have the package's
-// claims proved for a type of which nothing is known but its trait.
+// Functions that are only here for the prover and the tests. No program that uses the package
+// builds them.
+import ./swaps { Swaps }
 import ./treelayout { Blocks, Node, Order }
+import ./work { Grain }
 
+// Says what planning swaps and then applying them does.
+pub fn permute<T>(edit items: [T], homes: [u32], grain: Grain) {
+  require homes.size == items.size
+  claim every index, home in homes {
+    home < items.size and identical(items[home], (old items)[index])
+  }
+
+  Swaps.plan(homes.list(), grain).apply(edit items)
+}
+
+// A generic function is only proved for the types that it's given. This and the next have the
+// package's claims proved for a type of which nothing is known but its trait.
 pub fn call_with_any_nodes<T: Node>(
   edit nodes: [T],
   root: Int,

@@ -222,17 +222,6 @@ fn apply_both<T>(low: Swaps, edit low_items: [T], high: Swaps, edit high_items: 
   )
 }
 
-// Plans and applies the swaps. The package makes those two calls itself, and this says what they
-// do.
-pub fn permute<T>(edit items: [T], homes: [u32], grain: Grain) {
-  require homes.size == items.size
-  claim every index, home in homes {
-    home < items.size and identical(items[home], (old items)[index])
-  }
-
-  Swaps.plan(homes.list(), grain).apply(edit items)
-}
-
 // The claims above are written in terms of these definitions.
 
 // Each place in a list is the home of just one item.

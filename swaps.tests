@@ -1,4 +1,5 @@
 import random
+import ./proved { permute }
 import ./tests/panics { panics }
 import ./work { usual_grain }
 

@@ -2,7 +2,8 @@
 part proofs/breadth_first
 
 import ./blocks { Blocks }
-import ./faults { Node, no_rank }
+import ./faults { no_rank }
+import ./node { Node }
 
 // The children of the node at each index, in their order.
 pub spec fn graph_of<T: Node>(nodes: [T]) -> [[Int]] {

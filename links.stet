@@ -1,6 +1,6 @@
 // Repairs the links between nodes that are about to move.
-import ./faults { Node, are_alike }
 import ./graphs { Route, children_in, follow, graph_of, is_tree }
+import ./node { Node, are_alike }
 import ./work { Grain }
 
 // Makes each link to an index lead to `new_indexes[index]`, and panics if a node ends up with any

@@ -5,8 +5,9 @@ part proofs/paths
 import masks
 import parallel
 import ./index_set { IndexSet }
-import ./faults { Node, NotAForest, NotATree, no_rank }
+import ./faults { NotAForest, NotATree, no_rank }
 import ./graphs { children_in, children_of_all, graph_of, is_forest, is_tree, reached, start_of }
+import ./node { Node }
 import ./proofs/bits { marks_just }
 import ./stubs { copy_links }
 import ./work { Grain, prefetch_distance, usual_grain }

@@ -1,6 +1,6 @@
 // Copies of the nodes' links, which any thread may read even if the nodes have to stay on theirs.
-import ./faults { Node }
 import ./graphs { children_in, graph_of }
+import ./node { Node }
 import ./work { Grain }
 
 const empty: u32 = 0xffff_ffff

@@ -6,13 +6,14 @@ part forest
 
 import parallel
 import ./blocks as cache
-import ./faults { are_alike }
+import ./faults
 import ./forest_proposal { ForestProposal }
 import ./graphs {
   follow, graph_of, is_forest, is_in_forest, is_in_tree, is_length_in_use, is_tree, true_count,
   true_counts,
 }
 import ./links { can_hold, is_repaired, redirected }
+import ./node { are_alike }
 import ./proposal { Proposal }
 import ./sample { Sample }
 import ./shape { Shape }
@@ -21,7 +22,7 @@ import ./work { usual_grain }
 
 pub type ByteCount = cache.ByteCount
 
-pub trait Node = faults.Node
+pub trait Node = node.Node
 pub type Blocks = cache.Blocks
 pub type NotATree = faults.NotATree
 pub type NotAForest = faults.NotAForest

@@ -86,5 +86,5 @@ for body in '@next = Int(index) + 1' '(@next, @key) = (Int(index), 0)'; do
   fi
 
   grep 'set_link' proof.txt > /dev/null
-  grep 'faults.stet:[0-9]*: \(this claim is false\|not proved\)' proof.txt
+  grep 'node.stet:[0-9]*: \(this claim is false\|not proved\)' proof.txt
 done

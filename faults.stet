@@ -1,10 +1,8 @@
-// Says what counts as a tree or a forest, and finds the fault in an array that isn't one.
+// Names the fault in an array that isn't a tree or a forest. This plain walk is kept apart from the
+// quick reader in shape.stet, and only runs once that has given up.
 import ./graphs { children_in, graph_of, is_tree, reached }
-import ./node { Node }
+import ./node { Node, max_array_size }
 import ./work { prefetch_distance }
-
-// Indexes are stored in 32 bits, and this one is kept to mean "no node".
-pub const no_rank: u32 = 0xffff_ffff
 
 // Why an array isn't a tree. Each node is named by its index.
 pub type NotATree =
@@ -17,7 +15,7 @@ pub type NotATree =
 NotATree is Shown {
   fn text(self) -> Text {
     match self {
-      :too_many_nodes => "the array has more than {no_rank} nodes"
+      :too_many_nodes => "the array has more than {max_array_size} nodes"
       :root_out_of_range(root) => "the root, {root}, is outside the array"
       :link_out_of_range(parent, child) => "node {parent} links to {child}, outside the array"
       :cycle(parent, ancestor) => "node {parent} links back to node {ancestor}, making a cycle"
@@ -39,201 +37,176 @@ NotAForest is Shown {
   }
 }
 
-// A node's rank is its place in breadth-first order.
-pub data Walk {
-  // The array index of each rank.
-  indexes: List<u32>,
-  // The rank at each array index, or no_rank if the root doesn't reach it.
-  ranks: List<u32>,
-}
+// Stands for the parent of a node that hasn't been reached. No array is long enough to have it as
+// an index.
+const no_parent: u32 = 0xffff_ffff
 
-// Fails with the first fault that a breadth-first walk meets.
-pub fn walk<T: Node>(nodes: [T], root: Int) -> Walk fails NotATree {
-  // What's accepted is a tree. Each link leads to a later rank, so there's no cycle, and no two
-  // links lead to the same node.
-  claim if succeeds {
-    result.indexes.size > 0
-      and result.indexes[0] == root
-      and ranks_match(result.indexes, result.ranks)
-      and result.ranks.size == nodes.size
-      and links_form_tree(nodes, result.indexes, result.ranks, result.indexes.size, 0)
+// Fails with the first fault among the roots, or else the first that a breadth-first walk of each
+// tree in turn meets. Returns the indexes in the order that it met them.
+pub fn walk<T: Node>(nodes: [T], roots: [Int]) -> List<u32> fails NotATree | NotAForest {
+  // With one root, just the trees are accepted, and they're listed in breadth-first order.
+  claim if roots.size == 1 {
+    if is_tree(graph_of(nodes), roots[0]) { succeeds } else { fails NotATree }
   }
 
-  // Every tree is accepted, and is listed in breadth-first order.
-  claim succeeds == is_tree(graph_of(nodes), root)
-  claim if succeeds {
-    result.indexes == reached(graph_of(nodes), [root], nodes.size)
-  }
+  claim if roots.size == 1 and succeeds { result == reached(graph_of(nodes), roots, nodes.size) }
 
   claim never panics
   claim terminates
 
-  spec graph = graph_of(nodes)
-  if nodes.size > no_rank { fail :too_many_nodes }
-  if not 0 <= root < nodes.size { fail :root_out_of_range(root) }
+  proof graphs.a_forest_walks_cleanly(graph_of(nodes), roots, 0)
+  if nodes.size > max_array_size { fail :too_many_nodes }
 
-  var ranks = List.filled(nodes.size, no_rank), indexes = List<u32>(), child_starts = List<u32>()
+  // A root is its own parent.
+  var parents = List.filled(nodes.size, no_parent)
+  for tree, root in roots {
+    invariant parents.size == nodes.size and has_just_roots(parents, roots[..tree])
+    invariant unreached_count(parents) == nodes.size - tree
+
+    if not 0 <= root < nodes.size { fail :root_out_of_range(root) }
+    if parents[root] != no_parent { fail :repeated_root(root) }
+    parents[root] = u32(root)
+  }
+
+  var indexes = List<u32>()
   indexes.reserve_exact(nodes.size)
-  child_starts.reserve_exact(nodes.size + 1)
-  ranks[root] = 0
-  indexes.push(u32(root))
+  for tree, root in roots {
+    invariant parents.size == nodes.size and lead_upward(parents)
+    invariant indexes.size + unreached_count(parents) <= nodes.size - roots.size + tree
+    invariant every listed in roots { is_reached(parents, listed) }
+    invariant tree > 0 or (indexes.is_empty() and has_just_roots(parents, roots))
+    invariant if roots.size == 1 and tree == 1 {
+      is_tree(graph_of(nodes), roots[0]) and indexes == reached(graph_of(nodes), roots, nodes.size)
+    }
 
+    if roots.get(tree + prefetch_distance) is some(later) { nodes.prefetch(later) }
+    walk_tree(nodes, u32(root), edit parents, edit indexes)
+  }
+
+  indexes
+}
+
+// Gives each node under a root its parent, and adds the tree's indexes to the list.
+fn walk_tree<T: Node>(nodes: [T], root: u32, edit parents: [u32], edit indexes: List<u32>)
+    fails NotATree | NotAForest {
+  require parents.size == nodes.size <= max_array_size
+  spec graph = graph_of(nodes)
+  spec is_ready = lead_upward(old parents) and is_reached(old parents, root)
+  spec is_alone = (old indexes).is_empty() and has_just_roots(old parents, [root])
+  claim if is_alone {
+    if is_tree(graph, root) { succeeds } else { fails NotATree }
+  }
+
+  claim if is_alone and succeeds { indexes == reached(graph, [root], nodes.size) }
+  claim if is_ready { has_grown(old parents, parents) }
+  spec most_listed = (old indexes).size + unreached_count(old parents) + 1
+  claim indexes.size + unreached_count(parents) <= most_listed
+  claim terminates
+
+  first = indexes.size
+  indexes.push(root)
   for rank in 0..nodes.size {
-    invariant ranks_match(indexes, ranks)
-    invariant rank <= indexes.size <= nodes.size
+    invariant first + rank <= indexes.size <= most_listed - unreached_count(parents)
+    invariant if is_ready {
+      has_grown(old parents, parents) and are_reached(parents, indexes, first)
+    }
 
-    // The links that have been read so far form a tree.
-    invariant links_form_tree(nodes, indexes, ranks, rank, 0)
-    invariant indexes == reached(graph, [root], rank) and only_listed_have_ranks(indexes, ranks)
-    invariant child_starts.size == rank
-      and are_starts(child_starts, indexes.size)
-      and (rank > 0 or indexes.size == 1)
+    invariant if is_alone {
+      indexes == reached(graph, [root], rank) and lists_just(indexes, parents)
+    }
 
-    parent = indexes.get(rank) else break
-    if indexes.get(rank + prefetch_distance) is some(later) { nodes.prefetch(later) }
-    child_starts.push(u32(indexes.size))
+    parent = indexes.get(first + rank) else break
+    if indexes.get(first + rank + prefetch_distance) is some(later) { nodes.prefetch(later) }
 
     node = nodes[parent]
     proof graphs.a_forest_walks_cleanly(graph, [root], rank + 1)
     for position in 0..node.link_count() {
-      invariant ranks_match(indexes, ranks)
-      invariant links_form_tree(nodes, indexes, ranks, rank, position)
-      invariant indexes == reached(graph, [root], rank) + children_in(node, position, nodes.size)
-      invariant only_listed_have_ranks(indexes, ranks) and are_starts(child_starts, indexes.size)
+      invariant first + rank < indexes.size <= most_listed - unreached_count(parents)
+      invariant if is_ready {
+        has_grown(old parents, parents) and are_reached(parents, indexes, first)
+      }
+
+      invariant if is_alone {
+        indexes == reached(graph, [root], rank) + children_in(node, position, nodes.size)
+          and lists_just(indexes, parents)
+      }
 
       child = node.link(position) else continue
       proof graphs.links_only_add(node, position + 1, node.link_count(), nodes.size)
-      prove reached(graph, [root], rank + 1)[indexes.size]
-        == if 0 <= child < nodes.size { child } else { nodes.size }
+      prove if is_alone {
+        reached(graph, [root], rank + 1)[indexes.size]
+          == if 0 <= child < nodes.size { child } else { nodes.size }
+      }
+
       if not 0 <= child < nodes.size { fail :link_out_of_range(parent, child) }
-      if ranks[child] != no_rank { fail second_link(indexes, child_starts, rank, ranks[child]) }
-      proof pigeonhole_in_range(indexes + [u32(child)], index => Int(index), 0, nodes.size)
-      ranks[child] = u32(indexes.size)
+      if parents[child] != no_parent {
+        if parents[child] == child and child != root { fail :linked_root(child, parent) }
+        if is_at_or_above(parents, child, parent) { fail :cycle(parent, child) }
+        fail :shared_child(child, parents[child], parent)
+      }
+
+      // If few nodes are waiting, this one's turn comes before the prefetch above would reach it.
+      if indexes.size - first - rank <= prefetch_distance { nodes.prefetch(child) }
+      parents[child] = parent
       indexes.push(u32(child))
     }
   }
 
-  proof graphs.a_clean_walk_shows_a_forest(graph, [root], indexes.size)
-  proof graphs.walk_only_adds(graph, [root], indexes.size, nodes.size)
-  Walk { indexes, ranks }
-}
-
-// Says what's wrong with a link from one rank to another that has already been reached.
-fn second_link(indexes: [u32], child_starts: [u32], from: Int, to: Int) -> NotATree {
-  require 0 <= from < child_starts.size <= indexes.size and 0 <= to < indexes.size
-  require child_starts[0] == 1 and every rank, start in child_starts { rank < start }
-
-  var ancestor = from
-  while ancestor > to {
-    decreases ancestor
-
-    ancestor = parent_of(child_starts, ancestor)
-  }
-
-  if ancestor == to { return :cycle(indexes[from], indexes[to]) }
-  :shared_child(indexes[to], indexes[parent_of(child_starts, to)], indexes[from])
-}
-
-fn parent_of(child_starts: [u32], rank: Int) -> Int {
-  claim -1 <= result < child_starts.size
-  claim result == -1 or child_starts[result] <= rank
-  claim result + 1 == child_starts.size or rank < child_starts[result + 1]
-
-  child_starts.partition_point(start => start <= rank) - 1
-}
-
-// Fails with the first fault among the roots, or else the first that a breadth-first walk of each
-// tree in turn meets.
-pub fn walk_forest<T: Node>(nodes: [T], roots: [Int]) fails NotATree | NotAForest {
-  if nodes.size > no_rank { fail :too_many_nodes }
-
-  // The parent of each index that has been reached. A root is its own.
-  var parents = List.filled(nodes.size, no_rank)
-  for root in roots {
-    if not 0 <= root < nodes.size { fail :root_out_of_range(root) }
-    if parents[root] != no_rank { fail :repeated_root(root) }
-    parents[root] = u32(root)
-  }
-
-  var waiting = Deque<u32>()
-  for tree, root in roots {
-    if roots.get(tree + prefetch_distance) is some(later) { nodes.prefetch(later) }
-    waiting.push_back(u32(root))
-    while waiting.pop_front() is some(parent) {
-      if waiting.get(prefetch_distance) is some(later) { nodes.prefetch(later) }
-      for position in 0..nodes[parent].link_count() {
-        child = nodes[parent].link(position) else continue
-        if not 0 <= child < nodes.size { fail :link_out_of_range(parent, child) }
-        if parents[child] != no_rank {
-          if is_at_or_above(parents, child, parent) { fail :cycle(parent, child) }
-          if parents[child] == child { fail :linked_root(child, parent) }
-          fail :shared_child(child, parents[child], parent)
-        }
-
-        parents[child] = parent
-        if waiting.size <= prefetch_distance { nodes.prefetch(child) }
-        waiting.push_back(u32(child))
-      }
-    }
+  proof if is_alone {
+    pigeonhole_in_range(indexes, index => Int(index), 0, nodes.size)
+    graphs.a_clean_walk_shows_a_forest(graph, [root], indexes.size)
+    graphs.walk_only_adds(graph, [root], indexes.size, nodes.size)
   }
 }
 
 fn is_at_or_above(parents: [u32], upper: Int, lower: u32) -> Bool {
+  // No way up to a root has more steps than the array has nodes.
   var index = lower
-  while index != upper and parents[index] != index { index = parents[index] }
+  for _ in 0..parents.size {
+    invariant if lead_upward(parents) and is_reached(parents, lower) { is_reached(parents, index) }
+
+    if index == upper or parents[index] == index { break }
+    index = parents[index]
+  }
+
   index == upper
 }
 
 // The claims above are written in terms of these definitions.
 
-spec fn ranks_match(indexes: [u32], ranks: [u32]) -> Bool {
-  every rank, index in indexes { index < ranks.size and ranks[index] == rank }
+spec fn is_reached(parents: [u32], index: Int) -> Bool {
+  0 <= index < parents.size and parents[index] != no_parent
 }
 
-spec fn are_starts(child_starts: [u32], limit: Int) -> Bool {
-  every rank, start in child_starts {
-    rank < start <= limit
-      and (rank > 0 or start == 1)
-      and every earlier in 0..rank { child_starts[earlier] <= start }
+spec fn unreached_count(parents: [u32]) -> Int { parents.count(parent => parent == no_parent) }
+
+spec fn are_reached(parents: [u32], indexes: [u32], start: Int) -> Bool {
+  every at, index in indexes { at < start or is_reached(parents, index) }
+}
+
+// The parent of a node that has been reached has been reached too.
+spec fn lead_upward(parents: [u32]) -> Bool {
+  every parent in parents { parent == no_parent or is_reached(parents, parent) }
+}
+
+spec fn has_grown(before: [u32], after: [u32]) -> Bool {
+  after.size == before.size
+    and lead_upward(after)
+    and every index, parent in before { parent == no_parent or after[index] == parent }
+}
+
+spec fn has_just_roots(parents: [u32], roots: [Int]) -> Bool {
+  (every root in roots { is_reached(parents, root) }) and every index, parent in parents {
+    parent == no_parent or (parent == index and roots.has(index))
   }
 }
 
-spec fn only_listed_have_ranks(indexes: [u32], ranks: [u32]) -> Bool {
-  every index, rank in ranks {
-    rank == no_rank or (rank < indexes.size and indexes[rank] == index)
-  }
-}
-
-// Looks at the links of the first `done` ranks, and at the first `more` links of the next.
-spec fn links_form_tree<T: Node>(
-  nodes: [T],
-  indexes: [u32],
-  ranks: [u32],
-  done: Int,
-  more: Int,
-) -> Bool {
-  every rank, parent in indexes {
-    every position in 0..nodes[parent].link_count() {
-      if (rank, position) < (done, more) and nodes[parent].link(position) is some(child) {
-        0 <= child < nodes.size
-          and rank < ranks[child] < indexes.size
-          and indexes[ranks[child]] == child
-          and not is_linked_earlier(nodes, indexes, child, rank, position)
-      }
+// Each node that has been reached is listed once, and no other is. Only the first is a root.
+spec fn lists_just(indexes: [u32], parents: [u32]) -> Bool {
+  indexes.all_distinct(index => index)
+    and are_reached(parents, indexes, 0)
+    and every index, parent in parents {
+      parent == no_parent
+        or (indexes.any(listed => listed == index) and (parent != index or index == indexes[0]))
     }
-  }
-}
-
-spec fn is_linked_earlier<T: Node>(
-  nodes: [T],
-  indexes: [u32],
-  child: Int,
-  rank: Int,
-  position: Int,
-) -> Bool {
-  any other_rank, other in indexes {
-    any other_position in 0..nodes[other].link_count() {
-      (other_rank, other_position) < (rank, position) and nodes[other].link(other_position) == child
-    }
-  }
 }

@@ -24,7 +24,7 @@ pub type ForestReport {
   array_size: Size,
   // This is none if the new layout was turned down as a whole.
   moves: Moves?,
-} where array_size <= faults.no_rank
+} where array_size <= max_array_size
 
 // Like `rearrange`, for all the listed trees at once. Their slots are pooled, and each tree in turn
 // gets the lowest that are left. One that gets just the slots that it had keeps its old layout if

@@ -2,8 +2,7 @@
 part proofs/breadth_first
 
 import ./blocks { Blocks }
-import ./faults { no_rank }
-import ./node { Node }
+import ./node { Node, max_array_size }
 
 // The children of the node at each index, in their order.
 pub spec fn graph_of<T: Node>(nodes: [T]) -> [[Int]] {
@@ -43,7 +42,7 @@ pub spec fn is_in_tree(graph: [[Int]], root: Int, index: Int) -> Bool {
 pub spec fn is_tree(graph: [[Int]], root: Int) -> Bool {
   opaque
 
-  graph.size <= no_rank and every route: Route {
+  graph.size <= max_array_size and every route: Route {
     if follow(graph, root, route.turns) is some(index) {
       0 <= index < graph.size and every other: Route {
         if follow(graph, root, other.turns) == index { other.turns == route.turns }
@@ -62,7 +61,7 @@ pub spec fn is_forest(graph: [[Int]], roots: [Int]) -> Bool {
 
   claim if roots.size == 1 { result == is_tree(graph, roots[0]) }
 
-  graph.size <= no_rank and every tree, root in roots {
+  graph.size <= max_array_size and every tree, root in roots {
     is_tree(graph, root) and every earlier in 0..tree {
       every index: Int {
         not (is_in_tree(graph, root, index) and is_in_tree(graph, roots[earlier], index))

@@ -1,5 +1,8 @@
 // The trait that every user of the package writes for their own nodes.
 
+// The most nodes that an array may have, since indexes and counts of nodes are stored in 32 bits.
+pub const max_array_size: u32 = 0xffff_ffff
+
 // What the package needs to know about your nodes. A node has a row of links, each of which is
 // empty or holds the array index of a child.
 pub trait Node {

@@ -5,9 +5,9 @@ part proofs/paths
 import masks
 import parallel
 import ./index_set { IndexSet }
-import ./faults { NotAForest, NotATree, no_rank }
+import ./faults { NotAForest, NotATree }
 import ./graphs { children_in, children_of_all, graph_of, is_forest, is_tree, reached, start_of }
-import ./node { Node }
+import ./node { Node, max_array_size }
 import ./proofs/bits { marks_just }
 import ./stubs { copy_links }
 import ./work { Grain, prefetch_distance, usual_grain }
@@ -25,7 +25,7 @@ pub type Shape {
   // children of the ranks a..b are the ranks child_starts[a]..child_starts[b].
   pub readonly child_starts: List<u32>,
 }
-  where indexes.size <= array_size <= no_rank,
+  where indexes.size <= array_size <= max_array_size,
     child_starts.size == indexes.size + 1,
     slots.words.size == array_size / 64 + 1
 
@@ -34,12 +34,12 @@ pub fn Shape.of<T: Node>(nodes: [T], root: Int, grain: Grain = usual_grain) -> S
   // Trees are accepted, and nothing else is. The plain walk agrees.
   claim succeeds == is_tree(graph_of(nodes), root)
   claim if succeeds { result.describes(graph_of(nodes), [root]) }
-  claim succeeds == (faults.walk(nodes, root) succeeds)
-  claim if succeeds { result.indexes == faults.walk(nodes, root).indexes }
+  claim succeeds == (faults.walk(nodes, [root]) succeeds)
+  claim if succeeds { result.indexes == faults.walk(nodes, [root]) }
 
-  if read_quickly(nodes, [root], grain) is some(shape) { return shape }
-  _ = faults.walk(nodes, root)
-  panic("the plain walk finds a fault too")
+  Shape.of_forest(nodes, [root], grain) catch NotAForest(_) {
+    panic("one root isn't listed twice, and a link to it is a cycle")
+  }
 }
 
 pub fn Shape.of_forest<T: Node>(nodes: [T], roots: [Int], grain: Grain = usual_grain) -> Shape
@@ -48,7 +48,7 @@ pub fn Shape.of_forest<T: Node>(nodes: [T], roots: [Int], grain: Grain = usual_g
   claim if succeeds { result.describes(graph_of(nodes), roots) }
 
   if read_quickly(nodes, roots, grain) is some(shape) { return shape }
-  faults.walk_forest(nodes, roots)
+  _ = faults.walk(nodes, roots)
   panic("the plain walk finds a fault too")
 }
 
@@ -82,7 +82,7 @@ fn read_forest<T: Node>(nodes: [T], roots: [Int], grain: Grain) -> Shape? {
 
   spec graph = graph_of(nodes)
   proof graphs.a_forest_walks_cleanly(graph, roots, 0)
-  if not roots.size <= nodes.size <= no_rank { return none }
+  if not roots.size <= nodes.size <= max_array_size { return none }
   if not roots.all(root => 0 <= root < nodes.size) { return none }
 
   var indexes = work.zeros(nodes.size, grain), child_starts = work.zeros(nodes.size + 1, grain)
@@ -160,7 +160,7 @@ fn read_round<T: Node>(
   edit child_starts: [u32],
   edit unfilled: [u32],
 ) -> Size? {
-  require child_starts.size == parents.size and unfilled.size <= nodes.size <= no_rank
+  require child_starts.size == parents.size and unfilled.size <= nodes.size <= max_array_size
   spec children = children_of_all(graph_of(nodes), parents)
   claim (result is not none) == fit(children, unfilled.size, nodes.size)
   claim if result is some(count) {
@@ -192,7 +192,7 @@ fn read_in_parallel<T: Node>(
   edit child_starts: [u32],
   edit unfilled: [u32],
 ) -> Size? {
-  require child_starts.size == parents.size and unfilled.size <= nodes.size <= no_rank
+  require child_starts.size == parents.size and unfilled.size <= nodes.size <= max_array_size
   spec children = children_of_all(graph_of(nodes), parents)
   claim (result is not none) == fit(children, unfilled.size, nodes.size)
   claim if result is some(count) {
@@ -427,7 +427,7 @@ pub spec fn Shape.describes(self, graph: [[Int]], roots: [Int]) -> Bool {
 pub proof fn Shape.has_the_forest(self, graph: [[Int]], roots: [Int]) {
   require is_forest(graph, roots), @describes(graph, roots)
   claim every index: Int { @has(index) == graphs.is_in_forest(graph, roots, index) }
-  claim graph.size <= no_rank and @has_roots(roots)
+  claim graph.size <= max_array_size and @has_roots(roots)
 
   pigeonhole_in_range(reached(graph, roots, @indexes.size), index => index, 0, graph.size)
   prove every index: Int { @has(index) == graphs.is_in_forest(graph, roots, index) } by {

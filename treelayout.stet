@@ -13,7 +13,7 @@ import ./graphs {
   true_counts,
 }
 import ./links { can_hold, is_repaired, redirected }
-import ./node { are_alike }
+import ./node { are_alike, max_array_size }
 import ./proposal { Proposal }
 import ./sample { Sample }
 import ./shape { Shape }
@@ -57,7 +57,7 @@ pub type Report {
   array_size: Size,
   // This is none if nothing moved.
   moves: Moves?,
-} where array_size <= faults.no_rank
+} where array_size <= max_array_size
 
 // Moves the nodes of the tree at `root` into a better order, and rewrites the links to them. The
 // lookups judge the new layout, as in count_blocks, and the old one stays if it touches fewer
@@ -77,7 +77,6 @@ pub fn rearrange<T: Node>(
   spec graph = graph_of(old nodes)
 
   // Only a tree is ever rearranged. It's never refused, unless the lookups or visits don't fit it.
-  claim if succeeds { faults.walk(old nodes, root) succeeds }
   claim succeeds
     == (is_tree(graph, root)
       and lookups.all(index => is_in_tree(graph, root, index))

@@ -66,7 +66,7 @@ proof fn each_rank_has_a_route(graph: [[Int]], roots: [Int], done: Int, rank: In
 
 pub proof fn one_route_each(graph: [[Int]], root: Int, route: Route, other: Route) {
   require is_tree(graph, root)
-  claim graph.size <= no_rank
+  claim graph.size <= max_array_size
   claim if follow(graph, root, route.turns) is some(index) {
     0 <= index < graph.size
       and (follow(graph, root, other.turns) != index or other.turns == route.turns)
@@ -103,7 +103,7 @@ pub proof fn a_child_is_in_the_tree(graph: [[Int]], root: Int, parent: Int, turn
 
 proof fn ranks_differ(graph: [[Int]], roots: [Int], done: Int, rank: Int, other: Int) {
   require is_forest(graph, roots), 0 <= other <= rank < start_of(graph, roots, done)
-  claim graph.size <= no_rank and 0 <= reached(graph, roots, done)[rank] < graph.size
+  claim graph.size <= max_array_size and 0 <= reached(graph, roots, done)[rank] < graph.size
   claim other == rank or reached(graph, roots, done)[rank] != reached(graph, roots, done)[other]
 
   each_rank_has_a_route(graph, roots, done, rank)
@@ -122,7 +122,7 @@ proof fn ranks_differ(graph: [[Int]], roots: [Int], done: Int, rank: Int, other:
 pub proof fn a_forest_walks_cleanly(graph: [[Int]], roots: [Int], done: Int) {
   claim if is_forest(graph, roots) {
     is_clean(graph, reached(graph, roots, done))
-      and start_of(graph, roots, done) <= graph.size <= no_rank
+      and start_of(graph, roots, done) <= graph.size <= max_array_size
   }
 
   if is_forest(graph, roots) {
@@ -230,7 +230,7 @@ proof fn routes_part(
 
 proof fn trees_part(graph: [[Int]], roots: [Int], size: Int, tree: Int, other_tree: Int) {
   require start_of(graph, roots, size) == size, is_clean(graph, reached(graph, roots, size))
-  require graph.size <= no_rank, 0 <= other_tree <= tree < roots.size
+  require graph.size <= max_array_size, 0 <= other_tree <= tree < roots.size
   claim other_tree < tree or is_tree(graph, roots[tree])
   claim other_tree == tree or every index: Int {
     not (is_in_tree(graph, roots[tree], index) and is_in_tree(graph, roots[other_tree], index))
@@ -255,7 +255,7 @@ proof fn trees_part(graph: [[Int]], roots: [Int], size: Int, tree: Int, other_tr
 }
 
 pub proof fn a_clean_walk_shows_a_forest(graph: [[Int]], roots: [Int], size: Int) {
-  require graph.size <= no_rank, start_of(graph, roots, size) == size
+  require graph.size <= max_array_size, start_of(graph, roots, size) == size
   claim is_forest(graph, roots) == is_clean(graph, reached(graph, roots, size))
 
   a_forest_walks_cleanly(graph, roots, size)

@@ -64,12 +64,12 @@ pub fn rearrange_forest<T: Node>(
   // whatever `set_link` does.
   claim if succeeds {
     every index, new_index in result.new_indexes() {
-      is_repaired((old nodes)[index], nodes[new_index], result.new_indexes())
+      has_right_links((old nodes)[index], nodes[new_index], result.new_indexes())
     }
   }
 
   // If `set_link` is proved, the node has the same contents too.
-  claim if succeeds and can_hold<T>(result.new_indexes()) {
+  claim if succeeds and is_set_link_proved<T>(result.new_indexes()) {
     every index, new_index in result.new_indexes() {
       are_alike((old nodes)[index], nodes[new_index])
     }

@@ -125,6 +125,25 @@ fn repair_batch<T: Node>(
   spec is_ready = are_described(old nodes, nodes.size, counts, links)
   claim not is_ready or are_repaired(old nodes, nodes, nodes.size, new_indexes)
 
+  has_changes = find_targets(nodes, links, new_indexes, edit targets)
+  if not has_changes { return }
+
+  set_links(edit nodes, links, targets)
+  check_links(nodes, counts, links, targets)
+  proof if is_ready {
+    prove every at, node in nodes { has_right_links((old nodes)[at], node, new_indexes) } by {
+      empty_links_stay_empty((old nodes)[at], node, node.link_count())
+    }
+  }
+}
+
+// Lists the index that each link has to hold, and returns whether any holds another.
+inline fn find_targets<T: Node>(
+  nodes: [T],
+  links: [Link],
+  new_indexes: [u32],
+  edit targets: [Int],
+) -> Bool {
   var has_changes = false
   for at, link in links {
     invariant every done in 0..at {
@@ -139,28 +158,33 @@ fn repair_batch<T: Node>(
     has_changes |= targets[at] != child
   }
 
-  if not has_changes { return }
+  has_changes
+}
+
+inline fn set_links<T: Node>(edit nodes: [T], links: [Link], targets: [Int]) {
+  spec is_proved = can_be_set(old nodes, links, targets)
+  claim if is_proved {
+    every index, node in nodes { are_alike((old nodes)[index], node) }
+  }
 
   for at, link in links {
-    invariant not (is_ready and can_hold<T>(new_indexes))
-      or every index, node in nodes { is_partly_repaired((old nodes)[index], node, new_indexes) }
+    invariant if is_proved {
+      can_be_set(nodes, links, targets)
+        and every index, node in nodes { are_alike((old nodes)[index], node) }
+    }
 
     edit node = nodes[node_of(link)]
     if node.link(position_of(link)) is some(child) and child != targets[at] {
       node.set_link(position_of(link), u32(targets[at]))
     }
   }
+}
 
+inline fn check_links<T: Node>(nodes: [T], counts: [Counts], links: [Link], targets: [Int]) {
   if not (fit_counts(nodes, counts) and lead_to(nodes, links, targets)) {
     panic(
       "a link can hold the index of any node of the tree, even the root's, or of a gap that's closed, and setting it changes no other link"
     )
-  }
-
-  proof if is_ready {
-    prove every at, node in nodes { is_repaired((old nodes)[at], node, new_indexes) } by {
-      empty_links_stay_empty((old nodes)[at], node, node.link_count())
-    }
   }
 }
 
@@ -200,9 +224,21 @@ inline fn lead_to<T: Node>(nodes: [T], links: [Link], targets: [Int]) -> Bool {
 
 // The claims above are written in terms of these definitions.
 
-// A link can hold the new index of each node that moves.
-pub spec fn can_hold<T: Node>(new_indexes: [u32]) -> Bool {
+// The nodes' `set_link` is proved for the new index of each node that moves. Only the claims about
+// contents need this, since the links are checked.
+pub spec fn is_set_link_proved<T: Node>(new_indexes: [u32]) -> Bool {
   every index, new_index in new_indexes { new_index == index or T.is_proved_to_hold(new_index) }
+}
+
+// Each link already holds its target, or `set_link` is proved for that.
+spec fn can_be_set<T: Node>(nodes: [T], links: [Link], targets: [Int]) -> Bool {
+  targets.size == links.size and every at, link in links {
+    node_of(link) < nodes.size
+      and position_of(link) < nodes[node_of(link)].link_count()
+      and (nodes[node_of(link)].link(position_of(link)) == targets[at]
+        or T.is_proved_to_hold(targets[at]))
+      and every other, twin in links { twin != link or targets[other] == targets[at] }
+  }
 }
 
 // What a link has to hold, once the nodes have moved.
@@ -211,28 +247,22 @@ pub spec fn redirected(link: Int?, new_indexes: [u32]) -> Int? {
   if 0 <= child < new_indexes.size { Int(new_indexes[child]) } else { child }
 }
 
-pub spec fn is_repaired<T: Node>(before: T, after: T, new_indexes: [u32]) -> Bool {
+pub spec fn has_right_links<T: Node>(before: T, after: T, new_indexes: [u32]) -> Bool {
   after.link_count() == before.link_count() and every position in 0..before.link_count() {
     after.link(position) == redirected(before.link(position), new_indexes)
   }
 }
 
-spec fn is_partly_repaired<T: Node>(before: T, after: T, new_indexes: [u32]) -> Bool {
-  are_alike(before, after) and every position in 0..before.link_count() {
-    link = before.link(position)
-    after.link(position) == link or after.link(position) == redirected(link, new_indexes)
-  }
+// It has the right links, and the same contents if its `set_link` is proved.
+pub spec fn is_repaired<T: Node>(before: T, after: T, new_indexes: [u32]) -> Bool {
+  has_right_links(before, after, new_indexes)
+    and (not is_set_link_proved<T>(new_indexes) or are_alike(before, after))
 }
 
 // The nodes before `end` are repaired, and the others are as they were.
 pub spec fn are_repaired<T: Node>(before: [T], after: [T], end: Int, new_indexes: [u32]) -> Bool {
   after.size == before.size and every at, node in after {
-    if at < end {
-      is_repaired(before[at], node, new_indexes)
-        and (not can_hold<T>(new_indexes) or are_alike(before[at], node))
-    } else {
-      identical(node, before[at])
-    }
+    if at < end { is_repaired(before[at], node, new_indexes) } else { identical(node, before[at]) }
   }
 }
 

@@ -12,7 +12,7 @@ import ./graphs {
   follow, graph_of, is_forest, is_in_forest, is_in_tree, is_length_in_use, is_tree, true_count,
   true_counts,
 }
-import ./links { can_hold, is_repaired, redirected }
+import ./links { has_right_links, is_repaired, is_set_link_proved, redirected }
 import ./node { are_alike, max_array_size }
 import ./proposal { Proposal }
 import ./sample { Sample }
@@ -95,12 +95,12 @@ pub fn rearrange<T: Node>(
   // whatever `set_link` does.
   claim if succeeds {
     every index, new_index in result.new_indexes() {
-      is_repaired((old nodes)[index], nodes[new_index], result.new_indexes())
+      has_right_links((old nodes)[index], nodes[new_index], result.new_indexes())
     }
   }
 
   // If `set_link` is proved, the node has the same contents too.
-  claim if succeeds and can_hold<T>(result.new_indexes()) {
+  claim if succeeds and is_set_link_proved<T>(result.new_indexes()) {
     every index, new_index in result.new_indexes() {
       are_alike((old nodes)[index], nodes[new_index])
     }
@@ -210,7 +210,6 @@ fn move_nodes<T: Node>(edit nodes: [T], new_indexes: [u32], take homes: List<u32
   claim if homes == new_indexes and homes.size == nodes.size {
     every index, new_index in new_indexes {
       is_repaired((old nodes)[index], nodes[new_index], new_indexes)
-        and (not can_hold<T>(new_indexes) or are_alike((old nodes)[index], nodes[new_index]))
     }
   }
 

@@ -7,12 +7,11 @@ pub const prefetch_distance = 96
 // A table with an entry for this many nodes stays in a core's own cache, and needs no prefetching.
 pub const cached_size = 1 << 16
 
-// About how many nodes make one job for a core. Tests pass a tiny one, so that small trees take the
-// same paths as large ones.
-pub type Grain = Int where 1 <= it <= largest_grain
+// About how many nodes make one job for a core.
+pub const usual_grain = 1 << 16
 
-pub const largest_grain = 1 << 20
-pub const usual_grain: Grain = 1 << 16
+// Tests pass a smaller one, so that small trees take the same paths as large ones.
+pub type Grain = Int where 1 <= it <= usual_grain
 
 // Some work costs more in all for each part that it's cut into, so it only gets a few.
 pub const most_parts = 4

@@ -9,7 +9,7 @@ pub proof fn routes_follow_the_nodes<T: Node>(
 ) {
   require before.size == after.size == new_indexes.size, 0 <= root < before.size
   require every index, new_index in new_indexes {
-    new_index < after.size and is_repaired(before[index], after[new_index], new_indexes)
+    new_index < after.size and has_right_links(before[index], after[new_index], new_indexes)
   }
 
   claim every route: Route {
@@ -45,7 +45,7 @@ pub proof fn routes_follow_each_tree<T: Node>(
   require before.size == after.size == new_indexes.size
   require every root in roots { 0 <= root < before.size }
   require every index, new_index in new_indexes {
-    new_index < after.size and is_repaired(before[index], after[new_index], new_indexes)
+    new_index < after.size and has_right_links(before[index], after[new_index], new_indexes)
   }
 
   claim every root in roots {
@@ -64,7 +64,7 @@ spec fn are_redirected(before: [Int], after: [Int], new_indexes: [u32]) -> Bool 
 }
 
 proof fn children_keep_their_order<T: Node>(before: T, after: T, links: Int, new_indexes: [u32]) {
-  require is_repaired(before, after, new_indexes),
+  require has_right_links(before, after, new_indexes),
     every index in new_indexes { index < new_indexes.size }
   claim are_redirected(
     children_in(before, links, new_indexes.size),

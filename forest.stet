@@ -144,7 +144,7 @@ pub fn rearrange_forest<T: Node>(
   spec forest = shape
   ForestProposal {
     new_indexes,
-    homes,
+    spare,
     sizes,
     blocks_before,
     blocks_after,
@@ -180,7 +180,7 @@ pub fn rearrange_forest<T: Node>(
 
   if roots.first() == 0 and new_indexes[0] != 0 { panic("the first root gets the lowest slot") }
 
-  planned = move_nodes(edit nodes, new_indexes, homes)
+  planned = move_nodes(edit nodes, new_indexes, spare)
   proof forest.gives_the_length(graph, roots, length_after, new_indexes, new_indexes)
   proof sample.the_forest_has_true_counts(
     blocks_after, forest, graph, roots, blocks, lookups, new_indexes,

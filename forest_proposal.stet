@@ -14,7 +14,7 @@ import ./work { Grain }
 // The first two fields are a Placement's, and the other lists have an entry for each tree.
 pub data ForestProposal {
   new_indexes: List<u32>,
-  homes: List<u32>,
+  spare: List<u32>,
   sizes: List<u32>,
   blocks_before: List<Int>,
   blocks_after: List<Int>,
@@ -35,7 +35,7 @@ pub fn ForestProposal.of(
   close_gaps: Bool,
   grain: Grain,
 ) -> ForestProposal {
-  claim result.homes == result.new_indexes and result.new_indexes.size == shape.array_size
+  claim result.new_indexes.size == shape.array_size
   claim if shape.has_roots(roots) {
     are_counts(result.blocks_before, shape, blocks, lookups, none)
       and (not is_rearrangement(result.new_indexes)
@@ -69,7 +69,7 @@ pub fn ForestProposal.of(
     blocks_after = paths.blocks_by_tree(roots, blocks, placed.new_indexes)
   }
 
-  Placement { new_indexes, homes, reached } = take placed
+  Placement { new_indexes, spare, reached } = take placed
   proof if forest.has_roots(roots) {
     paths.counts_trees_truly(blocks_after, forest, roots, blocks, lookups, new_indexes)
   }
@@ -77,7 +77,7 @@ pub fn ForestProposal.of(
   (length_before, length_after) = (reached.end(), reached.end_at(new_indexes, grain))
   ForestProposal {
     new_indexes,
-    homes,
+    spare,
     sizes,
     blocks_before,
     blocks_after,

@@ -6,8 +6,8 @@ import ./work { Grain }
 
 pub data Placement {
   new_indexes: List<u32>,
-  // A copy of them, for planning the swaps with.
-  homes: List<u32>,
+  // A list of the same size that's only kept for its memory, since fresh memory takes longer.
+  spare: List<u32>,
   // The old indexes of the nodes that the roots reach.
   reached: IndexSet,
 }
@@ -21,7 +21,7 @@ pub fn Placement.of(
   close_gaps: Bool,
   grain: Grain,
 ) -> Placement {
-  claim result.homes == result.new_indexes and result.new_indexes.size == shape.array_size
+  claim result.new_indexes.size == shape.array_size
   claim result.reached.words == shape.slots.words
 
   array_size = shape.array_size
@@ -34,19 +34,14 @@ pub fn Placement.of(
 
   new_indexes.grow_to(array_size, 0)
   invert(order, edit new_indexes, grain)
-  copy_into(edit order, new_indexes, grain)
-  Placement { new_indexes, homes: order, reached: slots }
+  Placement { new_indexes, spare: order, reached: slots }
 }
 
 // Has the nodes at start..end stay put. They have to be the ones that were to go there.
 pub fn Placement.hold_still(edit self, start: u32, end: u32) {
   claim @new_indexes.size == old @new_indexes.size
-  claim if old @homes == old @new_indexes { @homes == @new_indexes }
 
-  for index in start..end {
-    @new_indexes[index] = u32(index)
-    @homes[index] = u32(index)
-  }
+  for index in start..end { @new_indexes[index] = u32(index) }
 }
 
 // Moves each entry to its slot, and has the other indexes stand for themselves.
@@ -75,17 +70,6 @@ fn add_unreached(edit order: List<u32>, slots: IndexSet, array_size: Size) {
     next += Int(not slots.has(index))
     index += 1
   }
-}
-
-fn copy_into(edit copies: [u32], originals: [u32], grain: Grain) {
-  require copies.size == originals.size
-  claim copies == originals
-
-  work.each_chunk(
-    edit copies,
-    grain,
-    (start, edit chunk) => chunk.copy_from(originals[start..][..chunk.size]),
-  )
 }
 
 fn invert(sources: [u32], edit targets: [u32], grain: Grain) {

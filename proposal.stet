@@ -13,7 +13,7 @@ import ./work { Grain }
 // The first two fields are a Placement's.
 pub data Proposal {
   new_indexes: List<u32>,
-  homes: List<u32>,
+  spare: List<u32>,
   blocks_before: Int,
   blocks_after: Int,
   // The array's length in use.
@@ -30,7 +30,7 @@ pub fn Proposal.of(
   close_gaps: Bool,
   grain: Grain,
 ) -> Proposal {
-  claim result.homes == result.new_indexes and result.new_indexes.size == shape.array_size
+  claim result.new_indexes.size == shape.array_size
   claim if shape.is_sound() {
     result.blocks_before == count_on(shape, blocks, lookups, none)
       and (not is_rearrangement(result.new_indexes)
@@ -45,11 +45,11 @@ pub fn Proposal.of(
 
   spec tree = shape
   (new_order, (paths, blocks_before)) = plan(shape, blocks, lookups, order, close_gaps, grain)
-  Placement { new_indexes, homes, reached } = Placement.of(shape, new_order, close_gaps, grain)
+  Placement { new_indexes, spare, reached } = Placement.of(shape, new_order, close_gaps, grain)
   blocks_after = paths.blocks_touched_at(new_indexes, blocks)
   proof if tree.is_sound() { paths.counts_truly(tree, blocks, lookups, new_indexes) }
   (length_before, length_after) = (reached.end(), reached.end_at(new_indexes, grain))
-  Proposal { new_indexes, homes, blocks_before, blocks_after, length_before, length_after }
+  Proposal { new_indexes, spare, blocks_before, blocks_after, length_before, length_after }
 }
 
 // Returns the tree's indexes in their new order, along with the lookups' paths and the blocks that

@@ -18,7 +18,7 @@ import ./proposal { Proposal }
 import ./sample { Sample }
 import ./shape { Shape }
 import ./swaps { Swaps, is_rearrangement }
-import ./work { usual_grain }
+import ./work { Grain, usual_grain }
 
 pub type ByteCount = cache.ByteCount
 
@@ -158,7 +158,7 @@ pub fn rearrange<T: Node>(
   proof shape.has_the_forest(graph, [root])
   sample.check_lookups(shape, lookups)
   spec tree = shape
-  Proposal { new_indexes, homes, blocks_before, blocks_after, length_before, length_after } =
+  Proposal { new_indexes, spare, blocks_before, blocks_after, length_before, length_after } =
     Proposal.of(shape, blocks, lookups, order, close_gaps, usual_grain)
   proof {
     sample.the_shape_gives_true_counts(tree, graph, root, blocks, lookups, none)
@@ -183,7 +183,7 @@ pub fn rearrange<T: Node>(
     }
   }
 
-  planned = move_nodes(edit nodes, new_indexes, homes)
+  planned = move_nodes(edit nodes, new_indexes, spare)
   proof tree.gives_the_length(graph, [root], length_after, new_indexes, new_indexes)
   proof links.routes_follow_the_nodes(old nodes, nodes, new_indexes, root)
 
@@ -204,15 +204,19 @@ fn check_visits(order: Order, nodes: Size) fails WrongVisitCount {
   }
 }
 
-// `homes` is a copy of `new_indexes`.
-fn move_nodes<T: Node>(edit nodes: [T], new_indexes: [u32], take homes: List<u32>) -> Swaps {
-  claim result.leads_to(homes) and is_rearrangement(homes)
-  claim if homes == new_indexes and homes.size == nodes.size {
+// `spare` is only there for its memory, and has to be as long as the array.
+fn move_nodes<T: Node>(edit nodes: [T], new_indexes: [u32], take spare: List<u32>) -> Swaps {
+  claim result.leads_to(new_indexes) and is_rearrangement(new_indexes)
+  claim if new_indexes.size == nodes.size {
     every index, new_index in new_indexes {
       is_repaired((old nodes)[index], nodes[new_index], new_indexes)
     }
   }
 
+  // Planning the swaps sorts the list that it's given. So it gets a copy, since the links and the
+  // report still need the new indexes.
+  var homes = take spare
+  copy_into(edit homes, new_indexes, usual_grain)
   (_, planned) = if nodes.size > usual_grain and not T.is_thread_safe {
     parallel.both_complete(
       () => links.repair(edit nodes, new_indexes, usual_grain),
@@ -224,6 +228,17 @@ fn move_nodes<T: Node>(edit nodes: [T], new_indexes: [u32], take homes: List<u32
 
   if T.is_thread_safe { planned.apply_in_parallel(edit nodes) } else { planned.apply(edit nodes) }
   planned
+}
+
+fn copy_into(edit copies: [u32], originals: [u32], grain: Grain) {
+  require copies.size == originals.size
+  claim copies == originals
+
+  work.each_chunk(
+    edit copies,
+    grain,
+    (start, edit chunk) => chunk.copy_from(originals[start..][..chunk.size]),
+  )
 }
 
 // Where a node is now. Use it to repair any index that isn't a child link, such as a parent's.

@@ -1,31 +1,6 @@
 // The calls for an array that holds many trees.
 part of treelayout
 
-pub data TreeReport {
-  // The root's index now.
-  root: Int,
-  node_count: Int,
-  // How many blocks the lookups that end in this tree touched before, and how many they touch now.
-  blocks_before: Int,
-  blocks_after: Int,
-  // None of its nodes moved, since its own lookups or the whole forest's would have been worse off.
-  kept_old_layout: Bool,
-}
-
-pub type ForestReport {
-  // These are in the order that the roots were listed.
-  pub readonly trees: List<TreeReport>,
-  // The totals for all the trees.
-  pub readonly blocks_before: Int,
-  pub readonly blocks_after: Int,
-  // One more than the highest index that a node of any of the trees now has, or 0 with no roots.
-  // The array may be cut there.
-  pub readonly length_in_use: Int,
-  array_size: Size,
-  // This is none if the new layout was turned down as a whole.
-  moves: Moves?,
-} where array_size <= max_array_size
-
 // Like `rearrange`, for all the listed trees at once. Their slots are pooled, and each tree in turn
 // gets the lowest that are left. One that gets just the slots that it had keeps its old layout if
 // that's better for its own lookups. If the total would then still rise, nothing changes.
@@ -173,19 +148,11 @@ pub fn rearrange_forest<T: Node>(
       blocks_before: total_before,
       blocks_after: total_before,
       length_in_use: length_before,
-      array_size: nodes.size,
-      moves: none,
+      moves: Moves.unmoved(nodes.size),
     }
   }
 
   if roots.first() == 0 and new_indexes[0] != 0 { panic("the first root gets the lowest slot") }
-
-  planned = move_nodes(edit nodes, new_indexes, spare)
-  proof forest.gives_the_length(graph, roots, length_after, new_indexes, new_indexes)
-  proof sample.the_forest_has_true_counts(
-    blocks_after, forest, graph, roots, blocks, lookups, new_indexes,
-  )
-  proof links.routes_follow_each_tree(old nodes, nodes, new_indexes, roots)
 
   trees = work.filled_by(roots.size, usual_grain, tree => TreeReport {
     root: new_indexes[roots[tree]],
@@ -195,58 +162,21 @@ pub fn rearrange_forest<T: Node>(
     kept_old_layout: is_kept[tree],
   })
 
+  spec taken = new_indexes
+  made = Moves.make(edit nodes, new_indexes, spare)
+  proof forest.gives_the_length(graph, roots, length_after, taken, taken)
+  proof sample.the_forest_has_true_counts(
+    blocks_after, forest, graph, roots, blocks, lookups, taken,
+  )
+  proof links.routes_follow_each_tree(old nodes, nodes, taken, roots)
+
   ForestReport {
     trees,
     blocks_before: total_before,
     blocks_after: total_after,
     length_in_use: length_after,
-    array_size: nodes.size,
-    moves: Moves { new_indexes, swaps: planned },
+    moves: made,
   }
-}
-
-// Where a node is now. Use it to repair any index that isn't a child link, such as a parent's.
-pub fn ForestReport.new_index(self, old_index: Int) -> u32 {
-  require 0 <= old_index < @array_size
-  claim if @is_sound() { result == @new_indexes()[old_index] }
-
-  if @moves is some(moves) { moves.new_indexes[old_index] } else { u32(old_index) }
-}
-
-// This holds of every report, since `rearrange_forest` claims it, and nothing else makes one.
-pub spec fn ForestReport.is_sound(self) -> Bool {
-  moves = @moves else return true
-  moves.new_indexes.size == @array_size and moves.swaps.leads_to(moves.new_indexes)
-}
-
-// What `new_index` returns for each index.
-pub spec fn ForestReport.new_indexes(self) -> [u32] {
-  if @moves is some(moves) {
-    moves.new_indexes
-  } else {
-    range_list(0, @array_size).map(index => u32(index))
-  }
-}
-
-// Moves the items of an array that has one for each node, so that they line up again.
-pub fn ForestReport.reorder<T>(self, edit items: [T]) {
-  require items.size == @array_size
-  claim if @is_sound() {
-    every index, item in old items { identical(items[@new_index(index)], item) }
-  }
-
-  if @moves is some(moves) { moves.swaps.apply(edit items) }
-}
-
-// The same, on several cores if the array is large. The compiler refuses items that have to stay on
-// their thread.
-pub fn ForestReport.reorder_in_parallel<T>(self, edit items: [T]) {
-  require items.size == @array_size
-  claim if @is_sound() {
-    every index, item in old items { identical(items[@new_index(index)], item) }
-  }
-
-  if @moves is some(moves) { moves.swaps.apply_in_parallel(edit items) }
 }
 
 // Like count_blocks. A lookup may end in any of the trees, and starts at that one's root.

@@ -2,9 +2,8 @@
 
 pub module
 
-part forest
+part forest, reports
 
-import parallel
 import ./blocks as cache
 import ./faults
 import ./forest_proposal { ForestProposal }
@@ -12,13 +11,14 @@ import ./graphs {
   follow, graph_of, is_forest, is_in_forest, is_in_tree, is_length_in_use, is_tree, true_count,
   true_counts,
 }
-import ./links { has_right_links, is_repaired, is_set_link_proved, redirected }
-import ./node { are_alike, max_array_size }
+import ./links { has_right_links, is_set_link_proved, redirected }
+import ./moves { Moves }
+import ./node { are_alike }
 import ./proposal { Proposal }
 import ./sample { Sample }
 import ./shape { Shape }
-import ./swaps { Swaps, is_rearrangement }
-import ./work { Grain, usual_grain }
+import ./swaps { is_rearrangement }
+import ./work { usual_grain }
 
 pub type ByteCount = cache.ByteCount
 
@@ -41,23 +41,6 @@ pub data WrongVisitCount { nodes: Int, visits: Int }
 WrongVisitCount is Shown {
   fn text(self) -> Text { "there are {@visits} visit counts for {@nodes} nodes" }
 }
-
-data Moves { new_indexes: List<u32>, swaps: Swaps }
-
-pub type Report {
-  // The root's index now.
-  pub readonly root: Int,
-  // How many blocks the lookups touched in the array as it was, and how many they touch now.
-  pub readonly blocks_before: Int,
-  pub readonly blocks_after: Int,
-  // The new layout would have touched more blocks, so nothing was changed.
-  pub readonly kept_old_layout: Bool,
-  // One more than the highest index that a node of the tree now has. The array may be cut there.
-  pub readonly length_in_use: Int,
-  array_size: Size,
-  // This is none if nothing moved.
-  moves: Moves?,
-} where array_size <= max_array_size
 
 // Moves the nodes of the tree at `root` into a better order, and rewrites the links to them. The
 // lookups judge the new layout, as in count_blocks, and the old one stays if it touches fewer
@@ -178,23 +161,23 @@ pub fn rearrange<T: Node>(
       blocks_after: blocks_before,
       kept_old_layout: true,
       length_in_use: length_before,
-      array_size: nodes.size,
-      moves: none,
+      moves: Moves.unmoved(nodes.size),
     }
   }
 
-  planned = move_nodes(edit nodes, new_indexes, spare)
-  proof tree.gives_the_length(graph, [root], length_after, new_indexes, new_indexes)
-  proof links.routes_follow_the_nodes(old nodes, nodes, new_indexes, root)
+  new_root = new_indexes[root]
+  spec taken = new_indexes
+  made = Moves.make(edit nodes, new_indexes, spare)
+  proof tree.gives_the_length(graph, [root], length_after, taken, taken)
+  proof links.routes_follow_the_nodes(old nodes, nodes, taken, root)
 
   Report {
-    root: new_indexes[root],
+    root: new_root,
     blocks_before,
     blocks_after,
     kept_old_layout: false,
     length_in_use: length_after,
-    array_size: nodes.size,
-    moves: Moves { new_indexes, swaps: planned },
+    moves: made,
   }
 }
 
@@ -202,87 +185,6 @@ fn check_visits(order: Order, nodes: Size) fails WrongVisitCount {
   if order is :by_traffic(visits) and visits.size != nodes {
     fail WrongVisitCount { nodes, visits: visits.size }
   }
-}
-
-// `spare` is only there for its memory, and has to be as long as the array.
-fn move_nodes<T: Node>(edit nodes: [T], new_indexes: [u32], take spare: List<u32>) -> Swaps {
-  claim result.leads_to(new_indexes) and is_rearrangement(new_indexes)
-  claim if new_indexes.size == nodes.size {
-    every index, new_index in new_indexes {
-      is_repaired((old nodes)[index], nodes[new_index], new_indexes)
-    }
-  }
-
-  // Planning the swaps sorts the list that it's given. So it gets a copy, since the links and the
-  // report still need the new indexes.
-  var homes = take spare
-  copy_into(edit homes, new_indexes, usual_grain)
-  (_, planned) = if nodes.size > usual_grain and not T.is_thread_safe {
-    parallel.both_complete(
-      () => links.repair(edit nodes, new_indexes, usual_grain),
-      () => Swaps.plan(homes.take(), usual_grain),
-    )
-  } else {
-    (links.repair(edit nodes, new_indexes, usual_grain), Swaps.plan(homes, usual_grain))
-  }
-
-  if T.is_thread_safe { planned.apply_in_parallel(edit nodes) } else { planned.apply(edit nodes) }
-  planned
-}
-
-fn copy_into(edit copies: [u32], originals: [u32], grain: Grain) {
-  require copies.size == originals.size
-  claim copies == originals
-
-  work.each_chunk(
-    edit copies,
-    grain,
-    (start, edit chunk) => chunk.copy_from(originals[start..][..chunk.size]),
-  )
-}
-
-// Where a node is now. Use it to repair any index that isn't a child link, such as a parent's.
-pub fn Report.new_index(self, old_index: Int) -> u32 {
-  require 0 <= old_index < @array_size
-  claim if @is_sound() { result == @new_indexes()[old_index] }
-
-  if @moves is some(moves) { moves.new_indexes[old_index] } else { u32(old_index) }
-}
-
-// This holds of every report, since `rearrange` claims it, and nothing else makes or changes one.
-pub spec fn Report.is_sound(self) -> Bool {
-  moves = @moves else return true
-  moves.new_indexes.size == @array_size and moves.swaps.leads_to(moves.new_indexes)
-}
-
-// What `new_index` returns for each index.
-pub spec fn Report.new_indexes(self) -> [u32] {
-  if @moves is some(moves) {
-    moves.new_indexes
-  } else {
-    range_list(0, @array_size).map(index => u32(index))
-  }
-}
-
-// Moves the items of an array that has one for each node, so that they line up again.
-pub fn Report.reorder<T>(self, edit items: [T]) {
-  require items.size == @array_size
-  claim if @is_sound() {
-    every index, item in old items { identical(items[@new_index(index)], item) }
-  }
-
-  if @moves is some(moves) { moves.swaps.apply(edit items) }
-}
-
-// The same, on several cores if the array is large. The compiler refuses items that have to stay on
-// their thread.
-pub fn Report.reorder_in_parallel<T>(self, edit items: [T]) {
-  require items.size == @array_size
-  claim if @is_sound() {
-    every index, item in old items { identical(items[@new_index(index)], item) }
-  }
-
-  if @moves is some(moves) { moves.swaps.apply_in_parallel(edit items) }
 }
 
 // Returns how many blocks the lookups touch in all. Each is given as the index of the node where

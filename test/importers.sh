@@ -66,16 +66,26 @@ fn tidy(edit cells: [Cell], root: Int) -> Int {
   treelayout.rearrange(edit cells, root, Blocks { node_bytes: 16 }, []).root
 }
 
+fn tidy_beside(edit cells: [Cell], edit values: [Int], root: Int) -> Int {
+  require values.size == cells.size
+  claim if succeeds { values[result] == (old values)[root] }
+
+  report = treelayout.rearrange_forest(edit cells, [root], Blocks { node_bytes: 16 }, [])
+  report.reorder(edit values)
+  report.new_index(root)
+}
+
 fn main() {
+  var values = [70, 80]
   var cells = [Cell { key: 7, next: none }, Cell { key: 8, next: 0 }]
-  Console.print("{tidy(edit cells, 1)}")
+  Console.print("{tidy(edit cells, 1)} {tidy_beside(edit cells, edit values, 0)}")
 }
 END
 }
 
 echo "A caller that asks for proof can rely on the package's claims."
 write_caller '@next = Int(index)'
-stet prove src/main.stet tidy
+stet prove src/main.stet tidy tidy_beside
 
 echo "But not if its set_link is wrong."
 for body in '@next = Int(index) + 1' '(@next, @key) = (Int(index), 0)'; do

@@ -13,3 +13,22 @@ test "a proposal is the same however the work is shared" (trial: Trial, grain: u
   expect proposal_for(tree.nodes, call, Int(grain) + 1)
     == proposal_for(tree.nodes, call, usual_grain)
 }
+
+fn forest_proposal_for(nodes: [Labeled], call: Call, grain: Grain) -> ForestProposal {
+  shape = Shape.of_forest(nodes, call.roots, grain)
+  ForestProposal.of(
+    shape,
+    call.roots,
+    call.blocks,
+    call.lookups,
+    call.order(),
+    call.close_gaps,
+    grain,
+  )
+}
+
+test "a forest's proposal is the same however the work is shared" (trial: Trial, grain: u8) {
+  (whole, call) = trial.forest(close_gaps: each(false, true))
+  expect forest_proposal_for(whole.nodes, call, Int(grain) + 1)
+    == forest_proposal_for(whole.nodes, call, usual_grain)
+}

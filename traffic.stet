@@ -16,33 +16,8 @@ import ./work { Grain }
 // The indexes in some whole blocks, and the twigs that those left out.
 data Packed { placed: List<u32>, twigs: List<Bundle> }
 
-// A packing with only the twigs left to place. That takes one core, so other work can go with it.
-pub type Packing { rooms: Rooms, stretches: List<Packed>, spare: List<u32> }
-
-// The shape has to have just one tree.
-pub fn Packing.of(
-  shape: Shape,
-  blocks: Blocks,
-  visits: [u64],
-  close_gaps: Bool,
-  grain: Grain,
-) -> Packing {
-  rooms = Rooms.of(Pool.of(shape, close_gaps), 0, shape.size(), blocks)
-  weights = Weights.of(shape, visits, grain)
-  site = Site { shape, weights, rooms, is_binary: shape.is_binary() }
-  stretches = fill_blocks(site, 0, grain)
-  Packing { rooms, stretches, spare: weights.recycle() }
-}
-
-// Returns the tree's indexes in their new order, and uses the packing up.
-pub fn Packing.finish(edit self) -> List<u32> {
-  var order = @spare.take()
-  write_order(edit @stretches, @rooms, edit order)
-  order
-}
-
-// Returns a forest's indexes in their new order, one tree after another. `sizes` are the trees'.
-pub fn forest_order(
+// Returns the indexes in their new order, one tree after another. `sizes` are the trees'.
+pub fn in_order(
   shape: Shape,
   sizes: [u32],
   blocks: Blocks,
@@ -104,6 +79,33 @@ fn pack_tree(site: Site, root: u32, grain: Grain, edit filler: Packer, edit orde
   if filled == order.size { return }
   bundles = replace(edit filler.twigs, Pile.new()).into_bundles(site.shape.indexes)
   twigs.place(bundles, site.rooms, site.rooms.turn_at(filled), edit order[filled..])
+}
+
+// One large tree has its own path, for speed. It takes the same two steps as in `pack_tree`, but
+// stops between them. Only the twigs are then left, and since they take one core, the caller can
+// give the others more work. The order also gets the weights' memory, which no later tree needs.
+pub type Packing { rooms: Rooms, stretches: List<Packed>, spare: List<u32> }
+
+// The shape has to have just one tree.
+pub fn Packing.of(
+  shape: Shape,
+  blocks: Blocks,
+  visits: [u64],
+  close_gaps: Bool,
+  grain: Grain,
+) -> Packing {
+  rooms = Rooms.of(Pool.of(shape, close_gaps), 0, shape.size(), blocks)
+  weights = Weights.of(shape, visits, grain)
+  site = Site { shape, weights, rooms, is_binary: shape.is_binary() }
+  stretches = fill_blocks(site, 0, grain)
+  Packing { rooms, stretches, spare: weights.recycle() }
+}
+
+// Returns the tree's indexes in their new order, and uses the packing up.
+pub fn Packing.finish(edit self) -> List<u32> {
+  var order = @spare.take()
+  write_order(edit @stretches, @rooms, edit order)
+  order
 }
 
 // Runs of trees for the cores to share. This has the tree and the place in the order where each

@@ -47,7 +47,7 @@ test "each tree of a forest is packed as it would be alone in its slots" (
   visits = some_visits(nodes.size, drawn.recipe.seed, each(0, drawn.scale % 62))
   shape = Shape.of_forest(nodes, forest.roots)
   close_gaps = each(false, true)
-  order = forest_order(shape, grove.tree_sizes(shape, grain), blocks, visits, close_gaps, grain)
+  order = in_order(shape, grove.tree_sizes(shape, grain), blocks, visits, close_gaps, grain)
   expect order.map(index => Int(index))
     == plain.shares(nodes, forest.roots, blocks, :by_traffic(visits), close_gaps)
       .flat_map(share => share.sources)

@@ -6,7 +6,6 @@ part forest, reports
 
 import ./blocks as cache
 import ./faults
-import ./forest_proposal { ForestProposal }
 import ./graphs {
   follow, graph_of, is_forest, is_in_forest, is_in_tree, is_length_in_use, is_tree, true_count,
   true_counts,
@@ -14,7 +13,7 @@ import ./graphs {
 import ./links { has_right_links, is_set_link_proved, redirected }
 import ./moves { Moves }
 import ./node { are_alike }
-import ./proposal { Proposal }
+import ./proposal { ForestProposal, Proposal }
 import ./sample { Sample }
 import ./shape { Shape }
 import ./swaps { is_rearrangement }

@@ -57,12 +57,12 @@ pub fn Proposal.of(
     order,
     close_gaps,
     grain,
-    paths => paths.blocks_touched(blocks),
+    paths => paths.blocks_touched(blocks, none),
   )
   proof if tree.is_sound() { paths.counts_truly(tree, blocks, lookups, none) }
 
   Placement { new_indexes, spare, reached } = Placement.of(shape, new_order, close_gaps, grain)
-  blocks_after = paths.blocks_touched_at(new_indexes, blocks)
+  blocks_after = paths.blocks_touched(blocks, new_indexes)
   proof if tree.is_sound() { paths.counts_truly(tree, blocks, lookups, new_indexes) }
   (length_before, length_after) = (reached.end(), reached.end_at(new_indexes, grain))
   Proposal { new_indexes, spare, blocks_before, blocks_after, length_before, length_after }

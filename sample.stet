@@ -69,18 +69,14 @@ pub fn Sample.of(
   Sample { trails }
 }
 
-// Adds up the distinct blocks of each lookup.
-pub fn Sample.blocks_touched(self, blocks: Blocks) -> Int {
-  claim if @is_nested() { result == @fetches(blocks, none) }
+// Adds up the distinct blocks of each lookup. With `moves`, each node is at its new index.
+//
+// This is one tree's own path, for speed. It gives the total of `blocks_by_tree`, without the lists
+// of tallies that a call on a tiny tree would notice.
+pub fn Sample.blocks_touched(self, blocks: Blocks, moves: [u32]?) -> Int {
+  claim if @is_nested() { result == @fetches(blocks, moves) }
 
-  work.filled_by(@trails.size, 1, at => @trails[at].blocks_touched(blocks)).sum()
-}
-
-// The same, if the nodes were moved.
-pub fn Sample.blocks_touched_at(self, new_indexes: [u32], blocks: Blocks) -> Int {
-  claim if @is_nested() { result == @fetches(blocks, new_indexes) }
-
-  work.filled_by(@trails.size, 1, at => @trails[at].blocks_touched_at(new_indexes, blocks)).sum()
+  work.filled_by(@trails.size, 1, at => @trails[at].blocks_touched(blocks, moves)).sum()
 }
 
 // Adds them up for each tree. The roots have to be those that the shape was read from.

@@ -11,7 +11,7 @@ test "lookups cost the same in batches and regions of any size" (
   tree = recipe.tree()
   lookups = tree.lookups(picks)
   paths = Sample.of(Shape.of(tree.nodes, tree.root), lookups, Int(grain) + 1, batch % 8 + 1)
-  expect paths.blocks_touched(sizes.blocks())
+  expect paths.blocks_touched(sizes.blocks(), none)
     == plain.blocks_touched(tree.nodes, tree.root, sizes.blocks(), lookups)
 }
 

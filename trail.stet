@@ -13,21 +13,20 @@ pub data Stop { index: u32, end: u32, passes: u32 }
 // that of the whole array.
 pub data Trail { stops: List<Stop>, levels: Size, last_index: u32 }
 
-// Adds up the distinct blocks of each lookup.
-pub simd fn Trail.blocks_touched(self, blocks: Blocks) -> Int {
-  claim if are_nested(@stops) { result == fetches(@stops, blocks, none, @stops.size) }
+// Adds up the distinct blocks of each lookup. This is one tree's own path, for speed: it counts as
+// `tallies` does, by `count_fetches`, but in one run and with no list.
+pub simd fn Trail.blocks_touched(self, blocks: Blocks, moves: [u32]?) -> Int {
+  claim if are_nested(@stops) { result == fetches(@stops, blocks, moves, @stops.size) }
 
-  @count_blocks(blocks, none)
+  // Each call is inlined, so that neither loop tests `moves` at every stop.
+  if moves is some(new_indexes) {
+    @count_all(blocks, new_indexes)
+  } else {
+    @count_all(blocks, none)
+  }
 }
 
-// The same, if the nodes were moved.
-pub simd fn Trail.blocks_touched_at(self, new_indexes: [u32], blocks: Blocks) -> Int {
-  claim if are_nested(@stops) { result == fetches(@stops, blocks, new_indexes, @stops.size) }
-
-  @count_blocks(blocks, new_indexes)
-}
-
-inline fn Trail.count_blocks(self, blocks: Blocks, moves: [u32]?) -> Int {
+inline fn Trail.count_all(self, blocks: Blocks, moves: [u32]?) -> Int {
   claim if are_nested(@stops) { result == fetches(@stops, blocks, moves, @stops.size) }
 
   if @full_table_size(blocks) is some(size) {

@@ -203,5 +203,5 @@ pub fn count_blocks<T: Node>(nodes: [T], root: Int, blocks: Blocks, lookups: [In
     sample.the_shape_gives_true_counts(shape, graph, root, blocks, lookups, none)
   }
 
-  paths.blocks_touched(blocks)
+  paths.blocks_touched(blocks, none)
 }

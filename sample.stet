@@ -195,10 +195,16 @@ fn trail_to(shape: Shape, region: Grove, ends: Ends) -> Trail {
   ordered
 }
 
-// A stop that's being worked out, with the number of stops in its subtree. `link` first holds its
-// parent's rank plus one, or 0 for none. It's then the parent's position among the drafts, or for
-// a root the position after them all, and last the position where its own next child goes.
-data Draft { index: u32 = 0, link: u32 = 0, size: u32 = 0, passes: u32 = 0 }
+// A stop that's being worked out, with the number of stops in its subtree.
+//
+// Its parent has no draft until the merge gets to it. So until then, `parent` is that node's rank
+// plus one, or 0 for none. After that, it's the parent's position among the drafts, or for a root
+// the position after them all. No draft needs both, and with one field it fits in 16 bytes.
+data Draft { index: u32 = 0, parent: u32 = 0, size: u32 = 0, passes: u32 = 0 }
+
+// Where a placed draft's next child goes. Nothing asks for its parent any more, so this takes over
+// that field. A list of its own made counting slower.
+inline fn Draft.next_child(self) -> edit u32 { @parent }
 
 // Returns an empty child for each node where lookups end, highest rank first.
 simd fn find_ends(shape: Shape, region: Grove, ends: Ends) -> List<Draft> {
@@ -274,7 +280,7 @@ inline fn add_ends(
       ends.takings(shape, prices).at(start + at) == passes * shape.fare(prices, start + at)
     }
 
-    drafts.push(Draft { link: u32(start + at + 1), passes })
+    drafts.push(Draft { parent: u32(start + at + 1), passes })
   }
 
   prove every prices: Prices {
@@ -291,7 +297,7 @@ inline fn add_ends(
 simd fn add_stops(edit drafts: List<Draft>, shape: Shape) {
   require drafts.size > 1
   spec ends = old drafts[..old drafts.size - 1]
-  spec is_ready = shape.is_sound() and are_ends(shape, ends) and (old drafts)[ends.size].link == 0
+  spec is_ready = shape.is_sound() and are_ends(shape, ends) and (old drafts)[ends.size].parent == 0
   claim if is_ready {
     drafts.size > old drafts.size
       and are_stops(shape, drafts[old drafts.size..])
@@ -329,17 +335,20 @@ simd fn add_stops(edit drafts: List<Draft>, shape: Shape) {
     }
 
     spec stops = if is_ready { drafts[first..last + 1] } else { [] }
-    is_end = drafts[end].link > drafts[waiting].link
+    is_end = drafts[end].parent > drafts[waiting].parent
     at = if is_end { end } else { waiting }
     end += Int(is_end)
     waiting += Int(not is_end)
 
     child = drafts[at]
-    if child.link == 0 { break }
+    if child.parent == 0 { break }
 
-    is_sibling = child.link == current
-    proof if is_ready and last >= first { shape.parents_are_in_order(child.link - 1, current - 1) }
-    current = child.link
+    is_sibling = child.parent == current
+    proof if is_ready and last >= first {
+      shape.parents_are_in_order(child.parent - 1, current - 1)
+    }
+
+    current = child.parent
     last += Int(not is_sibling)
     size = (if is_sibling { size } else { 1 }) + child.size
     passes = (if is_sibling { passes } else { 0 }) + child.passes
@@ -348,8 +357,8 @@ simd fn add_stops(edit drafts: List<Draft>, shape: Shape) {
     shape.child_starts.prefetch(parents - 512)
     shape.indexes.prefetch(parents)
 
-    drafts[at].link = u32(last - first)
-    drafts[last] = Draft { index: shape.indexes[current - 1], link: u32(parents), size, passes }
+    drafts[at].parent = u32(last - first)
+    drafts[last] = Draft { index: shape.indexes[current - 1], parent: u32(parents), size, passes }
 
     spec rank = current - 1
     spec now_taken = if is_end { taken } else { taken + [drafts[at]] }
@@ -385,7 +394,7 @@ simd fn add_stops(edit drafts: List<Draft>, shape: Shape) {
 fn mark_roots(edit stops: [Draft], start: Size) {
   claim are_rooted(old stops, stops, start)
 
-  for at in start..stops.size { stops[at].link = u32(stops.size) }
+  for at in start..stops.size { stops[at].parent = u32(stops.size) }
 }
 
 fn in_depth_first_order(edit drafts: [Draft], last_index: u32) -> Trail {
@@ -396,7 +405,7 @@ fn in_depth_first_order(edit drafts: [Draft], last_index: u32) -> Trail {
 
   // The first draft is the deepest.
   var levels = 0, ancestor: u32 = 0
-  while ancestor < drafts.size { (levels, ancestor) = (levels + 1, drafts[ancestor].link) }
+  while ancestor < drafts.size { (levels, ancestor) = (levels + 1, drafts[ancestor].parent) }
 
   var next_root: u32 = 0
   for at in reverse 0..drafts.size {
@@ -415,11 +424,11 @@ fn in_depth_first_order(edit drafts: [Draft], last_index: u32) -> Trail {
       }
     }
 
-    Draft { index, link, size, passes } = drafts[at]
-    edit next = if link < drafts.size { drafts[link].link } else { next_root }
+    Draft { index, parent, size, passes } = drafts[at]
+    edit next = if parent < drafts.size { drafts[parent].next_child() } else { next_root }
     position = next
     next = position + size
-    drafts[at].link = position + 1
+    drafts[at].next_child() = position + 1
     stops[position] = Stop { index, end: position + size, passes }
   }
 

@@ -6,8 +6,8 @@ part of sample
 spec fn position_of(drafts: [Draft], at: Int) -> Int {
   decreases max(drafts.size - at, 0)
 
-  if not 0 <= at < drafts.size or not at < drafts[at].link { return -1 }
-  parent = drafts[at].link
+  if not 0 <= at < drafts.size or not at < drafts[at].parent { return -1 }
+  parent = drafts[at].parent
   position_of(drafts, parent) + size_at(drafts, parent) - size_under(drafts[..at + 1], parent)
 }
 
@@ -29,15 +29,16 @@ spec fn are_placed(drafts: [Draft], stops: [Stop], start: Int) -> Bool {
   }
 }
 
-// Each draft from `start` on now links to where its next child goes. Nothing else has changed.
+// Each draft from `start` on now has its `next_child` in place of its parent. Nothing else has
+// changed.
 spec fn offer_positions(before: [Draft], drafts: [Draft], start: Int) -> Bool {
   0 <= start <= before.size == drafts.size and every at, draft in drafts {
     draft.index == before[at].index
       and draft.size == before[at].size
       and draft.passes == before[at].passes
-      and draft.link
+      and draft.parent
         == if at < start {
-          Int(before[at].link)
+          Int(before[at].parent)
         } else {
           end_of(before, at) - size_under(before[..start], at)
         }
@@ -50,7 +51,9 @@ spec fn is_over(drafts: [Draft], upper: Int, at: Int) -> Bool {
   decreases max(drafts.size - at, 0)
 
   upper == at
-    or (0 <= at < drafts.size and at < drafts[at].link and is_over(drafts, upper, drafts[at].link))
+    or (0 <= at < drafts.size
+      and at < drafts[at].parent
+      and is_over(drafts, upper, drafts[at].parent))
 }
 
 // The stops above each one are just the other nodes on its path.
@@ -86,7 +89,7 @@ spec fn is_inside(drafts: [Draft], at: Int, upper: Int) -> Bool {
 
 proof fn a_child_is_inside(drafts: [Draft], at: Int) {
   require is_drafted_forest(drafts), 0 <= at < drafts.size
-  claim is_inside(drafts, at, drafts[at].link)
+  claim is_inside(drafts, at, drafts[at].parent)
 }
 
 proof fn positions_are_nested(drafts: [Draft], at: Int, later: Int) {
@@ -99,11 +102,11 @@ proof fn positions_are_nested(drafts: [Draft], at: Int, later: Int) {
 
   decreases 2 * drafts.size - at - later
 
-  parent = Int(drafts[at].link)
+  parent = Int(drafts[at].parent)
   a_child_is_inside(drafts, at)
   if parent < later { positions_are_nested(drafts, parent, later) }
   if parent > later {
-    uncle = Int(drafts[later].link)
+    uncle = Int(drafts[later].parent)
     a_child_is_inside(drafts, later)
     if uncle != parent {
       positions_are_nested(drafts, later, parent)
@@ -150,8 +153,8 @@ proof fn ancestors_are_the_path(shape: Shape, drafts: [Draft], at: Int, index: u
 
   decreases drafts.size - at
 
-  if drafts[at].link < drafts.size {
-    parent = Int(drafts[at].link)
+  if drafts[at].parent < drafts.size {
+    parent = Int(drafts[at].parent)
     ancestors_are_the_path(shape, drafts, parent, index)
   }
 }

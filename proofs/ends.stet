@@ -53,22 +53,22 @@ spec fn Ends.takings(self, shape: Shape, prices: Prices) -> Prices {
 
 // What's paid by the lookups that some empty children stand for.
 spec fn fares(shape: Shape, prices: Prices, ends: [Draft]) -> Int {
-  ends.sum(end => end.passes * shape.fare(prices, end.link - 1))
+  ends.sum(end => end.passes * shape.fare(prices, end.parent - 1))
 }
 
 spec fn rise_to(ends: [Draft], limit: Int) -> Bool {
   every at, end in ends {
-    0 < end.link <= limit
+    0 < end.parent <= limit
       and end.size == 0
-      and every earlier in 0..at { ends[earlier].link < end.link }
+      and every earlier in 0..at { ends[earlier].parent < end.parent }
   }
 }
 
 spec fn are_ends(shape: Shape, ends: [Draft]) -> Bool {
   every at, end in ends {
-    0 < end.link <= shape.size()
+    0 < end.parent <= shape.size()
       and end.size == 0
-      and every earlier in 0..at { ends[earlier].link > end.link }
+      and every earlier in 0..at { ends[earlier].parent > end.parent }
   }
 }
 

@@ -4,28 +4,28 @@ part of sample
 // Each draft has its parent's position and its own size. A root has the position after them all.
 spec fn is_drafted_forest(drafts: [Draft]) -> Bool {
   drafts.size > 0 and every at, draft in drafts {
-    at < draft.link <= drafts.size and draft.size == 1 + size_under(drafts, at)
+    at < draft.parent <= drafts.size and draft.size == 1 + size_under(drafts, at)
   }
 }
 
 // The total size of those of the drafts whose parent is at a position.
 spec fn size_under(drafts: [Draft], parent: Int) -> Int {
   claim result >= 0
-  claim if (every draft in drafts { draft.link < parent }) { result == 0 }
+  claim if (every draft in drafts { draft.parent < parent }) { result == 0 }
 
   last = drafts.last() else return 0
   size_under(drafts[..drafts.size - 1], parent)
-    + if last.link == parent { Int(last.size) } else { 0 }
+    + if last.parent == parent { Int(last.size) } else { 0 }
 }
 
 // That forest is the top of the shape's.
 spec fn are_stops(shape: Shape, drafts: [Draft]) -> Bool {
   shape.is_sound() and is_drafted_forest(drafts) and every draft in drafts {
     rank = shape.rank_of(draft.index)
-    if draft.link == drafts.size {
+    if draft.parent == drafts.size {
       0 <= rank < shape.tree_count()
     } else {
-      rank >= shape.tree_count() and shape.rank_of(drafts[draft.link].index) == shape.parent(rank)
+      rank >= shape.tree_count() and shape.rank_of(drafts[draft.parent].index) == shape.parent(rank)
     }
   }
 }
@@ -51,9 +51,9 @@ spec fn are_merged(shape: Shape, stops: [Draft], made: [Made], taken: [Draft]) -
         and (every earlier in 0..at { made[earlier].rank > rank })
         and stop.size == 1 + size_under(taken, at)
         and if at < taken.size {
-          at < stop.link < stops.size and made[stop.link].rank == shape.parent(rank)
+          at < stop.parent < stops.size and made[stop.parent].rank == shape.parent(rank)
         } else {
-          stop.link == shape.parent(rank) + 1 and stop.link <= made[made.size - 1].rank + 1
+          stop.parent == shape.parent(rank) + 1 and stop.parent <= made[made.size - 1].rank + 1
         }
     }
 }
@@ -72,13 +72,13 @@ spec fn is_merging(
   first = before.size
   0 <= end < first <= waiting <= last + 1 <= drafts.size
     and (every at in end..first { drafts[at] == before[at] })
-    and (every at in last + 1..drafts.size { drafts[at].link == 0 })
+    and (every at in last + 1..drafts.size { drafts[at].parent == 0 })
     and taken == drafts[first..waiting]
     and are_merged(shape, drafts[first..last + 1], made, taken)
     and if last < first {
       end == 0
     } else {
-      waiting <= last and drafts[end].link <= made[last - first].rank + 1
+      waiting <= last and drafts[end].parent <= made[last - first].rank + 1
     }
 }
 
@@ -144,12 +144,13 @@ proof fn merge_goes_on(
     now_taken.size <= at <= made.size <= at + 1,
     0 <= rank < shape.size()
   require if at < made.size { made[at].rank == rank } else { at == 0 or made[at - 1].rank > rank }
-  require child.link == rank + 1, taken.size == stops.size or stops[taken.size].link <= child.link
+  require child.parent == rank + 1,
+    taken.size == stops.size or stops[taken.size].parent <= child.parent
   require (now_taken == taken and child.size == 0)
     or (taken.size < at
       and child == stops[taken.size]
-      and now_taken == taken + [Draft { ..child, link: at }])
-  require stop.index == shape.indexes[rank], stop.link == shape.parent(rank) + 1
+      and now_taken == taken + [Draft { ..child, parent: at }])
+  require stop.index == shape.indexes[rank], stop.parent == shape.parent(rank) + 1
   require stop.size == child.size + if at < made.size { stops[at].size } else { 1 }
   claim are_merged(
     shape,
@@ -187,7 +188,7 @@ spec fn are_rooted(stops: [Draft], rooted: [Draft], start: Int) -> Bool {
     stop.index == stops[at].index
       and stop.size == stops[at].size
       and stop.passes == stops[at].passes
-      and stop.link == if at < start { Int(stops[at].link) } else { stops.size }
+      and stop.parent == if at < start { Int(stops[at].parent) } else { stops.size }
   }
 }
 
@@ -200,7 +201,7 @@ proof fn merge_is_complete(
   rooted: [Draft],
 ) {
   require are_merged(shape, stops, made, taken), are_rooted(stops, rooted, taken.size)
-  require taken.size < stops.size, stops[taken.size].link == 0
+  require taken.size < stops.size, stops[taken.size].parent == 0
   claim are_stops(shape, rooted)
   claim every prices: Prices {
     owed(shape, prices, made, taken.size) == tolls(shape, prices, rooted)

@@ -8,8 +8,9 @@ import ./grove { Grove }
 import ./shape { Shape }
 import ./weights { Weights, is_light, size_of, traffic_of }
 
-// `node` is a rank, and `link` is the parent's position in the piece. For the top, it's the piece's
-// size, so pieces can follow each other in one list.
+// `node` is a rank until the piece goes into a twigs.Bundle, and an array index there. `split`
+// serves for both, since it only carries the number along. `link` is the parent's position in the
+// piece. For the top, it's the piece's size, so pieces can follow each other in one list.
 pub data Member { node: u32 = 0, link: u32 = 0 }
 
 // Returns the piece for the subtree at a rank.

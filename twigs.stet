@@ -48,10 +48,12 @@ pub inline fn Pile.add_each(
 // Sorting these puts the busiest twig first, and keeps ties in order.
 inline fn busy_key(traffic: u32, start: Int) -> u64 { (u64(~traffic) << 32) | u32(start) }
 
-// Twigs of equal traffic and size, in the order that they were met.
+// Twigs of equal traffic and size, in the order that they were met. Each member's node is an array
+// index, where in a Pile it's a rank.
 pub data Bundle { traffic: u32, twig_size: u32, members: List<Member> }
 
-// From here on, each member's node is an index and not a rank.
+// Sorts the twigs, and turns their ranks into array indexes. That's done here, by each job for its
+// own twigs, since placing them has only one core.
 pub fn Pile.into_bundles(take self, indexes: [u32]) -> List<Bundle> {
   numbers.sort_u64s(edit @busy_keys)
   var sorted = List.filled(@busy.size, Member {}), bundles = List<Bundle>(), start = 0, end = 0
@@ -127,11 +129,11 @@ inline fn size_of(gap: Gap) -> u32 { u32(gap >> 32) }
 inline fn start_of(gap: Gap) -> u32 { ~u32(gap & 0xffff_ffff) }
 fn is_roomier(a: Gap, b: Gap) -> Bool { a > b }
 
-// Fills `ranks`, which starts with the block of the given turn. A twig goes in the roomiest gap if
-// it fits there, and otherwise opens a block. The busiest go first, so that when the blocks run
-// out, it's the quietest that are split up to fill the gaps. Of those that are equally busy, the
-// larger go first.
-pub fn place(take bundles: List<Bundle>, rooms: Rooms, first_turn: u32, edit ranks: [u32]) {
+// Fills `order` with array indexes. It starts with the block of the given turn. A twig goes in the
+// roomiest gap if it fits there, and otherwise opens a block. The busiest go first, so that when
+// the blocks run out, it's the quietest that are split up to fill the gaps. Of those that are
+// equally busy, the larger go first.
+pub fn place(take bundles: List<Bundle>, rooms: Rooms, first_turn: u32, edit order: [u32]) {
   bundles.sort_by_int(bundle => -Int(bundle.twig_size))
   bundles.sort_by_int(bundle => -Int(bundle.traffic))
 
@@ -141,18 +143,18 @@ pub fn place(take bundles: List<Bundle>, rooms: Rooms, first_turn: u32, edit ran
     var at: Size = 0
     while at < members.size {
       size = members[at].link
-      if size > size_of(roomiest) and unopened < ranks.size {
-        block = gap_at(unopened, min(rooms.at(turn), u32(ranks.size - unopened)))
+      if size > size_of(roomiest) and unopened < order.size {
+        block = gap_at(unopened, min(rooms.at(turn), u32(order.size - unopened)))
         unopened += size_of(block)
         turn = rooms.turn_after(turn)
-        rest = fill(edit ranks, block, edit members, edit at)
+        rest = fill(edit order, block, edit members, edit at)
         smaller = min(rest, roomiest)
         roomiest = max(rest, roomiest)
         if size_of(smaller) > 0 { others.push(smaller, is_roomier) }
         continue
       }
 
-      roomiest = fill(edit ranks, roomiest, edit members, edit at)
+      roomiest = fill(edit order, roomiest, edit members, edit at)
       if others.peek() is some(other) and other > roomiest {
         roomiest = if size_of(roomiest) > 0 {
           others.replace_first(roomiest, is_roomier)
@@ -165,11 +167,11 @@ pub fn place(take bundles: List<Bundle>, rooms: Rooms, first_turn: u32, edit ran
 }
 
 // Puts the busiest part of the next piece in a gap, and returns what's left of the gap.
-inline fn fill(edit ranks: [u32], gap: Gap, edit members: [Member], edit at: Size) -> Gap {
+inline fn fill(edit order: [u32], gap: Gap, edit members: [Member], edit at: Size) -> Gap {
   size = members[at].link
   used = min(size, size_of(gap))
   if used < size { pieces.split(edit members[at..at + size], used) }
-  each_below(used, step => { ranks[start_of(gap) + step] = members[at + step].node })
+  each_below(used, step => { order[start_of(gap) + step] = members[at + step].node })
   at += used
   gap_at(start_of(gap) + used, size_of(gap) - used)
 }

@@ -197,7 +197,7 @@ inline fn plan<Count: Owned>(
     )
   }
 
-  if shape.size() <= grain / 64 or lookups.is_empty() {
+  if shape.size() <= work.tiny_size(grain) or lookups.is_empty() {
     return (
       put_in_order(shape, sizes, blocks, order, close_gaps, grain),
       survey(shape, lookups, grain, count),

@@ -103,6 +103,18 @@ fn add_tallies(edit totals: [Int], tallies: [Tally]) {
   for tally in tallies { totals[tally.tree] += tally.blocks }
 }
 
+// The trees are cut at the first level that's wider than this. Its many subtrees can then be dealt
+// out evenly, and the levels above it, which make one region, have few nodes each.
+inline fn narrow_width(grain: Grain) -> Size { grain / 64 }
+
+// A large tree gets at least about this many regions. That's a few for each core, since some will
+// have far more lookups than others. Each has a cost of its own, so it doesn't get more.
+const regions_wanted = 12
+
+// Each region follows its paths back up to a root. For that to be a small part of its work, it may
+// have this many nodes for each level above the cut.
+const nodes_per_level_above = 16
+
 // Cuts the trees into groves, so that each core can follow the lookups that end in one. They all go
 // back to a root, so the cut is made just once, at a level that's wide and not too deep.
 fn regions_of(shape: Shape, grain: Grain) -> List<Grove> {
@@ -114,7 +126,7 @@ fn regions_of(shape: Shape, grain: Grain) -> List<Grove> {
 
   trees = shape.tree_count()
   var start: u32 = 0, end = trees, depth: u32 = 0
-  while 0 < end - start <= grain / 64 {
+  while 0 < end - start <= narrow_width(grain) {
     invariant if shape.is_sound() {
       is_level(shape, start, end) and has_descended(shape, 0, trees, depth, start, end)
     }
@@ -123,7 +135,7 @@ fn regions_of(shape: Shape, grain: Grain) -> List<Grove> {
   }
 
   proof if shape.is_sound() { a_cut_covers_the_tree(shape, depth, start, end) }
-  largest = max(max(grain, shape.size() / 12), 16 * Int(depth))
+  largest = max(max(grain, shape.size() / regions_wanted), nodes_per_level_above * Int(depth))
   if shape.size() <= largest { return [Grove.of(shape, 0, trees)] }
 
   var regions: List<Grove> = [Grove.of(shape, 0, trees, depth)]

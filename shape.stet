@@ -52,6 +52,10 @@ pub fn Shape.of_forest<T: Node>(nodes: [T], roots: [Int], grain: Grain = usual_g
   panic("the plain walk finds a fault too")
 }
 
+// Copying the links out takes a pass over the whole array, and fresh memory. That only pays if the
+// array has more than this many grains, so that the cores have enough to share.
+const grains_before_copying = 8
+
 // If only this thread may see the nodes, it's quicker for it to copy out their links in order, and
 // for all the cores to follow those.
 fn read_quickly<T: Node>(nodes: [T], roots: [Int], grain: Grain) -> Shape? {
@@ -59,7 +63,7 @@ fn read_quickly<T: Node>(nodes: [T], roots: [Int], grain: Grain) -> Shape? {
   claim if result is some(shape) { shape.describes(graph_of(nodes), roots) }
 
   if not T.is_thread_safe
-      and nodes.size > 8 * grain
+      and nodes.size > grains_before_copying * grain
       and roots.first() is some(root)
       and nodes.get(root) is some(top) {
     if top.link_count() <= 2 and copy_links<T, 2>(nodes, grain) is some(copies) {

@@ -126,13 +126,20 @@ fn Runs.of(sizes: [u32], least_nodes: Size) -> Runs {
   runs
 }
 
+// The other cores are idle while the first wave of jobs is planned, so it only has enough to start
+// them. Each wave ends by waiting for its slowest job, so the later ones have a few for each core.
+const jobs_in_first_wave = 4
+const jobs_in_later_waves = 16
+
 fn fill_blocks(site: Site, root: u32, grain: Grain) -> List<Packed> {
   // One core plans each wave of jobs while the others run the last.
   var planner = Planner { job_size: grain.ceil_div(2), waiting: [site.subtree(root)] }
-  var jobs = planner.next_wave(site, 4), stretches = List<Packed>()
+  var jobs = planner.next_wave(site, jobs_in_first_wave), stretches = List<Packed>()
   while not planner.waiting.is_empty() {
-    (next, packed) =
-      parallel.both_complete(() => planner.next_wave(site, 16), () => run_all(jobs, site))
+    (next, packed) = parallel.both_complete(
+      () => planner.next_wave(site, jobs_in_later_waves),
+      () => run_all(jobs, site),
+    )
     stretches.append(packed)
     jobs = next
   }

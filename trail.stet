@@ -81,15 +81,29 @@ inline fn Trail.tally_fetches<C: Cache>(
   found
 }
 
-// A table of every block is only used if it would stay in the processor's cache.
+// Clearing a table of every block only pays if it has at most this many for each stop.
+const most_blocks_per_stop = 16
+
+// That table is only used if it would also stay in the processor's cache.
 inline fn Trail.full_table_size(self, blocks: Blocks) -> Int? {
   block_count = blocks.last_of(@last_index) + 1
-  if block_count <= min(cached_size, 16 * @stops.size) { block_count } else { none }
+  if block_count <= min(cached_size, most_blocks_per_stop * @stops.size) {
+    block_count
+  } else {
+    none
+  }
 }
+
+// A node takes up to two entries of the hash table, so this keeps it at most half full.
+const entries_per_level = 4
+
+// Searches are quicker in an emptier table. This is rounded up to 1,024 entries, or 16 KB, which
+// still fits in a core's fastest cache. A short trail gets fewer, since they have to be cleared.
+const roomy_entries = 1000
 
 // This only keeps the blocks of the current path.
 inline fn Trail.hash_table(self) -> HashTable {
-  HashTable.new(max(4 * @levels, min(@stops.size, 1000)))
+  HashTable.new(max(entries_per_level * @levels, min(@stops.size, roomy_entries)))
 }
 
 // The first node on a path that touches a block fetches it, and the stops below that one get it

@@ -13,6 +13,9 @@ pub const usual_grain = 1 << 16
 // Tests pass a smaller one, so that small trees take the same paths as large ones.
 pub type Grain = Int where 1 <= it <= usual_grain
 
+// Work on up to this many nodes is over too soon to be worth handing to another core.
+pub inline fn tiny_size(grain: Grain) -> Size { grain / 64 }
+
 // Some work costs more in all for each part that it's cut into, so it only gets a few.
 pub const most_parts = 4
 

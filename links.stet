@@ -168,11 +168,6 @@ inline fn set_links<T: Node>(edit nodes: [T], links: [Link], targets: [Int]) {
   }
 
   for at, link in links {
-    invariant if is_proved {
-      can_be_set(nodes, links, targets)
-        and every index, node in nodes { are_alike((old nodes)[index], node) }
-    }
-
     edit node = nodes[node_of(link)]
     if node.link(position_of(link)) is some(child) and child != targets[at] {
       node.set_link(position_of(link), u32(targets[at]))

@@ -17,7 +17,7 @@
 7. A node at 0 that's listed as a forest's first root stays at 0. Where 0 means "no child", a call
    doesn't panic over that, unless an unreached node links to a root that moves to 0.
 
-## Refusals and panics
+## Refusals and links
 - Of several faults, the first of these is named: a wrong number of visit counts, too long an array,
   the roots as listed, the trees as listed (each breadth first), and the lookups. A repeated root
   is at fault where it's listed for the second time.
@@ -29,9 +29,6 @@
   once. A position is always below the node's number of links before the call.
 - A node's links are only judged once they've all been set, so children that have to lie side by
   side may move together.
-- A node or a block may have from 1 to 2^30 bytes. Another size, an index outside the array given to
-  `new_index`, or an array of another length given to `reorder` is the caller's bug, and panics.
-- A block count of 2^63 or more panics, before anything moves.
 
 ## The orders
 - In a new layout, a root has the lowest of the slots that its tree gets.
